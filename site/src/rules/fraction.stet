@@ -30,6 +30,13 @@ pub fn Fraction.new(top: Int, bottom: Int) -> Fraction {
   Fraction { top: Integer.from_int(top), bottom: Integer.from_int(bottom) }
 }
 
+pub fn Fraction.over(take top: Integer, take bottom: Integer) -> Fraction {
+  require top.sign() >= 0, bottom.sign() > 0
+  claim result.top == top and result.bottom == bottom
+
+  Fraction { top, bottom }
+}
+
 // Returns (top / bottom)².
 pub fn square_of(top: Int, bottom: Int) -> Fraction {
   require bottom > 0

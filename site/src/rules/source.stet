@@ -1,0 +1,111 @@
+// A source of doubt, and its conversion to a standard deviation.
+import big { Integer }
+import json { Json }
+import ./fraction { Fraction, square_of }
+
+// These limits are far beyond any calibration. They keep a budget's total within an Int.
+pub type Quantity = Decimal(6)
+pub type Reading = Quantity where -1_000_000 <= it <= 1_000_000
+pub type Magnitude = Quantity where 0 <= it <= 1_000_000
+pub type Sensitivity = Quantity where -1_000 <= it <= 1_000
+pub type Readings = List<Reading> where 2 <= it.size <= 1_000
+
+pub type Hertz = Decimal(2)
+pub type Frequency = Hertz where 0 < it <= 1_000_000
+
+// A size is divided by the root of `divisor_squared` to give a standard deviation (GUM 4.3).
+pub table Distribution | label: Str      | divisor: Str | divisor_squared: Int {
+  normal               | "Normal, k = 1" | "1"          | 1
+  normal_k2            | "Normal, k = 2" | "2"          | 4
+  normal_k3            | "Normal, k = 3" | "3"          | 9
+  rectangular          | "Rectangular"   | "√3"         | 3
+  triangular           | "Triangular"    | "√6"         | 6
+  u_shaped             | "U-shaped"      | "√2"         | 2
+}
+
+pub data Stated { size: Magnitude, distribution: Distribution }
+
+// How large a doubt is. That's either stated, as on a certificate, or seen in repeated readings.
+pub type Spread = stated(Stated) | readings(Readings)
+
+// A band includes both of its ends.
+pub data Band { from: Frequency, to: Frequency, spread: Spread } where from <= to
+
+// The sensitivity is the effect on the result, in decibels for each of the source's own units.
+pub data Source { key id: Int, name: Text, unit: Text, sensitivity: Sensitivity, bands: List<Band> }
+
+pub Distribution is Json
+pub Stated is Json
+pub Spread is Json
+pub Band is Json
+pub Source is Json
+
+pub fn Band.includes(self, frequency: Hertz) -> Bool { @from <= frequency <= @to }
+
+// Returns the lowest frequency of some stretch that two of the bands share.
+pub fn Source.overlap(self) -> Hertz? {
+  claim if result is none {
+    every frequency: Hertz {
+      every j in 0..@bands.size {
+        every i in 0..j {
+          not (@bands[i].includes(frequency) and @bands[j].includes(frequency))
+        }
+      }
+    }
+  }
+
+  claim if result is some(frequency) {
+    any j in 0..@bands.size {
+      any i in 0..j {
+        @bands[i].includes(frequency) and @bands[j].includes(frequency)
+      }
+    }
+  }
+
+  for j, later in @bands {
+    for i in 0..j {
+      earlier = @bands[i]
+      start = max(earlier.from, later.from)
+      if start <= min(earlier.to, later.to) { return start }
+    }
+  }
+
+  none
+}
+
+pub fn Source.band_at(self, frequency: Hertz) -> Band? {
+  claim (result is none) == (every band in @bands { frequency < band.from or band.to < frequency })
+  claim if result is some(band) { @bands.has(band) and band.from <= frequency <= band.to }
+
+  @bands.first_where(band => band.includes(frequency))
+}
+
+// The square of the standard deviation, in millionths of the source's own unit.
+pub fn Spread.variance(self) -> Fraction {
+  match self {
+    :stated(stated) => {
+      square_of(stated.size.units, 1).times(Fraction(1, stated.distribution.divisor_squared))
+    }
+    :readings(readings) => variance_of_mean(readings)
+  }
+}
+
+// This is s²/n (GUM 4.2). Each distance from the mean is taken n times, which keeps it whole.
+fn variance_of_mean(readings: Readings) -> Fraction {
+  n = readings.size
+  total = readings.sum(reading => reading.units)
+  var squares = Integer.from_int(0)
+  for reading in readings {
+    invariant squares.value() >= 0
+
+    distance = n * reading.units - total
+    squares = squares.add(Integer.from_int(distance).mul_int(distance))
+  }
+
+  Fraction.over(squares, Integer.from_int(n * n * n * (n - 1)))
+}
+
+// The square of the standard deviation that a spread gives the result, in millionths of a decibel.
+pub fn effect_of(spread: Spread, sensitivity: Sensitivity) -> Fraction {
+  spread.variance().times(square_of(sensitivity.units, 1_000_000))
+}

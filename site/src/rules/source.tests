@@ -1,0 +1,51 @@
+fn stated(size: Magnitude, distribution: Distribution) -> Spread {
+  :stated(Stated { size, distribution })
+}
+
+// The standard deviation in millionths of a decibel, rounded down.
+fn deviation(spread: Spread, sensitivity: Sensitivity = 1) -> Int? {
+  effect_of(spread, sensitivity).root_down().to_int()
+}
+
+fn with_bands(ranges: [(Frequency, Frequency)]) -> Source {
+  bands = ranges.map(((from, to)) => Band { from, to, spread: stated(1, :normal) })
+  Source { id: 1, name: "Noise", unit: "dB", sensitivity: 1, bands }
+}
+
+test "each distribution has the divisor that the GUM gives it" {
+  expect deviation(stated(1, :normal)) == 1_000_000
+  expect deviation(stated(1, :normal_k2)) == 500_000
+  expect deviation(stated(1, :normal_k3)) == 333_333
+  expect deviation(stated(1, :rectangular)) == 577_350
+  expect deviation(stated(1, :triangular)) == 408_248
+  expect deviation(stated(1, :u_shaped)) == 707_106
+}
+
+test "the sensitivity converts to decibels, whatever its sign" {
+  expect deviation(stated(3, :normal_k2), sensitivity: -0.004) == 6_000
+}
+
+test "the twenty temperatures of GUM 4.4.3 have a mean whose deviation is 0.333" {
+  readings: Readings = [
+    96.90, 98.18, 98.25, 98.61, 99.03, 99.49, 99.56, 99.74, 99.89, 100.07,
+    100.33, 100.42, 100.68, 100.95, 101.11, 101.20, 101.57, 101.84, 102.36, 102.72,
+  ]
+  expect deviation(:readings(readings)) == 332_915
+}
+
+test "two readings give half their difference, and equal ones give nothing" {
+  expect deviation(:readings([-26.02, -26.06])) == 20_000
+  expect deviation(:readings([5, 5, 5])) == 0
+}
+
+test "a band includes both of its ends, and nothing beyond them" {
+  source = with_bands([(100, 200), (400, 800)])
+  expect source.band_at(100)?.to == 200 and source.band_at(200)?.to == 200
+  expect source.band_at(400)?.to == 800
+  expect source.band_at(99.99) is none and source.band_at(200.01) is none
+}
+
+test "bands that only touch still overlap" {
+  expect with_bands([(1_000, 5_000), (20, 1_000)]).overlap() == 1_000
+  expect with_bands([(20, 999.99), (1_000, 5_000)]).overlap() is none
+}
