@@ -1,6 +1,4 @@
-fn pair(first: Int, second: Int, coefficient: Coefficient) -> Correlation {
-  Correlation { first, second, coefficient }
-}
+import ./samples { pair }
 
 test "two sources that both follow a third can't be opposed, or even independent" {
   expect conflict([pair(1, 2, 0.9), pair(1, 3, 0.9), pair(2, 3, -0.9)]) == [1, 2, 3]

@@ -1,0 +1,150 @@
+// A whole budget, and the check that every one has to pass. The page only ever holds a `Budget`, so
+// nothing that's typed, opened from a file or found in storage can get round these rules.
+import json { Json }
+import unicode
+import ./correlation { Correlation, Hundredths, is_possible }
+import ./rounding { Decibels }
+import ./source { Frequency, Hertz, Source }
+
+pub const max_sources = 60
+pub const max_frequencies = 60
+
+pub type Coverage = Hundredths where 1 <= it <= 10
+pub type Target = Decibels where 0 < it <= 100
+
+// What someone has entered, which may break the rules. `coverage` is the factor k, and `target` is
+// the largest expanded uncertainty that they would like to report.
+pub data Sheet {
+  title: Text,
+  frequencies: List<Frequency>,
+  coverage: Coverage,
+  target: Target,
+  sources: List<Source>,
+  correlations: List<Correlation>,
+}
+
+pub Sheet is Json
+
+pub type Budget = Sheet where flaw_in(it) is none
+
+pub type Flaw =
+  | no_frequencies
+  | too_many_frequencies
+  | frequencies_out_of_order
+  | too_many_sources
+  | listed_twice(name: Text)
+  | overlap(name: Text, at: Hertz)
+  | unknown_source
+  | linked_to_itself(id: Int)
+  | linked_twice(first: Int, second: Int)
+  | impossible(ids: List<Int>)
+
+pub fn checked(take sheet: Sheet) -> Budget {
+  claim succeeds == (flaw_in(sheet) is none)
+  claim if succeeds { result == sheet }
+
+  if flaw_in(sheet) is some(flaw) { fail flaw }
+  sheet
+}
+
+// No source is there twice, whether under one id or under one name in another case.
+pub spec fn are_distinct(sources: [Source]) -> Bool {
+  every j in 0..sources.size {
+    every i in 0..j {
+      sources[i].id != sources[j].id
+        and unicode.name_key(sources[i].name) != unicode.name_key(sources[j].name)
+    }
+  }
+}
+
+// Each correlation is between two different sources of the budget, and no pair has a second one.
+pub spec fn are_well_linked(pairs: [Correlation], sources: [Source]) -> Bool {
+  every j, pair in pairs {
+    pair.first != pair.second
+      and (any source in sources { source.id == pair.first })
+      and (any source in sources { source.id == pair.second })
+      and (every i in 0..j { not pairs[i].links(pair.first, pair.second) })
+  }
+}
+
+pub fn flaw_in(sheet: Sheet) -> Flaw? {
+  claim if result is none {
+    sheet.frequencies.size > 0
+      and are_distinct(sheet.sources)
+      and (every source in sheet.sources { source.overlap() is none })
+      and are_well_linked(sheet.correlations, sheet.sources)
+      and is_possible(sheet.correlations)
+  }
+
+  claim if result is some(:impossible(_)) { not is_possible(sheet.correlations) }
+
+  if flaw_in_frequencies(sheet.frequencies) is some(flaw) { return flaw }
+  if flaw_in_sources(sheet.sources) is some(flaw) { return flaw }
+  if flaw_in_links(sheet.correlations, sheet.sources) is some(flaw) { return flaw }
+  Flaw.impossible(try correlation.conflict(sheet.correlations))
+}
+
+fn flaw_in_frequencies(frequencies: [Frequency]) -> Flaw? {
+  if frequencies.is_empty() { return Flaw.no_frequencies }
+  if frequencies.size > max_frequencies { return Flaw.too_many_frequencies }
+  for i in 1..frequencies.size {
+    if frequencies[i - 1] >= frequencies[i] { return Flaw.frequencies_out_of_order }
+  }
+
+  none
+}
+
+fn flaw_in_sources(sources: [Source]) -> Flaw? {
+  claim if result is none {
+    are_distinct(sources) and (every source in sources { source.overlap() is none })
+  }
+
+  claim result is not some(:impossible(_))
+
+  if sources.size > max_sources { return Flaw.too_many_sources }
+  names = sources.map(source => unicode.name_key(source.name))
+  for j, source in sources {
+    for i in 0..j {
+      if sources[i].id == source.id or names[i] == names[j] {
+        return Flaw.listed_twice(source.name)
+      }
+    }
+
+    if source.overlap() is some(at) { return Flaw.overlap(source.name, at) }
+  }
+
+  none
+}
+
+fn flaw_in_links(pairs: [Correlation], sources: [Source]) -> Flaw? {
+  claim (result is none) == are_well_linked(pairs, sources)
+  claim result is not some(:impossible(_))
+
+  for j, pair in pairs {
+    if pair.first == pair.second { return Flaw.linked_to_itself(pair.first) }
+    if not sources.any(it => it.id == pair.first) or not sources.any(it => it.id == pair.second) {
+      return Flaw.unknown_source
+    }
+
+    if pairs[..j].any(it => it.links(pair.first, pair.second)) {
+      return Flaw.linked_twice(pair.first, pair.second)
+    }
+  }
+
+  none
+}
+
+pub fn Sheet.source(self, id: Int) -> Source? { @sources.first_where(source => source.id == id) }
+
+// Replaces the source that has this one's id, or else adds it. So saving twice adds just one.
+pub fn Sheet.put_source(edit self, take source: Source) {
+  match @sources.find_where(it => it.id == source.id) {
+    some(position) => @sources[position] = source
+    none => @sources.push(source)
+  }
+}
+
+pub fn Sheet.remove_source(edit self, id: Int) {
+  @sources.retain(source => source.id != id)
+  @correlations.retain(pair => not pair.involves(id))
+}

@@ -1,0 +1,41 @@
+// Small budgets for the tests to share.
+import ./budget { Budget, Sheet }
+import ./correlation { Coefficient, Correlation }
+import ./source { Band, Distribution, Frequency, Magnitude, Sensitivity, Source, Stated }
+
+pub fn band(
+  from: Frequency,
+  to: Frequency,
+  size: Magnitude,
+  distribution: Distribution = :normal,
+) -> Band {
+  Band { from, to, spread: :stated(Stated { size, distribution }) }
+}
+
+// A source that applies from 20 Hz to 20 kHz.
+pub fn doubt(
+  id: Int,
+  size: Magnitude,
+  distribution: Distribution = :normal,
+  sensitivity: Sensitivity = 1,
+) -> Source {
+  Source {
+    id,
+    name: "Source {id}",
+    unit: "dB",
+    sensitivity,
+    bands: [band(20, 20_000, size, distribution)],
+  }
+}
+
+pub fn pair(first: Int, second: Int, coefficient: Coefficient) -> Correlation {
+  Correlation { first, second, coefficient }
+}
+
+pub fn sheet_of(sources: List<Source>, correlations: List<Correlation> = []) -> Sheet {
+  Sheet { title: "Test", frequencies: [1_000], coverage: 2, target: 0.1, sources, correlations }
+}
+
+pub fn budget_of(sources: List<Source>, correlations: List<Correlation> = []) -> Budget {
+  Budget.of(sheet_of(sources, correlations)) else panic("the sample breaks a rule")
+}
