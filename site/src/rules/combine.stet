@@ -1,0 +1,142 @@
+// Combines the sources that apply at one frequency.
+import big { Integer }
+import ./budget { Budget, Coverage, are_distinct }
+import ./correlation { Coefficient, Correlation }
+import ./fraction { Fraction }
+import ./rounding { Decibels, is_rounded_up }
+import ./source { Band, Hertz, Source, effect_of }
+import ./term { grains, is_own_term, is_shared_term }
+
+// A source at one frequency. `square` is its variance in the result, and `term` is that in grains.
+pub type Line {
+  pub readonly source: Source,
+  pub readonly band: Band,
+  pub readonly square: Fraction,
+  pub readonly term: Integer,
+}
+  claim @square == effect_of(@band.spread, @source.sensitivity)
+  claim is_own_term(@term.value(), @square)
+
+// What a correlation adds at one frequency, which may be less than nothing.
+pub type Link {
+  pub readonly first: Line,
+  pub readonly second: Line,
+  pub readonly coefficient: Coefficient,
+  pub readonly term: Integer,
+}
+  claim is_shared_term(
+    @term.value(),
+    in_effect(@coefficient, @first, @second),
+    @first.square,
+    @second.square,
+  )
+
+pub type Combination {
+  pub readonly frequency: Hertz,
+  pub readonly lines: List<Line>,
+  pub readonly links: List<Link>,
+  pub readonly total: Integer,
+}
+  claim @total.value()
+    == @lines.sum(line => line.term.value()) + @links.sum(link => link.term.value())
+
+// Two sources that rise together pull the result opposite ways if their sensitivities' signs
+// differ.
+fn in_effect(coefficient: Coefficient, a: Line, b: Line) -> Coefficient {
+  if (a.source.sensitivity < 0) == (b.source.sensitivity < 0) { coefficient } else { -coefficient }
+}
+
+spec fn applies(source: Source, frequency: Hertz) -> Bool {
+  any band in source.bands { band.from <= frequency <= band.to }
+}
+
+spec fn times_counted(lines: [Line], id: Int) -> Int { lines.count(line => line.source.id == id) }
+
+// Each source counts once within its range and not at all outside it, and nothing else counts.
+pub spec fn counts_once(lines: [Line], sources: [Source], frequency: Hertz) -> Bool {
+  (every source in sources {
+    times_counted(lines, source.id) == if applies(source, frequency) { 1 } else { 0 }
+  })
+    and (every line in lines {
+      sources.has(line.source)
+        and line.source.bands.has(line.band)
+        and line.band.from <= frequency <= line.band.to
+    })
+}
+
+// A correlation counts where both of its sources do.
+pub spec fn links_once(links: [Link], pairs: [Correlation], lines: [Line]) -> Bool {
+  links.map(link => link.pair()) == pairs.filter(
+    pair => lines.any(it => it.source.id == pair.first)
+      and lines.any(it => it.source.id == pair.second)
+  ) and (every link in links { lines.has(link.first) and lines.has(link.second) })
+}
+
+pub fn Link.pair(self) -> Correlation {
+  Correlation { first: @first.source.id, second: @second.source.id, coefficient: @coefficient }
+}
+
+pub fn combine(budget: Budget, frequency: Hertz) -> Combination {
+  claim result.frequency == frequency
+  claim counts_once(result.lines, budget.sources, frequency)
+  claim links_once(result.links, budget.correlations, result.lines)
+
+  lines = lines_at(budget.sources, frequency)
+  links = links_among(lines, budget.correlations)
+  var total = Integer.from_int(0)
+  for line in lines { total = total.add(line.term) }
+  for link in links { total = total.add(link.term) }
+  Combination { frequency, lines, links, total }
+}
+
+fn lines_at(sources: [Source], frequency: Hertz) -> List<Line> {
+  proved require are_distinct(sources)
+  claim counts_once(result, sources, frequency)
+
+  var lines = List<Line>()
+  for done, source in sources {
+    invariant counts_once(lines, sources[..done], frequency)
+    invariant every later in sources[done..] { times_counted(lines, later.id) == 0 }
+
+    band = source.band_at(frequency) else continue
+    square = effect_of(band.spread, source.sensitivity)
+    lines.push(Line { source, band, square, term: term.own_term(square) })
+  }
+
+  lines
+}
+
+fn links_among(lines: [Line], pairs: [Correlation]) -> List<Link> {
+  claim links_once(result, pairs, lines)
+
+  var links = List<Link>()
+  for pair in pairs {
+    first = lines.first_where(line => line.source.id == pair.first) else continue
+    second = lines.first_where(line => line.source.id == pair.second) else continue
+    shared =
+      term.shared_term(in_effect(pair.coefficient, first, second), first.square, second.square)
+    links.push(Link { first, second, coefficient: pair.coefficient, term: shared })
+  }
+
+  links
+}
+
+// The square of k times the combined standard uncertainty, in millionths of a decibel.
+pub fn Combination.square(self, coverage: Coverage) -> Fraction {
+  claim result.top.value() == @total.value() * coverage.units * coverage.units
+  claim result.bottom.value() == grains() * 100 * 100
+
+  // A budget's correlations are possible, so its total is never negative.
+  Fraction.over(@total, term.grains_per_unit()).times(fraction.square_of(coverage.units, 100))
+}
+
+// The figure for the certificate. With a coverage of 1, it's the combined standard uncertainty.
+pub fn Combination.reported(self, coverage: Coverage) -> Decibels {
+  claim is_rounded_up(result, @square(coverage))
+
+  // A certificate never promises more than the budget supports.
+  claim result.units * result.units * grains() * 100 * 100
+    >= @total.value() * coverage.units * coverage.units
+
+  rounding.reported(@square(coverage))
+}

@@ -1,0 +1,89 @@
+import ./budget { Sheet }
+import ./samples { band, budget_of, doubt, pair, sheet_of }
+import ./source { Distribution, Quantity, Stated }
+
+fn expanded(sources: List<Source>, pairs: List<Correlation> = [], at: Hertz = 1_000) -> Decibels {
+  combine(budget_of(sources, pairs), at).reported(2)
+}
+
+test "independent sources combine by their squares, and an exact total isn't rounded" {
+  expect expanded([doubt(1, 0.03), doubt(2, 0.04)]) == 0.1
+  expect expanded([
+    doubt(1, 0.05, :rectangular), doubt(2, 0.05, :rectangular), doubt(3, 0.05, :rectangular),
+  ]) == 0.1
+  expect expanded([]) == 0
+}
+
+test "a doubt that a float would lose still rounds the total up" {
+  speck = doubt(3, 0.000001, sensitivity: 0.000001)
+  expect expanded([doubt(1, 0.03), doubt(2, 0.04), speck]) == 0.11
+}
+
+test "sources that move together add, and cancel if they're opposed or pull opposite ways" {
+  (a, b, reversed) = (doubt(1, 0.03), doubt(2, 0.04), doubt(2, 0.04, sensitivity: -1))
+  expect expanded([a, b], [pair(1, 2, 1)]) == 0.14
+  expect expanded([a, b], [pair(2, 1, -1)]) == 0.02
+  expect expanded([a, reversed], [pair(1, 2, 1)]) == 0.02
+  expect expanded([a, reversed], [pair(1, 2, -1)]) == 0.14
+  expect expanded([doubt(1, 0.07, :u_shaped), doubt(2, 0.07, :u_shaped)], [pair(1, 2, -1)]) == 0
+}
+
+test "outside its range, neither a source nor its correlation counts" {
+  treble = Source { ..doubt(2, 1), bands: [band(2_000, 4_000, 0.04), band(8_000, 8_000, 0.1)] }
+  (sources, pairs) = ([doubt(1, 0.03), treble], [pair(1, 2, 1)])
+  expect expanded(sources, pairs, at: 1_999.99) == 0.06
+  expect expanded(sources, pairs, at: 2_000) == 0.14
+  expect expanded(sources, pairs, at: 8_000) == 0.26
+}
+
+test "the largest budget that's allowed has a total" {
+  sources = List.filled_by(budget.max_sources, id => doubt(id, 1_000_000, sensitivity: 1_000))
+  var pairs = List<Correlation>()
+  for j in 0..sources.size {
+    for i in 0..j { pairs.push(pair(i, j, 1)) }
+  }
+
+  expect combine(budget_of(sources, pairs), 1_000).reported(10) == 600_000_000_000
+}
+
+data Drawn { size: u16, distribution: Distribution, sensitivity: i16 }
+
+// The textbook's double sum, in floats.
+fn plain_variance(drawn: [Drawn], r: fn(Int, Int) -> F64) -> F64 {
+  effects = drawn.map(it => {
+    F64(it.size) / 1e3 * F64(it.sensitivity) / 1e3 / F64(it.distribution.divisor_squared).sqrt()
+  })
+
+  var sum = 0.0
+  for i, a in effects {
+    for j, b in effects { sum += r(i, j) * a * b }
+  }
+
+  sum
+}
+
+test "the total agrees with the textbook's formula" (drawn: [Drawn; 4], r: [Coefficient; 3]) {
+  sources = List.filled_by(
+    4,
+    i => doubt(
+      i,
+      Quantity.units(Int(drawn[i].size) * 1_000),
+      drawn[i].distribution,
+      Quantity.units(Int(drawn[i].sensitivity) * 1_000),
+    ),
+  )
+  pairs: List<Correlation> = [pair(0, 1, r[0]), pair(2, 1, r[1]), pair(0, 2, r[2])]
+  possible = Budget.of(sheet_of(sources, pairs)) else return
+  expected = plain_variance(drawn, (i, j) => match (min(i, j), max(i, j)) {
+    (0, 1) => F64(r[0])
+    (1, 2) => F64(r[1])
+    (0, 2) => F64(r[2])
+    else => if i == j { 1.0 } else { 0.0 }
+  })
+
+  scale = plain_variance(drawn, (i, j) => if i == j { 1.0 } else { 0.0 })
+  expect (combine(possible, 1_000).square(1).to_float() / 1e12).is_near(
+    expected,
+    scale * 1e-12 + 1e-30,
+  )
+}
