@@ -1,0 +1,59 @@
+// The rows of one frequency's table, as the page and the spreadsheet both have them.
+import big { Integer }
+import fields
+import ./rules/budget { Budget }
+import ./rules/combine { Combination, Line, Link }
+import ./wording { TenThousandths }
+
+// A row is a source, or else a correlation, which has no `source_id`. `share` is the row's part of
+// the combined variance, and there's none if that variance is zero.
+pub data Row {
+  id: Text,
+  source_id: Int? = none,
+  name: Text,
+  size: Text,
+  distribution: Text,
+  divisor: Text = "",
+  sensitivity: Text = "",
+  deviation: TenThousandths? = none,
+  share: F64?,
+}
+
+pub Row is fields.Fields
+
+pub fn rows_of(combination: Combination) -> List<Row> {
+  combination.lines.map(line => line_row(line, combination.total))
+    + combination.links.map(link => link_row(link, combination.total))
+}
+
+fn line_row(line: Line, total: Integer) -> Row {
+  (source, spread) = (line.source, line.band.spread)
+  Row {
+    id: "{source.id}",
+    source_id: source.id,
+    name: source.name,
+    size: wording.size(spread, source.unit),
+    distribution: wording.distribution(spread),
+    divisor: wording.divisor(spread),
+    sensitivity: wording.sensitivity(source),
+    deviation: wording.deviation(line.square),
+    share: line.term.divide_to_float(total),
+  }
+}
+
+fn link_row(link: Link, total: Integer) -> Row {
+  Row {
+    id: "{link.first.source.id} with {link.second.source.id}",
+    name: "{link.first.source.name} with {link.second.source.name}",
+    size: "r = {wording.signed(link.coefficient)}",
+    distribution: "Correlation",
+    share: link.term.divide_to_float(total),
+  }
+}
+
+// The names of the sources whose ranges don't include this frequency.
+pub fn left_out(budget: Budget, combination: Combination) -> List<Text> {
+  budget.sources
+    .filter(source => not combination.lines.any(line => line.source.id == source.id))
+    .map(source => source.name)
+}

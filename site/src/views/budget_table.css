@@ -1,0 +1,14 @@
+.budget-table { display: grid; gap: 0.5rem; grid-template-columns: minmax(0, 1fr); }
+.name { display: inline-flex; align-items: baseline; gap: 0.5rem; }
+.share { display: inline-flex; align-items: center; gap: 0.4rem; }
+.track { display: flex; width: 3.5rem; height: 0.5rem; border-radius: 2px; background: var(--muted); }
+.fill { border-radius: 2px; background-color: var(--tone); }
+.percent { min-width: 3.2em; }
+.left-out { margin: 0; font-size: 0.85rem; }
+
+.totals { display: grid; gap: 0.15rem; margin: 0; }
+.totals div { display: flex; justify-content: space-between; align-items: baseline; gap: 1rem; padding: 0.25rem 0.6rem; }
+.totals dt { color: inherit; font-size: inherit; }
+.totals dd { margin: 0; font-variant-numeric: tabular-nums; white-space: nowrap; }
+.totals .expanded { border-radius: var(--radius); background: var(--muted); font-weight: 600; padding-block: 0.5rem; }
+.totals .expanded dd { font-size: 1.3rem; }

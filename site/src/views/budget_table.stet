@@ -1,0 +1,89 @@
+// The itemized table for one frequency, and its totals.
+import extra/data_table { column }
+import ../rows { Row }
+import ../rules/combine { Combination }
+import ../state
+import ../wording
+import ./swatch { Swatch, tone_of }
+
+const columns = [
+  column("name", "Source"),
+  column("size", "Size", sortable: false),
+  column("distribution", "Distribution", sortable: false),
+  column("divisor", "Divisor", sortable: false),
+  column("sensitivity", "Sensitivity", sortable: false),
+  column("deviation", "Std. dev. (dB)", numeric: true),
+  column("share", "Share", numeric: true),
+]
+
+pub view BudgetTable(combination: Combination) {
+  live table = data_table.table(
+    rows.rows_of(combination),
+    row => row.id,
+    columns,
+    data_table.Query { page_size: 2_000 },
+  )
+  live left_out = rows.left_out(state.budget, combination)
+
+  <div class="budget-table">
+    if combination.lines.is_empty() {
+      <p class="empty">
+        "No source applies at {wording.hertz(combination.frequency)}, so there's nothing to report."
+      </p>
+    } else {
+      <data_table.Table table={@table} label="Budget at {wording.hertz(combination.frequency)}">
+        view cell(row, field) {
+          match field {
+            "name" => <Name row={row}/>
+            "deviation" => if row.deviation is some(deviation) { "{deviation}" }
+            "share" => <Share row={row}/>
+            else => "{@table.cell_text(row, field)}"
+          }
+        }
+      </data_table.Table>
+      <Totals combination={combination}/>
+    }
+    if not @left_out.is_empty() {
+      <p class="left-out muted">
+        "Out of range here, and not counted: {wording.listed(@left_out)}."
+      </p>
+    }
+  </div>
+}
+
+view Name(row: Row) {
+  <span class="name" class.muted={row.source_id is none}>
+    if row.source_id is some(id) { <Swatch id={id}/> } else { <span class="swatch hatched"></span> }
+    {row.name}
+  </span>
+}
+
+view Share(row: Row) {
+  share = row.share else return
+
+  <span class="share">
+    <span class="track">
+      <span
+        class="fill tone-{tone_of(row.source_id else 0)}"
+        class.hatched={row.source_id is none}
+        style.width="{min(share.abs(), 1.0) * 100.0}%"
+      ></span>
+    </span>
+    <span class="percent">{wording.percent(share)}</span>
+  </span>
+}
+
+view Totals(combination: Combination) {
+  coverage = state.budget.coverage
+
+  <dl class="totals">
+    <div>
+      <dt>"Combined standard uncertainty"</dt>
+      <dd>"{wording.deviation(combination.square(1))} dB"</dd>
+    </div>
+    <div class="expanded">
+      <dt>"Expanded uncertainty, k = {wording.plain(coverage)}, rounded up"</dt>
+      <dd>"±{wording.decibels(combination.reported(coverage))}"</dd>
+    </div>
+  </dl>
+}

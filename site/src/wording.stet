@@ -1,0 +1,84 @@
+// How numbers and sizes are written on the page.
+import ./rules/fraction { Fraction }
+import ./rules/rounding { Decibels }
+import ./rules/source { Hertz, Source, Spread }
+
+// A number without its trailing zeros, as it would be typed.
+pub fn plain<D: Decimal>(number: D) -> Text {
+  var text = number.text()
+  while text.has('.') and (text.ends_with("0") or text.ends_with(".")) {
+    text.truncate(text.size - 1)
+  }
+
+  text
+}
+
+pub fn signed<D: Decimal>(number: D) -> Text { plain(number).replace("-", "−") }
+
+type Kilohertz = Decimal(5)
+pub type TenThousandths = Decimal(4)
+
+pub fn hertz(frequency: Hertz) -> Text {
+  if frequency < 1_000 {
+    "{plain(frequency)} Hz"
+  } else {
+    "{plain(Kilohertz.units(frequency.units))} kHz"
+  }
+}
+
+// A frequency as an axis has it, such as 250 or 12.5k.
+pub fn short_hertz(frequency: Hertz) -> Text { hertz(frequency).replace(" ", "").replace("Hz", "") }
+
+pub fn decibels(figure: Decibels) -> Text { "{rounding.figure_text(figure)} dB" }
+
+// One line's standard deviation, given its square. Like every uncertainty, it's rounded upward.
+pub fn deviation(square: Fraction) -> TenThousandths {
+  root =
+    square.times(Fraction(1, 10_000)).root_up().to_int() else panic("a source's size has limits")
+  TenThousandths.units(root)
+}
+
+pub fn percent(share: F64) -> Text { "{(share * 100.0).to_fixed(1).replace("-", "−")}%" }
+
+pub fn size(spread: Spread, unit: Str) -> Text {
+  match spread {
+    :stated(stated) => "±{plain(stated.size)} {unit}".trim()
+    :readings(readings) =>
+      "s = {rounding.figure_text(scatter(spread, readings.size))} {unit}".trim()
+  }
+}
+
+// The standard deviation of a single reading, whose square is n times that of their mean.
+fn scatter(spread: Spread, count: Size) -> Decibels {
+  rounding.reported(spread.variance().times(Fraction(count, 1)))
+}
+
+pub fn distribution(spread: Spread) -> Text {
+  match spread {
+    :stated(stated) => stated.distribution.label
+    :readings(readings) => "Mean of {readings.size}"
+  }
+}
+
+pub fn divisor(spread: Spread) -> Text {
+  match spread {
+    :stated(stated) => stated.distribution.divisor
+    :readings(readings) => "√{readings.size}"
+  }
+}
+
+pub fn sensitivity(source: Source) -> Text {
+  if source.unit == "dB" { return signed(source.sensitivity) }
+  "{signed(source.sensitivity)} dB{if source.unit.is_empty() { "" } else { "/" }}{source.unit}"
+}
+
+// Joins names as a sentence would: "A, B and C".
+pub fn listed(names: [Text]) -> Text {
+  if names.size < 2 { return names.join("") }
+  "{names[..names.size - 1].join(", ")} and {names[names.size - 1]}"
+}
+
+expect hertz(31.5) == "31.5 Hz" and hertz(12_500) == "12.5 kHz" and hertz(10_000) == "10 kHz"
+expect short_hertz(100) == "100" and short_hertz(1_000) == "1k"
+expect deviation(Fraction(10_000 * 10_000 + 1, 1)) == 0.0101
+expect listed(["A"]) == "A" and listed(["A", "B", "C"]) == "A, B and C"
