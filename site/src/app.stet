@@ -1,14 +1,19 @@
 // An uncertainty budget for a microphone's calibration.
+import widgets/tabs
 import ./state
 import ./views/budget_table { BudgetTable }
+import ./views/spectrum { Spectrum }
 import ./wording
 
 view Page() {
   <main class="page">
     <h1>{state.budget.title}</h1>
-    <section class="panel">
-      <h2>"Budget at {wording.hertz(state.current.frequency)}"</h2>
-      <BudgetTable combination={state.current}/>
-    </section>
+    <Spectrum/>
+    <tabs.Panel id="frequencies" class="pair">
+      <section class="panel">
+        <h2>"Budget at {wording.hertz(state.current.frequency)}"</h2>
+        <BudgetTable combination={state.current}/>
+      </section>
+    </tabs.Panel>
   </main>
 }

@@ -1,5 +1,8 @@
 // The example's figures in the page tests were worked out separately, from the GUM's formulas.
 import test_tabs { css, open_tab }
+import ./helpers { choose, figures, open_with, style }
+import ./rules/budget { Sheet }
+import ./rules/samples { doubt, pair, sheet_of }
 
 with test_tabs
 
@@ -20,4 +23,43 @@ test "the example opens at its worst frequency, with every line converted" {
   ]
   expect tab.texts(css(".totals dd")) == ["0.0844 dB", "±0.17 dB"]
   expect tab.is_visible("Out of range here, and not counted: Leakage at the vent.")
+}
+
+test "the chart has each frequency's figure, and marks those over the target" {
+  tab = open_tab("/")
+  expect figures(tab).join(" ")
+    == "0.16 0.11 0.068 0.058 0.058 0.058 0.058 0.076 0.12 0.13 0.16 0.17"
+  expect tab.texts(css(".figure.over")) == ["0.16", "0.16", "0.17"]
+  expect tab.is_visible("Over the target of 0.14 dB at 31.5 Hz, 16 kHz and 20 kHz")
+}
+
+test "a bar is as tall as its figure, and is split by the squares" {
+  // The squares are 9 and 16, and the correlation adds 24, for a total of 0.14 dB.
+  sheet = sheet_of([doubt(1, 0.03), doubt(2, 0.04)], [pair(1, 2, 1)])
+  tab = open_with(Sheet { ..sheet, target: 0.2 })
+  expect style(tab, ".bar") == "height: 70%;" and style(tab, ".target") == "bottom: 100%;"
+  expect style(tab, ".part.tone-1") == "height: 32.7%;"
+  expect style(tab, ".part.hatched") == "height: 49%;"
+  expect tab.is_visible("Within the target of 0.2 dB at every frequency")
+}
+
+test "choosing a bar shows the sources that apply there" {
+  tab = open_tab("/")
+  choose(tab, "31.5")
+  expect tab.is_visible("Budget at 31.5 Hz")
+  expect tab.texts(css("tbody tr"))[5]
+    == "Leakage at the vent ±0.12 dB Rectangular √3 1 0.0693 78.3%"
+  expect tab.is_visible(
+    "Out of range here, and not counted: Microphone spacing and Standing waves."
+  )
+  tab.press("right")
+  expect tab.texts(css(".totals dd")) == ["0.0504 dB", "±0.11 dB"]
+}
+
+test "a frequency with no sources has no figure, and isn't said to be within the target" {
+  tab = open_with(Sheet { ..sheet_of([doubt(1, 0.05)]), frequencies: [10, 1_000] })
+  expect figures(tab) == ["–", "0.10"]
+  expect tab.is_visible("Within the target of 0.1 dB, but no source applies at 10 Hz")
+  choose(tab, "10")
+  expect tab.is_visible("No source applies at 10 Hz, so there's nothing to report.")
 }

@@ -3,15 +3,21 @@ import storage
 import ./example
 import ./rules/budget { Budget }
 import ./rules/combine { Combination }
+import ./rules/source { Hertz }
 
 live saved = storage.slot<Budget>("budget", example.half_inch())
 
 pub live budget = @saved.value
 pub live combinations = @budget.frequencies.map(frequency => combine.combine(@budget, frequency))
 
-// The page opens at the frequency whose uncertainty is largest.
-pub live current: Combination = worst(@combinations)
+// Until someone chooses a frequency, the page shows the one whose uncertainty is largest.
+var chosen_frequency: Hertz? = none
+
+pub live current: Combination =
+  @combinations.first_where(it => @chosen_frequency == it.frequency) else worst(@combinations)
 
 fn worst(all: [Combination]) -> Combination {
   all.max_by(it => it.square(1).to_float()) else panic("a budget has a frequency")
 }
+
+pub fn choose_frequency(frequency: Hertz) { @chosen_frequency = frequency }

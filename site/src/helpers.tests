@@ -1,0 +1,21 @@
+// Steps that the page tests share.
+import json
+import test_tabs { BrowserTab, css, open_blank_tab }
+import ./rules/budget { Sheet }
+
+// Opens the page as someone would who had saved this budget.
+pub fn open_with(sheet: Sheet) -> BrowserTab {
+  tab = open_blank_tab()
+  tab.visit("/")
+  tab.store(:local, "budget", json.encode(sheet))
+  tab.reload()
+  tab
+}
+
+pub fn choose(tab: BrowserTab, tick: Str) { tab.click(css(".tick", text: tick)) }
+
+pub fn figures(tab: BrowserTab) -> List<Text> { tab.texts(css(".figure")) }
+
+pub fn style(tab: BrowserTab, selector: Str) -> Text {
+  tab.attribute(css(selector), "style") else ""
+}

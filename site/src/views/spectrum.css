@@ -1,0 +1,51 @@
+.chart { --plot: 9.5rem; --above: 1.7rem; display: flex; }
+.chart :global([role=tablist]) { flex: 1; min-width: 0; gap: 0; overflow-x: auto; border: 0; box-shadow: none; }
+
+.chart :global([role=tab]) {
+  display: flex;
+  flex: 1 0 1.7rem;
+  flex-direction: column;
+  align-items: stretch;
+  gap: 0;
+  height: auto;
+  min-width: 0;
+  padding: var(--above) 0 0;
+  border: 0;
+  border-radius: var(--radius);
+  box-shadow: none;
+  position: relative;
+  outline-offset: -2px;
+}
+
+.chart :global([role=tab]:hover), .chart :global([role=tab][aria-selected=true]) { background: var(--muted); }
+.chart :global([role=tab][aria-selected=true]) .tick { background: var(--primary); color: var(--primary-foreground); }
+
+.plot { position: relative; height: var(--plot); border-bottom: 1px solid var(--muted-foreground); }
+.target { position: absolute; inset-inline: 0; border-top: 1.5px dashed var(--over); }
+.bar { position: absolute; bottom: 0; left: 50%; translate: -50%; width: min(62%, 4rem); display: flex; flex-direction: column-reverse; }
+.part { background-color: var(--tone); }
+.part.hatched { background-color: var(--sheet); }
+.tick { padding: 0.25rem 0; border-radius: 0 0 var(--radius) var(--radius); font-size: 0.85rem; }
+
+.figure {
+  position: absolute;
+  bottom: calc(100% + 2px);
+  left: 50%;
+  translate: -50%;
+  padding: 0 0.2em;
+  border-radius: 3px;
+  background: var(--sheet);
+  color: var(--foreground);
+  font-size: 0.85rem;
+  font-variant-numeric: tabular-nums;
+}
+
+.figure.over { color: var(--over); font-weight: 700; }
+
+.axis { position: relative; width: 3.2rem; height: var(--plot); margin-top: var(--above); color: var(--over); }
+.axis span { position: absolute; left: 0.4rem; translate: 0 50%; display: grid; font-size: 0.8rem; line-height: 1.2; }
+
+@media (max-width: 40rem) {
+  .figure, .tick { font-size: 0.6rem; padding-inline: 0; }
+  .axis { display: none; }
+}

@@ -1,0 +1,68 @@
+// The reported uncertainty at each frequency. Its bars are the tabs that choose a frequency.
+import widgets/tabs
+import ../bars { Bar }
+import ../rules/rounding { Decibels, figure_text }
+import ../state
+import ../wording
+import ./swatch { tone_of }
+
+pub view Spectrum() {
+  live target = state.budget.target
+  live all = state.combinations.map(it => bars.bar_of(it, state.budget))
+  live top = max(@target, @all.filter_map(bar => bar.figure).max() else 0)
+
+  <section class="panel" aria-label="All frequencies">
+    <hgroup>
+      <h2 class="headline">{bars.headline(@all, @target)}</h2>
+      <p class="muted">
+        "Expanded uncertainty in dB, k = {wording.plain(state.budget.coverage)}. "
+        "The colors show each source's share. Choose a bar to see its budget."
+      </p>
+    </hgroup>
+    <div class="chart">
+      <tabs.Tabs
+        id="frequencies"
+        aria-label="Frequency"
+        items={state.budget.frequencies}
+        selected={state.current.frequency}
+        on.select={state.choose_frequency(value)}
+      >
+        view label(frequency) {
+          if @all.first_where(it => it.frequency == frequency) is some(bar) {
+            <Column bar={bar} target={@target} top={@top}/>
+          }
+        }
+      </tabs.Tabs>
+      <div class="axis" aria-hidden="true">
+        <span style.bottom="{height(@target, @top)}%">
+          "Target" <b>{wording.plain(@target)}</b>
+        </span>
+      </div>
+    </div>
+  </section>
+}
+
+// A figure's height, in percent of the chart's.
+fn height(figure: Decibels, top: Decibels) -> F64 { (F64(figure) / F64(top) * 100.0).round_to(1) }
+
+view Column(bar: Bar, target: Decibels, top: Decibels) {
+  <span class="plot">
+    <span class="target" style.bottom="{height(target, top)}%"></span>
+    <span class="bar" style.height="{height(bar.figure else 0, top)}%">
+      <span class="figure" class.over={bar.is_over(target)}>
+        if bar.figure is some(figure) { {figure_text(figure)} } else { "–" }
+      </span>
+      for i, part in bar.parts key i {
+        <span
+          class="part tone-{tone_of(part.source_id else 0)}"
+          class.hatched={part.source_id is none}
+          style.height="{(part.share * 100.0).round_to(1)}%"
+        ></span>
+      }
+    </span>
+  </span>
+  <span class="sr-only">
+    if bar.is_over(target) { " dB, over the target, at " } else { " dB at " }
+  </span>
+  <span class="tick">{wording.short_hertz(bar.frequency)}</span>
+}
