@@ -8,6 +8,7 @@
   --font-heading: "Iowan Old Style", Charter, Georgia, "Liberation Serif", serif;
   --paper: light-dark(#f5f2ea, #141513);
   --sheet: light-dark(#fffefb, #1d1f1c);
+  --background: var(--sheet);
   --over: light-dark(#b3371f, #ff9478);
   --within: light-dark(#1d6a58, #74d0b5);
 }
@@ -27,8 +28,18 @@ body { background: var(--paper); }
   background: var(--sheet);
 }
 
-.panel h2 { margin: 0; font-size: 1.3rem; }
+.panel h2 { margin: 0; font-family: var(--font-heading); font-size: 1.35rem; }
 .panel p { margin: 0; }
+
+.pair { display: grid; grid-template-columns: minmax(0, 1fr); gap: 1rem; margin: 0; padding: 0; }
+
+@media (min-width: 72rem) {
+  .pair:has(> :nth-child(2)) { grid-template-columns: minmax(0, 1fr) 25rem; }
+}
+
+/* The tables are dense enough to be seen beside the chart. */
+.panel td { height: auto; padding-block: 0.45rem; }
+.panel :is(td, th):not(:first-child) { padding-inline-start: 0.25rem; }
 
 .tone-0 { --tone: #2a7f6b; }
 .tone-1 { --tone: #8fc4ae; }

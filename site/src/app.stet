@@ -3,6 +3,7 @@ import widgets/tabs
 import ./state
 import ./views/budget_table { BudgetTable }
 import ./views/spectrum { Spectrum }
+import ./views/what_if { WhatIf }
 import ./wording
 
 view Page() {
@@ -14,6 +15,7 @@ view Page() {
         <h2>"Budget at {wording.hertz(state.current.frequency)}"</h2>
         <BudgetTable combination={state.current}/>
       </section>
+      <WhatIf/>
     </tabs.Panel>
   </main>
 }

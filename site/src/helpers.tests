@@ -19,3 +19,5 @@ pub fn figures(tab: BrowserTab) -> List<Text> { tab.texts(css(".figure")) }
 pub fn style(tab: BrowserTab, selector: Str) -> Text {
   tab.attribute(css(selector), "style") else ""
 }
+
+pub fn try_source(tab: BrowserTab, name: Str) { tab.click(css(".who", text: name)) }

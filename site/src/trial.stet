@@ -1,0 +1,23 @@
+// The cut that someone is trying out. It's never saved, and never changes the budget's own tables.
+import ./advice { Prospect }
+import ./rules/improve { Cut }
+import ./state
+
+pub data Trial { source_id: Int, cut: Cut }
+
+var chosen: Trial? = none
+
+pub live prospects = advice.prospects(state.current, state.budget)
+
+// If the chosen source doesn't apply at this frequency, the best one that does is shown, uncut.
+live chosen_prospect = @prospects.first_where(it => @chosen?.source_id == it.id())
+
+pub live prospect: Prospect? = if @chosen_prospect is some(found) {
+  found
+} else {
+  @prospects.first()
+}
+
+pub live cut: Cut = if @chosen_prospect is none { 0 } else { @chosen?.cut else 0 }
+
+pub fn try_cut(source_id: Int, percent: Cut) { @chosen = Trial { source_id, cut: percent } }

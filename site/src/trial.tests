@@ -1,0 +1,88 @@
+import test_tabs { css, open_tab }
+import ./helpers { choose, open_with, try_source }
+import ./rules/budget { Sheet }
+import ./rules/samples { doubt, pair, sheet_of }
+
+with test_tabs
+
+test "the sources are ranked by what reducing each would achieve" {
+  tab = open_tab("/")
+  expect tab.texts(css(".choice")) == [
+    "Reference microphone Cut by 49%",
+    "Standing waves Cut by 64%",
+    "Microphone spacing 0.15 dB at best",
+    "Repeated readings 0.17 dB at best",
+    "Drift of the reference 0.17 dB at best",
+    "Temperature 0.17 dB at best",
+    "Voltage ratio 0.17 dB at best",
+    "Static pressure 0.17 dB at best",
+  ]
+  expect tab.is_visible("Cutting Reference microphone by 49% reaches the target.")
+  expect tab.count(css(".none-reach")) == 0
+}
+
+test "the slider shows the result, and the size that it would take" {
+  tab = open_tab("/")
+  tab.type("Cut, in percent", "48")
+  expect tab.texts(css(".readout")) == ["Cut by 48% ±0.0572 dB instead of ±0.11 dB ±0.15 dB"]
+  tab.type("Cut, in percent", "49")
+  expect tab.texts(css("output")) == ["±0.14 dB"] and tab.count(css("output.over")) == 0
+  expect tab.texts(css(".totals dd")) == ["0.0844 dB", "±0.17 dB"]
+  try_source(tab, "Repeated readings")
+  tab.type("Cut, in percent", "50")
+  expect tab.texts(css(".takes")) == ["Cut by 50% about 24 readings instead of 6"]
+}
+
+test "the page says when one source can't reach the target" {
+  tab = open_tab("/")
+  try_source(tab, "Microphone spacing")
+  expect tab.is_visible(
+    "Improving Microphone spacing alone can't reach the target. Even without it, the result is 0.15 dB."
+  )
+  try_source(tab, "Static pressure")
+  expect tab.has_text(
+    css(".verdict"),
+    "The best is 0.17 dB, at a cut of 49%, since it partly cancels",
+  )
+}
+
+test "the page says when none can" {
+  tab = open_with(sheet_of([doubt(1, 0.06), doubt(2, 0.08)]))
+  expect tab.is_visible("No single source can reach the target at 1 kHz.")
+  expect tab.texts(css(".choice")) == ["Source 2 0.12 dB at best", "Source 1 0.16 dB at best"]
+}
+
+test "where the target is met, the ranking is by what halving would give" {
+  tab = open_tab("/")
+  choose(tab, "1k")
+  expect tab.is_visible(
+    "The target is met here already. Halving Reference microphone would give 0.047 dB."
+  )
+}
+
+test "a cut isn't carried over to another source when its own is out of range" {
+  tab = open_tab("/")
+  try_source(tab, "Standing waves")
+  choose(tab, "16k")
+  expect tab.value("Cut, in percent") == "64"
+  choose(tab, "31.5")
+  expect tab.value("Cut, in percent") == "0"
+  expect tab.is_visible("Cutting Leakage at the vent by 14% reaches the target.")
+}
+
+test "the curve runs from the present total to what's left without the source" {
+  // The axis runs from 0.06 dB at y = 110 to 0.10 dB at y = 10, and the target is halfway.
+  tab = open_with(Sheet { ..sheet_of([doubt(1, 0.03), doubt(2, 0.04)]), target: 0.08 })
+  curve = tab.attribute(css("polyline.chosen"), "points") else ""
+  expect curve.starts_with("10.0,10") and curve.ends_with("390.0,110")
+  expect tab.attribute(css(".goal"), "y1") == "60"
+  try_source(tab, "Source 1")
+  expect tab.attribute(css("circle.tone-0"), "cx") == "390"
+  expect tab.attribute(css("circle.tone-0"), "cy") == "60"
+}
+
+test "sources that cancel exactly have no shares" {
+  tab = open_with(sheet_of([doubt(1, 0.05), doubt(2, 0.05)], [pair(1, 2, -1)]))
+  expect tab.texts(css(".totals dd")) == ["0.0000 dB", "±0 dB"]
+  expect tab.count(css(".percent")) == 0
+}

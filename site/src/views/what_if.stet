@@ -1,0 +1,71 @@
+// Which source is worth reducing at the chosen frequency, with a slider to try it.
+import icons { Icon }
+import ../advice { Prospect }
+import ../rules/improve { Cut }
+import ../state
+import ../trial
+import ../wording
+import ./curves { Curves }
+import ./swatch { Swatch }
+
+pub view WhatIf() {
+  prospect = trial.prospect else return
+
+  <section class="panel" aria-label="What's worth reducing">
+    <h2>"What's worth reducing"</h2>
+    if trial.prospects.all(it => it.needed_cut() is none) {
+      <p class="alert warning none-reach">
+        "No single source can reach the target at {wording.hertz(state.current.frequency)}."
+      </p>
+    }
+    <p class="verdict" class.out-of-reach={prospect.needed_cut() is none} role="status">
+      {prospect.verdict()}
+    </p>
+    <Curves chosen={prospect}/>
+    <Slider prospect={prospect}/>
+    <ol class="ranking">
+      for each in trial.prospects key each.id() {
+        <li><Choice prospect={each} is_chosen={each.id() == prospect.id()}/></li>
+      }
+    </ol>
+  </section>
+}
+
+view Choice(prospect: Prospect, is_chosen: Bool) {
+  reaches = prospect.needed_cut() is not none
+
+  <button
+    class="plain choice"
+    aria-pressed={is_chosen}
+    on.click={trial.try_cut(prospect.id(), prospect.suggested_cut())}
+  >
+    <Swatch id={prospect.id()}/>
+    <span class="who">{prospect.line.source.name}</span>
+    <span class="summary" class.reaches={reaches}>
+      " {prospect.summary()}"
+      <Icon name={if reaches { icons.check } else { icons.x }}/>
+    </span>
+  </button>
+}
+
+view Slider(prospect: Prospect) {
+  figure = prospect.lever.reported(trial.cut)
+
+  <div class="slider">
+    <input
+      type="range"
+      min="0"
+      max="100"
+      aria-label="Cut, in percent"
+      value={trial.cut}
+      on.input={trial.try_cut(prospect.id(), value)}
+    />
+    <div class="readout">
+      <p class="takes">
+        <b>"Cut by {trial.cut}%"</b>
+        <small>" {advice.what_it_takes(prospect.line, trial.cut)}"</small>
+      </p>
+      <output class.over={figure > state.budget.target}>"±{wording.decibels(figure)}"</output>
+    </div>
+  </div>
+}
