@@ -1,7 +1,8 @@
 // The bars of the chart, one for each frequency. Floats only decide where things are drawn.
 import big { Integer }
-import ./rules/budget { Budget }
-import ./rules/combine { Combination }
+import ./rules/budget { Coverage }
+import ./rules/combine { Combination, Line }
+import ./rules/improve { Trial }
 import ./rules/rounding { Decibels }
 import ./rules/source { Hertz }
 import ./wording
@@ -9,27 +10,44 @@ import ./wording
 // A part is a source's square, or else what the correlations add, which has no `source_id`.
 pub data Part { source_id: Int?, share: F64 }
 
-// A frequency at which no source applies has no figure, which isn't the same as having no doubt.
-pub data Bar { frequency: Hertz, figure: Decibels?, parts: List<Part> }
+// `figure` is what would be reported after the trial's cut, and `uncut` is what is reported now. A
+// frequency at which no source applies has neither, which isn't the same as having no doubt.
+pub data Bar { frequency: Hertz, figure: Decibels?, uncut: Decibels?, parts: List<Part> }
 
-pub fn bar_of(combination: Combination, budget: Budget) -> Bar {
+pub fn bar_of(combination: Combination, coverage: Coverage, trial: Trial) -> Bar {
+  frequency = combination.frequency
+  if combination.lines.is_empty() {
+    return Bar { frequency, figure: none, uncut: none, parts: [] }
+  }
+
+  lever = improve.lever_of(combination, trial.source_id, coverage)
   Bar {
-    frequency: combination.frequency,
-    figure: if combination.lines.is_empty() { none } else { combination.reported(budget.coverage) },
-    parts: parts_of(combination),
+    frequency,
+    figure: lever.reported(trial.cut),
+    uncut: combination.reported(coverage),
+    parts: parts_of(combination, trial),
   }
 }
 
 pub fn Bar.is_over(self, target: Decibels) -> Bool { @figure is some(figure) and figure > target }
 
 // Correlations that lower the total get no part. They only make the bar shorter.
-fn parts_of(combination: Combination) -> List<Part> {
-  var terms: List<(Int?, F64)> =
-    combination.lines.map(line => (some(line.source.id), size(line.term)))
-  terms.push((none, combination.links.sum(link => size(link.term))))
-  terms.retain(((_, part)) => part > 0.0)
-  whole = terms.sum(((_, part)) => part)
-  terms.map(((source_id, part)) => Part { source_id, share: part / whole })
+fn parts_of(combination: Combination, trial: Trial) -> List<Part> {
+  var terms: List<(Int?, F64)> = combination.lines.map(line => {
+    (some(line.source.id), size(line.term) * kept(line, trial) * kept(line, trial))
+  })
+
+  shared = combination.links.sum(
+    link => size(link.term) * kept(link.first, trial) * kept(link.second, trial)
+  )
+  terms.push((none, shared))
+  terms.retain(((_, term)) => term > 0.0)
+  whole = terms.sum(((_, term)) => term)
+  terms.map(((source_id, term)) => Part { source_id, share: term / whole })
+}
+
+fn kept(line: Line, trial: Trial) -> F64 {
+  if line.source.id == trial.source_id { F64(100 - trial.cut) / 100.0 } else { 1.0 }
 }
 
 fn size(term: Integer) -> F64 { term.to_float() else panic("a term fits in a float") }

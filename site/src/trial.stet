@@ -1,9 +1,7 @@
 // The cut that someone is trying out. It's never saved, and never changes the budget's own tables.
 import ./advice { Prospect }
-import ./rules/improve { Cut }
+import ./rules/improve { Cut, Trial }
 import ./state
-
-pub data Trial { source_id: Int, cut: Cut }
 
 var chosen: Trial? = none
 
@@ -20,4 +18,8 @@ pub live prospect: Prospect? = if @chosen_prospect is some(found) {
 
 pub live cut: Cut = if @chosen_prospect is none { 0 } else { @chosen?.cut else 0 }
 
+pub live shown = Trial { source_id: @prospect?.id() else 0, cut: @cut }
+
 pub fn try_cut(source_id: Int, percent: Cut) { @chosen = Trial { source_id, cut: percent } }
+
+pub fn end() { @chosen = none }

@@ -1,5 +1,5 @@
 import test_tabs { css, open_tab }
-import ./helpers { choose, open_with, try_source }
+import ./helpers { choose, figures, open_with, style, try_source }
 import ./rules/budget { Sheet }
 import ./rules/samples { doubt, pair, sheet_of }
 
@@ -85,4 +85,26 @@ test "sources that cancel exactly have no shares" {
   tab = open_with(sheet_of([doubt(1, 0.05), doubt(2, 0.05)], [pair(1, 2, -1)]))
   expect tab.texts(css(".totals dd")) == ["0.0000 dB", "±0 dB"]
   expect tab.count(css(".percent")) == 0
+}
+
+test "the chart shows a cut at every frequency, and says that it's only a trial" {
+  tab = open_tab("/")
+  tab.type("Cut, in percent", "50")
+  expect figures(tab)[0] == "0.15"
+    and figures(tab)[5] == "0.047"
+    and figures(tab)[10..] == ["0.12", "0.14"]
+  expect tab.is_visible("What if? Over the target of 0.14 dB at 31.5 Hz")
+  expect tab.is_visible("That's with Reference microphone cut by 50% at every frequency.")
+  tab.click("Show the budget as it is")
+  expect figures(tab)[10..] == ["0.16", "0.17"] and tab.count(css(".uncut")) == 0
+}
+
+test "a cut shrinks the source's part of the bar, and the correlation's" {
+  // Halved, the squares are 9 and 4, and the correlation adds 12. The total falls from 0.14 to
+  // 0.10.
+  tab = open_with(sheet_of([doubt(1, 0.03), doubt(2, 0.04)], [pair(1, 2, 1)]))
+  try_source(tab, "Source 2")
+  expect style(tab, ".uncut") == "height: 100%;" and style(tab, ".bar") == "height: 71.4%;"
+  expect style(tab, ".part.tone-1") == "height: 16%;"
+    and style(tab, ".part.hatched") == "height: 48%;"
 }

@@ -9,6 +9,8 @@ import ./term
 // How much is taken off a source's size, in percent.
 pub type Cut = Int where 0 <= it <= 100
 
+pub data Trial { source_id: Int, cut: Cut }
+
 // A total in three parts, by how each changes when one source is scaled by a factor t. Its own
 // square is multiplied by t², what it shares with others by t, and the rest stays.
 pub data Lever { own: Integer, shared: Integer, rest: Integer, coverage: Coverage }

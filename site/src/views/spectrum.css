@@ -22,7 +22,8 @@
 
 .plot { position: relative; height: var(--plot); border-bottom: 1px solid var(--muted-foreground); }
 .target { position: absolute; inset-inline: 0; border-top: 1.5px dashed var(--over); }
-.bar { position: absolute; bottom: 0; left: 50%; translate: -50%; width: min(62%, 4rem); display: flex; flex-direction: column-reverse; }
+.bar, .uncut { position: absolute; bottom: 0; left: 50%; translate: -50%; width: min(62%, 4rem); display: flex; flex-direction: column-reverse; }
+.uncut { background: var(--muted-foreground); opacity: 0.18; }
 .part { background-color: var(--tone); }
 .part.hatched { background-color: var(--sheet); }
 .tick { padding: 0.25rem 0; border-radius: 0 0 var(--radius) var(--radius); font-size: 0.85rem; }
@@ -49,3 +50,5 @@
   .figure, .tick { font-size: 0.6rem; padding-inline: 0; }
   .axis { display: none; }
 }
+
+mark { padding: 0 0.3em; border-radius: 3px; background: light-dark(#fbe9b0, #54451a); color: var(--foreground); }

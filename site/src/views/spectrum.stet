@@ -3,22 +3,17 @@ import widgets/tabs
 import ../bars { Bar }
 import ../rules/rounding { Decibels, figure_text }
 import ../state
+import ../trial
 import ../wording
 import ./swatch { tone_of }
 
 pub view Spectrum() {
   live target = state.budget.target
-  live all = state.combinations.map(it => bars.bar_of(it, state.budget))
-  live top = max(@target, @all.filter_map(bar => bar.figure).max() else 0)
+  live all = state.combinations.map(it => bars.bar_of(it, state.budget.coverage, trial.shown))
+  live top = max(@target, @all.map(bar => max(bar.figure else 0, bar.uncut else 0)).max() else 0)
 
   <section class="panel" aria-label="All frequencies">
-    <hgroup>
-      <h2 class="headline">{bars.headline(@all, @target)}</h2>
-      <p class="muted">
-        "Expanded uncertainty in dB, k = {wording.plain(state.budget.coverage)}. "
-        "The colors show each source's share. Choose a bar to see its budget."
-      </p>
-    </hgroup>
+    <Heading headline={bars.headline(@all, @target)}/>
     <div class="chart">
       <tabs.Tabs
         id="frequencies"
@@ -42,12 +37,37 @@ pub view Spectrum() {
   </section>
 }
 
+view Heading(headline: Str) {
+  <hgroup>
+    <h2>
+      if trial.cut > 0 { "What if? " } {headline}
+    </h2>
+    if trial.cut > 0 and trial.prospect is some(prospect) {
+      <p class="trying">
+        <mark>
+          "That's with {prospect.line.source.name} cut by {trial.cut}% at every frequency."
+        </mark>
+        " "
+        <button class="link" on.click={trial.end()}>"Show the budget as it is"</button>
+      </p>
+    } else {
+      <p class="muted">
+        "Expanded uncertainty in dB, k = {wording.plain(state.budget.coverage)}. "
+        "The colors show each source's share. Choose a bar to see its budget."
+      </p>
+    }
+  </hgroup>
+}
+
 // A figure's height, in percent of the chart's.
 fn height(figure: Decibels, top: Decibels) -> F64 { (F64(figure) / F64(top) * 100.0).round_to(1) }
 
 view Column(bar: Bar, target: Decibels, top: Decibels) {
   <span class="plot">
     <span class="target" style.bottom="{height(target, top)}%"></span>
+    if bar.uncut != bar.figure {
+      <span class="uncut" style.height="{height(bar.uncut else 0, top)}%"></span>
+    }
     <span class="bar" style.height="{height(bar.figure else 0, top)}%">
       <span class="figure" class.over={bar.is_over(target)}>
         if bar.figure is some(figure) { {figure_text(figure)} } else { "–" }
