@@ -15,7 +15,7 @@ pub fn plain<D: Decimal>(number: D) -> Text {
 
 pub fn signed<D: Decimal>(number: D) -> Text { plain(number).replace("-", "−") }
 
-type Kilohertz = Decimal(5)
+pub type Kilohertz = Decimal(5)
 pub type TenThousandths = Decimal(4)
 
 pub fn hertz(frequency: Hertz) -> Text {

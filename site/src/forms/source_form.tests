@@ -1,0 +1,31 @@
+fn noise(band: BandForm) -> SourceForm {
+  SourceForm { ..blank(1, [20]), name: "Noise", bands: [band] }
+}
+
+const valid = BandForm { row: 3, from: "20", to: "1k", size: "±0,05" }
+
+fn wrong_field(form: SourceForm) -> Text {
+  _ = form.read() catch mistake { return mistake.field }
+  "none"
+}
+
+test "opening a source and saving it changes nothing" (
+  bands: List<Band>,
+  sensitivity: Sensitivity,
+) {
+  source = Source { id: 7, name: "Noise", unit: "Pa", sensitivity, bands }
+  expect of(source).read() == source
+}
+
+test "each mistake names its field" {
+  expect wrong_field(noise(valid)) == "none"
+  expect wrong_field(SourceForm { ..noise(valid), name: " " }) == "name"
+  expect wrong_field(SourceForm { ..noise(valid), sensitivity: "1001" }) == "sensitivity"
+  expect wrong_field(noise(BandForm { ..valid, from: "" })) == "from-3"
+  expect wrong_field(noise(BandForm { ..valid, to: "19" })) == "to-3"
+  expect wrong_field(noise(BandForm { ..valid, size: "-0.05" })) == "size-3"
+  expect wrong_field(noise(BandForm { ..valid, distribution: none, readings: "1.5" }))
+    == "readings-3"
+  expect wrong_field(noise(BandForm { ..valid, distribution: none, readings: "1 2 x" }))
+    == "readings-3"
+}

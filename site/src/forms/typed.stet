@@ -1,0 +1,39 @@
+// Reads numbers as people type them. A comma is a decimal mark, as it is in Denmark.
+import unicode
+import ../rules/source { Frequency, Hertz }
+import ../wording { Kilohertz }
+
+// `field` is the id of the field that's wrong.
+pub data Mistake { field: Text, message: Text }
+
+// A number with more decimals than its type has is refused, and is never rounded.
+pub fn number<D: Decimal>(text: Str) -> D? {
+  D.read(unicode.trim(text).replace(",", ".").replace("−", "-"))
+}
+
+// Reads 250, 250 Hz, 12.5k or 12,5 kHz.
+pub fn frequency(text: Str) -> Frequency? {
+  lower = unicode.trim(text).lower_ascii()
+  digits = (lower.strip_suffix("hz") else lower).trim()
+  if digits.strip_suffix("k") is some(thousands) {
+    return Frequency.of(Hertz.units((try number<Kilohertz>(thousands)).units))
+  }
+
+  // 1,000 and 1.000 are each a thousand in one country and one in another.
+  if digits.replace(",", ".").cut('.') is (_, some(decimals)) and decimals.size > 2 { return none }
+  Frequency.of(try number<Hertz>(digits))
+}
+
+// The items of a list, which has spaces, lines or semicolons between them, or commas with a space.
+pub fn items(text: Str) -> List<Text> {
+  spaced = text.replace(";", " ").replace("\u{a0}", " ")
+  spaced.words()
+    .list()
+    .map(word => Text(word.strip_suffix(",") else word))
+    .filter(word => word != "")
+}
+
+// A name, with single spaces. Two names that look the same then are the same.
+pub fn name(text: Str) -> Text {
+  unicode.trim(text).replace("\u{a0}", " ").words().list().join(" ")
+}
