@@ -29,6 +29,7 @@ body { background: var(--paper); }
 }
 
 .panel h2 { margin: 0; font-family: var(--font-heading); font-size: 1.35rem; }
+.panel > header { display: flex; flex-wrap: wrap; align-items: center; justify-content: space-between; gap: 0.5rem; }
 .panel p { margin: 0; }
 
 .pair { display: grid; grid-template-columns: minmax(0, 1fr); gap: 1rem; margin: 0; padding: 0; }

@@ -1,13 +1,19 @@
-// The budget that's open, and what follows from it.
+// The budget that's open, its history, and what follows from it.
 import storage
+import extra/undo
 import ./example
-import ./rules/budget { Budget }
+import ./rules/budget { Budget, Sheet, checked }
 import ./rules/combine { Combination }
 import ./rules/source { Hertz }
 
-live saved = storage.slot<Budget>("budget", example.half_inch())
+pub var history = undo.History<Budget>.new(max_steps: 200)
+
+// Undoing past another tab's change would erase it.
+live saved =
+  storage.slot<Budget>("budget", example.half_inch(), on.outside_change: @history.clear())
 
 pub live budget = @saved.value
+pub live is_unreadable = @saved.is_unreadable
 pub live combinations = @budget.frequencies.map(frequency => combine.combine(@budget, frequency))
 
 // Until someone chooses a frequency, the page shows the one whose uncertainty is largest.
@@ -21,3 +27,28 @@ fn worst(all: [Combination]) -> Combination {
 }
 
 pub fn choose_frequency(frequency: Hertz) { @chosen_frequency = frequency }
+
+// Makes a change as one step. If that would break a rule, it fails with the flaw and does nothing.
+pub fn change(make_change: pure fn(edit Sheet)) {
+  frequency = @current.frequency
+  before = @saved.change(it => {
+    var sheet: Sheet = it
+    make_change(edit sheet)
+    replace(edit it, checked(sheet))
+  })
+
+  if before != @budget { @history.record(before) }
+
+  // The table stays where the person was working, even if another frequency is now the worst.
+  @chosen_frequency = frequency
+}
+
+pub fn step_back() {
+  var restored: Budget = copy @budget
+  if @history.undo(edit restored) { @saved.set(restored) }
+}
+
+pub fn step_forward() {
+  var restored: Budget = copy @budget
+  if @history.redo(edit restored) { @saved.set(restored) }
+}

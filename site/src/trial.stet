@@ -23,3 +23,10 @@ pub live shown = Trial { source_id: @prospect?.id() else 0, cut: @cut }
 pub fn try_cut(source_id: Int, percent: Cut) { @chosen = Trial { source_id, cut: percent } }
 
 pub fn end() { @chosen = none }
+
+// Once an improvement has been entered, the cut mustn't be taken off a second time.
+task end_when_the_budget_changes {
+  restart on state.budget
+
+  end()
+}

@@ -1,7 +1,7 @@
 // How numbers and sizes are written on the page.
 import ./rules/fraction { Fraction }
 import ./rules/rounding { Decibels }
-import ./rules/source { Hertz, Source, Spread }
+import ./rules/source { Band, Hertz, Source, Spread }
 
 // A number without its trailing zeros, as it would be typed.
 pub fn plain<D: Decimal>(number: D) -> Text {
@@ -28,6 +28,11 @@ pub fn hertz(frequency: Hertz) -> Text {
 
 // A frequency as an axis has it, such as 250 or 12.5k.
 pub fn short_hertz(frequency: Hertz) -> Text { hertz(frequency).replace(" ", "").replace("Hz", "") }
+
+pub fn range(band: Band) -> Text {
+  if band.from == band.to { return hertz(band.from) }
+  "{plain(band.from)}–{plain(band.to)} Hz"
+}
 
 pub fn decibels(figure: Decibels) -> Text { "{rounding.figure_text(figure)} dB" }
 

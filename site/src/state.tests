@@ -1,0 +1,52 @@
+import test_tabs { css, open_tab }
+import ./helpers { figures, open_with, try_source }
+import ./rules/samples { doubt, pair, sheet_of }
+
+with test_tabs
+
+test "the list shows each source's ranges, and where it counts" {
+  tab = open_tab("/")
+  expect tab.texts(css(".ranges"))[5] == "20–49 Hz, 50–99 Hz, 100–200 Hz"
+  expect tab.count(css(".strip.tone-5 .counted")) == 3
+    and tab.count(css(".strip.tone-6 .counted")) == 5
+}
+
+test "a source that counts nowhere is pointed out" {
+  tab = open_with(Sheet { ..sheet_of([doubt(1, 0.05)]), frequencies: [10] })
+  expect tab.is_visible("None of the frequencies")
+}
+
+test "removing a source takes its correlations too, and can be undone and redone" {
+  tab = open_tab("/")
+  expect tab.is_disabled("Undo")
+  tab.click("Remove Standing waves")
+  expect tab.is_visible("Removed Standing waves and its correlations.")
+  expect tab.is_visible("Budget at 20 kHz") and figures(tab)[11] == "0.14"
+  tab.click("Undo")
+  expect figures(tab)[11] == "0.17" and tab.is_disabled("Undo")
+  tab.press("ctrl+shift+z")
+  expect figures(tab)[11] == "0.14"
+  tab.reload()
+  expect figures(tab)[11] == "0.14"
+}
+
+test "a change ends the trial" {
+  tab = open_tab("/")
+  try_source(tab, "Reference microphone")
+  tab.click("Remove Voltage ratio")
+  expect tab.value("Cut, in percent") == "0"
+}
+
+test "two tabs keep each other's changes, and neither can undo the other's" {
+  (first, second) = (open_tab("/"), open_tab("/"))
+  first.click("Remove Temperature")
+  second.click("Remove Voltage ratio")
+  expect first.count(css(".strip")) == 7 and second.count(css(".strip")) == 7
+  expect first.is_disabled("Undo")
+}
+
+test "a saved budget that breaks a rule isn't used" {
+  tab = open_with(sheet_of([doubt(1, 1), doubt(2, 1), doubt(3, 1)], [pair(1, 2, 1), pair(1, 3, 1)]))
+  expect tab.texts(css("h1")) == [example.half_inch().title]
+  expect tab.has_text(css(".alert"), "couldn't be read")
+}

@@ -1,0 +1,32 @@
+// The top of the page: the budget's title, and what can be done to the budget as a whole.
+import icons { Icon }
+import ../state
+
+pub view Toolbar() {
+  <header>
+    <hgroup>
+      <p class="product"><Icon name={icons.mic}/>"Microphone uncertainty budget"</p>
+      <h1>{state.budget.title}</h1>
+    </hgroup>
+    <div class="tools">
+      <button
+        class="ghost icon"
+        aria-label="Undo"
+        data-tip="Undo"
+        disabled={not state.history.can_undo()}
+        on.click={state.step_back()}
+      >
+        <Icon name={icons.undo_2}/>
+      </button>
+      <button
+        class="ghost icon"
+        aria-label="Redo"
+        data-tip="Redo"
+        disabled={not state.history.can_redo()}
+        on.click={state.step_forward()}
+      >
+        <Icon name={icons.redo_2}/>
+      </button>
+    </div>
+  </header>
+}
