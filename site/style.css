@@ -42,6 +42,11 @@ body { background: var(--paper); }
 .panel td { height: auto; padding-block: 0.45rem; }
 .panel :is(td, th):not(:first-child) { padding-inline-start: 0.25rem; }
 
+dialog h2 { font-family: var(--font-heading); overflow-wrap: anywhere; }
+dialog form { max-width: none; gap: 0.7rem; }
+dialog.wide-dialog { width: 46rem; max-width: calc(100vw - 1rem); }
+.hint { margin: 0; color: var(--muted-foreground); font-size: 0.85rem; }
+
 .tone-0 { --tone: #2a7f6b; }
 .tone-1 { --tone: #8fc4ae; }
 .tone-2 { --tone: #e0a030; }

@@ -5,6 +5,7 @@ import widgets/toasts
 import widgets/tooltips
 import ./state
 import ./views/budget_table { BudgetTable }
+import ./views/source_dialog { SourceDialog }
 import ./views/source_list { SourceList }
 import ./views/spectrum { Spectrum }
 import ./views/toolbar { Toolbar }
@@ -35,6 +36,7 @@ view Page() {
       </p>
     }
     <Workbench/>
+    <SourceDialog/>
     <toasts.ToastList/>
     <tooltips.Tooltips/>
   </main>

@@ -1,6 +1,6 @@
 // The example's figures in the page tests were worked out separately, from the GUM's formulas.
 import test_tabs { css, open_tab }
-import ./helpers { choose, figures, open_with, style }
+import ./helpers { budget_rows, choose, figures, open_with, style }
 import ./rules/budget { Sheet }
 import ./rules/samples { doubt, pair, sheet_of }
 
@@ -9,7 +9,7 @@ with test_tabs
 test "the example opens at its worst frequency, with every line converted" {
   tab = open_tab("/")
   expect tab.is_visible("Budget at 20 kHz")
-  expect tab.texts(css(".budget tbody tr")) == [
+  expect budget_rows(tab) == [
     "Reference microphone ±0.11 dB Normal, k = 2 2 1 0.0550 42.5%",
     "Drift of the reference ±0.02 dB Rectangular √3 1 0.0116 1.9%",
     "Temperature ±2 K Rectangular √3 −0.012 dB/K 0.0139 2.7%",
@@ -47,8 +47,7 @@ test "choosing a bar shows the sources that apply there" {
   tab = open_tab("/")
   choose(tab, "31.5")
   expect tab.is_visible("Budget at 31.5 Hz")
-  expect tab.texts(css(".budget tbody tr"))[5]
-    == "Leakage at the vent ±0.12 dB Rectangular √3 1 0.0693 78.3%"
+  expect budget_rows(tab)[5] == "Leakage at the vent ±0.12 dB Rectangular √3 1 0.0693 78.3%"
   expect tab.is_visible(
     "Out of range here, and not counted: Microphone spacing and Standing waves."
   )

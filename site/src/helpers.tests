@@ -21,3 +21,7 @@ pub fn style(tab: BrowserTab, selector: Str) -> Text {
 }
 
 pub fn try_source(tab: BrowserTab, name: Str) { tab.click(css(".who", text: name)) }
+
+pub fn budget_rows(tab: BrowserTab) -> List<Text> { tab.texts(css(".budget tbody tr")) }
+
+pub fn complaint(tab: BrowserTab) -> Text { tab.texts(css("dialog [role=alert]")).join(" ") }

@@ -5,7 +5,7 @@ fn noise(band: BandForm) -> SourceForm {
 const valid = BandForm { row: 3, from: "20", to: "1k", size: "±0,05" }
 
 fn wrong_field(form: SourceForm) -> Text {
-  _ = form.read() catch mistake { return mistake.field }
+  _ = form.read() catch mistake { return mistake.field else "" }
   "none"
 }
 

@@ -3,8 +3,8 @@ import unicode
 import ../rules/source { Frequency, Hertz }
 import ../wording { Kilohertz }
 
-// `field` is the id of the field that's wrong.
-pub data Mistake { field: Text, message: Text }
+// `field` is the id of the field that's wrong, if the mistake is in just one.
+pub data Mistake { field: Text? = none, message: Text }
 
 // A number with more decimals than its type has is refused, and is never rounded.
 pub fn number<D: Decimal>(text: Str) -> D? {

@@ -1,5 +1,6 @@
 .budget-table { display: grid; gap: 0.5rem; grid-template-columns: minmax(0, 1fr); }
-.name { display: inline-flex; align-items: baseline; gap: 0.5rem; white-space: normal; }
+.name { display: inline-flex; align-items: baseline; gap: 0.5rem; white-space: normal; text-align: start; }
+button.name:hover { text-decoration: underline; }
 .share { display: inline-flex; align-items: center; gap: 0.4rem; }
 .track { display: flex; width: 3.5rem; height: 0.5rem; border-radius: 2px; background: var(--muted); }
 .fill { border-radius: 2px; background-color: var(--tone); }

@@ -4,6 +4,7 @@ import ../rows { Row }
 import ../rules/combine { Combination }
 import ../state
 import ../wording
+import ./source_dialog { edit_source }
 import ./swatch { Swatch, tone_of }
 
 const columns = [
@@ -52,10 +53,11 @@ pub view BudgetTable(combination: Combination) {
 }
 
 view Name(row: Row) {
-  <span class="name" class.muted={row.source_id is none}>
-    if row.source_id is some(id) { <Swatch id={id}/> } else { <span class="swatch hatched"></span> }
-    {row.name}
-  </span>
+  if row.source_id is some(id) {
+    <button class="plain name" on.click={edit_source(id)}><Swatch id={id}/>{row.name}</button>
+  } else {
+    <span class="name muted"><span class="swatch hatched"></span>{row.name}</span>
+  }
 }
 
 view Share(row: Row) {

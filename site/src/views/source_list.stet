@@ -6,6 +6,7 @@ import widgets/toasts
 import ../rules/source { Source }
 import ../state
 import ../wording
+import ./source_dialog { edit_source }
 import ./swatch { Swatch, tone_of }
 
 data Entry { id: Int, name: Text, ranges: Text }
@@ -71,6 +72,14 @@ view Strip(id: Int) {
 }
 
 view Actions(entry: Entry) {
+  <button
+    class="ghost icon small"
+    aria-label="Edit {entry.name}"
+    data-tip="Edit"
+    on.click={edit_source(entry.id)}
+  >
+    <Icon name={icons.pencil}/>
+  </button>
   <button
     class="ghost icon small"
     aria-label="Remove {entry.name}"

@@ -1,6 +1,7 @@
 // The top of the page: the budget's title, and what can be done to the budget as a whole.
 import icons { Icon }
 import ../state
+import ./source_dialog { add_source }
 
 pub view Toolbar() {
   <header>
@@ -26,6 +27,9 @@ pub view Toolbar() {
         on.click={state.step_forward()}
       >
         <Icon name={icons.redo_2}/>
+      </button>
+      <button class="primary" on.click={add_source()}>
+        <Icon name={icons.plus}/>"Add a source"
       </button>
     </div>
   </header>

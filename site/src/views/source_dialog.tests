@@ -1,0 +1,97 @@
+import test_tabs { css, open_tab }
+import ../helpers { budget_rows, complaint, figures, open_with }
+import ../rules/budget { Sheet }
+import ../rules/samples { doubt, sheet_of }
+
+with test_tabs
+
+test "a source is added in its own unit, with a decimal comma" {
+  tab = open_with(sheet_of([doubt(1, 0.03)]))
+  tab.click("Add a source")
+  tab.type("Name", "Temperature")
+  tab.type("Unit", "K")
+  tab.type("Sensitivity", "-0,02")
+  tab.type("Distribution", "Normal, k = 2")
+  tab.type("Size (± K)", "4")
+  expect tab.texts(css(".preview output")) == ["0.0400 dB"]
+  tab.click("Save")
+  expect budget_rows(tab)[1] == "Temperature ±4 K Normal, k = 2 2 −0.02 dB/K 0.0400 64.0%"
+  expect figures(tab) == ["0.10"] and tab.count(css("dialog")) == 0
+}
+
+test "repeated readings give the standard deviation of their mean" {
+  tab = open_with(sheet_of([]))
+  tab.click("Add a source")
+  tab.type("Name", "Scatter")
+  tab.type("Distribution", "Repeated readings")
+  tab.type(css("textarea"), "-26,0 -26,1; -26,2")
+  tab.click("Save")
+  expect budget_rows(tab) == ["Scatter s = 0.10 dB Mean of 3 √3 1 0.0578 100.0%"]
+  expect figures(tab) == ["0.12"]
+}
+
+test "a half-filled form points to what's missing, and keeps the rest" {
+  tab = open_tab("/")
+  tab.click("Add a source")
+  tab.type("Name", "Humidity")
+  tab.click("Save")
+  expect complaint(tab).starts_with("The size has to be a number")
+  expect tab.is_focused("Size (± dB)") and tab.value("Name") == "Humidity"
+  tab.type("Size (± dB)", "1")
+  expect complaint(tab) == ""
+}
+
+test "a canceled form changes nothing, and starts afresh" {
+  tab = open_tab("/")
+  tab.click("Edit Temperature")
+  tab.type("Size (± K)", "20")
+  tab.press("escape")
+  tab.click("Edit Temperature")
+  expect tab.value("Size (± K)") == "2"
+  tab.click("Save")
+  expect figures(tab)[11] == "0.17" and tab.is_disabled("Undo")
+}
+
+test "a source can't be added twice" {
+  tab = open_tab("/")
+  tab.click("Add a source")
+  tab.type("Name", " static  PRESSURE")
+  tab.type("Size (± dB)", "0.1")
+  tab.click("Save")
+  expect complaint(tab).starts_with("static PRESSURE is in the budget already")
+  tab.click("Cancel")
+  expect tab.count(css(".strip")) == 9
+}
+
+test "a second range is refused while it overlaps the first" {
+  tab = open_with(Sheet { ..sheet_of([doubt(1, 0.03)]), frequencies: [20_000, 40_000] })
+  tab.click("Edit Source 1")
+  tab.click("Add a range")
+  tab.type(css("#from-1"), "20k")
+  tab.type(css("#to-1"), "40k")
+  tab.type(css("#size-1"), "0.2")
+  tab.click("Save")
+  expect complaint(tab) == "Two ranges include 20 kHz, so Source 1 would count twice there."
+  tab.type(css("#from-1"), "20001")
+  tab.click("Save")
+  expect figures(tab) == ["0.060", "0.40"]
+}
+
+test "removing a range leaves the others as they were" {
+  tab = open_tab("/")
+  tab.click("Edit Leakage at the vent")
+  tab.click("Remove range 2")
+  tab.click("Save")
+  expect tab.texts(css(".ranges"))[5] == "20–49 Hz, 100–200 Hz"
+  expect figures(tab)[..3] == ["0.16", "0.073", "0.068"]
+}
+
+test "entering the size that the page advises reaches the target" {
+  tab = open_tab("/")
+  tab.click(css(".who", text: "Reference microphone"))
+  expect tab.texts(css(".takes")) == ["Cut by 49% ±0.0561 dB instead of ±0.11 dB"]
+  tab.click(css("button.name", text: "Reference microphone"))
+  tab.type(css("#size-3"), "0.0561")
+  tab.click("Save")
+  expect tab.is_visible("Over the target of 0.14 dB at 31.5 Hz") and figures(tab)[11] == "0.14"
+}
