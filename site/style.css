@@ -35,7 +35,7 @@ body { background: var(--paper); }
 .pair { display: grid; grid-template-columns: minmax(0, 1fr); gap: 1rem; margin: 0; padding: 0; }
 
 @media (min-width: 72rem) {
-  .pair:has(> :nth-child(2)) { grid-template-columns: minmax(0, 1fr) 25rem; }
+  .pair:has(> .panel + .panel) { grid-template-columns: minmax(0, 1fr) 25rem; }
 }
 
 /* The tables are dense enough to be seen beside the chart. */

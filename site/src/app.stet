@@ -5,6 +5,7 @@ import widgets/toasts
 import widgets/tooltips
 import ./state
 import ./views/budget_table { BudgetTable }
+import ./views/correlation_list { CorrelationList }
 import ./views/source_dialog { SourceDialog }
 import ./views/source_list { SourceList }
 import ./views/spectrum { Spectrum }
@@ -53,5 +54,6 @@ view Workbench() {
   </tabs.Panel>
   <div class="pair">
     <SourceList/>
+    <CorrelationList/>
   </div>
 }

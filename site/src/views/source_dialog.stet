@@ -28,6 +28,12 @@ view Editor(start: SourceForm) {
   var entry = start
   var mistake: Mistake? = none
 
+  task clear_mistake {
+    restart on @entry
+
+    @mistake = none
+  }
+
   fn save() {
     source = @entry.read() catch wrong {
       @mistake = point_out(wrong)
@@ -49,7 +55,6 @@ view Editor(start: SourceForm) {
     mistake={@mistake}
     on.save={save()}
     on.close={@opened = none}
-    on.input={@mistake = none}
   >
     <div class="about">
       <label>
@@ -72,10 +77,7 @@ view Editor(start: SourceForm) {
         unit={unit_name(@entry)}
         preview={preview(@entry, band)}
         can_remove={@entry.bands.size > 1}
-        on.remove={
-          @entry.bands.retain(it => it.row != band.row)
-          @mistake = none
-        }
+        on.remove={@entry.bands.retain(it => it.row != band.row)}
       />
     }
     <div class="more">
