@@ -1,9 +1,12 @@
 // The top of the page: the budget's title, and what can be done to the budget as a whole.
 import icons { Icon }
 import ../state
+import ./settings_dialog { SettingsDialog }
 import ./source_dialog { add_source }
 
 pub view Toolbar() {
+  var shows_settings = false
+
   <header>
     <hgroup>
       <p class="product"><Icon name={icons.mic}/>"Microphone uncertainty budget"</p>
@@ -28,9 +31,13 @@ pub view Toolbar() {
       >
         <Icon name={icons.redo_2}/>
       </button>
+      <button on.click={@shows_settings = true}>
+        <Icon name={icons.sliders_horizontal}/>"Target and frequencies"
+      </button>
       <button class="primary" on.click={add_source()}>
         <Icon name={icons.plus}/>"Add a source"
       </button>
     </div>
   </header>
+  if @shows_settings { <SettingsDialog on.close={@shows_settings = false}/> }
 }

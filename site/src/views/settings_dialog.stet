@@ -1,0 +1,65 @@
+// Edits what applies to the whole budget.
+import ../forms/settings_form
+import ../forms/typed { Mistake }
+import ../refusals
+import ../state
+import ./form_dialog { FormDialog, point_out }
+
+pub view SettingsDialog(on.close) {
+  var entry = settings_form.of(state.budget)
+  var mistake: Mistake? = none
+
+  task clear_mistake {
+    restart on @entry
+
+    @mistake = none
+  }
+
+  fn save() {
+    settings = @entry.read() catch wrong {
+      @mistake = point_out(wrong)
+      return
+    }
+
+    state.change(it => settings.apply_to(edit it)) catch flaw {
+      @mistake = point_out(Mistake { field: "frequency-list", message: refusals.explain(flaw, []) })
+      return
+    }
+
+    on.close()
+  }
+
+  <FormDialog
+    title="Target and frequencies"
+    mistake={@mistake}
+    on.save={save()}
+    on.close={on.close()}
+  >
+    <label>"Title" <input id="title" value={edit @entry.title}/></label>
+    <label>
+      "Target (± dB)" <input id="target" inputmode="decimal" autofocus value={edit @entry.target}/>
+    </label>
+    <label>
+      "Coverage factor k" <input id="coverage" inputmode="decimal" value={edit @entry.coverage}/>
+    </label>
+    <p class="hint">
+      "A factor of 2 usually covers about 95%. It takes a larger one if the scatter in just a few readings is most of the total."
+    </p>
+    <label>
+      "Frequencies (Hz), with spaces between"
+      <textarea id="frequency-list" value={edit @entry.frequencies}></textarea>
+    </label>
+    <div class="row">
+      <button type="button" class="small" on.click={@entry.frequencies = settings_form.octaves}>
+        "Octaves"
+      </button>
+      <button
+        type="button"
+        class="small"
+        on.click={@entry.frequencies = settings_form.third_octaves}
+      >
+        "Third octaves"
+      </button>
+    </div>
+  </FormDialog>
+}
