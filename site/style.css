@@ -32,6 +32,9 @@ body { background: var(--paper); }
 .panel > header { display: flex; flex-wrap: wrap; align-items: center; justify-content: space-between; gap: 0.5rem; }
 .panel p { margin: 0; }
 
+.welcome { justify-items: center; padding-block: 5rem; text-align: center; }
+.welcome p { max-width: 34rem; }
+
 .pair { display: grid; grid-template-columns: minmax(0, 1fr); gap: 1rem; margin: 0; padding: 0; }
 
 @media (min-width: 72rem) {

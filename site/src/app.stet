@@ -1,4 +1,5 @@
 // An uncertainty budget for a microphone's calibration.
+import widgets/dialog
 import widgets/shortcuts { Command }
 import widgets/tabs
 import widgets/toasts
@@ -6,7 +7,7 @@ import widgets/tooltips
 import ./state
 import ./views/budget_table { BudgetTable }
 import ./views/correlation_list { CorrelationList }
-import ./views/source_dialog { SourceDialog }
+import ./views/source_dialog { SourceDialog, add_source }
 import ./views/source_list { SourceList }
 import ./views/spectrum { Spectrum }
 import ./views/toolbar { Toolbar }
@@ -36,11 +37,23 @@ view Page() {
         "The budget saved in this browser couldn't be read, so this is the example."
       </p>
     }
-    <Workbench/>
+    if state.budget.sources.is_empty() { <Welcome/> } else { <Workbench/> }
     <SourceDialog/>
+    <dialog.ConfirmDialog/>
     <toasts.ToastList/>
     <tooltips.Tooltips/>
   </main>
+}
+
+view Welcome() {
+  <section class="panel welcome">
+    <h2>"How far could this calibration be off?"</h2>
+    <p class="muted">
+      "List each thing that you're unsure of, such as the reference microphone, the temperature or the scatter in repeated readings. "
+      "They're combined at each frequency, to show which one is worth reducing."
+    </p>
+    <button on.click={add_source()}>"Add the first source"</button>
+  </section>
 }
 
 view Workbench() {

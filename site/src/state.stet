@@ -52,3 +52,10 @@ pub fn step_forward() {
   var restored: Budget = copy @budget
   if @history.redo(edit restored) { @saved.set(restored) }
 }
+
+// Puts another budget in place of this one, as a step that can be undone.
+pub fn open(other: Budget) {
+  if other != @budget { @history.record(@budget) }
+  @saved.set(other)
+  @chosen_frequency = none
+}

@@ -41,7 +41,7 @@ pub view SourceList() {
 
   <section class="panel sources" tabindex="-1">
     <header><h2>"Sources of doubt"</h2></header>
-    <data_table.Table table={@table} label="Sources of doubt" empty="There are no sources yet.">
+    <data_table.Table table={@table} label="Sources of doubt">
       view cell(entry, field) {
         match field {
           "name" => <span class="name"><Swatch id={entry.id}/>{entry.name}</span>

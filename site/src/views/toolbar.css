@@ -1,7 +1,23 @@
-header { display: flex; flex-wrap: wrap; align-items: end; justify-content: space-between; gap: 0.5rem 1.5rem; }
-hgroup { min-width: 0; }
+header { display: grid; grid-template-columns: minmax(0, 1fr) auto; align-items: center; gap: 0.2rem 1.5rem; }
 h1 { margin: 0; font-size: 1.7rem; overflow-wrap: anywhere; }
-.product { display: flex; align-items: center; gap: 0.35rem; margin: 0; color: var(--within); font-size: 0.75rem; font-weight: 600; letter-spacing: 0.08em; text-transform: uppercase; }
-.tools { display: flex; flex-wrap: wrap; align-items: center; gap: 0.4rem; }
+.tools { display: flex; flex-wrap: wrap; align-items: center; justify-content: end; gap: 0.4rem; }
+
+.product {
+  display: flex;
+  align-items: center;
+  gap: 0.35rem;
+  margin: 0;
+  color: var(--within);
+  font-size: 0.75rem;
+  font-weight: 600;
+  letter-spacing: 0.08em;
+  text-transform: uppercase;
+}
+
+@media (max-width: 52rem) {
+  header { grid-template-columns: minmax(0, 1fr); gap: 0.4rem; }
+  .product, h1 { order: -1; }
+  .tools { justify-content: start; gap: 0.3rem; }
+}
 
 @media print { .tools { display: none; } }

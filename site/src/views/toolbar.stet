@@ -1,6 +1,7 @@
 // The top of the page: the budget's title, and what can be done to the budget as a whole.
 import icons { Icon }
 import ../state
+import ./file_buttons { FileButtons }
 import ./settings_dialog { SettingsDialog }
 import ./source_dialog { add_source }
 
@@ -8,10 +9,7 @@ pub view Toolbar() {
   var shows_settings = false
 
   <header>
-    <hgroup>
-      <p class="product"><Icon name={icons.mic}/>"Microphone uncertainty budget"</p>
-      <h1>{state.budget.title}</h1>
-    </hgroup>
+    <p class="product"><Icon name={icons.mic}/>"Microphone uncertainty budget"</p>
     <div class="tools">
       <button
         class="ghost icon"
@@ -31,6 +29,10 @@ pub view Toolbar() {
       >
         <Icon name={icons.redo_2}/>
       </button>
+      <FileButtons/>
+    </div>
+    <h1>{state.budget.title}</h1>
+    <div class="tools">
       <button on.click={@shows_settings = true}>
         <Icon name={icons.sliders_horizontal}/>"Target and frequencies"
       </button>

@@ -1,0 +1,83 @@
+// The files that the page reads and writes.
+import csv
+import json
+import ./refusals
+import ./rows
+import ./rules/budget { Budget, Sheet, checked }
+import ./rules/combine { Combination }
+import ./rules/rounding { figure_text }
+import ./wording
+
+pub data Unusable { reason: Text }
+
+pub fn write_budget(budget: Budget) -> Text { json.pretty(json.encode(budget)) }
+
+pub fn read_budget(text: Str) -> Budget {
+  sheet = json.decode<Sheet>(text) catch e {
+    fail Unusable { reason: "It isn't a budget from this page ({e})." }
+  }
+
+  checked(sheet) catch flaw {
+    fail Unusable { reason: refusals.explain(flaw, sheet.sources) }
+  }
+}
+
+pub fn file_name(title: Str, extension: Str) -> Text {
+  var stem = ""
+  for c in title.chars {
+    stem.push_char(if `\/:*?"<>|,.`.contains("{c}") { ' ' } else { c })
+  }
+
+  words = stem.words().list()
+  "{if words.is_empty() { "budget" } else { words.join(" ") }}.{extension}"
+}
+
+// Every frequency's table, one after another.
+pub fn write_tables(budget: Budget, combinations: [Combination]) -> Text {
+  var writer = csv.Writer.for_people(',')
+  writer.write_row([
+    "Frequency (Hz)", "Line", "Size", "Distribution", "Divisor", "Sensitivity", "Uncertainty (dB)",
+    "Share",
+  ])
+  for combination in combinations {
+    if combination.lines.is_empty() { continue }
+    hertz = wording.plain(combination.frequency)
+    for row in rows.rows_of(combination) {
+      deviation = row.deviation.map(it => "{it}") else ""
+      share = row.share.map(it => as_typed(wording.percent(it))) else ""
+      writer.write_row([
+        hertz,
+        row.name,
+        row.size,
+        row.distribution,
+        row.divisor,
+        row.sensitivity,
+        deviation,
+        share,
+      ])
+    }
+
+    combined = "{wording.deviation(combination.square(1))}"
+    expanded = figure_text(combination.reported(budget.coverage))
+    writer.write_row([hertz, "Combined standard uncertainty", "", "", "", "", combined, ""])
+    writer.write_row([
+      hertz,
+      "Expanded uncertainty, k = {wording.plain(budget.coverage)}",
+      "",
+      "",
+      "",
+      "",
+      expanded,
+      "",
+    ])
+  }
+
+  // Excel needs this mark to read the file as UTF-8.
+  "\u{feff}{writer.take_text()}"
+}
+
+// A spreadsheet doesn't take the typographer's minus sign as part of a number.
+fn as_typed(number: Str) -> Text { number.replace("−", "-") }
+
+expect file_name(`1/2" mic, type A`, "csv") == "1 2 mic type A.csv"
+  and file_name("?", "csv") == "budget.csv"

@@ -1,0 +1,63 @@
+import json
+import test_tabs { BrowserTab, css, open_tab }
+import ../helpers { figures, open_with }
+import ../rules/samples { doubt, pair, sheet_of }
+
+with test_tabs
+
+fn open_text(tab: BrowserTab, text: Str) {
+  tab.add_file("budget.json", "application/json", text.bytes)
+  tab.type(css("input[type=file]"), "budget.json")
+}
+
+fn downloaded(tab: BrowserTab, item: Str) -> Text {
+  tab.click("Download")
+  tab.click(item)
+  tab.downloads()[0].text()
+}
+
+test "a downloaded budget opens again with the same figures" {
+  tab = open_tab("/")
+  before = figures(tab)
+  text = downloaded(tab, "The budget, to open later")
+  tab.click("New")
+  tab.click("An empty budget")
+  expect tab.is_visible("Add the first source")
+  open_text(tab, text)
+  expect figures(tab) == before
+}
+
+test "someone's own work is only replaced if they agree, and Undo brings it back" {
+  tab = open_with(sheet_of([doubt(1, 0.05)]))
+  for answer in ["Cancel", "Replace"] {
+    expect figures(tab) == ["0.10"]
+    tab.click("New")
+    tab.click("The example")
+    tab.click(answer)
+  }
+
+  expect figures(tab).size == 12
+  tab.click("Undo")
+  expect figures(tab) == ["0.10"]
+}
+
+test "a file that breaks a rule is refused, with the reason" {
+  tab = open_tab("/")
+  sources = [doubt(1, 1), doubt(2, 1), doubt(3, 1)]
+  open_text(tab, json.encode(sheet_of(sources, [pair(1, 2, 1), pair(1, 3, 1)])))
+  expect tab.has_text(css(".toast"), "mathematically impossible")
+  open_text(tab, "Dear Sir")
+  expect tab.has_text(css(".toast"), "It isn't a budget from this page")
+  expect figures(tab).size == 12 and tab.is_disabled("Undo")
+}
+
+test "the spreadsheet has every line and both totals" {
+  tab = open_with(sheet_of([doubt(1, 0.03), doubt(2, 0.08, :normal_k2)], [pair(1, 2, -0.5)]))
+  expect downloaded(tab, "The tables, for a spreadsheet").replace(`"`, "").lines()[1..] == [
+    "1000,Source 1,±0.03 dB,Normal, k = 1,1,1,0.0300,69.2%",
+    "1000,Source 2,±0.08 dB,Normal, k = 2,2,1,0.0400,123.1%",
+    "1000,Source 1 with Source 2,r = −0.5,Correlation,,,,-92.3%",
+    "1000,Combined standard uncertainty,,,,,0.0361,",
+    "1000,Expanded uncertainty, k = 2,,,,,0.073,",
+  ]
+}
