@@ -35,7 +35,8 @@ body { background: var(--paper); }
 .welcome { justify-items: center; padding-block: 5rem; text-align: center; }
 .welcome p { max-width: 34rem; }
 
-.pair { display: grid; grid-template-columns: minmax(0, 1fr); gap: 1rem; margin: 0; padding: 0; }
+.modes { margin-top: -0.75rem; }
+.panels, .pair { display: grid; grid-template-columns: minmax(0, 1fr); gap: 1rem; margin: 0; padding: 0; }
 
 @media (min-width: 72rem) {
   .pair:has(> .panel + .panel) { grid-template-columns: minmax(0, 1fr) 25rem; }
@@ -74,4 +75,12 @@ dialog.wide-dialog { width: 46rem; max-width: calc(100vw - 1rem); }
 @media (max-width: 40rem) {
   .page { padding-inline: 0.6rem; }
   .panel { padding-inline: 0.75rem; }
+}
+
+@media print {
+  body { background: none; }
+  .page, .panels { display: block; padding: 0; }
+  .modes { display: none; }
+  .panel { padding: 1rem 0; border: 0; background: none; print-color-adjust: exact; }
+  .panel :is(td, th) { padding-block: 0.15rem; font-size: 8.5pt; }
 }

@@ -7,6 +7,7 @@ import widgets/tooltips
 import ./state
 import ./views/budget_table { BudgetTable }
 import ./views/correlation_list { CorrelationList }
+import ./views/report { Report }
 import ./views/source_dialog { SourceDialog, add_source }
 import ./views/source_list { SourceList }
 import ./views/spectrum { Spectrum }
@@ -37,7 +38,7 @@ view Page() {
         "The budget saved in this browser couldn't be read, so this is the example."
       </p>
     }
-    if state.budget.sources.is_empty() { <Welcome/> } else { <Workbench/> }
+    if state.budget.sources.is_empty() { <Welcome/> } else { <Views/> }
     <SourceDialog/>
     <dialog.ConfirmDialog/>
     <toasts.ToastList/>
@@ -54,6 +55,32 @@ view Welcome() {
     </p>
     <button on.click={add_source()}>"Add the first source"</button>
   </section>
+}
+
+table Mode  | label: Str {
+  workbench | "Workbench"
+  report    | "Report"
+}
+
+view Views() {
+  var mode = Mode.workbench
+
+  <tabs.Tabs
+    id="modes"
+    class="modes"
+    aria-label="View"
+    items={Mode.all}
+    selected={@mode}
+    on.select={@mode = value}
+  >
+    view label(each) { {each.label} }
+  </tabs.Tabs>
+  <tabs.Panel id="modes" class="panels">
+    match @mode {
+      :workbench => <Workbench/>
+      :report => <Report/>
+    }
+  </tabs.Panel>
 }
 
 view Workbench() {

@@ -1,0 +1,76 @@
+// The budget for printing: a summary, and then a table for each frequency.
+import fields
+import icons { Icon }
+import extra/data_table { column }
+import ../rules/budget { Budget }
+import ../rules/combine { Combination }
+import ../rules/rounding { figure_text }
+import ../state
+import ../wording
+import ./budget_table { BudgetTable }
+
+data Summary {
+  frequency: Text,
+  combined: Text = "–",
+  expanded: Text = "–",
+  standing: Text,
+  is_over: Bool = false,
+  largest: Text = "",
+}
+
+Summary is fields.Fields
+
+const columns = [
+  column("frequency", "Frequency", sortable: false),
+  column("largest", "Largest source", sortable: false),
+  column("combined", "Combined (dB)", sortable: false, numeric: true),
+  column("expanded", "Expanded (dB)", sortable: false, numeric: true),
+  column("standing", "Target", sortable: false, numeric: true),
+]
+
+fn summary_of(combination: Combination, budget: Budget) -> Summary {
+  frequency = wording.hertz(combination.frequency)
+  largest = combination.lines.max_by(line => line.square.to_float())
+    else return Summary { frequency, standing: "No sources" }
+  figure = combination.reported(budget.coverage)
+  is_over = figure > budget.target
+  Summary {
+    frequency,
+    combined: "{wording.deviation(combination.square(1))}",
+    expanded: "±{figure_text(figure)}",
+    is_over,
+    standing: if is_over { "Over" } else { "Within" },
+    largest: largest.source.name,
+  }
+}
+
+pub view Report() {
+  live summaries = state.combinations.map(it => summary_of(it, state.budget))
+  live table =
+    data_table.table(@summaries, it => it.frequency, columns, data_table.Query { page_size: 100 })
+
+  <section class="panel overview">
+    <header>
+      <h2>"Summary"</h2>
+      <button class="print" on.click={Window.print()}><Icon name={icons.printer}/>"Print"</button>
+    </header>
+    <p class="muted">
+      "The sources are combined by their squares, with a term for each correlation, as in the GUM (JCGM 100). "
+      "The expanded uncertainty has k = {wording.plain(state.budget.coverage)}, and is rounded upward to two significant digits. "
+      "The target is {wording.plain(state.budget.target)} dB."
+    </p>
+    <data_table.Table table={@table} label="Summary">
+      view cell(summary, field) {
+        <span class.over={summary.is_over and field is "expanded" | "standing"}>
+          {@table.cell_text(summary, field)}
+        </span>
+      }
+    </data_table.Table>
+  </section>
+  for combination in state.combinations key combination.frequency {
+    <section class="panel sheet">
+      <h2>{wording.hertz(combination.frequency)}</h2>
+      <BudgetTable combination={combination}/>
+    </section>
+  }
+}
