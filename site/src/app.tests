@@ -62,3 +62,18 @@ test "a frequency with no sources has no figure, and isn't said to be within the
   choose(tab, "10")
   expect tab.is_visible("No source applies at 10 Hz, so there's nothing to report.")
 }
+
+test "the table sorts by share, and keeps its order at another frequency" {
+  tab = open_tab("/")
+  tab.click("Share")
+  tab.click("Share")
+  expect tab.texts(css(".percent"))[..3] == ["42.5%", "25.3%", "14.6%"]
+  choose(tab, "31.5")
+  expect tab.texts(css(".percent"))[..2] == ["78.3%", "14.7%"]
+}
+
+test "a long budget is shown whole" {
+  tab = open_with(sheet_of(List.filled_by(49, id => doubt(id, 0.01))))
+  expect budget_rows(tab).size == 49 and tab.count(css(".strip")) == 49
+  expect figures(tab) == ["0.14"]
+}

@@ -17,12 +17,17 @@ const columns = [
   column("share", "Share", numeric: true),
 ]
 
+// A table that adds up has to be seen whole, so it has one page.
+pub const all_rows = data_table.Query { page_size: 1_000_000 }
+
 pub view BudgetTable(combination: Combination) {
+  var query = all_rows
   live table = data_table.table(
     rows.rows_of(combination),
     row => row.id,
     columns,
-    data_table.Query { page_size: 2_000 },
+    @query,
+    on.query: @query = value,
   )
   live left_out = rows.left_out(state.budget, combination)
 

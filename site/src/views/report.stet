@@ -7,7 +7,7 @@ import ../rules/combine { Combination }
 import ../rules/rounding { figure_text }
 import ../state
 import ../wording
-import ./budget_table { BudgetTable }
+import ./budget_table { BudgetTable, all_rows }
 
 data Summary {
   frequency: Text,
@@ -46,8 +46,7 @@ fn summary_of(combination: Combination, budget: Budget) -> Summary {
 
 pub view Report() {
   live summaries = state.combinations.map(it => summary_of(it, state.budget))
-  live table =
-    data_table.table(@summaries, it => it.frequency, columns, data_table.Query { page_size: 100 })
+  live table = data_table.table(@summaries, it => it.frequency, columns, all_rows)
 
   <section class="panel overview">
     <header>

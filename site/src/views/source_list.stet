@@ -6,6 +6,7 @@ import widgets/toasts
 import ../rules/source { Source }
 import ../state
 import ../wording
+import ./budget_table { all_rows }
 import ./source_dialog { edit_source }
 import ./swatch { Swatch, tone_of }
 
@@ -13,7 +14,7 @@ data Entry { id: Int, name: Text, ranges: Text }
 Entry is fields.Fields
 
 const columns = [
-  column("name", "Source"),
+  column("name", "Source", sortable: false),
   column("ranges", "Ranges", sortable: false),
   column("strip", "Counts at", sortable: false, has_data: false),
   data_table.actions_column("Actions", width: 88),
@@ -32,12 +33,8 @@ fn remove(entry: Entry) {
 }
 
 pub view SourceList() {
-  live table = data_table.table(
-    state.budget.sources.map(entry_of),
-    it => "{it.id}",
-    columns,
-    data_table.Query { page_size: 100 },
-  )
+  live table =
+    data_table.table(state.budget.sources.map(entry_of), it => "{it.id}", columns, all_rows)
 
   <section class="panel sources" tabindex="-1">
     <header><h2>"Sources of doubt"</h2></header>
