@@ -38,13 +38,15 @@ body { background: var(--paper); }
 .modes { margin-top: -0.75rem; }
 .panels, .pair { display: grid; grid-template-columns: minmax(0, 1fr); gap: 1rem; margin: 0; padding: 0; }
 
-@media (min-width: 72rem) {
+@media (min-width: 78rem) {
   .pair:has(> .panel + .panel) { grid-template-columns: minmax(0, 1fr) 25rem; }
 }
 
 /* The tables are dense enough to be seen beside the chart. */
-.panel td { height: auto; padding-block: 0.45rem; }
-.panel :is(td, th):not(:first-child) { padding-inline-start: 0.25rem; }
+@media print, (min-width: 48rem) {
+  .panel td { height: auto; padding-block: 0.45rem; }
+  .panel :is(td, th):not(:first-child) { padding-inline-start: 0.25rem; }
+}
 
 dialog h2 { font-family: var(--font-heading); overflow-wrap: anywhere; }
 dialog form { max-width: none; gap: 0.7rem; }

@@ -64,7 +64,7 @@ pub fn Prospect.verdict(self) -> Text {
 // What a cut means in the laboratory. A size is rounded down, so that achieving it is enough.
 pub fn what_it_takes(line: Line, cut: Cut) -> Text {
   (spread, unit, kept) = (line.band.spread, line.source.unit, 100 - cut)
-  if cut == 0 { return "as it is now" }
+  if cut == 0 { return "Drag the slider, or choose a source below" }
   match spread {
     :stated(stated) => {
       "±{wording.plain(Quantity.units(stated.size.units * kept / 100))} {unit}".trim()

@@ -77,3 +77,22 @@ test "a long budget is shown whole" {
   expect budget_rows(tab).size == 49 and tab.count(css(".strip")) == 49
   expect figures(tab) == ["0.14"]
 }
+
+test "nothing is too wide for a phone" {
+  tab = open_tab("/")
+  tab.resize(360, 740)
+  expect not tab.overflows_horizontally(css("html"))
+  for editor in ["Edit Repeated readings", "Edit correlations", "Target and frequencies"] {
+    tab.click(editor)
+    expect not tab.overflows_horizontally(css("dialog"))
+    tab.click("Cancel")
+  }
+
+  tab.click("Report")
+  expect not tab.overflows_horizontally(css("html"))
+}
+
+test "random use never breaks the page" {
+  set_time_limit(120s)
+  open_tab("/").run_random_steps(150)
+}

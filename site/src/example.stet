@@ -17,7 +17,7 @@ pub fn empty() -> Budget {
 pub fn half_inch() -> Budget {
   Sheet {
     ..empty(),
-    title: "Half-inch microphone, by comparison in a coupler",
+    title: "Example: a half-inch microphone in a coupler",
     sources: sources(),
     correlations: [
       Correlation { first: 3, second: 4, coefficient: -0.3 },

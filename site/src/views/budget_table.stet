@@ -11,10 +11,10 @@ const columns = [
   column("name", "Source"),
   column("size", "Size", sortable: false),
   column("distribution", "Distribution", sortable: false),
-  column("divisor", "Divisor", sortable: false),
+  column("divisor", "Divisor", sortable: false, cell_class: "wide-only"),
   column("sensitivity", "Sensitivity", sortable: false),
   column("deviation", "Std. dev. (dB)", numeric: true),
-  column("share", "Share", numeric: true),
+  column("share", "Share", numeric: true, cell_class: "card-top"),
 ]
 
 // A table that adds up has to be seen whole, so it has one page.

@@ -3,3 +3,5 @@
 .strip { display: inline-flex; gap: 1px; width: 8rem; height: 0.7rem; }
 .strip i { flex: 1; border-radius: 1px; background: var(--muted); }
 .strip .counted { background: var(--tone); }
+.actions { display: inline-flex; gap: 0.3rem; }
+.actions button { margin-inline: 0; }

@@ -69,20 +69,22 @@ view Strip(id: Int) {
 }
 
 view Actions(entry: Entry) {
-  <button
-    class="ghost icon small"
-    aria-label="Edit {entry.name}"
-    data-tip="Edit"
-    on.click={edit_source(entry.id)}
-  >
-    <Icon name={icons.pencil}/>
-  </button>
-  <button
-    class="ghost icon small"
-    aria-label="Remove {entry.name}"
-    data-tip="Remove"
-    on.click={remove(entry)}
-  >
-    <Icon name={icons.trash_2}/>
-  </button>
+  <span class="actions">
+    <button
+      class="ghost icon small"
+      aria-label="Edit {entry.name}"
+      data-tip="Edit"
+      on.click={edit_source(entry.id)}
+    >
+      <Icon name={icons.pencil}/>
+    </button>
+    <button
+      class="ghost icon small"
+      aria-label="Remove {entry.name}"
+      data-tip="Remove"
+      on.click={remove(entry)}
+    >
+      <Icon name={icons.trash_2}/>
+    </button>
+  </span>
 }

@@ -3,7 +3,7 @@
 
 .chart :global([role=tab]) {
   display: flex;
-  flex: 1 0 1.7rem;
+  flex: 1 0 var(--least-width, 2.3rem);
   flex-direction: column;
   align-items: stretch;
   gap: 0;
@@ -17,7 +17,7 @@
   outline-offset: -2px;
 }
 
-.chart :global([role=tab]:hover), .chart :global([role=tab][aria-selected=true]) { background: var(--muted); }
+.chart :global([role=tab]:hover), .chart :global([role=tab][aria-selected=true]) { --behind: var(--muted); background: var(--muted); }
 .chart :global([role=tab][aria-selected=true]) .tick { background: var(--primary); color: var(--primary-foreground); }
 
 .plot { position: relative; height: var(--plot); border-bottom: 1px solid var(--muted-foreground); }
@@ -35,7 +35,7 @@
   translate: -50%;
   padding: 0 0.2em;
   border-radius: 3px;
-  background: var(--sheet);
+  background: var(--behind, var(--sheet));
   color: var(--foreground);
   font-size: 0.85rem;
   font-variant-numeric: tabular-nums;
@@ -46,8 +46,15 @@
 .axis { position: relative; width: 3.2rem; height: var(--plot); margin-top: var(--above); color: var(--over); }
 .axis span { position: absolute; left: 0.4rem; translate: 0 50%; display: grid; font-size: 0.8rem; line-height: 1.2; }
 
+.crowded { --least-width: 1.85rem; }
+.crowded :is(.figure, .tick) { font-size: 0.65rem; padding-inline: 0; }
+
+.legend { display: flex; flex-wrap: wrap; gap: 0.1rem 0.9rem; margin: 0; padding: 0; color: var(--muted-foreground); font-size: 0.8rem; }
+.legend li { display: flex; align-items: center; gap: 0.3rem; margin: 0; }
+
 @media (max-width: 40rem) {
   .figure, .tick { font-size: 0.6rem; padding-inline: 0; }
+  .chart { --least-width: 1.7rem; }
   .axis { display: none; }
 }
 

@@ -5,7 +5,7 @@ import ../rules/rounding { Decibels, figure_text }
 import ../state
 import ../trial
 import ../wording
-import ./swatch { tone_of }
+import ./swatch { Swatch, tone_of }
 
 pub view Spectrum() {
   live target = state.budget.target
@@ -14,7 +14,7 @@ pub view Spectrum() {
 
   <section class="panel" aria-label="All frequencies">
     <Heading headline={bars.headline(@all, @target)}/>
-    <div class="chart">
+    <div class="chart" class.crowded={@all.size > 16}>
       <tabs.Tabs
         id="frequencies"
         aria-label="Frequency"
@@ -34,6 +34,7 @@ pub view Spectrum() {
         </span>
       </div>
     </div>
+    <Legend/>
   </section>
 }
 
@@ -57,6 +58,15 @@ view Heading(headline: Str) {
       </p>
     }
   </hgroup>
+}
+
+view Legend() {
+  <ul class="legend">
+    for source in state.budget.sources { <li><Swatch id={source.id}/>{source.name}</li> }
+    if not state.budget.correlations.is_empty() {
+      <li><span class="swatch hatched"></span>"Correlations"</li>
+    }
+  </ul>
 }
 
 // A figure's height, in percent of the chart's.
