@@ -1,7 +1,8 @@
 // The example's figures in the page tests were worked out separately, from the GUM's formulas.
 import test_tabs { css, open_tab }
 import ./helpers { budget_rows, choose, figures, open_with, style }
-import ./rules/budget { Sheet }
+import ./rules/budget { Sheet, max_frequencies, max_sources }
+import ./rules/source { Frequency, Hertz }
 import ./rules/samples { doubt, pair, sheet_of }
 
 with test_tabs
@@ -95,4 +96,21 @@ test "nothing is too wide for a phone" {
 test "random use never breaks the page" {
   set_time_limit(120s)
   open_tab("/").run_random_steps(150)
+}
+
+test "the largest budget can be worked on" {
+  set_time_limit(120s)
+  sources = List.filled_by(max_sources, id => doubt(id, 0.01))
+  pairs = List.filled_by(max_sources - 1, id => pair(id, id + 1, 0.5))
+  frequencies = List<Frequency>.filled_by(max_frequencies, i => Hertz(100 * (i + 1)))
+  tab = open_with(Sheet { ..sheet_of(sources, pairs), frequencies })
+
+  // There are 60 squares and 59 shared terms, each of 0.0001 dB².
+  expect tab.texts(css(".totals dd")) == ["0.1091 dB", "±0.22 dB"]
+  tab.type("Cut, in percent", "50")
+  expect figures(tab).size == 60
+  choose(tab, "1k")
+  expect tab.is_visible("No single source can reach the target at 1 kHz.")
+  tab.click("Remove Source 30")
+  expect tab.texts(css(".totals dd")) == ["0.1078 dB", "±0.22 dB"]
 }
