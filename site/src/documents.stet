@@ -5,7 +5,7 @@ import ./refusals
 import ./rows
 import ./rules/budget { Budget, Sheet, checked }
 import ./rules/combine { Combination }
-import ./rules/rounding { figure_text }
+import ./rules/rounding { deviation, figure_text }
 import ./wording
 
 pub data Unusable { reason: Text }
@@ -43,7 +43,7 @@ pub fn write_tables(budget: Budget, combinations: [Combination]) -> Text {
     if combination.lines.is_empty() { continue }
     hertz = wording.plain(combination.frequency)
     for row in rows.rows_of(combination) {
-      deviation = row.deviation.map(it => "{it}") else ""
+      standard = row.deviation.map(it => "{it}") else ""
       share = row.share.map(it => as_typed(wording.percent(it))) else ""
       writer.write_row([
         hertz,
@@ -52,12 +52,12 @@ pub fn write_tables(budget: Budget, combinations: [Combination]) -> Text {
         row.distribution,
         row.divisor,
         row.sensitivity,
-        deviation,
+        standard,
         share,
       ])
     }
 
-    combined = "{wording.deviation(combination.square(1))}"
+    combined = "{deviation(combination.square(1))}"
     expanded = figure_text(combination.reported(budget.coverage))
     writer.write_row([hertz, "Combined standard uncertainty", "", "", "", "", combined, ""])
     writer.write_row([

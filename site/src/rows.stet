@@ -3,7 +3,8 @@ import big { Integer }
 import fields
 import ./rules/budget { Budget }
 import ./rules/combine { Combination, Line, Link }
-import ./wording { TenThousandths }
+import ./rules/rounding { TenThousandths, deviation }
+import ./wording
 
 // A row is a source, or else a correlation, which has no `source_id`. `share` is the row's part of
 // the combined variance, and there's none if that variance is zero.
@@ -36,7 +37,7 @@ fn line_row(line: Line, total: Integer) -> Row {
     distribution: wording.distribution(spread),
     divisor: wording.divisor(spread),
     sensitivity: wording.sensitivity(source),
-    deviation: wording.deviation(line.square),
+    deviation: deviation(line.square),
     share: line.term.divide_to_float(total),
   }
 }

@@ -50,3 +50,9 @@ test "a saved budget that breaks a rule isn't used" {
   expect tab.texts(css("h1")) == [example.half_inch().title]
   expect tab.has_text(css(".alert"), "couldn't be read")
 }
+
+test "a double click removes one source, and not the next one too" {
+  tab = open_tab("/")
+  tab.double_click("Remove Temperature")
+  expect tab.count(css(".strip")) == 8
+}

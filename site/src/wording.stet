@@ -16,7 +16,6 @@ pub fn plain<D: Decimal>(number: D) -> Text {
 pub fn signed<D: Decimal>(number: D) -> Text { plain(number).replace("-", "−") }
 
 pub type Kilohertz = Decimal(5)
-pub type TenThousandths = Decimal(4)
 
 pub fn hertz(frequency: Hertz) -> Text {
   if frequency < 1_000 {
@@ -35,13 +34,6 @@ pub fn range(band: Band) -> Text {
 }
 
 pub fn decibels(figure: Decibels) -> Text { "{rounding.figure_text(figure)} dB" }
-
-// One line's standard deviation, given its square. Like every uncertainty, it's rounded upward.
-pub fn deviation(square: Fraction) -> TenThousandths {
-  root =
-    square.times(Fraction(1, 10_000)).root_up().to_int() else panic("a source's size has limits")
-  TenThousandths.units(root)
-}
 
 pub fn percent(share: F64) -> Text { "{(share * 100.0).to_fixed(1).replace("-", "−")}%" }
 
@@ -85,5 +77,4 @@ pub fn listed(names: [Text]) -> Text {
 
 expect hertz(31.5) == "31.5 Hz" and hertz(12_500) == "12.5 kHz" and hertz(10_000) == "10 kHz"
 expect short_hertz(100) == "100" and short_hertz(1_000) == "1k"
-expect deviation(Fraction(10_000 * 10_000 + 1, 1)) == 0.0101
 expect listed(["A"]) == "A" and listed(["A", "B", "C"]) == "A, B and C"

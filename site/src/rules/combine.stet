@@ -43,6 +43,9 @@ pub type Combination {
 // Two sources that rise together pull the result opposite ways if their sensitivities' signs
 // differ.
 fn in_effect(coefficient: Coefficient, a: Line, b: Line) -> Coefficient {
+  spec product = a.source.sensitivity.units * b.source.sensitivity.units
+  claim result.units * product.abs() == coefficient.units * product
+
   if (a.source.sensitivity < 0) == (b.source.sensitivity < 0) { coefficient } else { -coefficient }
 }
 

@@ -44,6 +44,18 @@ pub fn reported(square: Fraction) -> Decibels {
   Decibels.units(two_digits_up(root))
 }
 
+pub type TenThousandths = Decimal(4)
+
+// A standard deviation for a table, given its square. It has four decimals, and is rounded upward
+// too.
+pub fn deviation(square: Fraction) -> TenThousandths {
+  claim result >= 0 and covers(result.units * 100, square)
+  claim result == 0 or not covers((result.units - 1) * 100, square)
+
+  root = square.times(Fraction(1, 100 * 100)).root_up()
+  TenThousandths.units(root.to_int() else panic("the limits on a budget keep its total in range"))
+}
+
 // Whether the reported figure would be within the target. A total of 0.121 dB misses a target of
 // 0.125 dB, since the certificate has to say 0.13 dB.
 pub fn is_within(square: Fraction, target: Decibels) -> Bool {

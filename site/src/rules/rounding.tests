@@ -29,3 +29,5 @@ test "a figure's text reads back as that figure" (millionths: u32) {
   figure = reported(square_of(millionths, 1))
   expect Decibels.read(figure_text(figure)) == figure
 }
+
+expect deviation(Fraction(10_000 * 10_000 + 1, 1)) == 0.0101

@@ -107,5 +107,11 @@ fn variance_of_mean(readings: Readings) -> Fraction {
 
 // The square of the standard deviation that a spread gives the result, in millionths of a decibel.
 pub fn effect_of(spread: Spread, sensitivity: Sensitivity) -> Fraction {
+  claim if spread is :stated(stated) {
+    effect = stated.size.units * sensitivity.units
+    result.top.value() == effect * effect
+      and result.bottom.value() == stated.distribution.divisor_squared * 1_000_000 * 1_000_000
+  }
+
   spread.variance().times(square_of(sensitivity.units, 1_000_000))
 }

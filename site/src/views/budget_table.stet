@@ -2,6 +2,7 @@
 import extra/data_table { column }
 import ../rows { Row }
 import ../rules/combine { Combination }
+import ../rules/rounding { deviation }
 import ../state
 import ../wording
 import ./source_dialog { edit_source }
@@ -41,7 +42,7 @@ pub view BudgetTable(combination: Combination) {
         view cell(row, field) {
           match field {
             "name" => <Name row={row}/>
-            "deviation" => if row.deviation is some(deviation) { "{deviation}" }
+            "deviation" => if row.deviation is some(figure) { "{figure}" }
             "share" => <Share row={row}/>
             else => "{@table.cell_text(row, field)}"
           }
@@ -86,7 +87,7 @@ view Totals(combination: Combination) {
   <dl class="totals">
     <div>
       <dt>"Combined standard uncertainty"</dt>
-      <dd>"{wording.deviation(combination.square(1))} dB"</dd>
+      <dd>"{deviation(combination.square(1))} dB"</dd>
     </div>
     <div class="expanded">
       <dt>"Expanded uncertainty, k = {wording.plain(coverage)}, rounded up"</dt>

@@ -4,7 +4,7 @@ import icons { Icon }
 import extra/data_table { column }
 import ../rules/budget { Budget }
 import ../rules/combine { Combination }
-import ../rules/rounding { figure_text }
+import ../rules/rounding { deviation, figure_text }
 import ../state
 import ../wording
 import ./budget_table { BudgetTable, all_rows }
@@ -36,7 +36,7 @@ fn summary_of(combination: Combination, budget: Budget) -> Summary {
   is_over = figure > budget.target
   Summary {
     frequency,
-    combined: "{wording.deviation(combination.square(1))}",
+    combined: "{deviation(combination.square(1))}",
     expanded: "±{figure_text(figure)}",
     is_over,
     standing: if is_over { "Over" } else { "Within" },

@@ -4,9 +4,9 @@ import ../forms/source_form { BandForm, SourceForm }
 import ../forms/typed { Mistake }
 import ../refusals
 import ../rules/budget { Flaw }
+import ../rules/rounding { deviation }
 import ../rules/source { Distribution, Source, effect_of }
 import ../state
-import ../wording
 import ./form_dialog { FormDialog, point_out }
 
 var opened: SourceForm? = none
@@ -98,7 +98,7 @@ fn unit_name(entry: SourceForm) -> Text {
 // The standard deviation that a band would have, as far as it has been typed.
 fn preview(entry: SourceForm, band: BandForm) -> Text {
   square = effect_of(band.read_spread(), entry.read_sensitivity()) catch _ { return "–" }
-  "{wording.deviation(square)} dB"
+  "{deviation(square)} dB"
 }
 
 view BandFields(

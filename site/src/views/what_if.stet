@@ -32,7 +32,7 @@ pub view WhatIf() {
 }
 
 view Choice(prospect: Prospect, is_chosen: Bool) {
-  reaches = prospect.needed_cut() is not none
+  cut = prospect.needed_cut()
 
   <button
     class="plain choice"
@@ -41,9 +41,11 @@ view Choice(prospect: Prospect, is_chosen: Bool) {
   >
     <Swatch id={prospect.id()}/>
     <span class="who">{prospect.line.source.name}</span>
-    <span class="summary" class.reaches={reaches}>
+    <span class="summary" class.reaches={(cut else 0) > 0}>
       " {prospect.summary()}"
-      <Icon name={if reaches { icons.check } else { icons.x }}/>
+      if cut != 0 {
+        <Icon name={if cut is none { icons.x } else { icons.check }}/>
+      }
     </span>
   </button>
 }
