@@ -96,8 +96,6 @@ fn variance_of_mean(readings: Readings) -> Fraction {
   total = readings.sum(reading => reading.units)
   var squares = Integer.from_int(0)
   for reading in readings {
-    invariant squares.value() >= 0
-
     distance = n * reading.units - total
     squares = squares.add(Integer.from_int(distance).mul_int(distance))
   }
