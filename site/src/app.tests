@@ -41,6 +41,7 @@ test "a bar is as tall as its figure, and is split by the squares" {
   expect style(tab, ".bar") == "height: 70%;" and style(tab, ".target") == "bottom: 100%;"
   expect style(tab, ".part.tone-1") == "height: 32.7%;"
   expect style(tab, ".part.hatched") == "height: 49%;"
+  expect style(tab, ".fill.tone-1").starts_with("width: 32.6")
   expect tab.is_visible("Within the target of 0.2 dB at every frequency")
 }
 

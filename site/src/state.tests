@@ -1,6 +1,7 @@
 import test_tabs { css, open_tab }
 import ./helpers { figures, open_with, try_source }
-import ./rules/samples { doubt, pair, sheet_of }
+import ./rules/samples { band, doubt, pair, sheet_of }
+import ./rules/source { Source }
 
 with test_tabs
 
@@ -9,6 +10,11 @@ test "the list shows each source's ranges, and where it counts" {
   expect tab.texts(css(".ranges"))[5] == "20–49 Hz, 50–99 Hz, 100–200 Hz"
   expect tab.count(css(".strip.tone-5 .counted")) == 3
     and tab.count(css(".strip.tone-6 .counted")) == 5
+}
+
+test "ranges are listed in rising order, whatever order they were entered in" {
+  source = Source { ..doubt(1, 1), bands: [band(1_000, 1_000, 1), band(20, 500, 1)] }
+  expect open_with(sheet_of([source])).texts(css(".ranges")) == ["20–500 Hz, 1 kHz"]
 }
 
 test "a source that counts nowhere is pointed out" {

@@ -100,9 +100,11 @@ test "the chart shows a cut at every frequency, and says that it's only a trial"
 }
 
 test "a cut shrinks the source's part of the bar, and the correlation's" {
+  link = each(pair(1, 2, 1), pair(2, 1, 1))
+
   // Halved, the squares are 9 and 4, and the correlation adds 12. The total falls from 0.14 to
   // 0.10.
-  tab = open_with(sheet_of([doubt(1, 0.03), doubt(2, 0.04)], [pair(1, 2, 1)]))
+  tab = open_with(sheet_of([doubt(1, 0.03), doubt(2, 0.04)], [link]))
   try_source(tab, "Source 2")
   expect style(tab, ".uncut") == "height: 100%;" and style(tab, ".bar") == "height: 71.4%;"
   expect style(tab, ".part.tone-1") == "height: 16%;"
