@@ -13,7 +13,7 @@
   --within: light-dark(#1d6a58, #74d0b5);
 }
 
-body { background: var(--paper); }
+html, body { background: var(--paper); }
 
 .page { display: grid; grid-template-columns: minmax(0, 1fr); gap: 1rem; max-width: 86rem; margin: 0 auto; padding: 1rem 1.5rem 3rem; }
 
@@ -80,7 +80,7 @@ dialog.wide-dialog { width: 46rem; max-width: calc(100vw - 1rem); }
 }
 
 @media print {
-  body { background: none; }
+  html, body { background: none; }
   .page, .panels { display: block; padding: 0; }
   .modes { display: none; }
   .panel { padding: 1rem 0; border: 0; background: none; print-color-adjust: exact; }
