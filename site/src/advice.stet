@@ -11,7 +11,7 @@ pub data Prospect { line: Line, lever: Lever, outlook: Outlook }
 // get closest.
 pub fn prospects(combination: Combination, budget: Budget) -> List<Prospect> {
   var all = combination.lines.map(line => {
-    lever = improve.lever_of(combination, line.source.id, budget.coverage)
+    lever = improve.lever_of(combination, line.source.id)
     Prospect { line, lever, outlook: lever.outlook(budget.target) }
   })
 

@@ -1,6 +1,5 @@
 // The bars of the chart, one for each frequency. Floats only decide where things are drawn.
 import big { Integer }
-import ./rules/budget { Coverage }
 import ./rules/combine { Combination, Line }
 import ./rules/improve { Trial }
 import ./rules/rounding { Decibels }
@@ -14,17 +13,17 @@ pub data Part { source_id: Int?, share: F64 }
 // frequency at which no source applies has neither, which isn't the same as having no doubt.
 pub data Bar { frequency: Hertz, figure: Decibels?, uncut: Decibels?, parts: List<Part> }
 
-pub fn bar_of(combination: Combination, coverage: Coverage, trial: Trial) -> Bar {
+pub fn bar_of(combination: Combination, trial: Trial) -> Bar {
   frequency = combination.frequency
   if combination.lines.is_empty() {
     return Bar { frequency, figure: none, uncut: none, parts: [] }
   }
 
-  lever = improve.lever_of(combination, trial.source_id, coverage)
+  lever = improve.lever_of(combination, trial.source_id)
   Bar {
     frequency,
     figure: lever.reported(trial.cut),
-    uncut: combination.reported(coverage),
+    uncut: combination.reported(),
     parts: parts_of(combination, trial),
   }
 }

@@ -5,7 +5,7 @@ import ./refusals
 import ./rows
 import ./rules/budget { Budget, Sheet, checked }
 import ./rules/combine { Combination }
-import ./rules/rounding { deviation, figure_text }
+import ./rules/rounding { figure_text }
 import ./wording
 
 pub data Unusable { reason: Text }
@@ -33,7 +33,7 @@ pub fn file_name(title: Str, extension: Str) -> Text {
 }
 
 // Every frequency's table, one after another.
-pub fn write_tables(budget: Budget, combinations: [Combination]) -> Text {
+pub fn write_tables(combinations: [Combination]) -> Text {
   var writer = csv.Writer.for_people(',')
   writer.write_row([
     "Frequency (Hz)", "Line", "Size", "Distribution", "Divisor", "Sensitivity", "Uncertainty (dB)",
@@ -57,12 +57,12 @@ pub fn write_tables(budget: Budget, combinations: [Combination]) -> Text {
       ])
     }
 
-    combined = "{deviation(combination.square(1))}"
-    expanded = figure_text(combination.reported(budget.coverage))
+    combined = "{combination.standard()}"
+    expanded = figure_text(combination.reported())
     writer.write_row([hertz, "Combined standard uncertainty", "", "", "", "", combined, ""])
     writer.write_row([
       hertz,
-      "Expanded uncertainty, k = {wording.plain(budget.coverage)}",
+      "Expanded uncertainty, k = {wording.plain(combination.coverage)}",
       "",
       "",
       "",

@@ -23,7 +23,7 @@ pub live current: Combination =
   @combinations.first_where(it => @chosen_frequency == it.frequency) else worst(@combinations)
 
 fn worst(all: [Combination]) -> Combination {
-  all.max_by(it => it.square(1).to_float()) else panic("a budget has a frequency")
+  all.max_by(it => it.variance().to_float()) else panic("a budget has a frequency")
 }
 
 pub fn choose_frequency(frequency: Hertz) { @chosen_frequency = frequency }

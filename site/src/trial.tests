@@ -110,3 +110,13 @@ test "a cut shrinks the source's part of the bar, and the correlation's" {
   expect style(tab, ".part.tone-1") == "height: 16%;"
     and style(tab, ".part.hatched") == "height: 48%;"
 }
+
+test "the advice and the chart have the budget's own coverage factor and target" {
+  // Halving 0.08 dB leaves a combined 0.05 dB, which k = 3 takes to the target exactly.
+  sheet = sheet_of([doubt(1, 0.03), doubt(2, 0.08)])
+  tab = open_with(Sheet { ..sheet, coverage: 3, target: 0.15 })
+  expect tab.texts(css(".choice")) == ["Source 2 Cut by 50%", "Source 1 0.24 dB at best"]
+  expect tab.has_text(css("hgroup p"), "k = 3.") and figures(tab) == ["0.26"]
+  try_source(tab, "Source 2")
+  expect tab.texts(css("output")) == ["±0.15 dB"] and figures(tab) == ["0.15"]
+}

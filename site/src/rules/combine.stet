@@ -2,8 +2,8 @@
 import big { Integer }
 import ./budget { Budget, Coverage, are_distinct }
 import ./correlation { Coefficient, Correlation }
-import ./fraction { Fraction }
-import ./rounding { Decibels, is_rounded_up }
+import ./fraction { Fraction, covers }
+import ./rounding { Decibels, TenThousandths, is_rounded_up }
 import ./source { Band, Hertz, Source, effect_of }
 import ./term { grains, is_own_term, is_shared_term }
 
@@ -31,8 +31,10 @@ pub type Link {
     @second.square,
   )
 
+// It carries its budget's coverage factor, so that no table or file can report with another one.
 pub type Combination {
   pub readonly frequency: Hertz,
+  pub readonly coverage: Coverage,
   pub readonly lines: List<Line>,
   pub readonly links: List<Link>,
   pub readonly total: Integer,
@@ -80,7 +82,7 @@ pub fn Link.pair(self) -> Correlation {
 }
 
 pub fn combine(budget: Budget, frequency: Hertz) -> Combination {
-  claim result.frequency == frequency
+  claim result.frequency == frequency and result.coverage == budget.coverage
   claim counts_once(result.lines, budget.sources, frequency)
   claim links_once(result.links, budget.correlations, result.lines)
 
@@ -89,7 +91,7 @@ pub fn combine(budget: Budget, frequency: Hertz) -> Combination {
   var total = Integer.from_int(0)
   for line in lines { total = total.add(line.term) }
   for link in links { total = total.add(link.term) }
-  Combination { frequency, lines, links, total }
+  Combination { frequency, coverage: budget.coverage, lines, links, total }
 }
 
 fn lines_at(sources: [Source], frequency: Hertz) -> List<Line> {
@@ -124,22 +126,37 @@ fn links_among(lines: [Line], pairs: [Correlation]) -> List<Link> {
   links
 }
 
-// The square of k times the combined standard uncertainty, in millionths of a decibel.
-pub fn Combination.square(self, coverage: Coverage) -> Fraction {
-  claim result.top.value() == @total.value() * coverage.units * coverage.units
-  claim result.bottom.value() == grains() * 100 * 100
+// The square of the combined standard uncertainty, in millionths of a decibel.
+pub fn Combination.variance(self) -> Fraction {
+  claim result.top.value() == @total.value() and result.bottom.value() == grains()
 
   // A budget's correlations are possible, so its total is never negative.
-  Fraction.over(@total, term.grains_per_unit()).times(fraction.square_of(coverage.units, 100))
+  Fraction.over(@total, term.grains_per_unit())
 }
 
-// The figure for the certificate. With a coverage of 1, it's the combined standard uncertainty.
-pub fn Combination.reported(self, coverage: Coverage) -> Decibels {
-  claim is_rounded_up(result, @square(coverage))
+// The combined standard uncertainty, for a table.
+pub fn Combination.standard(self) -> TenThousandths {
+  claim result >= 0 and covers(result.units * 100, @variance())
+  claim result == 0 or not covers((result.units - 1) * 100, @variance())
+
+  rounding.deviation(@variance())
+}
+
+// The square of k times the combined standard uncertainty.
+pub fn Combination.square(self) -> Fraction {
+  claim result.top.value() == @total.value() * @coverage.units * @coverage.units
+  claim result.bottom.value() == grains() * 100 * 100
+
+  @variance().times(fraction.square_of(@coverage.units, 100))
+}
+
+// The expanded uncertainty, which is the figure for the certificate.
+pub fn Combination.reported(self) -> Decibels {
+  claim is_rounded_up(result, @square())
 
   // A certificate never promises more than the budget supports.
   claim result.units * result.units * grains() * 100 * 100
-    >= @total.value() * coverage.units * coverage.units
+    >= @total.value() * @coverage.units * @coverage.units
 
-  rounding.reported(@square(coverage))
+  rounding.reported(@square())
 }

@@ -3,7 +3,7 @@ import ./samples { band, budget_of, doubt, pair, sheet_of }
 import ./source { Distribution, Quantity, Stated }
 
 fn expanded(sources: List<Source>, pairs: List<Correlation> = [], at: Hertz = 1_000) -> Decibels {
-  combine(budget_of(sources, pairs), at).reported(2)
+  combine(budget_of(sources, pairs), at).reported()
 }
 
 test "independent sources combine by their squares, and an exact total isn't rounded" {
@@ -43,7 +43,7 @@ test "the largest budget that's allowed has a total" {
     for i in 0..j { pairs.push(pair(i, j, 1)) }
   }
 
-  expect combine(budget_of(sources, pairs), 1_000).reported(10) == 600_000_000_000
+  expect combine(budget_of(sources, pairs, coverage: 10), 1_000).reported() == 600_000_000_000
 }
 
 data Drawn { size: u16, distribution: Distribution, sensitivity: i16 }
@@ -82,7 +82,7 @@ test "the total agrees with the textbook's formula" (drawn: [Drawn; 4], r: [Coef
   })
 
   scale = plain_variance(drawn, (i, j) => if i == j { 1.0 } else { 0.0 })
-  expect (combine(possible, 1_000).square(1).to_float() / 1e12).is_near(
+  expect (combine(possible, 1_000).variance().to_float() / 1e12).is_near(
     expected,
     scale * 1e-12 + 1e-30,
   )

@@ -24,13 +24,13 @@ spec fn shared_by(links: [Link], id: Int) -> Int {
 }
 
 // A source that doesn't count at this frequency has a lever that moves nothing.
-pub fn lever_of(combination: Combination, id: Int, coverage: Coverage) -> Lever {
+pub fn lever_of(combination: Combination, id: Int) -> Lever {
   claim result.own.value()
     == combination.lines.sum(line => if line.source.id == id { line.term.value() } else { 0 })
   claim result.shared.value() == shared_by(combination.links, id)
   claim result.own.value() + result.shared.value() + result.rest.value()
     == combination.total.value()
-  claim result.coverage == coverage
+  claim result.coverage == combination.coverage
 
   var own = Integer.from_int(0), shared = Integer.from_int(0)
   for line in combination.lines {
@@ -41,7 +41,12 @@ pub fn lever_of(combination: Combination, id: Int, coverage: Coverage) -> Lever 
     if link.pair().involves(id) { shared = shared.add(link.term) }
   }
 
-  Lever { own, shared, rest: combination.total.sub(own).sub(shared), coverage }
+  Lever {
+    own,
+    shared,
+    rest: combination.total.sub(own).sub(shared),
+    coverage: combination.coverage,
+  }
 }
 
 // The total after a cut, in ten-thousandths of a grain.

@@ -3,7 +3,7 @@ import ./samples { budget_of, doubt, pair }
 import ./source { Distribution, Quantity, Source }
 
 fn lever(id: Int, sources: List<Source>, pairs: List<Correlation> = []) -> Lever {
-  lever_of(combine.combine(budget_of(sources, pairs), 1_000), id, 2)
+  lever_of(combine.combine(budget_of(sources, pairs), 1_000), id)
 }
 
 test "the least cut that reaches the target is found" {
@@ -41,5 +41,5 @@ test "a cut gives what entering the smaller size would" (
   before = doubt(1, Quantity.units(Int(sizes[0]) * 100), distribution)
   after = doubt(1, Quantity.units(Int(sizes[0]) * (100 - cut)), distribution)
   expect lever(1, [before] + others, [pair(2, 1, r)]).reported(cut)
-    == combine.combine(budget_of([after] + others, [pair(2, 1, r)]), 1_000).reported(2)
+    == combine.combine(budget_of([after] + others, [pair(2, 1, r)]), 1_000).reported()
 }

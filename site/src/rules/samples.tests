@@ -1,5 +1,5 @@
 // Small budgets for the tests to share.
-import ./budget { Budget, Sheet }
+import ./budget { Budget, Coverage, Sheet }
 import ./correlation { Coefficient, Correlation }
 import ./source { Band, Distribution, Frequency, Magnitude, Sensitivity, Source, Stated }
 
@@ -36,6 +36,11 @@ pub fn sheet_of(sources: List<Source>, correlations: List<Correlation> = []) -> 
   Sheet { title: "Test", frequencies: [1_000], coverage: 2, target: 0.1, sources, correlations }
 }
 
-pub fn budget_of(sources: List<Source>, correlations: List<Correlation> = []) -> Budget {
-  Budget.of(sheet_of(sources, correlations)) else panic("the sample breaks a rule")
+pub fn budget_of(
+  sources: List<Source>,
+  correlations: List<Correlation> = [],
+  coverage: Coverage = 2,
+) -> Budget {
+  Budget.of(Sheet { ..sheet_of(sources, correlations), coverage })
+    else panic("the sample breaks a rule")
 }

@@ -2,7 +2,6 @@
 import extra/data_table { column }
 import ../rows { Row }
 import ../rules/combine { Combination }
-import ../rules/rounding { deviation }
 import ../state
 import ../wording
 import ./source_dialog { edit_source }
@@ -82,16 +81,14 @@ view Share(row: Row) {
 }
 
 view Totals(combination: Combination) {
-  coverage = state.budget.coverage
-
   <dl class="totals">
     <div>
       <dt>"Combined standard uncertainty"</dt>
-      <dd>"{deviation(combination.square(1))} dB"</dd>
+      <dd>"{combination.standard()} dB"</dd>
     </div>
     <div class="expanded">
-      <dt>"Expanded uncertainty, k = {wording.plain(coverage)}, rounded up"</dt>
-      <dd>"±{wording.decibels(combination.reported(coverage))}"</dd>
+      <dt>"Expanded uncertainty, k = {wording.plain(combination.coverage)}, rounded up"</dt>
+      <dd>"±{wording.decibels(combination.reported())}"</dd>
     </div>
   </dl>
 }

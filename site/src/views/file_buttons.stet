@@ -64,9 +64,7 @@ pub view FileButtons() {
     <menus.MenuItem on.click={download(documents.write_budget(state.budget), "json")}>
       "The budget, to open later"
     </menus.MenuItem>
-    <menus.MenuItem
-      on.click={download(documents.write_tables(state.budget, state.combinations), "csv")}
-    >
+    <menus.MenuItem on.click={download(documents.write_tables(state.combinations), "csv")}>
       "The tables, for a spreadsheet"
     </menus.MenuItem>
   </menus.Menu>

@@ -1,7 +1,9 @@
 import json
 import test_tabs { BrowserTab, css, open_tab }
 import ../helpers { figures, open_with }
-import ../rules/samples { doubt, pair, sheet_of }
+import ../rules/budget { Sheet }
+import ../rules/samples { band, doubt, pair, sheet_of }
+import ../rules/source { Source }
 
 with test_tabs
 
@@ -59,5 +61,20 @@ test "the spreadsheet has every line and both totals" {
     "1000,Source 1 with Source 2,r = −0.5,Correlation,,,,-92.3%",
     "1000,Combined standard uncertainty,,,,,0.0361,",
     "1000,Expanded uncertainty, k = 2,,,,,0.073,",
+  ]
+}
+
+test "the spreadsheet has the budget's own coverage factor, at each frequency that has a source" {
+  treble = Source { ..doubt(2, 1), bands: [band(2_000, 20_000, 0.04)] }
+  sheet = sheet_of([doubt(1, 0.03), treble])
+  tab = open_with(Sheet { ..sheet, coverage: 3, frequencies: [10, 1_000, 12_500] })
+  expect downloaded(tab, "The tables, for a spreadsheet").replace(`"`, "").lines()[1..] == [
+    "1000,Source 1,±0.03 dB,Normal, k = 1,1,1,0.0300,100.0%",
+    "1000,Combined standard uncertainty,,,,,0.0300,",
+    "1000,Expanded uncertainty, k = 3,,,,,0.090,",
+    "12500,Source 1,±0.03 dB,Normal, k = 1,1,1,0.0300,36.0%",
+    "12500,Source 2,±0.04 dB,Normal, k = 1,1,1,0.0400,64.0%",
+    "12500,Combined standard uncertainty,,,,,0.0500,",
+    "12500,Expanded uncertainty, k = 3,,,,,0.15,",
   ]
 }

@@ -4,7 +4,7 @@ import icons { Icon }
 import extra/data_table { column }
 import ../rules/budget { Budget }
 import ../rules/combine { Combination }
-import ../rules/rounding { deviation, figure_text }
+import ../rules/rounding { figure_text }
 import ../state
 import ../wording
 import ./budget_table { BudgetTable, all_rows }
@@ -32,11 +32,11 @@ fn summary_of(combination: Combination, budget: Budget) -> Summary {
   frequency = wording.hertz(combination.frequency)
   largest = combination.lines.max_by(line => line.square.to_float())
     else return Summary { frequency, standing: "No sources" }
-  figure = combination.reported(budget.coverage)
+  figure = combination.reported()
   is_over = figure > budget.target
   Summary {
     frequency,
-    combined: "{deviation(combination.square(1))}",
+    combined: "{combination.standard()}",
     expanded: "±{figure_text(figure)}",
     is_over,
     standing: if is_over { "Over" } else { "Within" },

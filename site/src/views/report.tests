@@ -1,6 +1,6 @@
 import test_tabs { css, open_tab }
 import ../helpers { open_with, try_source }
-import ../rules/budget { Sheet }
+import ../rules/budget { Coverage, Sheet }
 import ../rules/samples { doubt, sheet_of }
 
 with test_tabs
@@ -22,4 +22,18 @@ test "a figure that equals the target is within it, and a frequency with no sour
   tab.click("Report")
   expect tab.texts(css(".overview tbody tr"))
     == ["10 Hz – – No sources", "1 kHz Source 1 0.0500 ±0.10 Within"]
+}
+
+test "the summary and the tables have the budget's own coverage factor" {
+  // The combined uncertainty is 0.05 dB, which at k = 2 would be within the target.
+  (coverage, k, figure, standing): (Coverage, Str, Str, Str) =
+    each((1, "1", "0.050", "Within"), (2.58, "2.58", "0.13", "Over"), (3, "3", "0.15", "Over"))
+  tab = open_with(Sheet { ..sheet_of([doubt(1, 0.03), doubt(2, 0.04)]), coverage })
+  tab.click("Report")
+  expect tab.texts(css(".overview tbody tr")) == ["1 kHz Source 2 0.0500 ±{figure} {standing}"]
+  expect tab.has_text(css(".overview p"), "The expanded uncertainty has k = {k}, and")
+  expect tab.texts(css(".sheet .totals div")) == [
+    "Combined standard uncertainty 0.0500 dB",
+    "Expanded uncertainty, k = {k}, rounded up ±{figure} dB",
+  ]
 }

@@ -9,7 +9,7 @@ import ./swatch { Swatch, tone_of }
 
 pub view Spectrum() {
   live target = state.budget.target
-  live all = state.combinations.map(it => bars.bar_of(it, state.budget.coverage, trial.shown))
+  live all = state.combinations.map(it => bars.bar_of(it, trial.shown))
   live top = max(@target, @all.map(bar => max(bar.figure else 0, bar.uncut else 0)).max() else 0)
 
   <section class="panel" aria-label="All frequencies">
