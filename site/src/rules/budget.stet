@@ -2,7 +2,7 @@
 // nothing that's typed, opened from a file or found in storage can get round these rules.
 import json { Json }
 import unicode
-import ./correlation { Correlation, Hundredths, is_possible }
+import ./correlation { Correlation, Hundredths, coefficient_between, is_possible }
 import ./rounding { Decibels }
 import ./source { Frequency, Hertz, Source }
 
@@ -64,6 +64,16 @@ pub spec fn are_well_linked(pairs: [Correlation], sources: [Source]) -> Bool {
       and (any source in sources { source.id == pair.first })
       and (any source in sources { source.id == pair.second })
       and (every i in 0..j { not pairs[i].links(pair.first, pair.second) })
+  }
+}
+
+// The matrix that's judged has just the coefficients that are listed, whichever way a pair is read.
+// Those are the ones that the total uses.
+pub proof fn every_correlation_is_judged(pairs: [Correlation], sources: [Source]) {
+  require are_well_linked(pairs, sources)
+  claim every pair in pairs {
+    coefficient_between(pairs, pair.first, pair.second) == pair.coefficient
+      and coefficient_between(pairs, pair.second, pair.first) == pair.coefficient
   }
 }
 

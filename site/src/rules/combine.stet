@@ -78,6 +78,9 @@ pub spec fn links_once(links: [Link], pairs: [Correlation], lines: [Line]) -> Bo
 }
 
 pub fn Link.pair(self) -> Correlation {
+  claim result.first == @first.source.id and result.second == @second.source.id
+  claim result.coefficient == @coefficient
+
   Correlation { first: @first.source.id, second: @second.source.id, coefficient: @coefficient }
 }
 

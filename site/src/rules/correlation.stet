@@ -12,13 +12,30 @@ pub data Correlation { first: Int, second: Int, coefficient: Coefficient }
 pub Correlation is Json
 
 pub fn Correlation.links(self, a: Int, b: Int) -> Bool {
+  claim result == (min(@first, @second) == min(a, b) and max(@first, @second) == max(a, b))
+
   (@first == a and @second == b) or (@first == b and @second == a)
 }
 
-pub fn Correlation.involves(self, id: Int) -> Bool { @first == id or @second == id }
+pub fn Correlation.involves(self, id: Int) -> Bool {
+  claim result == (@links(id, @first) or @links(id, @second))
+  claim every other: Int {
+    if @links(id, other) { result }
+  }
+
+  @first == id or @second == id
+}
 
 // Two sources that no correlation links are independent.
 pub fn coefficient_between(pairs: [Correlation], a: Int, b: Int) -> Coefficient {
+  claim if a == b {
+    result == 1
+  } else if any pair in pairs { pair.links(a, b) } {
+    any pair in pairs { pair.links(a, b) and pair.coefficient == result }
+  } else {
+    result == 0
+  }
+
   if a == b { return 1 }
   pairs.first_where(pair => pair.links(a, b))?.coefficient else 0
 }
@@ -26,6 +43,9 @@ pub fn coefficient_between(pairs: [Correlation], a: Int, b: Int) -> Coefficient 
 // The ids of the sources that take part in some correlation.
 fn members(pairs: [Correlation]) -> List<Int> {
   claim every pair in pairs { result.has(pair.first) and result.has(pair.second) }
+  claim every id in result {
+    any pair in pairs { pair.involves(id) }
+  }
 
   var ids = List<Int>()
   for pair in pairs {
