@@ -40,7 +40,7 @@ pub type Flaw =
   | impossible(ids: List<Int>)
 
 pub fn checked(take sheet: Sheet) -> Budget {
-  claim succeeds == (flaw_in(sheet) is none)
+  claim succeeds == keeps_every_rule(sheet)
   claim if succeeds { result == sheet }
 
   if flaw_in(sheet) is some(flaw) { fail flaw }
@@ -77,15 +77,23 @@ pub proof fn every_correlation_is_judged(pairs: [Correlation], sources: [Source]
   }
 }
 
-pub fn flaw_in(sheet: Sheet) -> Flaw? {
-  claim if result is none {
-    sheet.frequencies.size > 0
-      and are_distinct(sheet.sources)
-      and (every source in sheet.sources { source.overlap() is none })
-      and are_well_linked(sheet.correlations, sheet.sources)
-      and is_possible(sheet.correlations)
-  }
+spec fn are_rising(frequencies: [Frequency]) -> Bool {
+  every i in 1..frequencies.size { frequencies[i - 1] < frequencies[i] }
+}
 
+// The limits are README's, and are written out so that a slip in a constant can't change the rule.
+spec fn keeps_every_rule(sheet: Sheet) -> Bool {
+  1 <= sheet.frequencies.size <= 60
+    and are_rising(sheet.frequencies)
+    and sheet.sources.size <= 60
+    and are_distinct(sheet.sources)
+    and (every source in sheet.sources { source.overlap() is none })
+    and are_well_linked(sheet.correlations, sheet.sources)
+    and is_possible(sheet.correlations)
+}
+
+pub fn flaw_in(sheet: Sheet) -> Flaw? {
+  claim (result is none) == keeps_every_rule(sheet)
   claim if result is some(:impossible(_)) { not is_possible(sheet.correlations) }
 
   if flaw_in_frequencies(sheet.frequencies) is some(flaw) { return flaw }
@@ -95,6 +103,9 @@ pub fn flaw_in(sheet: Sheet) -> Flaw? {
 }
 
 fn flaw_in_frequencies(frequencies: [Frequency]) -> Flaw? {
+  claim (result is none) == (1 <= frequencies.size <= 60 and are_rising(frequencies))
+  claim result is not some(:impossible(_))
+
   if frequencies.is_empty() { return Flaw.no_frequencies }
   if frequencies.size > max_frequencies { return Flaw.too_many_frequencies }
   for i in 1..frequencies.size {
@@ -105,10 +116,10 @@ fn flaw_in_frequencies(frequencies: [Frequency]) -> Flaw? {
 }
 
 fn flaw_in_sources(sources: [Source]) -> Flaw? {
-  claim if result is none {
-    are_distinct(sources) and (every source in sources { source.overlap() is none })
-  }
-
+  claim (result is none)
+    == (sources.size <= 60
+      and are_distinct(sources)
+      and (every source in sources { source.overlap() is none }))
   claim result is not some(:impossible(_))
 
   if sources.size > max_sources { return Flaw.too_many_sources }
@@ -148,6 +159,12 @@ pub fn Sheet.source(self, id: Int) -> Source? { @sources.first_where(source => s
 
 // Replaces the source that has this one's id, or else adds it. So saving twice adds just one.
 pub fn Sheet.put_source(edit self, take source: Source) {
+  claim @sources.has(source)
+  claim @sources.filter(it => it.id != source.id) == (old @sources).filter(it => it.id != source.id)
+  claim @sources.count(it => it.id == source.id)
+    == max(1, (old @sources).count(it => it.id == source.id))
+  claim identical(self, Sheet { ..old self, sources: @sources })
+
   match @sources.find_where(it => it.id == source.id) {
     some(position) => @sources[position] = source
     none => @sources.push(source)
@@ -155,6 +172,10 @@ pub fn Sheet.put_source(edit self, take source: Source) {
 }
 
 pub fn Sheet.remove_source(edit self, id: Int) {
+  claim @sources == (old @sources).filter(it => it.id != id)
+  claim @correlations == (old @correlations).filter(it => it.first != id and it.second != id)
+  claim identical(self, Sheet { ..old self, sources: @sources, correlations: @correlations })
+
   @sources.retain(source => source.id != id)
   @correlations.retain(pair => not pair.involves(id))
 }

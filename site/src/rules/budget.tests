@@ -1,3 +1,4 @@
+import ./correlation { Coefficient }
 import ./samples { band, doubt, pair, sheet_of }
 
 test "a source can't be listed twice, however its name is typed" {
@@ -45,4 +46,26 @@ test "saving a source again replaces it where it stands" {
   sheet.put_source(doubt(2, 1))
   sheet.put_source(doubt(1, 5))
   expect sheet.sources == [doubt(1, 5), doubt(2, 1)]
+}
+
+test "a budget may have 60 sources and 60 frequencies, and no more" {
+  sources = List.filled_by(61, id => doubt(id, 1))
+  frequencies = List<Frequency>.filled_by(61, i => Hertz(i + 1))
+  largest = Sheet { ..sheet_of(sources[..60]), frequencies: frequencies[..60] }
+  expect flaw_in(largest) is none
+  expect flaw_in(Sheet { ..largest, sources }) == Flaw.too_many_sources
+  expect flaw_in(Sheet { ..largest, frequencies }) == Flaw.too_many_frequencies
+}
+
+// The page has no way to refuse a removal.
+test "what's left of a budget is still one" (r: [Coefficient; 4]) {
+  var sheet = sheet_of(List.filled_by(4, id => doubt(id, 1)), [
+    pair(0, 1, r[0]),
+    pair(2, 1, r[1]),
+    pair(0, 2, r[2]),
+    pair(3, 2, r[3]),
+  ])
+  if flaw_in(sheet) is not none { return }
+  sheet.remove_source(each(0..4))
+  expect flaw_in(sheet) is none
 }
