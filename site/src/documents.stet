@@ -1,6 +1,7 @@
 // The files that the page reads and writes.
 import csv
 import json
+import ./forms/typed
 import ./refusals
 import ./rows
 import ./rules/budget { Budget, Sheet, checked }
@@ -13,10 +14,12 @@ pub data Unusable { reason: Text }
 pub fn write_budget(budget: Budget) -> Text { json.pretty(json.encode(budget)) }
 
 pub fn read_budget(text: Str) -> Budget {
-  sheet = json.decode<Sheet>(text) catch e {
+  var sheet = json.decode<Sheet>(text) catch e {
     fail Unusable { reason: "It isn't a budget from this page ({e})." }
   }
 
+  // The page draws a run of spaces as one, so spacing mustn't let a source in twice.
+  for edit source in sheet.sources { source.name = typed.name(source.name) }
   checked(sheet) catch flaw {
     fail Unusable { reason: refusals.explain(flaw, sheet.sources) }
   }
