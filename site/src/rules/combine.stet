@@ -3,6 +3,7 @@ import big { Integer }
 import ./budget { Budget, Coverage, are_distinct }
 import ./correlation { Coefficient, Correlation }
 import ./fraction { Fraction, covers }
+import ./gum
 import ./rounding { Decibels, TenThousandths, is_rounded_up }
 import ./source { Band, Hertz, Source, effect_of }
 import ./term { grains, is_own_term, is_shared_term }
@@ -15,6 +16,7 @@ pub type Line {
   pub readonly term: Integer,
 }
   claim @square == effect_of(@band.spread, @source.sensitivity)
+  claim @square.ratio().equals(gum.effect(@band.spread, @source.sensitivity))
   claim is_own_term(@term.value(), @square)
 
 // What a correlation adds at one frequency, which may be less than nothing.

@@ -6,6 +6,19 @@ import big { Integer }
 pub type Fraction { pub readonly top: Integer, pub readonly bottom: Integer }
   claim @top.value() >= 0 and @bottom.value() > 0
 
+// A fraction for claims to use.
+pub spec data Ratio { top: Int, bottom: Int }
+
+pub spec fn Ratio.times(self, top: Int, bottom: Int) -> Ratio {
+  Ratio { top: @top * top, bottom: @bottom * bottom }
+}
+
+pub spec fn Ratio.equals(self, other: Ratio) -> Bool {
+  @bottom > 0 and other.bottom > 0 and @top * other.bottom == other.top * @bottom
+}
+
+pub spec fn Fraction.ratio(self) -> Ratio { Ratio { top: @top.value(), bottom: @bottom.value() } }
+
 // Whether n² is at least the fraction. For an n that isn't negative, that's whether n ≥ √fraction.
 pub spec fn covers(n: Int, fraction: Fraction) -> Bool {
   n * n * fraction.bottom.value() >= fraction.top.value()

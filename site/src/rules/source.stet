@@ -2,6 +2,7 @@
 import big { Integer }
 import json { Json }
 import ./fraction { Fraction, square_of }
+import ./gum
 
 // These limits are far beyond any calibration. They keep a budget's total within an Int.
 pub type Quantity = Decimal(6)
@@ -40,7 +41,11 @@ pub Spread is Json
 pub Band is Json
 pub Source is Json
 
-pub fn Band.includes(self, frequency: Hertz) -> Bool { @from <= frequency <= @to }
+pub fn Band.includes(self, frequency: Hertz) -> Bool {
+  claim result == not (frequency < @from or frequency > @to)
+
+  @from <= frequency <= @to
+}
 
 // Returns the lowest frequency of some stretch that two of the bands share.
 pub fn Source.overlap(self) -> Hertz? {
@@ -82,6 +87,8 @@ pub fn Source.band_at(self, frequency: Hertz) -> Band? {
 
 // The square of the standard deviation, in millionths of the source's own unit.
 pub fn Spread.variance(self) -> Fraction {
+  claim result.ratio().equals(gum.variance(self))
+
   match self {
     :stated(stated) => {
       square_of(stated.size.units, 1).times(Fraction(1, stated.distribution.divisor_squared))
@@ -92,12 +99,29 @@ pub fn Spread.variance(self) -> Fraction {
 
 // This is s²/n (GUM 4.2). Each distance from the mean is taken n times, which keeps it whole.
 fn variance_of_mean(readings: Readings) -> Fraction {
+  claim result.ratio().equals(gum.variance(:readings(readings)))
+
+  // Readings that differ at all are never passed off as having no scatter.
+  claim (result.top.value() == 0) == every reading in readings { reading == readings[0] }
+
   n = readings.size
   total = readings.sum(reading => reading.units)
   var squares = Integer.from_int(0)
-  for reading in readings {
+  for done, reading in readings {
+    invariant squares.value()
+      == n * n * readings[..done].sum(x => x.units * x.units)
+        - 2 * n * total * readings[..done].sum(x => x.units)
+        + done * total * total
+    invariant squares.value() >= 0
+    invariant (squares.value() == 0) == every x in readings[..done] { n * x.units == total }
+
     distance = n * reading.units - total
     squares = squares.add(Integer.from_int(distance).mul_int(distance))
+  }
+
+  prove squares.value() == n * (n * readings.sum(x => x.units * x.units) - total * total)
+  prove if every x in readings { x == readings[0] } { total == n * readings[0].units } by {
+    sum_bounds(readings, x => x.units, readings[0].units, readings[0].units)
   }
 
   Fraction.over(squares, Integer.from_int(n * n * n * (n - 1)))
@@ -105,6 +129,7 @@ fn variance_of_mean(readings: Readings) -> Fraction {
 
 // The square of the standard deviation that a spread gives the result, in millionths of a decibel.
 pub fn effect_of(spread: Spread, sensitivity: Sensitivity) -> Fraction {
+  claim result.ratio().equals(gum.effect(spread, sensitivity))
   claim if spread is :stated(stated) {
     effect = stated.size.units * sensitivity.units
     result.top.value() == effect * effect

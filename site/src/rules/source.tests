@@ -49,3 +49,9 @@ test "bands that only touch still overlap" {
   expect with_bands([(1_000, 5_000), (20, 1_000)]).overlap() == 1_000
   expect with_bands([(20, 999.99), (1_000, 5_000)]).overlap() is none
 }
+
+test "the most readings, as far apart as they may be, have a scatter" {
+  // Here s is 10⁶·√(1000/999), so the mean's deviation is 10⁶/√999.
+  readings = List<Reading>.filled_by(1_000, i => if i % 2 == 0 { 1_000_000 } else { -1_000_000 })
+  expect deviation(:readings(readings)) == 31_638_599_858
+}

@@ -1,0 +1,37 @@
+// The GUM's formulas, written for a reader to compare with the standard. The code is proved against
+// them, so they must never call it. Nothing in this file runs.
+import ./fraction { Ratio }
+import ./source { Distribution, Sensitivity, Spread }
+
+// The square of what a stated size is divided by (GUM 4.3.3, 4.3.7 and 4.3.9).
+spec fn divisor_squared(distribution: Distribution) -> Int {
+  match distribution {
+    :normal => 1 * 1
+    :normal_k2 => 2 * 2
+    :normal_k3 => 3 * 3
+    :rectangular => 3
+    :triangular => 6
+    :u_shaped => 2
+  }
+}
+
+// The square of a source's standard deviation, in millionths of its own unit.
+pub spec fn variance(spread: Spread) -> Ratio {
+  match spread {
+    :stated(it) => Ratio {
+      top: it.size.units * it.size.units,
+      bottom: divisor_squared(it.distribution),
+    }
+    :readings(readings) => {
+      // This is s²/n (GUM 4.2.3), where s² = (nΣx² − (Σx)²) / n(n − 1).
+      n = readings.size
+      sum = readings.sum(x => x.units)
+      Ratio { top: n * readings.sum(x => x.units * x.units) - sum * sum, bottom: n * (n - 1) * n }
+    }
+  }
+}
+
+// The square of what it gives the result, c²u², in millionths of a decibel (GUM 5.1.3).
+pub spec fn effect(spread: Spread, sensitivity: Sensitivity) -> Ratio {
+  variance(spread).times(sensitivity.units * sensitivity.units, 1_000_000 * 1_000_000)
+}
