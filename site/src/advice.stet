@@ -1,18 +1,22 @@
 // Ranks the sources by what reducing each would achieve, and puts that into words.
 import ./rules/budget { Budget }
 import ./rules/combine { Combination, Line }
-import ./rules/improve { Cut, Lever, Outlook }
+import ./rules/improve { Cut, Lever, Outlook, Trial }
+import ./rules/rounding { Decibels }
 import ./rules/source { Quantity }
 import ./wording
 
-pub data Prospect { line: Line, lever: Lever, outlook: Outlook }
+// `figure` is what would be reported after the suggested cut.
+pub data Prospect { line: Line, lever: Lever, outlook: Outlook, figure: Decibels }
 
 // The sources that reach the target come first, by how small a cut they need. Then come those that
 // get closest.
 pub fn prospects(combination: Combination, budget: Budget) -> List<Prospect> {
   var all = combination.lines.map(line => {
-    lever = improve.lever_of(combination, line.source.id)
-    Prospect { line, lever, outlook: lever.outlook(budget.target) }
+    source_id = line.source.id
+    outlook = improve.outlook(combination, source_id, budget.target)
+    figure = improve.figure_after(combination, Trial { source_id, cut: worth_showing(outlook) })
+    Prospect { line, lever: improve.lever_of(combination, source_id), outlook, figure }
   })
 
   all.sort_by(
@@ -28,14 +32,16 @@ pub fn Prospect.needed_cut(self) -> Cut? {
 }
 
 // The cut that's worth showing. Where the target is met already, that's a half.
-pub fn Prospect.suggested_cut(self) -> Cut {
-  match @outlook {
+fn worth_showing(outlook: Outlook) -> Cut {
+  match outlook {
     :reaches(0) => 50
     :reaches(cut) | :out_of_reach(cut) => cut
   }
 }
 
-fn Prospect.suggested_figure(self) -> Text { wording.decibels(@lever.reported(@suggested_cut())) }
+pub fn Prospect.suggested_cut(self) -> Cut { worth_showing(@outlook) }
+
+fn Prospect.suggested_figure(self) -> Text { wording.decibels(@figure) }
 
 // A few words for the ranking.
 pub fn Prospect.summary(self) -> Text {

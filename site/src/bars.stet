@@ -19,10 +19,9 @@ pub fn bar_of(combination: Combination, trial: Trial) -> Bar {
     return Bar { frequency, figure: none, uncut: none, parts: [] }
   }
 
-  lever = improve.lever_of(combination, trial.source_id)
   Bar {
     frequency,
-    figure: lever.reported(trial.cut),
+    figure: improve.figure_after(combination, trial),
     uncut: combination.reported(),
     parts: parts_of(combination, trial),
   }

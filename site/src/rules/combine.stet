@@ -18,6 +18,7 @@ pub type Line {
   claim @square == effect_of(@band.spread, @source.sensitivity)
   claim @square.ratio().equals(gum.effect(@band.spread, @source.sensitivity))
   claim is_own_term(@term.value(), @square)
+  claim @term.value() == gum.own_term(@square.ratio())
 
 // What a correlation adds at one frequency, which may be less than nothing.
 pub type Link {
@@ -32,6 +33,12 @@ pub type Link {
     @first.square,
     @second.square,
   )
+  claim @term.value() == gum.shared_term(
+    in_effect(@coefficient, @first, @second).units,
+    @first.square.ratio(),
+    @second.square.ratio(),
+  )
+  claim @first.source.id != @second.source.id
 
 // It carries its budget's coverage factor, so that no table or file can report with another one.
 pub type Combination {
@@ -46,7 +53,7 @@ pub type Combination {
 
 // Two sources that rise together pull the result opposite ways if their sensitivities' signs
 // differ.
-fn in_effect(coefficient: Coefficient, a: Line, b: Line) -> Coefficient {
+pub fn in_effect(coefficient: Coefficient, a: Line, b: Line) -> Coefficient {
   spec product = a.source.sensitivity.units * b.source.sensitivity.units
   claim result.units * product.abs() == coefficient.units * product
 
@@ -117,6 +124,7 @@ fn lines_at(sources: [Source], frequency: Hertz) -> List<Line> {
 }
 
 fn links_among(lines: [Line], pairs: [Correlation]) -> List<Link> {
+  proved require every pair in pairs { pair.first != pair.second }
   claim links_once(result, pairs, lines)
 
   var links = List<Link>()

@@ -7,14 +7,32 @@ pub type Fraction { pub readonly top: Integer, pub readonly bottom: Integer }
   claim @top.value() >= 0 and @bottom.value() > 0
 
 // A fraction for claims to use.
-pub spec data Ratio { top: Int, bottom: Int }
+pub spec data Ratio { top: Int, bottom: Int } where bottom > 0
 
 pub spec fn Ratio.times(self, top: Int, bottom: Int) -> Ratio {
+  require bottom > 0
+
   Ratio { top: @top * top, bottom: @bottom * bottom }
 }
 
-pub spec fn Ratio.equals(self, other: Ratio) -> Bool {
-  @bottom > 0 and other.bottom > 0 and @top * other.bottom == other.top * @bottom
+pub spec fn Ratio.equals(self, other: Ratio) -> Bool { @top * other.bottom == other.top * @bottom }
+
+pub spec fn Ratio.root_down(self) -> Int {
+  decreases max(@top, 0)
+  claim result >= 0 and (result + 1) * (result + 1) * @bottom > @top
+  claim result == 0 or result * result * @bottom <= @top
+
+  if @top <= 0 { return 0 }
+  next = Ratio { top: @top - 1, bottom: @bottom }.root_down() + 1
+  if next * next * @bottom <= @top { next } else { next - 1 }
+}
+
+pub spec fn Ratio.root_up(self) -> Int {
+  claim result >= 0 and result * result * @bottom >= @top
+  claim result == 0 or (result - 1) * (result - 1) * @bottom < @top
+
+  root = @root_down()
+  if root * root * @bottom >= @top { root } else { root + 1 }
 }
 
 pub spec fn Fraction.ratio(self) -> Ratio { Ratio { top: @top.value(), bottom: @bottom.value() } }
@@ -78,6 +96,7 @@ pub fn Fraction.compare_square(self, n: Integer) -> Int {
 
 pub fn Fraction.root_down(self) -> Integer {
   claim is_root_down(result.value(), self)
+  claim result.value() == @ratio().root_down()
 
   // The library's square root isn't proved, so it only supplies the place to start looking.
   whole = @top.div_rounded(@bottom, :down) else panic("the bottom isn't zero")
@@ -99,6 +118,7 @@ pub fn Fraction.root_down(self) -> Integer {
 
 pub fn Fraction.root_up(self) -> Integer {
   claim is_root_up(result.value(), self)
+  claim result.value() == @ratio().root_up()
 
   root = @root_down()
   if @compare_square(root) == 0 { root } else { root.add_int(1) }

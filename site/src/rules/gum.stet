@@ -2,6 +2,7 @@
 // them, so they must never call it. Nothing in this file runs.
 import ./fraction { Ratio }
 import ./source { Distribution, Sensitivity, Spread }
+import ./term { grains }
 
 // The square of what a stated size is divided by (GUM 4.3.3, 4.3.7 and 4.3.9).
 spec fn divisor_squared(distribution: Distribution) -> Int {
@@ -34,4 +35,17 @@ pub spec fn variance(spread: Spread) -> Ratio {
 // The square of what it gives the result, c²u², in millionths of a decibel (GUM 5.1.3).
 pub spec fn effect(spread: Spread, sensitivity: Sensitivity) -> Ratio {
   variance(spread).times(sensitivity.units * sensitivity.units, 1_000_000 * 1_000_000)
+}
+
+// A source's own term, u², rounded up to a grain (GUM 5.2.2).
+pub spec fn own_term(square: Ratio) -> Int { (square.top * grains()).ceil_div(square.bottom) }
+
+// The square of a correlation's term, (2·r·√a·√b)², in grains. `r` is in hundredths.
+pub spec fn shared_square(r: Int, a: Ratio, b: Ratio) -> Ratio {
+  a.times(b.top, b.bottom).times((2 * r) * (2 * r) * grains() * grains(), 100 * 100)
+}
+
+// A correlation's term, rounded up to a grain (GUM 5.2.2).
+pub spec fn shared_term(r: Int, a: Ratio, b: Ratio) -> Int {
+  if r >= 0 { shared_square(r, a, b).root_up() } else { -shared_square(r, a, b).root_down() }
 }

@@ -1,9 +1,11 @@
 // What reducing one source would achieve, with all the others left as they are.
 import big { Integer }
 import ./budget { Coverage }
-import ./combine { Combination, Link }
-import ./fraction { Fraction, square_of }
-import ./rounding { Decibels, is_rounded_up }
+import ./combine { Combination, Line, Link, in_effect }
+import ./fraction { Fraction, Ratio, square_of }
+import ./gum
+import ./improve_proof
+import ./rounding { Decibels, exceeds, is_rounded_up }
 import ./term
 
 // How much is taken off a source's size, in percent.
@@ -11,26 +13,112 @@ pub type Cut = Int where 0 <= it <= 100
 
 pub data Trial { source_id: Int, cut: Cut }
 
+// A source's square, once the trial has been made.
+pub spec fn Trial.square(self, id: Int, square: Ratio) -> Ratio {
+  if id == @source_id { square.times((100 - @cut) * (100 - @cut), 100 * 100) } else { square }
+}
+
+pub spec fn line_after(line: Line, trial: Trial) -> Int {
+  gum.own_term(trial.square(line.source.id, line.square.ratio()))
+}
+
+pub spec fn link_after(link: Link, trial: Trial) -> Int {
+  gum.shared_term(
+    in_effect(link.coefficient, link.first, link.second).units,
+    trial.square(link.first.source.id, link.first.square.ratio()),
+    trial.square(link.second.source.id, link.second.square.ratio()),
+  )
+}
+
+// The total after a cut, in grains.
+pub spec fn total_after(combination: Combination, trial: Trial) -> Int {
+  combination.lines.sum(line => line_after(line, trial))
+    + combination.links.sum(link => link_after(link, trial))
+}
+
+fn cut_square(line: Line, trial: Trial) -> Fraction {
+  claim result.ratio() == trial.square(line.source.id, line.square.ratio())
+
+  if line.source.id != trial.source_id { return line.square }
+  line.square.times(square_of(100 - trial.cut, 100))
+}
+
+// The square of the expanded uncertainty after a cut, in millionths of a decibel. The source's
+// terms are worked out afresh, since scaling one that's been rounded up can leave it a hair too
+// large.
+pub fn square_after(combination: Combination, trial: Trial) -> Fraction {
+  spec k = combination.coverage.units
+  claim result.top.value() == total_after(combination, trial) * k * k
+  claim result.bottom.value() == term.grains() * 100 * 100
+
+  (lines, links) = (combination.lines, combination.links)
+  var total = combination.total
+  for done, line in lines {
+    invariant total.value()
+      == combination.total.value()
+        + lines[..done].sum(it => line_after(it, trial))
+        - lines[..done].sum(it => it.term.value())
+
+    if line.source.id != trial.source_id { continue }
+    total = total.sub(line.term).add(term.own_term(cut_square(line, trial)))
+  }
+
+  spec with_lines = total.value()
+  for done, link in links {
+    invariant total.value()
+      == with_lines
+        + links[..done].sum(it => link_after(it, trial))
+        - links[..done].sum(it => it.term.value())
+
+    if not link.pair().involves(trial.source_id) { continue }
+    r = in_effect(link.coefficient, link.first, link.second)
+    shared = term.shared_term(r, cut_square(link.first, trial), cut_square(link.second, trial))
+    total = total.sub(link.term).add(shared)
+  }
+
+  Fraction.over(total, term.grains_per_unit()).times(square_of(combination.coverage.units, 100))
+}
+
+// Whether the figure that would be reported after a cut is above the target.
+pub spec fn misses(combination: Combination, source_id: Int, cut: Cut, target: Decibels) -> Bool {
+  k = combination.coverage.units
+  total = total_after(combination, Trial { source_id, cut })
+  exceeds(Ratio { top: total * k * k, bottom: term.grains() * 100 * 100 }, target)
+}
+
+// The figure that would be reported after a cut.
+pub fn figure_after(combination: Combination, trial: Trial) -> Decibels {
+  claim is_rounded_up(result, square_after(combination, trial))
+  claim every target: Decibels {
+    (result > target) == misses(combination, trial.source_id, trial.cut, target)
+  }
+
+  rounding.reported(square_after(combination, trial))
+}
+
 // A total in three parts, by how each changes when one source is scaled by a factor t. Its own
-// square is multiplied by t², what it shares with others by t, and the rest stays.
+// square is multiplied by t², what it shares with others by t, and the rest stays. That's a quick
+// estimate of any cut, which is off by at most a grain for each term.
 pub data Lever { own: Integer, shared: Integer, rest: Integer, coverage: Coverage }
 
-// If no cut reaches the target, `best` is the one that comes closest. That needn't be 100%, since
-// a source may be canceling part of another.
-pub type Outlook = reaches(cut: Cut) | out_of_reach(best: Cut)
+pub spec fn owned_by(lines: [Line], id: Int) -> Int {
+  lines.sum(line => if line.source.id == id { line.term.value() } else { 0 })
+}
 
-spec fn shared_by(links: [Link], id: Int) -> Int {
+pub spec fn shared_by(links: [Link], id: Int) -> Int {
   links.sum(link => if link.pair().involves(id) { link.term.value() } else { 0 })
+}
+
+pub spec fn is_lever_of(lever: Lever, combination: Combination, id: Int) -> Bool {
+  lever.own.value() == owned_by(combination.lines, id)
+    and lever.shared.value() == shared_by(combination.links, id)
+    and lever.own.value() + lever.shared.value() + lever.rest.value() == combination.total.value()
+    and lever.coverage == combination.coverage
 }
 
 // A source that doesn't count at this frequency has a lever that moves nothing.
 pub fn lever_of(combination: Combination, id: Int) -> Lever {
-  claim result.own.value()
-    == combination.lines.sum(line => if line.source.id == id { line.term.value() } else { 0 })
-  claim result.shared.value() == shared_by(combination.links, id)
-  claim result.own.value() + result.shared.value() + result.rest.value()
-    == combination.total.value()
-  claim result.coverage == combination.coverage
+  claim is_lever_of(result, combination, id)
 
   var own = Integer.from_int(0), shared = Integer.from_int(0)
   for line in combination.lines {
@@ -49,60 +137,77 @@ pub fn lever_of(combination: Combination, id: Int) -> Lever {
   }
 }
 
-// The total after a cut, in ten-thousandths of a grain.
-spec fn total_after(lever: Lever, cut: Cut) -> Int {
+// The estimate of the total after a cut, in ten-thousandths of a grain.
+pub spec fn estimate(lever: Lever, cut: Cut) -> Int {
   kept = 100 - cut
   lever.own.value() * kept * kept + lever.shared.value() * kept * 100 + lever.rest.value() * 10_000
 }
 
 fn Lever.total(self, cut: Cut) -> Integer {
-  claim result.value() == total_after(self, cut)
+  claim result.value() == estimate(self, cut)
 
   kept = 100 - cut
   @own.mul_int(kept * kept).add(@shared.mul_int(kept * 100)).add(@rest.mul_int(10_000))
 }
 
-// The square of the expanded uncertainty after a cut, in millionths of a decibel.
-pub fn Lever.square(self, cut: Cut) -> Fraction {
-  claim result.top.value() == total_after(self, cut) * @coverage.units * @coverage.units
+fn Lever.expand(self, total: Integer) -> Fraction {
+  claim result.top.value() == total.value() * @coverage.units * @coverage.units
   claim result.bottom.value() == term.grains() * 10_000 * 10_000
 
-  Fraction.over(@total(cut), term.grains_per_unit()).times(square_of(@coverage.units, 10_000))
+  Fraction.over(total, term.grains_per_unit()).times(square_of(@coverage.units, 10_000))
 }
 
-pub fn Lever.reported(self, cut: Cut) -> Decibels {
-  claim is_rounded_up(result, @square(cut))
+// The estimate of `square_after`, for rankings and drawings.
+pub fn Lever.square(self, cut: Cut) -> Fraction {
+  claim result.top.value() == estimate(self, cut) * @coverage.units * @coverage.units
+  claim result.bottom.value() == term.grains() * 10_000 * 10_000
 
-  rounding.reported(@square(cut))
+  @expand(@total(cut))
 }
 
-// Whether the figure that would be reported after a cut is above the target.
-spec fn misses(lever: Lever, cut: Cut, target: Decibels) -> Bool {
-  if lever.reported(cut) returns figure { figure > target }
-}
+// If no cut reaches the target, `best` is the one that comes closest. That needn't be 100%, since
+// a source may be canceling part of another.
+pub type Outlook = reaches(cut: Cut) | out_of_reach(best: Cut)
 
-pub fn Lever.outlook(self, target: Decibels) -> Outlook {
+pub fn outlook(combination: Combination, source_id: Int, target: Decibels) -> Outlook {
   require target >= 0
   claim if result is :reaches(cut) {
-    (if @reported(cut) returns figure { figure <= target })
-      and (every less in 0..cut { misses(self, less, target) })
+    not misses(combination, source_id, cut, target)
+      and (every less in 0..cut { misses(combination, source_id, less, target) })
   }
 
+  claim if result is :out_of_reach(_) {
+    every cut in 0..=100 { misses(combination, source_id, cut, target) }
+  }
+
+  // No cut does better than `best` by more than two grains for each term.
   claim if result is :out_of_reach(best) {
     every cut in 0..=100 {
-      misses(self, cut, target) and total_after(self, best) <= total_after(self, cut)
+      total_after(combination, Trial { source_id, cut: best })
+        <= total_after(combination, Trial { source_id, cut })
+          + 2 * (combination.lines.size + combination.links.size)
     }
   }
 
-  var best: Cut = 0, lowest = @total(0)
+  lever = lever_of(combination, source_id)
+  slack = Integer.from_int(combination.lines.size + combination.links.size).mul_int(10_000)
+  proof improve_proof.estimates_are_close(combination, source_id, lever)
+  var best: Cut = 0, lowest = lever.total(0)
   for cut in 0..=100 {
-    invariant lowest.value() == total_after(self, best)
+    invariant lowest.value() == estimate(lever, best)
     invariant every less in 0..cut {
-      misses(self, less, target) and lowest.value() <= total_after(self, less)
+      misses(combination, source_id, less, target) and lowest.value() <= estimate(lever, less)
     }
 
-    if rounding.is_within(@square(cut), target) { return :reaches(cut) }
-    total = @total(cut)
+    // The estimate only rules a cut out. Whether one reaches the target is decided exactly.
+    total = lever.total(cut)
+    least = total.sub(slack)
+    if least.sign() >= 0 and not rounding.is_within(lever.expand(least), target) {
+      proof improve_proof.ruled_out(combination, source_id, cut, least.value(), target)
+    } else if rounding.is_within(square_after(combination, Trial { source_id, cut }), target) {
+      return :reaches(cut)
+    }
+
     if total.compare(lowest) < 0 { (best, lowest) = (cut, total) }
   }
 

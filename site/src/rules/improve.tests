@@ -1,31 +1,35 @@
 import ./correlation { Coefficient, Correlation }
-import ./samples { budget_of, doubt, pair }
-import ./source { Distribution, Quantity, Source }
+import ./samples { budget_of, doubt, pair, scatter }
+import ./source { Distribution, Quantity, Reading, Source }
 
-fn lever(id: Int, sources: List<Source>, pairs: List<Correlation> = []) -> Lever {
-  lever_of(combine.combine(budget_of(sources, pairs), 1_000), id)
+fn combined(sources: List<Source>, pairs: List<Correlation> = []) -> Combination {
+  combine.combine(budget_of(sources, pairs), 1_000)
+}
+
+fn after(combination: Combination, source_id: Int, cut: Cut) -> Decibels {
+  figure_after(combination, Trial { source_id, cut })
 }
 
 test "the least cut that reaches the target is found" {
-  large = lever(2, [doubt(1, 0.03), doubt(2, 0.08)])
-  expect large.reported(0) == 0.18
-  expect large.outlook(0.1) == :reaches(50)
-  expect large.outlook(0.06) == :reaches(100)
-  expect large.outlook(0.18) == :reaches(0)
+  both = combined([doubt(1, 0.03), doubt(2, 0.08)])
+  expect after(both, 2, 0) == 0.18
+  expect outlook(both, 2, 0.1) == :reaches(50)
+  expect outlook(both, 2, 0.06) == :reaches(100)
+  expect outlook(both, 2, 0.18) == :reaches(0)
 }
 
 test "a small source can't reach the target alone" {
-  small = lever(1, [doubt(1, 0.03), doubt(2, 0.08)])
-  expect small.outlook(0.1) == :out_of_reach(100)
-  expect small.reported(100) == 0.16
+  both = combined([doubt(1, 0.03), doubt(2, 0.08)])
+  expect outlook(both, 1, 0.1) == :out_of_reach(100)
+  expect after(both, 1, 100) == 0.16
 }
 
 test "a source that cancels another is best cut only part of the way, or not at all" {
-  (sources, pairs) = ([doubt(1, 0.05), doubt(2, 0.1)], [pair(1, 2, -0.8)])
-  expect lever(2, sources, pairs).outlook(0.05) == :out_of_reach(60)
-  expect lever(2, sources, pairs).outlook(0.06) == :reaches(60)
-  expect lever(2, sources, pairs).reported(100) == 0.1
-  expect lever(1, sources, pairs).outlook(0.1) == :out_of_reach(0)
+  both = combined([doubt(1, 0.05), doubt(2, 0.1)], [pair(1, 2, -0.8)])
+  expect outlook(both, 2, 0.05) == :out_of_reach(60)
+  expect outlook(both, 2, 0.06) == :reaches(60)
+  expect after(both, 2, 100) == 0.1
+  expect outlook(both, 1, 0.1) == :out_of_reach(0)
 }
 
 test "a cut gives what entering the smaller size would" (
@@ -39,7 +43,19 @@ test "a cut gives what entering the smaller size would" (
     doubt(3, Quantity.units(Int(sizes[2]) * 100)),
   ]
   before = doubt(1, Quantity.units(Int(sizes[0]) * 100), distribution)
-  after = doubt(1, Quantity.units(Int(sizes[0]) * (100 - cut)), distribution)
-  expect lever(1, [before] + others, [pair(2, 1, r)]).reported(cut)
-    == combine.combine(budget_of([after] + others, [pair(2, 1, r)]), 1_000).reported()
+  smaller = doubt(1, Quantity.units(Int(sizes[0]) * (100 - cut)), distribution)
+  expect after(combined([before] + others, [pair(2, 1, r)]), 1, cut)
+    == combined([smaller] + others, [pair(2, 1, r)]).reported()
+}
+
+// One reading stands out from 22 zeros, so their mean's deviation is a 23rd of it.
+fn with_outlier(outlier: Reading) -> Source {
+  scatter(1, List<Reading>.filled_by(23, i => if i == 0 { outlier } else { 0 }))
+}
+
+test "a cut that lands exactly on a figure isn't rounded past it, though the uncut term was" {
+  uncut = combined([with_outlier(1)])
+  expect combined([with_outlier(0.46)]).reported() == 0.04
+  expect after(uncut, 1, 54) == 0.04
+  expect outlook(uncut, 1, 0.04) == :reaches(54)
 }

@@ -1,6 +1,6 @@
 // An uncertainty is reported to two significant digits, and is always rounded upward.
 import big { Integer }
-import ./fraction { Fraction, covers, is_root_up }
+import ./fraction { Fraction, Ratio, covers, is_root_up }
 
 // Results are counted in millionths of a decibel.
 pub type Decibels = Decimal(6)
@@ -36,9 +36,17 @@ pub spec fn is_rounded_up(figure: Decibels, square: Fraction) -> Bool {
     and (every lower in 0..figure.units { not (has_two_digits(lower) and covers(lower, square)) })
 }
 
+// Whether the root of `square` is above every figure of two digits that's within the target.
+pub spec fn exceeds(square: Ratio, target: Decibels) -> Bool {
+  every figure in 0..=target.units {
+    if has_two_digits(figure) { figure * figure * square.bottom < square.top }
+  }
+}
+
 // Returns the figure to report for an uncertainty, given its square in millionths of a decibel.
 pub fn reported(square: Fraction) -> Decibels {
   claim is_rounded_up(result, square)
+  claim every target: Decibels { (result > target) == exceeds(square.ratio(), target) }
 
   root = square.root_up().to_int() else panic("the limits on a budget keep its total in range")
   Decibels.units(two_digits_up(root))
@@ -63,6 +71,8 @@ pub fn is_within(square: Fraction, target: Decibels) -> Bool {
   claim every figure: Decibels {
     if is_rounded_up(figure, square) { result == (figure <= target) }
   }
+
+  claim result != exceeds(square.ratio(), target)
 
   square.compare_square(Integer.from_int(two_digits_down(target.units))) >= 0
 }

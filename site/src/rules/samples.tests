@@ -1,7 +1,7 @@
 // Small budgets for the tests to share.
 import ./budget { Budget, Coverage, Sheet }
 import ./correlation { Coefficient, Correlation }
-import ./source { Band, Distribution, Frequency, Magnitude, Sensitivity, Source, Stated }
+import ./source { Band, Distribution, Frequency, Magnitude, Readings, Sensitivity, Source, Stated }
 
 pub fn band(
   from: Frequency,
@@ -26,6 +26,10 @@ pub fn doubt(
     sensitivity,
     bands: [band(20, 20_000, size, distribution)],
   }
+}
+
+pub fn scatter(id: Int, readings: Readings) -> Source {
+  Source { ..doubt(id, 0), bands: [Band { from: 20, to: 20_000, spread: :readings(readings) }] }
 }
 
 pub fn pair(first: Int, second: Int, coefficient: Coefficient) -> Correlation {

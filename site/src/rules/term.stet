@@ -6,6 +6,7 @@
 import big { Integer }
 import ./correlation { Coefficient }
 import ./fraction { Fraction, square_of }
+import ./gum
 
 // A grain is about 10⁻⁴³ dB². It's chosen so that the square of a stated size, or of the scatter in
 // up to 22 readings, is a whole number of grains. A total of exactly 0.10 dB then stays 0.10 dB.
@@ -29,6 +30,7 @@ pub spec fn is_own_term(term: Int, square: Fraction) -> Bool {
 
 pub fn own_term(square: Fraction) -> Integer {
   claim is_own_term(result.value(), square)
+  claim result.value() == gum.own_term(square.ratio())
 
   below = square.top.mul(grains_per_unit()).neg().div_rem_floor(square.bottom)
     else panic("the bottom isn't zero")
@@ -52,6 +54,7 @@ pub spec fn is_shared_term(term: Int, r: Coefficient, a: Fraction, b: Fraction) 
 // `r` is the correlation between the two sources' effects on the result.
 pub fn shared_term(r: Coefficient, a: Fraction, b: Fraction) -> Integer {
   claim is_shared_term(result.value(), r, a, b)
+  claim result.value() == gum.shared_term(r.units, a.ratio(), b.ratio())
 
   in_grains = Fraction.over(grains_per_unit().mul(grains_per_unit()), Integer.from_int(1))
   square = a.times(b).times(square_of(2 * r.units, 100)).times(in_grains)

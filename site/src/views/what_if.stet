@@ -51,7 +51,7 @@ view Choice(prospect: Prospect, is_chosen: Bool) {
 }
 
 view Slider(prospect: Prospect) {
-  figure = prospect.lever.reported(trial.cut)
+  figure = improve.figure_after(state.current, trial.shown)
 
   <div class="slider">
     <input
