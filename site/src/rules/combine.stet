@@ -7,6 +7,7 @@ import ./gum
 import ./rounding { Decibels, TenThousandths, is_rounded_up }
 import ./source { Band, Hertz, Source, effect_of }
 import ./term { grains, is_own_term, is_shared_term }
+import ./total_proof
 
 // A source at one frequency. `square` is its variance in the result, and `term` is that in grains.
 pub type Line {
@@ -60,7 +61,7 @@ pub fn in_effect(coefficient: Coefficient, a: Line, b: Line) -> Coefficient {
   if (a.source.sensitivity < 0) == (b.source.sensitivity < 0) { coefficient } else { -coefficient }
 }
 
-spec fn applies(source: Source, frequency: Hertz) -> Bool {
+pub spec fn applies(source: Source, frequency: Hertz) -> Bool {
   any band in source.bands { band.from <= frequency <= band.to }
 }
 
@@ -75,6 +76,14 @@ pub spec fn counts_once(lines: [Line], sources: [Source], frequency: Hertz) -> B
       sources.has(line.source)
         and line.source.bands.has(line.band)
         and line.band.from <= frequency <= line.band.to
+    })
+}
+
+// The lines are in the budget's order, and each has the effect that the GUM gives its source.
+pub spec fn follows_sources(lines: [Line], sources: [Source], frequency: Hertz) -> Bool {
+  identical(lines.map(line => line.source), sources.filter(source => applies(source, frequency)))
+    and (every line in lines {
+      line.square.ratio().equals(gum.effect_at(line.source, frequency))
     })
 }
 
@@ -96,23 +105,29 @@ pub fn Link.pair(self) -> Correlation {
 pub fn combine(budget: Budget, frequency: Hertz) -> Combination {
   claim result.frequency == frequency and result.coverage == budget.coverage
   claim counts_once(result.lines, budget.sources, frequency)
+  claim follows_sources(result.lines, budget.sources, frequency)
   claim links_once(result.links, budget.correlations, result.lines)
+  claim result.total.value() == gum.total(budget, frequency)
 
   lines = lines_at(budget.sources, frequency)
   links = links_among(lines, budget.correlations)
   var total = Integer.from_int(0)
   for line in lines { total = total.add(line.term) }
   for link in links { total = total.add(link.term) }
-  Combination { frequency, coverage: budget.coverage, lines, links, total }
+  combination = Combination { frequency, coverage: budget.coverage, lines, links, total }
+  proof total_proof.uncut_total(combination, budget)
+  combination
 }
 
 fn lines_at(sources: [Source], frequency: Hertz) -> List<Line> {
   proved require are_distinct(sources)
   claim counts_once(result, sources, frequency)
+  claim follows_sources(result, sources, frequency)
 
   var lines = List<Line>()
   for done, source in sources {
     invariant counts_once(lines, sources[..done], frequency)
+    invariant follows_sources(lines, sources[..done], frequency)
     invariant every later in sources[done..] { times_counted(lines, later.id) == 0 }
 
     band = source.band_at(frequency) else continue

@@ -1,7 +1,9 @@
 // The GUM's formulas, written for a reader to compare with the standard. The code is proved against
 // them, so they must never call it. Nothing in this file runs.
+import ./budget { Sheet }
+import ./correlation { Correlation }
 import ./fraction { Ratio }
-import ./source { Distribution, Sensitivity, Spread }
+import ./source { Band, Distribution, Hertz, Sensitivity, Source, Spread }
 import ./term { grains }
 
 // The square of what a stated size is divided by (GUM 4.3.3, 4.3.7 and 4.3.9).
@@ -48,4 +50,32 @@ pub spec fn shared_square(r: Int, a: Ratio, b: Ratio) -> Ratio {
 // A correlation's term, rounded up to a grain (GUM 5.2.2).
 pub spec fn shared_term(r: Int, a: Ratio, b: Ratio) -> Int {
   if r >= 0 { shared_square(r, a, b).root_up() } else { -shared_square(r, a, b).root_down() }
+}
+
+pub spec fn band_at(source: Source, frequency: Hertz) -> Band? {
+  source.bands.first_where(band => band.from <= frequency <= band.to)
+}
+
+// Outside its ranges, a source has no effect.
+pub spec fn effect_at(source: Source, frequency: Hertz) -> Ratio {
+  band = band_at(source, frequency) else return Ratio { top: 0, bottom: 1 }
+  effect(band.spread, source.sensitivity)
+}
+
+// The squares have lost the signs of the sensitivities, so the coefficient takes their product's.
+pub spec fn pair_term(pair: Correlation, sources: [Source], frequency: Hertz) -> Int {
+  a = sources.first_where(it => it.id == pair.first) else return 0
+  b = sources.first_where(it => it.id == pair.second) else return 0
+  r = pair.coefficient.units
+  shared_term(
+    if a.sensitivity.units * b.sensitivity.units < 0 { -r } else { r },
+    effect_at(a, frequency),
+    effect_at(b, frequency),
+  )
+}
+
+// The square of the combined standard uncertainty, in grains (GUM 5.2.2).
+pub spec fn total(sheet: Sheet, frequency: Hertz) -> Int {
+  sheet.sources.sum(source => own_term(effect_at(source, frequency)))
+    + sheet.correlations.sum(pair => pair_term(pair, sheet.sources, frequency))
 }

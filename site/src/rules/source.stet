@@ -81,6 +81,7 @@ pub fn Source.overlap(self) -> Hertz? {
 pub fn Source.band_at(self, frequency: Hertz) -> Band? {
   claim (result is none) == (every band in @bands { frequency < band.from or band.to < frequency })
   claim if result is some(band) { @bands.has(band) and band.from <= frequency <= band.to }
+  claim identical(result, gum.band_at(self, frequency))
 
   @bands.first_where(band => band.includes(frequency))
 }
