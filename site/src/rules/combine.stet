@@ -4,7 +4,7 @@ import ./budget { Budget, Coverage, are_distinct }
 import ./correlation { Coefficient, Correlation }
 import ./fraction { Fraction, covers }
 import ./gum
-import ./rounding { Decibels, TenThousandths, is_rounded_up }
+import ./rounding { Decibels, TenThousandths, exceeds, is_rounded_up }
 import ./source { Band, Hertz, Source, effect_of }
 import ./term { grains, is_own_term, is_shared_term }
 import ./total_proof
@@ -181,6 +181,7 @@ pub fn Combination.square(self) -> Fraction {
 // The expanded uncertainty, which is the figure for the certificate.
 pub fn Combination.reported(self) -> Decibels {
   claim is_rounded_up(result, @square())
+  claim every target: Decibels { (result > target) == exceeds(@square().ratio(), target) }
 
   // A certificate never promises more than the budget supports.
   claim result.units * result.units * grains() * 100 * 100

@@ -1,12 +1,14 @@
 // What reducing one source would achieve, with all the others left as they are.
 import big { Integer }
-import ./budget { Coverage }
+import ./budget { Budget, Coverage }
 import ./combine { Combination, Line, Link, in_effect }
 import ./fraction { Fraction, Ratio, square_of }
 import ./gum
 import ./improve_proof
 import ./rounding { Decibels, exceeds, is_rounded_up }
+import ./source { Hertz, Source, Spread, Stated }
 import ./term
+import ./total_proof
 
 // How much is taken off a source's size, in percent.
 pub type Cut = Int where 0 <= it <= 100
@@ -94,6 +96,70 @@ pub fn figure_after(combination: Combination, trial: Trial) -> Decibels {
   }
 
   rounding.reported(square_after(combination, trial))
+}
+
+// Whether `smaller` has the standard deviation of `spread`, less the cut. Either may be readings.
+spec fn is_cut_spread(spread: Spread, smaller: Spread, cut: Cut) -> Bool {
+  gum.variance(spread).times((100 - cut) * (100 - cut), 100 * 100).equals(gum.variance(smaller))
+}
+
+pub proof fn a_smaller_size_is_a_cut(size: Stated, smaller: Stated, cut: Cut) {
+  require smaller.distribution == size.distribution
+  require smaller.size.units * 100 == size.size.units * (100 - cut)
+  claim is_cut_spread(:stated(size), :stated(smaller), cut)
+}
+
+pub spec fn is_cut_source(source: Source, smaller: Source, frequency: Hertz, cut: Cut) -> Bool {
+  band = gum.band_at(source, frequency) else return false
+  entered = gum.band_at(smaller, frequency) else return false
+  smaller.id == source.id
+    and smaller.sensitivity == source.sensitivity
+    and is_cut_spread(band.spread, entered.spread, cut)
+}
+
+// Whether `after` is `before` with the trial's smaller size entered for this frequency.
+spec fn is_entered(before: Budget, after: Budget, frequency: Hertz, trial: Trial) -> Bool {
+  after.coverage == before.coverage
+    and after.correlations == before.correlations
+    and after.sources.size == before.sources.size
+    and every i, source in before.sources {
+      if source.id == trial.source_id {
+        is_cut_source(source, after.sources[i], frequency, trial.cut)
+      } else {
+        identical(after.sources[i], source)
+      }
+    }
+}
+
+// All the advice rests on this: a cut shows the figure that entering the smaller size would give.
+pub proof fn a_cut_is_as_good_as_entered(
+  before: Budget,
+  after: Budget,
+  frequency: Hertz,
+  trial: Trial,
+) {
+  require is_entered(before, after, frequency, trial)
+  claim if combine.combine(before, frequency) returns uncut
+      and figure_after(uncut, trial) returns shown
+      and combine.combine(after, frequency) returns entered
+      and entered.reported() returns figure {
+    shown == figure
+  }
+
+  prove every i, source in before.sources {
+    trial.square(source.id, gum.effect_at(source, frequency))
+      .equals(gum.effect_at(after.sources[i], frequency))
+  }
+
+  if combine.combine(before, frequency) returns uncut
+      and figure_after(uncut, trial) returns shown
+      and combine.combine(after, frequency) returns entered
+      and entered.reported() returns figure {
+    total_proof.cut_total(uncut, before, after, trial)
+    prove total_after(uncut, trial) == entered.total.value()
+    prove not misses(uncut, trial.source_id, trial.cut, figure)
+    prove shown <= figure and figure <= shown
+  }
 }
 
 // A total in three parts, by how each changes when one source is scaled by a factor t. Its own

@@ -59,3 +59,45 @@ test "a cut that lands exactly on a figure isn't rounded past it, though the unc
   expect after(uncut, 1, 54) == 0.04
   expect outlook(uncut, 1, 0.04) == :reaches(54)
 }
+
+// A source with a size or with readings, of which `percent` is kept. There may be more than the 22
+// readings whose square is a whole number of grains.
+data Drawn { size: u8, distribution: Distribution?, count: Count, sensitivity: i8 }
+type Count = Int where 2 <= it <= 30
+
+fn Drawn.source(self, id: Int, percent: Int = 100) -> Source {
+  size = Int(@size) * percent
+  source = match @distribution {
+    some(distribution) => doubt(id, Quantity.units(size), distribution)
+    none => scatter(id, List<Reading>.filled_by(@count, i => Quantity.units(size * (i * i % 7))))
+  }
+
+  Source { ..source, sensitivity: Quantity(@sensitivity) }
+}
+
+test "the advice is the least cut that reaches the target when it's entered, if any does" (
+  drawn: [Drawn; 3],
+  r: [Coefficient; 3],
+  coverage: Coverage,
+  aim: Cut,
+) {
+  set_time_limit(120s)
+
+  // Coefficients of up to a half are always possible.
+  halves = r.map(it => correlation.Hundredths.units(it.units / 2))
+  pairs: List<Correlation> = [pair(0, 1, halves[0]), pair(2, 0, halves[1]), pair(1, 2, halves[2])]
+  entered = List.filled_by(101, cut => {
+    sources = [drawn[0].source(0, 100 - cut), drawn[1].source(1), drawn[2].source(2)]
+    combine.combine(budget_of(sources, pairs, coverage), 1_000)
+  })
+
+  figures = entered.map(it => it.reported())
+  expect after(entered[0], 0, aim) == figures[aim]
+  expect outlook(entered[0], 0, figures[aim])
+    == :reaches(figures.find_where(it => it <= figures[aim]) else panic("the aim is within itself"))
+
+  lowest = figures.min() else 0
+  if lowest == 0 { return }
+  expect outlook(entered[0], 0, lowest - 0.000001) is :out_of_reach(best)
+    and figures[best] == lowest
+}
