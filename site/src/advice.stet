@@ -3,7 +3,7 @@ import ./rules/budget { Budget }
 import ./rules/combine { Combination, Line }
 import ./rules/improve { Cut, Lever, Outlook, Trial }
 import ./rules/rounding { Decibels }
-import ./rules/source { Quantity }
+import ./rules/source { Magnitude }
 import ./wording
 
 // `figure` is what would be reported after the suggested cut.
@@ -67,14 +67,30 @@ pub fn Prospect.verdict(self) -> Text {
   }
 }
 
-// What a cut means in the laboratory. A size is rounded down, so that achieving it is enough.
-pub fn what_it_takes(line: Line, cut: Cut) -> Text {
-  (spread, unit, kept) = (line.band.spread, line.source.unit, 100 - cut)
+type CutSize = Decimal(8)
+
+// A size is rounded down to the six decimals that can be entered, so that achieving it is enough.
+// But if its source partly cancels another, less may be worse, so then it's given in full.
+fn size_after(size: Magnitude, cut: Cut, cancels: Bool) -> CutSize {
+  spec exact = size.units * (100 - cut)
+  claim if cancels {
+    result.units == exact
+  } else {
+    exact - 100 < result.units <= exact and result.units % 100 == 0
+  }
+
+  units = size.units * (100 - cut)
+  CutSize.units(if cancels { units } else { units / 100 * 100 })
+}
+
+// What a cut means in the laboratory.
+pub fn Prospect.what_it_takes(self, cut: Cut) -> Text {
+  (spread, unit, kept) = (@line.band.spread, @line.source.unit, 100 - cut)
   if cut == 0 { return "Drag the slider, or choose a source below" }
   match spread {
     :stated(stated) => {
-      "±{wording.plain(Quantity.units(stated.size.units * kept / 100))} {unit}".trim()
-        + " instead of {wording.size(spread, unit)}"
+      size = size_after(stated.size, cut, @lever.shared.sign() < 0)
+      "±{wording.plain(size)} {unit}".trim() + " instead of {wording.size(spread, unit)}"
     }
     :readings(_) if kept == 0 => "no scatter at all"
     :readings(readings) => {

@@ -65,7 +65,7 @@ view Slider(prospect: Prospect) {
     <div class="readout">
       <p class="takes">
         <b>"Cut by {trial.cut}%"</b>
-        <small>" {advice.what_it_takes(prospect.line, trial.cut)}"</small>
+        <small>" {prospect.what_it_takes(trial.cut)}"</small>
       </p>
       <output class.over={figure > state.budget.target}>"±{wording.decibels(figure)}"</output>
     </div>
