@@ -1,9 +1,11 @@
 // An uncertainty budget for a microphone's calibration.
+import extra/undo
 import widgets/dialog
 import widgets/shortcuts { Command }
 import widgets/tabs
 import widgets/toasts
 import widgets/tooltips
+import ./rules/budget
 import ./state
 import ./views/budget_table { BudgetTable }
 import ./views/correlation_list { CorrelationList }
@@ -14,6 +16,15 @@ import ./views/spectrum { Spectrum }
 import ./views/toolbar { Toolbar }
 import ./views/what_if { WhatIf }
 import ./wording
+
+// Nothing is saved but a change that was accepted, or a step through the history of those. So one
+// that's refused is neither saved nor offered by Undo, whichever handler asked for it.
+claim before Storage.set(_, _, _) {
+  budget.revise returned _ or undo.History.undo returned true or undo.History.redo returned true
+}
+
+claim before undo.History.record(_, _) { budget.revise returned _ }
+claim never uses Storage.set except [state.change, state.step_back, state.step_forward]
 
 type Shortcut = undo | redo
 

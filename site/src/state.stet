@@ -2,7 +2,7 @@
 import storage
 import extra/undo
 import ./example
-import ./rules/budget { Budget, Sheet, checked }
+import ./rules/budget { Budget, Sheet, revise }
 import ./rules/combine { Combination }
 import ./rules/source { Hertz }
 
@@ -31,11 +31,7 @@ pub fn choose_frequency(frequency: Hertz) { @chosen_frequency = frequency }
 // Makes a change as one step. If that would break a rule, it fails with the flaw and does nothing.
 pub fn change(make_change: pure fn(edit Sheet)) {
   frequency = @current.frequency
-  before = @saved.change(it => {
-    var sheet: Sheet = it
-    make_change(edit sheet)
-    replace(edit it, checked(sheet))
-  })
+  before = @saved.change(it => revise(edit it, make_change))
 
   if before != @budget { @history.record(before) }
 
@@ -55,7 +51,6 @@ pub fn step_forward() {
 
 // Puts another budget in place of this one, as a step that can be undone.
 pub fn open(other: Budget) {
-  if other != @budget { @history.record(@budget) }
-  @saved.set(other)
+  change(it => it = copy other) catch _ { panic("a budget has passed the check already") }
   @chosen_frequency = none
 }

@@ -1,5 +1,5 @@
 import test_tabs { css, open_tab }
-import ./helpers { figures, open_with, try_source }
+import ./helpers { complaint, figures, open_with, try_source }
 import ./rules/samples { band, doubt, pair, sheet_of }
 import ./rules/source { Source }
 
@@ -61,4 +61,34 @@ test "a double click removes one source, and not the next one too" {
   tab = open_tab("/")
   tab.double_click("Remove Temperature")
   expect tab.count(css(".strip")) == 8
+}
+
+test "a refused change leaves the budget, what's saved and the history as they were" {
+  (editor, field, text): (Str, Str, Str) = each(
+    ("Edit Temperature", "#name", "Static pressure"),
+    ("Edit Leakage at the vent", "#to-0", "50"),
+    ("Edit correlations", "#second-0", "Temperature"),
+    ("Target and frequencies", "#frequency-list", " "),
+  )
+  tab = open_tab("/")
+  tab.click("Remove Voltage ratio")
+  tab.click("Undo")
+  (stored, before) = (tab.stored(:local, "budget"), tab.texts(css(".panels")))
+  tab.click(editor)
+  tab.type(css(field), text)
+  tab.click("Save")
+  expect complaint(tab) != ""
+  tab.click("Cancel")
+  expect stored is not none and tab.stored(:local, "budget") == stored
+  expect tab.texts(css(".panels")) == before
+  expect tab.is_disabled("Undo") and not tab.is_disabled("Redo")
+}
+
+test "a new budget replaces a saved one that couldn't be read, of which a copy is kept" {
+  tab = open_with(sheet_of([doubt(1, 1), doubt(1, 1)]))
+  unread = tab.stored(:local, "budget")
+  expect tab.count(css(".alert.warning")) == 1
+  tab.click("New")
+  tab.click("An empty budget")
+  expect tab.count(css(".alert.warning")) == 0 and tab.stored(:local, "budget.unread") == unread
 }

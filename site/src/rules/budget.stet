@@ -47,6 +47,18 @@ pub fn checked(take sheet: Sheet) -> Budget {
   sheet
 }
 
+// Changes a budget and returns what it was, or else fails with the flaw that the change would
+// bring.
+pub fn revise(edit budget: Budget, make_change: pure fn(edit Sheet)) -> Budget {
+  claim if fails { identical(budget, old budget) } else { identical(result, old budget) }
+  claim succeeds == (checked returned _)
+  claim every checked(_) returned accepted { identical(budget, accepted) }
+
+  var sheet: Sheet = budget
+  make_change(edit sheet)
+  replace(edit budget, checked(sheet))
+}
+
 // No source is there twice, whether under one id or under one name in another case.
 pub spec fn are_distinct(sources: [Source]) -> Bool {
   every j in 0..sources.size {
