@@ -1,4 +1,5 @@
-import test_tabs { css, open_tab }
+import json
+import test_tabs { BrowserTab, css, open_tab }
 import ./helpers { choose, figures, open_with, style, try_source }
 import ./rules/budget { Sheet }
 import ./rules/samples { doubt, pair, sheet_of }
@@ -119,4 +120,31 @@ test "the advice and the chart have the budget's own coverage factor and target"
   expect tab.has_text(css("hgroup p"), "k = 3.") and figures(tab) == ["0.26"]
   try_source(tab, "Source 2")
   expect tab.texts(css("output")) == ["±0.15 dB"] and figures(tab) == ["0.15"]
+}
+
+// What's saved, both downloads, and the whole report.
+fn all_that_leaves(tab: BrowserTab) -> List<Text> {
+  for item in ["The budget, to open later", "The tables, for a spreadsheet"] {
+    tab.click("Download")
+    tab.click(item)
+  }
+
+  files = tab.downloads().map(file => file.text())
+  tab.click("Report")
+  report = tab.texts(css(".overview, .sheet"))
+  tab.click("Workbench")
+  [tab.stored(:local, "budget") else panic("a budget was saved")] + files[files.size - 2..] + report
+}
+
+test "a trial cut reaches neither the saved budget, nor a download, nor the report" {
+  tab = open_with(sheet_of([doubt(1, 0.03), doubt(2, 0.08)], [pair(1, 2, 0.5)]))
+  before = all_that_leaves(tab)
+  expect before.size == 5 and figures(tab) == ["0.20"]
+  tab.type("Cut, in percent", "75")
+  expect all_that_leaves(tab) == before and tab.is_disabled("Undo")
+  expect figures(tab) == ["0.088"]
+
+  // Nor does it ride along with a change that's made while it shows.
+  tab.click("Remove Source 1")
+  expect tab.stored(:local, "budget") == json.encode(sheet_of([doubt(2, 0.08)]))
 }
