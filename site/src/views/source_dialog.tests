@@ -1,4 +1,4 @@
-import test_tabs { css, open_tab }
+import test_tabs { BrowserTab, css, open_tab }
 import ../helpers { budget_rows, complaint, figures, open_with }
 import ../rules/budget { Sheet }
 import ../rules/samples { doubt, sheet_of }
@@ -94,4 +94,34 @@ test "entering the size that the page advises reaches the target" {
   tab.type(css("#size-3"), "0.0561")
   tab.click("Save")
   expect tab.is_visible("Over the target of 0.14 dB at 31.5 Hz") and figures(tab)[11] == "0.14"
+}
+
+fn begin_source(tab: BrowserTab, name: Str, size: Str) {
+  tab.click("Add a source")
+  tab.type("Name", name)
+  tab.type("Distribution", "Normal, k = 1")
+  tab.type("Size (± dB)", size)
+}
+
+test "each new source is added beside the others, and starts by covering every frequency" {
+  tab = open_with(Sheet { ..sheet_of([]), frequencies: [100, 1_000, 10_000] })
+  begin_source(tab, "Humidity", "0.03")
+  tab.click("Save")
+  begin_source(tab, "Noise", "0.04")
+  tab.click("Save")
+  expect figures(tab) == ["0.10", "0.10", "0.10"]
+}
+
+test "if two tabs are adding the same source, it counts once" {
+  first = open_with(sheet_of([]))
+  second = open_tab("/")
+  begin_source(first, "Humidity", "0.03")
+  begin_source(second, "humidity", "0.04")
+  first.click("Save")
+  second.click("Save")
+  expect complaint(second).starts_with("humidity is in the budget already")
+  expect figures(first) == ["0.060"]
+  second.type("Name", "Noise")
+  second.click("Save")
+  expect figures(first) == ["0.10"] and figures(second) == ["0.10"]
 }

@@ -1,0 +1,25 @@
+import ../rules/samples { sheet_of }
+
+test "opening the settings and saving them changes nothing" (
+  coverage: Coverage,
+  target: Target,
+  frequencies: Set<Frequency>,
+) {
+  sheet = Sheet { ..sheet_of([]), coverage, target, frequencies: frequencies.keys().sorted() }
+  var saved = sheet_of([])
+  of(sheet).read().apply_to(edit saved)
+  expect saved == sheet
+}
+
+test "a coverage factor or a target that can't be used is refused, and isn't replaced" {
+  valid = of(sheet_of([]))
+  expect SettingsForm {
+    ..valid,
+    coverage: each("", "two", "0.99", "10.01", "2.576"),
+  }.read() fails Mistake { field: some("coverage"), .. }
+
+  expect SettingsForm {
+    ..valid,
+    target: each("", "0", "-1", "100.1", "0.0000001"),
+  }.read() fails Mistake { field: some("target"), .. }
+}
