@@ -1,7 +1,7 @@
 // Ranks the sources by what reducing each would achieve, and puts that into words.
 import ./rules/budget { Budget }
 import ./rules/combine { Combination, Line }
-import ./rules/improve { Cut, Lever, Outlook, Trial }
+import ./rules/improve { Cut, Lever, Outlook, Trial, misses }
 import ./rules/rounding { Decibels }
 import ./rules/source { Magnitude }
 import ./wording
@@ -9,9 +9,26 @@ import ./wording
 // `figure` is what would be reported after the suggested cut.
 pub data Prospect { line: Line, lever: Lever, outlook: Outlook, figure: Decibels }
 
+// A source is said to need the least cut that reaches the target, and none exactly when none does.
+spec fn Prospect.is_right(self, combination: Combination, target: Decibels) -> Bool {
+  id = @line.source.id
+  match @needed_cut() {
+    some(cut) => not misses(combination, id, cut, target)
+      and every less in 0..cut { misses(combination, id, less, target) }
+    none => every cut in 0..=100 { misses(combination, id, cut, target) }
+  }
+}
+
 // The sources that reach the target come first, by how small a cut they need. Then come those that
 // get closest.
 pub fn prospects(combination: Combination, budget: Budget) -> List<Prospect> {
+  claim result.size == combination.lines.size
+  claim every line in combination.lines {
+    any prospect in result { identical(prospect.line, line) }
+  }
+
+  claim every prospect in result { prospect.is_right(combination, budget.target) }
+
   var all = combination.lines.map(line => {
     source_id = line.source.id
     outlook = improve.outlook(combination, source_id, budget.target)
@@ -28,6 +45,8 @@ pub fn prospects(combination: Combination, budget: Budget) -> List<Prospect> {
 pub fn Prospect.id(self) -> Int { @line.source.id }
 
 pub fn Prospect.needed_cut(self) -> Cut? {
+  claim if result is some(cut) { @outlook == :reaches(cut) } else { @outlook is :out_of_reach(_) }
+
   if @outlook is :reaches(cut) { cut } else { none }
 }
 
