@@ -1,6 +1,8 @@
 import ./example
-import ./rules/samples { doubt, sheet_of }
-import ./rules/source { Source }
+import ./rules/budget { Coverage, Target }
+import ./rules/correlation { Coefficient }
+import ./rules/samples { budget_of, doubt, pair, sheet_of }
+import ./rules/source { Band, Sensitivity, Source }
 
 fn file_with(first: Text, second: Text) -> Text {
   json.encode(sheet_of([
@@ -17,4 +19,26 @@ test "a file can't list a source twice by spacing its name differently" {
 
 test "a budget reads back as it was written" {
   expect read_budget(write_budget(example.half_inch())) == example.half_inch()
+}
+
+test "a file keeps every figure that was entered" (
+  coverage: Coverage,
+  target: Target,
+  sensitivity: Sensitivity,
+  band: Band,
+  r: Coefficient,
+) {
+  source = Source { id: 1 << 40, name: "Støj", unit: "µV", sensitivity, bands: [band] }
+  sheet = Sheet { ..sheet_of([doubt(1, 1), source], [pair(source.id, 1, r)]), coverage, target }
+  expect read_budget(write_budget(checked(sheet))) == sheet
+}
+
+test "a spreadsheet is marked as UTF-8, and has each value under its own heading" {
+  temperature = Source { ..doubt(1, 2, :rectangular, sensitivity: -0.012), unit: "K" }
+  text = write_tables([combine.combine(budget_of([temperature]), 1_000)])
+  expect text.starts_with("\u{feff}")
+  expect text.replace(`"`, "").lines()[..2] == [
+    "Frequency (Hz),Line,Size,Distribution,Divisor,Sensitivity,Uncertainty (dB),Share",
+    "1000,Source 1,±2 K,Rectangular,√3,−0.012 dB/K,0.0139,100.0%",
+  ]
 }

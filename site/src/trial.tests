@@ -148,3 +148,13 @@ test "a trial cut reaches neither the saved budget, nor a download, nor the repo
   tab.click("Remove Source 1")
   expect tab.stored(:local, "budget") == json.encode(sheet_of([doubt(2, 0.08)]))
 }
+
+test "a source that can't reach the target is marked so, as is a figure that's over it" {
+  tab = open_with(sheet_of([doubt(1, 0.03), doubt(2, 0.08)]))
+  try_source(tab, "Source 1")
+  expect tab.count(css(".verdict.out-of-reach")) == 1
+    and tab.texts(css("output.over")) == ["±0.16 dB"]
+  try_source(tab, "Source 2")
+  expect tab.count(css(".verdict.out-of-reach, output.over")) == 0
+  expect tab.texts(css(".reaches")) == ["Cut by 50%"]
+}

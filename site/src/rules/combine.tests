@@ -1,6 +1,6 @@
 import ./budget { Sheet }
-import ./samples { band, budget_of, doubt, pair, sheet_of }
-import ./source { Distribution, Quantity, Stated }
+import ./samples { band, budget_of, doubt, pair, scatter, sheet_of }
+import ./source { Distribution, Quantity, Reading, Stated }
 
 fn expanded(sources: List<Source>, pairs: List<Correlation> = [], at: Hertz = 1_000) -> Decibels {
   combine(budget_of(sources, pairs), at).reported()
@@ -86,4 +86,17 @@ test "the total agrees with the textbook's formula" (drawn: [Drawn; 4], r: [Coef
     expected,
     scale * 1e-12 + 1e-30,
   )
+}
+
+// A negative total would panic, and only this stands in for a proof that there's none.
+test "sources that cancel exactly, at the edge of what's possible, leave next to nothing" (
+  size: u16,
+  distribution: Distribution,
+  count: u8,
+) {
+  readings = List<Reading>.filled_by(2 + Int(count), i => Quantity.units(Int(size) * (i * i % 7)))
+  pairs: List<Correlation> = [pair(0, 1, -0.5), pair(0, 2, -0.5), pair(1, 2, -0.5)]
+  expect expanded(List.filled_by(3, id => doubt(id, Quantity.units(size), distribution)), pairs)
+    == 0
+  expect expanded(List.filled_by(3, id => scatter(id, readings)), pairs) <= 0.000001
 }

@@ -31,3 +31,22 @@ test "a figure's text reads back as that figure" (millionths: u32) {
 }
 
 expect deviation(Fraction(10_000 * 10_000 + 1, 1)) == 0.0101
+
+test "every figure that can be reported is written with just its two digits" {
+  for digits in 10..=99 {
+    (tens, ones) = (digits / 10, digits % 10)
+    for zeros in 0..=16 {
+      expected = match zeros {
+        0..=4 => "0.{"0".repeat(4 - zeros)}{digits}"
+        5 => "{tens}.{ones}"
+        else => "{digits}{"0".repeat(zeros - 6)}"
+      }
+
+      expect figure_text(Decibels.units(digits * Int(10).pow(zeros))) == expected
+    }
+  }
+
+  for digit in 1..=9 {
+    expect figure_text(Decibels.units(digit)) == "0.00000{digit}"
+  }
+}

@@ -55,3 +55,11 @@ test "the most readings, as far apart as they may be, have a scatter" {
   readings = List<Reading>.filled_by(1_000, i => if i % 2 == 0 { 1_000_000 } else { -1_000_000 })
   expect deviation(:readings(readings)) == 31_638_599_858
 }
+
+test "the divisor that's shown is the one that's used" {
+  distribution = each(Distribution.all)
+  shown = distribution.divisor
+  expect shown == "√{distribution.divisor_squared}"
+    or shown.to_int().map(k => k * k) == distribution.divisor_squared
+  if distribution.label.strip_prefix("Normal, k = ") is some(k) { expect k == shown }
+}

@@ -43,6 +43,15 @@ test "someone's own work is only replaced if they agree, and Undo brings it back
   expect figures(tab) == ["0.10"]
 }
 
+test "the example is someone's own work once it's been changed" {
+  tab = open_tab("/")
+  tab.click("Remove Temperature")
+  tab.click("New")
+  tab.click("An empty budget")
+  tab.click("Cancel")
+  expect tab.count(css(".strip")) == 8
+}
+
 test "a file that breaks a rule is refused, with the reason" {
   tab = open_tab("/")
   sources = [doubt(1, 1), doubt(2, 1), doubt(3, 1)]

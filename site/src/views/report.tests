@@ -37,3 +37,12 @@ test "the summary and the tables have the budget's own coverage factor" {
     "Expanded uncertainty, k = {k}, rounded up ±{figure} dB",
   ]
 }
+
+test "the report heads each table with its frequency, gives the target, and marks what's over it" {
+  tab = open_tab("/")
+  tab.click("Report")
+  expect tab.texts(css(".sheet h2")).join(", ")
+    == "31.5 Hz, 63 Hz, 125 Hz, 250 Hz, 500 Hz, 1 kHz, 2 kHz, 4 kHz, 8 kHz, 12.5 kHz, 16 kHz, 20 kHz"
+  expect tab.has_text(css(".overview p"), "The target is 0.14 dB.")
+  expect tab.texts(css(".overview .over")) == ["±0.16", "Over", "±0.16", "Over", "±0.17", "Over"]
+}
