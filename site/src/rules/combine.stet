@@ -143,7 +143,9 @@ fn links_among(lines: [Line], pairs: [Correlation]) -> List<Link> {
   claim links_once(result, pairs, lines)
 
   var links = List<Link>()
-  for pair in pairs {
+  for done, pair in pairs {
+    invariant links_once(links, pairs[..done], lines)
+
     first = lines.first_where(line => line.source.id == pair.first) else continue
     second = lines.first_where(line => line.source.id == pair.second) else continue
     shared =

@@ -156,6 +156,8 @@ pub proof fn a_cut_is_as_good_as_entered(
       and combine.combine(after, frequency) returns entered
       and entered.reported() returns figure {
     total_proof.cut_total(uncut, before, after, trial)
+
+    // The totals are equal to the grain, so each figure is within the other.
     prove total_after(uncut, trial) == entered.total.value()
     prove not misses(uncut, trial.source_id, trial.cut, figure)
     prove shown <= figure and figure <= shown

@@ -19,10 +19,8 @@ proof fn scaled_own_term(square: Ratio, factor: Int) {
 
   (whole, part) = (gum.own_term(square), gum.own_term(square.times(factor, 10_000)))
   (top, bottom) = (square.top * grains(), square.bottom)
-  prove (whole - 1) * bottom < top <= whole * bottom
   prove (part - 1) * 10_000 * bottom < top * factor <= part * 10_000 * bottom
   prove (whole - 1) * factor * bottom <= top * factor <= whole * factor * bottom
-  prove (whole - 1) * factor <= part * 10_000 and (part - 1) * 10_000 <= whole * factor
 }
 
 // If m is at most √square and n at least the scaled square's root, then they're in that order once

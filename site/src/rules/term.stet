@@ -14,7 +14,12 @@ const powers_of_ten = 100_000_000_000_000
 const divisors = 232_792_560 * 232_792_560
 
 // The number of grains in the square of a millionth of a decibel.
-pub spec fn grains() -> Int { powers_of_ten * divisors }
+pub spec fn grains() -> Int {
+  // So a grain is less than 10⁻⁴² dB².
+  claim result > 1_000_000_000_000_000 * 1_000_000_000_000_000
+
+  powers_of_ten * divisors
+}
 
 pub fn grains_per_unit() -> Integer {
   claim result.value() == grains()

@@ -43,7 +43,6 @@ proof fn equal_own_terms(a: Ratio, b: Ratio) {
   require a.equals(b)
   claim gum.own_term(a) == gum.own_term(b)
 
-  equal_multiples(a, b, grains(), 1)
   equal_order(a.times(grains(), 1), b.times(grains(), 1), gum.own_term(a))
   equal_order(a.times(grains(), 1), b.times(grains(), 1), gum.own_term(b))
 }
@@ -137,7 +136,6 @@ proof fn line_is_found(
   claim is_found(line, after, frequency, trial)
 
   if before.find(line.source) is some(i) {
-    prove after.find_where(it => it.id == line.source.id) == i
     equal_after_cut(
       trial,
       line.source.id,
@@ -195,7 +193,6 @@ proof fn no_line_no_effect(
 
   if not has_line(lines, id) and after.find_where(it => it.id == id) is some(i) {
     prove not lines.map(it => it.source).has(before[i])
-    prove not applies(before[i], frequency)
     prove gum.effect_at(before[i], frequency).top == 0
   }
 }
