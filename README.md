@@ -27,36 +27,57 @@ changes the budget.
 ## The rules, and how each is kept
 
 The rules are in [site/src/rules](site/src/rules), which has no state or views. Every uncertainty is
-worked out in whole numbers of any size. Floats are only used for shares, rankings and drawings.
+worked out in whole numbers of any size. Floats are only used for shares, rankings and drawings. The
+code is proved against the formulas in [gum.stet](site/src/rules/gum.stet), so those are the ones to
+compare with the standard. Tests check them on worked examples, including one of the GUM's own.
 
 **Each source counts once, and only within its stated range.** It's proved that at any frequency a
 source has one line if one of its ranges includes that frequency, and otherwise none, and that the
-total is the sum of those lines and of the correlations between them. It's also proved that a budget
-which passes the check has no name twice, even in another case, and no source with overlapping
-ranges. Nothing can tell that two differently named sources are the same doubt.
+total is the GUM's sum over those sources and the correlations between them. It's also proved that a
+budget passes the check exactly when it keeps every rule: no name twice, even in another case, no
+source with overlapping ranges, frequencies in order, the limits of 60, and correlations that are
+possible, each listed once and between two of its sources. Tidying the spaces in a name that's typed
+or in a file is only tested. Nothing can tell that two differently named sources are the same doubt.
 
-**The reported uncertainty is always rounded upward.** It's proved that every square and every
-correlation's term is rounded upward, by less than 10⁻⁴² dB², and that the reported figure is the
-lowest with two significant digits that covers k times the root of their sum. The four-decimal
-standard deviations in the tables are proved to be rounded upward too. Converting a stated size is
-proved, given the table of divisors. Those divisors, the scatter of repeated readings, and the
-writing of a figure as text are only tested.
+**The reported uncertainty is always rounded upward.** It's proved that a stated size and the
+scatter of repeated readings are converted exactly, that every square and every correlation's term
+is rounded upward, by less than 10⁻⁴² dB², and that the reported figure is the lowest with two
+significant digits that covers the budget's k times the root of their sum. The four-decimal standard
+deviations are proved to be rounded upward too. The proof stops at the number. Writing it as text is
+tested for every figure that's possible, and putting it in the right place in the table, the chart,
+the report and the spreadsheet is tested, with more than one k.
 
-**Impossible correlations are refused.** It's proved that a set is found impossible exactly when its
-matrix isn't positive semidefinite, with no tolerance, and that no budget with such a set passes the
-check. What's typed, opened from a file or found in storage all goes through that check. Looking up
-a pair's coefficient for the matrix, the names in the refusal and the nearest possible value that's
-offered are only tested.
+**Impossible correlations are refused.** It's proved that a set is found impossible exactly when the
+matrix of its listed coefficients isn't positive semidefinite, with no tolerance, and that no budget
+with such a set passes the check. What's typed, opened from a file or found in storage all goes
+through that check. The names in the refusal and the nearest possible value that's offered are only
+tested.
 
-**The page says when improving one source alone can't reach the target.** It's proved that it
-decides so exactly when no whole-percent cut from 0 to 100 would bring the reported figure within
-the target, and otherwise finds the least cut that does. That a cut gives the same figure as entering
-the smaller size is only tested.
+**The page says when improving one source alone can't reach the target.** It's proved that the
+ranking has every source that applies, that it decides so for one exactly when no whole-percent cut
+from 0 to 100 would bring the reported figure within the target, and that it otherwise finds the
+least cut that does. It's proved that a cut gives the very figure that entering the smaller size
+would give, or readings whose mean has that much less scatter, with any correlations and any k.
+Where no cut is enough, the one that's called best is proved to be within 10⁻³⁹ dB² of the lowest
+total. The ranking's order, and the words, figures and sizes that the panel shows for these results,
+are only tested.
 
-A proof covers calls that return, so it doesn't rule out a panic. In particular, one division in the
-matrix check is checked on every call to leave no remainder, and the total is checked not to be
-negative. The forms, the wording, the drawings, saving, files and undo are only tested, mostly by
-page tests that read the figures back.
+**A refused change leaves the budget as it was.** That's proved of the function that makes every
+change. It's also proved that no handler saves anything, unless a change has been accepted or it's
+an Undo or a Redo, and that none adds a step to the history unless a change has been accepted. Those
+two rest on Stet's model of a page, which is experimental. That the dialogs send what was typed,
+that an accepted change is saved, and that Undo restores the right budget are only tested.
+
+**A trial cut never reaches the saved budget, the report or a download.** The compiler checks this,
+by the limits in [package.stet](package.stet). Only the chart and the panel with the slider can see
+the cut, and they may not use the functions that change, save or download a budget. A page test also
+compares all three before and during a trial.
+
+A proof covers calls that return, so it doesn't rule out a panic. In particular, these are checked
+on every call, and tested, but aren't proved: one division in the matrix check leaves no remainder,
+a total isn't negative or too large to report, and what's left after removing a source passes the
+check. The forms, the wording, the drawings and the files are only tested, mostly by page tests that
+read the figures back.
 
 ## What was decided where the brief is silent
 
@@ -68,6 +89,8 @@ page tests that read the figures back.
   between the sources themselves, so the signs of their sensitivities matter.
 - The target is compared with the rounded figure, so 0.121 dB misses a target of 0.125 dB.
 - A source that partly cancels another may be best cut only part of the way, and the page says so.
+- A size to aim for is rounded down to six decimals. If its source partly cancels another, less may
+  be worse, so it's given in full, even if that's more decimals than can be entered.
 - A frequency at which no source applies has no figure, and isn't called within the target.
 - A budget has up to 60 sources and 60 frequencies. Sizes and sensitivities have up to six decimals,
   and correlations two. More decimals are refused, and never rounded.
