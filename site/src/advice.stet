@@ -11,11 +11,11 @@ pub data Prospect { line: Line, lever: Lever, outlook: Outlook, figure: Decibels
 
 // A source is said to need the least cut that reaches the target, and none exactly when none does.
 spec fn Prospect.is_right(self, combination: Combination, target: Decibels) -> Bool {
-  id = @line.source.id
+  source_id = @line.source.id
   match @needed_cut() {
-    some(cut) => not misses(combination, id, cut, target)
-      and every less in 0..cut { misses(combination, id, less, target) }
-    none => every cut in 0..=100 { misses(combination, id, cut, target) }
+    some(cut) => not misses(combination, Trial { source_id, cut }, target)
+      and every less in 0..cut { misses(combination, Trial { source_id, cut: less }, target) }
+    none => every cut in 0..=100 { misses(combination, Trial { source_id, cut }, target) }
   }
 }
 

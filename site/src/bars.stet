@@ -45,7 +45,7 @@ fn parts_of(combination: Combination, trial: Trial) -> List<Part> {
 }
 
 fn kept(line: Line, trial: Trial) -> F64 {
-  if line.source.id == trial.source_id { F64(100 - trial.cut) / 100.0 } else { 1.0 }
+  if line.source.id == trial.source_id { F64(trial.kept()) / F64(trial.out_of) } else { 1.0 }
 }
 
 fn size(term: Integer) -> F64 { term.to_float() else panic("a term fits in a float") }

@@ -13,11 +13,15 @@ import ./total_proof
 // How much is taken off a source's size, in percent.
 pub type Cut = Int where 0 <= it <= 100
 
-pub data Trial { source_id: Int, cut: Cut }
+// Takes `cut` parts in `out_of` off one source's size.
+pub data Trial { source_id: Int, cut: Int, out_of: Int = 100 }
+  where 0 <= cut <= out_of and out_of > 0
+
+pub fn Trial.kept(self) -> Int { @out_of - @cut }
 
 // A source's square, once the trial has been made.
 pub spec fn Trial.square(self, id: Int, square: Ratio) -> Ratio {
-  if id == @source_id { square.times((100 - @cut) * (100 - @cut), 100 * 100) } else { square }
+  if id == @source_id { square.times(@kept() * @kept(), @out_of * @out_of) } else { square }
 }
 
 pub spec fn line_after(line: Line, trial: Trial) -> Int {
@@ -42,7 +46,7 @@ fn cut_square(line: Line, trial: Trial) -> Fraction {
   claim result.ratio() == trial.square(line.source.id, line.square.ratio())
 
   if line.source.id != trial.source_id { return line.square }
-  line.square.times(square_of(100 - trial.cut, 100))
+  line.square.times(square_of(trial.kept(), trial.out_of))
 }
 
 // The square of the expanded uncertainty after a cut, in millionths of a decibel. The source's
@@ -82,39 +86,37 @@ pub fn square_after(combination: Combination, trial: Trial) -> Fraction {
 }
 
 // Whether the figure that would be reported after a cut is above the target.
-pub spec fn misses(combination: Combination, source_id: Int, cut: Cut, target: Decibels) -> Bool {
+pub spec fn misses(combination: Combination, trial: Trial, target: Decibels) -> Bool {
   k = combination.coverage.units
-  total = total_after(combination, Trial { source_id, cut })
+  total = total_after(combination, trial)
   exceeds(Ratio { top: total * k * k, bottom: term.grains() * 100 * 100 }, target)
 }
 
 // The figure that would be reported after a cut.
 pub fn figure_after(combination: Combination, trial: Trial) -> Decibels {
   claim is_rounded_up(result, square_after(combination, trial))
-  claim every target: Decibels {
-    (result > target) == misses(combination, trial.source_id, trial.cut, target)
-  }
+  claim every target: Decibels { (result > target) == misses(combination, trial, target) }
 
   rounding.reported(square_after(combination, trial))
 }
 
 // Whether `smaller` has the standard deviation of `spread`, less the cut. Either may be readings.
-spec fn is_cut_spread(spread: Spread, smaller: Spread, cut: Cut) -> Bool {
-  gum.variance(spread).times((100 - cut) * (100 - cut), 100 * 100).equals(gum.variance(smaller))
+spec fn is_cut_spread(spread: Spread, smaller: Spread, trial: Trial) -> Bool {
+  trial.square(trial.source_id, gum.variance(spread)).equals(gum.variance(smaller))
 }
 
-pub proof fn a_smaller_size_is_a_cut(size: Stated, smaller: Stated, cut: Cut) {
+pub proof fn a_smaller_size_is_a_cut(size: Stated, smaller: Stated, trial: Trial) {
   require smaller.distribution == size.distribution
-  require smaller.size.units * 100 == size.size.units * (100 - cut)
-  claim is_cut_spread(:stated(size), :stated(smaller), cut)
+  require smaller.size.units * trial.out_of == size.size.units * trial.kept()
+  claim is_cut_spread(:stated(size), :stated(smaller), trial)
 }
 
-pub spec fn is_cut_source(source: Source, smaller: Source, frequency: Hertz, cut: Cut) -> Bool {
+pub spec fn is_cut_source(source: Source, smaller: Source, frequency: Hertz, trial: Trial) -> Bool {
   band = gum.band_at(source, frequency) else return false
   entered = gum.band_at(smaller, frequency) else return false
   smaller.id == source.id
     and smaller.sensitivity == source.sensitivity
-    and is_cut_spread(band.spread, entered.spread, cut)
+    and is_cut_spread(band.spread, entered.spread, trial)
 }
 
 // Whether `after` is `before` with the trial's smaller size entered for this frequency.
@@ -124,7 +126,7 @@ spec fn is_entered(before: Budget, after: Budget, frequency: Hertz, trial: Trial
     and after.sources.size == before.sources.size
     and every i, source in before.sources {
       if source.id == trial.source_id {
-        is_cut_source(source, after.sources[i], frequency, trial.cut)
+        is_cut_source(source, after.sources[i], frequency, trial)
       } else {
         identical(after.sources[i], source)
       }
@@ -159,7 +161,7 @@ pub proof fn a_cut_is_as_good_as_entered(
 
     // The totals are equal to the grain, so each figure is within the other.
     prove total_after(uncut, trial) == entered.total.value()
-    prove not misses(uncut, trial.source_id, trial.cut, figure)
+    prove not misses(uncut, trial, figure)
     prove shown <= figure and figure <= shown
   }
 }
@@ -205,14 +207,15 @@ pub fn lever_of(combination: Combination, id: Int) -> Lever {
   }
 }
 
-// The estimate of the total after a cut, in ten-thousandths of a grain.
-pub spec fn estimate(lever: Lever, cut: Cut) -> Int {
-  kept = 100 - cut
-  lever.own.value() * kept * kept + lever.shared.value() * kept * 100 + lever.rest.value() * 10_000
+// The estimate of the total if `kept` parts in `out_of` are left, in grains times `out_of`².
+pub spec fn estimate(lever: Lever, kept: Int, out_of: Int) -> Int {
+  lever.own.value() * kept * kept
+    + lever.shared.value() * kept * out_of
+    + lever.rest.value() * out_of * out_of
 }
 
 fn Lever.total(self, cut: Cut) -> Integer {
-  claim result.value() == estimate(self, cut)
+  claim result.value() == estimate(self, 100 - cut, 100)
 
   kept = 100 - cut
   @own.mul_int(kept * kept).add(@shared.mul_int(kept * 100)).add(@rest.mul_int(10_000))
@@ -227,7 +230,7 @@ fn Lever.expand(self, total: Integer) -> Fraction {
 
 // The estimate of `square_after`, for rankings and drawings.
 pub fn Lever.square(self, cut: Cut) -> Fraction {
-  claim result.top.value() == estimate(self, cut) * @coverage.units * @coverage.units
+  claim result.top.value() == estimate(self, 100 - cut, 100) * @coverage.units * @coverage.units
   claim result.bottom.value() == term.grains() * 10_000 * 10_000
 
   @expand(@total(cut))
@@ -240,12 +243,12 @@ pub type Outlook = reaches(cut: Cut) | out_of_reach(best: Cut)
 pub fn outlook(combination: Combination, source_id: Int, target: Decibels) -> Outlook {
   require target >= 0
   claim if result is :reaches(cut) {
-    not misses(combination, source_id, cut, target)
-      and (every less in 0..cut { misses(combination, source_id, less, target) })
+    not misses(combination, Trial { source_id, cut }, target)
+      and (every less in 0..cut { misses(combination, Trial { source_id, cut: less }, target) })
   }
 
   claim if result is :out_of_reach(_) {
-    every cut in 0..=100 { misses(combination, source_id, cut, target) }
+    every cut in 0..=100 { misses(combination, Trial { source_id, cut }, target) }
   }
 
   // No cut does better than `best` by more than two grains for each term.
@@ -259,19 +262,20 @@ pub fn outlook(combination: Combination, source_id: Int, target: Decibels) -> Ou
 
   lever = lever_of(combination, source_id)
   slack = Integer.from_int(combination.lines.size + combination.links.size).mul_int(10_000)
-  proof improve_proof.estimates_are_close(combination, source_id, lever)
+  proof improve_proof.estimates_are_close(combination, source_id, lever, 100)
   var best: Cut = 0, lowest = lever.total(0)
   for cut in 0..=100 {
-    invariant lowest.value() == estimate(lever, best)
+    invariant lowest.value() == estimate(lever, 100 - best, 100)
     invariant every less in 0..cut {
-      misses(combination, source_id, less, target) and lowest.value() <= estimate(lever, less)
+      misses(combination, Trial { source_id, cut: less }, target)
+        and lowest.value() <= estimate(lever, 100 - less, 100)
     }
 
     // The estimate only rules a cut out. Whether one reaches the target is decided exactly.
     total = lever.total(cut)
     least = total.sub(slack)
     if least.sign() >= 0 and not rounding.is_within(lever.expand(least), target) {
-      proof improve_proof.ruled_out(combination, source_id, cut, least.value(), target)
+      proof improve_proof.ruled_out(combination, Trial { source_id, cut }, least.value(), target)
     } else if rounding.is_within(square_after(combination, Trial { source_id, cut }), target) {
       return :reaches(cut)
     }

@@ -101,3 +101,9 @@ test "the advice is the least cut that reaches the target when it's entered, if 
   expect outlook(entered[0], 0, lowest - 0.000001) is :out_of_reach(best)
     and figures[best] == lowest
 }
+
+test "a cut needn't be a whole percent" {
+  both = combined([doubt(1, 0.03), doubt(2, 0.12)])
+  expect figure_after(both, Trial { source_id: 2, cut: 2, out_of: 3 }) == 0.1
+  expect after(both, 2, 66) == 0.11
+}

@@ -8,54 +8,65 @@ import ./improve {
 import ./rounding { Decibels, exceeds }
 import ./term { grains }
 
-// Whether an estimate, in ten-thousandths of a grain, is within some grains of a total.
-spec fn is_near(estimate: Int, total: Int, margin: Int) -> Bool {
-  -10_000 * margin <= estimate - 10_000 * total <= 10_000 * margin
+// Whether an estimate, which is `scale` times too large, is within some grains of a total.
+spec fn is_near(estimate: Int, total: Int, margin: Int, scale: Int) -> Bool {
+  -scale * margin <= estimate - scale * total <= scale * margin
 }
 
-proof fn scaled_own_term(square: Ratio, factor: Int) {
-  require 0 <= factor <= 10_000
-  claim is_near(gum.own_term(square) * factor, gum.own_term(square.times(factor, 10_000)), 1)
+proof fn scaled_own_term(square: Ratio, factor: Int, scale: Int) {
+  require 0 <= factor <= scale, scale > 0
+  claim is_near(gum.own_term(square) * factor, gum.own_term(square.times(factor, scale)), 1, scale)
 
-  (whole, part) = (gum.own_term(square), gum.own_term(square.times(factor, 10_000)))
+  (whole, part) = (gum.own_term(square), gum.own_term(square.times(factor, scale)))
   (top, bottom) = (square.top * grains(), square.bottom)
-  prove (part - 1) * 10_000 * bottom < top * factor <= part * 10_000 * bottom
+  prove (part - 1) * scale * bottom < top * factor <= part * scale * bottom
   prove (whole - 1) * factor * bottom <= top * factor <= whole * factor * bottom
+}
+
+proof fn root_order(a: Int, b: Int, bottom: Int) {
+  require b >= 0, bottom > 0
+  claim if a * a * bottom <= b * b * bottom { a <= b }
 }
 
 // If m is at most √square and n at least the scaled square's root, then they're in that order once
 // m is scaled too. The same goes the other way round.
-proof fn scaled_order(square: Ratio, kept: Int, m: Int, n: Int) {
-  require kept >= 0, m >= 0, n >= 0
+proof fn scaled_order(square: Ratio, kept: Int, out_of: Int, m: Int, n: Int) {
+  require kept >= 0, out_of > 0, m >= 0, n >= 0
 
-  spec scaled = square.times(kept * kept, 10_000)
+  spec scaled = square.times(kept * kept, out_of * out_of)
   claim if m * m * square.bottom <= square.top and scaled.top <= n * n * scaled.bottom {
-    m * kept <= n * 100
+    m * kept <= n * out_of
   }
 
   claim if m * m * square.bottom >= square.top and scaled.top >= n * n * scaled.bottom {
-    m * kept >= n * 100
+    m * kept >= n * out_of
   }
+
+  whole = m * m * square.bottom
+  mul_monotonic(min(whole, square.top), max(whole, square.top), kept * kept)
+  root_order(m * kept, n * out_of, square.bottom)
+  root_order(n * out_of, m * kept, square.bottom)
 }
 
-proof fn scaled_root(square: Ratio, scaled: Ratio, kept: Int) {
-  require 0 <= kept <= 100, square.top >= 0, scaled == square.times(kept * kept, 10_000)
-  claim is_near(square.root_down() * kept * 100, scaled.root_down(), 1)
-  claim is_near(square.root_up() * kept * 100, scaled.root_up(), 1)
+proof fn scaled_root(square: Ratio, scaled: Ratio, kept: Int, out_of: Int) {
+  require 0 <= kept <= out_of, out_of > 0, square.top >= 0
+  require scaled == square.times(kept * kept, out_of * out_of)
+  claim is_near(square.root_down() * kept, scaled.root_down(), 1, out_of)
+  claim is_near(square.root_up() * kept, scaled.root_up(), 1, out_of)
 
-  scaled_order(square, kept, square.root_down(), scaled.root_down() + 1)
-  scaled_order(square, kept, square.root_down() + 1, scaled.root_down())
-  scaled_order(square, kept, max(square.root_up() - 1, 0), scaled.root_up())
-  scaled_order(square, kept, square.root_up(), max(scaled.root_up() - 1, 0))
+  scaled_order(square, kept, out_of, square.root_down(), scaled.root_down() + 1)
+  scaled_order(square, kept, out_of, square.root_down() + 1, scaled.root_down())
+  scaled_order(square, kept, out_of, max(square.root_up() - 1, 0), scaled.root_up())
+  scaled_order(square, kept, out_of, square.root_up(), max(scaled.root_up() - 1, 0))
 }
 
 spec fn link_estimate(link: Link, trial: Trial) -> Int {
   link.term.value()
-    * if link.pair().involves(trial.source_id) { (100 - trial.cut) * 100 } else { 10_000 }
+    * if link.pair().involves(trial.source_id) { trial.kept() } else { trial.out_of }
 }
 
 proof fn link_is_near(link: Link, trial: Trial) {
-  claim is_near(link_estimate(link, trial), link_after(link, trial), 1)
+  claim is_near(link_estimate(link, trial), link_after(link, trial), 1, trial.out_of)
 
   r = in_effect(link.coefficient, link.first, link.second).units
   (a, b) = (link.first.square.ratio(), link.second.square.ratio())
@@ -65,31 +76,33 @@ proof fn link_is_near(link: Link, trial: Trial) {
     trial.square(link.second.source.id, b),
   )
   if link.pair().involves(trial.source_id) {
-    scaled_root(gum.shared_square(r, a, b), scaled, 100 - trial.cut)
+    scaled_root(gum.shared_square(r, a, b), scaled, trial.kept(), trial.out_of)
   }
 }
 
 proof fn lines_are_near(lines: [Line], trial: Trial) {
-  spec kept = 100 - trial.cut
+  spec (factor, scale) = (trial.kept() * trial.kept(), trial.out_of * trial.out_of)
   spec own = improve.owned_by(lines, trial.source_id)
   claim is_near(
-    own * kept * kept + (lines.sum(it => it.term.value()) - own) * 10_000,
+    own * factor + (lines.sum(it => it.term.value()) - own) * scale,
     lines.sum(it => line_after(it, trial)),
     lines.size,
+    scale,
   )
 
   if lines.last() is some(line) {
     lines_are_near(lines[..lines.size - 1], trial)
-    scaled_own_term(line.square.ratio(), kept * kept)
+    scaled_own_term(line.square.ratio(), factor, scale)
   }
 }
 
 proof fn links_are_near(links: [Link], trial: Trial) {
   spec shared = improve.shared_by(links, trial.source_id)
   claim is_near(
-    shared * (100 - trial.cut) * 100 + (links.sum(it => it.term.value()) - shared) * 10_000,
+    shared * trial.kept() + (links.sum(it => it.term.value()) - shared) * trial.out_of,
     links.sum(it => link_after(it, trial)),
     links.size,
+    trial.out_of,
   )
 
   if links.last() is some(link) {
@@ -98,32 +111,56 @@ proof fn links_are_near(links: [Link], trial: Trial) {
   }
 }
 
-pub proof fn estimates_are_close(combination: Combination, source_id: Int, lever: Lever) {
-  require is_lever_of(lever, combination, source_id)
-  claim every cut in 0..=100 {
+proof fn near_multiples(estimate: Int, total: Int, margin: Int, scale: Int) {
+  require is_near(estimate, total, margin, scale), scale > 0
+  claim is_near(estimate * scale, total, margin, scale * scale)
+}
+
+pub proof fn estimates_are_close(
+  combination: Combination,
+  source_id: Int,
+  lever: Lever,
+  out_of: Int,
+) {
+  require is_lever_of(lever, combination, source_id), out_of > 0
+  claim every cut in 0..=out_of {
     is_near(
-      estimate(lever, cut),
-      total_after(combination, Trial { source_id, cut }),
+      estimate(lever, out_of - cut, out_of),
+      total_after(combination, Trial { source_id, cut, out_of }),
       combination.lines.size + combination.links.size,
+      out_of * out_of,
     )
   } by {
-    lines_are_near(combination.lines, Trial { source_id, cut })
-    links_are_near(combination.links, Trial { source_id, cut })
+    estimate_is_close(combination, lever, Trial { source_id, cut, out_of })
   }
 }
 
+proof fn estimate_is_close(combination: Combination, lever: Lever, trial: Trial) {
+  require is_lever_of(lever, combination, trial.source_id)
+  claim is_near(
+    estimate(lever, trial.kept(), trial.out_of),
+    total_after(combination, trial),
+    combination.lines.size + combination.links.size,
+    trial.out_of * trial.out_of,
+  )
+
+  (links, shared) = (combination.links, lever.shared.value())
+  lines_are_near(combination.lines, trial)
+  links_are_near(links, trial)
+  near_multiples(
+    shared * trial.kept() + (links.sum(it => it.term.value()) - shared) * trial.out_of,
+    links.sum(it => link_after(it, trial)),
+    links.size,
+    trial.out_of,
+  )
+}
+
 // If even a total that's too low misses the target, so does the true one.
-pub proof fn ruled_out(
-  combination: Combination,
-  source_id: Int,
-  cut: Cut,
-  least: Int,
-  target: Decibels,
-) {
+pub proof fn ruled_out(combination: Combination, trial: Trial, least: Int, target: Decibels) {
   spec k = combination.coverage.units
 
-  require least <= 10_000 * total_after(combination, Trial { source_id, cut })
+  require least <= 10_000 * total_after(combination, trial)
   require exceeds(Ratio { top: least * k * k, bottom: grains() * 10_000 * 10_000 }, target)
 
-  claim misses(combination, source_id, cut, target)
+  claim misses(combination, trial, target)
 }

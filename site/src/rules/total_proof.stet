@@ -85,8 +85,8 @@ proof fn lines_add_up(lines: [Line], sources: [Source], frequency: Hertz, trial:
   prove every line in lines {
     line_after(line, trial) == source_after(line.source, frequency, trial)
   } by {
-    kept = 100 - trial.cut
-    equal_multiples(line.square.ratio(), gum.effect_at(line.source, frequency), kept * kept, 10_000)
+    (top, bottom) = (trial.kept() * trial.kept(), trial.out_of * trial.out_of)
+    equal_multiples(line.square.ratio(), gum.effect_at(line.source, frequency), top, bottom)
     equal_own_terms(
       trial.square(line.source.id, line.square.ratio()),
       trial.square(line.source.id, gum.effect_at(line.source, frequency)),
