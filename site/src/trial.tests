@@ -1,8 +1,9 @@
 import json
 import test_tabs { BrowserTab, css, open_tab }
 import ./helpers { choose, figures, open_with, style, try_source }
-import ./rules/budget { Sheet }
+import ./rules/budget { Sheet, Target }
 import ./rules/samples { doubt, pair, sheet_of }
+import ./rules/source { Magnitude }
 
 with test_tabs
 
@@ -157,4 +158,21 @@ test "a source that can't reach the target is marked so, as is a figure that's o
   try_source(tab, "Source 2")
   expect tab.count(css(".verdict.out-of-reach, output.over")) == 0
   expect tab.texts(css(".reaches")) == ["Cut by 50%"]
+}
+
+// The second source is 0.2 dB and r = −0.8, so the total is lowest when the first is 0.16 dB.
+fn canceling(size: Magnitude, target: Target) -> Sheet {
+  Sheet { ..sheet_of([doubt(1, size), doubt(2, 0.2)], [pair(1, 2, -0.8)]), target }
+}
+
+test "a target that only a size between two whole percents reaches isn't called out of reach" {
+  expect figures(open_with(canceling(0.16, 0.24))) == ["0.24"]
+  tab = open_with(canceling(0.3, 0.24))
+  expect tab.count(css(".none-reach, .out-of-reach")) == 0
+  expect tab.texts(css(".choice")) == ["Source 1 Cut by about 47%", "Source 2 0.37 dB at best"]
+  expect tab.has_text(css(".verdict"), "Aim for ±0.16 dB instead of ±0.3 dB.")
+}
+
+test "the best figure may be between two whole percents too" {
+  expect open_with(canceling(0.3, 0.2)).texts(css(".choice"))[0] == "Source 1 0.24 dB at best"
 }
