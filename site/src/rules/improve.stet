@@ -236,6 +236,34 @@ pub fn Lever.square(self, cut: Cut) -> Fraction {
   @expand(@total(cut))
 }
 
+// How many equal steps lead from a source's size down to nothing, such that they land on every
+// whole percent and on every size that can be entered. A scatter goes by millionths.
+pub fn steps_in(combination: Combination, source_id: Int) -> Int {
+  claim result > 0 and result % 100 == 0
+  claim if combination.lines.first_where(it => it.source.id == source_id) is some(line) {
+    match line.band.spread {
+      :stated(stated) => stated.size == 0 or result % stated.size.units == 0
+      :readings(_) => result == 1_000_000
+    }
+  }
+
+  line = combination.lines.first_where(it => it.source.id == source_id) else return 100
+  :stated(stated) = line.band.spread else return 1_000_000
+  units = max(stated.size.units, 1)
+  if units % 100 == 0 { units } else { units * 100 }
+}
+
+// Whether no cut in so many steps does better than `best`, by more than two grains for each term.
+pub spec fn is_best(combination: Combination, best: Trial, steps: Int) -> Bool {
+  require steps > 0
+
+  every cut in 0..=steps {
+    total_after(combination, best)
+      <= total_after(combination, Trial { source_id: best.source_id, cut, out_of: steps })
+        + 2 * (combination.lines.size + combination.links.size)
+  }
+}
+
 // If no cut reaches the target, `best` is the one that comes closest. That needn't be 100%, since
 // a source may be canceling part of another.
 pub type Outlook = reaches(cut: Cut) | out_of_reach(best: Cut)
@@ -251,13 +279,10 @@ pub fn outlook(combination: Combination, source_id: Int, target: Decibels) -> Ou
     every cut in 0..=100 { misses(combination, Trial { source_id, cut }, target) }
   }
 
-  // No cut does better than `best` by more than two grains for each term.
+  // Nobody is told to give up on a source while some smaller size would do better.
   claim if result is :out_of_reach(best) {
-    every cut in 0..=100 {
-      total_after(combination, Trial { source_id, cut: best })
-        <= total_after(combination, Trial { source_id, cut })
-          + 2 * (combination.lines.size + combination.links.size)
-    }
+    is_best(combination, Trial { source_id, cut: best }, 100)
+      and is_best(combination, Trial { source_id, cut: best }, steps_in(combination, source_id))
   }
 
   lever = lever_of(combination, source_id)
