@@ -33,3 +33,22 @@ test "a source that no cut would improve is said to be so" {
   expect canceling.verdict()
     == "Improving Source 1 alone can't reach the target. No cut lowers the total at all."
 }
+
+test "a best cut that's a hair from none or all of a source isn't called either" {
+  // Each total is lowest when the first source is 0.08 dB.
+  (size, percent): (Magnitude, Int) = each((0.0801, 1), (100, 99))
+  canceling = prospect_of([doubt(1, size), doubt(2, 0.1)], [pair(1, 2, -0.8)])
+  expect canceling.verdict().contains("The best is 0.12 dB, at a cut of about {percent}%")
+}
+
+test "the largest size, and a scatter, can be aimed between two whole percents" {
+  others = [doubt(2, 5_000)]
+  expect prospect_of([doubt(1, 999_999.999999)] + others, [pair(1, 2, -1)])
+    .verdict()
+    .ends_with("Aim for ±5000 dB instead of ±999999.999999 dB.")
+
+  // The mean's deviation is 100 dB, and 50.5 dB of it cancels. That takes 2 / 0.505² readings.
+  expect prospect_of([scatter(1, [0, 200]), doubt(2, 50.5)], [pair(1, 2, -1)])
+    .verdict()
+    .ends_with("Aim for about 8 readings instead of 2.")
+}

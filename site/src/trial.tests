@@ -44,7 +44,7 @@ test "the page says when one source can't reach the target" {
   try_source(tab, "Static pressure")
   expect tab.has_text(
     css(".verdict"),
-    "The best is 0.17 dB, at a cut of 49%, since it partly cancels",
+    "The best is 0.17 dB, at a cut of about 49%, since it partly cancels",
   )
 }
 

@@ -19,6 +19,13 @@ pub data Trial { source_id: Int, cut: Int, out_of: Int = 100 }
 
 pub fn Trial.kept(self) -> Int { @out_of - @cut }
 
+// The nearest whole percent, except that only none of a source is 0% and only all of it is 100%.
+pub fn Trial.percent(self) -> Cut {
+  if @cut == 0 { return 0 }
+  if @kept() == 0 { return 100 }
+  ((@cut * 100 + @out_of / 2) / @out_of).clamp(1, 99)
+}
+
 // A source's square, once the trial has been made.
 pub spec fn Trial.square(self, id: Int, square: Ratio) -> Ratio {
   if id == @source_id { square.times(@kept() * @kept(), @out_of * @out_of) } else { square }
@@ -189,6 +196,7 @@ pub spec fn is_lever_of(lever: Lever, combination: Combination, id: Int) -> Bool
 // A source that doesn't count at this frequency has a lever that moves nothing.
 pub fn lever_of(combination: Combination, id: Int) -> Lever {
   claim is_lever_of(result, combination, id)
+  claim result.own.value() >= 0
 
   var own = Integer.from_int(0), shared = Integer.from_int(0)
   for line in combination.lines {
@@ -264,49 +272,84 @@ pub spec fn is_best(combination: Combination, best: Trial, steps: Int) -> Bool {
   }
 }
 
-// If no cut reaches the target, `best` is the one that comes closest. That needn't be 100%, since
-// a source may be canceling part of another.
-pub type Outlook = reaches(cut: Cut) | out_of_reach(best: Cut)
+// The lowest point of the lever's parabola, as the number of steps to keep. A tie keeps more.
+fn Lever.best_to_keep(self, steps: Int) -> Int {
+  require steps > 0
+  proved require @own.value() >= 0
+  claim 0 <= result <= steps
+  claim every kept in 0..=steps {
+    estimate(self, result, steps) <= estimate(self, kept, steps)
+  } by {
+    improve_proof.lowest_point(self, steps, result, kept)
+  }
+
+  // This is −shared / (2·own) of the steps, to the nearest.
+  vertex = @own.sub(@shared.mul_int(steps)).div_rem_floor(@own.mul_int(2))
+    else return if @shared.sign() > 0 { 0 } else { steps }
+  if vertex.quotient.sign() < 0 { return 0 }
+  min(vertex.quotient.to_int() else steps, steps)
+}
+
+// The cut that leaves the lowest total. That needn't be all of the source, or a whole percent of
+// it, since it may be canceling part of another.
+fn best_cut(combination: Combination, source_id: Int) -> Trial {
+  claim result.source_id == source_id
+  claim is_best(combination, result, 100)
+  claim is_best(combination, result, steps_in(combination, source_id))
+
+  (lever, steps) = (lever_of(combination, source_id), steps_in(combination, source_id))
+  best = Trial { source_id, cut: steps - lever.best_to_keep(steps), out_of: steps }
+  proof improve_proof.lowest_estimate_is_best(combination, lever, best)
+  best
+}
+
+// `reaches` has the least whole percent that's enough. If none is, a cut between two of them may
+// still be.
+pub type Outlook = reaches(cut: Cut) | reaches_between(best: Trial) | out_of_reach(best: Trial)
+
+pub spec fn is_outlook_of(
+  outlook: Outlook,
+  combination: Combination,
+  source_id: Int,
+  target: Decibels,
+) -> Bool {
+  match outlook {
+    :reaches(cut) => not misses(combination, Trial { source_id, cut }, target)
+      and every less in 0..cut { misses(combination, Trial { source_id, cut: less }, target) }
+    :reaches_between(best) | :out_of_reach(best) => {
+      // Nobody is told to give up on a source while some smaller size would do better.
+      (every cut in 0..=100 { misses(combination, Trial { source_id, cut }, target) })
+        and best.source_id == source_id
+        and is_best(combination, best, 100)
+        and is_best(combination, best, steps_in(combination, source_id))
+        and misses(combination, best, target) == (outlook is :out_of_reach(_))
+    }
+  }
+}
 
 pub fn outlook(combination: Combination, source_id: Int, target: Decibels) -> Outlook {
   require target >= 0
-  claim if result is :reaches(cut) {
-    not misses(combination, Trial { source_id, cut }, target)
-      and (every less in 0..cut { misses(combination, Trial { source_id, cut: less }, target) })
-  }
-
-  claim if result is :out_of_reach(_) {
-    every cut in 0..=100 { misses(combination, Trial { source_id, cut }, target) }
-  }
-
-  // Nobody is told to give up on a source while some smaller size would do better.
-  claim if result is :out_of_reach(best) {
-    is_best(combination, Trial { source_id, cut: best }, 100)
-      and is_best(combination, Trial { source_id, cut: best }, steps_in(combination, source_id))
-  }
+  claim is_outlook_of(result, combination, source_id, target)
 
   lever = lever_of(combination, source_id)
   slack = Integer.from_int(combination.lines.size + combination.links.size).mul_int(10_000)
   proof improve_proof.estimates_are_close(combination, source_id, lever, 100)
-  var best: Cut = 0, lowest = lever.total(0)
   for cut in 0..=100 {
-    invariant lowest.value() == estimate(lever, 100 - best, 100)
-    invariant every less in 0..cut {
-      misses(combination, Trial { source_id, cut: less }, target)
-        and lowest.value() <= estimate(lever, 100 - less, 100)
-    }
+    invariant every less in 0..cut { misses(combination, Trial { source_id, cut: less }, target) }
 
     // The estimate only rules a cut out. Whether one reaches the target is decided exactly.
-    total = lever.total(cut)
-    least = total.sub(slack)
+    least = lever.total(cut).sub(slack)
     if least.sign() >= 0 and not rounding.is_within(lever.expand(least), target) {
       proof improve_proof.ruled_out(combination, Trial { source_id, cut }, least.value(), target)
     } else if rounding.is_within(square_after(combination, Trial { source_id, cut }), target) {
       return :reaches(cut)
     }
-
-    if total.compare(lowest) < 0 { (best, lowest) = (cut, total) }
   }
 
-  :out_of_reach(best)
+  best = best_cut(combination, source_id)
+  if figure_after(combination, best) > target {
+    :out_of_reach(best)
+  } else {
+    :reaches_between(best)
+  }
 }

@@ -20,16 +20,16 @@ test "the least cut that reaches the target is found" {
 
 test "a small source can't reach the target alone" {
   both = combined([doubt(1, 0.03), doubt(2, 0.08)])
-  expect outlook(both, 1, 0.1) == :out_of_reach(100)
+  expect outlook(both, 1, 0.1) is :out_of_reach(best) and best.kept() == 0
   expect after(both, 1, 100) == 0.16
 }
 
 test "a source that cancels another is best cut only part of the way, or not at all" {
   both = combined([doubt(1, 0.05), doubt(2, 0.1)], [pair(1, 2, -0.8)])
-  expect outlook(both, 2, 0.05) == :out_of_reach(60)
+  expect outlook(both, 2, 0.05) is :out_of_reach(part) and part.cut * 100 == part.out_of * 60
   expect outlook(both, 2, 0.06) == :reaches(60)
   expect after(both, 2, 100) == 0.1
-  expect outlook(both, 1, 0.1) == :out_of_reach(0)
+  expect outlook(both, 1, 0.1) is :out_of_reach(nothing) and nothing.cut == 0
 }
 
 test "a cut gives what entering the smaller size would" (
@@ -98,12 +98,27 @@ test "the advice is the least cut that reaches the target when it's entered, if 
 
   lowest = figures.min() else 0
   if lowest == 0 { return }
-  expect outlook(entered[0], 0, lowest - 0.000001) is :out_of_reach(best)
-    and figures[best] == lowest
+
+  // No whole percent does better, so it's out of reach unless a size between two of them does.
+  below = outlook(entered[0], 0, lowest - 0.000001)
+  expect below is :out_of_reach(best) | :reaches_between(best)
+    and figure_after(entered[0], best) <= lowest
+    and (below is :out_of_reach(_)) == (figure_after(entered[0], best) == lowest)
 }
 
-test "a cut needn't be a whole percent" {
-  both = combined([doubt(1, 0.03), doubt(2, 0.12)])
-  expect figure_after(both, Trial { source_id: 2, cut: 2, out_of: 3 }) == 0.1
-  expect after(both, 2, 66) == 0.11
+// The first source is at most 210 millionths, so every smaller size can be tried.
+test "the target is out of reach only if no size that can be entered reaches it" (
+  size: Count,
+  other: u8,
+  distribution: Distribution,
+  r: Coefficient,
+) {
+  set_time_limit(120s)
+  entered = List.filled_by(size * 7 + 1, units => {
+    first = doubt(1, Quantity.units(units), distribution, sensitivity: 1_000)
+    combined([first, doubt(2, Quantity.units(Int(other) * 300))], [pair(1, 2, r)])
+  })
+
+  lowest = entered.map(it => it.reported()).min() else panic("there's a size")
+  expect outlook(entered[size * 7], 1, lowest) is not :out_of_reach(_)
 }

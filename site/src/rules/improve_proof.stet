@@ -1,9 +1,10 @@
-// Why a lever's estimate is close to the total after a cut. Nothing in this file runs.
+// Why a lever's estimate is close to the total after a cut, and so finds the best one. Nothing in
+// this file runs.
 import ./combine { Combination, Line, Link, in_effect }
 import ./fraction { Ratio }
 import ./gum
 import ./improve {
-  Cut, Lever, Trial, estimate, is_lever_of, line_after, link_after, misses, total_after,
+  Cut, Lever, Trial, estimate, is_best, is_lever_of, line_after, link_after, misses, total_after,
 }
 import ./rounding { Decibels, exceeds }
 import ./term { grains }
@@ -163,4 +164,62 @@ pub proof fn ruled_out(combination: Combination, trial: Trial, least: Int, targe
   require exceeds(Ratio { top: least * k * k, bottom: grains() * 10_000 * 10_000 }, target)
 
   claim misses(combination, trial, target)
+}
+
+// A parabola is lowest where a step either way would raise it.
+pub proof fn lowest_point(lever: Lever, steps: Int, lowest: Int, kept: Int) {
+  spec (own, shared) = (lever.own.value(), lever.shared.value())
+
+  require own >= 0
+  require kept <= lowest or own * (2 * lowest + 1) + shared * steps >= 0
+  require kept >= lowest or own * (2 * lowest - 1) + shared * steps <= 0
+
+  claim estimate(lever, lowest, steps) <= estimate(lever, kept, steps)
+}
+
+// An estimate that's no higher than another has a total that's at most both their errors higher.
+proof fn lower_estimate(a: Int, total_a: Int, b: Int, total_b: Int, margin: Int, scale: Int) {
+  require scale > 0, a <= b, is_near(a, total_a, margin, scale), is_near(b, total_b, margin, scale)
+  claim total_a <= total_b + 2 * margin
+}
+
+// Every whole percent is one of the steps, with the same estimate in smaller units.
+proof fn percent_in_steps(lever: Lever, kept: Int, total: Int, margin: Int, step: Int) {
+  require is_near(estimate(lever, kept, 100), total, margin, 10_000)
+  claim is_near(estimate(lever, kept * step, 100 * step), total, margin, 100 * step * 100 * step)
+
+  mul_monotonic(estimate(lever, kept, 100) - 10_000 * total, 10_000 * margin, step * step)
+  mul_monotonic(-10_000 * margin, estimate(lever, kept, 100) - 10_000 * total, step * step)
+}
+
+pub proof fn lowest_estimate_is_best(combination: Combination, lever: Lever, best: Trial) {
+  spec (source_id, steps) = (best.source_id, best.out_of)
+  spec lowest = estimate(lever, best.kept(), steps)
+
+  require is_lever_of(lever, combination, source_id), steps % 100 == 0
+  require every kept in 0..=steps { lowest <= estimate(lever, kept, steps) }
+
+  claim is_best(combination, best, 100) and is_best(combination, best, steps)
+
+  (total, margin) =
+    (total_after(combination, best), combination.lines.size + combination.links.size)
+  estimate_is_close(combination, lever, best)
+  prove every cut in 0..=steps {
+    total <= total_after(combination, Trial { source_id, cut, out_of: steps }) + 2 * margin
+  } by {
+    trial = Trial { source_id, cut, out_of: steps }
+    estimate_is_close(combination, lever, trial)
+    other = estimate(lever, trial.kept(), steps)
+    lower_estimate(lowest, total, other, total_after(combination, trial), margin, steps * steps)
+  }
+
+  prove every cut in 0..=100 {
+    total <= total_after(combination, Trial { source_id, cut }) + 2 * margin
+  } by {
+    trial = Trial { source_id, cut }
+    estimate_is_close(combination, lever, trial)
+    percent_in_steps(lever, trial.kept(), total_after(combination, trial), margin, steps / 100)
+    other = estimate(lever, trial.kept() * (steps / 100), steps)
+    lower_estimate(lowest, total, other, total_after(combination, trial), margin, steps * steps)
+  }
 }
