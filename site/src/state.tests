@@ -92,3 +92,16 @@ test "a new budget replaces a saved one that couldn't be read, of which a copy i
   tab.click("An empty budget")
   expect tab.count(css(".alert.warning")) == 0 and tab.stored(:local, "budget.unread") == unread
 }
+
+test "a form that was opened earlier doesn't take back another tab's change" {
+  (first, second) = (open_tab("/"), open_tab("/"))
+  first.click("Target and frequencies")
+  first.type("Title", "Type 40")
+  second.click("Target and frequencies")
+  second.type("Coverage factor k", "3")
+  second.click("Save")
+  first.click("Save")
+  expect figures(second)[11] == "0.26"
+  expect complaint(first).starts_with("Another tab has changed this")
+  expect first.value("Title") == "Type 40"
+}
