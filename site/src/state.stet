@@ -29,9 +29,10 @@ fn worst(all: [Combination]) -> Combination {
 pub fn choose_frequency(frequency: Hertz) { @chosen_frequency = frequency }
 
 // Makes a change as one step. If that would break a rule, it fails with the flaw and does nothing.
-pub fn change(make_change: pure fn(edit Sheet)) {
+// `seen` is as for `revise`.
+pub fn change(seen: Sheet?, make_change: pure fn(edit Sheet)) {
   frequency = @current.frequency
-  before = @saved.change(it => revise(edit it, make_change))
+  before = @saved.change(it => revise(edit it, seen, make_change))
 
   if before != @budget { @history.record(before) }
 
@@ -51,6 +52,6 @@ pub fn step_forward() {
 
 // Puts another budget in place of this one, as a step that can be undone.
 pub fn open(other: Budget) {
-  change(it => it = copy other) catch _ { panic("a budget has passed the check already") }
+  change(none, it => it = copy other) catch _ { panic("a budget has passed the check already") }
   @chosen_frequency = none
 }

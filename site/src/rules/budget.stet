@@ -48,16 +48,34 @@ pub fn checked(take sheet: Sheet) -> Budget {
 }
 
 // Changes a budget and returns what it was, or else fails with the flaw that the change would
-// bring.
-pub fn revise(edit budget: Budget, make_change: pure fn(edit Sheet)) -> Budget {
+// bring. `seen` is the budget that the change was typed against, or none if it's meant to apply
+// whatever has happened since.
+pub fn revise(edit budget: Budget, seen: Sheet?, make_change: pure fn(edit Sheet)) -> Budget {
   claim if fails { identical(budget, old budget) } else { identical(result, old budget) }
   claim succeeds == (checked returned _)
   claim every checked(_) returned accepted { identical(budget, accepted) }
+
+  // Nobody's change is lost to someone who hadn't seen it.
+  claim if seen is some(earlier) { keeps_changes(earlier, old budget, budget) }
 
   var sheet: Sheet = budget
   make_change(edit sheet)
   replace(edit budget, checked(sheet))
 }
+
+// Whether every part that has changed between `seen` and `latest` is still that way in `next`.
+fn keeps_changes(seen: Sheet, latest: Sheet, next: Sheet) -> Bool {
+  is_kept(seen.title, latest.title, next.title)
+    and is_kept(seen.frequencies, latest.frequencies, next.frequencies)
+    and is_kept(seen.coverage, latest.coverage, next.coverage)
+    and is_kept(seen.target, latest.target, next.target)
+    and is_kept(seen.correlations, latest.correlations, next.correlations)
+    and (seen.sources + latest.sources).all(
+      it => is_kept(seen.source(it.id), latest.source(it.id), next.source(it.id))
+    )
+}
+
+fn is_kept<T: Equal>(seen: T, latest: T, next: T) -> Bool { latest == seen or next == latest }
 
 // No source is there twice, whether under one id or under one name in another case.
 pub spec fn are_distinct(sources: [Source]) -> Bool {

@@ -41,13 +41,13 @@ pub view CorrelationDialog(on.close) {
     @mistake = none
   }
 
-  fn save() {
+  fn save(seen: Sheet?) {
     correlations = correlation_form.read(@forms) catch wrong {
       @mistake = point_out(wrong)
       return
     }
 
-    state.change(it => it.correlations = copy correlations) catch refused {
+    state.change(seen, it => it.correlations = copy correlations) catch refused {
       @mistake = refusal(refused)
       return
     }
@@ -59,7 +59,7 @@ pub view CorrelationDialog(on.close) {
     title="Sources that move together"
     class="wide-dialog"
     mistake={if @flaw is some(flaw) { refusal(flaw) } else { @mistake }}
-    on.save={save()}
+    on.save={save(value)}
     on.close={on.close()}
   >
     <p class="hint">

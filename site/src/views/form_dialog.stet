@@ -1,11 +1,23 @@
 // A form in a dialog. A click outside doesn't close it, since that would lose what's been typed.
 import widgets/dialog
 import ../forms/typed { Mistake }
+import ../rules/budget { Sheet }
+import ../state
 
-pub view FormDialog(title: Str, mistake: Mistake?, on.save, on.close, children: view(), ...dialog) {
+// `on.save` is sent the budget as it was when the form opened, to pass on to `state.change`.
+pub view FormDialog(
+  title: Str,
+  mistake: Mistake?,
+  on.save: Sheet?,
+  on.close,
+  children: view(),
+  ...dialog,
+) {
+  var seen: Sheet = state.budget
+
   <dialog.AlertDialog role="dialog" aria-label={title} on.close={on.close()} ...>
     <h2>{title}</h2>
-    <form autocomplete="off" on.submit={on.save()}>
+    <form autocomplete="off" on.submit={on.save(@seen)}>
       children()
       <footer>
         if mistake is some(shown) { <p class="alert danger" role="alert">{shown.message}</p> }

@@ -2,6 +2,7 @@
 import ../forms/settings_form
 import ../forms/typed { Mistake }
 import ../refusals
+import ../rules/budget { Sheet }
 import ../state
 import ./form_dialog { FormDialog, point_out }
 
@@ -15,13 +16,13 @@ pub view SettingsDialog(on.close) {
     @mistake = none
   }
 
-  fn save() {
+  fn save(seen: Sheet?) {
     settings = @entry.read() catch wrong {
       @mistake = point_out(wrong)
       return
     }
 
-    state.change(it => settings.apply_to(edit it)) catch flaw {
+    state.change(seen, it => settings.apply_to(edit it)) catch flaw {
       @mistake = point_out(Mistake { field: "frequency-list", message: refusals.explain(flaw, []) })
       return
     }
@@ -32,7 +33,7 @@ pub view SettingsDialog(on.close) {
   <FormDialog
     title="Target and frequencies"
     mistake={@mistake}
-    on.save={save()}
+    on.save={save(value)}
     on.close={on.close()}
   >
     <label>"Title" <input id="title" value={edit @entry.title}/></label>

@@ -3,7 +3,7 @@ import icons { Icon }
 import ../forms/source_form { BandForm, SourceForm }
 import ../forms/typed { Mistake }
 import ../refusals
-import ../rules/budget { Flaw }
+import ../rules/budget { Flaw, Sheet }
 import ../rules/rounding { deviation }
 import ../rules/source { Distribution, Source, effect_of }
 import ../state
@@ -34,13 +34,13 @@ view Editor(start: SourceForm) {
     @mistake = none
   }
 
-  fn save() {
+  fn save(seen: Sheet?) {
     source = @entry.read() catch wrong {
       @mistake = point_out(wrong)
       return
     }
 
-    state.change(it => it.put_source(source)) catch flaw {
+    state.change(seen, it => it.put_source(source)) catch flaw {
       field: Text? = if flaw is :listed_twice(_) { "name" } else { none }
       @mistake = point_out(Mistake { field, message: refusals.explain(flaw, state.budget.sources) })
       return
@@ -53,7 +53,7 @@ view Editor(start: SourceForm) {
     title={if start.name.is_empty() { "Add a source of doubt" } else { "Edit {start.name}" }}
     class="wide-dialog"
     mistake={@mistake}
-    on.save={save()}
+    on.save={save(value)}
     on.close={@opened = none}
   >
     <div class="about">

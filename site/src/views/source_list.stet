@@ -28,7 +28,10 @@ fn entry_of(source: Source) -> Entry {
 fn remove(entry: Entry) {
   id = entry.id
   had_correlations = state.budget.correlations.any(pair => pair.involves(id))
-  state.change(it => it.remove_source(id)) catch _ { panic("what's left of a budget is still one") }
+  state.change(none, it => it.remove_source(id)) catch _ {
+    panic("what's left of a budget is still one")
+  }
+
   toasts.show("Removed {entry.name}{if had_correlations { " and its correlations" } else { "" }}.")
 }
 
