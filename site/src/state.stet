@@ -28,8 +28,7 @@ fn worst(all: [Combination]) -> Combination {
 
 pub fn choose_frequency(frequency: Hertz) { @chosen_frequency = frequency }
 
-// Makes a change as one step. If that would break a rule, it fails with the flaw and does nothing.
-// `seen` is as for `revise`.
+// Makes a change as one step. If `revise` refuses it, this fails too and does nothing.
 pub fn change(seen: Sheet?, make_change: pure fn(edit Sheet)) {
   frequency = @current.frequency
   before = @saved.change(it => revise(edit it, seen, make_change))

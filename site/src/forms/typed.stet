@@ -3,8 +3,9 @@ import unicode
 import ../rules/source { Frequency, Hertz }
 import ../wording { Kilohertz }
 
-// `field` is the id of the field that's wrong, if the mistake is in just one.
-pub data Mistake { field: Text? = none, message: Text }
+// `field` is the id of the field that's wrong, if the mistake is in just one. With `can_insist`,
+// the form can be saved all the same.
+pub data Mistake { field: Text? = none, message: Text, can_insist: Bool = false }
 
 // A number with more decimals than its type has is refused, and is never rounded.
 pub fn number<D: Decimal>(text: Str) -> D? {

@@ -47,20 +47,26 @@ pub fn checked(take sheet: Sheet) -> Budget {
   sheet
 }
 
-// Changes a budget and returns what it was, or else fails with the flaw that the change would
-// bring. `seen` is the budget that the change was typed against, or none if it's meant to apply
-// whatever has happened since.
+pub type Refusal = flawed(Flaw) | changed_elsewhere
+
+// Changes a budget and returns what it was, or else fails with a Refusal. `seen` is the budget that
+// the change was typed against, or none if it's meant to apply whatever has happened since.
 pub fn revise(edit budget: Budget, seen: Sheet?, make_change: pure fn(edit Sheet)) -> Budget {
   claim if fails { identical(budget, old budget) } else { identical(result, old budget) }
   claim succeeds == (checked returned _)
   claim every checked(_) returned accepted { identical(budget, accepted) }
 
   // Nobody's change is lost to someone who hadn't seen it.
-  claim if seen is some(earlier) { keeps_changes(earlier, old budget, budget) }
+  claim if succeeds and seen is some(earlier) { keeps_changes(earlier, old budget, budget) }
 
   var sheet: Sheet = budget
   make_change(edit sheet)
-  replace(edit budget, checked(sheet))
+  if seen is some(earlier) and not keeps_changes(earlier, budget, sheet) {
+    fail Refusal.changed_elsewhere
+  }
+
+  revised = checked(sheet) catch flaw { fail Refusal.flawed(flaw) }
+  replace(edit budget, revised)
 }
 
 // Whether every part that has changed between `seen` and `latest` is still that way in `next`.
@@ -70,7 +76,10 @@ fn keeps_changes(seen: Sheet, latest: Sheet, next: Sheet) -> Bool {
     and is_kept(seen.coverage, latest.coverage, next.coverage)
     and is_kept(seen.target, latest.target, next.target)
     and is_kept(seen.correlations, latest.correlations, next.correlations)
-    and (seen.sources + latest.sources).all(
+    and seen.sources.all(
+      it => is_kept(seen.source(it.id), latest.source(it.id), next.source(it.id))
+    )
+    and latest.sources.all(
       it => is_kept(seen.source(it.id), latest.source(it.id), next.source(it.id))
     )
 }

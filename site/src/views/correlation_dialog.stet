@@ -2,16 +2,11 @@
 import icons { Icon }
 import ../forms/correlation_form { PairForm }
 import ../forms/typed { Mistake }
-import ../refusals
 import ../rules/budget { Flaw, Sheet, flaw_in }
 import ../rules/correlation { Coefficient }
 import ../state
 import ../wording
-import ./form_dialog { FormDialog, point_out }
-
-fn refusal(flaw: Flaw) -> Mistake {
-  Mistake { message: refusals.explain(flaw, state.budget.sources) }
-}
+import ./form_dialog { FormDialog, explain, point_out }
 
 // A row that's only half typed isn't a flaw yet.
 fn flaw_so_far(forms: [PairForm]) -> Flaw? {
@@ -48,7 +43,7 @@ pub view CorrelationDialog(on.close) {
     }
 
     state.change(seen, it => it.correlations = copy correlations) catch refused {
-      @mistake = refusal(refused)
+      @mistake = explain(refused)
       return
     }
 
@@ -58,7 +53,7 @@ pub view CorrelationDialog(on.close) {
   <FormDialog
     title="Sources that move together"
     class="wide-dialog"
-    mistake={if @flaw is some(flaw) { refusal(flaw) } else { @mistake }}
+    mistake={if @flaw is some(flaw) { explain(:flawed(flaw)) } else { @mistake }}
     on.save={save(value)}
     on.close={on.close()}
   >

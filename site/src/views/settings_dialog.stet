@@ -1,10 +1,9 @@
 // Edits what applies to the whole budget.
 import ../forms/settings_form
 import ../forms/typed { Mistake }
-import ../refusals
 import ../rules/budget { Sheet }
 import ../state
-import ./form_dialog { FormDialog, point_out }
+import ./form_dialog { FormDialog, explain, point_out }
 
 pub view SettingsDialog(on.close) {
   var entry = settings_form.of(state.budget)
@@ -22,8 +21,8 @@ pub view SettingsDialog(on.close) {
       return
     }
 
-    state.change(seen, it => settings.apply_to(edit it)) catch flaw {
-      @mistake = point_out(Mistake { field: "frequency-list", message: refusals.explain(flaw, []) })
+    state.change(seen, it => settings.apply_to(edit it)) catch refused {
+      @mistake = point_out(explain(refused, field: "frequency-list"))
       return
     }
 

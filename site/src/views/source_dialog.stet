@@ -2,12 +2,11 @@
 import icons { Icon }
 import ../forms/source_form { BandForm, SourceForm }
 import ../forms/typed { Mistake }
-import ../refusals
-import ../rules/budget { Flaw, Sheet }
+import ../rules/budget { Sheet }
 import ../rules/rounding { deviation }
 import ../rules/source { Distribution, Source, effect_of }
 import ../state
-import ./form_dialog { FormDialog, point_out }
+import ./form_dialog { FormDialog, explain, point_out }
 
 var opened: SourceForm? = none
 
@@ -40,9 +39,9 @@ view Editor(start: SourceForm) {
       return
     }
 
-    state.change(seen, it => it.put_source(source)) catch flaw {
-      field: Text? = if flaw is :listed_twice(_) { "name" } else { none }
-      @mistake = point_out(Mistake { field, message: refusals.explain(flaw, state.budget.sources) })
+    state.change(seen, it => it.put_source(source)) catch refused {
+      field: Text? = if refused is :flawed(:listed_twice(_)) { "name" } else { none }
+      @mistake = point_out(explain(refused, field: field))
       return
     }
 
