@@ -1,0 +1,123 @@
+#!/usr/bin/env python3
+"""Checks that nothing in the printed report covers anything else.
+
+A page test can't split a page into sheets. So this gives the built site its print styles in
+Chromium, and lays it out in columns the size of a sheet, which are split in the same way.
+"""
+import functools
+import http.server
+import json
+import os
+import shutil
+import subprocess
+import sys
+import tempfile
+import threading
+
+# The part of a sheet that's printed on, in pixels.
+A4 = (718, 1046)
+
+# Each is a number of sources, a number of frequencies and a paper.
+CASES = [(60, 1, A4)]
+
+SHOW_REPORT = """async height => {
+  const found = async find => {
+    while (!find()) await new Promise(resolve => setTimeout(resolve, 10))
+    return find()
+  }
+  const tab = await found(() => document.querySelectorAll(".modes [role=tab]")[1])
+  tab.click()
+  await found(() => document.querySelector(".sheet"))
+  Object.assign(document.body.style, {
+    display: "block", columns: "1", columnFill: "auto", height: `${height}px`, minHeight: "0",
+  })
+  return [...document.querySelectorAll(".panel :is(h2, p, tbody tr, .totals div)")]
+    .flatMap(line => [...line.getClientRects()].map(box => ({...box.toJSON(), text: line.innerText})))
+}"""
+
+
+def budget(sources, frequencies):
+    spread = {"stated": {"size": 0.01, "distribution": "normal"}}
+    bands = [{"from": 1, "to": 100, "spread": spread}]
+    return {
+        "title": "Test", "coverage": 2, "target": 0.1, "correlations": [],
+        "frequencies": list(range(1, frequencies + 1)),
+        "sources": [
+            {"id": id, "name": f"Source {id}", "unit": "dB", "sensitivity": 1, "bands": bands}
+            for id in range(sources)
+        ],
+    }
+
+
+class Browser:
+    """Talks to Chromium, which reads from descriptor 3 and writes to 4."""
+
+    def __init__(self, program, profile):
+        flags = ["--headless", "--remote-debugging-pipe", f"--user-data-dir={profile}"]
+        if os.environ.get("STET_NO_BROWSER_SANDBOX"):
+            flags.append("--no-sandbox")
+        self.process = subprocess.Popen(
+            ["sh", "-c", 'exec "$@" 3<&0 4>&1 </dev/null >/dev/null 2>&1', "sh", program, *flags],
+            stdin=subprocess.PIPE, stdout=subprocess.PIPE,
+        )
+        self.session = {}
+        target = self.call("Target.createTarget", url="about:blank")
+        self.session = self.call("Target.attachToTarget", flatten=True, **target)
+
+    def call(self, method, **params):
+        message = {"id": 1, "method": method, "params": params, **self.session}
+        self.process.stdin.write(json.dumps(message).encode() + b"\0")
+        self.process.stdin.flush()
+        while True:
+            text = b"".join(iter(lambda: self.process.stdout.read(1) or b"\0", b"\0"))
+            if "id" in (reply := json.loads(text)):
+                return reply["result"]
+
+    def run(self, code):
+        reply = self.call("Runtime.evaluate", expression=code, awaitPromise=True, returnByValue=True)
+        assert "exceptionDetails" not in reply, reply
+        return reply["result"].get("value")
+
+
+class QuietHandler(http.server.SimpleHTTPRequestHandler):
+    def log_message(self, *_):
+        pass
+
+
+def overlaps(browser, url, sources, frequencies, paper):
+    width, height = paper
+    browser.call("Emulation.setDeviceMetricsOverride", width=width, height=height,
+                 deviceScaleFactor=1, mobile=False)
+    browser.run(f"localStorage.budget = {json.dumps(json.dumps(budget(sources, frequencies)))}")
+    browser.call("Page.navigate", url=url)
+    lines = browser.run(f"({SHOW_REPORT})({height})")
+    assert sum(line["height"] > 0 for line in lines) >= (sources + 4) * frequencies
+    return [
+        (above["text"], below["text"])
+        for above, below in zip(lines, lines[1:])
+        if below["left"] < above["right"] and below["top"] < above["bottom"] - 1
+    ]
+
+
+def main():
+    program = os.environ.get("CHROME_PATH") or shutil.which("chromium")
+    assert program, "This needs chromium on the PATH, or CHROME_PATH."
+    handler = functools.partial(QuietHandler, directory=os.environ["SITE"])
+    server = http.server.ThreadingHTTPServer(("127.0.0.1", 0), handler)
+    threading.Thread(target=server.serve_forever, daemon=True).start()
+    url = f"http://127.0.0.1:{server.server_port}/"
+    with tempfile.TemporaryDirectory(ignore_cleanup_errors=True) as profile:
+        browser = Browser(program, profile)
+        try:
+            browser.call("Emulation.setEmulatedMedia", media="print")
+            browser.call("Page.navigate", url=url)
+            faults = [(case, pair) for case in CASES for pair in overlaps(browser, url, *case)]
+        finally:
+            browser.process.stdin.close()
+            browser.process.wait(30)
+    for case, (above, below) in faults:
+        print(f"{case}: {' '.join(above.split())!r} overlaps {' '.join(below.split())!r}")
+    sys.exit(1 if faults else 0)
+
+
+main()
