@@ -15,10 +15,12 @@ import tempfile
 import threading
 
 # The part of a sheet that's printed on, in pixels.
-A4 = (718, 1046)
+A4, LETTER, A4_LANDSCAPE = (718, 1046), (740, 980), (1046, 718)
 
-# Each is a number of sources, a number of frequencies and a paper.
-CASES = [(60, 1, A4)]
+# The numbers of sources and of frequencies. Some make the tables too long for a sheet, and some
+# the summary.
+SIZES = [(9, 12), (30, 2), (43, 2), (46, 2), (60, 1), (1, 31), (1, 60)]
+CASES = [(*size, paper) for size in SIZES for paper in (A4, LETTER, A4_LANDSCAPE)]
 
 SHOW_REPORT = """async height => {
   const found = async find => {
