@@ -83,6 +83,7 @@ dialog.wide-dialog { width: 46rem; max-width: calc(100vw - 1rem); }
   html, body { background: none; }
   .page, .panels { display: block; padding: 0; }
   .modes { display: none; }
-  .panel { padding: 1rem 0; border: 0; background: none; print-color-adjust: exact; }
+  .panel { display: block; padding: 1rem 0; border: 0; background: none; print-color-adjust: exact; }
+  .page .panel > * + * { margin-top: 0.75rem; }
   .panel :is(td, th) { padding-block: 0.15rem; font-size: 8.5pt; }
 }

@@ -13,3 +13,9 @@ button.name:hover { text-decoration: underline; }
 .totals dd { margin: 0; font-variant-numeric: tabular-nums; white-space: nowrap; }
 .totals .expanded { border-radius: var(--radius); background: var(--muted); font-weight: 600; padding-block: 0.5rem; }
 .totals .expanded dd { font-size: 1.3rem; }
+
+/* A grid leaves no room for the heading that a table repeats on each sheet, so its rows would cover the totals. */
+@media print {
+  .budget-table { display: block; }
+  .totals, .budget-table .left-out { margin-top: 0.5rem; break-inside: avoid; }
+}
