@@ -29,3 +29,13 @@ test "each mistake names its field" {
   expect wrong_field(noise(BandForm { ..valid, distribution: none, readings: "1 2 x" }))
     == "readings-3"
 }
+
+test "a size with a value before its ± is refused, and isn't run together" {
+  expect wrong_field(noise(BandForm { ..valid, size: "23±2" })) == "size-3"
+}
+
+test "a reading whose thousands are set off by a no-break space isn't taken for two" {
+  pasted = "101\u{a0}325,1\n101\u{a0}325,4"
+  expect wrong_field(noise(BandForm { ..valid, distribution: none, readings: pasted }))
+    == "readings-3"
+}
