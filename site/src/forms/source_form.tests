@@ -39,3 +39,25 @@ test "a reading whose thousands are set off by a no-break space isn't taken for 
   expect wrong_field(noise(BandForm { ..valid, distribution: none, readings: pasted }))
     == "readings-3"
 }
+
+test "whatever character is inside a number, it's refused unless it belongs there" {
+  var accepted = List<Text>()
+  for code in 0..0x2400 {
+    mark = Char.of(code) else continue
+    if "0123456789.,eE".contains("{mark}") { continue }
+    number = "1{mark}2"
+    is_separator = " \t\n\r\u{c};".contains("{mark}")
+    var forms: List<SourceForm> = [
+      SourceForm { ..noise(valid), sensitivity: number },
+      noise(BandForm { ..valid, size: number }),
+      noise(BandForm { ..valid, from: number }),
+    ]
+    if not is_separator {
+      forms.push(noise(BandForm { ..valid, distribution: none, readings: "5 {number}" }))
+    }
+
+    if forms.any(form => wrong_field(form) == "none") { accepted.push("U+{code.hex(4)}") }
+  }
+
+  expect accepted == []
+}
