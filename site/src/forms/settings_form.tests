@@ -23,3 +23,8 @@ test "a coverage factor or a target that can't be used is refused, and isn't rep
     target: each("", "0", "-1", "100.1", "0.0000001"),
   }.read() fails Mistake { field: some("target"), .. }
 }
+
+test "a no-break space may come before a frequency's unit, but doesn't split its digits" {
+  expect read_frequencies("31,5\u{a0}Hz 1\u{a0}kHz") == [31.5, 1_000]
+  expect read_frequencies("250 12\u{a0}500") fails Mistake { .. }
+}

@@ -1,4 +1,5 @@
 // A source as it's being typed, and how that's read.
+import unicode
 import ../rules/source {
   Band, Distribution, Frequency, Magnitude, Quantity, Reading, Readings, Sensitivity, Source,
   Spread, Stated,
@@ -95,7 +96,8 @@ fn BandForm.read(self) -> Band {
 
 pub fn BandForm.read_spread(self) -> Spread {
   distribution = @distribution else return :readings(@read_readings())
-  if typed.number<Quantity>(@size.replace("±", "")) is some(number)
+  text = unicode.trim(@size)
+  if typed.number<Quantity>(text.strip_prefix("±") else text) is some(number)
       and Magnitude.of(number) is some(size) {
     return :stated(Stated { size, distribution })
   }
@@ -110,7 +112,7 @@ fn BandForm.read_readings(self) -> Readings {
   readings = typed.items(@readings).map(item => {
     reading(item) else fail @mistake(
       "readings",
-      "“{item}” isn't a number within a million of zero, with at most six decimals.",
+      "“{item}” isn't a number within a million of zero, with at most six decimals. Leave out any thousands separator.",
     )
   })
 

@@ -15,7 +15,7 @@ pub fn number<D: Decimal>(text: Str) -> D? {
 // Reads 250, 250 Hz, 12.5k or 12,5 kHz.
 pub fn frequency(text: Str) -> Frequency? {
   lower = unicode.trim(text).lower_ascii()
-  digits = (lower.strip_suffix("hz") else lower).trim()
+  digits = unicode.trim(lower.strip_suffix("hz") else lower)
   if digits.strip_suffix("k") is some(thousands) {
     return Frequency.of(Hertz.units((try number<Kilohertz>(thousands)).units))
   }
@@ -26,10 +26,12 @@ pub fn frequency(text: Str) -> Frequency? {
 }
 
 // The items of a list, which has spaces, lines or semicolons between them, or commas with a space.
+// A no-break space doesn't end an item, since a spreadsheet may put one between its thousands.
 pub fn items(text: Str) -> List<Text> {
-  spaced = text.replace(";", " ").replace("\u{a0}", " ")
+  spaced = text.replace(";", " ")
   spaced.words()
     .list()
+    .map(word => unicode.trim(word))
     .map(word => Text(word.strip_suffix(",") else word))
     .filter(word => word != "")
 }

@@ -24,4 +24,5 @@ test "a frequency reads back as the page writes it" (written: Frequency) {
 }
 
 expect items("1,5; 2,5\n3.5,\t4 , 5") == ["1,5", "2,5", "3.5", "4", "5"]
+expect items("1,\u{a0} \u{a0}2 \u{a0} 3") == ["1", "2", "3"]
 expect name("  Static   pressure ") == "Static pressure"
