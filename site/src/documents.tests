@@ -42,3 +42,14 @@ test "a spreadsheet is marked as UTF-8, and has each value under its own heading
     "1000,Source 1,±2 K,Rectangular,√3,−0.012 dB/K,0.0139,100.0%",
   ]
 }
+
+test "a source can't be listed twice by a character that doesn't show" {
+  again = each(
+    "Static\u{2009}pressure",
+    "Static\u{202f}pressure",
+    "Static pres\u{ad}sure",
+    "Static pressure \u{200b}",
+  )
+  expect typed.name(again) == "Static pressure"
+  expect read_budget(file_with("Static pressure", again)) fails Unusable { .. }
+}
