@@ -36,7 +36,8 @@ pub fn items(text: Str) -> List<Text> {
     .filter(word => word != "")
 }
 
-// A name, with single spaces. Two names that look the same then are the same.
+// A name, with single spaces and nothing invisible, so that neither can tell two names apart.
 pub fn name(text: Str) -> Text {
-  unicode.trim(text).replace("\u{a0}", " ").words().list().join(" ")
+  visible = unicode.split_where(text, unicode.is_default_ignorable).join("")
+  unicode.words(visible).join(" ")
 }
