@@ -87,3 +87,12 @@ test "the spreadsheet has the budget's own coverage factor, at each frequency th
     "12500,Expanded uncertainty, k = 3,,,,,0.15,",
   ]
 }
+
+test "a title and frequencies are someone's own work, even before the first source" {
+  tab = open_with(Sheet { ..sheet_of([]), title: "Type 40", frequencies: [10, 20, 33] })
+  tab.click("New")
+  tab.click("The example")
+  expect tab.is_visible("Replace this budget?")
+  tab.click("Cancel")
+  expect tab.texts(css("h1")) == ["Type 40"]
+}
