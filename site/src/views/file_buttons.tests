@@ -1,5 +1,6 @@
 import json
 import test_tabs { BrowserTab, css, open_tab }
+import ../example
 import ../helpers { figures, open_with }
 import ../rules/budget { Sheet }
 import ../rules/samples { band, doubt, pair, sheet_of }
@@ -95,4 +96,20 @@ test "a title and frequencies are someone's own work, even before the first sour
   expect tab.is_visible("Replace this budget?")
   tab.click("Cancel")
   expect tab.texts(css("h1")) == ["Type 40"]
+}
+
+test "a budget is replaced without a question only if it's just as the page supplies it" {
+  start: Sheet = each(example.empty(), example.half_inch())
+  sheet = each(
+    start,
+    Sheet { ..start, title: "Type 40" },
+    Sheet { ..start, frequencies: [1_000] },
+    Sheet { ..start, coverage: 3 },
+    Sheet { ..start, target: 0.2 },
+    Sheet { ..start, sources: start.sources + [doubt(99, 1)] },
+  )
+  tab = open_with(sheet)
+  open_text(tab, json.encode(sheet_of([doubt(1, 0.05)])))
+  expect tab.is_visible("Replace this budget?") == (sheet != start)
+  expect (figures(tab) == ["0.10"]) == (sheet == start)
 }
