@@ -13,7 +13,7 @@ import ../state
 // Undo brings a replaced budget back, but not after a reload, so someone's own work gets a
 // question.
 fn offer(next: Budget) {
-  is_own_work = state.budget != example.half_inch() and not state.budget.sources.is_empty()
+  is_own_work = state.budget != example.half_inch() and state.budget != example.empty()
   if is_own_work {
     detail =
       "The page keeps one budget at a time. To keep “{state.budget.title}”, download it first."
