@@ -45,6 +45,8 @@ proof fn scaled_order(square: Ratio, kept: Int, out_of: Int, m: Int, n: Int) {
 
   whole = m * m * square.bottom
   mul_monotonic(min(whole, square.top), max(whole, square.top), kept * kept)
+
+  // Each claim is then an order of squares, whose roots are in the same order.
   root_order(m * kept, n * out_of, square.bottom)
   root_order(n * out_of, m * kept, square.bottom)
 }
@@ -187,9 +189,6 @@ proof fn lower_estimate(a: Int, total_a: Int, b: Int, total_b: Int, margin: Int,
 proof fn percent_in_steps(lever: Lever, kept: Int, total: Int, margin: Int, step: Int) {
   require is_near(estimate(lever, kept, 100), total, margin, 10_000)
   claim is_near(estimate(lever, kept * step, 100 * step), total, margin, 100 * step * 100 * step)
-
-  mul_monotonic(estimate(lever, kept, 100) - 10_000 * total, 10_000 * margin, step * step)
-  mul_monotonic(-10_000 * margin, estimate(lever, kept, 100) - 10_000 * total, step * step)
 }
 
 pub proof fn lowest_estimate_is_best(combination: Combination, lever: Lever, best: Trial) {
@@ -203,6 +202,8 @@ pub proof fn lowest_estimate_is_best(combination: Combination, lever: Lever, bes
 
   (total, margin) =
     (total_after(combination, best), combination.lines.size + combination.links.size)
+
+  // The best cut's estimate may be off by the margin, and so may each other cut's.
   estimate_is_close(combination, lever, best)
   prove every cut in 0..=steps {
     total <= total_after(combination, Trial { source_id, cut, out_of: steps }) + 2 * margin
