@@ -5,9 +5,25 @@ which one is worth reducing. It follows the GUM (JCGM 100), runs in the browser,
 anywhere. It's written in Stet, whose pages are experimental, and has only been tried in Chromium.
 
     stet run --watch    # serves it at http://127.0.0.1:8080, and needs Node 22.15 or later
-    stet test           # runs the tests, a few of them in Chromium
+    stet test           # runs the tests, a few of them in Chromium. --scripts checks printing too
     stet prove          # proves the claims
     stet release        # writes the site to site/dist
+
+## Open questions
+
+- **Should a source that's out of range be flagged in the summary?** A new source covers the
+  frequencies that the budget has then. If lower or higher ones are added later, it doesn't count
+  there. Each frequency's table says so, but the summary and the spreadsheet don't.
+- **Should the spreadsheet be Danish?** It has commas between cells and points for decimals. A
+  spreadsheet program that's set to Danish expects semicolons and decimal commas.
+- **Should a size or a reading with a thousands separator be refused?** `101.325` is read as a
+  decimal, and `101 325` in a list as two numbers. Neither can be told from what it might mean.
+- **Should advice keep to what the form takes?** It may ask for more than 1000 readings. For a source
+  that partly cancels another, it may give eight decimals, or a rounded number of readings that
+  misses the target.
+- **Should an unreadable saved budget be offered as a download?** The page warns and shows the
+  example. The next change moves the old text to `budget.unread`, in the browser's storage, where
+  the page can't show it.
 
 ## Using it
 
@@ -21,8 +37,8 @@ It opens on an example, whose figures are made up. **New** starts an empty budge
 4. **Report** prints a summary and a table for each frequency. **Download** gives a spreadsheet, or
    a file to open later.
 
-The browser keeps one budget. Any change can be undone until the page is reloaded, or another tab
-changes the budget.
+The browser keeps one budget. The last 200 changes can be undone, until the page is reloaded or
+another tab changes the budget. What's in a form isn't kept until it's saved.
 
 ## The rules, and how each is kept
 
@@ -36,8 +52,9 @@ source has one line if one of its ranges includes that frequency, and otherwise 
 total is the GUM's sum over those sources and the correlations between them. It's also proved that a
 budget passes the check exactly when it keeps every rule: no name twice, even in another case, no
 source with overlapping ranges, frequencies in order, the limits of 60, and correlations that are
-possible, each listed once and between two of its sources. Tidying the spaces in a name that's typed
-or in a file is only tested. Nothing can tell that two differently named sources are the same doubt.
+possible, each listed once and between two of its sources. Tidying the spaces and invisible
+characters in a name that's typed or in a file is only tested. Nothing can tell that two differently
+named sources are the same doubt.
 
 **The reported uncertainty is always rounded upward.** It's proved that a stated size and the
 scatter of repeated readings are converted exactly, that every square and every correlation's term
@@ -45,7 +62,8 @@ is rounded upward, by less than 10⁻⁴² dB², and that the reported figure is
 significant digits that covers the budget's k times the root of their sum. The four-decimal standard
 deviations are proved to be rounded upward too. The proof stops at the number. Writing it as text is
 tested for every figure that's possible, and putting it in the right place in the table, the chart,
-the report and the spreadsheet is tested, with more than one k.
+the report and the spreadsheet is tested, with more than one k. Because each term is rounded upward,
+a total that lands exactly on a figure may, rarely, be reported as the next one: 0.11 dB for 0.10.
 
 **Impossible correlations are refused.** It's proved that a set is found impossible exactly when the
 matrix of its listed coefficients isn't positive semidefinite, with no tolerance, and that no budget
@@ -54,19 +72,24 @@ through that check. The names in the refusal and the nearest possible value that
 tested.
 
 **The page says when improving one source alone can't reach the target.** It's proved that the
-ranking has every source that applies, that it decides so for one exactly when no whole-percent cut
-from 0 to 100 would bring the reported figure within the target, and that it otherwise finds the
-least cut that does. It's proved that a cut gives the very figure that entering the smaller size
-would give, or readings whose mean has that much less scatter, with any correlations and any k.
-Where no cut is enough, the one that's called best is proved to be within 10⁻³⁹ dB² of the lowest
-total. The ranking's order, and the words, figures and sizes that the panel shows for these results,
-are only tested.
+ranking has every source that applies, each with the least whole-percent cut that reaches the
+target, if there is one. Otherwise it has the best cut, and the target is called out of reach exactly
+when that cut misses it too. It's proved that no whole percent, and no smaller size that can be
+entered, beats the best cut by more than 10⁻³⁹ dB². For readings, that covers every millionth of
+their scatter. It's proved that a cut gives the very figure that entering the smaller size would
+give, or readings whose mean has that much less scatter, with any correlations and any k. The
+ranking's order, and the words, figures and sizes that the panel shows for these results, are only
+tested.
 
 **A refused change leaves the budget as it was.** That's proved of the function that makes every
 change. It's also proved that no handler saves anything, unless a change has been accepted or it's
 an Undo or a Redo, and that none adds a step to the history unless a change has been accepted. Those
 two rest on Stet's model of a page, which is experimental. That the dialogs send what was typed,
 that an accepted change is saved, and that Undo restores the right budget are only tested.
+
+**A form doesn't undo another tab's change, unless you choose Save anyway.** That's checked on every
+save, against the budget as it was when the form opened. That each form asks for the check is only
+tested. Two saves within a few milliseconds can still lose one, since a browser has no lock for it.
 
 **A trial cut never reaches the saved budget, the report or a download.** The compiler checks this,
 by the limits in [package.stet](package.stet). Only the chart and the panel with the slider can see
@@ -89,6 +112,8 @@ read the figures back.
   between the sources themselves, so the signs of their sensitivities matter.
 - The target is compared with the rounded figure, so 0.121 dB misses a target of 0.125 dB.
 - A source that partly cancels another may be best cut only part of the way, and the page says so.
+  The slider moves by whole percents, so if only a size between two of them reaches the target, the
+  page gives that size in words.
 - A size to aim for is rounded down to six decimals. If its source partly cancels another, less may
   be worse, so it's given in full, even if that's more decimals than can be entered.
 - A frequency at which no source applies has no figure, and isn't called within the target.

@@ -9,7 +9,7 @@ import ./fraction { Fraction, square_of }
 import ./gum
 
 // A grain is about 10⁻⁴³ dB². It's chosen so that the square of a stated size, or of the scatter in
-// up to 22 readings, is a whole number of grains. A total of exactly 0.10 dB then stays 0.10 dB.
+// up to 22 readings, is a whole number of grains. If they add up to exactly 0.10 dB, it stays so.
 const powers_of_ten = 100_000_000_000_000
 const divisors = 232_792_560 * 232_792_560
 
