@@ -9,22 +9,6 @@ anywhere. It's written in Stet, whose pages are experimental, and has only been 
     stet prove          # proves the claims
     stet release        # writes the site to site/dist
 
-## Open questions
-
-- **Should a source that's out of range be flagged in the summary?** A new source covers the
-  frequencies that the budget has then. If lower or higher ones are added later, it doesn't count
-  there. Each frequency's table says so, but the summary and the spreadsheet don't.
-- **Should the spreadsheet be Danish?** It has commas between cells and points for decimals. A
-  spreadsheet program that's set to Danish expects semicolons and decimal commas.
-- **Should a size or a reading with a thousands separator be refused?** `101.325` is read as a
-  decimal, and `101 325` in a list as two numbers. Neither can be told from what it might mean.
-- **Should advice keep to what the form takes?** It may ask for more than 1000 readings. For a source
-  that partly cancels another, it may give eight decimals, or a rounded number of readings that
-  misses the target.
-- **Should an unreadable saved budget be offered as a download?** The page warns and shows the
-  example. The next change moves the old text to `budget.unread`, in the browser's storage, where
-  the page can't show it.
-
 ## Using it
 
 It opens on an example, whose figures are made up. **New** starts an empty budget.
@@ -34,11 +18,20 @@ It opens on an example, whose figures are made up. **New** starts an empty budge
 2. **Edit correlations** for sources that move together. They're saved as a set.
 3. Choose a bar in the chart to see that frequency's table. Beside it, **What's worth reducing**
    ranks the sources, and its slider tries a cut without changing the budget.
-4. **Report** prints a summary and a table for each frequency. **Download** gives a spreadsheet, or
-   a file to open later.
+4. **Report** prints a summary and a table for each frequency. **Download** gives a file to open
+   later, or a spreadsheet. The Danish one has semicolons between its cells and decimal commas in
+   its numbers, and leaves names and units as they were typed.
+
+The summary and both spreadsheets name the sources that aren't counted at each frequency. If saving
+adds a frequency that's outside the ranges of a source that had counted at every one, a warning names
+those sources and frequencies. It stays until it's dismissed, the budget changes or the page is
+reloaded. New, Open, Undo and Redo don't raise it.
 
 The browser keeps one budget. The last 200 changes can be undone, until the page is reloaded or
 another tab changes the budget. What's in a form isn't kept until it's saved.
+
+If the saved budget can't be read, the page shows the example, and says so until a budget is changed,
+opened or chosen. It offers each text that it couldn't read as a download, until that's discarded.
 
 ## The rules, and how each is kept
 
@@ -114,11 +107,19 @@ read the figures back.
 - A source that partly cancels another may be best cut only part of the way, and the page says so.
   The slider moves by whole percents, so if only a size between two of them reaches the target, the
   page gives that size in words.
-- A size to aim for is rounded down to six decimals. If its source partly cancels another, less may
-  be worse, so it's given in full, even if that's more decimals than can be entered.
+- A size to aim for is rounded down to six decimals, and a number of readings is rounded up. If the
+  source partly cancels another, that may give a higher figure than the cut does. The advice then
+  gives that figure too. Like the rest of the panel, it's for the chosen frequency.
 - A frequency at which no source applies has no figure, and isn't called within the target.
+
+## Limits
+
 - A budget has up to 60 sources and 60 frequencies. Sizes and sensitivities have up to six decimals,
   and correlations two. More decimals are refused, and never rounded.
+- In a size or a reading, a point or a comma between digits is always a decimal mark, so `101.325`
+  and `101,325` are both a little over 101.
+- A plain space always separates readings, so `101 325` is two of them.
+- Advice may ask for more than 1000 readings, though the form takes at most 1000 for a range.
 
 ## Stet's parts
 
