@@ -46,3 +46,18 @@ test "the report heads each table with its frequency, gives the target, and mark
   expect tab.has_text(css(".overview p"), "The target is 0.14 dB.")
   expect tab.texts(css(".overview .over")) == ["±0.16", "Over", "±0.16", "Over", "±0.17", "Over"]
 }
+
+test "each table names the sources that are left out at its own frequency" {
+  tab = open_tab("/")
+  tab.click("Report")
+  (low, middle, high) = (
+    "Microphone spacing and Standing waves",
+    "Leakage at the vent, Microphone spacing and Standing waves",
+    "Leakage at the vent",
+  )
+  at_4k = "Leakage at the vent and Standing waves"
+  expect tab.texts(css(".sheet .left-out"))
+    == [low, low, low, middle, middle, middle, middle, at_4k, high, high, high, high].map(
+      names => "Out of range here, and not counted: {names}."
+    )
+}
