@@ -176,3 +176,24 @@ test "a target that only a size between two whole percents reaches isn't called 
 test "the best figure may be between two whole percents too" {
   expect open_with(canceling(0.3, 0.2)).texts(css(".choice"))[0] == "Source 1 0.24 dB at best"
 }
+
+// Lucide's outlines of the two icons.
+const tick = "M20 6 9 17l-5-5"
+const cross = "M18 6 6 18M6 6l12 12"
+
+fn marked_with(tab: BrowserTab, outline: Str) -> List<Text> {
+  tab.texts(css(".choice:has(path[d='{outline}']) .who"))
+}
+
+test "the ranking has a tick for a source that can reach the target, and a cross for one that can't" {
+  tab = open_tab("/")
+  expect marked_with(tab, tick) == ["Reference microphone", "Standing waves"]
+  expect marked_with(tab, cross) == [
+    "Microphone spacing", "Repeated readings", "Drift of the reference", "Temperature",
+    "Voltage ratio", "Static pressure",
+  ]
+
+  // Where the target is met already, there's nothing to reach.
+  choose(tab, "1k")
+  expect marked_with(tab, tick) == [] and marked_with(tab, cross) == []
+}
