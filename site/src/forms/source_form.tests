@@ -61,3 +61,9 @@ test "whatever character is inside a number, it's refused unless it belongs ther
 
   expect accepted == []
 }
+
+test "a point or a comma between digits is a decimal mark, and a plain space separates readings" {
+  number = each("101.325", "101,325")
+  expect BandForm { ..valid, size: number }.read_spread() is :stated(it) and it.size == 101.325
+  expect BandForm { ..valid, readings: "{number} 101 325" }.read_readings() == [101.325, 101, 325]
+}
