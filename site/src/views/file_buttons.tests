@@ -1,7 +1,7 @@
 import json
 import test_tabs { BrowserTab, css, open_tab }
 import ../example
-import ../helpers { figures, open_with }
+import ../helpers { downloaded, figures, open_with }
 import ../rules/budget { Sheet }
 import ../rules/samples { band, doubt, pair, sheet_of }
 import ../rules/source { Source }
@@ -11,12 +11,6 @@ with test_tabs
 fn open_text(tab: BrowserTab, text: Str) {
   tab.add_file("budget.json", "application/json", text.bytes)
   tab.type(css("input[type=file]"), "budget.json")
-}
-
-fn downloaded(tab: BrowserTab, item: Str) -> Text {
-  tab.click("Download")
-  tab.click(item)
-  tab.downloads()[0].text()
 }
 
 test "a downloaded budget opens again with the same figures" {
