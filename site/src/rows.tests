@@ -4,7 +4,7 @@ import test_tabs { BrowserTab, css, open_tab }
 import ./helpers { downloaded, figures, open_with }
 import ./rules/budget { Sheet }
 import ./rules/samples { band, doubt, sheet_of }
-import ./rules/source { Source }
+import ./rules/source { Frequency, Quantity, Source }
 
 with test_tabs
 
@@ -73,4 +73,55 @@ test "a frequency at which no source applies has them all as not counted, and no
   expect names.size == 9 and not_counted(tab)[12] == wording.listed(names)
   expect spreadsheet(tab).filter(row => row[0] == "25000").map(row => row.join("|"))
     == names.map(name => "25000|{name}||Not counted||||")
+}
+
+// Which of the frequencies from 1 Hz to 4 Hz are meant.
+type Spots = [Bool; 4]
+
+const one_to_five: List<Frequency> = [1, 2, 3, 4, 5]
+
+fn frequencies_in(spots: Spots) -> List<Frequency> {
+  one_to_five[..4].filter(it => spots[it.units / 100 - 1])
+}
+
+test "whatever the ranges, what's named as not counted is just what the total leaves out" (
+  gaps: [Spots; 3],
+  old_spots: Spots,
+  new_spots: Spots,
+) {
+  set_time_limit(120s)
+
+  // Every source counts at 5 Hz, which keeps the lists from being empty. The budget's order is
+  // neither that of the ids nor that of the names, and no two sets of sizes have the same total.
+  (before, after) = (frequencies_in(old_spots) + [5], frequencies_in(new_spots) + [5])
+  ids: List<Int> = [2, 0, 1]
+  sources = ids.map(id => {
+    covered = one_to_five.filter(at => not frequencies_in(gaps[id]).has(at))
+    Source { ..doubt(id, 0), bands: covered.map(at => band(at, at, Quantity(1 << id))) }
+  })
+
+  tab = open_with(Sheet { ..sheet_of(sources), frequencies: before })
+  tab.click("Target and frequencies")
+  tab.type(css("#frequency-list"), after.map(it => "{it}").join(" "))
+  tab.click("Save")
+  (warned, summary, table) = (warnings(tab), not_counted(tab), spreadsheet(tab))
+  for i, at in after {
+    hertz = wording.plain(at)
+    missing = ids.filter(id => frequencies_in(gaps[id]).has(at))
+    names = missing.map(id => "Source {id}")
+    here = table.filter(row => row[0] == hertz)
+    expect summary[i] == wording.listed(names)
+    expect here.filter(row => row[3] == "Not counted").map(row => row[1]) == names
+
+    squares = ids.filter(id => not missing.has(id)).sum(id => 1 << (2 * id))
+    total = ((F64(squares).sqrt() * 1e4).ceil() / 1e4).to_fixed(4)
+    expect here.filter(row => row[1].starts_with("Combined")).map(row => row[6]).join(" ")
+      == if squares == 0 { "" } else { total }
+
+    for id in ids {
+      counted_before = not frequencies_in(gaps[id]).any(it => before.has(it))
+      expect warned.any(line => line.contains("Source {id}") and line.contains("{hertz} Hz"))
+        == (counted_before and missing.has(id))
+    }
+  }
 }
