@@ -9,6 +9,7 @@ import ./rules/budget
 import ./state
 import ./views/budget_table { BudgetTable }
 import ./views/correlation_list { CorrelationList }
+import ./views/notices { Notices }
 import ./views/report { Report }
 import ./views/source_dialog { SourceDialog, add_source }
 import ./views/source_list { SourceList }
@@ -44,11 +45,7 @@ view Page() {
     }}
   >
     <Toolbar/>
-    if state.is_unreadable {
-      <p class="alert warning">
-        "The budget saved in this browser couldn't be read, so this is the example."
-      </p>
-    }
+    <Notices/>
     if state.budget.sources.is_empty() { <Welcome/> } else { <Views/> }
     <SourceDialog/>
     <dialog.ConfirmDialog/>

@@ -36,14 +36,13 @@ pub fn file_name(title: Str, extension: Str) -> Text {
 }
 
 // Every frequency's table, one after another.
-pub fn write_tables(combinations: [Combination]) -> Text {
+pub fn write_tables(budget: Budget, combinations: [Combination]) -> Text {
   var writer = csv.Writer.for_people(',')
   writer.write_row([
     "Frequency (Hz)", "Line", "Size", "Distribution", "Divisor", "Sensitivity", "Uncertainty (dB)",
     "Share",
   ])
   for combination in combinations {
-    if combination.lines.is_empty() { continue }
     hertz = wording.plain(combination.frequency)
     for row in rows.rows_of(combination) {
       standard = row.deviation.map(it => "{it}") else ""
@@ -60,6 +59,11 @@ pub fn write_tables(combinations: [Combination]) -> Text {
       ])
     }
 
+    for name in rows.left_out(budget, combination) {
+      writer.write_row([hertz, name, "", "Not counted", "", "", "", ""])
+    }
+
+    if combination.lines.is_empty() { continue }
     combined = "{combination.standard()}"
     expanded = figure_text(combination.reported())
     writer.write_row([hertz, "Combined standard uncertainty", "", "", "", "", combined, ""])

@@ -35,7 +35,8 @@ test "a file keeps every figure that was entered" (
 
 test "a spreadsheet is marked as UTF-8, and has each value under its own heading" {
   temperature = Source { ..doubt(1, 2, :rectangular, sensitivity: -0.012), unit: "K" }
-  text = write_tables([combine.combine(budget_of([temperature]), 1_000)])
+  budget = budget_of([temperature])
+  text = write_tables(budget, [combine.combine(budget, 1_000)])
   expect text.starts_with("\u{feff}")
   expect text.replace(`"`, "").lines()[..2] == [
     "Frequency (Hz),Line,Size,Distribution,Divisor,Sensitivity,Uncertainty (dB),Share",

@@ -2,7 +2,7 @@
 import big { Integer }
 import fields
 import ./rules/budget { Budget }
-import ./rules/combine { Combination, Line, Link }
+import ./rules/combine { Combination, Line, Link, applies, counts_once }
 import ./rules/rounding { TenThousandths, deviation }
 import ./wording
 
@@ -54,6 +54,10 @@ fn link_row(link: Link, total: Integer) -> Row {
 
 // The names of the sources whose ranges don't include this frequency.
 pub fn left_out(budget: Budget, combination: Combination) -> List<Text> {
+  claim if counts_once(combination.lines, budget.sources, combination.frequency) {
+    result == budget.sources.filter(it => not applies(it, combination.frequency)).map(it => it.name)
+  }
+
   budget.sources
     .filter(source => not combination.lines.any(line => line.source.id == source.id))
     .map(source => source.name)

@@ -1,6 +1,6 @@
 // What the page says of the sources that it leaves out.
 import csv
-import test_tabs { BrowserTab, css, open_tab }
+import test_tabs { BrowserTab, css, open_tab, wait }
 import ./helpers { downloaded, figures, open_with }
 import ./rules/budget { Sheet }
 import ./rules/samples { band, doubt, sheet_of }
@@ -73,6 +73,50 @@ test "a frequency at which no source applies has them all as not counted, and no
   expect names.size == 9 and not_counted(tab)[12] == wording.listed(names)
   expect spreadsheet(tab).filter(row => row[0] == "25000").map(row => row.join("|"))
     == names.map(name => "25000|{name}||Not counted||||")
+}
+
+test "the warning gives each source its own frequencies" {
+  tab = open_with(reference_and_noise())
+  add_frequencies(tab, "10 25 25k")
+  expect warnings(tab)
+    == ["Reference isn't counted at 10 Hz, 25 Hz and 25 kHz.", "Noise isn't counted at 10 Hz."]
+  tab.click("Undo")
+  add_frequencies(tab, "50k")
+  expect warnings(tab) == ["Reference and Noise aren't counted at 50 kHz."]
+}
+
+type Ending = dismissed | changed | changed_elsewhere | replaced | reloaded
+
+test "the warning stays until it's dismissed, the budget changes or the page is reloaded" {
+  ending: Ending = each(:dismissed, :changed, :changed_elsewhere, :replaced, :reloaded)
+  tab = open_with(reference_and_noise())
+  add_frequencies(tab, "25k")
+
+  // Neither time, a trial, a save that changes nothing nor one that's refused takes it away.
+  wait(1h)
+  tab.type("Cut, in percent", "50")
+  add_frequencies(tab, "")
+  tab.click("Edit Noise")
+  tab.type("Name", "Reference")
+  tab.click("Save")
+  tab.click("Cancel")
+  expect warnings(tab).size == 1
+
+  match ending {
+    :dismissed => tab.click("Dismiss")
+    :changed => tab.click("Remove Noise")
+    :changed_elsewhere => open_tab("/").click("Remove Noise")
+    :replaced => for step in ["New", "The example", "Replace"] { tab.click(step) }
+    :reloaded => tab.reload()
+  }
+
+  expect tab.count(css(".dropouts")) == 0
+}
+
+test "another budget's frequencies aren't taken for added ones" {
+  tab = open_with(Sheet { ..reference_and_noise(), frequencies: [20_000] })
+  for step in ["New", "The example", "Replace"] { tab.click(step) }
+  expect figures(tab).size == 12 and warnings(tab) == []
 }
 
 // Which of the frequencies from 1 Hz to 4 Hz are meant.

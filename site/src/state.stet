@@ -4,13 +4,24 @@ import extra/undo
 import ./example
 import ./rules/budget { Budget, Sheet, revise }
 import ./rules/combine { Combination }
+import ./rules/dropout { Dropout }
 import ./rules/source { Hertz }
 
 pub var history = undo.History<Budget>.new(max_steps: 200)
 
-// Undoing past another tab's change would erase it.
+// The sources that the latest change left out of its new frequencies.
+pub var dropouts = List<Dropout>()
+
+pub fn dismiss_dropouts() { @dropouts.clear() }
+
 live saved =
-  storage.slot<Budget>("budget", example.half_inch(), on.outside_change: @history.clear())
+  storage.slot<Budget>("budget", example.half_inch(), on.outside_change: follow_other_tab())
+
+fn follow_other_tab() {
+  // Undoing past another tab's change would erase it.
+  @history.clear()
+  dismiss_dropouts()
+}
 
 pub live budget = @saved.value
 pub live is_unreadable = @saved.is_unreadable
@@ -33,7 +44,10 @@ pub fn change(seen: Sheet?, make_change: pure fn(edit Sheet)) {
   frequency = @current.frequency
   before = @saved.change(it => revise(edit it, seen, make_change))
 
-  if before != @budget { @history.record(before) }
+  if before != @budget {
+    @dropouts = dropout.dropouts(@budget, before.frequencies)
+    @history.record(before)
+  }
 
   // The table stays where the person was working, even if another frequency is now the worst.
   @chosen_frequency = frequency
@@ -41,16 +55,24 @@ pub fn change(seen: Sheet?, make_change: pure fn(edit Sheet)) {
 
 pub fn step_back() {
   var restored: Budget = copy @budget
-  if @history.undo(edit restored) { @saved.set(restored) }
+  if @history.undo(edit restored) { restore(restored) }
 }
 
 pub fn step_forward() {
   var restored: Budget = copy @budget
-  if @history.redo(edit restored) { @saved.set(restored) }
+  if @history.redo(edit restored) { restore(restored) }
+}
+
+fn restore(restored: Budget) {
+  @saved.set(restored)
+  dismiss_dropouts()
 }
 
 // Puts another budget in place of this one, as a step that can be undone.
 pub fn open(other: Budget) {
   change(none, it => it = copy other) catch _ { panic("a budget has passed the check already") }
   @chosen_frequency = none
+
+  // Its sources were never meant for the last budget's frequencies.
+  dismiss_dropouts()
 }

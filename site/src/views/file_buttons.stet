@@ -64,7 +64,9 @@ pub view FileButtons() {
     <menus.MenuItem on.click={download(documents.write_budget(state.budget), "json")}>
       "The budget, to open later"
     </menus.MenuItem>
-    <menus.MenuItem on.click={download(documents.write_tables(state.combinations), "csv")}>
+    <menus.MenuItem
+      on.click={download(documents.write_tables(state.budget, state.combinations), "csv")}
+    >
       "The tables, for a spreadsheet"
     </menus.MenuItem>
   </menus.Menu>

@@ -73,7 +73,10 @@ test "the spreadsheet has the budget's own coverage factor, at each frequency th
   sheet = sheet_of([doubt(1, 0.03), treble])
   tab = open_with(Sheet { ..sheet, coverage: 3, frequencies: [10, 1_000, 12_500] })
   expect downloaded(tab, "The tables, for a spreadsheet").replace(`"`, "").lines()[1..] == [
+    "10,Source 1,,Not counted,,,,",
+    "10,Source 2,,Not counted,,,,",
     "1000,Source 1,±0.03 dB,Normal, k = 1,1,1,0.0300,100.0%",
+    "1000,Source 2,,Not counted,,,,",
     "1000,Combined standard uncertainty,,,,,0.0300,",
     "1000,Expanded uncertainty, k = 3,,,,,0.090,",
     "12500,Source 1,±0.03 dB,Normal, k = 1,1,1,0.0300,36.0%",

@@ -2,6 +2,7 @@
 import fields
 import icons { Icon }
 import extra/data_table { column }
+import ../rows
 import ../rules/budget { Budget }
 import ../rules/combine { Combination }
 import ../rules/rounding { figure_text }
@@ -16,6 +17,7 @@ data Summary {
   standing: Text,
   is_over: Bool = false,
   largest: Text = "",
+  not_counted: Text,
 }
 
 Summary is fields.Fields
@@ -26,12 +28,14 @@ const columns = [
   column("combined", "Combined (dB)", sortable: false, numeric: true),
   column("expanded", "Expanded (dB)", sortable: false, numeric: true),
   column("standing", "Target", sortable: false, numeric: true),
+  column("not_counted", "Not counted", sortable: false, cell_class: "wrap"),
 ]
 
 fn summary_of(combination: Combination, budget: Budget) -> Summary {
   frequency = wording.hertz(combination.frequency)
+  not_counted = wording.listed(rows.left_out(budget, combination))
   largest = combination.lines.max_by(line => line.square.to_float())
-    else return Summary { frequency, standing: "No sources" }
+    else return Summary { frequency, standing: "No sources", not_counted }
   figure = combination.reported()
   is_over = figure > budget.target
   Summary {
@@ -41,6 +45,7 @@ fn summary_of(combination: Combination, budget: Budget) -> Summary {
     is_over,
     standing: if is_over { "Over" } else { "Within" },
     largest: largest.source.name,
+    not_counted,
   }
 }
 
