@@ -35,3 +35,8 @@ pub fn downloaded(tab: BrowserTab, item: Str) -> Text {
   tab.click(item)
   last_download(tab)
 }
+
+pub fn open_text(tab: BrowserTab, text: Str) {
+  tab.add_file("budget.json", "application/json", text.bytes)
+  tab.type(css("input[type=file]"), "budget.json")
+}

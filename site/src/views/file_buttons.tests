@@ -1,17 +1,12 @@
 import json
-import test_tabs { BrowserTab, css, open_tab }
+import test_tabs { css, open_tab }
 import ../example
-import ../helpers { downloaded, figures, open_with }
+import ../helpers { downloaded, figures, open_text, open_with }
 import ../rules/budget { Sheet }
 import ../rules/samples { band, doubt, pair, sheet_of }
 import ../rules/source { Source }
 
 with test_tabs
-
-fn open_text(tab: BrowserTab, text: Str) {
-  tab.add_file("budget.json", "application/json", text.bytes)
-  tab.type(css("input[type=file]"), "budget.json")
-}
 
 test "a downloaded budget opens again with the same figures" {
   tab = open_tab("/")

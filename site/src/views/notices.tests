@@ -1,6 +1,8 @@
 // What becomes of a saved budget that can't be read. The other warning is tested in rows.tests.
+import json
 import test_tabs { BrowserTab, css, open_tab }
-import ../helpers { last_download }
+import ../example
+import ../helpers { last_download, open_text }
 
 with test_tabs
 
@@ -35,4 +37,69 @@ test "an unreadable budget can be downloaded after a change and a reload, until 
   tab.click("Discard")
   tab.reload()
   expect tab.count(css(".unread")) == 0 and tab.count(css(".strip")) == 8
+}
+
+// What each offer's download holds, in sorted order.
+fn offered(tab: BrowserTab) -> List<Text> {
+  var texts = List<Text>()
+  for place in 1..=tab.count(css(".unread")) {
+    tab.click(css(".unread:nth-child({place}) button", text: "Download it"))
+    texts.push(last_download(tab))
+  }
+
+  texts.sorted()
+}
+
+fn discard_first(tab: BrowserTab) -> Text {
+  tab.click(css(".unread:first-child button", text: "Download it"))
+  tab.click(css(".unread:first-child button", text: "Discard it"))
+  tab.click("Discard")
+  last_download(tab)
+}
+
+table Damage  | text: Str {
+  word        | "broken"
+  cut_short   | "\u{feff}\{\"title\": \"Støj 🎤\r\n "
+  blank       | " "
+  wrong_shape | "[1, 2]"
+}
+
+type Step = damage(Damage) | change | choose_example | open_example | reload | discard
+type Steps = List<Step> where it.size <= 6
+
+test "whatever is done, every unreadable text is offered unchanged until it's discarded" (
+  first: Damage,
+  steps: Steps,
+) {
+  set_time_limit(120s)
+  tab = open_damaged(first.text)
+
+  // `in_place` is the text that the example is standing in for.
+  var held: List<Text> = [first.text], in_place: Text? = first.text
+  for i, step in steps {
+    match step {
+      :damage(damage) => if in_place is none {
+        tab.store(:local, "budget", damage.text)
+        in_place = damage.text
+        if not held.has(damage.text) { held.push(damage.text) }
+      }
+      :change => {
+        tab.click("Target and frequencies")
+        tab.type("Title", "Title {i}")
+        tab.click("Save")
+      }
+      :choose_example => for label in ["New", "The example"] { tab.click(label) }
+      :open_example => open_text(tab, json.encode(example.half_inch()))
+      :reload => tab.reload()
+      :discard => if not held.is_empty() {
+        gone = discard_first(tab)
+        held.retain(it => it != gone)
+        if in_place == gone { in_place = none }
+      }
+    }
+
+    if tab.is_visible("Replace this budget?") { tab.click("Replace") }
+    if step is :change | :choose_example | :open_example { in_place = none }
+    expect offered(tab) == held.sorted() and says_example(tab) == (in_place is not none)
+  }
 }
