@@ -17,15 +17,27 @@ import ./views/spectrum { Spectrum }
 import ./views/toolbar { Toolbar }
 import ./views/what_if { WhatIf }
 import ./wording
+import ./rescue
 
 // Nothing is saved but a change that was accepted, or a step through the history of those. So one
-// that's refused is neither saved nor offered by Undo, whichever handler asked for it.
-claim before Storage.set(_, _, _) {
-  budget.revise returned _ or undo.History.undo returned true or undo.History.redo returned true
+// that's refused is neither saved nor offered by Undo, whichever handler asked for it. Something
+// may also be erased, if the person has agreed to that.
+claim before Storage.set(_, _, value) {
+  budget.revise returned _
+    or undo.History.undo returned true
+    or undo.History.redo returned true
+    or (value is none and dialog.confirm returned true)
 }
 
 claim before undo.History.record(_, _) { budget.revise returned _ }
-claim never uses Storage.set except [state.change, state.step_back, state.step_forward]
+
+claim never uses Storage.set except [
+  state.change,
+  state.step_back,
+  state.step_forward,
+  rescue.set_aside,
+  rescue.erase,
+]
 
 type Shortcut = undo | redo
 

@@ -2,6 +2,7 @@
 import storage
 import extra/undo
 import ./example
+import ./rescue
 import ./rules/budget { Budget, Sheet, revise }
 import ./rules/combine { Combination }
 import ./rules/dropout { Dropout }
@@ -24,7 +25,6 @@ fn follow_other_tab() {
 }
 
 pub live budget = @saved.value
-pub live is_unreadable = @saved.is_unreadable
 pub live combinations = @budget.frequencies.map(frequency => combine.combine(@budget, frequency))
 
 // Until someone chooses a frequency, the page shows the one whose uncertainty is largest.
@@ -43,9 +43,11 @@ pub fn choose_frequency(frequency: Hertz) { @chosen_frequency = frequency }
 pub fn change(seen: Sheet?, make_change: pure fn(edit Sheet)) {
   frequency = @current.frequency
   before = @saved.change(it => revise(edit it, seen, make_change))
+  keep_unread()
 
   if before != @budget {
     @dropouts = dropout.dropouts(@budget, before.frequencies)
+    @is_standing_in = false
     @history.record(before)
   }
 
@@ -65,6 +67,7 @@ pub fn step_forward() {
 
 fn restore(restored: Budget) {
   @saved.set(restored)
+  keep_unread()
   dismiss_dropouts()
 }
 
@@ -72,7 +75,49 @@ fn restore(restored: Budget) {
 pub fn open(other: Budget) {
   change(none, it => it = copy other) catch _ { panic("a budget has passed the check already") }
   @chosen_frequency = none
+  @is_standing_in = false
 
   // Its sources were never meant for the last budget's frequencies.
   dismiss_dropouts()
+
+  // The slot doesn't save its own default, so choosing the example leaves an unreadable text in place.
+  if @saved.is_unreadable and not @saved.has_failed and other == example.half_inch() {
+    rescue.set_aside()
+  }
+}
+
+// Whether the example is shown only because the saved budget can't be read.
+pub var is_standing_in = false
+
+// The texts of saved budgets that couldn't be read, which the browser still holds.
+pub var unread_texts = List<Text>()
+
+fn find_unread() { @unread_texts = rescue.texts(@saved.is_unreadable) }
+
+live other_tabs = storage.watch("budget", on.outside_change: find_unread())
+
+task follow_unread {
+  restart on @saved.is_unreadable
+
+  @is_standing_in = @saved.is_unreadable and @budget == example.half_inch()
+  find_unread()
+}
+
+// The slot only keeps copies of the first text and the latest, so this puts back one that a save has
+// just displaced.
+fn keep_unread() {
+  held = rescue.texts(@saved.is_unreadable)
+  for text in @unread_texts {
+    if not held.has(text) { _ = rescue.keep_copy(text) }
+  }
+}
+
+pub fn discard_unread(text: Str) {
+  shown: Budget = copy @budget
+  rescue.erase(text, @saved.is_unreadable)
+  @saved.read_again()
+  find_unread()
+
+  // If the damage was done while the page was open, what it showed is the last good budget.
+  if @budget != shown { open(shown) }
 }

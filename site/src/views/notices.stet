@@ -1,15 +1,46 @@
 // The warnings at the top of the page.
+import browser
+import widgets/dialog
 import ../rules/dropout { Dropout }
 import ../state
 import ../wording
 
 pub view Notices() {
-  if state.is_unreadable {
+  if state.is_standing_in {
     <p class="alert warning">
       "The budget saved in this browser couldn't be read, so this is the example."
     </p>
   }
+  if not state.unread_texts.is_empty() {
+    <div class="stack">
+      for text in state.unread_texts { <Unread text={text}/> }
+    </div>
+  }
   if not state.dropouts.is_empty() { <Dropouts/> }
+}
+
+action discard(text: Text) {
+  skip if running
+
+  detail = "This can't be undone. To keep a copy, download it first."
+  if await dialog.confirm(
+    "Discard the budget that couldn't be read?",
+    detail,
+    accept: "Discard",
+    is_destructive: true,
+  ) {
+    state.discard_unread(text)
+  }
+}
+
+view Unread(text: Str) {
+  <div class="alert notice unread">
+    <span>"This browser still holds a budget that couldn't be read."</span>
+    <button class="small" on.click={Files.download(File([text], "Unreadable budget.json"))}>
+      "Download it"
+    </button>
+    <button class="small" on.click={discard(text)}>"Discard it"</button>
+  </div>
 }
 
 // Sources that drop out at the same frequencies share a sentence.

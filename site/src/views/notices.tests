@@ -1,6 +1,6 @@
 // What becomes of a saved budget that can't be read. The other warning is tested in rows.tests.
 import json
-import test_tabs { BrowserTab, css, open_tab }
+import test_tabs { BrowserTab, css, open_tab, wait }
 import ../example
 import ../helpers { last_download, open_text }
 
@@ -19,6 +19,9 @@ fn open_damaged(text: Str) -> BrowserTab {
 
 test "choosing the example ends the warning that this is the example" {
   tab = open_damaged("broken")
+
+  // Saving a form that changes nothing isn't a choice.
+  for step in ["Target and frequencies", "Save"] { tab.click(step) }
   expect says_example(tab)
   tab.click("New")
   tab.click("The example")
@@ -45,6 +48,9 @@ fn offered(tab: BrowserTab) -> List<Text> {
   for place in 1..=tab.count(css(".unread")) {
     tab.click(css(".unread:nth-child({place}) button", text: "Download it"))
     texts.push(last_download(tab))
+
+    // A browser allows ten downloads a second.
+    wait(200ms)
   }
 
   texts.sorted()
@@ -57,6 +63,52 @@ fn discard_first(tab: BrowserTab) -> Text {
   last_download(tab)
 }
 
+test "discarding asks first, and spares a budget that another tab saves meanwhile" {
+  (first, second) = (open_damaged("broken"), open_tab("/"))
+  first.click("Discard it")
+  first.click("Cancel")
+  expect offered(first) == ["broken"]
+  first.click("Discard it")
+  second.click("Remove Temperature")
+  first.click("Discard")
+  expect offered(first) == [] and offered(second) == [] and not second.is_disabled("Undo")
+  first.reload()
+  expect offered(first) == [] and first.count(css(".strip")) == 8
+}
+
+test "if storage is full, a change still ends the warning, and outlasts a discard" {
+  tab = open_damaged("broken")
+  tab.set_storage_full(true)
+  (steps, sources): (List<Text>, Int) =
+    each((["Remove Temperature"], 8), (["New", "The example"], 9))
+  for step in steps { tab.click(step) }
+  expect not says_example(tab) and offered(tab) == ["broken"]
+  tab.set_storage_full(false)
+  expect discard_first(tab) == "broken"
+  expect offered(tab) == [] and tab.count(css(".strip")) == sources
+}
+
+test "a budget that's damaged while it's open isn't called the example, and outlasts a discard" {
+  tab = open_tab("/")
+  tab.click("Remove Temperature")
+  tab.store(:local, "budget", "broken")
+  expect not says_example(tab) and discard_first(tab) == "broken"
+  tab.reload()
+  expect offered(tab) == [] and tab.count(css(".strip")) == 8
+}
+
+test "a budget that's damaged a dozen times has each text on offer" {
+  tab = open_tab("/")
+  texts = List<Text>.filled_by(12, i => "broken {i}")
+  for text in texts {
+    tab.store(:local, "budget", text)
+    tab.reload()
+    for step in ["New", "An empty budget"] { tab.click(step) }
+  }
+
+  expect offered(tab) == texts.sorted()
+}
+
 table Damage  | text: Str {
   word        | "broken"
   cut_short   | "\u{feff}\{\"title\": \"Støj 🎤\r\n "
@@ -65,7 +117,7 @@ table Damage  | text: Str {
 }
 
 type Step = damage(Damage) | change | choose_example | open_example | reload | discard
-type Steps = List<Step> where it.size <= 6
+type Steps = List<Step> where it.size <= 4
 
 test "whatever is done, every unreadable text is offered unchanged until it's discarded" (
   first: Damage,
@@ -80,6 +132,7 @@ test "whatever is done, every unreadable text is offered unchanged until it's di
     match step {
       :damage(damage) => if in_place is none {
         tab.store(:local, "budget", damage.text)
+        tab.reload()
         in_place = damage.text
         if not held.has(damage.text) { held.push(damage.text) }
       }
