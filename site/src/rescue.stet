@@ -1,5 +1,6 @@
-// The texts of saved budgets that couldn't be read. Each stays under the budget's own key until it's
-// saved over, and then has a copy under another. `is_unreadable` says that one is under its own key.
+// The texts of saved budgets that couldn't be read. Each stays under the budget's own key until
+// it's saved over, and then has a copy under another. `is_unreadable` says that one is under its
+// own key.
 
 const own_key = "budget"
 

@@ -58,6 +58,13 @@ pub fn left_out(budget: Budget, combination: Combination) -> List<Text> {
     result == budget.sources.filter(it => not applies(it, combination.frequency)).map(it => it.name)
   }
 
+  prove if counts_once(combination.lines, budget.sources, combination.frequency) {
+    every source in budget.sources {
+      combination.lines.any(line => line.source.id == source.id)
+        == applies(source, combination.frequency)
+    }
+  }
+
   budget.sources
     .filter(source => not combination.lines.any(line => line.source.id == source.id))
     .map(source => source.name)

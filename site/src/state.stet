@@ -80,7 +80,8 @@ pub fn open(other: Budget) {
   // Its sources were never meant for the last budget's frequencies.
   dismiss_dropouts()
 
-  // The slot doesn't save its own default, so choosing the example leaves an unreadable text in place.
+  // The slot doesn't save its own default, so choosing the example leaves an unreadable text in
+  // place.
   if @saved.is_unreadable and not @saved.has_failed and other == example.half_inch() {
     rescue.set_aside()
   }
@@ -103,8 +104,8 @@ task follow_unread {
   find_unread()
 }
 
-// The slot only keeps copies of the first text and the latest, so this puts back one that a save has
-// just displaced.
+// The slot only keeps copies of the first text and the latest, so this puts back one that a save
+// has just displaced.
 fn keep_unread() {
   held = rescue.texts(@saved.is_unreadable)
   for text in @unread_texts {

@@ -23,6 +23,8 @@ pub fn dropouts(sheet: Sheet, earlier: [Frequency]) -> List<Dropout> {
   }
 
   sheet.sources
-    .filter(it => uncovered(it, earlier).is_empty() and not uncovered(it, sheet.frequencies).is_empty())
+    .filter(
+      it => uncovered(it, earlier).is_empty() and not uncovered(it, sheet.frequencies).is_empty()
+    )
     .map(source => Dropout { source, frequencies: uncovered(source, sheet.frequencies) })
 }
