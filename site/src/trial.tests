@@ -2,7 +2,7 @@ import json
 import test_tabs { BrowserTab, css, open_tab }
 import ./helpers { choose, figures, open_with, style, try_source }
 import ./rules/budget { Sheet, Target }
-import ./rules/samples { doubt, pair, sheet_of }
+import ./rules/samples { doubt, pair, scatter, sheet_of }
 import ./rules/source { Magnitude }
 
 with test_tabs
@@ -175,6 +175,27 @@ test "a target that only a size between two whole percents reaches isn't called 
 
 test "the best figure may be between two whole percents too" {
   expect open_with(canceling(0.3, 0.2)).texts(css(".choice"))[0] == "Source 1 0.24 dB at best"
+}
+
+test "a size to aim for has six decimals, even if its source partly cancels another" {
+  sheet = sheet_of([doubt(1, 0.123457), doubt(2, 0.05)], [pair(1, 2, -0.5)])
+  tab = open_with(Sheet { ..sheet, target: 0.15 })
+  try_source(tab, "Source 1")
+  expect tab.texts(css(".readout")) == ["Cut by 31% ±0.085185 dB instead of ±0.123457 dB ±0.15 dB"]
+  tab.click("Edit Source 1")
+  tab.type(css("#size-0"), "±0.085185")
+  tab.click("Save")
+  expect figures(tab) == ["0.15"]
+}
+
+test "a number of readings that would give more than the cut has its own figure beside it" {
+  sheet = sheet_of([scatter(1, [0, 0.2]), doubt(2, 0.066)], [pair(1, 2, -1)])
+  tab = open_with(Sheet { ..sheet, target: 0.002 })
+  try_source(tab, "Source 1")
+  expect tab.texts(css(".choice"))[0] == "Source 1 Cut by 33%"
+  expect tab.texts(css("output")) == ["±0.0020 dB"]
+  expect tab.texts(css(".takes"))
+    == ["Cut by 33% about 5 readings instead of 2, though that many would give ±0.0056 dB"]
 }
 
 // Lucide's outlines of the two icons.
