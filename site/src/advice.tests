@@ -1,54 +1,113 @@
-import ./rules/correlation { Correlation }
+import ./forms/source_form { BandForm }
+import ./rules/budget { Coverage }
+import ./rules/correlation { Coefficient, Correlation }
 import ./rules/samples { budget_of, doubt, pair, scatter }
-import ./rules/source { Source }
+import ./rules/source { Band, Distribution, Quantity, Reading, Source, Spread }
 
 // The prospect of source 1.
-fn prospect_of(sources: List<Source>, pairs: List<Correlation> = []) -> Prospect {
-  budget = budget_of(sources, pairs)
+fn prospect_of(budget: Budget) -> Prospect {
   prospects(combine.combine(budget, 1_000), budget).first_where(it => it.id() == 1)
     else panic("there's no source 1")
 }
 
+fn what_it_takes(budget: Budget, cut: Cut) -> Text { prospect_of(budget).what_it_takes(cut) }
+
+fn verdict(budget: Budget) -> Text { prospect_of(budget).verdict() }
+
 test "the advice errs toward asking for more" {
-  expect prospect_of([doubt(1, 0.000015)]).what_it_takes(50)
+  expect what_it_takes(budget_of([doubt(1, 0.000015)]), 50)
     == "±0.000007 dB instead of ±0.000015 dB"
 
   // It would take 3 / 0.7², or 6.1 readings.
-  readings = prospect_of([scatter(1, [1, 2, 4])])
-  expect readings.what_it_takes(30) == "about 7 readings instead of 3"
-  expect readings.what_it_takes(100) == "no scatter at all"
+  readings = budget_of([scatter(1, [1, 2, 4])])
+  expect what_it_takes(readings, 30) == "about 7 readings instead of 3"
+  expect what_it_takes(readings, 100) == "no scatter at all"
 }
 
 test "the size of a source that cancels another isn't rounded past the point where it helps" {
   // The two cancel at 0.0000015. A size of 0.000001 would leave a third of the second.
   sources: List<Source> = [doubt(1, 0.000003, sensitivity: 1_000), doubt(2, 0.0015)]
-  expect prospect_of(sources, [pair(1, 2, -1)]).what_it_takes(50)
+  expect what_it_takes(budget_of(sources, [pair(1, 2, -1)]), 50)
     == "±0.0000015 dB instead of ±0.000003 dB"
-  expect prospect_of(sources, [pair(1, 2, 1)]).what_it_takes(50)
+  expect what_it_takes(budget_of(sources, [pair(1, 2, 1)]), 50)
     == "±0.000001 dB instead of ±0.000003 dB"
 }
 
 test "a source that no cut would improve is said to be so" {
-  canceling = prospect_of([doubt(1, 0.05), doubt(2, 0.1)], [pair(1, 2, -0.8)])
-  expect canceling.verdict()
+  canceling = budget_of([doubt(1, 0.05), doubt(2, 0.1)], [pair(1, 2, -0.8)])
+  expect verdict(canceling)
     == "Improving Source 1 alone can't reach the target. No cut lowers the total at all."
 }
 
 test "a best cut that's a hair from none or all of a source isn't called either" {
   // Each total is lowest when the first source is 0.08 dB.
   (size, percent): (Magnitude, Int) = each((0.0801, 1), (100, 99))
-  canceling = prospect_of([doubt(1, size), doubt(2, 0.1)], [pair(1, 2, -0.8)])
-  expect canceling.verdict().contains("The best is 0.12 dB, at a cut of about {percent}%")
+  canceling = budget_of([doubt(1, size), doubt(2, 0.1)], [pair(1, 2, -0.8)])
+  expect verdict(canceling).contains("The best is 0.12 dB, at a cut of about {percent}%")
 }
 
 test "the largest size, and a scatter, can be aimed between two whole percents" {
   others = [doubt(2, 5_000)]
-  expect prospect_of([doubt(1, 999_999.999999)] + others, [pair(1, 2, -1)])
-    .verdict()
+  expect verdict(budget_of([doubt(1, 999_999.999999)] + others, [pair(1, 2, -1)]))
     .ends_with("Aim for ±5000 dB instead of ±999999.999999 dB.")
 
   // The mean's deviation is 100 dB, and 50.5 dB of it cancels. That takes 2 / 0.505² readings.
-  expect prospect_of([scatter(1, [0, 200]), doubt(2, 50.5)], [pair(1, 2, -1)])
-    .verdict()
+  expect verdict(budget_of([scatter(1, [0, 200]), doubt(2, 50.5)], [pair(1, 2, -1)]))
     .ends_with("Aim for about 8 readings instead of 2.")
+}
+
+// So many readings, whose standard deviation is exactly twice `half`. There have to be three or
+// more.
+fn readings_with(half: Int, count: Int) -> Text {
+  var halves: List<Int> = if count % 2 == 1 { [0] } else { [3, -1, -1, -1] }
+  while halves.size < count { halves.extend([2, -2]) }
+  halves.map(it => "{Quantity.units(it * half)}").join(" ")
+}
+
+type Few = Int where 3 <= it <= 10
+
+test "the form takes the advice, and following it gives the cut's figure or else the one beside it" (
+  size: u8,
+  other: u8,
+  distribution: Distribution?,
+  count: Few,
+  drawn: Coefficient,
+  coverage: Coverage,
+  cut: Cut,
+) {
+  if cut == 0 { return }
+  r: Coefficient = each(drawn, -1)
+  var form = BandForm {
+    row: 0,
+    from: "20",
+    to: "20k",
+    distribution,
+    size: "{Quantity.units(size)}",
+    readings: readings_with(size, count),
+  }
+
+  second = doubt(2, Quantity.units(Int(other) * 300))
+  before = budget_of([entered(form), second], [pair(1, 2, r)], coverage)
+  of_cut = improve.figure_after(combine.combine(before, 1_000), Trial { source_id: 1, cut })
+  said = what_it_takes(before, cut)
+  match said.words().list() {
+    ["no", ..] => form.readings = "7 7"
+    ["about", number, ..] => {
+      // Advice may ask for more readings than the form takes.
+      asked = number.replace(",", "").to_int() else panic("{number} isn't a number")
+      if asked > 1_000 { return }
+      form.readings = readings_with(size, asked)
+    }
+    words => form.size = words[0]
+  }
+
+  after = budget_of([entered(form), second], [pair(1, 2, r)], coverage)
+  figure = combine.combine(after, 1_000).reported()
+  expect (said.cut_text(" would give ±").1 else "")
+    == if figure > of_cut { wording.decibels(figure) } else { "" }
+}
+
+fn entered(form: BandForm) -> Source {
+  band = Band { from: 20, to: 20_000, spread: form.read_spread() }
+  Source { ..doubt(1, 0, sensitivity: 1_000), bands: [band] }
 }
