@@ -26,42 +26,58 @@ pub fn Trial.percent(self) -> Cut {
   ((@cut * 100 + @out_of / 2) / @out_of).clamp(1, 99)
 }
 
-// A source's square, once the trial has been made.
-pub spec fn Trial.square(self, id: Int, square: Ratio) -> Ratio {
-  if id == @source_id { square.times(@kept() * @kept(), @out_of * @out_of) } else { square }
+// Multiplies one source's square by a factor. A cut does that, and so does taking more readings.
+pub spec data Scaling { source_id: Int, factor: Ratio }
+
+pub spec fn Trial.scaling(self) -> Scaling {
+  Scaling {
+    source_id: @source_id,
+    factor: Ratio { top: @kept() * @kept(), bottom: @out_of * @out_of },
+  }
 }
 
-pub spec fn line_after(line: Line, trial: Trial) -> Int {
-  gum.own_term(trial.square(line.source.id, line.square.ratio()))
+// A source's square, after the scaling.
+pub spec fn Scaling.square(self, id: Int, square: Ratio) -> Ratio {
+  if id == @source_id { square.times(@factor.top, @factor.bottom) } else { square }
 }
 
-pub spec fn link_after(link: Link, trial: Trial) -> Int {
+pub spec fn line_after(line: Line, scaling: Scaling) -> Int {
+  gum.own_term(scaling.square(line.source.id, line.square.ratio()))
+}
+
+pub spec fn link_after(link: Link, scaling: Scaling) -> Int {
   gum.shared_term(
     in_effect(link.coefficient, link.first, link.second).units,
-    trial.square(link.first.source.id, link.first.square.ratio()),
-    trial.square(link.second.source.id, link.second.square.ratio()),
+    scaling.square(link.first.source.id, link.first.square.ratio()),
+    scaling.square(link.second.source.id, link.second.square.ratio()),
   )
 }
 
-// The total after a cut, in grains.
+// The total after a scaling, in grains.
+pub spec fn scaled_total(combination: Combination, scaling: Scaling) -> Int {
+  combination.lines.sum(line => line_after(line, scaling))
+    + combination.links.sum(link => link_after(link, scaling))
+}
+
 pub spec fn total_after(combination: Combination, trial: Trial) -> Int {
-  combination.lines.sum(line => line_after(line, trial))
-    + combination.links.sum(link => link_after(link, trial))
+  scaled_total(combination, trial.scaling())
 }
 
-fn cut_square(line: Line, trial: Trial) -> Fraction {
-  claim result.ratio() == trial.square(line.source.id, line.square.ratio())
+fn line_square(line: Line, source_id: Int, factor: Fraction) -> Fraction {
+  spec scaling = Scaling { source_id, factor: factor.ratio() }
+  claim result.ratio() == scaling.square(line.source.id, line.square.ratio())
 
-  if line.source.id != trial.source_id { return line.square }
-  line.square.times(square_of(trial.kept(), trial.out_of))
+  if line.source.id != source_id { return line.square }
+  line.square.times(factor)
 }
 
-// The square of the expanded uncertainty after a cut, in millionths of a decibel. The source's
+// The square of the expanded uncertainty after a scaling, in millionths of a decibel. The source's
 // terms are worked out afresh, since scaling one that's been rounded up can leave it a hair too
 // large.
-pub fn square_after(combination: Combination, trial: Trial) -> Fraction {
+pub fn scaled_square(combination: Combination, source_id: Int, factor: Fraction) -> Fraction {
   spec k = combination.coverage.units
-  claim result.top.value() == total_after(combination, trial) * k * k
+  spec scaling = Scaling { source_id, factor: factor.ratio() }
+  claim result.top.value() == scaled_total(combination, scaling) * k * k
   claim result.bottom.value() == term.grains() * 100 * 100
 
   (lines, links) = (combination.lines, combination.links)
@@ -69,27 +85,39 @@ pub fn square_after(combination: Combination, trial: Trial) -> Fraction {
   for done, line in lines {
     invariant total.value()
       == combination.total.value()
-        + lines[..done].sum(it => line_after(it, trial))
+        + lines[..done].sum(it => line_after(it, scaling))
         - lines[..done].sum(it => it.term.value())
 
-    if line.source.id != trial.source_id { continue }
-    total = total.sub(line.term).add(term.own_term(cut_square(line, trial)))
+    if line.source.id != source_id { continue }
+    total = total.sub(line.term).add(term.own_term(line_square(line, source_id, factor)))
   }
 
   spec with_lines = total.value()
   for done, link in links {
     invariant total.value()
       == with_lines
-        + links[..done].sum(it => link_after(it, trial))
+        + links[..done].sum(it => link_after(it, scaling))
         - links[..done].sum(it => it.term.value())
 
-    if not link.pair().involves(trial.source_id) { continue }
+    if not link.pair().involves(source_id) { continue }
     r = in_effect(link.coefficient, link.first, link.second)
-    shared = term.shared_term(r, cut_square(link.first, trial), cut_square(link.second, trial))
+    shared = term.shared_term(
+      r,
+      line_square(link.first, source_id, factor),
+      line_square(link.second, source_id, factor),
+    )
     total = total.sub(link.term).add(shared)
   }
 
   Fraction.over(total, term.grains_per_unit()).times(square_of(combination.coverage.units, 100))
+}
+
+pub fn square_after(combination: Combination, trial: Trial) -> Fraction {
+  spec k = combination.coverage.units
+  claim result.top.value() == total_after(combination, trial) * k * k
+  claim result.bottom.value() == term.grains() * 100 * 100
+
+  scaled_square(combination, trial.source_id, square_of(trial.kept(), trial.out_of))
 }
 
 // Whether the figure that would be reported after a cut is above the target.
@@ -107,37 +135,73 @@ pub fn figure_after(combination: Combination, trial: Trial) -> Decibels {
   rounding.reported(square_after(combination, trial))
 }
 
-// Whether `smaller` has the standard deviation of `spread`, less the cut. Either may be readings.
-spec fn is_cut_spread(spread: Spread, smaller: Spread, trial: Trial) -> Bool {
-  trial.square(trial.source_id, gum.variance(spread)).equals(gum.variance(smaller))
+// Whether `smaller` has the variance of `spread`, once that's scaled. Either may be readings.
+spec fn is_cut_spread(spread: Spread, smaller: Spread, scaling: Scaling) -> Bool {
+  scaling.square(scaling.source_id, gum.variance(spread)).equals(gum.variance(smaller))
 }
 
 pub proof fn a_smaller_size_is_a_cut(size: Stated, smaller: Stated, trial: Trial) {
   require smaller.distribution == size.distribution
   require smaller.size.units * trial.out_of == size.size.units * trial.kept()
-  claim is_cut_spread(:stated(size), :stated(smaller), trial)
+  claim is_cut_spread(:stated(size), :stated(smaller), trial.scaling())
 }
 
-pub spec fn is_cut_source(source: Source, smaller: Source, frequency: Hertz, trial: Trial) -> Bool {
+pub spec fn is_cut_source(
+  source: Source,
+  smaller: Source,
+  frequency: Hertz,
+  scaling: Scaling,
+) -> Bool {
   band = gum.band_at(source, frequency) else return false
   entered = gum.band_at(smaller, frequency) else return false
   smaller.id == source.id
     and smaller.sensitivity == source.sensitivity
-    and is_cut_spread(band.spread, entered.spread, trial)
+    and is_cut_spread(band.spread, entered.spread, scaling)
 }
 
-// Whether `after` is `before` with the trial's smaller size entered for this frequency.
-spec fn is_entered(before: Budget, after: Budget, frequency: Hertz, trial: Trial) -> Bool {
+// Whether `after` is `before` with the smaller size entered for this frequency.
+pub spec fn is_entered(before: Budget, after: Budget, frequency: Hertz, scaling: Scaling) -> Bool {
   after.coverage == before.coverage
     and after.correlations == before.correlations
     and after.sources.size == before.sources.size
     and every i, source in before.sources {
-      if source.id == trial.source_id {
-        is_cut_source(source, after.sources[i], frequency, trial)
+      if source.id == scaling.source_id {
+        is_cut_source(source, after.sources[i], frequency, scaling)
       } else {
         identical(after.sources[i], source)
       }
     }
+}
+
+pub proof fn a_scaling_has_the_entered_total(
+  uncut: Combination,
+  before: Budget,
+  after: Budget,
+  scaling: Scaling,
+) {
+  spec frequency = uncut.frequency
+
+  require total_proof.is_combination_of(uncut, before),
+    is_entered(before, after, frequency, scaling)
+
+  claim scaled_total(uncut, scaling) == gum.total(after, frequency)
+
+  prove every i, source in before.sources {
+    scaling.square(source.id, gum.effect_at(source, frequency))
+      .equals(gum.effect_at(after.sources[i], frequency))
+  } by {
+    if gum.band_at(source, frequency) is some(band)
+        and gum.band_at(after.sources[i], frequency) is some(entered) {
+      total_proof.scaled_effect(
+        gum.variance(band.spread),
+        gum.variance(entered.spread),
+        scaling.factor,
+        source.sensitivity.units * source.sensitivity.units,
+      )
+    }
+  }
+
+  total_proof.cut_total(uncut, before, after, scaling)
 }
 
 // All the advice rests on this: a cut shows the figure that entering the smaller size would give.
@@ -147,7 +211,7 @@ pub proof fn a_cut_is_as_good_as_entered(
   frequency: Hertz,
   trial: Trial,
 ) {
-  require is_entered(before, after, frequency, trial)
+  require is_entered(before, after, frequency, trial.scaling())
   claim if combine.combine(before, frequency) returns uncut
       and figure_after(uncut, trial) returns shown
       and combine.combine(after, frequency) returns entered
@@ -155,16 +219,11 @@ pub proof fn a_cut_is_as_good_as_entered(
     shown == figure
   }
 
-  prove every i, source in before.sources {
-    trial.square(source.id, gum.effect_at(source, frequency))
-      .equals(gum.effect_at(after.sources[i], frequency))
-  }
-
   if combine.combine(before, frequency) returns uncut
       and figure_after(uncut, trial) returns shown
       and combine.combine(after, frequency) returns entered
       and entered.reported() returns figure {
-    total_proof.cut_total(uncut, before, after, trial)
+    a_scaling_has_the_entered_total(uncut, before, after, trial.scaling())
 
     // The totals are equal to the grain, so each figure is within the other.
     prove total_after(uncut, trial) == entered.total.value()

@@ -69,14 +69,14 @@ spec fn link_estimate(link: Link, trial: Trial) -> Int {
 }
 
 proof fn link_is_near(link: Link, trial: Trial) {
-  claim is_near(link_estimate(link, trial), link_after(link, trial), 1, trial.out_of)
+  claim is_near(link_estimate(link, trial), link_after(link, trial.scaling()), 1, trial.out_of)
 
   r = in_effect(link.coefficient, link.first, link.second).units
   (a, b) = (link.first.square.ratio(), link.second.square.ratio())
   scaled = gum.shared_square(
     r,
-    trial.square(link.first.source.id, a),
-    trial.square(link.second.source.id, b),
+    trial.scaling().square(link.first.source.id, a),
+    trial.scaling().square(link.second.source.id, b),
   )
   if link.pair().involves(trial.source_id) {
     scaled_root(gum.shared_square(r, a, b), scaled, trial.kept(), trial.out_of)
@@ -88,7 +88,7 @@ proof fn lines_are_near(lines: [Line], trial: Trial) {
   spec own = improve.owned_by(lines, trial.source_id)
   claim is_near(
     own * factor + (lines.sum(it => it.term.value()) - own) * scale,
-    lines.sum(it => line_after(it, trial)),
+    lines.sum(it => line_after(it, trial.scaling())),
     lines.size,
     scale,
   )
@@ -103,7 +103,7 @@ proof fn links_are_near(links: [Link], trial: Trial) {
   spec shared = improve.shared_by(links, trial.source_id)
   claim is_near(
     shared * trial.kept() + (links.sum(it => it.term.value()) - shared) * trial.out_of,
-    links.sum(it => link_after(it, trial)),
+    links.sum(it => link_after(it, trial.scaling())),
     links.size,
     trial.out_of,
   )
@@ -148,11 +148,14 @@ proof fn estimate_is_close(combination: Combination, lever: Lever, trial: Trial)
   )
 
   (links, shared) = (combination.links, lever.shared.value())
+  prove total_after(combination, trial)
+    == combination.lines.sum(it => line_after(it, trial.scaling()))
+      + links.sum(it => link_after(it, trial.scaling()))
   lines_are_near(combination.lines, trial)
   links_are_near(links, trial)
   near_multiples(
     shared * trial.kept() + (links.sum(it => it.term.value()) - shared) * trial.out_of,
-    links.sum(it => link_after(it, trial)),
+    links.sum(it => link_after(it, trial.scaling())),
     links.size,
     trial.out_of,
   )

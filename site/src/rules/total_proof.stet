@@ -4,7 +4,7 @@ import ./combine { Combination, Line, Link, applies, follows_sources, in_effect,
 import ./correlation { Correlation }
 import ./fraction { Ratio }
 import ./gum
-import ./improve { Trial, line_after, link_after, total_after }
+import ./improve { Scaling, line_after, link_after, scaled_total }
 import ./source { Hertz, Source }
 import ./term { grains }
 
@@ -13,17 +13,17 @@ pub spec fn is_combination_of(combination: Combination, budget: Budget) -> Bool 
     and links_once(combination.links, budget.correlations, combination.lines)
 }
 
-// Each of the sources in `after` has the effect that the trial gives its counterpart in `before`.
+// Each of the sources in `after` has the effect that the scaling gives its counterpart in `before`.
 pub spec fn have_cut_effects(
   before: [Source],
   after: [Source],
   frequency: Hertz,
-  trial: Trial,
+  scaling: Scaling,
 ) -> Bool {
   after.size == before.size and every i, source in before {
     after[i].id == source.id
       and after[i].sensitivity == source.sensitivity
-      and trial.square(source.id, gum.effect_at(source, frequency))
+      and scaling.square(source.id, gum.effect_at(source, frequency))
         .equals(gum.effect_at(after[i], frequency))
   }
 }
@@ -37,6 +37,16 @@ proof fn equal_order(a: Ratio, b: Ratio, n: Int) {
 proof fn equal_multiples(a: Ratio, b: Ratio, top: Int, bottom: Int) {
   require a.equals(b), bottom > 0
   claim a.times(top, bottom).equals(b.times(top, bottom))
+}
+
+// Scaling a variance scales its effect alike. `gain` is the square of the sensitivity.
+pub proof fn scaled_effect(variance: Ratio, scaled: Ratio, factor: Ratio, gain: Int) {
+  claim if variance.times(factor.top, factor.bottom).equals(scaled) {
+    variance
+      .times(gain, 1_000_000 * 1_000_000)
+      .times(factor.top, factor.bottom)
+      .equals(scaled.times(gain, 1_000_000 * 1_000_000))
+  }
 }
 
 proof fn equal_own_terms(a: Ratio, b: Ratio) {
@@ -68,60 +78,60 @@ proof fn nothing_shared(r: Int, a: Ratio, b: Ratio) {
   claim if a.top == 0 or b.top == 0 { gum.shared_term(r, a, b) == 0 }
 }
 
-proof fn equal_after_cut(trial: Trial, id: Int, a: Ratio, b: Ratio, c: Ratio) {
-  require a.equals(b), trial.square(id, b).equals(c)
-  claim trial.square(id, a).equals(c)
+proof fn equal_after_cut(scaling: Scaling, id: Int, a: Ratio, b: Ratio, c: Ratio) {
+  require a.equals(b), scaling.square(id, b).equals(c)
+  claim scaling.square(id, a).equals(c)
 }
 
-spec fn source_after(source: Source, frequency: Hertz, trial: Trial) -> Int {
-  gum.own_term(trial.square(source.id, gum.effect_at(source, frequency)))
+spec fn source_after(source: Source, frequency: Hertz, scaling: Scaling) -> Int {
+  gum.own_term(scaling.square(source.id, gum.effect_at(source, frequency)))
 }
 
-proof fn lines_add_up(lines: [Line], sources: [Source], frequency: Hertz, trial: Trial) {
+proof fn lines_add_up(lines: [Line], sources: [Source], frequency: Hertz, scaling: Scaling) {
   require follows_sources(lines, sources, frequency)
-  claim lines.sum(it => line_after(it, trial))
-    == sources.sum(it => source_after(it, frequency, trial))
+  claim lines.sum(it => line_after(it, scaling))
+    == sources.sum(it => source_after(it, frequency, scaling))
 
   prove every line in lines {
-    line_after(line, trial) == source_after(line.source, frequency, trial)
+    line_after(line, scaling) == source_after(line.source, frequency, scaling)
   } by {
-    (top, bottom) = (trial.kept() * trial.kept(), trial.out_of * trial.out_of)
+    (top, bottom) = (scaling.factor.top, scaling.factor.bottom)
     equal_multiples(line.square.ratio(), gum.effect_at(line.source, frequency), top, bottom)
     equal_own_terms(
-      trial.square(line.source.id, line.square.ratio()),
-      trial.square(line.source.id, gum.effect_at(line.source, frequency)),
+      scaling.square(line.source.id, line.square.ratio()),
+      scaling.square(line.source.id, gum.effect_at(line.source, frequency)),
     )
   }
 
-  sum_same(lines, it => line_after(it, trial), it => source_after(it.source, frequency, trial))
-  prove lines.sum(it => source_after(it.source, frequency, trial))
-    == lines.map(it => it.source).sum(it => source_after(it, frequency, trial))
-  filter_sum(sources, it => applies(it, frequency), it => source_after(it, frequency, trial))
+  sum_same(lines, it => line_after(it, scaling), it => source_after(it.source, frequency, scaling))
+  prove lines.sum(it => source_after(it.source, frequency, scaling))
+    == lines.map(it => it.source).sum(it => source_after(it, frequency, scaling))
+  filter_sum(sources, it => applies(it, frequency), it => source_after(it, frequency, scaling))
   prove every source in sources {
-    applies(source, frequency) or source_after(source, frequency, trial) == 0
+    applies(source, frequency) or source_after(source, frequency, scaling) == 0
   }
 }
 
-proof fn sources_add_up(before: [Source], after: [Source], frequency: Hertz, trial: Trial) {
-  require have_cut_effects(before, after, frequency, trial)
-  claim before.sum(it => source_after(it, frequency, trial))
+proof fn sources_add_up(before: [Source], after: [Source], frequency: Hertz, scaling: Scaling) {
+  require have_cut_effects(before, after, frequency, scaling)
+  claim before.sum(it => source_after(it, frequency, scaling))
     == after.sum(it => gum.own_term(gum.effect_at(it, frequency)))
 
   last = before.size - 1
   if last >= 0 {
-    sources_add_up(before[..last], after[..last], frequency, trial)
+    sources_add_up(before[..last], after[..last], frequency, scaling)
     equal_own_terms(
-      trial.square(before[last].id, gum.effect_at(before[last], frequency)),
+      scaling.square(before[last].id, gum.effect_at(before[last], frequency)),
       gum.effect_at(after[last], frequency),
     )
   }
 }
 
 // The source that a correlation finds by this id has the line's effect after the cut.
-spec fn is_found(line: Line, after: [Source], frequency: Hertz, trial: Trial) -> Bool {
+spec fn is_found(line: Line, after: [Source], frequency: Hertz, scaling: Scaling) -> Bool {
   after.first_where(it => it.id == line.source.id) is some(found)
     and found.sensitivity == line.source.sensitivity
-    and trial.square(line.source.id, line.square.ratio()).equals(gum.effect_at(found, frequency))
+    and scaling.square(line.source.id, line.square.ratio()).equals(gum.effect_at(found, frequency))
 }
 
 proof fn line_is_found(
@@ -129,15 +139,15 @@ proof fn line_is_found(
   before: [Source],
   after: [Source],
   frequency: Hertz,
-  trial: Trial,
+  scaling: Scaling,
 ) {
-  require have_cut_effects(before, after, frequency, trial), are_distinct(after)
+  require have_cut_effects(before, after, frequency, scaling), are_distinct(after)
   require before.has(line.source), line.square.ratio().equals(gum.effect_at(line.source, frequency))
-  claim is_found(line, after, frequency, trial)
+  claim is_found(line, after, frequency, scaling)
 
   if before.find(line.source) is some(i) {
     equal_after_cut(
-      trial,
+      scaling,
       line.source.id,
       line.square.ratio(),
       gum.effect_at(before[i], frequency),
@@ -146,18 +156,18 @@ proof fn line_is_found(
   }
 }
 
-proof fn link_is_pair(link: Link, after: [Source], frequency: Hertz, trial: Trial) {
-  require is_found(link.first, after, frequency, trial),
-    is_found(link.second, after, frequency, trial)
-  claim link_after(link, trial) == gum.pair_term(link.pair(), after, frequency)
+proof fn link_is_pair(link: Link, after: [Source], frequency: Hertz, scaling: Scaling) {
+  require is_found(link.first, after, frequency, scaling),
+    is_found(link.second, after, frequency, scaling)
+  claim link_after(link, scaling) == gum.pair_term(link.pair(), after, frequency)
 
   if after.first_where(it => it.id == link.first.source.id) is some(first)
       and after.first_where(it => it.id == link.second.source.id) is some(second) {
     (a, b) = (gum.effect_at(first, frequency), gum.effect_at(second, frequency))
     equal_shared_terms(
       in_effect(link.coefficient, link.first, link.second).units,
-      trial.square(first.id, link.first.square.ratio()),
-      trial.square(second.id, link.second.square.ratio()),
+      scaling.square(first.id, link.first.square.ratio()),
+      scaling.square(second.id, link.second.square.ratio()),
       a,
       b,
     )
@@ -182,11 +192,11 @@ proof fn no_line_no_effect(
   before: [Source],
   after: [Source],
   frequency: Hertz,
-  trial: Trial,
+  scaling: Scaling,
   id: Int,
 ) {
   require follows_sources(lines, before, frequency),
-    have_cut_effects(before, after, frequency, trial)
+    have_cut_effects(before, after, frequency, scaling)
   claim if not has_line(lines, id) and after.first_where(it => it.id == id) is some(found) {
     gum.effect_at(found, frequency).top == 0
   }
@@ -204,33 +214,33 @@ proof fn links_add_up(
   before: [Source],
   after: [Source],
   frequency: Hertz,
-  trial: Trial,
+  scaling: Scaling,
 ) {
   require follows_sources(lines, before, frequency), links_once(links, pairs, lines)
-  require have_cut_effects(before, after, frequency, trial), are_distinct(after)
-  claim links.sum(it => link_after(it, trial))
+  require have_cut_effects(before, after, frequency, scaling), are_distinct(after)
+  claim links.sum(it => link_after(it, scaling))
     == pairs.sum(it => gum.pair_term(it, after, frequency))
 
-  prove every line in lines { is_found(line, after, frequency, trial) } by {
+  prove every line in lines { is_found(line, after, frequency, scaling) } by {
     prove lines.map(it => it.source).has(line.source)
-    line_is_found(line, before, after, frequency, trial)
+    line_is_found(line, before, after, frequency, scaling)
   }
 
   prove every link in links {
-    link_after(link, trial) == gum.pair_term(link.pair(), after, frequency)
+    link_after(link, scaling) == gum.pair_term(link.pair(), after, frequency)
   } by {
-    link_is_pair(link, after, frequency, trial)
+    link_is_pair(link, after, frequency, scaling)
   }
 
   prove every pair in pairs {
     (has_line(lines, pair.first) and has_line(lines, pair.second))
       or gum.pair_term(pair, after, frequency) == 0
   } by {
-    no_line_no_effect(lines, before, after, frequency, trial, pair.first)
-    no_line_no_effect(lines, before, after, frequency, trial, pair.second)
+    no_line_no_effect(lines, before, after, frequency, scaling, pair.first)
+    no_line_no_effect(lines, before, after, frequency, scaling, pair.second)
   }
 
-  sum_same(links, it => link_after(it, trial), it => gum.pair_term(it.pair(), after, frequency))
+  sum_same(links, it => link_after(it, scaling), it => gum.pair_term(it.pair(), after, frequency))
   prove links.sum(it => gum.pair_term(it.pair(), after, frequency))
     == links.map(it => it.pair()).sum(it => gum.pair_term(it, after, frequency))
   prove identical(
@@ -253,19 +263,19 @@ proof fn links_add_up(
   )
 }
 
-pub proof fn cut_total(combination: Combination, before: Budget, after: Budget, trial: Trial) {
+pub proof fn cut_total(combination: Combination, before: Budget, after: Budget, scaling: Scaling) {
   spec frequency = combination.frequency
 
   require is_combination_of(combination, before), after.correlations == before.correlations
-  require have_cut_effects(before.sources, after.sources, frequency, trial)
+  require have_cut_effects(before.sources, after.sources, frequency, scaling)
 
-  claim total_after(combination, trial) == gum.total(after, frequency)
+  claim scaled_total(combination, scaling) == gum.total(after, frequency)
 
-  lines_add_up(combination.lines, before.sources, frequency, trial)
-  sources_add_up(before.sources, after.sources, frequency, trial)
+  lines_add_up(combination.lines, before.sources, frequency, scaling)
+  sources_add_up(before.sources, after.sources, frequency, scaling)
   links_add_up(
     combination.lines, combination.links, before.correlations, before.sources, after.sources,
-    frequency, trial,
+    frequency, scaling,
   )
 }
 
@@ -274,20 +284,20 @@ pub proof fn uncut_total(combination: Combination, budget: Budget) {
   require is_combination_of(combination, budget)
   claim combination.total.value() == gum.total(budget, combination.frequency)
 
-  trial = Trial { source_id: 0, cut: 0 }
-  cut_total(combination, budget, budget, trial)
-  prove every line in combination.lines { line_after(line, trial) == line.term.value() } by {
-    equal_own_terms(line.square.ratio(), trial.square(line.source.id, line.square.ratio()))
+  scaling = Scaling { source_id: 0, factor: Ratio { top: 1, bottom: 1 } }
+  cut_total(combination, budget, budget, scaling)
+  prove every line in combination.lines { line_after(line, scaling) == line.term.value() } by {
+    equal_own_terms(line.square.ratio(), scaling.square(line.source.id, line.square.ratio()))
   }
 
-  prove every link in combination.links { link_after(link, trial) == link.term.value() } by {
+  prove every link in combination.links { link_after(link, scaling) == link.term.value() } by {
     (a, b) = (link.first.square.ratio(), link.second.square.ratio())
     equal_shared_terms(
       in_effect(link.coefficient, link.first, link.second).units,
       a,
       b,
-      trial.square(link.first.source.id, a),
-      trial.square(link.second.source.id, b),
+      scaling.square(link.first.source.id, a),
+      scaling.square(link.second.source.id, b),
     )
   }
 }
