@@ -1,9 +1,9 @@
 // Ranks the sources by what reducing each would achieve, and puts that into words.
+import ./rules/aim { aim_for }
 import ./rules/budget { Budget }
 import ./rules/combine { Combination, Line }
 import ./rules/improve { Cut, Lever, Outlook, Trial, is_outlook_of }
 import ./rules/rounding { Decibels }
-import ./rules/source { Magnitude }
 import ./wording
 
 // `figure` is what would be reported after the suggested cut.
@@ -74,7 +74,7 @@ pub fn Prospect.summary(self) -> Text {
   }
 }
 
-pub fn Prospect.verdict(self) -> Text {
+pub fn Prospect.verdict(self, combination: Combination) -> Text {
   name = @line.source.name
   cannot = "Improving {name} alone can't reach the target."
   match @outlook {
@@ -82,7 +82,7 @@ pub fn Prospect.verdict(self) -> Text {
       "The target is met here already. Halving {name} would give {@suggested_figure()}."
     :reaches(cut) => "Cutting {name} by {cut}% reaches the target."
     :reaches_between(best) => {
-      "No whole-percent cut in {name} reaches the target, since it partly cancels another source, but one of about {best.percent()}% does. Aim for {@aim(best)}."
+      "No whole-percent cut in {name} reaches the target, since it partly cancels another source, but one of about {best.percent()}% does. Aim for {@aim(combination, best)}."
     }
     :out_of_reach(best) => match best.percent() {
       0 => "{cannot} No cut lowers the total at all."
@@ -94,39 +94,26 @@ pub fn Prospect.verdict(self) -> Text {
   }
 }
 
-type CutSize = Decimal(8)
-
-// A size is rounded down to the six decimals that can be entered, so that achieving it is enough.
-// But if its source partly cancels another, less may be worse, so then it's given in full.
-fn size_after(size: Magnitude, trial: Trial, cancels: Bool) -> CutSize {
-  spec exact = size.units * 100 * trial.kept() / trial.out_of
-  claim if cancels {
-    result.units == exact
-  } else {
-    exact - 100 < result.units <= exact and result.units % 100 == 0
+// What a cut means in the laboratory, with the figure that that would give if it's above the cut's.
+fn Prospect.aim(self, combination: Combination, trial: Trial) -> Text {
+  (spread, unit) = (@line.band.spread, @line.source.unit)
+  goal = aim_for(spread, trial)
+  (words, subject): (Text, Str) = match goal {
+    :size(size, _) => (
+      "±{wording.plain(size)} {unit}".trim() + " instead of {wording.size(spread, unit)}",
+      "that size",
+    )
+    :readings(count, present) =>
+      ("about {count.with_commas()} readings instead of {present}", "that many")
+    :no_scatter => ("no scatter at all", "that")
   }
 
-  units = Int(i128(size.units) * 100 * trial.kept() / trial.out_of)
-  CutSize.units(if cancels { units } else { units / 100 * 100 })
+  figure = goal.figure(combination, @id())
+  if figure <= improve.figure_after(combination, trial) { return words }
+  "{words}, though {subject} would give ±{wording.decibels(figure)}"
 }
 
-// What a cut means in the laboratory.
-fn Prospect.aim(self, trial: Trial) -> Text {
-  (spread, unit, kept) = (@line.band.spread, @line.source.unit, trial.kept())
-  match spread {
-    :stated(stated) => {
-      size = size_after(stated.size, trial, @lever.shared.sign() < 0)
-      "±{wording.plain(size)} {unit}".trim() + " instead of {wording.size(spread, unit)}"
-    }
-    :readings(_) if kept == 0 => "no scatter at all"
-    :readings(readings) => {
-      count = (readings.size * trial.out_of * trial.out_of).ceil_div(kept * kept)
-      "about {count.with_commas()} readings instead of {readings.size}"
-    }
-  }
-}
-
-pub fn Prospect.what_it_takes(self, cut: Cut) -> Text {
+pub fn Prospect.what_it_takes(self, combination: Combination, cut: Cut) -> Text {
   if cut == 0 { return "Drag the slider, or choose a source below" }
-  @aim(Trial { source_id: @id(), cut })
+  @aim(combination, Trial { source_id: @id(), cut })
 }

@@ -2,7 +2,7 @@ import ./forms/source_form { BandForm }
 import ./rules/budget { Coverage }
 import ./rules/correlation { Coefficient, Correlation }
 import ./rules/samples { budget_of, doubt, pair, scatter }
-import ./rules/source { Band, Distribution, Quantity, Reading, Source, Spread }
+import ./rules/source { Band, Distribution, Magnitude, Quantity, Reading, Source, Spread }
 
 // The prospect of source 1.
 fn prospect_of(budget: Budget) -> Prospect {
@@ -10,9 +10,11 @@ fn prospect_of(budget: Budget) -> Prospect {
     else panic("there's no source 1")
 }
 
-fn what_it_takes(budget: Budget, cut: Cut) -> Text { prospect_of(budget).what_it_takes(cut) }
+fn what_it_takes(budget: Budget, cut: Cut) -> Text {
+  prospect_of(budget).what_it_takes(combine.combine(budget, 1_000), cut)
+}
 
-fn verdict(budget: Budget) -> Text { prospect_of(budget).verdict() }
+fn verdict(budget: Budget) -> Text { prospect_of(budget).verdict(combine.combine(budget, 1_000)) }
 
 test "the advice errs toward asking for more" {
   expect what_it_takes(budget_of([doubt(1, 0.000015)]), 50)
@@ -24,11 +26,11 @@ test "the advice errs toward asking for more" {
   expect what_it_takes(readings, 100) == "no scatter at all"
 }
 
-test "the size of a source that cancels another isn't rounded past the point where it helps" {
+test "a size that's rounded past the point where it helps has its own figure beside it" {
   // The two cancel at 0.0000015. A size of 0.000001 would leave a third of the second.
   sources: List<Source> = [doubt(1, 0.000003, sensitivity: 1_000), doubt(2, 0.0015)]
   expect what_it_takes(budget_of(sources, [pair(1, 2, -1)]), 50)
-    == "±0.0000015 dB instead of ±0.000003 dB"
+    == "±0.000001 dB instead of ±0.000003 dB, though that size would give ±0.0010 dB"
   expect what_it_takes(budget_of(sources, [pair(1, 2, 1)]), 50)
     == "±0.000001 dB instead of ±0.000003 dB"
 }
@@ -51,9 +53,16 @@ test "the largest size, and a scatter, can be aimed between two whole percents" 
   expect verdict(budget_of([doubt(1, 999_999.999999)] + others, [pair(1, 2, -1)]))
     .ends_with("Aim for ±5000 dB instead of ±999999.999999 dB.")
 
-  // The mean's deviation is 100 dB, and 50.5 dB of it cancels. That takes 2 / 0.505² readings.
+  // The mean's deviation is 100 dB, and 50.5 dB of it cancels. That takes 2 / 0.505² readings, or
+  // 7.8. With 8 it's 50 dB, which leaves 0.5 dB.
   expect verdict(budget_of([scatter(1, [0, 200]), doubt(2, 50.5)], [pair(1, 2, -1)]))
-    .ends_with("Aim for about 8 readings instead of 2.")
+    .ends_with("Aim for about 8 readings instead of 2, though that many would give ±1.0 dB.")
+}
+
+test "advice may ask for more readings than the form takes, and leaves a size of nothing as it is" {
+  expect what_it_takes(budget_of([scatter(1, [1, 2, 4])]), 99)
+    == "about 30,000 readings instead of 3"
+  expect what_it_takes(budget_of([doubt(1, 0)]), 50) == "±0 dB instead of ±0 dB"
 }
 
 // So many readings, whose standard deviation is exactly twice `half`. There have to be three or

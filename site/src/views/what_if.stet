@@ -19,7 +19,7 @@ pub view WhatIf() {
       </p>
     }
     <p class="verdict" class.out-of-reach={prospect.needed_cut() is none} role="status">
-      {prospect.verdict()}
+      {prospect.verdict(state.current)}
     </p>
     <Curves chosen={prospect}/>
     <Slider prospect={prospect}/>
@@ -65,7 +65,7 @@ view Slider(prospect: Prospect) {
     <div class="readout">
       <p class="takes">
         <b>"Cut by {trial.cut}%"</b>
-        <small>" {prospect.what_it_takes(trial.cut)}"</small>
+        <small>" {prospect.what_it_takes(state.current, trial.cut)}"</small>
       </p>
       <output class.over={figure > state.budget.target}>"±{wording.decibels(figure)}"</output>
     </div>

@@ -1,0 +1,119 @@
+// What a cut means in the laboratory. That has to be rounded, so it may not give the cut's figure.
+import ./budget { Budget }
+import ./combine { Combination }
+import ./fraction { Fraction, square_of }
+import ./gum
+import ./improve { Scaling, Trial }
+import ./rounding { Decibels }
+import ./source { Hertz, Magnitude, Quantity, Source, Spread, Stated }
+
+pub type Aim =
+  | size(wanted: Magnitude, present: Magnitude)
+  | readings(wanted: Int, present: Int)
+  | no_scatter
+
+// A size is rounded down to the six decimals that can be entered, and a number of readings up.
+pub fn aim_for(spread: Spread, trial: Trial) -> Aim {
+  spec part = trial.kept()
+  spec whole = trial.out_of
+  claim match spread {
+    :stated(stated) => result is :size(wanted, present)
+      and present == stated.size
+      and wanted.units * whole <= present.units * part < (wanted.units + 1) * whole
+    :readings(_) if part == 0 => result is :no_scatter
+    :readings(readings) => result is :readings(wanted, present)
+      and present == readings.size
+      and (wanted - 1) * part * part < present * whole * whole <= wanted * part * part
+  }
+
+  (kept, out_of) = (trial.kept(), trial.out_of)
+  match spread {
+    :stated(it) => :size(Quantity.units(Int(i128(it.size.units) * kept / out_of)), it.size)
+    :readings(_) if kept == 0 => :no_scatter
+    :readings(all) => :readings((all.size * out_of * out_of).ceil_div(kept * kept), all.size)
+  }
+}
+
+// What achieving the aim multiplies the source's square by.
+fn Aim.factor(self) -> Fraction {
+  match self {
+    :size(wanted, present) if present > 0 => square_of(wanted.units, present.units)
+    :size(_, _) => Fraction(1, 1)
+    :readings(wanted, present) => Fraction(present, wanted)
+    :no_scatter => Fraction(0, 1)
+  }
+}
+
+// The figure that would be reported if the source achieved the aim.
+pub fn Aim.figure(self, combination: Combination, source_id: Int) -> Decibels {
+  rounding.reported(improve.scaled_square(combination, source_id, @factor()))
+}
+
+// Whether `entered` is what the aim asks for in place of `spread`. More readings have the same s.
+spec fn achieves(entered: Spread, spread: Spread, aim: Aim) -> Bool {
+  match aim {
+    :size(size, _) => spread is :stated(stated) and entered == :stated(Stated { ..stated, size })
+    :readings(count, _) => spread is :readings(few)
+      and entered is :readings(more)
+      and more.size == count
+      and gum.variance(entered).times(more.size, 1).equals(gum.variance(spread).times(few.size, 1))
+    :no_scatter => gum.variance(entered).top == 0
+  }
+}
+
+proof fn the_factor_is_exact(spread: Spread, entered: Spread, trial: Trial) {
+  claim if aim_for(spread, trial) returns aim
+      and achieves(entered, spread, aim)
+      and aim.factor() returns factor {
+    gum.variance(spread)
+      .times(factor.top.value(), factor.bottom.value())
+      .equals(gum.variance(entered))
+  }
+}
+
+spec fn has_spread(source: Source, frequency: Hertz, spread: Spread) -> Bool {
+  gum.band_at(source, frequency) is some(band) and identical(band.spread, spread)
+}
+
+// Someone who enters what they were told to aim for, and changes nothing else, gets the aim's
+// figure.
+pub proof fn an_aim_gives_its_figure(
+  before: Budget,
+  after: Budget,
+  frequency: Hertz,
+  spread: Spread,
+  entered: Spread,
+  trial: Trial,
+) {
+  require after.coverage == before.coverage, after.correlations == before.correlations
+  require after.sources.size == before.sources.size
+  require every i, source in before.sources {
+    other = after.sources[i]
+    if source.id == trial.source_id {
+      other.id == source.id
+        and other.sensitivity == source.sensitivity
+        and has_spread(source, frequency, spread)
+        and has_spread(other, frequency, entered)
+    } else {
+      identical(other, source)
+    }
+  }
+
+  claim if aim_for(spread, trial) returns aim
+      and achieves(entered, spread, aim)
+      and combine.combine(before, frequency) returns uncut
+      and aim.figure(uncut, trial.source_id) returns shown
+      and combine.combine(after, frequency) returns achieved
+      and achieved.reported() returns figure {
+    shown == figure
+  }
+
+  the_factor_is_exact(spread, entered, trial)
+  if aim_for(spread, trial) returns aim
+      and achieves(entered, spread, aim)
+      and aim.factor() returns factor
+      and combine.combine(before, frequency) returns uncut {
+    scaling = Scaling { source_id: trial.source_id, factor: factor.ratio() }
+    improve.a_scaling_has_the_entered_total(uncut, before, after, scaling)
+  }
+}
