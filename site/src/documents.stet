@@ -7,7 +7,7 @@ import ./rows
 import ./rules/budget { Budget, Sheet, checked }
 import ./rules/combine { Combination }
 import ./rules/rounding { figure_text }
-import ./wording
+import ./wording { Mark }
 
 pub data Unusable { reason: Text }
 
@@ -35,18 +35,18 @@ pub fn file_name(title: Str, extension: Str) -> Text {
   "{if words.is_empty() { "budget" } else { words.join(" ") }}.{extension}"
 }
 
-// Every frequency's table, one after another.
-pub fn write_tables(budget: Budget, combinations: [Combination]) -> Text {
-  var writer = csv.Writer.for_people(',')
+// Every frequency's table, one after another. Decimal commas go with semicolons between the cells.
+pub fn write_tables(budget: Budget, combinations: [Combination], mark: Mark) -> Text {
+  var writer = csv.Writer.for_people(if mark == :comma { ';' } else { ',' })
   writer.write_row([
     "Frequency (Hz)", "Line", "Size", "Distribution", "Divisor", "Sensitivity", "Uncertainty (dB)",
     "Share",
   ])
   for combination in combinations {
-    hertz = wording.plain(combination.frequency)
-    for row in rows.rows_of(combination) {
-      standard = row.deviation.map(it => "{it}") else ""
-      share = row.share.map(it => as_typed(wording.percent(it))) else ""
+    hertz = mark.apply(wording.plain(combination.frequency))
+    for row in rows.rows_of(combination, mark: mark) {
+      standard = row.deviation.map(it => mark.apply("{it}")) else ""
+      share = row.share.map(it => mark.apply(as_typed(wording.percent(it)))) else ""
       writer.write_row([
         hertz,
         row.name,
@@ -64,12 +64,12 @@ pub fn write_tables(budget: Budget, combinations: [Combination]) -> Text {
     }
 
     if combination.lines.is_empty() { continue }
-    combined = "{combination.standard()}"
-    expanded = figure_text(combination.reported())
+    combined = mark.apply("{combination.standard()}")
+    expanded = mark.apply(figure_text(combination.reported()))
     writer.write_row([hertz, "Combined standard uncertainty", "", "", "", "", combined, ""])
     writer.write_row([
       hertz,
-      "Expanded uncertainty, k = {wording.plain(combination.coverage)}",
+      "Expanded uncertainty, k = {mark.apply(wording.plain(combination.coverage))}",
       "",
       "",
       "",

@@ -36,7 +36,7 @@ test "a file keeps every figure that was entered" (
 test "a spreadsheet is marked as UTF-8, and has each value under its own heading" {
   temperature = Source { ..doubt(1, 2, :rectangular, sensitivity: -0.012), unit: "K" }
   budget = budget_of([temperature])
-  text = write_tables(budget, [combine.combine(budget, 1_000)])
+  text = write_tables(budget, [combine.combine(budget, 1_000)], :point)
   expect text.starts_with("\u{feff}")
   expect text.replace(`"`, "").lines()[..2] == [
     "Frequency (Hz),Line,Size,Distribution,Divisor,Sensitivity,Uncertainty (dB),Share",
@@ -53,4 +53,27 @@ test "a source can't be listed twice by a character that doesn't show" {
   )
   expect typed.name(again) == "Static pressure"
   expect read_budget(file_with("Static pressure", again)) fails Unusable { .. }
+}
+
+fn cells(budget: Budget, mark: Mark, separator: csv.Separator) -> List<List<Text>> {
+  combinations = budget.frequencies.map(it => combine.combine(budget, it))
+  csv.rows(write_tables(budget, combinations, mark), separator)
+}
+
+test "the Danish spreadsheet has the same cells, with commas for all points but a name's or a unit's" (
+  coverage: Coverage,
+  sensitivity: Sensitivity,
+  band: Band,
+  r: Coefficient,
+) {
+  (name, unit) = (`Type 4.1; "1,5"`, "0.1 m.s")
+  source = Source { id: 2, name, unit, sensitivity, bands: [Band { ..band, from: 31.5, to: 100 }] }
+  sheet = sheet_of([doubt(1, 0.03), source], [pair(2, 1, r)])
+  budget = checked(Sheet { ..sheet, coverage, frequencies: [0.5, 31.5, 1_000.25] })
+  (usual, danish) = (cells(budget, :point, ','), cells(budget, :comma, ';'))
+  expect danish.size == 12 and danish[4][1] == name and danish[4][2].ends_with(unit)
+  expect danish == usual.map(row => row.map(cell => {
+    hidden = cell.replace(name, "NAME").replace(unit, "UNIT")
+    hidden.replace(".", ",").replace("NAME", name).replace("UNIT", unit)
+  }))
 }

@@ -4,7 +4,7 @@ import fields
 import ./rules/budget { Budget }
 import ./rules/combine { Combination, Line, Link, applies, counts_once }
 import ./rules/rounding { TenThousandths, deviation }
-import ./wording
+import ./wording { Mark }
 
 // A row is a source, or else a correlation, which has no `source_id`. `share` is the row's part of
 // the combined variance, and there's none if that variance is zero.
@@ -22,31 +22,31 @@ pub data Row {
 
 pub Row is fields.Fields
 
-pub fn rows_of(combination: Combination) -> List<Row> {
-  combination.lines.map(line => line_row(line, combination.total))
-    + combination.links.map(link => link_row(link, combination.total))
+pub fn rows_of(combination: Combination, mark: Mark = :point) -> List<Row> {
+  combination.lines.map(line => line_row(line, combination.total, mark))
+    + combination.links.map(link => link_row(link, combination.total, mark))
 }
 
-fn line_row(line: Line, total: Integer) -> Row {
+fn line_row(line: Line, total: Integer, mark: Mark) -> Row {
   (source, spread) = (line.source, line.band.spread)
   Row {
     id: "{source.id}",
     source_id: source.id,
     name: source.name,
-    size: wording.size(spread, source.unit),
+    size: wording.size(spread, source.unit, mark: mark),
     distribution: wording.distribution(spread),
     divisor: wording.divisor(spread),
-    sensitivity: wording.sensitivity(source),
+    sensitivity: wording.sensitivity(source, mark),
     deviation: deviation(line.square),
     share: line.term.divide_to_float(total),
   }
 }
 
-fn link_row(link: Link, total: Integer) -> Row {
+fn link_row(link: Link, total: Integer, mark: Mark) -> Row {
   Row {
     id: "{link.first.source.id} with {link.second.source.id}",
     name: "{link.first.source.name} with {link.second.source.name}",
-    size: "r = {wording.signed(link.coefficient)}",
+    size: "r = {mark.apply(wording.signed(link.coefficient))}",
     distribution: "Correlation",
     share: link.term.divide_to_float(total),
   }

@@ -123,9 +123,13 @@ test "the advice and the chart have the budget's own coverage factor and target"
   expect tab.texts(css("output")) == ["±0.15 dB"] and figures(tab) == ["0.15"]
 }
 
-// What's saved, both downloads, and the whole report.
+// What's saved, every download, and the whole report.
 fn all_that_leaves(tab: BrowserTab) -> List<Text> {
-  for item in ["The budget, to open later", "The tables, for a spreadsheet"] {
+  for item in [
+    "The budget, to open later",
+    "The tables, for a spreadsheet",
+    "The tables, for a Danish spreadsheet",
+  ] {
     tab.click("Download")
     tab.click(item)
   }
@@ -134,13 +138,13 @@ fn all_that_leaves(tab: BrowserTab) -> List<Text> {
   tab.click("Report")
   report = tab.texts(css(".overview, .sheet"))
   tab.click("Workbench")
-  [tab.stored(:local, "budget") else panic("a budget was saved")] + files[files.size - 2..] + report
+  [tab.stored(:local, "budget") else panic("a budget was saved")] + files[files.size - 3..] + report
 }
 
 test "a trial cut reaches neither the saved budget, nor a download, nor the report" {
   tab = open_with(sheet_of([doubt(1, 0.03), doubt(2, 0.08)], [pair(1, 2, 0.5)]))
   before = all_that_leaves(tab)
-  expect before.size == 5 and figures(tab) == ["0.20"]
+  expect before.size == 6 and figures(tab) == ["0.20"]
   tab.type("Cut, in percent", "75")
   expect all_that_leaves(tab) == before and tab.is_disabled("Undo")
   expect figures(tab) == ["0.088"]

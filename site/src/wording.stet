@@ -15,6 +15,15 @@ pub fn plain<D: Decimal>(number: D) -> Text {
 
 pub fn signed<D: Decimal>(number: D) -> Text { plain(number).replace("-", "−") }
 
+// The page has decimal points, but a spreadsheet may need commas.
+pub table Mark | sign: Str {
+  point        | "."
+  comma        | ","
+}
+
+// Give this the number alone, since a name or a unit may have points of its own.
+pub fn Mark.apply(self, number: Str) -> Text { number.replace(".", @sign) }
+
 pub type Kilohertz = Decimal(5)
 
 pub fn hertz(frequency: Hertz) -> Text {
@@ -37,11 +46,11 @@ pub fn decibels(figure: Decibels) -> Text { "{rounding.figure_text(figure)} dB" 
 
 pub fn percent(share: F64) -> Text { "{(share * 100.0).to_fixed(1).replace("-", "−")}%" }
 
-pub fn size(spread: Spread, unit: Str) -> Text {
+pub fn size(spread: Spread, unit: Str, mark: Mark = :point) -> Text {
   match spread {
-    :stated(stated) => "±{plain(stated.size)} {unit}".trim()
+    :stated(stated) => "±{mark.apply(plain(stated.size))} {unit}".trim()
     :readings(readings) =>
-      "s = {rounding.figure_text(scatter(spread, readings.size))} {unit}".trim()
+      "s = {mark.apply(rounding.figure_text(scatter(spread, readings.size)))} {unit}".trim()
   }
 }
 
@@ -64,9 +73,10 @@ pub fn divisor(spread: Spread) -> Text {
   }
 }
 
-pub fn sensitivity(source: Source) -> Text {
-  if source.unit == "dB" { return signed(source.sensitivity) }
-  "{signed(source.sensitivity)} dB{if source.unit.is_empty() { "" } else { "/" }}{source.unit}"
+pub fn sensitivity(source: Source, mark: Mark) -> Text {
+  number = mark.apply(signed(source.sensitivity))
+  if source.unit == "dB" { return number }
+  "{number} dB{if source.unit.is_empty() { "" } else { "/" }}{source.unit}"
 }
 
 // Joins names as a sentence would: "A, B and C".

@@ -9,6 +9,7 @@ import ../documents
 import ../example
 import ../rules/budget { Budget }
 import ../state
+import ../wording { Mark }
 
 // Undo brings a replaced budget back, but not after a reload, so someone's own work gets a
 // question.
@@ -45,6 +46,10 @@ fn download(text: Str, extension: Str) {
   Files.download(File([text], documents.file_name(state.budget.title, extension)))
 }
 
+fn download_tables(mark: Mark) {
+  download(documents.write_tables(state.budget, state.combinations, mark), "csv")
+}
+
 pub view FileButtons() {
   <menus.Menu class="ghost">
     view label() { <Icon name={icons.file_plus}/> "New" }
@@ -64,10 +69,11 @@ pub view FileButtons() {
     <menus.MenuItem on.click={download(documents.write_budget(state.budget), "json")}>
       "The budget, to open later"
     </menus.MenuItem>
-    <menus.MenuItem
-      on.click={download(documents.write_tables(state.budget, state.combinations), "csv")}
-    >
+    <menus.MenuItem on.click={download_tables(:point)}>
       "The tables, for a spreadsheet"
+    </menus.MenuItem>
+    <menus.MenuItem on.click={download_tables(:comma)}>
+      "The tables, for a Danish spreadsheet"
     </menus.MenuItem>
   </menus.Menu>
 }

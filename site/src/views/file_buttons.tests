@@ -1,3 +1,4 @@
+import csv
 import json
 import test_tabs { css, open_tab }
 import ../example
@@ -78,6 +79,26 @@ test "the spreadsheet has the budget's own coverage factor, at each frequency th
     "12500,Source 2,±0.04 dB,Normal, k = 1,1,1,0.0400,64.0%",
     "12500,Combined standard uncertainty,,,,,0.0500,",
     "12500,Expanded uncertainty, k = 3,,,,,0.15,",
+  ]
+}
+
+test "the Danish spreadsheet has semicolons and decimal commas, and leaves a name as it was typed" {
+  tab = open_tab("/")
+  tab.click("Edit Voltage ratio")
+  tab.type("Name", "Type 4.1; ratio")
+  tab.click("Save")
+  text = downloaded(tab, "The tables, for a Danish spreadsheet")
+  rows = csv.rows(text, ';').map(row => row.join("|"))
+  expect text.starts_with("\u{feff}")
+  expect rows[3] == "31,5|Temperature|±2 K|Rectangular|√3|−0,012 dB/K|0,0139|3,1%"
+  expect rows[5] == "31,5|Type 4.1; ratio|±0,015 dB|Rectangular|√3|1|0,0087|1,2%"
+  expect rows[7..13] == [
+    "31,5|Repeated readings|s = 0,015 dB|Mean of 6|√6|1|0,0058|0,5%",
+    "31,5|Temperature with Static pressure|r = −0,3|Correlation||||-1,1%",
+    "31,5|Microphone spacing||Not counted||||",
+    "31,5|Standing waves||Not counted||||",
+    "31,5|Combined standard uncertainty|||||0,0784|",
+    "31,5|Expanded uncertainty, k = 2|||||0,16|",
   ]
 }
 
