@@ -17,6 +17,6 @@
 .slider input { width: 100%; margin: 0; }
 .readout { display: flex; justify-content: space-between; align-items: center; gap: 1rem; }
 .takes { display: grid; }
-.takes small { color: var(--muted-foreground); }
+.takes small { min-height: 2lh; color: var(--muted-foreground); }
 output { color: var(--within); font-size: 1.3rem; font-weight: 600; font-variant-numeric: tabular-nums; white-space: nowrap; }
 output.over { color: var(--over); }
