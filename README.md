@@ -49,6 +49,15 @@ possible, each listed once and between two of its sources. Tidying the spaces an
 characters in a name that's typed or in a file is only tested. Nothing can tell that two differently
 named sources are the same doubt.
 
+**What isn't counted is named.** It's proved that the list of sources left out at a frequency has
+exactly those that aren't in its total, in the budget's order. It's also proved that the warning's
+list has exactly the sources that count at all the earlier frequencies but not at all the present
+ones, each with the frequencies that it misses. That the summary, each table, both spreadsheets and
+the warning show the right list, and when the warning comes and goes, are only tested.
+
+**Both spreadsheets have the same figures.** One function writes both, and a test compares them cell
+by cell on generated budgets. That isn't proved, and neither has been opened in Excel.
+
 **The reported uncertainty is always rounded upward.** It's proved that a stated size and the
 scatter of repeated readings are converted exactly, that every square and every correlation's term
 is rounded upward, by less than 10⁻⁴² dB², and that the reported figure is the lowest with two
@@ -71,14 +80,25 @@ when that cut misses it too. It's proved that no whole percent, and no smaller s
 entered, beats the best cut by more than 10⁻³⁹ dB². For readings, that covers every millionth of
 their scatter. It's proved that a cut gives the very figure that entering the smaller size would
 give, or readings whose mean has that much less scatter, with any correlations and any k. The
-ranking's order, and the words, figures and sizes that the panel shows for these results, are only
-tested.
+ranking's order, and the words and figures that the panel shows for these results, are only tested.
+
+**The form takes every size that the advice gives, and following the advice never gives a higher
+figure than it says.** It's proved that a size to aim for is the cut size rounded down to six
+decimals, and that a number of readings is the least that makes the cut. It's proved that entering
+that size, or up to 1000 readings with the same scatter, gives the very figure that the page works
+out for it. Showing that figure when it's above the cut's, and writing the size so that the form
+takes it, are only tested, by putting generated advice through the form's own reader.
 
 **A refused change leaves the budget as it was.** That's proved of the function that makes every
 change. It's also proved that no handler saves anything, unless a change has been accepted or it's
-an Undo or a Redo, and that none adds a step to the history unless a change has been accepted. Those
-two rest on Stet's model of a page, which is experimental. That the dialogs send what was typed,
-that an accepted change is saved, and that Undo restores the right budget are only tested.
+an Undo or a Redo, that otherwise none erases anything unless you've agreed to a question, and that
+none adds a step to the history unless a change has been accepted. Those rest on Stet's model of a
+page, which is experimental. That the dialogs send what was typed, that an accepted change is saved,
+and that Undo restores the right budget are only tested.
+
+**An unreadable budget is kept until you discard it.** It's proved that the function that erases one
+touches no key that it hasn't just found to hold that text. Keeping and offering it are only tested,
+including with two tabs, several such texts and full storage.
 
 **A form doesn't undo another tab's change, unless you choose Save anyway.** That's checked on every
 save, against the budget as it was when the form opened. That each form asks for the check is only
@@ -119,6 +139,7 @@ read the figures back.
 - In a size or a reading, a point or a comma between digits is always a decimal mark, so `101.325`
   and `101,325` are both a little over 101.
 - A plain space always separates readings, so `101 325` is two of them.
+- In both spreadsheets, a name or a unit that could run as a formula, such as `=A1`, gets a `'`.
 - Advice may ask for more than 1000 readings, though the form takes at most 1000 for a range.
 
 ## Stet's parts
