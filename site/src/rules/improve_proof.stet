@@ -43,9 +43,6 @@ proof fn scaled_order(square: Ratio, kept: Int, out_of: Int, m: Int, n: Int) {
     m * kept >= n * out_of
   }
 
-  whole = m * m * square.bottom
-  mul_monotonic(min(whole, square.top), max(whole, square.top), kept * kept)
-
   // Each claim is then an order of squares, whose roots are in the same order.
   root_order(m * kept, n * out_of, square.bottom)
   root_order(n * out_of, m * kept, square.bottom)
@@ -213,6 +210,8 @@ pub proof fn lowest_estimate_is_best(combination: Combination, lever: Lever, bes
   } by {
     trial = Trial { source_id, cut, out_of: steps }
     estimate_is_close(combination, lever, trial)
+
+    // The best cut has the lower estimate, which bounds its total.
     other = estimate(lever, trial.kept(), steps)
     lower_estimate(lowest, total, other, total_after(combination, trial), margin, steps * steps)
   }

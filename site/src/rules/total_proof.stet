@@ -103,9 +103,9 @@ proof fn lines_add_up(lines: [Line], sources: [Source], frequency: Hertz, scalin
     )
   }
 
-  sum_same(lines, it => line_after(it, scaling), it => source_after(it.source, frequency, scaling))
   prove lines.sum(it => source_after(it.source, frequency, scaling))
     == lines.map(it => it.source).sum(it => source_after(it, frequency, scaling))
+
   filter_sum(sources, it => applies(it, frequency), it => source_after(it, frequency, scaling))
   prove every source in sources {
     applies(source, frequency) or source_after(source, frequency, scaling) == 0
@@ -176,6 +176,8 @@ proof fn link_is_pair(link: Link, after: [Source], frequency: Hertz, scaling: Sc
     (r, product) = (link.coefficient.units, first.sensitivity.units * second.sensitivity.units)
     if product == 0 {
       prove a.top == 0 or b.top == 0
+
+      // So the term is zero with either sign.
       nothing_shared(r, a, b)
       nothing_shared(-r, a, b)
     } else {
@@ -286,18 +288,7 @@ pub proof fn uncut_total(combination: Combination, budget: Budget) {
 
   scaling = Scaling { source_id: 0, factor: Ratio { top: 1, bottom: 1 } }
   cut_total(combination, budget, budget, scaling)
-  prove every line in combination.lines { line_after(line, scaling) == line.term.value() } by {
-    equal_own_terms(line.square.ratio(), scaling.square(line.source.id, line.square.ratio()))
-  }
+  prove every line in combination.lines { line_after(line, scaling) == line.term.value() }
 
-  prove every link in combination.links { link_after(link, scaling) == link.term.value() } by {
-    (a, b) = (link.first.square.ratio(), link.second.square.ratio())
-    equal_shared_terms(
-      in_effect(link.coefficient, link.first, link.second).units,
-      a,
-      b,
-      scaling.square(link.first.source.id, a),
-      scaling.square(link.second.source.id, b),
-    )
-  }
+  prove every link in combination.links { link_after(link, scaling) == link.term.value() }
 }
