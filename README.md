@@ -33,6 +33,28 @@ another tab changes the budget. What's in a form isn't kept until it's saved.
 If the saved budget can't be read, the page shows the example, and says so until a budget is changed,
 opened or chosen. It offers each text that it couldn't read as a download, until that's discarded.
 
+## The coverage factor
+
+**Target and frequencies** offers a fixed k, or "95%, worked out at each frequency" (GUM, Annex G).
+The choice is saved, downloaded and undone with the budget, which keeps its fixed k to go back to.
+New budgets, the example and those from before there was a choice have a fixed k. With 95%:
+
+- A range of n readings has n − 1 degrees of freedom. A stated size has those that you give it, from
+  1 to 1000, or else unlimited ones.
+- A frequency's effective degrees are u⁴ / Σ(uᵢ⁴/νᵢ), rounded down, and are unlimited if that sum is
+  zero. They're written as ∞ if they're unlimited, and as >1000 if there are more than that.
+- k is Student's t for 95.45% at those degrees, rounded upward to two decimals. It's 2 for unlimited
+  degrees.
+- A source that has limited degrees in any range may have no correlation other than 0. A change or a
+  file that would break this is refused, and the pair is named.
+- The tables, the summary and both spreadsheets give the degrees, and each frequency's k.
+- In the advice, every cut has its own k, as does the figure for the size or the readings to aim for.
+  A size keeps its degrees, and readings have those of the number that the advice gives. So a cut may
+  raise k, and the figure with it.
+
+With a fixed k, degrees change no figure. Where there are under 10 effective ones, the workbench
+gives them and suggests 95%, unless that choice would be refused.
+
 ## The rules, and how each is kept
 
 The rules are in [site/src/rules](site/src/rules), which has no state or views. Every uncertainty is
@@ -117,8 +139,7 @@ read the figures back.
 
 ## What was decided where the brief is silent
 
-- Results are in decibels. A budget has one target, and one coverage factor, which starts at 2. The
-  page doesn't work out degrees of freedom, so raise k yourself if a few readings dominate.
+- Results are in decibels. A budget has one target, and its fixed k starts at 2.
 - A range includes both of its ends, so 20–1000 Hz and 1000–5000 Hz overlap.
 - Repeated readings give the standard deviation of their mean, s/√n.
 - A pair that isn't listed is independent. A correlation is the same at every frequency, and is
@@ -126,7 +147,7 @@ read the figures back.
 - The target is compared with the rounded figure, so 0.121 dB misses a target of 0.125 dB.
 - A source that partly cancels another may be best cut only part of the way, and the page says so.
   The slider moves by whole percents, so if only a size between two of them reaches the target, the
-  page gives that size in words.
+  page gives that size in words, as long as k is fixed.
 - A size to aim for is rounded down to six decimals, and a number of readings is rounded up. If the
   source partly cancels another, that may give a higher figure than the cut does. The advice then
   gives that figure too. Like the rest of the panel, it's for the chosen frequency.
@@ -141,6 +162,8 @@ read the figures back.
 - A plain space always separates readings, so `101 325` is two of them.
 - In both spreadsheets, a name or a unit that could run as a formula, such as `=A1`, gets a `'`.
 - Advice may ask for more than 1000 readings, though the form takes at most 1000 for a range.
+- With 95%, the advice only considers cuts of a whole percent. One between two of them may do better.
+  The best has the lowest result before rounding, and the smaller cut wins a tie.
 
 ## Stet's parts
 
