@@ -51,6 +51,7 @@ html, body { background: var(--paper); }
 dialog h2 { font-family: var(--font-heading); overflow-wrap: anywhere; }
 dialog form { max-width: none; gap: 0.7rem; }
 dialog.wide-dialog { width: 46rem; max-width: calc(100vw - 1rem); }
+dialog.wider-dialog { width: 54rem; max-width: calc(100vw - 1rem); }
 .hint { margin: 0; color: var(--muted-foreground); font-size: 0.85rem; }
 
 .tone-0 { --tone: #2a7f6b; }

@@ -1,20 +1,21 @@
 // A source as it's being typed, and how that's read.
 import unicode
 import ../rules/source {
-  Band, Distribution, Frequency, Magnitude, Quantity, Reading, Readings, Sensitivity, Source,
-  Spread, Stated,
+  Band, Degrees, Distribution, Frequency, Magnitude, Quantity, Reading, Readings, Sensitivity,
+  Source, Spread, Stated,
 }
 import ../wording
 import ./typed { Mistake }
 
-// A band with no distribution has readings instead. It keeps both texts, so that switching from one
-// to the other loses nothing.
+// A band with no distribution has readings instead. It keeps all its texts, so that switching from
+// one to the other loses nothing.
 pub data BandForm {
   key row: Int,
   from: Text,
   to: Text,
   distribution: Distribution? = Distribution.rectangular,
   size: Text = "",
+  degrees: Text = "",
   readings: Text = "",
 }
 
@@ -40,7 +41,12 @@ pub fn of(source: Source) -> SourceForm {
 fn band_form(row: Int, band: Band) -> BandForm {
   range = BandForm { row, from: wording.plain(band.from), to: wording.plain(band.to) }
   match band.spread {
-    :stated(it) => BandForm { ..range, distribution: it.distribution, size: wording.plain(it.size) }
+    :stated(it) => BandForm {
+      ..range,
+      distribution: it.distribution,
+      size: wording.plain(it.size),
+      degrees: it.degrees.map(count => "{count}") else "",
+    }
     :readings(all) => BandForm {
       ..range,
       distribution: none,
@@ -99,12 +105,26 @@ pub fn BandForm.read_spread(self) -> Spread {
   text = unicode.trim(@size)
   if typed.number<Quantity>(text.strip_prefix("±") else text) is some(number)
       and Magnitude.of(number) is some(size) {
-    return :stated(Stated { size, distribution })
+    return :stated(Stated { size, distribution, degrees: @read_degrees() })
   }
 
   fail @mistake(
     "size",
     "The size has to be a number from 0 to a million, with at most six decimals.",
+  )
+}
+
+// Only digits are taken, since 1.000 is a thousand in one country and one in another.
+fn BandForm.read_degrees(self) -> Degrees? {
+  text = unicode.trim(@degrees)
+  if text.is_empty() { return none }
+  if text.bytes.parse_digits(10) is some(number) and Degrees.of(number) is some(degrees) {
+    return degrees
+  }
+
+  fail @mistake(
+    "degrees",
+    "The degrees of freedom have to be a whole number from 1 to 1000, or blank for unlimited.",
   )
 }
 

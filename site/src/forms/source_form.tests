@@ -67,3 +67,15 @@ test "a point or a comma between digits is a decimal mark, and a plain space sep
   expect BandForm { ..valid, size: number }.read_spread() is :stated(it) and it.size == 101.325
   expect BandForm { ..valid, readings: "{number} 101 325" }.read_readings() == [101.325, 101, 325]
 }
+
+test "degrees of freedom are a whole number from 1 to 1000, or blank" {
+  (degrees, read): (Text, Degrees?) = each(("", none), (" ", none), ("1", 1), (" 1000 ", 1_000))
+  expect BandForm { ..valid, degrees }.read_spread() is :stated(it) and it.degrees == read
+}
+
+test "any other degrees are refused, unless the range has readings instead" {
+  degrees = each("0", "2.5", "2,5", "1001", "-3", "1.000", "1 0", "1e2", "∞", "9".repeat(30))
+  expect wrong_field(noise(BandForm { ..valid, degrees })) == "degrees-3"
+  expect wrong_field(noise(BandForm { ..valid, degrees, distribution: none, readings: "1 2" }))
+    == "none"
+}

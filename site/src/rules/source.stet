@@ -24,7 +24,10 @@ pub table Distribution | label: Str      | divisor: Str | divisor_squared: Int {
   u_shaped             | "U-shaped"      | "√2"         | 2
 }
 
-pub data Stated { size: Magnitude, distribution: Distribution }
+// Degrees of freedom say how well a standard deviation is known (GUM G.3). None means unlimited.
+pub type Degrees = Int where 1 <= it <= 1_000
+
+pub data Stated { size: Magnitude, distribution: Distribution, degrees: Degrees? = none }
 
 // How large a doubt is. That's either stated, as on a certificate, or seen in repeated readings.
 pub type Spread = stated(Stated) | readings(Readings)

@@ -126,3 +126,26 @@ test "a budget is replaced without a question only if it's just as the page supp
   expect tab.is_visible("Replace this budget?") == (sheet != start)
   expect (figures(tab) == ["0.10"]) == (sheet == start)
 }
+
+// As the page wrote it before there were degrees of freedom. The combined uncertainty is 0.0306 dB.
+const earlier_text = `{"title":"Earlier","frequencies":[1000.00],"coverage":3.00,"target":0.100000,`
+  + `"sources":[{"id":1,"name":"Reference","unit":"dB","sensitivity":1.000000,"bands":[{"from":20.00,`
+  + `"to":20000.00,"spread":{"stated":{"size":0.020000,"distribution":"normal_k2"}}}]},`
+  + `{"id":2,"name":"Scatter","unit":"dB","sensitivity":1.000000,"bands":[{"from":20.00,`
+  + `"to":20000.00,"spread":{"readings":[-26.020000,-26.100000,-26.060000]}}]}],`
+  + `"correlations":[{"first":1,"second":2,"coefficient":0.65}]}`
+
+test "a budget that was saved or downloaded by an earlier page has its own fixed k and figures" {
+  tab = open_tab("/")
+  if each(true, false) {
+    tab.store(:local, "budget", earlier_text)
+    tab.reload()
+  } else {
+    open_text(tab, earlier_text)
+  }
+
+  expect tab.texts(css(".totals div")) == [
+    "Combined standard uncertainty 0.0306 dB",
+    "Expanded uncertainty, k = 3, rounded up ±0.092 dB",
+  ]
+}

@@ -50,7 +50,7 @@ view Editor(start: SourceForm) {
 
   <FormDialog
     title={if start.name.is_empty() { "Add a source of doubt" } else { "Edit {start.name}" }}
-    class="wide-dialog"
+    class="wider-dialog"
     mistake={@mistake}
     on.save={save(value)}
     on.close={@opened = none}
@@ -126,6 +126,15 @@ view BandFields(
     } else {
       <label class="size">
         "Size (± {unit})" <input id="size-{@band.row}" inputmode="decimal" value={edit @band.size}/>
+      </label>
+      <label class="degrees">
+        "Degrees of freedom"
+        <input
+          id="degrees-{@band.row}"
+          inputmode="numeric"
+          placeholder="Unlimited"
+          value={edit @band.degrees}
+        />
       </label>
     }
     <p class="preview"><small>"Std. dev. "</small><output>{preview}</output></p>

@@ -125,3 +125,24 @@ test "if two tabs are adding the same source, it counts once" {
   second.click("Save")
   expect figures(first) == ["0.10"] and figures(second) == ["0.10"]
 }
+
+test "a stated size keeps its degrees of freedom, which change no figure while k is fixed" {
+  tab = open_with(sheet_of([doubt(1, 0.03)]))
+  tab.click("Edit Source 1")
+  expect tab.value("Degrees of freedom") == ""
+  for wrong in ["0", "2.5", "1001"] {
+    tab.type("Degrees of freedom", wrong)
+    tab.click("Save")
+    expect complaint(tab).starts_with("The degrees of freedom have to be a whole number")
+    expect tab.is_focused("Degrees of freedom")
+  }
+
+  tab.type("Degrees of freedom", "2")
+  tab.click("Save")
+  tab.reload()
+  expect figures(tab) == ["0.060"]
+  tab.click("Edit Source 1")
+  expect tab.value("Degrees of freedom") == "2"
+  tab.type("Distribution", "Repeated readings")
+  expect not tab.is_visible("Degrees of freedom")
+}
