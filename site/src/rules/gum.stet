@@ -1,9 +1,11 @@
 // The GUM's formulas, written for a reader to compare with the standard. The code is proved against
-// them, so they must never call it. Nothing in this file runs.
+// them, so they must never call it. They share only Student's table, which a test compares with the
+// distribution itself. Nothing in this file runs.
 import ./budget { Sheet }
 import ./correlation { Correlation }
 import ./fraction { Ratio }
 import ./source { Band, Distribution, Hertz, Sensitivity, Source, Spread }
+import ./student
 import ./term { grains }
 
 // The square of what a stated size is divided by (GUM 4.3.3, 4.3.7 and 4.3.9).
@@ -78,4 +80,39 @@ pub spec fn pair_term(pair: Correlation, sources: [Source], frequency: Hertz) ->
 pub spec fn total(sheet: Sheet, frequency: Hertz) -> Int {
   sheet.sources.sum(source => own_term(effect_at(source, frequency)))
     + sheet.correlations.sum(pair => pair_term(pair, sheet.sources, frequency))
+}
+
+// A range's degrees of freedom, which are none if they're unlimited (GUM G.3.3 and G.4.2).
+pub spec fn degrees(spread: Spread) -> Int? {
+  match spread {
+    :stated(it) => it.degrees
+    :readings(readings) => readings.size - 1
+  }
+}
+
+// A source's u⁴/ν, rounded down to a square grain (GUM G.4.1).
+pub spec fn weight(square: Ratio, freedom: Int?) -> Int {
+  count = freedom else return 0
+  if count < 1 { return 0 }
+  (square.top * grains() * square.top * grains()).floor_div(square.bottom * square.bottom * count)
+}
+
+pub spec fn weight_at(source: Source, frequency: Hertz) -> Int {
+  band = band_at(source, frequency) else return 0
+  weight(effect_at(source, frequency), degrees(band.spread))
+}
+
+pub spec fn weights(sheet: Sheet, frequency: Hertz) -> Int {
+  sheet.sources.sum(source => weight_at(source, frequency))
+}
+
+// u⁴ / Σ(uᵢ⁴/νᵢ), rounded down, or none for unlimited (GUM G.4.1).
+pub spec fn effective_degrees(square: Int, sum: Int) -> Int? {
+  if sum == 0 { none } else { (square * square).floor_div(sum) }
+}
+
+// The k for 95%, in hundredths (GUM G.6.4). Student's table runs from 1 to 1000 degrees.
+pub spec fn coverage_for(square: Int, sum: Int) -> Int {
+  count = effective_degrees(square, sum) else return 200
+  student.t(max(1, min(count, 1_000))).units
 }

@@ -89,6 +89,15 @@ pub fn Source.band_at(self, frequency: Hertz) -> Band? {
   @bands.first_where(band => band.includes(frequency))
 }
 
+pub fn Spread.degrees(self) -> Int? {
+  claim result == gum.degrees(self)
+
+  match self {
+    :stated(stated) => stated.degrees
+    :readings(readings) => readings.size - 1
+  }
+}
+
 // The square of the standard deviation, in millionths of the source's own unit.
 pub fn Spread.variance(self) -> Fraction {
   claim result.ratio().equals(gum.variance(self))
