@@ -1,7 +1,7 @@
 import ./example
 import ./rules/budget { Coverage, Target }
 import ./rules/correlation { Coefficient }
-import ./rules/samples { budget_of, doubt, pair, sheet_of }
+import ./rules/samples { at_95, budget_of, doubt, estimated, pair, sheet_of }
 import ./rules/source { Band, Sensitivity, Source }
 
 fn file_with(first: Text, second: Text) -> Text {
@@ -76,4 +76,20 @@ test "the Danish spreadsheet has the same cells, with commas for all points but 
     hidden = cell.replace(name, "NAME").replace(unit, "UNIT")
     hidden.replace(".", ",").replace("NAME", name).replace("UNIT", unit)
   }))
+}
+
+test "a file keeps the choice of 95%, and is refused if its degrees break a rule" {
+  budget = at_95([estimated(1, 0.03, 18), doubt(2, 0.04)], [pair(2, 1, 0)])
+  expect read_budget(write_budget(budget)) == budget
+  text = json.encode(budget)
+  for degrees in ["0", "2.5", "1001"] {
+    expect read_budget(text.replace(`"degrees":18`, `"degrees":` + degrees)) fails Unusable { .. }
+  }
+
+  expect read_budget(json.encode(Sheet {
+    ..budget,
+    correlations: [pair(2, 1, 0.2)],
+  })) fails Unusable {
+    reason: "With 95%, Source 1 can't both have limited degrees of freedom and be correlated with Source 2, since the formula for k wouldn't hold.",
+  }
 }

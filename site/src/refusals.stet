@@ -16,6 +16,7 @@ pub fn explain(flaw: Flaw, sources: [Source]) -> Text {
     :linked_to_itself(id) => "{names([id], sources)} can't be correlated with itself."
     :linked_twice(first, second) =>
       "{names([first, second], sources)} have two correlations. Keep one."
+    :limited_and_linked(limited, other) => "With 95%, {limited} can't both have limited degrees of freedom and be correlated with {other}, since the formula for k wouldn't hold."
     :impossible(ids) => "These correlations are mathematically impossible. Nothing real could move as {names(ids, sources)} are said to, given that any pair not listed is independent."
   }
 }

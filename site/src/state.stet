@@ -27,14 +27,14 @@ fn follow_other_tab() {
 pub live budget = @saved.value
 pub live combinations = @budget.frequencies.map(frequency => combine.combine(@budget, frequency))
 
-// Until someone chooses a frequency, the page shows the one whose uncertainty is largest.
+// Until someone chooses a frequency, the page shows the one whose expanded uncertainty is largest.
 var chosen_frequency: Hertz? = none
 
 pub live current: Combination =
   @combinations.first_where(it => @chosen_frequency == it.frequency) else worst(@combinations)
 
 fn worst(all: [Combination]) -> Combination {
-  all.max_by(it => it.variance().to_float()) else panic("a budget has a frequency")
+  all.max_by(it => it.square().to_float()) else panic("a budget has a frequency")
 }
 
 pub fn choose_frequency(frequency: Hertz) { @chosen_frequency = frequency }

@@ -3,6 +3,7 @@
 import json { Json }
 import unicode
 import ./correlation { Correlation, Hundredths, coefficient_between, is_possible }
+import ./gum
 import ./rounding { Decibels }
 import ./source { Frequency, Hertz, Source }
 
@@ -12,17 +13,23 @@ pub const max_frequencies = 60
 pub type Coverage = Hundredths where 1 <= it <= 10
 pub type Target = Decibels where 0 < it <= 100
 
-// What someone has entered, which may break the rules. `coverage` is the factor k, and `target` is
-// the largest expanded uncertainty that they would like to report.
+// Whether the factor k is fixed, or is worked out at each frequency to cover 95%.
+pub type Method = fixed | worked_out
+
+// What someone has entered, which may break the rules. `coverage` is the fixed k, which is kept
+// whichever the method. `target` is the largest expanded uncertainty that they would like to
+// report.
 pub data Sheet {
   title: Text,
   frequencies: List<Frequency>,
+  method: Method = :fixed,
   coverage: Coverage,
   target: Target,
   sources: List<Source>,
   correlations: List<Correlation>,
 }
 
+pub Method is Json
 pub Sheet is Json
 
 pub type Budget = Sheet where flaw_in(it) is none
@@ -37,6 +44,7 @@ pub type Flaw =
   | unknown_source
   | linked_to_itself(id: Int)
   | linked_twice(first: Int, second: Int)
+  | limited_and_linked(limited: Text, other: Text)
   | impossible(ids: List<Int>)
 
 pub fn checked(take sheet: Sheet) -> Budget {
@@ -73,6 +81,7 @@ pub fn revise(edit budget: Budget, seen: Sheet?, make_change: pure fn(edit Sheet
 fn keeps_changes(seen: Sheet, latest: Sheet, next: Sheet) -> Bool {
   is_kept(seen.title, latest.title, next.title)
     and is_kept(seen.frequencies, latest.frequencies, next.frequencies)
+    and is_kept(seen.method, latest.method, next.method)
     and is_kept(seen.coverage, latest.coverage, next.coverage)
     and is_kept(seen.target, latest.target, next.target)
     and is_kept(seen.correlations, latest.correlations, next.correlations)
@@ -116,6 +125,17 @@ pub proof fn every_correlation_is_judged(pairs: [Correlation], sources: [Source]
   }
 }
 
+// No source with limited degrees in any range has a correlation other than 0. The formula for the
+// effective degrees doesn't hold for one that has.
+pub spec fn suits_the_formula(sheet: Sheet) -> Bool {
+  every pair in sheet.correlations {
+    pair.coefficient == 0 or every source in sheet.sources {
+      (source.id != pair.first and source.id != pair.second)
+        or every band in source.bands { gum.degrees(band.spread) is none }
+    }
+  }
+}
+
 spec fn are_rising(frequencies: [Frequency]) -> Bool {
   every i in 1..frequencies.size { frequencies[i - 1] < frequencies[i] }
 }
@@ -128,6 +148,7 @@ spec fn keeps_every_rule(sheet: Sheet) -> Bool {
     and are_distinct(sheet.sources)
     and (every source in sheet.sources { source.overlap() is none })
     and are_well_linked(sheet.correlations, sheet.sources)
+    and (sheet.method == :fixed or suits_the_formula(sheet))
     and is_possible(sheet.correlations)
 }
 
@@ -138,6 +159,7 @@ pub fn flaw_in(sheet: Sheet) -> Flaw? {
   if flaw_in_frequencies(sheet.frequencies) is some(flaw) { return flaw }
   if flaw_in_sources(sheet.sources) is some(flaw) { return flaw }
   if flaw_in_links(sheet.correlations, sheet.sources) is some(flaw) { return flaw }
+  if sheet.method == :worked_out and flaw_in_degrees(sheet) is some(flaw) { return flaw }
   Flaw.impossible(try correlation.conflict(sheet.correlations))
 }
 
@@ -189,6 +211,23 @@ fn flaw_in_links(pairs: [Correlation], sources: [Source]) -> Flaw? {
     if pairs[..j].any(it => it.links(pair.first, pair.second)) {
       return Flaw.linked_twice(pair.first, pair.second)
     }
+  }
+
+  none
+}
+
+// Why k couldn't be worked out for this sheet, whichever method it has.
+pub fn flaw_in_degrees(sheet: Sheet) -> Flaw? {
+  claim (result is none) == suits_the_formula(sheet)
+  claim result is not some(:impossible(_))
+
+  limited = sheet.sources.filter(it => it.bands.any(band => band.spread.degrees() is not none))
+  for pair in sheet.correlations {
+    if pair.coefficient == 0 { continue }
+    source = limited.first_where(it => pair.involves(it.id)) else continue
+    other = sheet.source(if source.id == pair.first { pair.second } else { pair.first })
+      else return Flaw.unknown_source
+    return Flaw.limited_and_linked(source.name, other.name)
   }
 
   none

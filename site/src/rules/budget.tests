@@ -1,5 +1,6 @@
 import ./correlation { Coefficient }
-import ./samples { band, doubt, pair, sheet_of }
+import ./source { Band }
+import ./samples { band, doubt, estimated, pair, scatter, sheet_of }
 
 test "a source can't be listed twice, however its name is typed" {
   first = Source { ..doubt(1, 1), name: "Støj" }
@@ -68,4 +69,20 @@ test "what's left of a budget is still one" (r: [Coefficient; 4]) {
   if flaw_in(sheet) is not none { return }
   sheet.remove_source(each(0..4))
   expect flaw_in(sheet) is none
+}
+
+test "with 95%, a source with limited degrees in any range may only have a correlation of 0" {
+  // The limited range doesn't include the budget's frequency, and these readings have no scatter.
+  spread = each(estimated(1, 1, 1_000), scatter(1, [1, 1])).bands[0].spread
+  limited = Source {
+    ..doubt(1, 1),
+    bands: [band(20, 20_000, 1), Band { from: 30_000, to: 40_000, spread }],
+  }
+
+  link = each(pair(1, 3, 0.01), pair(3, 1, -1))
+  fixed = sheet_of([limited, doubt(2, 1), doubt(3, 1)], [pair(1, 2, 0), link])
+  expect flaw_in(fixed) is none
+  worked_out = Sheet { ..fixed, method: :worked_out }
+  expect flaw_in(worked_out) == Flaw.limited_and_linked("Source 1", "Source 3")
+  expect flaw_in(Sheet { ..worked_out, correlations: [pair(1, 2, 0), pair(2, 3, 0.5)] }) is none
 }

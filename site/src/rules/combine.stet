@@ -1,8 +1,9 @@
 // Combines the sources that apply at one frequency.
 import big { Integer }
-import ./budget { Budget, Coverage, are_distinct }
-import ./correlation { Coefficient, Correlation }
+import ./budget { Budget, Method, are_distinct }
+import ./correlation { Coefficient, Correlation, Hundredths }
 import ./fraction { Fraction, covers }
+import ./freedom
 import ./gum
 import ./rounding { Decibels, TenThousandths, exceeds, is_rounded_up }
 import ./source { Band, Hertz, Source, effect_of }
@@ -10,16 +11,19 @@ import ./term { grains, is_own_term, is_shared_term }
 import ./total_proof
 
 // A source at one frequency. `square` is its variance in the result, and `term` is that in grains.
+// `weight` is its part in the effective degrees of freedom.
 pub type Line {
   pub readonly source: Source,
   pub readonly band: Band,
   pub readonly square: Fraction,
   pub readonly term: Integer,
+  pub readonly weight: Integer,
 }
   claim @square == effect_of(@band.spread, @source.sensitivity)
   claim @square.ratio().equals(gum.effect(@band.spread, @source.sensitivity))
   claim is_own_term(@term.value(), @square)
   claim @term.value() == gum.own_term(@square.ratio())
+  claim @weight.value() == gum.weight(@square.ratio(), gum.degrees(@band.spread))
 
 // What a correlation adds at one frequency, which may be less than nothing.
 pub type Link {
@@ -41,16 +45,20 @@ pub type Link {
   )
   claim @first.source.id != @second.source.id
 
-// It carries its budget's coverage factor, so that no table or file can report with another one.
+// It carries its own coverage factor, so that no table or file can report with another one.
 pub type Combination {
   pub readonly frequency: Hertz,
-  pub readonly coverage: Coverage,
+  pub readonly method: Method,
+  pub readonly coverage: Hundredths,
   pub readonly lines: List<Line>,
   pub readonly links: List<Link>,
   pub readonly total: Integer,
+  pub readonly weights: Integer,
 }
   claim @total.value()
     == @lines.sum(line => line.term.value()) + @links.sum(link => link.term.value())
+  claim @weights.value() == @lines.sum(line => line.weight.value())
+  claim @method == :fixed or @coverage.units == gum.coverage_for(@total.value(), @weights.value())
 
 // Two sources that rise together pull the result opposite ways if their sensitivities' signs
 // differ.
@@ -103,18 +111,28 @@ pub fn Link.pair(self) -> Correlation {
 }
 
 pub fn combine(budget: Budget, frequency: Hertz) -> Combination {
-  claim result.frequency == frequency and result.coverage == budget.coverage
+  claim result.frequency == frequency and result.method == budget.method
+  claim result.coverage.units == gum.coverage(budget, frequency)
   claim counts_once(result.lines, budget.sources, frequency)
   claim follows_sources(result.lines, budget.sources, frequency)
   claim links_once(result.links, budget.correlations, result.lines)
   claim result.total.value() == gum.total(budget, frequency)
+  claim result.weights.value() == gum.weights(budget, frequency)
 
   lines = lines_at(budget.sources, frequency)
   links = links_among(lines, budget.correlations)
-  var total = Integer.from_int(0)
+  var total = Integer.from_int(0), weights = Integer.from_int(0)
   for line in lines { total = total.add(line.term) }
   for link in links { total = total.add(link.term) }
-  combination = Combination { frequency, coverage: budget.coverage, lines, links, total }
+  for line in lines { weights = weights.add(line.weight) }
+  method = budget.method
+  coverage: Hundredths = if method == :fixed {
+    budget.coverage
+  } else {
+    freedom.coverage(total, weights)
+  }
+
+  combination = Combination { frequency, method, coverage, lines, links, total, weights }
   proof total_proof.uncut_total(combination, budget)
   combination
 }
@@ -132,7 +150,8 @@ fn lines_at(sources: [Source], frequency: Hertz) -> List<Line> {
 
     band = source.band_at(frequency) else continue
     square = effect_of(band.spread, source.sensitivity)
-    lines.push(Line { source, band, square, term: term.own_term(square) })
+    weight = freedom.weight(square, band.spread.degrees())
+    lines.push(Line { source, band, square, term: term.own_term(square), weight })
   }
 
   lines
@@ -170,6 +189,13 @@ pub fn Combination.standard(self) -> TenThousandths {
   claim result == 0 or not covers((result.units - 1) * 100, @variance())
 
   rounding.deviation(@variance())
+}
+
+// The effective degrees of freedom, or none if they're unlimited.
+pub fn Combination.degrees(self) -> Integer? {
+  claim result?.value() == gum.effective_degrees(@total.value(), @weights.value())
+
+  freedom.effective(@total, @weights)
 }
 
 // The square of k times the combined standard uncertainty.

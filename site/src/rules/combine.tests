@@ -1,6 +1,10 @@
 import ./budget { Sheet }
-import ./samples { band, budget_of, doubt, pair, scatter, sheet_of }
-import ./source { Distribution, Quantity, Reading, Stated }
+import ./samples {
+  at_95, band, budget_of, doubt, drift, estimated, pair, reference, scatter, sheet_of,
+  three_readings,
+}
+import ./source { Degrees, Distribution, Quantity, Reading, Stated }
+import ./student
 
 fn expanded(sources: List<Source>, pairs: List<Correlation> = [], at: Hertz = 1_000) -> Decibels {
   combine(budget_of(sources, pairs), at).reported()
@@ -99,4 +103,64 @@ test "sources that cancel exactly, at the edge of what's possible, leave next to
   expect expanded(List.filled_by(3, id => doubt(id, Quantity.units(size), distribution)), pairs)
     == 0
   expect expanded(List.filled_by(3, id => scatter(id, readings)), pairs) <= 0.000001
+}
+
+// The effective degrees, k and the figure.
+fn with_95(sources: List<Source>, pairs: List<Correlation> = []) -> (Int?, Hundredths, Decibels) {
+  combination = combine(at_95(sources, pairs), 1_000)
+  (combination.degrees()?.to_int(), combination.coverage, combination.reported())
+}
+
+test "with 95%, k is Student's t at the effective degrees" {
+  expect with_95([three_readings()]) == (2, 4.53, 0.11)
+  expect with_95([three_readings(), drift()]) == (8, 2.37, 0.078)
+  expect with_95([scatter(1, [0, 0.02])]) == (1, 13.97, 0.14)
+  expect with_95([reference(), scatter(2, [1, 1, 1])]) == (none, 2, 0.02)
+  expect with_95([
+    estimated(1, 0.025, 18), estimated(2, 0.0097, 25), estimated(3, 0.0029, 50),
+    estimated(4, 0.0166, 2),
+  ]) == (16, 2.17, 0.069)
+}
+
+test "correlations count toward the effective degrees, and a source outside its range doesn't" {
+  sources: List<Source> = [doubt(1, 0.03), doubt(2, 0.03), estimated(3, 0.03, 2)]
+  expect with_95(sources, [pair(1, 2, 1)]).0 == 50 and with_95(sources, [pair(1, 2, -1)]).0 == 2
+  expect combine(at_95(sources), 10).degrees() is none
+}
+
+test "the largest budget that's allowed has a figure with 95% too" {
+  sources = List.filled_by(budget.max_sources, id => Source {
+    ..scatter(id, [-1_000_000, 1_000_000]),
+    sensitivity: 1_000,
+  })
+
+  expect with_95(sources) == (60, 2.05, 16_000_000_000)
+  expect with_95(sources[..1]) == (1, 13.97, 14_000_000_000)
+}
+
+// A standard deviation of some thousandths of a decibel.
+data Known { size: u8, degrees: Degrees? }
+
+test "the effective degrees agree with the textbook's formula, and the figure covers t times u" (
+  known: [Known; 3],
+) {
+  sources = List.filled_by(3, id => {
+    size = Quantity.units(Int(known[id].size) * 1_000)
+    if known[id].degrees is some(degrees) { estimated(id, size, degrees) } else { doubt(id, size) }
+  })
+
+  // The sum is kept as an exact fraction.
+  var variance = i128(0), top = i128(0), bottom = i128(1)
+  for part in known {
+    square = i128(part.size) * part.size
+    variance += square
+    degrees = part.degrees else continue
+    (top, bottom) = (top * degrees + square * square * bottom, bottom * degrees)
+  }
+
+  expected: Int? = if top == 0 { none } else { Int(variance * variance * bottom / top) }
+  (degrees, k, figure) = with_95(sources)
+  expect degrees == expected
+  expect k == if expected is some(count) { student.t(min(count, 1_000)) } else { 2 }
+  expect i128(figure.units) * figure.units >= variance * k.units * k.units * 100
 }

@@ -116,3 +116,11 @@ pub spec fn coverage_for(square: Int, sum: Int) -> Int {
   count = effective_degrees(square, sum) else return 200
   student.t(max(1, min(count, 1_000))).units
 }
+
+// A frequency's k, in hundredths.
+pub spec fn coverage(sheet: Sheet, frequency: Hertz) -> Int {
+  match sheet.method {
+    :fixed => sheet.coverage.units
+    :worked_out => coverage_for(total(sheet, frequency), weights(sheet, frequency))
+  }
+}

@@ -1,7 +1,8 @@
 // What reducing one source would achieve, with all the others left as they are.
 import big { Integer }
-import ./budget { Budget, Coverage }
+import ./budget { Budget }
 import ./combine { Combination, Line, Link, in_effect }
+import ./correlation { Hundredths }
 import ./fraction { Fraction, Ratio, square_of }
 import ./gum
 import ./improve_proof
@@ -235,7 +236,7 @@ pub proof fn a_cut_is_as_good_as_entered(
 // A total in three parts, by how each changes when one source is scaled by a factor t. Its own
 // square is multiplied by t², what it shares with others by t, and the rest stays. That's a quick
 // estimate of any cut, which is off by at most a grain for each term.
-pub data Lever { own: Integer, shared: Integer, rest: Integer, coverage: Coverage }
+pub data Lever { own: Integer, shared: Integer, rest: Integer, coverage: Hundredths }
 
 pub spec fn owned_by(lines: [Line], id: Int) -> Int {
   lines.sum(line => if line.source.id == id { line.term.value() } else { 0 })

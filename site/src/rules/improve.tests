@@ -1,3 +1,4 @@
+import ./budget { Coverage }
 import ./correlation { Coefficient, Correlation }
 import ./samples { budget_of, doubt, pair, scatter }
 import ./source { Distribution, Quantity, Reading, Source }

@@ -1,7 +1,9 @@
 // Small budgets for the tests to share.
 import ./budget { Budget, Coverage, Sheet }
 import ./correlation { Coefficient, Correlation }
-import ./source { Band, Distribution, Frequency, Magnitude, Readings, Sensitivity, Source, Stated }
+import ./source {
+  Band, Degrees, Distribution, Frequency, Magnitude, Readings, Sensitivity, Source, Spread, Stated,
+}
 
 pub fn band(
   from: Frequency,
@@ -32,6 +34,21 @@ pub fn scatter(id: Int, readings: Readings) -> Source {
   Source { ..doubt(id, 0), bands: [Band { from: 20, to: 20_000, spread: :readings(readings) }] }
 }
 
+// A standard deviation with limited degrees of freedom.
+pub fn estimated(id: Int, size: Magnitude, degrees: Degrees) -> Source {
+  spread = Spread.stated(Stated { size, distribution: :normal, degrees })
+  Source { ..doubt(id, 0), bands: [Band { from: 20, to: 20_000, spread }] }
+}
+
+// Their standard deviations are 0.01 dB, and 0.0231 dB for each of the other two.
+pub fn reference() -> Source { Source { ..doubt(1, 0.02, :normal_k2), name: "Reference" } }
+
+pub fn three_readings() -> Source {
+  Source { ..scatter(2, [-26.02, -26.1, -26.06]), name: "Scatter" }
+}
+
+pub fn drift() -> Source { Source { ..doubt(3, 0.04, :rectangular), name: "Drift" } }
+
 pub fn pair(first: Int, second: Int, coefficient: Coefficient) -> Correlation {
   Correlation { first, second, coefficient }
 }
@@ -46,5 +63,11 @@ pub fn budget_of(
   coverage: Coverage = 2,
 ) -> Budget {
   Budget.of(Sheet { ..sheet_of(sources, correlations), coverage })
+    else panic("the sample breaks a rule")
+}
+
+// A budget whose k is worked out for 95%.
+pub fn at_95(sources: List<Source>, correlations: List<Correlation> = []) -> Budget {
+  Budget.of(Sheet { ..sheet_of(sources, correlations), method: :worked_out })
     else panic("the sample breaks a rule")
 }
