@@ -28,13 +28,14 @@ pub fn prospects(combination: Combination, budget: Budget) -> List<Prospect> {
     Prospect { line, lever: improve.lever_of(combination, source_id), outlook, figure }
   })
 
-  all.sort_by(it => it.rank())
+  all.sort_by(it => it.rank(combination))
   all
 }
 
-// Two sources with the same figure go by their totals before rounding.
-fn Prospect.rank(self) -> (Int, Int, u64) {
-  (@needed_cut() else 101, @figure.units, @lever.square(@suggested_cut()).to_float().ordered_bits())
+// Two sources with the same figure go by their results before rounding.
+fn Prospect.rank(self, combination: Combination) -> (Int, Int, u64) {
+  unrounded = @lever.square(combination, @suggested_cut()).to_float()
+  (@needed_cut() else 101, @figure.units, unrounded.ordered_bits())
 }
 
 pub fn Prospect.id(self) -> Int { @line.source.id }

@@ -3,6 +3,7 @@ import big { Integer }
 import ./budget { Budget }
 import ./combine { Combination, Line, Link, in_effect }
 import ./correlation { Hundredths }
+import ./cut_coverage { coverage_after, scaled_coverage }
 import ./fraction { Fraction, Ratio, square_of }
 import ./gum
 import ./improve_proof
@@ -13,6 +14,8 @@ import ./total_proof
 
 // How much is taken off a source's size, in percent.
 pub type Cut = Int where 0 <= it <= 100
+
+pub const every_cut = List<Cut>.filled_by(101, cut => cut)
 
 // Takes `cut` parts in `out_of` off one source's size.
 pub data Trial { source_id: Int, cut: Int, out_of: Int = 100 }
@@ -64,6 +67,18 @@ pub spec fn total_after(combination: Combination, trial: Trial) -> Int {
   scaled_total(combination, trial.scaling())
 }
 
+// The square of the expanded uncertainty after a scaling, with its own k. It's in grains times
+// 100².
+pub spec fn scaled_result(combination: Combination, scaling: Scaling) -> Int {
+  total = scaled_total(combination, scaling)
+  k = coverage_after(combination, scaling, total)
+  total * k * k
+}
+
+pub spec fn result_after(combination: Combination, trial: Trial) -> Int {
+  scaled_result(combination, trial.scaling())
+}
+
 fn line_square(line: Line, source_id: Int, factor: Fraction) -> Fraction {
   spec scaling = Scaling { source_id, factor: factor.ratio() }
   claim result.ratio() == scaling.square(line.source.id, line.square.ratio())
@@ -76,9 +91,8 @@ fn line_square(line: Line, source_id: Int, factor: Fraction) -> Fraction {
 // terms are worked out afresh, since scaling one that's been rounded up can leave it a hair too
 // large.
 pub fn scaled_square(combination: Combination, source_id: Int, factor: Fraction) -> Fraction {
-  spec k = combination.coverage.units
   spec scaling = Scaling { source_id, factor: factor.ratio() }
-  claim result.top.value() == scaled_total(combination, scaling) * k * k
+  claim result.top.value() == scaled_result(combination, scaling)
   claim result.bottom.value() == term.grains() * 100 * 100
 
   (lines, links) = (combination.lines, combination.links)
@@ -110,12 +124,12 @@ pub fn scaled_square(combination: Combination, source_id: Int, factor: Fraction)
     total = total.sub(link.term).add(shared)
   }
 
-  Fraction.over(total, term.grains_per_unit()).times(square_of(combination.coverage.units, 100))
+  k = scaled_coverage(combination, source_id, factor, total)
+  Fraction.over(total, term.grains_per_unit()).times(square_of(k.units, 100))
 }
 
 pub fn square_after(combination: Combination, trial: Trial) -> Fraction {
-  spec k = combination.coverage.units
-  claim result.top.value() == total_after(combination, trial) * k * k
+  claim result.top.value() == result_after(combination, trial)
   claim result.bottom.value() == term.grains() * 100 * 100
 
   scaled_square(combination, trial.source_id, square_of(trial.kept(), trial.out_of))
@@ -123,9 +137,10 @@ pub fn square_after(combination: Combination, trial: Trial) -> Fraction {
 
 // Whether the figure that would be reported after a cut is above the target.
 pub spec fn misses(combination: Combination, trial: Trial, target: Decibels) -> Bool {
-  k = combination.coverage.units
-  total = total_after(combination, trial)
-  exceeds(Ratio { top: total * k * k, bottom: term.grains() * 100 * 100 }, target)
+  exceeds(
+    Ratio { top: result_after(combination, trial), bottom: term.grains() * 100 * 100 },
+    target,
+  )
 }
 
 // The figure that would be reported after a cut.
@@ -236,7 +251,7 @@ pub proof fn a_cut_is_as_good_as_entered(
 // A total in three parts, by how each changes when one source is scaled by a factor t. Its own
 // square is multiplied by t², what it shares with others by t, and the rest stays. That's a quick
 // estimate of any cut, which is off by at most a grain for each term.
-pub data Lever { own: Integer, shared: Integer, rest: Integer, coverage: Hundredths }
+pub data Lever { source_id: Int, own: Integer, shared: Integer, rest: Integer }
 
 pub spec fn owned_by(lines: [Line], id: Int) -> Int {
   lines.sum(line => if line.source.id == id { line.term.value() } else { 0 })
@@ -250,7 +265,7 @@ pub spec fn is_lever_of(lever: Lever, combination: Combination, id: Int) -> Bool
   lever.own.value() == owned_by(combination.lines, id)
     and lever.shared.value() == shared_by(combination.links, id)
     and lever.own.value() + lever.shared.value() + lever.rest.value() == combination.total.value()
-    and lever.coverage == combination.coverage
+    and lever.source_id == id
 }
 
 // A source that doesn't count at this frequency has a lever that moves nothing.
@@ -267,12 +282,7 @@ pub fn lever_of(combination: Combination, id: Int) -> Lever {
     if link.pair().involves(id) { shared = shared.add(link.term) }
   }
 
-  Lever {
-    own,
-    shared,
-    rest: combination.total.sub(own).sub(shared),
-    coverage: combination.coverage,
-  }
+  Lever { source_id: id, own, shared, rest: combination.total.sub(own).sub(shared) }
 }
 
 // The estimate of the total if `kept` parts in `out_of` are left, in grains times `out_of`².
@@ -289,19 +299,51 @@ fn Lever.total(self, cut: Cut) -> Integer {
   @own.mul_int(kept * kept).add(@shared.mul_int(kept * 100)).add(@rest.mul_int(10_000))
 }
 
-fn Lever.expand(self, total: Integer) -> Fraction {
-  claim result.top.value() == total.value() * @coverage.units * @coverage.units
+// The k after a cut, if that left `total`, which is in an estimate's units.
+fn Lever.coverage(self, combination: Combination, cut: Cut, total: Integer) -> Hundredths {
+  spec scaling = Trial { source_id: @source_id, cut }.scaling()
+  claim result.units == coverage_after(combination, scaling, total.value().ceil_div(10_000))
+
+  if combination.method == :fixed { return combination.coverage }
+  negated = total.neg().div_rem_floor(Integer.from_int(10_000)) else panic("that isn't zero")
+  scaled_coverage(combination, @source_id, square_of(100 - cut, 100), negated.quotient.neg())
+}
+
+fn expand(total: Integer, k: Hundredths) -> Fraction {
+  claim result.top.value() == total.value() * k.units * k.units
   claim result.bottom.value() == term.grains() * 10_000 * 10_000
 
-  Fraction.over(total, term.grains_per_unit()).times(square_of(@coverage.units, 10_000))
+  Fraction.over(total, term.grains_per_unit()).times(square_of(k.units, 10_000))
 }
 
 // The estimate of `square_after`, for rankings and drawings.
-pub fn Lever.square(self, cut: Cut) -> Fraction {
-  claim result.top.value() == estimate(self, 100 - cut, 100) * @coverage.units * @coverage.units
+pub fn Lever.square(self, combination: Combination, cut: Cut) -> Fraction {
+  spec estimated = estimate(self, 100 - cut, 100)
+  spec scaling = Trial { source_id: @source_id, cut }.scaling()
+  spec k = coverage_after(combination, scaling, estimated.ceil_div(10_000))
+  claim result.top.value() == estimated * k * k
   claim result.bottom.value() == term.grains() * 10_000 * 10_000
 
-  @expand(@total(cut))
+  total = @total(cut)
+  expand(total, @coverage(combination, cut, total))
+}
+
+// A square that's no more than `square_after`, and is much quicker to find. It has the least total
+// that the estimate allows, and the k of the greatest, which is the lowest k.
+fn Lever.least(self, combination: Combination, cut: Cut) -> Fraction? {
+  spec trial = Trial { source_id: @source_id, cut }
+
+  proved require is_lever_of(self, combination, @source_id)
+  claim if result is some(least) {
+    least.top.value() <= 10_000 * result_after(combination, trial)
+      and least.bottom.value() == term.grains() * 10_000 * 10_000
+  }
+
+  slack = Integer.from_int(combination.lines.size + combination.links.size).mul_int(10_000)
+  total = @total(cut)
+  low = total.sub(slack)
+  if low.sign() < 0 { return none }
+  expand(low, @coverage(combination, cut, total.add(slack)))
 }
 
 // How many equal steps lead from a source's size down to nothing, such that they land on every
@@ -363,8 +405,38 @@ fn best_cut(combination: Combination, source_id: Int) -> Trial {
   best
 }
 
+// Whether `best` is the whole percent with the lowest result before rounding, and the least such.
+pub spec fn is_best_percent(combination: Combination, best: Trial) -> Bool {
+  best.out_of == 100 and every cut in 0..=100 {
+    other = result_after(combination, Trial { source_id: best.source_id, cut })
+    result_after(combination, best) < other
+      or (result_after(combination, best) == other and best.cut <= cut)
+  }
+}
+
+// With 95%, k moves in steps as a source is cut, so any percent could be the best.
+fn best_percent(combination: Combination, source_id: Int) -> Trial {
+  claim result.source_id == source_id and is_best_percent(combination, result)
+
+  lever = lever_of(combination, source_id)
+  floors = List.filled_by(101, cut => lever.least(combination, cut))
+
+  // Starting from the likeliest rules out nearly all the others by their floors.
+  likeliest = every_cut.min_by(cut => floors[cut]?.to_float() else 0.0) else panic("there are cuts")
+  var best = Trial { source_id, cut: likeliest }
+  var lowest = square_after(combination, best).top
+  for cut in 0..=100 {
+    if floors[cut] is some(floor) and floor.top.compare(lowest.mul_int(10_000)) > 0 { continue }
+    other = square_after(combination, Trial { source_id, cut }).top
+    order = other.compare(lowest)
+    if order < 0 or (order == 0 and cut < best.cut) { (best.cut, lowest) = (cut, other) }
+  }
+
+  best
+}
+
 // `reaches` has the least whole percent that's enough. If none is, a cut between two of them may
-// still be.
+// still be, but that's only looked for with a fixed k.
 pub type Outlook = reaches(cut: Cut) | reaches_between(best: Trial) | out_of_reach(best: Trial)
 
 pub spec fn is_outlook_of(
@@ -380,8 +452,11 @@ pub spec fn is_outlook_of(
       // Nobody is told to give up on a source while some smaller size would do better.
       (every cut in 0..=100 { misses(combination, Trial { source_id, cut }, target) })
         and best.source_id == source_id
-        and is_best(combination, best, 100)
-        and is_best(combination, best, steps_in(combination, source_id))
+        and match combination.method {
+          :fixed => is_best(combination, best, 100)
+            and is_best(combination, best, steps_in(combination, source_id))
+          :worked_out => is_best_percent(combination, best)
+        }
         and misses(combination, best, target) == (outlook is :out_of_reach(_))
     }
   }
@@ -392,21 +467,27 @@ pub fn outlook(combination: Combination, source_id: Int, target: Decibels) -> Ou
   claim is_outlook_of(result, combination, source_id, target)
 
   lever = lever_of(combination, source_id)
-  slack = Integer.from_int(combination.lines.size + combination.links.size).mul_int(10_000)
-  proof improve_proof.estimates_are_close(combination, source_id, lever, 100)
   for cut in 0..=100 {
     invariant every less in 0..cut { misses(combination, Trial { source_id, cut: less }, target) }
 
     // The estimate only rules a cut out. Whether one reaches the target is decided exactly.
-    least = lever.total(cut).sub(slack)
-    if least.sign() >= 0 and not rounding.is_within(lever.expand(least), target) {
-      proof improve_proof.ruled_out(combination, Trial { source_id, cut }, least.value(), target)
+    if lever.least(combination, cut) is some(least) and not rounding.is_within(least, target) {
+      proof improve_proof.ruled_out(
+        combination,
+        Trial { source_id, cut },
+        least.top.value(),
+        target,
+      )
     } else if rounding.is_within(square_after(combination, Trial { source_id, cut }), target) {
       return :reaches(cut)
     }
   }
 
-  best = best_cut(combination, source_id)
+  best = match combination.method {
+    :fixed => best_cut(combination, source_id)
+    :worked_out => best_percent(combination, source_id)
+  }
+
   if figure_after(combination, best) > target {
     :out_of_reach(best)
   } else {

@@ -4,7 +4,7 @@ import ./combine { Combination, Line, Link, in_effect }
 import ./fraction { Ratio }
 import ./gum
 import ./improve {
-  Cut, Lever, Trial, estimate, is_best, is_lever_of, line_after, link_after, misses, total_after,
+  Cut, Lever, Trial, estimate, is_best, is_lever_of, line_after, link_after, misses, result_after, total_after,
 }
 import ./rounding { Decibels, exceeds }
 import ./term { grains }
@@ -158,12 +158,10 @@ proof fn estimate_is_close(combination: Combination, lever: Lever, trial: Trial)
   )
 }
 
-// If even a total that's too low misses the target, so does the true one.
+// If even a result that's too low misses the target, so does the true one.
 pub proof fn ruled_out(combination: Combination, trial: Trial, least: Int, target: Decibels) {
-  spec k = combination.coverage.units
-
-  require least <= 10_000 * total_after(combination, trial)
-  require exceeds(Ratio { top: least * k * k, bottom: grains() * 10_000 * 10_000 }, target)
+  require least <= 10_000 * result_after(combination, trial)
+  require exceeds(Ratio { top: least, bottom: grains() * 10_000 * 10_000 }, target)
 
   claim misses(combination, trial, target)
 }

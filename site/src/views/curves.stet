@@ -1,6 +1,7 @@
 // How the uncertainty falls as each source is cut. A flat curve is a source that isn't worth it.
 import ../advice { Prospect }
-import ../rules/improve { Cut, Lever }
+import ../rules/combine { Combination }
+import ../rules/improve { Cut, Lever, every_cut }
 import ../state
 import ../trial
 import ../wording
@@ -20,9 +21,14 @@ fn Scale.y_of(self, decibels: F64) -> F64 {
   (height - margin - (height - 2.0 * margin) * part).round_to(1)
 }
 
-fn unrounded(lever: Lever, cut: Cut) -> F64 { lever.square(cut).to_float().sqrt() / 1e6 }
+fn unrounded(combination: Combination, lever: Lever, cut: Cut) -> F64 {
+  lever.square(combination, cut).to_float().sqrt() / 1e6
+}
 
-const cuts_drawn = List<Cut>.filled_by(26, i => i * 4)
+// With a fixed k a curve is smooth. With 95% it may jump at any percent.
+fn cuts_drawn(combination: Combination) -> List<Cut> {
+  every_cut.filter(cut => combination.method == :worked_out or cut % 4 == 0)
+}
 
 fn scale_for(curves: [List<F64>], target: F64) -> Scale {
   var scale = Scale { low: target, high: target }
@@ -35,15 +41,16 @@ fn scale_for(curves: [List<F64>], target: F64) -> Scale {
   scale
 }
 
-fn points(curve: [F64], scale: Scale) -> Text {
+fn points(cuts: [Cut], curve: [F64], scale: Scale) -> Text {
   List
-    .filled_by(curve.size, i => "{x_of(cuts_drawn[i]).to_fixed(1)},{scale.y_of(curve[i])}")
+    .filled_by(curve.size, i => "{x_of(cuts[i]).to_fixed(1)},{scale.y_of(curve[i])}")
     .join(" ")
 }
 
 pub view Curves(chosen: Prospect) {
   live target = F64(state.budget.target)
-  live curves = trial.prospects.map(it => cuts_drawn.map(cut => unrounded(it.lever, cut)))
+  live cuts = cuts_drawn(state.current)
+  live curves = trial.prospects.map(it => @cuts.map(cut => unrounded(state.current, it.lever, cut)))
   live scale = scale_for(@curves, @target)
   live target_y = @scale.y_of(@target)
 
@@ -60,7 +67,7 @@ pub view Curves(chosen: Prospect) {
       <polyline
         class="tone-{tone_of(prospect.id())}"
         class.chosen={prospect.id() == chosen.id()}
-        points={points(@curves[i], @scale)}
+        points={points(@cuts, @curves[i], @scale)}
       />
     }
     <text
@@ -72,7 +79,7 @@ pub view Curves(chosen: Prospect) {
     <circle
       class="tone-{tone_of(chosen.id())}"
       cx={x_of(trial.cut)}
-      cy={@scale.y_of(unrounded(chosen.lever, trial.cut))}
+      cy={@scale.y_of(unrounded(state.current, chosen.lever, trial.cut))}
       r="5.5"
     />
   </svg>
