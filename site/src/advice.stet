@@ -85,6 +85,9 @@ pub fn Prospect.verdict(self, combination: Combination) -> Text {
     :reaches_between(best) => {
       "No whole-percent cut in {name} reaches the target, since it partly cancels another source, but one of about {best.percent()}% does. Aim for {@aim(combination, best)}."
     }
+    :out_of_reach(best) if combination.method == :worked_out => {
+      "No whole-percent cut in {name} reaches the target. {@best_with_95(best.percent())}"
+    }
     :out_of_reach(best) => match best.percent() {
       0 => "{cannot} No cut lowers the total at all."
       100 => "{cannot} Even without it, the result is {@suggested_figure()}."
@@ -93,6 +96,22 @@ pub fn Prospect.verdict(self, combination: Combination) -> Text {
       }
     }
   }
+}
+
+// If the next percent would lower the total and still does no better, k must be what rises.
+fn Prospect.best_with_95(self, cut: Cut) -> Text {
+  if cut == 0 { return "None lowers the result at all." }
+  if cut == 100 {
+    return "Even without it, the result is {@suggested_figure()}."
+  }
+
+  reason = if @lever.falls_after(cut) {
+    "a larger cut raises k"
+  } else {
+    "it partly cancels another source"
+  }
+
+  "The best is {@suggested_figure()}, at a cut of {cut}%, since {reason}."
 }
 
 // What a cut means in the laboratory, with the figure that that would give if it's above the cut's.

@@ -1,8 +1,8 @@
 import ./forms/source_form { BandForm }
 import ./rules/budget { Coverage }
 import ./rules/correlation { Coefficient, Correlation }
-import ./rules/samples { budget_of, doubt, pair, scatter }
-import ./rules/source { Band, Distribution, Magnitude, Quantity, Reading, Source, Spread }
+import ./rules/samples { at_95, budget_of, doubt, estimated, pair, scatter }
+import ./rules/source { Band, Degrees, Distribution, Magnitude, Quantity, Reading, Source, Spread }
 
 // The prospect of source 1.
 fn prospect_of(budget: Budget) -> Prospect {
@@ -73,6 +73,21 @@ fn readings_with(half: Int, count: Int) -> Text {
   halves.map(it => "{Quantity.units(it * half)}").join(" ")
 }
 
+// Types the advice into the form. Returns false if it asks for more readings than the form takes.
+fn follow(edit form: BandForm, said: Str, half: Int) -> Bool {
+  match said.words().list() {
+    ["no", ..] => form.readings = "7 7"
+    ["about", number, ..] => {
+      asked = number.replace(",", "").to_int() else panic("{number} isn't a number")
+      if asked > 1_000 { return false }
+      form.readings = readings_with(half, asked)
+    }
+    words => form.size = words[0]
+  }
+
+  true
+}
+
 type Few = Int where 3 <= it <= 10
 
 test "the form takes the advice, and following it gives the cut's figure or else the one beside it" (
@@ -99,17 +114,7 @@ test "the form takes the advice, and following it gives the cut's figure or else
   before = budget_of([entered(form), second], [pair(1, 2, r)], coverage)
   of_cut = improve.figure_after(combine.combine(before, 1_000), Trial { source_id: 1, cut })
   said = what_it_takes(before, cut)
-  match said.words().list() {
-    ["no", ..] => form.readings = "7 7"
-    ["about", number, ..] => {
-      // Advice may ask for more readings than the form takes.
-      asked = number.replace(",", "").to_int() else panic("{number} isn't a number")
-      if asked > 1_000 { return }
-      form.readings = readings_with(size, asked)
-    }
-    words => form.size = words[0]
-  }
-
+  if not follow(edit form, said, size) { return }
   after = budget_of([entered(form), second], [pair(1, 2, r)], coverage)
   figure = combine.combine(after, 1_000).reported()
   expect (said.cut_text(" would give ±").1 else "")
@@ -119,4 +124,58 @@ test "the form takes the advice, and following it gives the cut's figure or else
 fn entered(form: BandForm) -> Source {
   band = Band { from: 20, to: 20_000, spread: form.read_spread() }
   Source { ..doubt(1, 0, sensitivity: 1_000), bands: [band] }
+}
+
+test "with 95%, following the advice gives the cut's figure or else the one beside it" (
+  size: u8,
+  other: u8,
+  distribution: Distribution?,
+  degrees: Degrees?,
+  count: Few,
+  few: Few,
+  cut: Cut,
+) {
+  if cut == 0 { return }
+  var form = BandForm {
+    row: 0,
+    from: "20",
+    to: "20k",
+    distribution,
+    size: "{Quantity.units(size)}",
+    degrees: degrees.map(it => "{it}") else "",
+    readings: readings_with(size, count),
+  }
+
+  second = estimated(2, Quantity.units(Int(other) * 300), few - 2)
+  before = at_95([entered(form), second])
+  of_cut = improve.figure_after(combine.combine(before, 1_000), Trial { source_id: 1, cut })
+  said = what_it_takes(before, cut)
+  if not follow(edit form, said, size) { return }
+  figure = combine.combine(at_95([entered(form), second]), 1_000).reported()
+  expect (said.cut_text(" would give ±").1 else "")
+    == if figure > of_cut { wording.decibels(figure) } else { "" }
+}
+
+test "with 95%, what's aimed for may raise k past the cut's, and then has its own figure" {
+  // The cut gives 2.5 degrees and 0.060 dB. Three readings give 1.9 degrees, so k is 13.97.
+  expect what_it_takes(at_95([scatter(1, [0, 0.016]), estimated(2, 0.0105, 1)]), 1)
+    == "about 3 readings instead of 2, though that many would give ±0.18 dB"
+
+  // Halved, the two are equal and have exactly 4 degrees. Rounded down, there are 2.
+  size = at_95([doubt(1, 0.000003, sensitivity: 1_000), estimated(2, 0.0015, 1)])
+  expect what_it_takes(size, 50)
+    == "±0.000001 dB instead of ±0.000003 dB, though that size would give ±0.0082 dB"
+}
+
+test "with 95%, a source is only said to cancel another if it does" {
+  none_does = "No whole-percent cut in Source 1 reaches the target."
+  expect verdict(at_95([doubt(1, 0.3), doubt(2, 0.2)], [pair(1, 2, -0.8)]))
+    == "{none_does} The best is 0.25 dB, at a cut of 47%, since it partly cancels another source."
+
+  expect verdict(at_95([doubt(1, 0.155), estimated(2, 0.1, 1)]))
+    .ends_with("since a larger cut raises k.")
+  expect verdict(at_95([doubt(1, 0.1), estimated(2, 0.1, 1)]))
+    == "{none_does} None lowers the result at all."
+  expect verdict(at_95([doubt(1, 0.1), doubt(2, 0.1)]))
+    == "{none_does} Even without it, the result is 0.20 dB."
 }

@@ -2,8 +2,8 @@ import json
 import test_tabs { BrowserTab, css, open_tab }
 import ./helpers { choose, figures, open_with, style, try_source }
 import ./rules/budget { Sheet, Target }
-import ./rules/samples { doubt, pair, scatter, sheet_of }
-import ./rules/source { Magnitude }
+import ./rules/samples { at_95, doubt, drift, pair, reference, scatter, sheet_of, three_readings }
+import ./rules/source { Band, Magnitude, Source }
 
 with test_tabs
 
@@ -221,4 +221,64 @@ test "the ranking has a tick for a source that can reach the target, and a cross
   // Where the target is met already, there's nothing to reach.
   choose(tab, "1k")
   expect marked_with(tab, tick) == [] and marked_with(tab, cross) == []
+}
+
+test "with 95%, more readings lower k too, and entering them does no worse than was said" {
+  tab = open_with(Sheet { ..at_95([reference(), three_readings()]), target: 0.06 })
+  expect figures(tab) == ["0.12"]
+  expect tab.texts(css(".choice")) == ["Scatter Cut by 14%", "Reference 0.11 dB at best"]
+  try_source(tab, "Scatter")
+  expect tab.texts(css(".readout")) == ["Cut by 14% about 5 readings instead of 3 ±0.057 dB"]
+  tab.type("Cut, in percent", "13")
+  expect tab.texts(css(".readout")) == ["Cut by 13% about 4 readings instead of 3 ±0.065 dB"]
+  tab.click("Edit Scatter")
+  tab.type(css("textarea"), "−26.02 −26.02 −26.06 −26.10 −26.10")
+  tab.click("Save")
+  expect tab.texts(css(".expanded")) == ["Expanded uncertainty, k = 2.52, rounded up ±0.052 dB"]
+}
+
+test "with 95%, a cut that raises the figure is shown as it is, and isn't called canceling" {
+  tab = open_with(Sheet { ..at_95([drift(), three_readings()]), target: 0.07 })
+  expect tab.texts(css(".choice")) == ["Scatter Cut by 8%", "Drift 0.077 dB at best"]
+  try_source(tab, "Scatter")
+  expect tab.texts(css(".readout")) == ["Cut by 8% about 4 readings instead of 3 ±0.070 dB"]
+  try_source(tab, "Drift")
+  expect tab.value("Cut, in percent") == "14"
+  expect tab.texts(css(".verdict")) == [
+    "No whole-percent cut in Drift reaches the target. The best is 0.077 dB, at a cut of 14%, since a larger cut raises k.",
+  ]
+  for (cut, figure) in [("50", "0.086"), ("100", "0.11")] {
+    tab.type("Cut, in percent", cut)
+    expect tab.texts(css("output")) == ["±{figure} dB"] and figures(tab) == [figure]
+    expect tab.texts(css(".expanded dd")) == ["±0.078 dB"]
+  }
+
+  // The axis runs from 0.0462 dB to the peak of 0.1156 dB at 53%, where k becomes 4.53. The curve
+  // then falls to 0.1046 dB.
+  curve =
+    (tab.attribute(css("polyline.chosen"), "points") else "").words().list().map(it => Text(it))
+  expect curve.size == 101 and curve[53] == "211.4,10" and curve[100] == "390.0,25.8"
+  expect tab.attribute(css("circle"), "cy") == "25.8"
+}
+
+test "with 95%, the page only says that no whole-percent cut reaches the target" {
+  tab = open_with(at_95([doubt(1, 0.06), doubt(2, 0.08)]))
+  expect tab.texts(css(".none-reach"))
+    == ["No whole-percent cut in a single source reaches the target at 1 kHz."]
+}
+
+test "with 95%, each bar's cut has the degrees of that frequency's own range" {
+  // Halved, two readings become 8 and four become 16, so k is 2.43 and 2.19 for 0.05 dB.
+  bands: List<Band> = [
+    Band { from: 20, to: 4_999, spread: :readings([0, 0.2]) },
+    Band { from: 5_000, to: 20_000, spread: :readings([0, 0, 0, 0.4]) },
+  ]
+  tab = open_with(Sheet {
+    ..at_95([Source { ..doubt(1, 0), bands }]),
+    frequencies: [1_000, 10_000],
+  })
+
+  expect figures(tab) == ["1.4", "0.34"]
+  tab.type("Cut, in percent", "50")
+  expect figures(tab) == ["0.13", "0.11"]
 }

@@ -299,6 +299,16 @@ fn Lever.total(self, cut: Cut) -> Integer {
   @own.mul_int(kept * kept).add(@shared.mul_int(kept * 100)).add(@rest.mul_int(10_000))
 }
 
+// Whether one more percent lowers the total. If it doesn't, the source cancels part of the others,
+// or else has no effect.
+pub fn Lever.falls_after(self, cut: Cut) -> Bool {
+  require cut < 100
+  claim result == (estimate(self, 99 - cut, 100) < estimate(self, 100 - cut, 100))
+  claim result or @shared.value() < 0 or @own.value() <= 0
+
+  @total(cut + 1).compare(@total(cut)) < 0
+}
+
 // The k after a cut, if that left `total`, which is in an estimate's units.
 fn Lever.coverage(self, combination: Combination, cut: Cut, total: Integer) -> Hundredths {
   spec scaling = Trial { source_id: @source_id, cut }.scaling()

@@ -15,7 +15,11 @@ pub view WhatIf() {
     <h2>"What's worth reducing"</h2>
     if trial.prospects.all(it => it.needed_cut() is none) {
       <p class="alert warning none-reach">
-        "No single source can reach the target at {wording.hertz(state.current.frequency)}."
+        match state.current.method {
+          :fixed => "No single source can reach the target"
+          :worked_out => "No whole-percent cut in a single source reaches the target"
+        }
+        " at {wording.hertz(state.current.frequency)}."
       </p>
     }
     <p class="verdict" class.out-of-reach={prospect.needed_cut() is none} role="status">
