@@ -1,5 +1,5 @@
 #!/usr/bin/env python3
-"""Checks that nothing in the printed report covers anything else.
+"""Checks that nothing in the printed report covers anything else, or is too wide for a sheet.
 
 A page test can't split a page into sheets. So this gives the built site its print styles in
 Chromium, and lays it out in columns the size of a sheet, which are split in the same way.
@@ -20,7 +20,8 @@ A4, LETTER, A4_LANDSCAPE = (718, 1046), (740, 980), (1046, 718)
 # The numbers of sources and of frequencies. Some make the tables too long for a sheet, and some
 # the summary.
 SIZES = [(9, 12), (30, 2), (43, 2), (46, 2), (60, 1), (1, 31), (1, 60)]
-CASES = [(*size, paper) for size in SIZES for paper in (A4, LETTER, A4_LANDSCAPE)]
+METHODS, PAPERS = ("fixed", "worked_out"), (A4, LETTER, A4_LANDSCAPE)
+CASES = [(*size, method, paper) for size in SIZES for method in METHODS for paper in PAPERS]
 
 SHOW_REPORT = """async height => {
   const found = async find => {
@@ -37,18 +38,36 @@ SHOW_REPORT = """async height => {
     .flatMap(line => [...line.getClientRects()].map(box => ({...box.toJSON(), text: line.innerText})))
 }"""
 
+CUT_OFF = """[...document.querySelectorAll(".panel table")]
+  .filter(table => table.getBoundingClientRect().right > innerWidth + 1)
+  .map(table => table.closest(".panel").querySelector("h2").innerText)"""
 
-def budget(sources, frequencies):
+
+def budget(sources, frequencies, method):
     spread = {"stated": {"size": 0.01, "distribution": "normal"}}
     bands = [{"from": 1, "to": 100, "spread": spread}]
     return {
-        "title": "Test", "coverage": 2, "target": 0.1, "correlations": [],
+        "title": "Test", "method": method, "coverage": 2, "target": 0.1, "correlations": [],
         "frequencies": list(range(1, frequencies + 1)),
         "sources": [
             {"id": id, "name": f"Source {id}", "unit": "dB", "sensitivity": 1, "bands": bands}
             for id in range(sources)
         ],
     }
+
+
+def wide_budget(method):
+    """Has long entries in every column of a table, and of the summary."""
+    def source(id, name, unit, sensitivity, to, spread):
+        bands = [{"from": 1, "to": to, "spread": spread}]
+        return {"id": id, "name": name, "unit": unit, "sensitivity": sensitivity, "bands": bands}
+
+    stated = {"stated": {"size": 0.012345, "distribution": "normal_k2", "degrees": 1000}}
+    return {**budget(0, 0, method), "frequencies": [31.5, 12500], "sources": [
+        source(1, "Calibration of the reference microphone", "dB", 1, 20000, stated),
+        source(2, "Static pressure in the coupler", "kPa", -0.0075, 100, stated),
+        source(3, "Repeatability", "dB", 1, 100, {"readings": [0, 0.001] * 50}),
+    ]}
 
 
 class Browser:
@@ -86,13 +105,24 @@ class QuietHandler(http.server.SimpleHTTPRequestHandler):
         pass
 
 
-def overlaps(browser, url, sources, frequencies, paper):
+def show_report(browser, url, saved, paper):
     width, height = paper
     browser.call("Emulation.setDeviceMetricsOverride", width=width, height=height,
                  deviceScaleFactor=1, mobile=False)
-    browser.run(f"localStorage.budget = {json.dumps(json.dumps(budget(sources, frequencies)))}")
+    browser.run(f"localStorage.budget = {json.dumps(json.dumps(saved))}")
     browser.call("Page.navigate", url=url)
-    lines = browser.run(f"({SHOW_REPORT})({height})")
+    return browser.run(f"({SHOW_REPORT})({height})")
+
+
+def cut_off(browser, url, method, paper):
+    # A sheet that's long enough for the whole report keeps it in one column.
+    lines = show_report(browser, url, wide_budget(method), (paper[0], 5000))
+    assert any("Effective degrees" in line["text"] for line in lines) == (method == "worked_out")
+    return browser.run(CUT_OFF)
+
+
+def overlaps(browser, url, sources, frequencies, method, paper):
+    lines = show_report(browser, url, budget(sources, frequencies, method), paper)
     assert sum(line["height"] > 0 for line in lines) >= (sources + 4) * frequencies
     return [
         (above["text"], below["text"])
@@ -114,12 +144,18 @@ def main():
             browser.call("Emulation.setEmulatedMedia", media="print")
             browser.call("Page.navigate", url=url)
             faults = [(case, pair) for case in CASES for pair in overlaps(browser, url, *case)]
+            too_wide = [
+                (method, paper, title) for method in METHODS for paper in PAPERS
+                for title in cut_off(browser, url, method, paper)
+            ]
         finally:
             browser.process.stdin.close()
             browser.process.wait(30)
     for case, (above, below) in faults:
         print(f"{case}: {' '.join(above.split())!r} overlaps {' '.join(below.split())!r}")
-    sys.exit(1 if faults else 0)
+    for method, paper, title in too_wide:
+        print(f"{method}, {paper}: the table under {title!r} is cut off")
+    sys.exit(1 if faults or too_wide else 0)
 
 
 main()

@@ -1,9 +1,10 @@
 // The example's figures in the page tests were worked out separately, from the GUM's formulas.
 import test_tabs { css, open_tab }
+import ./example
 import ./helpers { budget_rows, choose, figures, open_with, style }
 import ./rules/budget { Sheet, max_frequencies, max_sources }
-import ./rules/source { Frequency, Hertz }
-import ./rules/samples { doubt, pair, sheet_of }
+import ./rules/source { Band, Frequency, Hertz, Source }
+import ./rules/samples { at_95, band, doubt, pair, sheet_of, three_readings }
 
 with test_tabs
 
@@ -81,10 +82,15 @@ test "a long budget is shown whole" {
 }
 
 test "nothing is too wide for a phone" {
-  tab = open_tab("/")
+  tab = open_with(Sheet { ..example.half_inch(), method: each(:fixed, :worked_out) })
   tab.resize(360, 740)
   expect not tab.overflows_horizontally(css("html"))
-  for editor in ["Edit Repeated readings", "Edit correlations", "Target and frequencies"] {
+  for editor in [
+    "Edit Repeated readings",
+    "Edit Temperature",
+    "Edit correlations",
+    "Target and frequencies",
+  ] {
     tab.click(editor)
     expect not tab.overflows_horizontally(css("dialog"))
     tab.click("Cancel")
@@ -114,4 +120,14 @@ test "the largest budget can be worked on" {
   expect tab.is_visible("No single source can reach the target at 1 kHz.")
   tab.click("Remove Source 30")
   expect tab.texts(css(".totals dd")) == ["0.1078 dB", "±0.22 dB"]
+}
+
+test "with 95%, the worst frequency is the one with the largest figure, whatever its u" {
+  bands: List<Band> = [band(20, 4_999, 0.03), Band { ..three_readings().bands[0], from: 5_000 }]
+  tab = open_with(Sheet {
+    ..at_95([Source { ..doubt(1, 0), bands }]),
+    frequencies: [1_000, 10_000],
+  })
+
+  expect figures(tab) == ["0.060", "0.11"] and tab.is_visible("Budget at 10 kHz")
 }

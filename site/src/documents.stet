@@ -35,48 +35,62 @@ pub fn file_name(title: Str, extension: Str) -> Text {
   "{if words.is_empty() { "budget" } else { words.join(" ") }}.{extension}"
 }
 
+const headings: List<Text> = [
+  "Frequency (Hz)", "Line", "Size", "Distribution", "Divisor", "Sensitivity", "Uncertainty (dB)",
+  "Share", "Degrees of freedom",
+]
+
 // Every frequency's table, one after another. Decimal commas go with semicolons between the cells.
 pub fn write_tables(budget: Budget, combinations: [Combination], mark: Mark) -> Text {
   var writer = csv.Writer.for_people(if mark == :comma { ';' } else { ',' })
-  writer.write_row([
-    "Frequency (Hz)", "Line", "Size", "Distribution", "Divisor", "Sensitivity", "Uncertainty (dB)",
-    "Share",
-  ])
+
+  // The last column is left out if k is fixed.
+  width = if budget.method == :fixed { 8 } else { 9 }
+  writer.write_row(headings[..width])
   for combination in combinations {
     hertz = mark.apply(wording.plain(combination.frequency))
     for row in rows.rows_of(combination, mark: mark) {
       standard = row.deviation.map(it => mark.apply("{it}")) else ""
       share = row.share.map(it => mark.apply(as_typed(wording.percent(it)))) else ""
-      writer.write_row([
-        hertz,
-        row.name,
-        row.size,
-        row.distribution,
-        row.divisor,
-        row.sensitivity,
-        standard,
-        share,
-      ])
+      writer.write_row(
+        [
+          hertz,
+          row.name,
+          row.size,
+          row.distribution,
+          row.divisor,
+          row.sensitivity,
+          standard,
+          share,
+          row.degrees,
+        ][..width]
+      )
     }
 
     for name in rows.left_out(budget, combination) {
-      writer.write_row([hertz, name, "", "Not counted", "", "", "", ""])
+      writer.write_row([hertz, name, "", "Not counted", "", "", "", "", ""][..width])
     }
 
     if combination.lines.is_empty() { continue }
     combined = mark.apply("{combination.standard()}")
+    degrees = wording.degrees(combination.degrees())
     expanded = mark.apply(figure_text(combination.reported()))
-    writer.write_row([hertz, "Combined standard uncertainty", "", "", "", "", combined, ""])
-    writer.write_row([
-      hertz,
-      "Expanded uncertainty, k = {mark.apply(wording.plain(combination.coverage))}",
-      "",
-      "",
-      "",
-      "",
-      expanded,
-      "",
-    ])
+    writer.write_row(
+      [hertz, "Combined standard uncertainty", "", "", "", "", combined, "", degrees][..width]
+    )
+    writer.write_row(
+      [
+        hertz,
+        "Expanded uncertainty, k = {mark.apply(wording.plain(combination.coverage))}",
+        "",
+        "",
+        "",
+        "",
+        expanded,
+        "",
+        "",
+      ][..width]
+    )
   }
 
   // Excel needs this mark to read the file as UTF-8.

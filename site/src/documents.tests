@@ -93,3 +93,28 @@ test "a file keeps the choice of 95%, and is refused if its degrees break a rule
     reason: "With 95%, Source 1 can't both have limited degrees of freedom and be correlated with Source 2, since the formula for k wouldn't hold.",
   }
 }
+
+test "with 95%, both spreadsheets end each row with its degrees, and name each frequency's k" {
+  treble = Source {
+    ..estimated(2, 0.01, 2),
+    bands: [Band { ..estimated(2, 0.01, 2).bands[0], from: 5_000 }],
+  }
+
+  sheet = at_95([doubt(1, 0.05), treble], [pair(1, 2, 0)])
+  budget = checked(Sheet { ..sheet, frequencies: [1_000, 10_000] })
+  usual = cells(budget, :point, ',')
+  expect usual.all(row => row.size == 9)
+  expect usual.map(row => "{row[1]}|{row[8]}") == [
+    "Line|Degrees of freedom",
+    "Source 1|∞",
+    "Source 2|",
+    "Combined standard uncertainty|∞",
+    "Expanded uncertainty, k = 2|",
+    "Source 1|∞",
+    "Source 2|2",
+    "Source 1 with Source 2|",
+    "Combined standard uncertainty|>1000",
+    "Expanded uncertainty, k = 2.01|",
+  ]
+  expect cells(budget, :comma, ';') == usual.map(row => row.map(cell => cell.replace(".", ",")))
+}

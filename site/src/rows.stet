@@ -17,6 +17,7 @@ pub data Row {
   divisor: Text = "",
   sensitivity: Text = "",
   deviation: TenThousandths? = none,
+  degrees: Text = "",
   share: F64?,
 }
 
@@ -38,6 +39,7 @@ fn line_row(line: Line, total: Integer, mark: Mark) -> Row {
     divisor: wording.divisor(spread),
     sensitivity: wording.sensitivity(source, mark),
     deviation: deviation(line.square),
+    degrees: wording.degrees(spread.degrees().map(it => Integer.from_int(it))),
     share: line.term.divide_to_float(total),
   }
 }

@@ -1,4 +1,5 @@
 // How numbers and sizes are written on the page.
+import big { Integer }
 import ./rules/fraction { Fraction }
 import ./rules/rounding { Decibels }
 import ./rules/source { Band, Hertz, Source, Spread }
@@ -73,6 +74,12 @@ pub fn divisor(spread: Spread) -> Text {
   }
 }
 
+// Degrees of freedom, of which none means unlimited.
+pub fn degrees(count: Integer?) -> Text {
+  limited = count else return "∞"
+  if limited.compare(Integer.from_int(1_000)) > 0 { ">1000" } else { "{limited}" }
+}
+
 pub fn sensitivity(source: Source, mark: Mark) -> Text {
   number = mark.apply(signed(source.sensitivity))
   if source.unit == "dB" { return number }
@@ -88,3 +95,4 @@ pub fn listed(names: [Text]) -> Text {
 expect hertz(31.5) == "31.5 Hz" and hertz(12_500) == "12.5 kHz" and hertz(10_000) == "10 kHz"
 expect short_hertz(100) == "100" and short_hertz(1_000) == "1k"
 expect listed(["A"]) == "A" and listed(["A", "B", "C"]) == "A, B and C"
+expect [1_000, 1_001].map(it => degrees(Integer.from_int(it))) == ["1000", ">1000"]

@@ -8,8 +8,8 @@ import ./gum
 import ./improve { Scaling }
 import ./source { Spread }
 
-// A stated size keeps its degrees. Readings have those of the least number that achieves the factor,
-// and if no scatter is left, their degrees don't matter.
+// A stated size keeps its degrees. Readings have those of the least number that achieves the
+// factor, and if no scatter is left, their degrees don't matter.
 pub spec fn degrees_after(spread: Spread, factor: Ratio) -> Int? {
   match spread {
     :stated(stated) => stated.degrees

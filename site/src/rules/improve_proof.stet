@@ -4,7 +4,8 @@ import ./combine { Combination, Line, Link, in_effect }
 import ./fraction { Ratio }
 import ./gum
 import ./improve {
-  Cut, Lever, Trial, estimate, is_best, is_lever_of, line_after, link_after, misses, result_after, total_after,
+  Cut, Lever, Trial, estimate, is_best, is_lever_of, line_after, link_after, misses, result_after,
+  total_after,
 }
 import ./rounding { Decibels, exceeds }
 import ./term { grains }

@@ -7,6 +7,10 @@ button.name:hover { text-decoration: underline; }
 .percent { min-width: 3.2em; }
 .left-out { margin: 0; font-size: 0.85rem; }
 
+/* The bars and the headings give way to the extra column. */
+.has-degrees .track { width: 1.25rem; }
+.has-degrees :global(:is(th, th button)) { white-space: normal; }
+
 .totals { display: grid; gap: 0.15rem; margin: 0; }
 .totals div { display: flex; justify-content: space-between; align-items: baseline; gap: 1rem; padding: 0.25rem 0.6rem; }
 .totals dt { color: inherit; font-size: inherit; }

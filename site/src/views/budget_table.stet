@@ -14,6 +14,7 @@ const columns = [
   column("divisor", "Divisor", sortable: false, cell_class: "wide-only"),
   column("sensitivity", "Sensitivity", sortable: false),
   column("deviation", "Std. dev. (dB)", numeric: true),
+  column("degrees", "Degrees", sortable: false, numeric: true),
   column("share", "Share", numeric: true, cell_class: "card-top"),
 ]
 
@@ -25,13 +26,13 @@ pub view BudgetTable(combination: Combination) {
   live table = data_table.table(
     rows.rows_of(combination),
     row => row.id,
-    columns,
+    columns.filter(it => combination.method == :worked_out or it.field != "degrees"),
     @query,
     on.query: @query = value,
   )
   live left_out = rows.left_out(state.budget, combination)
 
-  <div class="budget-table">
+  <div class="budget-table" class.has-degrees={combination.method == :worked_out}>
     if combination.lines.is_empty() {
       <p class="empty">
         "No source applies at {wording.hertz(combination.frequency)}, so there's nothing to report."
@@ -86,6 +87,12 @@ view Totals(combination: Combination) {
       <dt>"Combined standard uncertainty"</dt>
       <dd>"{combination.standard()} dB"</dd>
     </div>
+    if combination.method == :worked_out {
+      <div>
+        <dt>"Effective degrees of freedom"</dt>
+        <dd>{wording.degrees(combination.degrees())}</dd>
+      </div>
+    }
     <div class="expanded">
       <dt>"Expanded uncertainty, k = {wording.plain(combination.coverage)}, rounded up"</dt>
       <dd>"±{wording.decibels(combination.reported())}"</dd>

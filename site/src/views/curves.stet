@@ -42,9 +42,7 @@ fn scale_for(curves: [List<F64>], target: F64) -> Scale {
 }
 
 fn points(cuts: [Cut], curve: [F64], scale: Scale) -> Text {
-  List
-    .filled_by(curve.size, i => "{x_of(cuts[i]).to_fixed(1)},{scale.y_of(curve[i])}")
-    .join(" ")
+  List.filled_by(curve.size, i => "{x_of(cuts[i]).to_fixed(1)},{scale.y_of(curve[i])}").join(" ")
 }
 
 pub view Curves(chosen: Prospect) {

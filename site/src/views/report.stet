@@ -13,6 +13,8 @@ import ./budget_table { BudgetTable, all_rows }
 data Summary {
   frequency: Text,
   combined: Text = "–",
+  degrees: Text = "–",
+  coverage: Text = "–",
   expanded: Text = "–",
   standing: Text,
   is_over: Bool = false,
@@ -26,6 +28,8 @@ const columns = [
   column("frequency", "Frequency", sortable: false),
   column("largest", "Largest source", sortable: false),
   column("combined", "Combined (dB)", sortable: false, numeric: true),
+  column("degrees", "Effective degrees", sortable: false, numeric: true),
+  column("coverage", "k", sortable: false, numeric: true),
   column("expanded", "Expanded (dB)", sortable: false, numeric: true),
   column("standing", "Target", sortable: false, numeric: true),
   column("not_counted", "Not counted", sortable: false, cell_class: "wrap"),
@@ -41,6 +45,8 @@ fn summary_of(combination: Combination, budget: Budget) -> Summary {
   Summary {
     frequency,
     combined: "{combination.standard()}",
+    degrees: wording.degrees(combination.degrees()),
+    coverage: wording.plain(combination.coverage),
     expanded: "±{figure_text(figure)}",
     is_over,
     standing: if is_over { "Over" } else { "Within" },
@@ -51,16 +57,23 @@ fn summary_of(combination: Combination, budget: Budget) -> Summary {
 
 pub view Report() {
   live summaries = state.combinations.map(it => summary_of(it, state.budget))
-  live table = data_table.table(@summaries, it => it.frequency, columns, all_rows)
+  live is_fixed = state.budget.method == :fixed
+  live shown = columns.filter(it => not (@is_fixed and it.field is "degrees" | "coverage"))
+  live table = data_table.table(@summaries, it => it.frequency, @shown, all_rows)
 
-  <section class="panel overview">
+  <section class="panel overview" class.has-degrees={not @is_fixed}>
     <header>
       <h2>"Summary"</h2>
       <button class="print" on.click={Window.print()}><Icon name={icons.printer}/>"Print"</button>
     </header>
     <p class="muted">
       "The sources are combined by their squares, with a term for each correlation, as in the GUM (JCGM 100). "
-      "The expanded uncertainty has k = {wording.plain(state.budget.coverage)}, and is rounded upward to two significant digits. "
+      if @is_fixed {
+        "The expanded uncertainty has k = {wording.plain(state.budget.coverage)}, and is rounded upward to two significant digits. "
+      } else {
+        "At each frequency, k is Student's t for 95.45% at the effective degrees of freedom, which come from the Welch–Satterthwaite formula (Annex G). "
+        "The degrees are rounded down, k upward to two decimals, and the expanded uncertainty upward to two significant digits. "
+      }
       "The target is {wording.plain(state.budget.target)} dB."
     </p>
     <data_table.Table table={@table} label="Summary">

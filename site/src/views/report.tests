@@ -1,7 +1,9 @@
 import test_tabs { css, open_tab }
-import ../helpers { open_with, try_source }
+import ../example
+import ../helpers { figures, open_with, try_source }
 import ../rules/budget { Coverage, Sheet }
-import ../rules/samples { doubt, sheet_of }
+import ../rules/samples { at_95, doubt, pair, reference, sheet_of, three_readings }
+import ../rules/source { Band, Source }
 
 with test_tabs
 
@@ -62,4 +64,42 @@ test "each table names the sources that are left out at its own frequency" {
     == [low, low, low, middle, middle, middle, middle, at_4k, high, high, high, high].map(
       names => "Out of range here, and not counted: {names}."
     )
+}
+
+test "with 95%, the example has k = 2.01 everywhere, and only its figure at 4 kHz changes" {
+  tab = open_with(Sheet { ..example.half_inch(), method: :worked_out })
+  expect figures(tab).join(" ")
+    == "0.16 0.11 0.068 0.058 0.058 0.058 0.058 0.077 0.12 0.13 0.16 0.17"
+  expect tab.is_visible("Cutting Reference microphone by 50% reaches the target.")
+  tab.click("Report")
+  expect tab.texts(css(".overview td:nth-child(4)"))
+    == List<Text>.filled_by(12, i => if i == 8 { "849" } else { ">1000" })
+  expect tab.texts(css(".overview td:nth-child(5)")) == List<Text>.filled(12, "2.01")
+}
+
+test "with 95%, the report gives the degrees and each frequency's k, and never the fixed one" {
+  treble = Source { ..three_readings(), bands: [Band { ..three_readings().bands[0], from: 5_000 }] }
+  budget = at_95([reference(), treble], [pair(1, 2, 0)])
+  tab = open_with(Sheet { ..budget, coverage: 7.77, frequencies: [10, 1_000, 10_000] })
+  expect tab.has_text(css("hgroup p"), "with k worked out at each frequency.")
+  expect not tab.screen().contains("7.77")
+  tab.click("Report")
+  expect not tab.screen().contains("7.77")
+  expect tab.has_text(css(".overview p"), "At each frequency, k is Student's t for 95.45%")
+  expect tab.texts(css(".overview th"))[2..6]
+    == ["Combined (dB)", "Effective degrees", "k", "Expanded (dB)"]
+  expect tab.texts(css(".overview tbody tr")) == [
+    "10 Hz – – – – No sources Reference and Scatter",
+    "1 kHz Reference 0.0100 ∞ 2 ±0.020 Within Scatter",
+    "10 kHz Scatter 0.0252 2 4.53 ±0.12 Over",
+  ]
+  expect tab.texts(css(".sheet:last-child th"))[5..] == ["Std. dev. (dB)", "Degrees", "Share"]
+  expect tab.texts(css(".sheet:last-child :is(tbody tr, .totals div)")) == [
+    "Reference ±0.02 dB Normal, k = 2 2 1 0.0100 ∞ 15.8%",
+    "Scatter s = 0.040 dB Mean of 3 √3 1 0.0231 2 84.2%",
+    "Reference with Scatter r = 0 Correlation 0.0%",
+    "Combined standard uncertainty 0.0252 dB",
+    "Effective degrees of freedom 2",
+    "Expanded uncertainty, k = 4.53, rounded up ±0.12 dB",
+  ]
 }

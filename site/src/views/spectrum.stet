@@ -53,7 +53,10 @@ view Heading(headline: Str) {
       </p>
     } else {
       <p class="muted">
-        "Expanded uncertainty in dB, k = {wording.plain(state.budget.coverage)}. "
+        match state.budget.method {
+          :fixed => "Expanded uncertainty in dB, k = {wording.plain(state.budget.coverage)}. "
+          :worked_out => "Expanded uncertainty in dB, for 95%, with k worked out at each frequency. "
+        }
         "The colors show each source's share. Choose a bar to see its budget."
       </p>
     }
