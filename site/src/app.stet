@@ -7,7 +7,7 @@ import widgets/toasts
 import widgets/tooltips
 import ./rules/budget
 import ./state
-import ./views/budget_table { BudgetTable }
+import ./views/budget_table { BudgetTable, FewDegrees }
 import ./views/correlation_list { CorrelationList }
 import ./views/notices { Notices }
 import ./views/report { Report }
@@ -109,6 +109,7 @@ view Workbench() {
     <section class="panel budget">
       <h2>"Budget at {wording.hertz(state.current.frequency)}"</h2>
       <BudgetTable combination={state.current}/>
+      <FewDegrees combination={state.current}/>
     </section>
     <WhatIf/>
   </tabs.Panel>

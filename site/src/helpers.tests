@@ -40,3 +40,11 @@ pub fn open_text(tab: BrowserTab, text: Str) {
   tab.add_file("budget.json", "application/json", text.bytes)
   tab.type(css("input[type=file]"), "budget.json")
 }
+
+pub const with_95 = "95%, worked out at each frequency"
+
+pub fn choose_method(tab: BrowserTab, label: Str) {
+  tab.click("Target and frequencies")
+  tab.click(label)
+  tab.click("Save")
+}

@@ -1,5 +1,6 @@
 // How numbers and sizes are written on the page.
 import big { Integer }
+import ./rules/budget { Method }
 import ./rules/fraction { Fraction }
 import ./rules/rounding { Decibels }
 import ./rules/source { Band, Hertz, Source, Spread }
@@ -72,6 +73,11 @@ pub fn divisor(spread: Spread) -> Text {
     :stated(stated) => stated.distribution.divisor
     :readings(readings) => "√{readings.size}"
   }
+}
+
+pub table method(choice: Method) -> Str {
+  :fixed => "A fixed k"
+  :worked_out => "95%, worked out at each frequency"
 }
 
 // Degrees of freedom, of which none means unlimited.

@@ -1,13 +1,21 @@
 // The budget's title, target, coverage factor and frequencies, as they're being typed.
-import ../rules/budget { Coverage, Sheet, Target }
+import ../rules/budget { Coverage, Method, Sheet, Target }
 import ../rules/correlation { Hundredths }
 import ../rules/rounding { Decibels }
 import ../rules/source { Frequency }
 import ../wording
 import ./typed { Mistake }
 
-pub data SettingsForm { title: Text, target: Text, coverage: Text, frequencies: Text }
-pub data Settings { title: Text, target: Target, coverage: Coverage, frequencies: List<Frequency> }
+pub data SettingsForm {
+  title: Text,
+  target: Text,
+  method: Method,
+  coverage: Text,
+  frequencies: Text,
+}
+
+// With 95% there's no `coverage`, and the budget keeps the fixed k that it had.
+pub data Settings { title: Text, target: Target, coverage: Coverage?, frequencies: List<Frequency> }
 
 // The nominal frequencies of ISO 266.
 pub const octaves = "31.5 63 125 250 500 1k 2k 4k 8k 16k"
@@ -19,6 +27,7 @@ pub fn of(sheet: Sheet) -> SettingsForm {
   SettingsForm {
     title: sheet.title,
     target: wording.plain(sheet.target),
+    method: sheet.method,
     coverage: wording.plain(sheet.coverage),
     frequencies: sheet.frequencies.map(it => wording.short_hertz(it)).join(" "),
   }
@@ -31,9 +40,12 @@ pub fn SettingsForm.read(self) -> Settings {
   }
 
   target = Target.of(typed.number<Decibels>(@target) else fail wrong_target) else fail wrong_target
-  coverage = Coverage.of(typed.number<Hundredths>(@coverage) else fail wrong_coverage)
-    else fail wrong_coverage
+  coverage: Coverage? = if @method == :fixed { read_coverage(@coverage) } else { none }
   Settings { title, target, coverage, frequencies: read_frequencies(@frequencies) }
+}
+
+fn read_coverage(text: Str) -> Coverage {
+  Coverage.of(typed.number<Hundredths>(text) else fail wrong_coverage) else fail wrong_coverage
 }
 
 const wrong_target = Mistake {
@@ -64,8 +76,11 @@ fn read_frequencies(text: Str) -> List<Frequency> {
 }
 
 pub fn Settings.apply_to(self, edit sheet: Sheet) {
-  (sheet.title, sheet.target, sheet.coverage, sheet.frequencies) =
-    (@title, @target, @coverage, @frequencies)
+  (sheet.title, sheet.target, sheet.frequencies) = (@title, @target, @frequencies)
+  match @coverage {
+    some(k) => (sheet.method, sheet.coverage) = (:fixed, k)
+    none => sheet.method = :worked_out
+  }
 }
 
 expect read_frequencies("2 kHz, 250 Hz; 31,5 2000") == [31.5, 250, 2_000]

@@ -28,3 +28,12 @@ test "a no-break space may come before a frequency's unit, but doesn't split its
   expect read_frequencies("31,5\u{a0}Hz 1\u{a0}kHz") == [31.5, 1_000]
   expect read_frequencies("250 12\u{a0}500") fails Mistake { .. }
 }
+
+test "choosing 95% keeps the fixed k, whatever is in its hidden field" (coverage: Coverage) {
+  var sheet = Sheet { ..sheet_of([]), coverage }
+  SettingsForm { ..of(sheet), method: :worked_out, coverage: each("3", "two") }.read()
+    .apply_to(edit sheet)
+  expect sheet == Sheet { ..sheet_of([]), coverage, method: :worked_out }
+  SettingsForm { ..of(sheet), method: :fixed }.read().apply_to(edit sheet)
+  expect sheet == Sheet { ..sheet_of([]), coverage }
+}

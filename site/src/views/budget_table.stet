@@ -1,6 +1,7 @@
 // The itemized table for one frequency, and its totals.
 import extra/data_table { column }
 import ../rows { Row }
+import ../rules/budget
 import ../rules/combine { Combination }
 import ../state
 import ../wording
@@ -98,4 +99,17 @@ view Totals(combination: Combination) {
       <dd>"±{wording.decibels(combination.reported())}"</dd>
     </div>
   </dl>
+}
+
+// With a fixed k, this points out a total that rests on few readings.
+pub view FewDegrees(combination: Combination) {
+  if combination.method == :fixed
+      and combination.degrees()?.to_int() is some(degrees)
+      and degrees < 10
+      and budget.flaw_in_degrees(state.budget) is none {
+    <p class="alert few-degrees">
+      "This total has only {degrees.with_noun("effective degree", "effective degrees")} of freedom, so a fixed k may cover less than you expect. "
+      "Consider “{wording.method(:worked_out)}”, under Target and frequencies."
+    </p>
+  }
 }

@@ -1,8 +1,9 @@
 // Edits what applies to the whole budget.
 import ../forms/settings_form
 import ../forms/typed { Mistake }
-import ../rules/budget { Sheet }
+import ../rules/budget { Method, Sheet }
 import ../state
+import ../wording
 import ./form_dialog { FormDialog, explain, point_out }
 
 pub view SettingsDialog(on.close) {
@@ -22,7 +23,13 @@ pub view SettingsDialog(on.close) {
     }
 
     state.change(seen, it => settings.apply_to(edit it)) catch refused {
-      @mistake = point_out(explain(refused, field: "frequency-list"))
+      field = if refused is :flawed(:limited_and_linked(_, _)) {
+        "method-worked_out"
+      } else {
+        "frequency-list"
+      }
+
+      @mistake = point_out(explain(refused, field: field))
       return
     }
 
@@ -39,12 +46,33 @@ pub view SettingsDialog(on.close) {
     <label>
       "Target (± dB)" <input id="target" inputmode="decimal" autofocus value={edit @entry.target}/>
     </label>
-    <label>
-      "Coverage factor k" <input id="coverage" inputmode="decimal" value={edit @entry.coverage}/>
-    </label>
-    <p class="hint">
-      "A factor of 2 usually covers about 95%. It takes a larger one if the scatter in just a few readings is most of the total."
-    </p>
+    <fieldset>
+      <legend>"Coverage"</legend>
+      for method in Method.all {
+        <label>
+          <input
+            type="radio"
+            id="method-{method.name}"
+            name="method"
+            checked={@entry.method == method}
+            on.change={@entry.method = method}
+          />
+          {wording.method(method)}
+        </label>
+      }
+    </fieldset>
+    if @entry.method == :fixed {
+      <label>
+        "Coverage factor k" <input id="coverage" inputmode="decimal" value={edit @entry.coverage}/>
+      </label>
+      <p class="hint">
+        "A factor of 2 usually covers about 95%. It takes a larger one if the scatter in just a few readings is most of the total."
+      </p>
+    } else {
+      <p class="hint">
+        "Each frequency's k is Student's t at its effective degrees of freedom, as in the GUM's Annex G."
+      </p>
+    }
     <label>
       "Frequencies (Hz), with spaces between"
       <textarea id="frequency-list" value={edit @entry.frequencies}></textarea>
