@@ -76,7 +76,7 @@ pub fn divisor(spread: Spread) -> Text {
 }
 
 pub table method(choice: Method) -> Str {
-  :fixed => "A fixed k"
+  :fixed      => "A fixed k"
   :worked_out => "95%, worked out at each frequency"
 }
 

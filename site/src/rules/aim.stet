@@ -1,6 +1,7 @@
 // What a cut means in the laboratory. That has to be rounded, so it may not give the cut's figure.
 import ./budget { Budget }
 import ./combine { Combination }
+import ./cut_coverage { degrees_after }
 import ./fraction { Fraction, square_of }
 import ./gum
 import ./improve { Scaling, Trial }
@@ -71,6 +72,15 @@ proof fn the_factor_is_exact(spread: Spread, entered: Spread, trial: Trial) {
   }
 }
 
+// What's entered has the degrees that the aim's figure was worked out with.
+proof fn the_degrees_are_exact(spread: Spread, entered: Spread, trial: Trial) {
+  claim if aim_for(spread, trial) returns aim
+      and achieves(entered, spread, aim)
+      and aim.factor() returns factor {
+    factor.top.value() == 0 or gum.degrees(entered) == degrees_after(spread, factor.ratio())
+  }
+}
+
 spec fn has_spread(source: Source, frequency: Hertz, spread: Spread) -> Bool {
   gum.band_at(source, frequency) is some(band) and identical(band.spread, spread)
 }
@@ -85,7 +95,8 @@ pub proof fn an_aim_gives_its_figure(
   entered: Spread,
   trial: Trial,
 ) {
-  require after.coverage == before.coverage, after.correlations == before.correlations
+  require after.method == before.method, after.coverage == before.coverage
+  require after.correlations == before.correlations
   require after.sources.size == before.sources.size
   require every i, source in before.sources {
     other = after.sources[i]
@@ -109,6 +120,7 @@ pub proof fn an_aim_gives_its_figure(
   }
 
   the_factor_is_exact(spread, entered, trial)
+  the_degrees_are_exact(spread, entered, trial)
   if aim_for(spread, trial) returns aim
       and achieves(entered, spread, aim)
       and aim.factor() returns factor

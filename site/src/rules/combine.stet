@@ -2,6 +2,7 @@
 import big { Integer }
 import ./budget { Budget, Method, are_distinct }
 import ./correlation { Coefficient, Correlation, Hundredths }
+import ./coverage_proof
 import ./fraction { Fraction, covers }
 import ./freedom
 import ./gum
@@ -58,6 +59,7 @@ pub type Combination {
   claim @total.value()
     == @lines.sum(line => line.term.value()) + @links.sum(link => link.term.value())
   claim @weights.value() == @lines.sum(line => line.weight.value())
+  claim @coverage >= 1
   claim @method == :fixed or @coverage.units == gum.coverage_for(@total.value(), @weights.value())
 
 // Two sources that rise together pull the result opposite ways if their sensitivities' signs
@@ -87,11 +89,13 @@ pub spec fn counts_once(lines: [Line], sources: [Source], frequency: Hertz) -> B
     })
 }
 
-// The lines are in the budget's order, and each has the effect that the GUM gives its source.
+// The lines are in the budget's order, and each has its source's range, with the effect that the
+// GUM gives it.
 pub spec fn follows_sources(lines: [Line], sources: [Source], frequency: Hertz) -> Bool {
   identical(lines.map(line => line.source), sources.filter(source => applies(source, frequency)))
     and (every line in lines {
       line.square.ratio().equals(gum.effect_at(line.source, frequency))
+        and identical(gum.band_at(line.source, frequency), some(line.band))
     })
 }
 
@@ -113,6 +117,9 @@ pub fn Link.pair(self) -> Correlation {
 pub fn combine(budget: Budget, frequency: Hertz) -> Combination {
   claim result.frequency == frequency and result.method == budget.method
   claim result.coverage.units == gum.coverage(budget, frequency)
+
+  // Degrees of freedom never touch a fixed k.
+  claim if budget.method == :fixed { result.coverage == budget.coverage }
   claim counts_once(result.lines, budget.sources, frequency)
   claim follows_sources(result.lines, budget.sources, frequency)
   claim links_once(result.links, budget.correlations, result.lines)
@@ -134,6 +141,7 @@ pub fn combine(budget: Budget, frequency: Hertz) -> Combination {
 
   combination = Combination { frequency, method, coverage, lines, links, total, weights }
   proof total_proof.uncut_total(combination, budget)
+  proof coverage_proof.uncut_weights(combination, budget)
   combination
 }
 

@@ -14,25 +14,43 @@ import ./term
 
 // `square` is uᵢ². A source with unlimited degrees weighs nothing.
 pub fn weight(square: Fraction, degrees: Int?) -> Integer {
+  require (degrees else 1) >= 1
   claim result.value() == gum.weight(square.ratio(), degrees)
 
   count = degrees else return Integer.from_int(0)
-  top = square.top.mul(term.grains_per_unit())
-  below = top.mul(top).div_rem_floor(square.bottom.mul(square.bottom).mul_int(count))
-    else panic("limited degrees are at least 1")
-  below.quotient
+  in_grains = square.top.mul(term.grains_per_unit())
+  (top, bottom) = (in_grains.mul(in_grains), square.bottom.mul(square.bottom).mul_int(count))
+  prove top.value() == square.top.value() * term.grains() * square.top.value() * term.grains()
+  prove bottom.value() == square.bottom.value() * square.bottom.value() * count
+  floor_of(top, bottom)
+}
+
+fn floor_of(top: Integer, bottom: Integer) -> Integer {
+  require bottom.sign() > 0
+  claim result.value() == top.value().floor_div(bottom.value())
+
+  top.div_rem_floor(bottom)?.quotient else panic("the bottom isn't zero")
 }
 
 // `total` is u² in grains, and `weights` is the sum of the weights. None means unlimited.
 pub fn effective(total: Integer, weights: Integer) -> Integer? {
   claim result?.value() == gum.effective_degrees(total.value(), weights.value())
 
+  // A total is never credited with more degrees than it has.
+  claim if weights.value() > 0 {
+    result is some(count) and count.value() * weights.value() <= total.value() * total.value()
+  }
+
   total.mul(total).div_rem_floor(weights)?.quotient
 }
 
 // The k for 95%. There's always at least one degree, unless limited ones are correlated.
 pub fn coverage(total: Integer, weights: Integer) -> Hundredths {
+  require weights.sign() >= 0
   claim result.units == gum.coverage_for(total.value(), weights.value())
+
+  // Limited degrees always cost something, however many there are.
+  claim if weights.value() == 0 { result == 2 } else { result > 2 }
 
   degrees = effective(total, weights) else return 2
   student.t(min(degrees.to_int() else 1_000, 1_000))

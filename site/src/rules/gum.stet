@@ -92,6 +92,8 @@ pub spec fn degrees(spread: Spread) -> Int? {
 
 // A source's u⁴/ν, rounded down to a square grain (GUM G.4.1).
 pub spec fn weight(square: Ratio, freedom: Int?) -> Int {
+  claim result >= 0
+
   count = freedom else return 0
   if count < 1 { return 0 }
   (square.top * grains() * square.top * grains()).floor_div(square.bottom * square.bottom * count)

@@ -3,7 +3,8 @@ import big { Integer }
 import ./budget { Budget }
 import ./combine { Combination, Line, Link, in_effect }
 import ./correlation { Hundredths }
-import ./cut_coverage { coverage_after, scaled_coverage }
+import ./coverage_proof { has_cut_degrees }
+import ./cut_coverage { coverage_after, scaled_coverage, weights_after }
 import ./fraction { Fraction, Ratio, square_of }
 import ./gum
 import ./improve_proof
@@ -175,14 +176,18 @@ pub spec fn is_cut_source(
     and is_cut_spread(band.spread, entered.spread, scaling)
 }
 
-// Whether `after` is `before` with the smaller size entered for this frequency.
+// Whether `after` is `before` with the smaller size entered for this frequency. With 95%, it also
+// has to have the cut's degrees.
 pub spec fn is_entered(before: Budget, after: Budget, frequency: Hertz, scaling: Scaling) -> Bool {
-  after.coverage == before.coverage
+  after.method == before.method
+    and after.coverage == before.coverage
     and after.correlations == before.correlations
     and after.sources.size == before.sources.size
     and every i, source in before.sources {
       if source.id == scaling.source_id {
         is_cut_source(source, after.sources[i], frequency, scaling)
+          and (before.method == :fixed
+            or has_cut_degrees(source, after.sources[i], frequency, scaling))
       } else {
         identical(after.sources[i], source)
       }
@@ -201,6 +206,7 @@ pub proof fn a_scaling_has_the_entered_total(
     is_entered(before, after, frequency, scaling)
 
   claim scaled_total(uncut, scaling) == gum.total(after, frequency)
+  claim before.method == :fixed or weights_after(uncut, scaling) == gum.weights(after, frequency)
 
   prove every i, source in before.sources {
     scaling.square(source.id, gum.effect_at(source, frequency))
@@ -218,6 +224,7 @@ pub proof fn a_scaling_has_the_entered_total(
   }
 
   total_proof.cut_total(uncut, before, after, scaling)
+  if before.method == :worked_out { coverage_proof.cut_weights(uncut, before, after, scaling) }
 }
 
 // All the advice rests on this: a cut shows the figure that entering the smaller size would give.
@@ -243,6 +250,8 @@ pub proof fn a_cut_is_as_good_as_entered(
 
     // The totals are equal to the grain, so each figure is within the other.
     prove total_after(uncut, trial) == entered.total.value()
+    prove result_after(uncut, trial)
+      == entered.total.value() * entered.coverage.units * entered.coverage.units
     prove not misses(uncut, trial, figure)
     prove shown <= figure and figure <= shown
   }
@@ -353,6 +362,13 @@ fn Lever.least(self, combination: Combination, cut: Cut) -> Fraction? {
   total = @total(cut)
   low = total.sub(slack)
   if low.sign() < 0 { return none }
+  proof improve_proof.estimate_is_close(combination, self, trial)
+  proof coverage_proof.least_result(
+    combination,
+    trial.scaling(),
+    low.value(),
+    total.value() + slack.value(),
+  )
   expand(low, @coverage(combination, cut, total.add(slack)))
 }
 
@@ -415,13 +431,15 @@ fn best_cut(combination: Combination, source_id: Int) -> Trial {
   best
 }
 
-// Whether `best` is the whole percent with the lowest result before rounding, and the least such.
+// Whether `best` has a lower result than another cut, before rounding. The smaller wins a tie.
+spec fn is_preferred(combination: Combination, best: Trial, cut: Cut) -> Bool {
+  other = result_after(combination, Trial { source_id: best.source_id, cut })
+  result_after(combination, best) < other
+    or (result_after(combination, best) == other and best.cut <= cut)
+}
+
 pub spec fn is_best_percent(combination: Combination, best: Trial) -> Bool {
-  best.out_of == 100 and every cut in 0..=100 {
-    other = result_after(combination, Trial { source_id: best.source_id, cut })
-    result_after(combination, best) < other
-      or (result_after(combination, best) == other and best.cut <= cut)
-  }
+  best.out_of == 100 and every cut in 0..=100 { is_preferred(combination, best, cut) }
 }
 
 // With 95%, k moves in steps as a source is cut, so any percent could be the best.
@@ -436,6 +454,10 @@ fn best_percent(combination: Combination, source_id: Int) -> Trial {
   var best = Trial { source_id, cut: likeliest }
   var lowest = square_after(combination, best).top
   for cut in 0..=100 {
+    invariant best.source_id == source_id and best.out_of == 100
+    invariant lowest.value() == result_after(combination, best)
+    invariant every tried in 0..cut { is_preferred(combination, best, tried) }
+
     if floors[cut] is some(floor) and floor.top.compare(lowest.mul_int(10_000)) > 0 { continue }
     other = square_after(combination, Trial { source_id, cut }).top
     order = other.compare(lowest)

@@ -117,26 +117,7 @@ proof fn near_multiples(estimate: Int, total: Int, margin: Int, scale: Int) {
   claim is_near(estimate * scale, total, margin, scale * scale)
 }
 
-pub proof fn estimates_are_close(
-  combination: Combination,
-  source_id: Int,
-  lever: Lever,
-  out_of: Int,
-) {
-  require is_lever_of(lever, combination, source_id), out_of > 0
-  claim every cut in 0..=out_of {
-    is_near(
-      estimate(lever, out_of - cut, out_of),
-      total_after(combination, Trial { source_id, cut, out_of }),
-      combination.lines.size + combination.links.size,
-      out_of * out_of,
-    )
-  } by {
-    estimate_is_close(combination, lever, Trial { source_id, cut, out_of })
-  }
-}
-
-proof fn estimate_is_close(combination: Combination, lever: Lever, trial: Trial) {
+pub proof fn estimate_is_close(combination: Combination, lever: Lever, trial: Trial) {
   require is_lever_of(lever, combination, trial.source_id)
   claim is_near(
     estimate(lever, trial.kept(), trial.out_of),

@@ -28,13 +28,13 @@ pub spec fn have_cut_effects(
   }
 }
 
-proof fn equal_order(a: Ratio, b: Ratio, n: Int) {
+pub proof fn equal_order(a: Ratio, b: Ratio, n: Int) {
   require a.equals(b)
   claim (n * a.bottom >= a.top) == (n * b.bottom >= b.top)
   claim (n * a.bottom > a.top) == (n * b.bottom > b.top)
 }
 
-proof fn equal_multiples(a: Ratio, b: Ratio, top: Int, bottom: Int) {
+pub proof fn equal_multiples(a: Ratio, b: Ratio, top: Int, bottom: Int) {
   require a.equals(b), bottom > 0
   claim a.times(top, bottom).equals(b.times(top, bottom))
 }
