@@ -147,6 +147,7 @@ pub proof fn uncut_weights(combination: Combination, budget: Budget) {
   prove every line in combination.lines { weight_after(line, scaling) == line.weight.value() }
 }
 
+// Student's table never rises.
 proof fn t_falls(few: Degrees, more: Degrees) {
   require few <= more
   claim 2 < student.t(more) <= student.t(few)
@@ -159,8 +160,9 @@ proof fn coverage_falls(total: Int, larger: Int, weights: Int) {
 
   if weights > 0 {
     (few, more) = ((total * total).floor_div(weights), (larger * larger).floor_div(weights))
-    prove total * total <= larger * larger
     prove few <= more
+
+    // So the larger total is no higher up the table.
     t_falls(max(1, min(few, 1_000)), max(1, min(more, 1_000)))
   }
 }
@@ -168,8 +170,6 @@ proof fn coverage_falls(total: Int, larger: Int, weights: Int) {
 proof fn product_order(low: Int, high: Int, k: Int, higher_k: Int) {
   require 0 <= low <= high, 0 <= k <= higher_k
   claim low * k * k <= high * higher_k * higher_k
-
-  prove k * k <= higher_k * higher_k
 }
 
 // If a total is between two estimates, its result is no less than the lower with the higher's k.
@@ -181,7 +181,6 @@ pub proof fn least_result(combination: Combination, scaling: Scaling, low: Int, 
 
   claim low * k * k <= 10_000 * improve.scaled_result(combination, scaling)
 
-  prove every line in combination.lines { weight_after(line, scaling) >= 0 }
   coverage_falls(total, high.ceil_div(10_000), weights_after(combination, scaling))
   product_order(low, 10_000 * total, k, coverage_after(combination, scaling, total))
 }

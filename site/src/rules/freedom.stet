@@ -20,8 +20,6 @@ pub fn weight(square: Fraction, degrees: Int?) -> Integer {
   count = degrees else return Integer.from_int(0)
   in_grains = square.top.mul(term.grains_per_unit())
   (top, bottom) = (in_grains.mul(in_grains), square.bottom.mul(square.bottom).mul_int(count))
-  prove top.value() == square.top.value() * term.grains() * square.top.value() * term.grains()
-  prove bottom.value() == square.bottom.value() * square.bottom.value() * count
   floor_of(top, bottom)
 }
 

@@ -454,7 +454,6 @@ fn best_percent(combination: Combination, source_id: Int) -> Trial {
   var best = Trial { source_id, cut: likeliest }
   var lowest = square_after(combination, best).top
   for cut in 0..=100 {
-    invariant best.source_id == source_id and best.out_of == 100
     invariant lowest.value() == result_after(combination, best)
     invariant every tried in 0..cut { is_preferred(combination, best, tried) }
 
