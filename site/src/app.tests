@@ -4,7 +4,7 @@ import ./example
 import ./helpers { budget_rows, choose, figures, open_with, style }
 import ./rules/budget { Sheet, max_frequencies, max_sources }
 import ./rules/source { Band, Frequency, Hertz, Source }
-import ./rules/samples { at_95, band, doubt, pair, sheet_of, three_readings }
+import ./rules/samples { at_95, band, doubt, pair, scatter, sheet_of, three_readings }
 
 with test_tabs
 
@@ -130,4 +130,17 @@ test "with 95%, the worst frequency is the one with the largest figure, whatever
   })
 
   expect figures(tab) == ["0.060", "0.11"] and tab.is_visible("Budget at 10 kHz")
+}
+
+test "the largest budget can be worked on with 95%" {
+  set_time_limit(120s)
+  sources = List.filled_by(max_sources, id => scatter(id, [0, 0.02]))
+  frequencies = List<Frequency>.filled_by(max_frequencies, i => Hertz(100 * (i + 1)))
+  tab = open_with(Sheet { ..at_95(sources), frequencies })
+
+  // There are 60 squares of 0.0001 dB², each with one degree, so k is 2.05.
+  expect tab.texts(css(".totals dd")) == ["0.0775 dB", "60", "±0.16 dB"]
+  tab.type("Cut, in percent", "50")
+  expect figures(tab) == List<Text>.filled(60, "0.16")
+  expect tab.texts(css(".summary")) == List<Text>.filled(60, "0.16 dB at best")
 }
