@@ -67,9 +67,9 @@ source has one line if one of its ranges includes that frequency, and otherwise 
 total is the GUM's sum over those sources and the correlations between them. It's also proved that a
 budget passes the check exactly when it keeps every rule: no name twice, even in another case, no
 source with overlapping ranges, frequencies in order, the limits of 60, and correlations that are
-possible, each listed once and between two of its sources. Tidying the spaces and invisible
-characters in a name that's typed or in a file is only tested. Nothing can tell that two differently
-named sources are the same doubt.
+possible, suit its choice of k, and are each listed once and between two of its sources. Tidying the
+spaces and invisible characters in a name that's typed or in a file is only tested. Nothing can tell
+that two differently named sources are the same doubt.
 
 **What isn't counted is named.** It's proved that the list of sources left out at a frequency has
 exactly those that aren't in its total, in the budget's order. It's also proved that the warning's
@@ -83,11 +83,23 @@ by cell on generated budgets. That isn't proved, and neither has been opened in 
 **The reported uncertainty is always rounded upward.** It's proved that a stated size and the
 scatter of repeated readings are converted exactly, that every square and every correlation's term
 is rounded upward, by less than 10⁻⁴² dB², and that the reported figure is the lowest with two
-significant digits that covers the budget's k times the root of their sum. The four-decimal standard
-deviations are proved to be rounded upward too. The proof stops at the number. Writing it as text is
-tested for every figure that's possible, and putting it in the right place in the table, the chart,
-the report and the spreadsheet is tested, with more than one k. Because each term is rounded upward,
-a total that lands exactly on a figure may, rarely, be reported as the next one: 0.11 dB for 0.10.
+significant digits that covers that frequency's k times the root of their sum. The four-decimal
+standard deviations are proved to be rounded upward too. The proof stops at the number. Writing it
+as text is tested for every figure that's possible, and putting it in the right place in the table,
+the chart, the report and the spreadsheet is tested, with more than one k. Because each term is
+rounded upward, a total that lands exactly on a figure may, rarely, be reported as the next one:
+0.11 dB for 0.10.
+
+**With 95%, the figure is never below the combined uncertainty times Student's t, and a fixed k is
+left alone.** It's proved that a frequency's k is the budget's own if it's fixed. Otherwise it's
+proved to be the one in [Student's table](site/src/rules/student.stet) for the formula's effective
+degrees, or 2 if they're unlimited. The table isn't proved. A test compares it with the distribution
+itself, for every number of degrees up to 1000 and a few beyond. The formula's u² is the total
+above, and each uᵢ⁴/νᵢ is rounded down by less than 10⁻⁸⁴ dB⁴, so that exactly 8 degrees aren't
+taken for 7. Degrees that fall short of a whole number by no more than that rounding count as
+reaching it. It's proved that a budget with 95% passes the check only if no source with limited
+degrees is correlated. Reading the field, naming the pair, showing the degrees and k, and when 95%
+is suggested are only tested.
 
 **Impossible correlations are refused.** It's proved that a set is found impossible exactly when the
 matrix of its listed coefficients isn't positive semidefinite, with no tolerance, and that no budget
@@ -98,18 +110,21 @@ tested.
 **The page says when improving one source alone can't reach the target.** It's proved that the
 ranking has every source that applies, each with the least whole-percent cut that reaches the
 target, if there is one. Otherwise it has the best cut, and the target is called out of reach exactly
-when that cut misses it too. It's proved that no whole percent, and no smaller size that can be
-entered, beats the best cut by more than 10⁻³⁹ dB². For readings, that covers every millionth of
-their scatter. It's proved that a cut gives the very figure that entering the smaller size would
-give, or readings whose mean has that much less scatter, with any correlations and any k. The
-ranking's order, and the words and figures that the panel shows for these results, are only tested.
+when that cut misses it too. With a fixed k, it's proved that no whole percent, and no smaller size
+that can be entered, beats the best cut by more than 10⁻³⁹ dB². For readings, that covers every
+millionth of their scatter. With 95%, it's proved that no whole percent has a lower result than the
+best cut, and that no smaller one has the same. It's proved that a cut gives the very figure that
+entering the smaller size would give, or readings whose mean has that much less scatter, with any
+correlations and any k. With 95%, what's entered has to have the cut's degrees too. The ranking's
+order, the curves, and the words and figures that the panel shows for these results are only tested.
 
 **The form takes every size that the advice gives, and following the advice never gives a higher
 figure than it says.** It's proved that a size to aim for is the cut size rounded down to six
 decimals, and that a number of readings is the least that makes the cut. It's proved that entering
 that size, or up to 1000 readings with the same scatter, gives the very figure that the page works
-out for it. Showing that figure when it's above the cut's, and writing the size so that the form
-takes it, are only tested, by putting generated advice through the form's own reader.
+out for it, with either choice of k. Showing that figure when it's above the cut's, and writing the
+size so that the form takes it, are only tested, by putting generated advice through the form's own
+reader.
 
 **A refused change leaves the budget as it was.** That's proved of the function that makes every
 change. It's also proved that no handler saves anything, unless a change has been accepted or it's
@@ -133,9 +148,9 @@ compares all three before and during a trial.
 
 A proof covers calls that return, so it doesn't rule out a panic. In particular, these are checked
 on every call, and tested, but aren't proved: one division in the matrix check leaves no remainder,
-a total isn't negative or too large to report, and what's left after removing a source passes the
-check. The forms, the wording, the drawings and the files are only tested, mostly by page tests that
-read the figures back.
+a total isn't negative or too large to report, there's at least one effective degree with 95%, and
+what's left after removing a source passes the check. The forms, the wording, the drawings and the
+files are only tested, mostly by page tests that read the figures back.
 
 ## What was decided where the brief is silent
 
@@ -149,8 +164,13 @@ read the figures back.
   The slider moves by whole percents, so if only a size between two of them reaches the target, the
   page gives that size in words, as long as k is fixed.
 - A size to aim for is rounded down to six decimals, and a number of readings is rounded up. If the
-  source partly cancels another, that may give a higher figure than the cut does. The advice then
-  gives that figure too. Like the rest of the panel, it's for the chosen frequency.
+  source partly cancels another, or k rises, that may give a higher figure than the cut does. The
+  advice then gives that figure too. Like the rest of the panel, it's for the chosen frequency.
+- With 95%, the page opens at the frequency whose expanded uncertainty is largest, and the field for
+  a fixed k is hidden. Whatever had been typed there isn't saved.
+- Where 95% would be refused, the workbench gives no effective degrees, since the formula doesn't
+  hold.
+- For unlimited degrees k is 2, though Student's t for exactly 95.45% is then 2.000002.
 - A frequency at which no source applies has no figure, and isn't called within the target.
 
 ## Limits
@@ -159,6 +179,7 @@ read the figures back.
   and correlations two. More decimals are refused, and never rounded.
 - In a size or a reading, a point or a comma between digits is always a decimal mark, so `101.325`
   and `101,325` are both a little over 101.
+- Degrees of freedom are typed as digits alone, so `1.000` is refused.
 - A plain space always separates readings, so `101 325` is two of them.
 - In both spreadsheets, a name or a unit that could run as a formula, such as `=A1`, gets a `'`.
 - Advice may ask for more than 1000 readings, though the form takes at most 1000 for a range.
