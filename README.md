@@ -9,6 +9,13 @@ anywhere. It's written in Stet, whose pages are experimental, and has only been 
     stet prove          # proves the claims
     stet release        # writes the site to site/dist
 
+## A question for the owner
+
+**Which range counts at exactly the frequency where two of them meet?** The ticket doesn't say, and
+100 Hz and 5 kHz are common frequencies to calibrate at. The page takes the one with the larger
+standard deviation. So ±0.06 dB for 20–100 Hz and ±0.04 dB for 100–5000 Hz give ±0.06 dB at 100 Hz,
+where 20–99 and 100–4999 give ±0.04 dB. [Ranges](#ranges) has the rest.
+
 ## Using it
 
 It opens on an example, whose figures are made up. **New** starts an empty budget.
@@ -32,6 +39,26 @@ another tab changes the budget. What's in a form isn't kept until it's saved.
 
 If the saved budget can't be read, the page shows the example, and says so until a budget is changed,
 opened or chosen. It offers each text that it couldn't read as a download, until that's discarded.
+
+## Ranges
+
+A range includes both of its ends, and one of a source's ranges may start where another ends, as in
+20–100 Hz and 100–5000 Hz. They may be entered in any order. The page never alters their ends, and
+never closes a gap. **Add a range** starts the new one at the text of the form's last To.
+
+Ranges that run further into each other are refused, and so is a range of just one frequency that
+touches another. The refusal names the source, and the lowest frequency at which such a stretch
+begins.
+
+At the frequency where two ranges meet:
+
+- The source counts once, with the range that has the larger standard deviation. If those are equal,
+  it's the one with fewer degrees of freedom, and then the one that starts there. That's so with
+  either choice of k, and the frequency's table says which it was.
+- The other range could still give a higher figure, if the source partly cancels another, or through
+  k with 95%. The table then gives that figure too. It tries one source at a time.
+- A cut is of the source, and not of one range. So if the other range would count once the first had
+  been improved, the advice says what to aim for in both.
 
 ## The coverage factor
 
@@ -155,7 +182,6 @@ files are only tested, mostly by page tests that read the figures back.
 ## What was decided where the brief is silent
 
 - Results are in decibels. A budget has one target, and its fixed k starts at 2.
-- A range includes both of its ends, so 20–1000 Hz and 1000–5000 Hz overlap.
 - Repeated readings give the standard deviation of their mean, s/√n.
 - A pair that isn't listed is independent. A correlation is the same at every frequency, and is
   between the sources themselves, so the signs of their sensitivities matter.
