@@ -10,8 +10,7 @@ pub fn explain(flaw: Flaw, sources: [Source]) -> Text {
     :frequencies_out_of_order => "The frequencies have to be in rising order, each listed once."
     :too_many_sources => "A budget can have up to {max_sources} sources."
     :listed_twice(name) => "{name} is in the budget already, and a source counts only once. To give it another size at other frequencies, add a range to it."
-    :overlap(name, at) =>
-      "Two ranges include {wording.hertz(at)}, so {name} would count twice there."
+    :overlap(name, at) => "Two ranges of {name} overlap, starting at {wording.hertz(at)}. One may start where another ends, unless either is just one frequency."
     :unknown_source => "A correlation names a source that isn't in the budget."
     :linked_to_itself(id) => "{names([id], sources)} can't be correlated with itself."
     :linked_twice(first, second) =>

@@ -9,7 +9,7 @@ test "a source can't be listed twice, however its name is typed" {
   expect flaw_in(sheet_of([first, doubt(1, 2)])) == Flaw.listed_twice("Source 1")
 }
 
-test "a source can't have two sizes at one frequency" {
+test "a source's ranges can't run into each other" {
   source = Source { ..doubt(1, 1), bands: [band(20, 500, 1), band(250, 900, 2)] }
   expect flaw_in(sheet_of([source])) == Flaw.overlap("Source 1", 250)
 }

@@ -9,7 +9,7 @@ pub data Dropout { source: Source, frequencies: List<Frequency> }
 fn uncovered(source: Source, frequencies: [Frequency]) -> List<Frequency> {
   claim result == frequencies.filter(it => not applies(source, it))
 
-  frequencies.filter(it => source.band_at(it) is none)
+  frequencies.filter(it => not source.bands.any(band => band.includes(it)))
 }
 
 // `earlier` are the frequencies that the budget had before it was changed.

@@ -17,6 +17,8 @@ pub spec fn Ratio.times(self, top: Int, bottom: Int) -> Ratio {
 
 pub spec fn Ratio.equals(self, other: Ratio) -> Bool { @top * other.bottom == other.top * @bottom }
 
+pub spec fn Ratio.is_above(self, other: Ratio) -> Bool { @top * other.bottom > other.top * @bottom }
+
 pub spec fn Ratio.root_down(self) -> Int {
   decreases max(@top, 0)
   claim result >= 0 and (result + 1) * (result + 1) * @bottom > @top
@@ -84,6 +86,14 @@ pub fn Fraction.times(self, other: Fraction) -> Fraction {
   claim result.bottom.value() == @bottom.value() * other.bottom.value()
 
   Fraction { top: @top.mul(other.top), bottom: @bottom.mul(other.bottom) }
+}
+
+// Returns -1, 0 or 1, as this fraction is less than, equal to or greater than the other.
+pub fn Fraction.compare(self, other: Fraction) -> Int {
+  claim (result > 0) == @ratio().is_above(other.ratio())
+  claim (result == 0) == @ratio().equals(other.ratio())
+
+  @top.mul(other.bottom).compare(other.top.mul(@bottom))
 }
 
 // Returns -1, 0 or 1, as n² is less than, equal to or greater than the fraction.

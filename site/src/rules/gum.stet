@@ -54,8 +54,25 @@ pub spec fn shared_term(r: Int, a: Ratio, b: Ratio) -> Int {
   if r >= 0 { shared_square(r, a, b).root_up() } else { -shared_square(r, a, b).root_down() }
 }
 
+// Whether one spread is more doubtful than another. Of two equal ones, it's the less well known.
+pub spec fn outweighs(a: Spread, b: Spread) -> Bool {
+  variance(a).is_above(variance(b))
+    or (variance(a).equals(variance(b)) and are_fewer(degrees(a), degrees(b)))
+}
+
+// None means unlimited.
+pub spec fn are_fewer(a: Int?, b: Int?) -> Bool {
+  a is some(few) and (if b is some(more) { few < more })
+}
+
+// Where two ranges meet, the one that starts there counts unless the other outweighs it. That's the
+// page's own rule, since the GUM has no ranges.
 pub spec fn band_at(source: Source, frequency: Hertz) -> Band? {
-  source.bands.first_where(band => band.from <= frequency <= band.to)
+  a = try source.bands.first_where(band => band.from <= frequency <= band.to)
+  b = try source.bands.last_where(band => band.from <= frequency <= band.to)
+  if a.from == b.from { return a }
+  (ending, starting) = if a.from < b.from { (a, b) } else { (b, a) }
+  if outweighs(ending.spread, starting.spread) { ending } else { starting }
 }
 
 // Outside its ranges, a source has no effect.

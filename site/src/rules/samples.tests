@@ -49,6 +49,17 @@ pub fn three_readings() -> Source {
 
 pub fn drift() -> Source { Source { ..doubt(3, 0.04, :rectangular), name: "Drift" } }
 
+// Each range starts where the last one ends.
+pub fn certificate() -> Source {
+  bands: List<Band> = [
+    band(20, 100, 0.06, :normal_k2),
+    band(100, 5_000, 0.04, :normal_k2),
+    band(5_000, 15_000, 0.07, :normal_k2),
+    band(15_000, 20_000, 0.11, :normal_k2),
+  ]
+  Source { ..doubt(1, 0), name: "Certificate", bands }
+}
+
 pub fn pair(first: Int, second: Int, coefficient: Coefficient) -> Correlation {
   Correlation { first, second, coefficient }
 }

@@ -50,13 +50,24 @@ pub fn Band.includes(self, frequency: Hertz) -> Bool {
   @from <= frequency <= @to
 }
 
-// Returns the lowest frequency of some stretch that two of the bands share.
+// Whether one band ends at this frequency and the other starts there. Neither is just that one.
+spec fn meet_at(a: Band, b: Band, frequency: Hertz) -> Bool {
+  a.from < a.to
+    and b.from < b.to
+    and ((a.to == frequency and b.from == frequency) or (b.to == frequency and a.from == frequency))
+}
+
+spec fn clash_at(a: Band, b: Band, frequency: Hertz) -> Bool {
+  a.includes(frequency) and b.includes(frequency) and not meet_at(a, b, frequency)
+}
+
+// Returns the lowest frequency that two of the bands share, other than by meeting there.
 pub fn Source.overlap(self) -> Hertz? {
-  claim if result is none {
-    every frequency: Hertz {
-      every j in 0..@bands.size {
-        every i in 0..j {
-          not (@bands[i].includes(frequency) and @bands[j].includes(frequency))
+  claim every frequency: Hertz {
+    every j in 0..@bands.size {
+      every i in 0..j {
+        if clash_at(@bands[i], @bands[j], frequency) {
+          result is some(start) and start <= frequency
         }
       }
     }
@@ -64,29 +75,61 @@ pub fn Source.overlap(self) -> Hertz? {
 
   claim if result is some(frequency) {
     any j in 0..@bands.size {
-      any i in 0..j {
-        @bands[i].includes(frequency) and @bands[j].includes(frequency)
-      }
+      any i in 0..j { clash_at(@bands[i], @bands[j], frequency) }
     }
   }
 
+  var lowest: Hertz? = none
   for j, later in @bands {
     for i in 0..j {
-      earlier = @bands[i]
-      start = max(earlier.from, later.from)
-      if start <= min(earlier.to, later.to) { return start }
+      start = clash(@bands[i], later) else continue
+      lowest = min(start, lowest else start)
     }
   }
 
-  none
+  lowest
 }
 
+fn clash(a: Band, b: Band) -> Hertz? {
+  (start, end) = (max(a.from, b.from), min(a.to, b.to))
+  if start < end or (start == end and (a.from == a.to or b.from == b.to)) { start } else { none }
+}
+
+// The band that counts at a frequency. Two may meet there, and then it's the more doubtful one.
 pub fn Source.band_at(self, frequency: Hertz) -> Band? {
   claim (result is none) == (every band in @bands { frequency < band.from or band.to < frequency })
   claim if result is some(band) { @bands.has(band) and band.from <= frequency <= band.to }
   claim identical(result, gum.band_at(self, frequency))
 
-  @bands.first_where(band => band.includes(frequency))
+  // A source is never given less doubt than one of its ranges states for the frequency.
+  claim if @overlap() is none and result is some(counted) {
+    every band in @bands {
+      if band.includes(frequency) {
+        not gum.variance(band.spread).is_above(gum.variance(counted.spread))
+      }
+    }
+  }
+
+  first = try @bands.first_where(band => band.includes(frequency))
+  last = try @bands.last_where(band => band.includes(frequency))
+  if first.from == last.from { return first }
+  (lower, upper) = if first.from < last.from { (first, last) } else { (last, first) }
+  if lower.spread.outweighs(upper.spread) { lower } else { upper }
+}
+
+fn Spread.outweighs(self, other: Spread) -> Bool {
+  claim result == gum.outweighs(self, other)
+
+  order = @variance().compare(other.variance())
+  order > 0 or (order == 0 and are_fewer(@degrees(), other.degrees()))
+}
+
+pub fn are_fewer(degrees: Int?, than: Int?) -> Bool {
+  claim result == gum.are_fewer(degrees, than)
+
+  count = degrees else return false
+  other = than else return true
+  count < other
 }
 
 pub fn Spread.degrees(self) -> Int? {

@@ -45,9 +45,41 @@ test "a band includes both of its ends, and nothing beyond them" {
   expect source.band_at(99.99) is none and source.band_at(200.01) is none
 }
 
-test "bands that only touch still overlap" {
-  expect with_bands([(1_000, 5_000), (20, 1_000)]).overlap() == 1_000
+test "one band may start where another ends, but may go no further into it" {
+  expect with_bands([(1_000, 5_000), (20, 1_000)]).overlap() is none
   expect with_bands([(20, 999.99), (1_000, 5_000)]).overlap() is none
+  expect with_bands([(20, 100.01), (100, 5_000)]).overlap() == 100
+  expect with_bands([(100, 5_000), (100, 5_000)]).overlap() == 100
+}
+
+test "a band of one frequency may not touch another" {
+  other: (Frequency, Frequency) = each((20, 1_000), (1_000, 5_000), (20, 5_000), (1_000, 1_000))
+  expect with_bands([other, (1_000, 1_000)]).overlap() == 1_000
+  expect with_bands([(1_000, 1_000), other]).overlap() == 1_000
+}
+
+test "an overlap is named where it begins, whichever bands come first" {
+  expect with_bands([(20, 1_000), (500, 2_000), (100, 600)]).overlap() == 100
+}
+
+test "where two bands meet, the larger deviation counts, then the fewer degrees, then the upper" {
+  limited = Spread.stated(Stated { size: 1, distribution: :normal, degrees: 2 })
+  (below, above, is_lower): (Spread, Spread, Bool) = each(
+    (stated(0.06, :normal_k2), stated(0.04, :normal_k2), true),
+    (stated(0.04, :normal_k2), stated(0.07, :normal_k2), false),
+    (stated(0.04, :normal), stated(0.07, :normal_k2), true),
+    (stated(1.000001, :normal), limited, true),
+    (limited, stated(2, :normal_k2), true),
+    (limited, :readings([0, 2]), false),
+    (:readings([0, 2]), limited, true),
+    (stated(1, :normal), stated(2, :normal_k2), false),
+  )
+  lower = Band { from: 20, to: 100, spread: below }
+  upper = Band { from: 100, to: 5_000, spread: above }
+  bands: List<Band> = each([lower, upper], [upper, lower])
+  source = Source { ..with_bands([]), bands }
+  expect source.band_at(100) == if is_lower { lower } else { upper }
+  expect source.band_at(99.99) == lower and source.band_at(100.01) == upper
 }
 
 test "the most readings, as far apart as they may be, have a scatter" {

@@ -84,7 +84,8 @@ view Editor(start: SourceForm) {
         <Icon name={icons.plus}/>"Add a range"
       </button>
       <p class="hint">
-        "A range includes both of its ends. Outside its ranges, the source doesn't count."
+        "A range includes both of its ends. Where two meet, the larger standard deviation counts. "
+        "Outside its ranges, the source doesn't count."
       </p>
     </div>
   </FormDialog>

@@ -67,11 +67,12 @@ test "a second range is refused while it overlaps the first" {
   tab = open_with(Sheet { ..sheet_of([doubt(1, 0.03)]), frequencies: [20_000, 40_000] })
   tab.click("Edit Source 1")
   tab.click("Add a range")
-  tab.type(css("#from-1"), "20k")
+  tab.type(css("#from-1"), "19k")
   tab.type(css("#to-1"), "40k")
   tab.type(css("#size-1"), "0.2")
   tab.click("Save")
-  expect complaint(tab) == "Two ranges include 20 kHz, so Source 1 would count twice there."
+  expect complaint(tab)
+    == "Two ranges of Source 1 overlap, starting at 19 kHz. One may start where another ends, unless either is just one frequency."
   tab.type(css("#from-1"), "20001")
   tab.click("Save")
   expect figures(tab) == ["0.060", "0.40"]

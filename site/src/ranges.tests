@@ -1,0 +1,132 @@
+// Ranges that start where others end, from the form to the figures.
+import json
+import test_tabs { BrowserTab, css }
+import ./example
+import ./helpers {
+  budget_rows, choose, complaint, downloaded, figures, open_text, open_with, try_source,
+}
+import ./rules/budget { Sheet }
+import ./rules/samples { at_95, band, certificate, doubt, reference, sheet_of, three_readings }
+import ./rules/source { Band, Source, Stated }
+import ./wording
+
+with test_tabs
+
+// Enters a source whose ranges are all stated sizes with k = 2.
+fn enter(tab: BrowserTab, source: Source) {
+  tab.click("Add a source")
+  tab.type("Name", source.name)
+  tab.type("Distribution", "Normal, k = 2")
+  for row, range in source.bands {
+    :stated(stated) = range.spread else panic("these are readings")
+    if row > 0 { tab.click("Add a range") }
+    tab.type(css("#from-{row}"), wording.plain(range.from))
+    tab.type(css("#to-{row}"), wording.plain(range.to))
+    tab.type(css("#size-{row}"), wording.plain(stated.size))
+  }
+
+  tab.click("Save")
+}
+
+fn set_frequencies(tab: BrowserTab, list: Str) {
+  tab.click("Target and frequencies")
+  tab.type(css("#frequency-list"), list)
+  tab.click("Save")
+}
+
+fn expect_certificate(tab: BrowserTab) {
+  expect figures(tab).join(" ")
+    == "0.060 0.060 0.040 0.040 0.040 0.040 0.040 0.040 0.070 0.070 0.11 0.11"
+  expect tab.texts(css(".ranges")) == ["20–100 Hz, 100–5000 Hz, 5000–15000 Hz, 15000–20000 Hz"]
+}
+
+test "a certificate's ranges are taken in either order, and keep their ends" {
+  bands = each(certificate().bands, certificate().bands.reversed())
+  tab = open_with(example.empty())
+  enter(tab, Source { ..certificate(), bands })
+  expect_certificate(tab)
+  tab.reload()
+  expect_certificate(tab)
+  text = downloaded(tab, "The budget, to open later")
+  expect json.decode<Sheet>(text).sources[0].bands == bands
+  for step in ["New", "An empty budget", "Replace"] { tab.click(step) }
+  open_text(tab, text)
+  expect_certificate(tab)
+  tab.click("Edit Certificate")
+  for row, range in bands {
+    expect tab.value(css("#from-{row}")) == wording.plain(range.from)
+    expect tab.value(css("#to-{row}")) == wording.plain(range.to)
+  }
+}
+
+test "no frequency falls between ranges that meet, and one beyond them is still named" {
+  tab = open_with(Sheet { ..example.empty(), sources: [certificate()] })
+  set_frequencies(tab, "20 99.5 100.5 4999.5 14999.5")
+  expect figures(tab) == ["0.060", "0.060", "0.040", "0.040", "0.070"]
+  expect tab.count(css(".dropouts")) == 0
+  tab.click("Report")
+  expect tab.texts(css(".overview tbody td:last-child")) == ["", "", "", "", ""]
+  set_frequencies(tab, "20 99.5 100.5 4999.5 14999.5 25k")
+  expect tab.texts(css(".dropouts li")) == ["Certificate isn't counted at 25 kHz."]
+  expect tab.texts(css(".overview tbody tr"))[5] == "25 kHz – – No sources Certificate"
+}
+
+test "where two ranges meet, the source counts once with the larger, in either order" {
+  bands = each(certificate().bands, certificate().bands.reversed())
+  tab = open_with(Sheet { ..example.empty(), sources: [Source { ..certificate(), bands }] })
+  set_frequencies(tab, "100 5k 15k")
+  expect figures(tab) == ["0.060", "0.070", "0.11"] and tab.count(css(".dropouts")) == 0
+  choose(tab, "100")
+  expect budget_rows(tab) == ["Certificate ±0.06 dB Normal, k = 2 2 1 0.0300 100.0%"]
+  expect downloaded(tab, "The tables, for a spreadsheet").replace(`"`, "").lines()[1..4] == [
+    "100,Certificate,±0.06 dB,Normal, k = 2,2,1,0.0300,100.0%",
+    "100,Combined standard uncertainty,,,,,0.0300,",
+    "100,Expanded uncertainty, k = 2,,,,,0.060,",
+  ]
+}
+
+test "ranges that do more than meet are refused in the form and in a file, and change nothing" {
+  (bands, start): (List<Band>, Text) = each(
+    ([band(20, 100, 1), band(100, 5_000, 1), band(4_000, 20_000, 1)], "4 kHz"),
+    ([band(20, 100.01, 1), band(100, 5_000, 1)], "100 Hz"),
+    ([band(100, 5_000, 1), band(100, 5_000, 1)], "100 Hz"),
+    ([band(20, 1_000, 1), band(1_000, 1_000, 1)], "1 kHz"),
+  )
+  source = Source { ..doubt(2, 0), name: "Noise", bands }
+  refusal = "Two ranges of Noise overlap, starting at {start}."
+  tab = open_with(Sheet { ..example.empty(), sources: [certificate()] })
+  enter(tab, source)
+  expect complaint(tab).starts_with(refusal)
+  tab.click("Cancel")
+  open_text(tab, json.encode(sheet_of([source])))
+  expect tab.has_text(css(".toast"), refusal) and tab.is_disabled("Undo")
+  expect_certificate(tab)
+  tab.reload()
+  expect_certificate(tab)
+}
+
+test "a range of one frequency is taken if it touches no other, and a gap stays open" {
+  tab = open_with(example.empty())
+  enter(tab, Source { ..doubt(1, 0), bands: [band(20, 999, 0.06), band(1_000, 1_000, 0.03)] })
+  expect figures(tab)[4..7] == ["0.060", "0.030", "–"]
+  expect tab.texts(css(".ranges")) == ["20–999 Hz, 1 kHz"]
+}
+
+test "with 95%, readings that meet each have their own degrees" {
+  bands: List<Band> = [
+    Band { from: 20, to: 5_000, spread: :readings([-26.02, -26.04, -26.03]) },
+    Band { ..three_readings().bands[0], from: 5_000 },
+  ]
+  budget = at_95([reference(), Source { ..three_readings(), bands }])
+  tab = open_with(Sheet { ..budget, frequencies: [1_000, 10_000], target: 0.06 })
+  choose(tab, "1k")
+  expect tab.texts(css(".totals div"))[1..]
+    == ["Effective degrees of freedom 32", "Expanded uncertainty, k = 2.09, rounded up ±0.025 dB"]
+  choose(tab, "10k")
+  expect tab.texts(css(".totals div"))[1..]
+    == ["Effective degrees of freedom 2", "Expanded uncertainty, k = 4.53, rounded up ±0.12 dB"]
+  try_source(tab, "Scatter")
+  expect tab.texts(css(".readout")) == ["Cut by 14% about 5 readings instead of 3 ±0.057 dB"]
+  set_frequencies(tab, "5k")
+  expect figures(tab) == ["0.12"]
+}
