@@ -58,7 +58,11 @@ fn band_form(row: Int, band: Band) -> BandForm {
 pub fn SourceForm.add_band(edit self) {
   row = (@bands.map(band => band.row).max() else 0) + 1
   var band = BandForm { row, from: "", to: "" }
-  if @bands.last() is some(last) { band.distribution = last.distribution }
+  if @bands.last() is some(last) {
+    band.from = last.to
+    band.distribution = last.distribution
+  }
+
   @bands.push(band)
 }
 

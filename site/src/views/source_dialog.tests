@@ -1,4 +1,5 @@
 import test_tabs { BrowserTab, css, open_tab }
+import ../example
 import ../helpers { budget_rows, complaint, figures, open_with }
 import ../rules/budget { Sheet }
 import ../rules/samples { doubt, sheet_of }
@@ -76,6 +77,23 @@ test "a second range is refused while it overlaps the first" {
   tab.type(css("#from-1"), "20001")
   tab.click("Save")
   expect figures(tab) == ["0.060", "0.40"]
+}
+
+test "a new range starts at the text of the last To" {
+  tab = open_with(example.empty())
+  begin_source(tab, "Certificate", "0.04")
+  tab.type("Distribution", "Normal, k = 2")
+  tab.type(css("#to-0"), "5k")
+  tab.click("Add a range")
+  expect tab.value(css("#from-1")) == "5k" and tab.value(css("#to-1")) == ""
+  tab.click("Add a range")
+  expect tab.value(css("#from-2")) == "" and tab.value(css("#to-2")) == ""
+  tab.click("Remove range 3")
+  tab.type(css("#to-1"), "20000")
+  tab.type(css("#size-1"), "0.07")
+  tab.click("Save")
+  expect tab.texts(css(".ranges")) == ["31.5–5000 Hz, 5000–20000 Hz"]
+  expect figures(tab)[7..9] == ["0.040", "0.070"]
 }
 
 test "removing a range leaves the others as they were" {
