@@ -1,9 +1,10 @@
 // Ranks the sources by what reducing each would achieve, and puts that into words.
-import ./rules/aim { aim_for }
+import ./rules/aim { Aim, aim_for }
 import ./rules/budget { Budget }
 import ./rules/combine { Combination, Line }
 import ./rules/improve { Cut, Lever, Outlook, Trial, is_outlook_of }
 import ./rules/rounding { Decibels }
+import ./rules/source { Spread }
 import ./wording
 
 // `figure` is what would be reported after the suggested cut.
@@ -115,10 +116,29 @@ fn Prospect.best_with_95(self, cut: Cut) -> Text {
 }
 
 // What a cut means in the laboratory, with the figure that that would give if it's above the cut's.
+// Where two ranges meet, it says which is meant, and both may have to come down.
 fn Prospect.aim(self, combination: Combination, trial: Trial) -> Text {
-  (spread, unit) = (@line.band.spread, @line.source.unit)
+  spread = @line.band.spread
   goal = aim_for(spread, trial)
-  (words, subject): (Text, Str) = match goal {
+  var (words, subject) = in_words(goal, spread, @line.source.unit)
+  if @line.other_band(combination.frequency) is some(other) {
+    words.add(" for {wording.range(@line.band)}")
+    if goal.beside(spread, other.spread) is some(second) {
+      words.add(
+        ", and {in_words(second, other.spread, @line.source.unit).0} for {wording.range(other)}"
+      )
+      subject = "those"
+    }
+  }
+
+  figure = goal.figure(combination, @id())
+  if figure <= improve.figure_after(combination, trial) { return words }
+  "{words}, though {subject} would give ±{wording.decibels(figure)}"
+}
+
+// An aim, and how to refer to it afterward.
+fn in_words(goal: Aim, spread: Spread, unit: Str) -> (Text, Text) {
+  match goal {
     :size(size, _) => (
       "±{wording.plain(size)} {unit}".trim() + " instead of {wording.size(spread, unit)}",
       "that size",
@@ -127,10 +147,6 @@ fn Prospect.aim(self, combination: Combination, trial: Trial) -> Text {
       ("about {count.with_commas()} readings instead of {present}", "that many")
     :no_scatter => ("no scatter at all", "that")
   }
-
-  figure = goal.figure(combination, @id())
-  if figure <= improve.figure_after(combination, trial) { return words }
-  "{words}, though {subject} would give ±{wording.decibels(figure)}"
 }
 
 pub fn Prospect.what_it_takes(self, combination: Combination, cut: Cut) -> Text {

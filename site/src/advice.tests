@@ -1,7 +1,7 @@
 import ./forms/source_form { BandForm }
 import ./rules/budget { Coverage }
 import ./rules/correlation { Coefficient, Correlation }
-import ./rules/samples { at_95, budget_of, doubt, estimated, pair, scatter }
+import ./rules/samples { at_95, budget_of, deviation, doubt, estimated, meeting, pair, scatter }
 import ./rules/source { Band, Degrees, Distribution, Magnitude, Quantity, Reading, Source, Spread }
 
 // The prospect of source 1.
@@ -178,4 +178,82 @@ test "with 95%, a source is only said to cancel another if it does" {
     == "{none_does} None lowers the result at all."
   expect verdict(at_95([doubt(1, 0.1), doubt(2, 0.1)]))
     == "{none_does} Even without it, the result is 0.20 dB."
+}
+
+test "where two ranges meet, the advice names the range, and the other if that would take over" {
+  budget = budget_of([meeting(1, deviation(0.04), deviation(0.08))])
+  expect what_it_takes(budget, 50) == "±0.04 dB instead of ±0.08 dB for 1000–20000 Hz"
+  expect what_it_takes(budget, 75)
+    == "±0.02 dB instead of ±0.08 dB for 1000–20000 Hz, and ±0.02 dB instead of ±0.04 dB for 20–1000 Hz"
+
+  // An equal size with fewer degrees would count, and raise k.
+  expect what_it_takes(at_95([meeting(1, deviation(0.04, degrees: 1), deviation(0.08))]), 50)
+    .ends_with(", and ±0.039999 dB instead of ±0.04 dB for 20–1000 Hz")
+}
+
+test "the other range's readings are the fewest that keep it from taking over" {
+  // Their mean's deviation is 0.04 dB, and 8 would make it 0.02 dB with 7 degrees.
+  (degrees, count): (Degrees, Int) = each((7, 8), (8, 9))
+  budget = at_95([meeting(1, deviation(0.08, degrees: degrees), :readings([0, 0.08]))])
+  expect what_it_takes(budget, 75)
+    .ends_with(", and about {count} readings instead of 2 for 1000–20000 Hz")
+  expect what_it_takes(budget, 100)
+    == "±0 dB instead of ±0.08 dB for 20–1000 Hz, and no scatter at all for 1000–20000 Hz"
+}
+
+test "more readings than can be counted are given as no scatter" {
+  source = meeting(1, deviation(1_000_000), :readings([0, 1_000_000]))
+  budget = budget_of([Source { ..source, sensitivity: 1_000 }, doubt(2, 0.1)], [pair(1, 2, -1)])
+  expect verdict(budget).ends_with(
+    "Aim for ±0.0001 dB instead of ±1000000 dB for 20–1000 Hz, and no scatter at all for 1000–20000 Hz."
+  )
+}
+
+// Few sizes and degrees, so that the two ranges often tie.
+data Drawn { size: Few, distribution: Distribution?, degrees: Few?, count: Few }
+
+fn Drawn.form(self) -> BandForm {
+  BandForm {
+    row: 0,
+    from: "",
+    to: "",
+    distribution: @distribution,
+    size: "{Quantity.units(@size * 4)}",
+    degrees: @degrees.map(it => "{it - 2}") else "",
+    readings: readings_with(@size * 2, @count),
+  }
+}
+
+fn with_meeting(forms: [BandForm], size: Magnitude, r: Coefficient?) -> Budget {
+  source = Source {
+    ..meeting(1, forms[0].read_spread(), forms[1].read_spread()),
+    sensitivity: 1_000,
+  }
+
+  match r {
+    some(coefficient) => budget_of([source, doubt(2, size)], [pair(1, 2, coefficient)])
+    none => at_95([source, estimated(2, size, 2)])
+  }
+}
+
+test "where two ranges meet, following the advice gives the cut's figure or else the one beside it" (
+  drawn: [Drawn; 2],
+  other: u8,
+  r: Coefficient?,
+  drawn_cut: Cut,
+) {
+  cut = each(max(drawn_cut, 1), 50)
+  var forms = drawn.map(it => it.form())
+  size = Quantity.units(Int(other) * 100)
+  before = with_meeting(forms, size, r)
+  of_cut = improve.figure_after(combine.combine(before, 1_000), Trial { source_id: 1, cut })
+  said = what_it_takes(before, cut)
+  for part in said.split_text(", and ") {
+    i = if part.contains("for 20–1000 Hz") { 0 } else { 1 }
+    if not follow(edit forms[i], part, drawn[i].size * 2) { return }
+  }
+
+  figure = combine.combine(with_meeting(forms, size, r), 1_000).reported()
+  expect (said.cut_text(" would give ±").1 else "")
+    == if figure > of_cut { wording.decibels(figure) } else { "" }
 }

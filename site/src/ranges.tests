@@ -130,3 +130,17 @@ test "with 95%, readings that meet each have their own degrees" {
   set_frequencies(tab, "5k")
   expect figures(tab) == ["0.12"]
 }
+
+test "entering what's advised for both ranges reaches the target where they meet" {
+  tab = open_with(Sheet { ..sheet_of([certificate()]), frequencies: [5_000], target: 0.035 })
+  try_source(tab, "Certificate")
+  expect tab.texts(css(".readout")) == [
+    "Cut by 50% ±0.035 dB instead of ±0.07 dB for 5000–15000 Hz, and ±0.035 dB instead of ±0.04 dB for 100–5000 Hz ±0.035 dB",
+  ]
+  for (field, figure) in [("#size-2", "0.040"), ("#size-1", "0.035")] {
+    tab.click("Edit Certificate")
+    tab.type(css(field), "0.035")
+    tab.click("Save")
+    expect figures(tab) == [figure]
+  }
+}

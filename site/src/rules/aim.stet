@@ -1,12 +1,12 @@
 // What a cut means in the laboratory. That has to be rounded, so it may not give the cut's figure.
 import ./budget { Budget }
 import ./combine { Combination }
-import ./cut_coverage { degrees_after }
+import ./cut_coverage { degrees_after, scaled_degrees }
 import ./fraction { Fraction, square_of }
 import ./gum
 import ./improve { Scaling, Trial }
 import ./rounding { Decibels }
-import ./source { Hertz, Magnitude, Quantity, Source, Spread, Stated }
+import ./source { Hertz, Magnitude, Quantity, Source, Spread, Stated, are_fewer }
 
 pub type Aim =
   | size(wanted: Magnitude, present: Magnitude)
@@ -48,6 +48,39 @@ fn Aim.factor(self) -> Fraction {
 // The figure that would be reported if the source achieved the aim.
 pub fn Aim.figure(self, combination: Combination, source_id: Int) -> Decibels {
   rounding.reported(improve.scaled_square(combination, source_id, @factor()))
+}
+
+// Where two ranges meet, improving the one that counts may only hand its place to the other. This is
+// what `other` has to come down to once `spread` has achieved the aim, or none if it's low enough.
+pub fn Aim.beside(self, spread: Spread, other: Spread) -> Aim? {
+  limit = spread.variance().times(@factor())
+  degrees = scaled_degrees(spread, @factor())
+
+  // With fewer degrees, it would count even if the two were equal.
+  must_be_lower = limit.top.sign() > 0 and are_fewer(other.degrees(), degrees)
+  order = other.variance().compare(limit)
+  if order < 0 or (order == 0 and not must_be_lower) { return none }
+  match other {
+    :stated(it) => {
+      square = limit.times(Fraction(it.distribution.divisor_squared, 1))
+      size = if must_be_lower { square.root_up().sub_int(1) } else { square.root_down() }
+      Aim.size(Quantity.units(size.to_int() else panic("it's less than it was")), it.size)
+    }
+    :readings(all) => {
+      scatter = other.variance().times(Fraction(all.size, 1))
+      readings_within(scatter, limit, degrees).map(count => Aim.readings(count, all.size))
+        else Aim.no_scatter
+    }
+  }
+}
+
+// The least n for which s²/n is under the limit, or is at it with at least so many degrees. There's
+// none if the limit is zero, or n is beyond an Int.
+fn readings_within(scatter: Fraction, limit: Fraction, degrees: Int?) -> Int? {
+  needed = try scatter.top.mul(limit.bottom).div_rem_floor(scatter.bottom.mul(limit.top))
+  count = try needed.quotient.to_int()
+  if needed.remainder.is_zero() and not are_fewer(count - 1, degrees) { return count }
+  count.checked_add(1)
 }
 
 // Whether `entered` is what the aim asks for in place of `spread`. More readings have the same s.

@@ -26,6 +26,11 @@ pub type Line {
   claim @term.value() == gum.own_term(@square.ratio())
   claim @weight.value() == gum.weight(@square.ratio(), gum.degrees(@band.spread))
 
+// The source's range that meets this line's at the frequency, and doesn't count.
+pub fn Line.other_band(self, frequency: Hertz) -> Band? {
+  @source.bands.first_where(it => it.includes(frequency) and it.from != @band.from)
+}
+
 // What a correlation adds at one frequency, which may be less than nothing.
 pub type Link {
   pub readonly first: Line,

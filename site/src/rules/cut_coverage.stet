@@ -18,7 +18,7 @@ pub spec fn degrees_after(spread: Spread, factor: Ratio) -> Int? {
   }
 }
 
-fn scaled_degrees(spread: Spread, factor: Fraction) -> Int? {
+pub fn scaled_degrees(spread: Spread, factor: Fraction) -> Int? {
   claim result == degrees_after(spread, factor.ratio())
 
   :readings(all) = spread else return spread.degrees()

@@ -60,6 +60,17 @@ pub fn certificate() -> Source {
   Source { ..doubt(1, 0), name: "Certificate", bands }
 }
 
+pub fn deviation(size: Magnitude, degrees: Degrees? = none) -> Spread {
+  :stated(Stated { size, distribution: :normal, degrees })
+}
+
+// A source whose two ranges meet at 1 kHz.
+pub fn meeting(id: Int, below: Spread, above: Spread) -> Source {
+  bands: List<Band> =
+    [Band { from: 20, to: 1_000, spread: below }, Band { from: 1_000, to: 20_000, spread: above }]
+  Source { ..doubt(id, 0), bands }
+}
+
 pub fn pair(first: Int, second: Int, coefficient: Coefficient) -> Correlation {
   Correlation { first, second, coefficient }
 }
