@@ -6,7 +6,9 @@ import ./helpers {
   budget_rows, choose, complaint, downloaded, figures, open_text, open_with, try_source,
 }
 import ./rules/budget { Sheet }
-import ./rules/samples { at_95, band, certificate, doubt, reference, sheet_of, three_readings }
+import ./rules/samples {
+  at_95, band, certificate, deviation, doubt, meeting, reference, sheet_of, three_readings,
+}
 import ./rules/source { Band, Source, Stated }
 import ./wording
 
@@ -143,4 +145,20 @@ test "entering what's advised for both ranges reaches the target where they meet
     tab.click("Save")
     expect figures(tab) == [figure]
   }
+}
+
+test "each table says which of two ranges it counts, and if the other would give a higher figure" {
+  noise = Source { ..meeting(2, deviation(0.05, degrees: 1), deviation(0.06)), name: "Noise" }
+  tab = open_with(Sheet { ..at_95([certificate(), noise]), frequencies: [100, 500, 1_000] })
+  at_100 = "Two ranges of Certificate meet here, and 20–100 Hz is the one that's counted."
+
+  // With the lower range, u is 0.0539 dB and has one degree, so k is 13.97.
+  at_1k = "Two ranges of Noise meet here, and 1000–20000 Hz is the one that's counted."
+    + " Counting 20–1000 Hz instead would give a higher figure, ±0.76 dB."
+  choose(tab, "500")
+  expect tab.count(css(".meeting")) == 0
+  choose(tab, "1k")
+  expect tab.texts(css(".meeting")) == [at_1k] and figures(tab)[2] == "0.13"
+  tab.click("Report")
+  expect tab.texts(css(".meeting")) == [at_100, at_1k]
 }

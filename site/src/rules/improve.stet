@@ -88,13 +88,11 @@ fn line_square(line: Line, source_id: Int, factor: Fraction) -> Fraction {
   line.square.times(factor)
 }
 
-// The square of the expanded uncertainty after a scaling, in millionths of a decibel. The source's
-// terms are worked out afresh, since scaling one that's been rounded up can leave it a hair too
-// large.
-pub fn scaled_square(combination: Combination, source_id: Int, factor: Fraction) -> Fraction {
+// The total after a scaling. The source's terms are worked out afresh, since scaling one that's been
+// rounded up can leave it a hair too large.
+pub fn total_with(combination: Combination, source_id: Int, factor: Fraction) -> Integer {
   spec scaling = Scaling { source_id, factor: factor.ratio() }
-  claim result.top.value() == scaled_result(combination, scaling)
-  claim result.bottom.value() == term.grains() * 100 * 100
+  claim result.value() == scaled_total(combination, scaling)
 
   (lines, links) = (combination.lines, combination.links)
   var total = combination.total
@@ -125,6 +123,16 @@ pub fn scaled_square(combination: Combination, source_id: Int, factor: Fraction)
     total = total.sub(link.term).add(shared)
   }
 
+  total
+}
+
+// The square of the expanded uncertainty after a scaling, in millionths of a decibel.
+pub fn scaled_square(combination: Combination, source_id: Int, factor: Fraction) -> Fraction {
+  spec scaling = Scaling { source_id, factor: factor.ratio() }
+  claim result.top.value() == scaled_result(combination, scaling)
+  claim result.bottom.value() == term.grains() * 100 * 100
+
+  total = total_with(combination, source_id, factor)
   k = scaled_coverage(combination, source_id, factor, total)
   Fraction.over(total, term.grains_per_unit()).times(square_of(k.units, 100))
 }

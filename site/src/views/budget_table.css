@@ -5,7 +5,7 @@ button.name:hover { text-decoration: underline; }
 .track { display: flex; width: 3.5rem; height: 0.5rem; border-radius: 2px; background: var(--muted); }
 .fill { border-radius: 2px; background-color: var(--tone); }
 .percent { min-width: 3.2em; }
-.left-out { margin: 0; font-size: 0.85rem; }
+.left-out, .meeting { margin: 0; font-size: 0.85rem; }
 
 /* The bars and the headings give way to the extra column. */
 .has-degrees .track { width: 1.25rem; }
@@ -21,5 +21,5 @@ button.name:hover { text-decoration: underline; }
 /* A grid leaves no room for the heading that a table repeats on each sheet, so its rows would cover the totals. */
 @media print {
   .budget-table { display: block; }
-  .totals, .budget-table .left-out { margin-top: 0.5rem; break-inside: avoid; }
+  .totals, .budget-table :is(.left-out, .meeting) { margin-top: 0.5rem; break-inside: avoid; }
 }

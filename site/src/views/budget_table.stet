@@ -3,6 +3,7 @@ import extra/data_table { column }
 import ../rows { Row }
 import ../rules/budget
 import ../rules/combine { Combination }
+import ../rules/meeting { Meeting, meetings }
 import ../state
 import ../wording
 import ./source_dialog { edit_source }
@@ -51,12 +52,24 @@ pub view BudgetTable(combination: Combination) {
       </data_table.Table>
       <Totals combination={combination}/>
     }
+    for each in meetings(combination) key each.line.source.id { <MeetingNote meeting={each}/> }
     if not @left_out.is_empty() {
       <p class="left-out muted">
         "Out of range here, and not counted: {wording.listed(@left_out)}."
       </p>
     }
   </div>
+}
+
+view MeetingNote(meeting: Meeting) {
+  <p class="meeting" class.muted={meeting.higher is none}>
+    "Two ranges of {meeting.line.source.name} meet here, and {wording.range(meeting.line.band)} is the one that's counted."
+    if meeting.higher is some(figure) {
+      <b>
+        " Counting {wording.range(meeting.other)} instead would give a higher figure, ±{wording.decibels(figure)}."
+      </b>
+    }
+  </p>
 }
 
 view Name(row: Row) {

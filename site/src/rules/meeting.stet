@@ -1,0 +1,38 @@
+// The sources that have two ranges at one frequency. The larger counts, but the smaller can still
+// give a higher figure, by canceling less of another source or by having fewer degrees.
+import ./combine { Combination, Line }
+import ./correlation { Hundredths }
+import ./fraction { Fraction, square_of }
+import ./freedom
+import ./improve
+import ./rounding { Decibels }
+import ./source { Band, Spread, effect_of }
+import ./term
+
+// `higher` is the figure that the other range would give, if that's above the reported one.
+pub data Meeting { line: Line, other: Band, higher: Decibels? }
+
+pub fn meetings(combination: Combination) -> List<Meeting> {
+  combination.lines.filter_map(line => {
+    other = try line.other_band(combination.frequency)
+    figure = figure_with(combination, line, other.spread)
+    Meeting { line, other, higher: if figure > combination.reported() { figure } else { none } }
+  })
+}
+
+// The figure if one line had another spread, which is no larger than its own.
+fn figure_with(combination: Combination, line: Line, spread: Spread) -> Decibels {
+  if line.square.top.is_zero() { return combination.reported() }
+  square = effect_of(spread, line.source.sensitivity)
+  factor = square.times(Fraction.over(line.square.bottom, line.square.top))
+  total = improve.total_with(combination, line.source.id, factor)
+  k: Hundredths = match combination.method {
+    :fixed => combination.coverage
+    :worked_out => {
+      weight = freedom.weight(square, spread.degrees())
+      freedom.coverage(total, combination.weights.sub(line.weight).add(weight))
+    }
+  }
+
+  rounding.reported(Fraction.over(total, term.grains_per_unit()).times(square_of(k.units, 100)))
+}
