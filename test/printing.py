@@ -23,6 +23,9 @@ SIZES = [(9, 12), (30, 2), (43, 2), (46, 2), (60, 1), (1, 31), (1, 60)]
 METHODS, PAPERS = ("fixed", "worked_out"), (A4, LETTER, A4_LANDSCAPE)
 CASES = [(*size, method, paper) for size in SIZES for method in METHODS for paper in PAPERS]
 
+# In these, two ranges of each source meet at 2 Hz, so its table has a note for each.
+CASES += [(30, 3, method, paper, 2) for method in METHODS for paper in PAPERS]
+
 SHOW_REPORT = """async height => {
   const found = async find => {
     while (!find()) await new Promise(resolve => setTimeout(resolve, 10))
@@ -43,9 +46,10 @@ CUT_OFF = """[...document.querySelectorAll(".panel table")]
   .map(table => table.closest(".panel").querySelector("h2").innerText)"""
 
 
-def budget(sources, frequencies, method):
+def budget(sources, frequencies, method, meeting=None):
     spread = {"stated": {"size": 0.01, "distribution": "normal"}}
-    bands = [{"from": 1, "to": 100, "spread": spread}]
+    ranges = [(1, meeting), (meeting, 100)] if meeting else [(1, 100)]
+    bands = [{"from": low, "to": high, "spread": spread} for low, high in ranges]
     return {
         "title": "Test", "method": method, "coverage": 2, "target": 0.1, "correlations": [],
         "frequencies": list(range(1, frequencies + 1)),
@@ -121,8 +125,9 @@ def cut_off(browser, url, method, paper):
     return browser.run(CUT_OFF)
 
 
-def overlaps(browser, url, sources, frequencies, method, paper):
-    lines = show_report(browser, url, budget(sources, frequencies, method), paper)
+def overlaps(browser, url, sources, frequencies, method, paper, meeting=None):
+    lines = show_report(browser, url, budget(sources, frequencies, method, meeting), paper)
+    assert any("meet here" in line["text"] for line in lines) == bool(meeting)
     assert sum(line["height"] > 0 for line in lines) >= (sources + 4) * frequencies
     return [
         (above["text"], below["text"])

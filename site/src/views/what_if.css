@@ -18,5 +18,6 @@
 .readout { display: flex; justify-content: space-between; align-items: center; gap: 1rem; }
 .takes { display: grid; }
 .takes small { min-height: 2lh; color: var(--muted-foreground); }
+.has-meeting .takes small { min-height: 3lh; }
 output { color: var(--within); font-size: 1.3rem; font-weight: 600; font-variant-numeric: tabular-nums; white-space: nowrap; }
 output.over { color: var(--over); }

@@ -56,8 +56,9 @@ view Choice(prospect: Prospect, is_chosen: Bool) {
 
 view Slider(prospect: Prospect) {
   figure = improve.figure_after(state.current, trial.shown)
+  has_meeting = state.current.lines.any(it => it.other_band(state.current.frequency) is not none)
 
-  <div class="slider">
+  <div class="slider" class.has-meeting={has_meeting}>
     <input
       type="range"
       min="0"
