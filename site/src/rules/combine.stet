@@ -28,6 +28,12 @@ pub type Line {
 
 // The source's range that meets this line's at the frequency, and doesn't count.
 pub fn Line.other_band(self, frequency: Hertz) -> Band? {
+  claim (result is none)
+    == every band in @source.bands { band.from == @band.from or not band.includes(frequency) }
+  claim if result is some(other) {
+    @source.bands.has(other) and other.includes(frequency) and other != @band
+  }
+
   @source.bands.first_where(it => it.includes(frequency) and it.from != @band.from)
 }
 

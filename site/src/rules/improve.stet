@@ -88,8 +88,8 @@ fn line_square(line: Line, source_id: Int, factor: Fraction) -> Fraction {
   line.square.times(factor)
 }
 
-// The total after a scaling. The source's terms are worked out afresh, since scaling one that's been
-// rounded up can leave it a hair too large.
+// The total after a scaling. The source's terms are worked out afresh, since scaling one that's
+// been rounded up can leave it a hair too large.
 pub fn total_with(combination: Combination, source_id: Int, factor: Fraction) -> Integer {
   spec scaling = Scaling { source_id, factor: factor.ratio() }
   claim result.value() == scaled_total(combination, scaling)

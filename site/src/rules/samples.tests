@@ -66,8 +66,10 @@ pub fn deviation(size: Magnitude, degrees: Degrees? = none) -> Spread {
 
 // A source whose two ranges meet at 1 kHz.
 pub fn meeting(id: Int, below: Spread, above: Spread) -> Source {
-  bands: List<Band> =
-    [Band { from: 20, to: 1_000, spread: below }, Band { from: 1_000, to: 20_000, spread: above }]
+  bands: List<Band> = [
+    Band { from: 20, to: 1_000, spread: below },
+    Band { from: 1_000, to: 20_000, spread: above },
+  ]
   Source { ..doubt(id, 0), bands }
 }
 

@@ -81,8 +81,21 @@ pub fn Source.overlap(self) -> Hertz? {
 
   var lowest: Hertz? = none
   for j, later in @bands {
+    invariant every done in 0..j {
+      every i in 0..done { is_no_higher(lowest, first_clash(@bands[i], @bands[done])) }
+    }
+
+    invariant lowest is none or any done in 0..j {
+      any i in 0..done { lowest == first_clash(@bands[i], @bands[done]) }
+    }
+
+    spec earlier = lowest
     for i in 0..j {
-      start = clash(@bands[i], later) else continue
+      invariant is_no_higher(lowest, earlier)
+      invariant every done in 0..i { is_no_higher(lowest, first_clash(@bands[done], later)) }
+      invariant lowest == earlier or any done in 0..i { lowest == first_clash(@bands[done], later) }
+
+      start = first_clash(@bands[i], later) else continue
       lowest = min(start, lowest else start)
     }
   }
@@ -90,7 +103,12 @@ pub fn Source.overlap(self) -> Hertz? {
   lowest
 }
 
-fn clash(a: Band, b: Band) -> Hertz? {
+// None is higher than any frequency.
+spec fn is_no_higher(a: Hertz?, b: Hertz?) -> Bool {
+  if b is some(high) { a is some(low) and low <= high }
+}
+
+fn first_clash(a: Band, b: Band) -> Hertz? {
   (start, end) = (max(a.from, b.from), min(a.to, b.to))
   if start < end or (start == end and (a.from == a.to or b.from == b.to)) { start } else { none }
 }
@@ -115,6 +133,38 @@ pub fn Source.band_at(self, frequency: Hertz) -> Band? {
   if first.from == last.from { return first }
   (lower, upper) = if first.from < last.from { (first, last) } else { (last, first) }
   if lower.spread.outweighs(upper.spread) { lower } else { upper }
+}
+
+// Of two ranges that meet, whether `a` counts and `b` doesn't.
+spec fn is_preferred(a: Band, b: Band) -> Bool {
+  if a.from < b.from {
+    gum.outweighs(a.spread, b.spread)
+  } else {
+    not gum.outweighs(b.spread, a.spread)
+  }
+}
+
+pub proof fn one_range_is_preferred(source: Source, frequency: Hertz, band: Band) {
+  require source.overlap() is none, source.bands.has(band), band.includes(frequency)
+  claim gum.band_at(source, frequency) is some(counted)
+    and source.bands.has(counted)
+    and counted.includes(frequency)
+    and (identical(counted, band) or (counted.from != band.from and is_preferred(counted, band)))
+}
+
+// The order in which ranges were entered never decides which of them counts.
+pub proof fn order_is_ignored(source: Source, reordered: Source, frequency: Hertz) {
+  require source.overlap() is none, reordered.overlap() is none
+  require is_permutation(source.bands, reordered.bands)
+  claim gum.band_at(source, frequency) == gum.band_at(reordered, frequency)
+
+  if gum.band_at(source, frequency) is some(band) {
+    one_range_is_preferred(reordered, frequency, band)
+  }
+
+  if gum.band_at(reordered, frequency) is some(band) {
+    one_range_is_preferred(source, frequency, band)
+  }
 }
 
 fn Spread.outweighs(self, other: Spread) -> Bool {
