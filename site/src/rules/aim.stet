@@ -82,11 +82,7 @@ fn aim_under(other: Spread, limit: Fraction, degrees: Int?) -> Aim? {
   order = other.variance().compare(limit)
   if order < 0 or (order == 0 and not must_be_lower) { return none }
   match other {
-    :stated(it) => {
-      square = limit.times(Fraction(it.distribution.divisor_squared, 1))
-      size = if must_be_lower { square.root_up().sub_int(1) } else { square.root_down() }
-      Aim.size(Quantity.units(size.to_int() else panic("it's less than it was")), it.size)
-    }
+    :stated(it) => Aim.size(size_within(it, limit, must_be_lower), it.size)
     :readings(all) => {
       scatter = other.variance().times(Fraction(all.size, 1))
       count = readings_within(scatter, limit, degrees) else return Aim.no_scatter
@@ -96,20 +92,24 @@ fn aim_under(other: Spread, limit: Fraction, degrees: Int?) -> Aim? {
         }
       } by {
         if achieves(entered, other, :readings(count, all.size)) {
-          total_proof.equal_multiples(other.variance().ratio(), gum.variance(other), all.size, 1)
-          total_proof.mean_order(
-            gum.variance(entered),
-            gum.variance(other).times(all.size, 1),
-            scatter.ratio(),
-            limit.ratio(),
-            count,
-          )
+          same = gum.variance(other).times(all.size, 1)
+          total_proof.mean_order(gum.variance(entered), same, scatter.ratio(), limit.ratio(), count)
         }
       }
 
       Aim.readings(count, all.size)
     }
   }
+}
+
+// The largest size whose variance is under the limit, or is at it if that will do.
+fn size_within(stated: Stated, limit: Fraction, must_be_lower: Bool) -> Magnitude {
+  spec variance = gum.variance(:stated(Stated { ..stated, size: result }))
+  claim limit.ratio().is_above(variance) or (limit.ratio().equals(variance) and not must_be_lower)
+
+  square = limit.times(Fraction(stated.distribution.divisor_squared, 1))
+  size = if must_be_lower { square.root_up().sub_int(1) } else { square.root_down() }
+  Quantity.units(size.to_int() else panic("it's less than it was"))
 }
 
 // The least n for which s²/n is under the limit, or is at it with at least so many degrees. There's

@@ -92,8 +92,6 @@ pub fn Source.overlap(self) -> Hertz? {
     spec earlier = lowest
     for i in 0..j {
       invariant is_no_higher(lowest, earlier)
-      invariant every done in 0..i { is_no_higher(lowest, first_clash(@bands[done], later)) }
-      invariant lowest == earlier or any done in 0..i { lowest == first_clash(@bands[done], later) }
 
       start = first_clash(@bands[i], later) else continue
       lowest = min(start, lowest else start)

@@ -42,8 +42,6 @@ pub proof fn equal_multiples(a: Ratio, b: Ratio, top: Int, bottom: Int) {
 proof fn equal_comparisons(a: Ratio, b: Ratio, other: Ratio) {
   require a.equals(b)
   claim other.is_above(a) == other.is_above(b) and other.equals(a) == other.equals(b)
-
-  equal_order(a.times(other.bottom, 1), b.times(other.bottom, 1), other.top)
 }
 
 // Comparing the variance of a mean of n with a limit is comparing their s² with n times the limit.
@@ -53,7 +51,6 @@ pub proof fn mean_order(mean: Ratio, scatter: Ratio, same: Ratio, limit: Ratio, 
   claim limit.equals(mean) == limit.times(n, 1).equals(same)
 
   equal_comparisons(mean.times(n, 1), scatter, limit.times(n, 1))
-  equal_comparisons(same, scatter, limit.times(n, 1))
 }
 
 // Scaling a variance scales its effect alike. `gain` is the square of the sensitivity.
