@@ -14,7 +14,12 @@ anywhere. It's written in Stet, whose pages are experimental, and has only been 
 **Which range counts at exactly the frequency where two of them meet?** The ticket doesn't say, and
 100 Hz and 5 kHz are common frequencies to calibrate at. The page takes the one with the larger
 standard deviation. So ±0.06 dB for 20–100 Hz and ±0.04 dB for 100–5000 Hz give ±0.06 dB at 100 Hz,
-where 20–99 and 100–4999 give ±0.04 dB. [Ranges](#ranges) has the rest.
+where 20–99 and 100–4999 give ±0.04 dB.
+
+With 95%, or a correlation that cancels, the larger standard deviation can give the lower figure. The
+frequency's table then says so, but the chart, the summary, the spreadsheets and the target go by the
+counted range alone. To count the other, start the second range a little later or end the first a
+little sooner. [Ranges](#ranges) has the rest.
 
 ## Using it
 
@@ -56,9 +61,11 @@ At the frequency where two ranges meet:
   it's the one with fewer degrees of freedom, and then the one that starts there. That's so with
   either choice of k, and the frequency's table says which it was.
 - The other range could still give a higher figure, if the source partly cancels another, or through
-  k with 95%. The table then gives that figure too. It tries one source at a time.
+  k with 95%. The table then gives that figure too. It tries one source at a time, since 60 sources
+  would have 2⁶⁰ combinations.
 - A cut is of the source, and not of one range. So if the other range would count once the first had
-  been improved, the advice says what to aim for in both.
+  been improved, the advice says what to aim for in both. The other's aim is just enough to keep it
+  from changing the figure.
 
 ## The coverage factor
 
@@ -93,10 +100,16 @@ compare with the standard. Tests check them on worked examples, including one of
 source has one line if one of its ranges includes that frequency, and otherwise none, and that the
 total is the GUM's sum over those sources and the correlations between them. It's also proved that a
 budget passes the check exactly when it keeps every rule: no name twice, even in another case, no
-source with overlapping ranges, frequencies in order, the limits of 60, and correlations that are
-possible, suit its choice of k, and are each listed once and between two of its sources. Tidying the
-spaces and invisible characters in a name that's typed or in a file is only tested. Nothing can tell
-that two differently named sources are the same doubt.
+source with ranges that do more than meet, frequencies in order, the limits of 60, and correlations
+that are possible, suit its choice of k, and are each listed once and between two of its sources.
+Tidying the spaces and invisible characters in a name that's typed or in a file is only tested.
+Nothing can tell that two differently named sources are the same doubt.
+
+**Where two ranges meet, the larger standard deviation counts.** It's proved that no range that
+includes a frequency has a larger one than the range that's counted, and that the order of the ranges
+never decides which that is. It's also proved that the search for an overlap finds the lowest
+frequency in any. The refusal's words, the table's note and the higher figure in it are only tested,
+as is keeping the ends that were typed.
 
 **What isn't counted is named.** It's proved that the list of sources left out at a frequency has
 exactly those that aren't in its total, in the budget's order. It's also proved that the warning's
@@ -142,16 +155,18 @@ that can be entered, beats the best cut by more than 10⁻³⁹ dB². For readin
 millionth of their scatter. With 95%, it's proved that no whole percent has a lower result than the
 best cut, and that no smaller one has the same. It's proved that a cut gives the very figure that
 entering the smaller size would give, or readings whose mean has that much less scatter, with any
-correlations and any k. With 95%, what's entered has to have the cut's degrees too. The ranking's
-order, the curves, and the words and figures that the panel shows for these results are only tested.
+correlations and any k. With 95%, what's entered has to have the cut's degrees too. Where two ranges
+meet, it has to be the one that then counts. The ranking's order, the curves, and the words and
+figures that the panel shows for these results are only tested.
 
 **The form takes every size that the advice gives, and following the advice never gives a higher
 figure than it says.** It's proved that a size to aim for is the cut size rounded down to six
 decimals, and that a number of readings is the least that makes the cut. It's proved that entering
 that size, or up to 1000 readings with the same scatter, gives the very figure that the page works
-out for it, with either choice of k. Showing that figure when it's above the cut's, and writing the
-size so that the form takes it, are only tested, by putting generated advice through the form's own
-reader.
+out for it, with either choice of k. Where two ranges meet, it's proved that this holds once the other
+has achieved its own aim, or as it is if it needs none. Showing that figure when it's above the
+cut's, naming both ranges, and writing the size so that the form takes it, are only tested, by
+putting generated advice through the form's own reader.
 
 **A refused change leaves the budget as it was.** That's proved of the function that makes every
 change. It's also proved that no handler saves anything, unless a change has been accepted or it's
