@@ -66,7 +66,7 @@ test "a double click removes one source, and not the next one too" {
 test "a refused change leaves the budget, what's saved and the history as they were" {
   (editor, field, text): (Str, Str, Str) = each(
     ("Edit Temperature", "#name", "Static pressure"),
-    ("Edit Leakage at the vent", "#to-0", "50"),
+    ("Edit Leakage at the vent", "#to-0", "50.01"),
     ("Edit correlations", "#second-0", "Temperature"),
     ("Target and frequencies", "#frequency-list", " "),
   )
