@@ -17,9 +17,10 @@ standard deviation. So ±0.06 dB for 20–100 Hz and ±0.04 dB for 100–5000 Hz
 where 20–99 and 100–4999 give ±0.04 dB.
 
 With 95%, or a correlation that cancels, the larger standard deviation can give the lower figure. The
-frequency's table then says so, but the chart, the summary, the spreadsheets and the target go by the
-counted range alone. To count the other, start the second range a little later or end the first a
-little sooner. [Ranges](#ranges) has the rest.
+frequency's table says so if one source's other range would give a higher one, but not if it takes
+two sources together. The chart, the summary, the spreadsheets and the target go by the counted range
+alone. To count the other, start the second range a little later or end the first a little sooner.
+[Ranges](#ranges) has the rest.
 
 ## Using it
 
@@ -96,103 +97,118 @@ worked out in whole numbers of any size. Floats are only used for shares, rankin
 code is proved against the formulas in [gum.stet](site/src/rules/gum.stet), so those are the ones to
 compare with the standard. Tests check them on worked examples, including one of the GUM's own.
 
+**The proofs cover the working out, and not what comes before or after it.** For every rule below,
+reading what you type or open is only tested. So is putting the right figure, name or words in the
+chart, the tables, the advice, the warnings, the report and the spreadsheets.
+
+### The figures
+
 **Each source counts once, and only within its stated range.** It's proved that at any frequency a
-source has one line if one of its ranges includes that frequency, and otherwise none, and that the
-total is the GUM's sum over those sources and the correlations between them. It's also proved that a
-budget passes the check exactly when it keeps every rule: no name twice, even in another case, no
-source with ranges that do more than meet, frequencies in order, the limits of 60, and correlations
-that are possible, suit its choice of k, and are each listed once and between two of its sources.
-Tidying the spaces and invisible characters in a name that's typed or in a file is only tested.
-Nothing can tell that two differently named sources are the same doubt.
+source has one line if one of its ranges includes that frequency, and otherwise none. It's also
+proved that the total is the GUM's sum over those lines and the correlations between them. Nothing
+can tell that two differently named sources are the same doubt.
 
-**Where two ranges meet, the larger standard deviation counts.** It's proved that no range that
-includes a frequency has a larger one than the range that's counted, and that the order of the ranges
-never decides which that is. It's also proved that the search for an overlap finds the lowest
-frequency in any. The refusal's words, the table's note and the higher figure in it are only tested,
-as is keeping the ends that were typed.
+**Where two ranges meet, the larger standard deviation counts.** That's proved, in whatever order
+they were entered. It needn't give the higher figure, though: see [the question for the
+owner](#a-question-for-the-owner). The higher figure that the table then prints is only tested.
 
-**What isn't counted is named.** It's proved that the list of sources left out at a frequency has
-exactly those that aren't in its total, in the budget's order. It's also proved that the warning's
-list has exactly the sources that count at all the earlier frequencies but not at all the present
-ones, each with the frequencies that it misses. That the summary, each table, both spreadsheets and
-the warning show the right list, and when the warning comes and goes, are only tested.
+**What isn't counted is named.** It's proved that the sources listed as left out at a frequency are
+exactly those that aren't in its total. It's also proved that the warning lists exactly the sources
+that counted at every earlier frequency and now miss some, each with those that it misses. When the
+warning comes and goes is only tested.
 
-**Both spreadsheets have the same figures.** One function writes both, and a test compares them cell
-by cell on generated budgets. That isn't proved, and neither has been opened in Excel.
-
-**The reported uncertainty is always rounded upward.** It's proved that a stated size and the
-scatter of repeated readings are converted exactly, that every square and every correlation's term
-is rounded upward, by less than 10⁻⁴² dB², and that the reported figure is the lowest with two
-significant digits that covers that frequency's k times the root of their sum. The four-decimal
-standard deviations are proved to be rounded upward too. The proof stops at the number. Writing it
-as text is tested for every figure that's possible, and putting it in the right place in the table,
-the chart, the report and the spreadsheet is tested, with more than one k. Because each term is
-rounded upward, a total that lands exactly on a figure may, rarely, be reported as the next one:
-0.11 dB for 0.10.
+**The reported uncertainty is always rounded upward.** It's proved that sizes and readings are
+converted exactly, that each term of the sum is rounded upward, and that the figure is the lowest
+with two significant digits that covers k times the root of that sum. The four-decimal standard
+deviations are proved to be rounded upward too. A term gains less than 10⁻⁴² dB², but on rare
+occasions that turns a total of exactly 0.10 dB into 0.11.
 
 **With 95%, the figure is never below the combined uncertainty times Student's t, and a fixed k is
-left alone.** It's proved that a frequency's k is the budget's own if it's fixed. Otherwise it's
-proved to be the one in [Student's table](site/src/rules/student.stet) for the formula's effective
-degrees, or 2 if they're unlimited. The table isn't proved. A test compares it with the distribution
-itself, for every number of degrees up to 1000 and a few beyond. The formula's u² is the total
-above, and each uᵢ⁴/νᵢ is rounded down by less than 10⁻⁸⁴ dB⁴, so that exactly 8 degrees aren't
-taken for 7. Degrees that fall short of a whole number by no more than that rounding count as
-reaching it. It's proved that a budget with 95% passes the check only if no source with limited
-degrees is correlated. Reading the field, naming the pair, showing the degrees and k, and when 95%
-is suggested are only tested.
+left alone.** It's proved that a fixed k is used as it is. With 95%, it's proved that k is the one in
+[Student's table](site/src/rules/student.stet) for the effective degrees, or 2 if they're unlimited.
+The table itself is only tested, against the distribution, for every number of degrees up to 1000 and
+a few beyond. So that exactly 8 degrees aren't taken for 7, each uᵢ⁴/νᵢ is rounded down by less than
+10⁻⁸⁴ dB⁴, while u² is rounded up.
 
-**Impossible correlations are refused.** It's proved that a set is found impossible exactly when the
-matrix of its listed coefficients isn't positive semidefinite, with no tolerance, and that no budget
-with such a set passes the check. What's typed, opened from a file or found in storage all goes
-through that check. The names in the refusal and the nearest possible value that's offered are only
-tested.
+**Both spreadsheets have the same figures.** That's only tested, by comparing them cell by cell on
+generated budgets. Neither has been opened in Excel.
+
+### What's refused
+
+Every budget goes through one check, whether it's typed, opened from a file or found in storage.
+
+**A budget passes the check exactly when it keeps these rules.** That's proved.
+
+- No two sources have the same name, even if their capitals differ. Tidying a name's spaces and
+  invisible characters beforehand is only tested.
+- No two ranges of a source do more than meet. If some do, the lowest frequency at which they overlap
+  is found.
+- There are at most 60 sources, and from 1 to 60 frequencies, in rising order.
+- Each correlation is between two of the budget's sources, and is listed once.
+- With 95%, no source with limited degrees is correlated.
+- The correlations are possible.
+
+**Impossible correlations are refused.** It's proved that a set is found impossible exactly when its
+matrix isn't positive semidefinite, with no tolerance. The nearest possible value that's offered is
+only tested.
+
+### The advice
+
+These proofs are about the chosen frequency. Following the advice changes a whole range, and may
+raise the figure at another frequency.
+
+**A cut shows the figure that entering the smaller size would give.** That's proved, with any
+correlations and either choice of k, and for readings too. It has two conditions:
+
+- With 95%, a size has to keep its degrees, and a cut in readings has to come from taking more of
+  them. The same number of readings with less scatter can give a higher figure, and miss the target.
+- Where two ranges meet, the smaller size has to be the one that then counts.
 
 **The page says when improving one source alone can't reach the target.** It's proved that the
-ranking has every source that applies, each with the least whole-percent cut that reaches the
-target, if there is one. Otherwise it has the best cut, and the target is called out of reach exactly
-when that cut misses it too. With a fixed k, it's proved that no whole percent, and no smaller size
-that can be entered, beats the best cut by more than 10⁻³⁹ dB². For readings, that covers every
-millionth of their scatter. With 95%, it's proved that no whole percent has a lower result than the
-best cut, and that no smaller one has the same. It's proved that a cut gives the very figure that
-entering the smaller size would give, or readings whose mean has that much less scatter, with any
-correlations and any k. With 95%, what's entered has to have the cut's degrees too. Where two ranges
-meet, it has to be the one that then counts. The ranking's order, the curves, and the words and
-figures that the panel shows for these results are only tested.
+ranking has every source that applies, each with the least whole-percent cut that reaches the target.
+If no percent does, it has the best cut, and the target is called out of reach exactly when that
+misses it too. The ranking's order is only tested. What's proved of the best cut depends on k:
 
-**The form takes every size that the advice gives, and following the advice never gives a higher
-figure than it says.** It's proved that a size to aim for is the cut size rounded down to six
-decimals, and that a number of readings is the least that makes the cut. It's proved that entering
-that size, or up to 1000 readings with the same scatter, gives the very figure that the page works
-out for it, with either choice of k. Where two ranges meet, it's proved that this holds once the other
-has achieved its own aim, or as it is if it needs none. Showing that figure when it's above the
-cut's, naming both ranges, and writing the size so that the form takes it, are only tested, by
-putting generated advice through the form's own reader.
+- With a fixed k, no whole percent and no smaller size that can be entered beats it by more than
+  10⁻³⁹ dB². For readings, that covers every millionth of their scatter.
+- With 95%, no whole percent beats it, and the smaller cut wins a tie. Something else may still reach
+  the target: a size between two percents or, where two ranges meet, improving just one of them.
 
-**A refused change leaves the budget as it was.** That's proved of the function that makes every
-change. It's also proved that no handler saves anything, unless a change has been accepted or it's
-an Undo or a Redo, that otherwise none erases anything unless you've agreed to a question, and that
-none adds a step to the history unless a change has been accepted. Those rest on Stet's model of a
-page, which is experimental. That the dialogs send what was typed, that an accepted change is saved,
-and that Undo restores the right budget are only tested.
+**Following the advice never gives a higher figure than it says.** It's proved that a size to aim for
+is the cut size rounded down to six decimals, and that a number of readings is the least that makes
+the cut. It's also proved that entering that size, or that many readings with the same scatter, gives
+the figure that the page works out for it. That covers up to 1000 readings. Where two ranges meet and
+the advice has an aim for each, both have to be met. That the page shows this figure when it's above
+the cut's, and that the form takes every size that the advice gives, are only tested.
 
-**An unreadable budget is kept until you discard it.** It's proved that the function that erases one
-touches no key that it hasn't just found to hold that text. Keeping and offering it are only tested,
-including with two tabs, several such texts and full storage.
+**A trial cut never reaches the saved budget, the report or a download.** The compiler checks this,
+by the limits in [package.stet](package.stet). Only the chart and the panel with the slider can see
+the cut, and they may not use the functions that change, save or download a budget.
+
+### Your saved work
+
+The proofs about what the page saves and erases rest on Stet's model of a page, which is
+experimental.
+
+**A refused change leaves the budget as it was.** That's proved. So is that the page only saves a
+budget for an accepted change, an Undo or a Redo, and otherwise erases nothing unless you've agreed.
+It's also proved that only an accepted change adds a step to undo. That an accepted change is saved,
+and that Undo restores the right budget, are only tested.
+
+**An unreadable budget is kept until you discard it.** That's only tested, including with two tabs,
+several such budgets and full storage. It's proved that the function that erases one erases nothing
+else.
 
 **A form doesn't undo another tab's change, unless you choose Save anyway.** That's checked on every
 save, against the budget as it was when the form opened. That each form asks for the check is only
 tested. Two saves within a few milliseconds can still lose one, since a browser has no lock for it.
 
-**A trial cut never reaches the saved budget, the report or a download.** The compiler checks this,
-by the limits in [package.stet](package.stet). Only the chart and the panel with the slider can see
-the cut, and they may not use the functions that change, save or download a budget. A page test also
-compares all three before and during a trial.
+### What could still stop a calculation
 
-A proof covers calls that return, so it doesn't rule out a panic. In particular, these are checked
-on every call, and tested, but aren't proved: one division in the matrix check leaves no remainder,
-a total isn't negative or too large to report, there's at least one effective degree with 95%, and
-what's left after removing a source passes the check. The forms, the wording, the drawings and the
-files are only tested, mostly by page tests that read the figures back.
+The proofs say that an answer is right, and not that there always is one. In particular, these aren't
+proved: one division in the matrix check leaves no remainder, a total isn't negative or too large to
+report, there's at least one effective degree with 95%, and what's left after removing a source
+passes the check. Each is tested, and is checked on every call, which gives no answer if it fails.
 
 ## What was decided where the brief is silent
 
