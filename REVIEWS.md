@@ -67,3 +67,69 @@ with sensitivity 1 and "Normal, k = 2".
 7. **Hundreds of correlations make the report slow.** With 60 frequencies, a fixed k and every pair
    correlated, it took 15 s for 30 sources and 51 s for 60. With 60, Edit correlations took 19 s to
    open. The page doesn't respond meanwhile.
+
+## 2027-01-09, a second review, of commit 5d8133b
+
+I looked where the review above hadn't. I found no figure that's too low, and no panic. There are
+three small bugs, and five more things for the owner to decide. The findings above still stand.
+
+### What I tried
+
+All of it was on the built page, in Chromium. Only what's listed further down went wrong.
+
+- 300 generated budgets, against a separate model: the summary, the report's tables, both
+  spreadsheets, and 422 notes on ranges that meet, of which 31 gave a higher figure.
+- 120 budgets whose ranges don't meet, on this page and on the one from before the ticket (6f195dd).
+  The workbench, every source's advice, the report and all three downloads were the same.
+- 300 impossible sets of correlations. The sources that were named did conflict, and the value that
+  was offered was always the nearest possible one.
+- 1,680 random steps through the forms, Open, Undo, Redo and the slider. After each, the saved budget
+  was compared with a model, and the screen with a freshly loaded page.
+- Double clicks on each kind of Remove, Undo past 200 changes, sorting, pasted lists, a file with a
+  byte-order mark, blocked storage, a killed browser, and windows from 320 to 1920 pixels wide.
+
+I didn't try another browser, Excel or a screen reader.
+
+### Bugs, worst first
+
+1. **The chart can hide its last frequencies, with no sign that it scrolls.** In a window that's 960
+   pixels wide, which is half of a common screen, open the example and choose Third octaves. The chart
+   should show all 31 bars, or show that there are more. Instead it ends neatly at 8k, with no
+   scrollbar. The four that are hidden include two that are over the target, and the worst, 20 kHz,
+   which is the chosen one. So the heading says "at 6 frequencies" above just four red figures.
+   Scrolling sideways or pressing End reaches them. At 1024 pixels 20k is hidden, and at 1100 all fit.
+2. **Two sets of readings that cancel exactly get shares that are 37 digits long.** In an empty
+   budget with a fixed k, add Reference and Test, in K, with sensitivities of 0.01 and −0.01. Give each
+   the same 24 readings, `23.0 23.1` twelve times, and correlate them with r = 1. The total is exactly
+   zero, so there should be no shares and a figure of ±0 dB, which is what 22 such readings give.
+   Instead the table and the spreadsheet give each source 2945237825617043586273553676171739136.0%,
+   and the figure is ±0.000001 dB. It takes a frequency at which nothing else adds to the total.
+3. **A budget with a very long title can't be downloaded.** Give the example a title of 250 letters,
+   which the form takes, and download the budget or its tables. A file should arrive, with a shorter
+   name if need be. None does, and the page says nothing. On Linux, 235 letters worked and 245 didn't.
+
+### For the owner to decide
+
+These aren't counted as bugs. The worst are first.
+
+1. **The warning at a new frequency leaves out sources that only count at high ones.** In the
+   example, add 25k. The warning names six sources, but not Microphone spacing or Standing waves,
+   which also end at 20 kHz and are nearly half of the variance there. Extend the six to 25k, and
+   25 kHz is 0.13 and Within, beside 0.17 and Over at 20 kHz. The two are listed as not counted, as
+   Leakage at the vent rightly is. That's the rule that README.md gives. Should the warning also name a
+   source that counts at the nearest earlier frequency?
+2. **A change can be lost without a warning of its own.** With storage full, add a source. The page
+   says "Your changes couldn't be saved on this device". Dismiss that and add two more, one of them a
+   minute later. There's no further notice, and a reload loses all three without asking. With storage
+   blocked, the notice doesn't come back either. Should it return with each failed save? Also, a
+   browser that was killed a second after a change lost it, though after ten seconds it didn't.
+   README.md mentions neither.
+3. **Frequencies can't have three decimals.** Exact third-octave ones, such as `31.623` and `251.189`,
+   are refused with "Leave out any thousands separator". Neither that message nor README.md says that
+   two decimals are the limit. Do your certificates use these?
+4. **A slip in the list of frequencies can be read as other frequencies.** `12 500` becomes 12 Hz and
+   500 Hz, `500,1k` becomes 500.1 kHz, and `20,25` becomes 20.25 Hz. The chart shows what was read.
+   README.md gives such rules for sizes and readings, but not for frequencies.
+5. **In high-contrast mode, most of the chart is blank.** With Chromium's forced colors, every bar but
+   the chosen one vanishes, as do the legend's colors, and the chosen source's name in the ranking is
+   white on near-white. The figures can still be read.
