@@ -1,13 +1,14 @@
 // Ranges that start where others end, from the form to the figures.
+import csv
 import json
-import test_tabs { BrowserTab, css }
+import test_tabs { BrowserTab, css, open_tab }
 import ./example
 import ./helpers {
   budget_rows, choose, complaint, downloaded, figures, open_text, open_with, try_source,
 }
-import ./rules/budget { Sheet }
+import ./rules/budget { Sheet, Target }
 import ./rules/samples {
-  at_95, band, certificate, deviation, doubt, meeting, reference, sheet_of, three_readings,
+  at_95, band, certificate, deviation, doubt, meeting, pair, reference, sheet_of, three_readings,
 }
 import ./rules/source { Band, Source, Stated }
 import ./wording
@@ -161,4 +162,69 @@ test "each table says which of two ranges it counts, and if the other would give
   expect tab.texts(css(".meeting")) == [at_1k] and figures(tab)[2] == "0.13"
   tab.click("Report")
   expect tab.texts(css(".meeting")) == [at_100, at_1k]
+}
+
+fn to_check(tab: BrowserTab) -> List<Text> { tab.texts(css("hgroup .to-check")) }
+
+const check_1k = "Check 1 kHz, where another range would put the budget as it is over the target."
+
+fn summary(tab: BrowserTab) -> List<Text> {
+  tab.click("Report")
+  tab.texts(css(".overview tbody tr"))
+}
+
+// The rows of expanded uncertainties in the usual spreadsheet, and then in the Danish one.
+fn expanded_rows(tab: BrowserTab) -> List<Text> {
+  usual = csv.rows(downloaded(tab, "The tables, for a spreadsheet"), ',')
+  danish = csv.rows(downloaded(tab, "The tables, for a Danish spreadsheet"), ';')
+  (usual + danish).filter(row => row[1].starts_with("Expanded")).map(row => row.join("|"))
+}
+
+test "where the other range is over the target, the chart, the summary and the spreadsheets say so" {
+  source = Source { ..meeting(1, deviation(0.03), :readings([-26.02, -26.07])), name: "Scatter" }
+  tab = open_with(Sheet { ..at_95([source]), frequencies: [500, 1_000] })
+  expect figures(tab) == ["0.060", "0.060"] and to_check(tab) == [check_1k]
+  for cut in ["50", "100"] {
+    tab.type("Cut, in percent", cut)
+    expect to_check(tab) == [check_1k]
+  }
+
+  expect summary(tab) == [
+    "500 Hz Scatter 0.0300 ∞ 2 ±0.060 Within",
+    "1 kHz Scatter 0.0300 ∞ 2 ±0.060 ±0.35 with another range Check",
+  ]
+  expect expanded_rows(tab) == [
+    "500|Expanded uncertainty, k = 2|||||0.060||",
+    "1000|Expanded uncertainty, k = 2|||||0.060||",
+    "1000|Expanded uncertainty with another range|||||0.35||",
+    "500|Expanded uncertainty, k = 2|||||0,060||",
+    "1000|Expanded uncertainty, k = 2|||||0,060||",
+    "1000|Expanded uncertainty with another range|||||0,35||",
+  ]
+}
+
+test "the highest of a table's notes is given, and is only to be checked if it alone is over" {
+  (target, standing, lines): (Target, Str, List<Text>) =
+    each((0.083, "Within", []), (0.06, "Check", [check_1k]), (0.04, "Over", []))
+  sources: List<Source> = [
+    meeting(1, deviation(0.05), deviation(0.01)),
+    meeting(2, deviation(0.05), deviation(0.025)),
+  ]
+  tab = open_with(Sheet { ..sheet_of(sources, [pair(1, 2, -0.9)]), target })
+  expect tab.texts(css(".meeting b")).map(note => Text(note.cut_text("±").1 else ""))
+    == ["0.083 dB.", "0.060 dB."]
+  expect to_check(tab) == lines
+  expect summary(tab) == ["1 kHz Source 1 0.0224 ±0.045 ±0.083 with another range {standing}"]
+  expect expanded_rows(tab) == [
+    "1000|Expanded uncertainty, k = 2|||||0.045|",
+    "1000|Expanded uncertainty with another range|||||0.083|",
+    "1000|Expanded uncertainty, k = 2|||||0,045|",
+    "1000|Expanded uncertainty with another range|||||0,083|",
+  ]
+}
+
+test "the example says nothing of another range" {
+  tab = open_tab("/")
+  expect to_check(tab) == []
+  expect not (summary(tab) + expanded_rows(tab)).any(row => row.contains("another range"))
 }
