@@ -36,3 +36,20 @@ fn figure_with(combination: Combination, line: Line, spread: Spread) -> Decibels
 
   rounding.reported(Fraction.over(total, term.grains_per_unit()).times(square_of(k.units, 100)))
 }
+
+pub table Standing | label: Str {
+  within           | "Within"
+  check            | "Check"
+  over             | "Over"
+}
+
+// How a frequency stands against the target, going by every figure that its table gives.
+pub fn standing(combination: Combination, target: Decibels) -> Standing {
+  claim if combination.reported() returns figure { (result == :over) == (figure > target) }
+  claim if combination.reported() returns figure and meetings(combination) returns notes {
+    (result == :within)
+      == (figure <= target and every note in notes { (note.higher else figure) <= target })
+  }
+
+  if combination.reported() > target { :over } else { :within }
+}

@@ -42,3 +42,46 @@ test "the highest figure that's shown is the highest that either range gives alo
   (reported, higher) = figures(beside_another(source, sizes[2], r))
   expect alone.has(reported) and higher == alone.filter(it => it > reported)
 }
+
+test "a frequency is only within the target if it would be with any one source's other range" (
+  sizes: [[u8; 2]; 2],
+  degrees: [Degrees?; 2],
+  r: Coefficient?,
+) {
+  sources = List<Source>.filled_by(
+    2,
+    id => samples.meeting(
+      id,
+      deviation(thousandths(sizes[id][0]), degrees: if r is none { degrees[id] } else { none }),
+      deviation(thousandths(sizes[id][1])),
+    ),
+  )
+
+  // Each source in turn is left with just one of its ranges.
+  var alone = List<Decibels>()
+  for id, source in sources {
+    for band in source.bands {
+      alone.push(figures(together([Source { ..source, bands: [band] }, sources[1 - id]], r)).0)
+    }
+  }
+
+  combination = combine.combine(together(sources, r), 1_000)
+  for target in alone + alone.map(it => it - 0.000001) {
+    expect standing(combination, target)
+      == if combination.reported() > target {
+        Standing.over
+      } else if alone.any(it => it > target) {
+        Standing.check
+      } else {
+        Standing.within
+      }
+  }
+}
+
+fn together(sources: List<Source>, r: Coefficient?) -> Budget {
+  if r is some(coefficient) {
+    budget_of(sources, [pair(0, 1, coefficient)])
+  } else {
+    at_95(sources)
+  }
+}

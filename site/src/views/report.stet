@@ -5,6 +5,7 @@ import extra/data_table { column }
 import ../rows
 import ../rules/budget { Budget }
 import ../rules/combine { Combination }
+import ../rules/meeting
 import ../rules/rounding { figure_text }
 import ../state
 import ../wording
@@ -40,16 +41,15 @@ fn summary_of(combination: Combination, budget: Budget) -> Summary {
   not_counted = wording.listed(rows.left_out(budget, combination))
   largest = combination.lines.max_by(line => line.square.to_float())
     else return Summary { frequency, standing: "No sources", not_counted }
-  figure = combination.reported()
-  is_over = figure > budget.target
+  standing = meeting.standing(combination, budget.target)
   Summary {
     frequency,
     combined: "{combination.standard()}",
     degrees: wording.degrees(combination.degrees()),
     coverage: wording.plain(combination.coverage),
-    expanded: "±{figure_text(figure)}",
-    is_over,
-    standing: if is_over { "Over" } else { "Within" },
+    expanded: "±{figure_text(combination.reported())}",
+    is_over: standing == :over,
+    standing: standing.label,
     largest: largest.source.name,
     not_counted,
   }
