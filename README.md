@@ -9,19 +9,6 @@ anywhere. It's written in Stet, whose pages are experimental, and has only been 
     stet prove          # proves the claims
     stet release        # writes the site to site/dist
 
-## A question for the owner
-
-**Which range counts at exactly the frequency where two of them meet?** The ticket doesn't say, and
-100 Hz and 5 kHz are common frequencies to calibrate at. The page takes the one with the larger
-standard deviation. So ±0.06 dB for 20–100 Hz and ±0.04 dB for 100–5000 Hz give ±0.06 dB at 100 Hz,
-where 20–99 and 100–4999 give ±0.04 dB.
-
-With 95%, or a correlation that cancels, the larger standard deviation can give the lower figure. The
-frequency's table says so if one source's other range would give a higher one, but not if it takes
-two sources together. The chart, the summary, the spreadsheets and the target go by the counted range
-alone. To count the other, start the second range a little later or end the first a little sooner.
-[Ranges](#ranges) has the rest.
-
 ## Using it
 
 It opens on an example, whose figures are made up. **New** starts an empty budget.
@@ -63,7 +50,13 @@ At the frequency where two ranges meet:
   either choice of k, and the frequency's table says which it was.
 - The other range could still give a higher figure, if the source partly cancels another, or through
   k with 95%. The table then gives that figure too. It tries one source at a time, since 60 sources
-  would have 2⁶⁰ combinations.
+  would have 2⁶⁰ combinations. So a higher figure that takes two sources' other ranges together isn't
+  found.
+- The summary and both spreadsheets give the highest such figure, "with another range". If that's over
+  the target and the reported figure isn't, the summary says Check instead of Within, and a line under
+  the chart's heading names the frequency, wherever the slider is.
+- The bars, the chart's heading and the advice go by the counted range alone. To count the other,
+  start the second range a little later or end the first a little sooner.
 - A cut is of the source, and not of one range. So if the other range would count once the first had
   been improved, the advice says what to aim for in both. The other's aim is just enough to keep it
   from changing the figure.
@@ -109,8 +102,12 @@ proved that the total is the GUM's sum over those lines and the correlations bet
 can tell that two differently named sources are the same doubt.
 
 **Where two ranges meet, the larger standard deviation counts.** That's proved, in whatever order
-they were entered. It needn't give the higher figure, though: see [the question for the
-owner](#a-question-for-the-owner). The higher figure that the table then prints is only tested.
+they were entered. It needn't give the higher figure, though: see [Ranges](#ranges).
+
+**The summary never says Within where the table gives a figure over the target.** It's proved that a
+frequency is within the target exactly when its reported figure and every higher one in its table's
+notes are, and that the figure "with another range" is the highest of those notes. Working out the
+notes' figures is only tested.
 
 **What isn't counted is named.** It's proved that the sources listed as left out at a frequency are
 exactly those that aren't in its total. It's also proved that the warning lists exactly the sources

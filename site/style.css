@@ -10,6 +10,7 @@
   --sheet: light-dark(#fffefb, #1d1f1c);
   --background: var(--sheet);
   --over: light-dark(#b3371f, #ff9478);
+  --to-check: light-dark(#8a5200, #f0b95c);
   --within: light-dark(#1d6a58, #74d0b5);
 }
 
@@ -53,6 +54,7 @@ dialog form { max-width: none; gap: 0.7rem; }
 dialog.wide-dialog { width: 46rem; max-width: calc(100vw - 1rem); }
 dialog.wider-dialog { width: 54rem; max-width: calc(100vw - 1rem); }
 .hint { margin: 0; color: var(--muted-foreground); font-size: 0.85rem; }
+.panel .to-check { color: var(--to-check); font-weight: 700; }
 
 .tone-0 { --tone: #2a7f6b; }
 .tone-1 { --tone: #8fc4ae; }

@@ -67,8 +67,12 @@ def wide_budget(method):
         return {"id": id, "name": name, "unit": unit, "sensitivity": sensitivity, "bands": bands}
 
     stated = {"stated": {"size": 0.012345, "distribution": "normal_k2", "degrees": 1000}}
+    reference = source(1, "Calibration of the reference microphone", "dB", 1, 12500, stated)
+
+    # With 95%, this range gives the summary a higher figure at 12.5 kHz.
+    reference["bands"].append({"from": 12500, "to": 20000, "spread": {"readings": [0, 0.012]}})
     return {**budget(0, 0, method), "frequencies": [31.5, 12500], "sources": [
-        source(1, "Calibration of the reference microphone", "dB", 1, 20000, stated),
+        reference,
         source(2, "Static pressure in the coupler", "kPa", -0.0075, 100, stated),
         source(3, "Repeatability", "dB", 1, 100, {"readings": [0, 0.001] * 50}),
     ]}
@@ -121,7 +125,8 @@ def show_report(browser, url, saved, paper):
 def cut_off(browser, url, method, paper):
     # A sheet that's long enough for the whole report keeps it in one column.
     lines = show_report(browser, url, wide_budget(method), (paper[0], 5000))
-    assert any("Effective degrees" in line["text"] for line in lines) == (method == "worked_out")
+    for words in "Effective degrees", "with another range":
+        assert any(words in line["text"] for line in lines) == (method == "worked_out")
     return browser.run(CUT_OFF)
 
 

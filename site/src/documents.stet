@@ -6,6 +6,7 @@ import ./refusals
 import ./rows
 import ./rules/budget { Budget, Sheet, checked }
 import ./rules/combine { Combination }
+import ./rules/meeting
 import ./rules/rounding { figure_text }
 import ./wording { Mark }
 
@@ -91,6 +92,13 @@ pub fn write_tables(budget: Budget, combinations: [Combination], mark: Mark) -> 
         "",
       ][..width]
     )
+
+    if meeting.highest(combination) is some(figure) {
+      label = "Expanded uncertainty with another range"
+      writer.write_row(
+        [hertz, label, "", "", "", "", mark.apply(figure_text(figure)), "", ""][..width]
+      )
+    }
   }
 
   // Excel needs this mark to read the file as UTF-8.

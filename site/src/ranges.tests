@@ -166,7 +166,7 @@ test "each table says which of two ranges it counts, and if the other would give
 
 fn to_check(tab: BrowserTab) -> List<Text> { tab.texts(css("hgroup .to-check")) }
 
-const check_1k = "Check 1 kHz, where another range would put the budget as it is over the target."
+const check_1k = "Check 1 kHz. As the budget stands, another range gives a figure over the target."
 
 fn summary(tab: BrowserTab) -> List<Text> {
   tab.click("Report")

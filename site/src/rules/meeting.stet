@@ -37,6 +37,17 @@ fn figure_with(combination: Combination, line: Line, spread: Spread) -> Decibels
   rounding.reported(Fraction.over(total, term.grains_per_unit()).times(square_of(k.units, 100)))
 }
 
+// The highest figure that another range would give, if any is above the reported one.
+pub fn highest(combination: Combination) -> Decibels? {
+  claim if meetings(combination) returns notes {
+    (result is none or any note in notes { note.higher == result }) and every note in notes {
+      if note.higher is some(figure) { result is some(top) and figure <= top }
+    }
+  }
+
+  meetings(combination).filter_map(it => it.higher).max()
+}
+
 pub table Standing | label: Str {
   within           | "Within"
   check            | "Check"
@@ -51,5 +62,6 @@ pub fn standing(combination: Combination, target: Decibels) -> Standing {
       == (figure <= target and every note in notes { (note.higher else figure) <= target })
   }
 
-  if combination.reported() > target { :over } else { :within }
+  if combination.reported() > target { return :over }
+  if highest(combination) is some(figure) and figure > target { :check } else { :within }
 }

@@ -17,8 +17,10 @@ data Summary {
   degrees: Text = "–",
   coverage: Text = "–",
   expanded: Text = "–",
+  another_range: Text? = none,
   standing: Text,
   is_over: Bool = false,
+  is_to_check: Bool = false,
   largest: Text = "",
   not_counted: Text,
 }
@@ -48,7 +50,9 @@ fn summary_of(combination: Combination, budget: Budget) -> Summary {
     degrees: wording.degrees(combination.degrees()),
     coverage: wording.plain(combination.coverage),
     expanded: "±{figure_text(combination.reported())}",
+    another_range: meeting.highest(combination).map(it => "±{figure_text(it)} with another range"),
     is_over: standing == :over,
+    is_to_check: standing == :check,
     standing: standing.label,
     largest: largest.source.name,
     not_counted,
@@ -78,8 +82,14 @@ pub view Report() {
     </p>
     <data_table.Table table={@table} label="Summary">
       view cell(summary, field) {
-        <span class.over={summary.is_over and field is "expanded" | "standing"}>
+        <span
+          class.over={summary.is_over and field is "expanded" | "standing"}
+          class.to-check={summary.is_to_check and field == "standing"}
+        >
           {@table.cell_text(summary, field)}
+          if field == "expanded" and summary.another_range is some(words) {
+            <small class="another-range" class.to-check={summary.is_to_check}>" {words}"</small>
+          }
         </span>
       }
     </data_table.Table>

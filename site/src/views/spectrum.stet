@@ -1,6 +1,7 @@
 // The reported uncertainty at each frequency. Its bars are the tabs that choose a frequency.
 import widgets/tabs
 import ../bars { Bar }
+import ../rules/meeting
 import ../rules/rounding { Decibels, figure_text }
 import ../state
 import ../trial
@@ -39,10 +40,19 @@ pub view Spectrum() {
 }
 
 view Heading(headline: Str) {
+  live to_check = state.combinations
+    .filter(it => meeting.standing(it, state.budget.target) == :check)
+    .map(it => wording.hertz(it.frequency))
+
   <hgroup>
     <h2>
       if trial.cut > 0 { "What if? " } {headline}
     </h2>
+    if not @to_check.is_empty() {
+      <p class="to-check">
+        "Check {wording.listed(@to_check)}. As the budget stands, another range gives a figure over the target."
+      </p>
+    }
     if trial.cut > 0 and trial.prospect is some(prospect) {
       <p class="trying">
         <mark>
