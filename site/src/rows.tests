@@ -66,6 +66,28 @@ test "the warning leaves out a source that didn't count everywhere before, and t
   expect tab.texts(css(".overview tbody tr"))[8].contains(" ±0.065 Within ")
 }
 
+test "a source that only counted next to a new frequency is named too" {
+  common =
+    "Reference microphone, Drift of the reference, Temperature, Static pressure, Voltage ratio"
+  (added, warning): (Str, Text) = each(
+    (
+      "25k",
+      "{common}, Microphone spacing, Standing waves and Repeated readings aren't counted at 25 kHz.",
+    ),
+    ("10", "{common}, Leakage at the vent and Repeated readings aren't counted at 10 Hz."),
+    ("49.5", "Leakage at the vent isn't counted at 49.5 Hz."),
+  )
+  tab = open_tab("/")
+  add_frequencies(tab, added)
+  expect warnings(tab) == [warning]
+}
+
+test "the example can have third octaves without a warning" {
+  tab = open_tab("/")
+  for step in ["Target and frequencies", "Third octaves", "Save"] { tab.click(step) }
+  expect figures(tab).size == 31 and warnings(tab) == []
+}
+
 test "a frequency at which no source applies has them all as not counted, and no totals" {
   tab = open_tab("/")
   names = tab.texts(css(".sources .name"))
