@@ -55,7 +55,7 @@ test "a source that drops out at a new frequency is named in a warning, the summ
   expect warnings(tab) == []
 }
 
-test "the warning leaves out a source that didn't count everywhere before, and the summary has it" {
+test "the warning leaves out a source that didn't count on both sides before, and the summary has it" {
   tab = open_tab("/")
   add_frequencies(tab, "3000")
   expect figures(tab).size == 13 and tab.count(css(".dropouts")) == 0
@@ -184,10 +184,11 @@ test "whatever the ranges, what's named as not counted is just what the total le
     expect here.filter(row => row[1].starts_with("Combined")).map(row => row[6]).join(" ")
       == if squares == 0 { "" } else { total }
 
+    nearest = [before.last_where(it => it < at), before.first_where(it => it > at)]
     for id in ids {
-      counted_before = not frequencies_in(gaps[id]).any(it => before.has(it))
+      counted_beside = not frequencies_in(gaps[id]).any(it => nearest.has(it))
       expect warned.any(line => line.contains("Source {id}") and line.contains("{hertz} Hz"))
-        == (counted_before and missing.has(id))
+        == (not before.has(at) and counted_beside and missing.has(id))
     }
   }
 }
