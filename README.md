@@ -23,9 +23,10 @@ It opens on an example, whose figures are made up. **New** starts an empty budge
    its numbers, and leaves names and units as they were typed.
 
 The summary and both spreadsheets name the sources that aren't counted at each frequency. If saving
-adds a frequency that's outside the ranges of a source that had counted at every one, a warning names
-those sources and frequencies. It stays until it's dismissed, the budget changes or the page is
-reloaded. New, Open, Undo and Redo don't raise it.
+adds a frequency, a warning names each source that misses it but counted at the nearest earlier
+frequency on each side, or on the only side that has one. The earlier frequencies are those from
+before the save, even if it removed them. The warning stays until it's dismissed, the budget changes
+or the page is reloaded. New, Open, Undo and Redo don't raise it.
 
 The browser keeps one budget. The last 200 changes can be undone, until the page is reloaded or
 another tab changes the budget. What's in a form isn't kept until it's saved.
@@ -111,8 +112,8 @@ notes' figures is only tested.
 
 **What isn't counted is named.** It's proved that the sources listed as left out at a frequency are
 exactly those that aren't in its total. It's also proved that the warning lists exactly the sources
-that counted at every earlier frequency and now miss some, each with those that it misses. When the
-warning comes and goes is only tested.
+that miss an added frequency and counted at the nearest earlier ones, each with the frequencies for
+which that's so. When the warning comes and goes is only tested.
 
 **The reported uncertainty is always rounded upward.** It's proved that sizes and readings are
 converted exactly, that each term of the sum is rounded upward, and that the figure is the lowest

@@ -1,16 +1,10 @@
-// The sources that stop counting everywhere when a budget gets new frequencies.
+// The sources that count beside a frequency that has just been added, but not at it.
 import ./budget { Sheet }
 import ./combine { applies }
 import ./source { Frequency, Source }
 
-// `frequencies` are those at which the source doesn't count.
+// `frequencies` are the added ones at which the source drops out.
 pub data Dropout { source: Source, frequencies: List<Frequency> }
-
-fn uncovered(source: Source, frequencies: [Frequency]) -> List<Frequency> {
-  claim result == frequencies.filter(it => not applies(source, it))
-
-  frequencies.filter(it => not source.bands.any(band => band.includes(it)))
-}
 
 // Whether none of the earlier frequencies lies between `near` and `added`.
 spec fn is_nearest(near: Frequency, added: Frequency, earlier: [Frequency]) -> Bool {
@@ -26,6 +20,27 @@ spec fn drops_out(source: Source, added: Frequency, earlier: [Frequency]) -> Boo
     }
 }
 
+fn counts(source: Source, frequency: Frequency) -> Bool {
+  claim result == applies(source, frequency)
+
+  source.bands.any(band => band.includes(frequency))
+}
+
+fn is_missed(source: Source, frequency: Frequency, earlier: [Frequency]) -> Bool {
+  claim result == drops_out(source, frequency, earlier)
+
+  if earlier.has(frequency) or counts(source, frequency) { return false }
+  if earlier.filter(it => it < frequency).max() is some(below) and not counts(source, below) { return false }
+  above = earlier.filter(it => it > frequency).min() else return true
+  counts(source, above)
+}
+
+fn missed(source: Source, frequencies: [Frequency], earlier: [Frequency]) -> List<Frequency> {
+  claim result == frequencies.filter(it => drops_out(source, it, earlier))
+
+  frequencies.filter(it => is_missed(source, it, earlier))
+}
+
 // `earlier` are the frequencies that the budget had before it was changed.
 pub fn dropouts(sheet: Sheet, earlier: [Frequency]) -> List<Dropout> {
   claim result.map(it => it.source) == sheet.sources.filter(
@@ -36,8 +51,6 @@ pub fn dropouts(sheet: Sheet, earlier: [Frequency]) -> List<Dropout> {
   }
 
   sheet.sources
-    .filter(
-      it => uncovered(it, earlier).is_empty() and not uncovered(it, sheet.frequencies).is_empty()
-    )
-    .map(source => Dropout { source, frequencies: uncovered(source, sheet.frequencies) })
+    .filter(it => not missed(it, sheet.frequencies, earlier).is_empty())
+    .map(source => Dropout { source, frequencies: missed(source, sheet.frequencies, earlier) })
 }
