@@ -1,5 +1,6 @@
+import json
 import test_tabs { BrowserTab, css, open_tab }
-import ./helpers { complaint, figures, open_with, try_source }
+import ./helpers { complaint, downloaded, figures, open_with, try_source }
 import ./rules/samples { band, doubt, pair, sheet_of }
 import ./rules/source { Source }
 
@@ -163,4 +164,49 @@ test "a source that another tab removed only comes back if the person insists, w
   expect second.count(css(".strip")) == 9 and first.count(css("dialog")) == 0
   first.click("Undo")
   expect second.count(css(".strip")) == 8
+}
+
+fn warns_unsaved(tab: BrowserTab) -> Bool {
+  tab.is_visible(
+    "This budget isn't saved in this browser. Download it, or a reload will lose your changes."
+  )
+}
+
+test "a warning stays for as long as changes can't be saved, and isn't printed" {
+  tab = open_tab("/")
+  tab.set_storage_full(true)
+  expect not warns_unsaved(tab)
+  tab.click("Remove Temperature")
+  expect warns_unsaved(tab) and tab.count(css("[role=alert] button")) == 0
+  tab.click("Report")
+  expect warns_unsaved(tab)
+  tab.set_printing(true)
+  expect not warns_unsaved(tab) and tab.is_visible("Summary")
+  tab.set_printing(false)
+  for step in ["Workbench", "Remove Voltage ratio"] { tab.click(step) }
+  expect json.decode<Sheet>(downloaded(tab, "The budget, to open later")).sources.size == 7
+  tab.set_storage_full(false)
+  expect warns_unsaved(tab)
+  tab.click("Remove Static pressure")
+  expect not warns_unsaved(tab)
+  tab.reload()
+  expect tab.count(css(".strip")) == 6 and not warns_unsaved(tab)
+}
+
+test "undoing back to the example ends the warning, if nothing had been saved" {
+  tab = open_tab("/")
+  tab.set_storage_full(true)
+  for (step, warns) in [("Remove Temperature", true), ("Undo", false), ("Redo", true)] {
+    tab.click(step)
+    expect warns_unsaved(tab) == warns
+  }
+}
+
+test "the warning is in view from the foot of the page, where sources are removed" {
+  tab = open_tab("/")
+  tab.resize(each(390, 1_280), 600)
+  tab.set_storage_full(true)
+  tab.click("Remove Repeated readings")
+  expect warns_unsaved(tab) and tab.bounding_box(css("h1")).y < -600.0
+  expect 0.0 <= tab.bounding_box(css(".unsaved")).y < 20.0
 }
