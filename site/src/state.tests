@@ -1,5 +1,5 @@
 import json
-import test_tabs { BrowserTab, css, open_tab }
+import test_tabs { BrowserTab, css, open_blank_tab, open_tab }
 import ./helpers { complaint, downloaded, figures, open_with, try_source }
 import ./rules/samples { band, doubt, pair, sheet_of }
 import ./rules/source { Source }
@@ -209,4 +209,41 @@ test "the warning is in view from the foot of the page, where sources are remove
   tab.click("Remove Repeated readings")
   expect warns_unsaved(tab) and tab.bounding_box(css("h1")).y < -600.0
   expect 0.0 <= tab.bounding_box(css(".unsaved")).y < 20.0
+}
+
+// There are few titles, so that the tabs and the history often come back to the saved one.
+type Title = a | b | c
+type Step = rename(Title) | undo | redo | fill_or_free | saved_elsewhere(Title) | reload
+
+fn titled(title: Title) -> Text { json.encode(Sheet { ..example.empty(), title: title.name }) }
+
+test "whatever is done, the warning shows exactly when the budget shown isn't the saved one" (
+  steps: [Step; 6],
+) {
+  set_time_limit(120s)
+  tab = open_blank_tab()
+  tab.store(:local, "budget", titled(:a))
+  tab.visit("/")
+  var is_full = true
+  tab.set_storage_full(is_full)
+  for step in [Step.rename(:b)] + steps[..] {
+    match step {
+      :rename(title) => {
+        tab.click("Target and frequencies")
+        tab.type("Title", title.name)
+        tab.click("Save")
+      }
+      :undo => if tab.is_enabled("Undo") { tab.click("Undo") }
+      :redo => if tab.is_enabled("Redo") { tab.click("Redo") }
+      :fill_or_free => {
+        is_full = not is_full
+        tab.set_storage_full(is_full)
+      }
+      :saved_elsewhere(title) => tab.store(:local, "budget", titled(title))
+      :reload => tab.reload()
+    }
+
+    kept = json.decode<Sheet>(tab.stored(:local, "budget") else panic("a budget was saved"))
+    expect warns_unsaved(tab) == (tab.texts(css("h1")) != [kept.title])
+  }
 }
