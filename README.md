@@ -29,7 +29,13 @@ before the save, even if it removed them. The warning stays until it's dismissed
 or the page is reloaded. New, Open, Undo and Redo don't raise it.
 
 The browser keeps one budget. The last 200 changes can be undone, until the page is reloaded or
-another tab changes the budget. What's in a form isn't kept until it's saved.
+another tab changes the budget. What's in a form isn't kept until it's saved. A browser that's killed
+may lose the latest changes, even ones that it had saved, so download a budget that matters.
+
+If a save fails, as it does when storage is full or blocked, a warning stays at the top of the window
+until the budget that's shown is the one that a reload would show. It can't be dismissed, and isn't
+printed. Each later change tries again. If another tab saves meanwhile, its budget is the one that's
+kept, and this tab goes on warning until it's reloaded.
 
 If the saved budget can't be read, the page shows the example, and says so until a budget is changed,
 opened or chosen. It offers each text that it couldn't read as a download, until that's discarded.
@@ -192,6 +198,9 @@ experimental.
 budget for an accepted change, an Undo or a Redo, and otherwise erases nothing unless you've agreed.
 It's also proved that only an accepted change adds a step to undo. That an accepted change is saved,
 and that Undo restores the right budget, are only tested.
+
+**A change that couldn't be saved is never shown without a warning.** That's only tested, by comparing
+the screen with storage after generated changes, Undo, Redo, reloads and another tab's saves.
 
 **An unreadable budget is kept until you discard it.** That's only tested, including with two tabs,
 several such budgets and full storage. It's proved that the function that erases one erases nothing

@@ -1,4 +1,5 @@
 // The budget that's open, its history, and what follows from it.
+import json
 import storage
 import extra/undo
 import ./example
@@ -15,8 +16,12 @@ pub var dropouts = List<Dropout>()
 
 pub fn dismiss_dropouts() { @dropouts.clear() }
 
-live saved =
-  storage.slot<Budget>("budget", example.half_inch(), on.outside_change: follow_other_tab())
+live saved = storage.slot<Budget>(
+  "budget",
+  example.half_inch(),
+  shows_notice: false,
+  on.outside_change: follow_other_tab(),
+)
 
 fn follow_other_tab() {
   // Undoing past another tab's change would erase it.
@@ -87,6 +92,25 @@ pub fn open(other: Budget) {
   }
 }
 
+// What a reload would show. It's only looked up while the latest save has failed.
+var in_storage: Budget? = none
+
+// Undo or another tab may make the two the same again, without a save that works.
+pub live is_unsaved = @saved.has_failed and @in_storage != @budget
+
+fn check_storage() {
+  @in_storage = none
+  if not @saved.has_failed { return }
+  @in_storage =
+    json.try_decode<Budget>(Storage.get(:local, "budget") else "") else example.half_inch()
+}
+
+task follow_failed_saves {
+  restart on @saved.has_failed
+
+  check_storage()
+}
+
 // Whether the example is shown only because the saved budget can't be read.
 pub var is_standing_in = false
 
@@ -95,7 +119,10 @@ pub var unread_texts = List<Text>()
 
 fn find_unread() { @unread_texts = rescue.texts(@saved.is_unreadable) }
 
-live other_tabs = storage.watch("budget", on.outside_change: find_unread())
+live other_tabs = storage.watch("budget", on.outside_change: {
+  find_unread()
+  check_storage()
+})
 
 task follow_unread {
   restart on @saved.is_unreadable

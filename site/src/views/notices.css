@@ -3,4 +3,7 @@
 .notice ul { margin: 0.25rem 0; }
 .unread { border: 1px solid var(--border); background: var(--sheet); }
 
-@media print { .notice { display: none; } }
+/* It stays in view, since sources are changed at the foot of the page. */
+.unsaved { position: sticky; top: 0; z-index: 10; margin: 0; font-weight: 600; }
+
+@media print { .notice, .unsaved { display: none; } }

@@ -6,6 +6,11 @@ import ../state
 import ../wording
 
 pub view Notices() {
+  if state.is_unsaved {
+    <p class="alert danger unsaved" role="alert">
+      "This budget isn't saved in this browser. Download it, or a reload will lose your changes."
+    </p>
+  }
   if state.is_standing_in {
     <p class="alert warning">
       "The budget saved in this browser couldn't be read, so this is the example."
