@@ -247,3 +247,17 @@ test "whatever is done, the warning shows exactly when the budget shown isn't th
     expect warns_unsaved(tab) == (tab.texts(css("h1")) != [kept.title])
   }
 }
+
+test "a tab whose save failed can't undo another tab's change either" {
+  (first, second) = (open_tab("/"), open_tab("/"))
+  first.set_storage_full(true)
+  first.click("Remove Temperature")
+  first.set_storage_full(false)
+  second.click("Remove Standing waves")
+  for (step, sources) in [("Remove Voltage ratio", 7), ("Undo", 8), ("Undo", 9), ("Redo", 8)] {
+    first.click(step)
+    expect warns_unsaved(first) and first.count(css(".strip")) == sources
+    expect second.is_visible("Remove Temperature")
+      and not second.is_visible("Remove Standing waves")
+  }
+}
