@@ -71,7 +71,8 @@ pub fn step_forward() {
 }
 
 fn restore(restored: Budget) {
-  @saved.set(restored)
+  // After a failed save, the slot ignores other tabs, and only `change` spares what they've saved.
+  if @saved.has_failed { @saved.change(it => it = copy restored) } else { @saved.set(restored) }
   keep_unread()
   dismiss_dropouts()
 }
