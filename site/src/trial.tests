@@ -1,7 +1,7 @@
 import json
 import test_tabs { BrowserTab, css, open_tab }
 import ./helpers { choose, figures, open_with, style, try_source }
-import ./rules/budget { Sheet, Target }
+import ./rules/budget { Method, Sheet, Target }
 import ./rules/samples { at_95, doubt, drift, pair, reference, scatter, sheet_of, three_readings }
 import ./rules/source { Band, Magnitude, Source }
 
@@ -281,4 +281,22 @@ test "with 95%, each bar's cut has the degrees of that frequency's own range" {
   expect figures(tab) == ["1.4", "0.34"]
   tab.type("Cut, in percent", "50")
   expect figures(tab) == ["0.13", "0.11"]
+}
+
+test "with 95%, a verdict on readings says how many it takes, before any source is chosen" {
+  (method, target, verdict): (Method, Target, Str) = each(
+    (
+      :worked_out,
+      0.06,
+      "Cutting Scatter by 14% reaches the target. That takes about 5 readings instead of 3.",
+    ),
+    (
+      :worked_out,
+      0.2,
+      "The target is met here already. Halving Scatter would give 0.032 dB. That takes about 12 readings instead of 3.",
+    ),
+    (:fixed, 0.04, "Cutting Scatter by 25% reaches the target."),
+  )
+  tab = open_with(Sheet { ..sheet_of([reference(), three_readings()]), method, target })
+  expect tab.texts(css(".verdict")) == [verdict]
 }
