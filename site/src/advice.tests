@@ -1,7 +1,9 @@
 import ./forms/source_form { BandForm }
-import ./rules/budget { Coverage }
+import ./rules/budget { Coverage, Method, Sheet, checked }
 import ./rules/correlation { Coefficient, Correlation }
-import ./rules/samples { at_95, budget_of, deviation, doubt, estimated, meeting, pair, scatter }
+import ./rules/samples {
+  at_95, budget_of, deviation, doubt, estimated, meeting, pair, scatter, sheet_of,
+}
 import ./rules/source { Band, Degrees, Distribution, Magnitude, Quantity, Reading, Source, Spread }
 
 // The prospect of source 1.
@@ -256,4 +258,29 @@ test "where two ranges meet, following the advice gives the cut's figure or else
   figure = combine.combine(with_meeting(forms, size, r), 1_000).reported()
   expect (said.cut_text(" would give ±").1 else "")
     == if figure > of_cut { wording.decibels(figure) } else { "" }
+}
+
+test "with 95%, just the verdicts that cut readings by 1% to 99% end with the slider's words" (
+  drawn: [Drawn; 2],
+  do_meet: Bool,
+  other: u8,
+  degrees: Few?,
+  goal: u8,
+) {
+  spreads = drawn.map(it => it.form().read_spread())
+  var source = Source { ..meeting(1, spreads[0], spreads[1]), sensitivity: 1_000 }
+  if not do_meet { source.bands.truncate(1) }
+  size = Quantity.units(Int(other) * 100)
+  second = if degrees is some(few) { estimated(2, size, few - 2) } else { doubt(2, size) }
+  method: Method = each(:fixed, :worked_out)
+  target = Decibels.units((Int(goal) + 1) * 500)
+  budget = checked(Sheet { ..sheet_of([source, second]), method, target })
+
+  prospect = prospect_of(budget)
+  cut = prospect.suggested_cut()
+  if method == :worked_out and prospect.line.band.spread is :readings(_) and 1 <= cut <= 99 {
+    expect verdict(budget).ends_with(". That takes {what_it_takes(budget, cut)}.")
+  } else {
+    expect not verdict(budget).contains("That takes")
+  }
 }
