@@ -86,6 +86,8 @@ New budgets, the example and those from before there was a choice have a fixed k
 - In the advice, every cut has its own k, as does the figure for the size or the readings to aim for.
   A size keeps its degrees, and readings have those of the number that the advice gives. So a cut may
   raise k, and the figure with it.
+- A verdict that cuts readings by 1% to 99% also says how many that takes, in the slider's words. Where
+  two ranges meet, that's when the readings are the range that counts.
 
 With a fixed k, degrees change no figure. Where there are under 10 effective ones, the workbench
 gives them and suggests 95%, unless that choice would be refused.
@@ -166,6 +168,7 @@ correlations and either choice of k, and for readings too. It has two conditions
 
 - With 95%, a size has to keep its degrees, and a cut in readings has to come from taking more of
   them. The same number of readings with less scatter can give a higher figure, and miss the target.
+  That the verdict says how many it takes is only tested.
 - Where two ranges meet, the smaller size has to be the one that then counts.
 
 **The page says when improving one source alone can't reach the target.** It's proved that the

@@ -76,7 +76,18 @@ pub fn Prospect.summary(self) -> Text {
   }
 }
 
+// With 95%, a cut in readings counts on the degrees that more of them bring. Less scatter in as
+// many as before may not give its figure, so the verdict says how many.
 pub fn Prospect.verdict(self, combination: Combination) -> Text {
+  (outcome, cut) = (@outcome(combination), @suggested_cut())
+  if combination.method == :worked_out and @line.band.spread is :readings(_) and 0 < cut < 100 {
+    return "{outcome} That takes {@what_it_takes(combination, cut)}."
+  }
+
+  outcome
+}
+
+fn Prospect.outcome(self, combination: Combination) -> Text {
   name = @line.source.name
   cannot = "Improving {name} alone can't reach the target."
   match @outlook {

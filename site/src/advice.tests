@@ -182,6 +182,16 @@ test "with 95%, a source is only said to cancel another if it does" {
     == "{none_does} Even without it, the result is 0.20 dB."
 }
 
+test "with 95%, a best cut in readings says how many it takes, unless it's none or all of them" {
+  expect verdict(at_95([scatter(1, [0, 0.6]), estimated(2, 0.1, 1)])).ends_with(
+    "The best is 0.42 dB, at a cut of 60%, since a larger cut raises k. That takes about 13 readings instead of 2, though that many would give ±0.45 dB."
+  )
+  expect verdict(at_95([scatter(1, [7, 7]), estimated(2, 0.1, 1)]))
+    .ends_with("None lowers the result at all.")
+  expect verdict(at_95([scatter(1, [0, 0.2]), doubt(2, 0.1)]))
+    .ends_with("Even without it, the result is 0.20 dB.")
+}
+
 test "where two ranges meet, the advice names the range, and the other if that would take over" {
   budget = budget_of([meeting(1, deviation(0.04), deviation(0.08))])
   expect what_it_takes(budget, 50) == "±0.04 dB instead of ±0.08 dB for 1000–20000 Hz"
