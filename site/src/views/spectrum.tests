@@ -1,5 +1,9 @@
 // What the chart does when its bars don't all fit. These need layout, and so run in Chromium.
+import json
 import test_tabs { BoundingBox, BrowserTab, css, open_blank_tab }
+import ../rules/budget { Sheet }
+import ../rules/samples { band, doubt, sheet_of }
+import ../rules/source { Frequency, Hertz, Source }
 
 with test_tabs
 
@@ -49,4 +53,57 @@ test "with third octaves, the chosen bar is in view, and any that aren't have a 
     expect (expect_signs(tab) == (0, 0)) == (width == 1_280)
     tab.reload()
   }
+}
+
+// So many frequencies, of which the one at `worst` is chosen as the page opens.
+fn sweep(count: Int, worst: Int) -> Sheet {
+  frequencies = List<Frequency>.filled_by(count, i => Hertz(100 * (i + 1)))
+  peak = Source { ..doubt(2, 0), bands: [band(frequencies[worst], frequencies[worst], 0.1)] }
+  Sheet { ..sheet_of([doubt(1, 0.01), peak]), frequencies }
+}
+
+test "at any width, the signs count the hidden bars, and lead to both ends" {
+  set_time_limit(120s)
+  (count, width) = (each(12, 16, 17, 60), each(320, 650, 768, 1_920))
+  tab = open_at(width)
+  for worst in [0, count / 2, count - 1] {
+    tab.store(:local, "budget", json.encode(sweep(count, worst)))
+    tab.reload()
+    expect_chosen_in_view(tab)
+    _ = expect_signs(tab)
+  }
+
+  while expect_signs(tab).0 > 0 { tab.click(css(".more .lower")) }
+  while expect_signs(tab).1 > 0 { tab.click(css(".more .higher")) }
+  for other_width in [1_920, 320] {
+    tab.resize(other_width, 800)
+    _ = expect_signs(tab)
+  }
+}
+
+test "the chosen bar comes back into view with the workbench, and whenever the frequencies change" {
+  tab = open_at(390)
+  tab.store(:local, "budget", json.encode(sweep(60, 30)))
+  tab.reload()
+  steps: List<List<Text>> = [
+    ["Report", "Workbench"],
+    ["Target and frequencies", "Third octaves", "Save"],
+    ["Undo"],
+    ["New", "The example", "Replace"],
+    ["Undo"],
+  ]
+  for clicks in steps {
+    for label in clicks { tab.click(label) }
+    expect_chosen_in_view(tab)
+    _ = expect_signs(tab)
+    tab.scroll_by(css("#frequencies"), 5_000.0, 0.0)
+    expect expect_signs(tab).1 == 0
+  }
+}
+
+test "a printed chart has all of its bars" {
+  tab = open_at(718)
+  tab.store(:local, "budget", json.encode(sweep(60, 30)))
+  tab.set_printing(true)
+  expect expect_signs(tab) == (0, 0)
 }
