@@ -13,11 +13,9 @@ spec fn is_nearest(near: Frequency, added: Frequency, earlier: [Frequency]) -> B
 
 // The source misses an added frequency, though it counted at the nearest earlier one on each side.
 spec fn drops_out(source: Source, added: Frequency, earlier: [Frequency]) -> Bool {
-  not earlier.has(added)
-    and not applies(source, added)
-    and every near in earlier {
-      if is_nearest(near, added, earlier) { applies(source, near) }
-    }
+  not earlier.has(added) and not applies(source, added) and every near in earlier {
+    if is_nearest(near, added, earlier) { applies(source, near) }
+  }
 }
 
 fn counts(source: Source, frequency: Frequency) -> Bool {
@@ -30,7 +28,10 @@ fn is_missed(source: Source, frequency: Frequency, earlier: [Frequency]) -> Bool
   claim result == drops_out(source, frequency, earlier)
 
   if earlier.has(frequency) or counts(source, frequency) { return false }
-  if earlier.filter(it => it < frequency).max() is some(below) and not counts(source, below) { return false }
+  if earlier.filter(it => it < frequency).max() is some(below) and not counts(source, below) {
+    return false
+  }
+
   above = earlier.filter(it => it > frequency).min() else return true
   counts(source, above)
 }
@@ -43,9 +44,8 @@ fn missed(source: Source, frequencies: [Frequency], earlier: [Frequency]) -> Lis
 
 // `earlier` are the frequencies that the budget had before it was changed.
 pub fn dropouts(sheet: Sheet, earlier: [Frequency]) -> List<Dropout> {
-  claim result.map(it => it.source) == sheet.sources.filter(
-    source => sheet.frequencies.any(it => drops_out(source, it, earlier))
-  )
+  claim result.map(it => it.source)
+    == sheet.sources.filter(source => sheet.frequencies.any(it => drops_out(source, it, earlier)))
   claim every dropout in result {
     dropout.frequencies == sheet.frequencies.filter(it => drops_out(dropout.source, it, earlier))
   }

@@ -1,4 +1,5 @@
-// What becomes of a saved budget that can't be read. The other warnings are tested in rows.tests and state.tests.
+// What becomes of a saved budget that can't be read. The other warnings are tested in rows.tests
+// and state.tests.
 import json
 import test_tabs { BrowserTab, css, open_tab, wait }
 import ../example
