@@ -17,7 +17,9 @@ It opens on an example, whose figures are made up. **New** starts an empty budge
    distribution, or repeated readings. A comma is a decimal mark, and `12.5k` is a frequency.
 2. **Edit correlations** for sources that move together. They're saved as a set.
 3. Choose a bar in the chart to see that frequency's table. Beside it, **What's worth reducing**
-   ranks the sources, and its slider tries a cut without changing the budget.
+   ranks the sources, and its slider tries a cut without changing the budget. If the bars don't all
+   fit, a button at each end counts those that are out of view, and scrolls to them. The chosen bar is
+   brought into view when the page opens, and when the frequencies or the window's width change.
 4. **Report** prints a summary and a table for each frequency. **Download** gives a file to open
    later, or a spreadsheet. The Danish one has semicolons between its cells and decimal commas in
    its numbers, and leaves names and units as they were typed.

@@ -1,5 +1,7 @@
 .chart { --plot: 9.5rem; --above: 1.7rem; display: flex; }
-.chart :global([role=tablist]) { flex: 1; min-width: 0; gap: 0; overflow-x: auto; border: 0; box-shadow: none; }
+
+/* A browser scrolls by whole pixels, so without the padding it may stop short of the last bar's edge. */
+.chart :global([role=tablist]) { flex: 1; min-width: 0; gap: 0; padding-inline-end: 1px; overflow-x: auto; border: 0; box-shadow: none; }
 
 .chart :global([role=tab]) {
   display: flex;
@@ -49,6 +51,9 @@
 .crowded { --least-width: 1.85rem; }
 .crowded :is(.figure, .tick) { font-size: 0.65rem; padding-inline: 0; }
 
+.more { display: flex; flex-wrap: wrap; gap: 0.25rem; margin-top: -0.25rem; }
+.more .higher { margin-inline-start: auto; }
+
 .legend { display: flex; flex-wrap: wrap; gap: 0.1rem 0.9rem; margin: 0; padding: 0; color: var(--muted-foreground); font-size: 0.8rem; }
 .legend li { display: flex; align-items: center; gap: 0.3rem; margin: 0; }
 
@@ -57,5 +62,7 @@
   .chart { --least-width: 1.7rem; }
   .axis { display: none; }
 }
+
+@media print { .more { display: none; } }
 
 mark { padding: 0 0.3em; border-radius: 3px; background: light-dark(#fbe9b0, #54451a); color: var(--foreground); }

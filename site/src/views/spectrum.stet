@@ -1,4 +1,6 @@
 // The reported uncertainty at each frequency. Its bars are the tabs that choose a frequency.
+import icons { Icon }
+import page { Rect }
 import widgets/tabs
 import ../bars { Bar }
 import ../rules/meeting
@@ -8,20 +10,40 @@ import ../trial
 import ../wording
 import ./swatch { Swatch, tone_of }
 
+// With more bars than this, they're drawn narrower.
+const roomy_bars = 16
+
 pub view Spectrum() {
+  var hidden = Hidden {}
+
+  task keep_chosen_in_view {
+    restart on state.budget.frequencies, state.current.frequency
+
+    await next_draw()
+    loop {
+      scroll_to_chosen()
+      @hidden = count_hidden()
+
+      // A phone's window changes its height whenever the page is scrolled.
+      width = Window.size().0
+      while Window.size().0 == width { await Window.wait_for(["resize"]) }
+    }
+  }
+
   live target = state.budget.target
   live all = state.combinations.map(it => bars.bar_of(it, trial.shown))
   live top = max(@target, @all.map(bar => max(bar.figure else 0, bar.uncut else 0)).max() else 0)
 
   <section class="panel" aria-label="All frequencies">
     <Heading headline={bars.headline(@all, @target)}/>
-    <div class="chart" class.crowded={@all.size > 16}>
+    <div class="chart" class.crowded={@all.size > roomy_bars}>
       <tabs.Tabs
         id="frequencies"
         aria-label="Frequency"
         items={state.budget.frequencies}
         selected={state.current.frequency}
         on.select={state.choose_frequency(value)}
+        on.scroll={@hidden = count_hidden()}
       >
         view label(frequency) {
           if @all.first_where(it => it.frequency == frequency) is some(bar) {
@@ -35,8 +57,69 @@ pub view Spectrum() {
         </span>
       </div>
     </div>
+    if @hidden != Hidden {} { <More hidden={@hidden}/> }
     <Legend/>
   </section>
+}
+
+// How many bars are cut off or out of view at each end of the chart.
+data Hidden { lower: Int = 0, higher: Int = 0 }
+
+// The part of the chart that's in view, and the first of its bars, which are all as wide.
+fn measure() -> (Rect, Rect)? {
+  // These always fit. Not measuring them lets most tests run without Chromium.
+  if state.budget.frequencies.size <= roomy_bars and Window.matches_media("(min-width: 48em)") {
+    return none
+  }
+
+  (try page.rect("#frequencies"), try page.rect("#frequencies [role=tab]"))
+}
+
+fn count_hidden() -> Hidden {
+  (frame, first) = measure() else return Hidden {}
+  lefts = List.filled_by(state.budget.frequencies.size, i => first.x + F64(i) * first.width)
+
+  // A browser scrolls by whole pixels.
+  Hidden {
+    lower: lefts.count(it => it < frame.x - 0.5),
+    higher: lefts.count(it => it + first.width > frame.x + frame.width + 0.5),
+  }
+}
+
+// Scrolls the chart alone, since moving the page could hide a warning at its top.
+fn scroll_by(pixels: F64) {
+  (frame, first) = measure() else return
+  left = (frame.x - first.x + pixels).round().to_int() else panic("a position is finite")
+  Window.scroll("frequencies", left, 0)
+}
+
+fn scroll_to_chosen() {
+  (frame, _) = measure() else return
+  chosen = page.rect("#frequencies [aria-selected=true]") else return
+  (before, after) = (chosen.x - frame.x, frame.x + frame.width - chosen.x - chosen.width)
+  if before < 0.0 or after < 0.0 { scroll_by((before - after) / 2.0) }
+}
+
+fn scroll_a_page(direction: F64) {
+  (frame, first) = measure() else return
+  scroll_by(direction * (frame.width - first.width))
+}
+
+view More(hidden: Hidden) {
+  <div class="more">
+    if hidden.lower > 0 {
+      <button class="small lower" on.click={scroll_a_page(-1.0)}>
+        <Icon name={icons.chevron_left}/>
+        {hidden.lower.with_noun("lower frequency", "lower frequencies")}
+      </button>
+    }
+    if hidden.higher > 0 {
+      <button class="small higher" on.click={scroll_a_page(1.0)}>
+        {hidden.higher.with_noun("higher frequency", "higher frequencies")}
+        <Icon name={icons.chevron_right}/>
+      </button>
+    }
+  </div>
 }
 
 view Heading(headline: Str) {

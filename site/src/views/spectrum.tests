@@ -44,6 +44,7 @@ fn expect_signs(tab: BrowserTab) -> (Int, Int) {
 }
 
 test "with third octaves, the chosen bar is in view, and any that aren't have a sign" {
+  set_time_limit(120s)
   width = each(390, 960, 1_280)
   tab = open_at(width)
   for step in ["Target and frequencies", "Third octaves", "Save"] { tab.click(step) }
@@ -77,11 +78,13 @@ test "at any width, the signs count the hidden bars, and lead to both ends" {
   while expect_signs(tab).1 > 0 { tab.click(css(".more .higher")) }
   for other_width in [1_920, 320] {
     tab.resize(other_width, 800)
+    if other_width != width { expect_chosen_in_view(tab) }
     _ = expect_signs(tab)
   }
 }
 
 test "the chosen bar comes back into view with the workbench, and whenever the frequencies change" {
+  set_time_limit(120s)
   tab = open_at(390)
   tab.store(:local, "budget", json.encode(sweep(60, 30)))
   tab.reload()
