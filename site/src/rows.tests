@@ -1,10 +1,10 @@
-// What the page says of the sources that it leaves out.
+// What the page says of the sources that it leaves out, and when it gives no shares.
 import csv
 import test_tabs { BrowserTab, css, open_tab, wait }
 import ./helpers { downloaded, figures, open_with }
 import ./rules/budget { Sheet }
-import ./rules/samples { band, doubt, sheet_of }
-import ./rules/source { Frequency, Quantity, Source }
+import ./rules/samples { band, doubt, pair, scatter, sheet_of }
+import ./rules/source { Frequency, Quantity, Reading, Source }
 
 with test_tabs
 
@@ -191,4 +191,29 @@ test "whatever the ranges, what's named as not counted is just what the total le
         == (not before.has(at) and counted_beside and missing.has(id))
     }
   }
+}
+
+// The shares in the table, and then those in each spreadsheet.
+fn shares(tab: BrowserTab) -> List<Text> {
+  danish = csv.rows(downloaded(tab, "The tables, for a Danish spreadsheet"), ';')
+  cells = (spreadsheet(tab)[1..] + danish[1..]).map(row => row[7])
+  tab.texts(css(".percent")) + cells.filter(it => it != "")
+}
+
+test "readings that cancel have no shares, and keep their figure" {
+  readings = List<Reading>.filled_by(24, i => if i % 2 == 0 { 23.0 } else { 23.1 })
+  sources: List<Source> = [
+    Source { ..scatter(1, readings), name: "Reference", unit: "K", sensitivity: 0.01 },
+    Source { ..scatter(2, readings), name: "Test", unit: "K", sensitivity: -0.01 },
+  ]
+  tab = open_with(sheet_of(sources, [pair(1, 2, 1)]))
+  expect tab.texts(css(".expanded dd")) == ["±0.000001 dB"] and shares(tab) == []
+  tab.click("Report")
+  expect tab.count(css(".sheet tbody tr")) == 3 and shares(tab) == []
+}
+
+test "a lone source has a share if its figure is above ±0.000001 dB" {
+  expect shares(open_with(sheet_of([doubt(1, 0.000002, :normal_k2)])))
+    == ["100.0%", "100.0%", "100,0%"]
+  expect shares(open_with(sheet_of([doubt(1, 0.000001, :normal_k2)]))) == []
 }
