@@ -24,6 +24,11 @@ pub data Row {
 pub Row is fields.Fields
 
 pub fn rows_of(combination: Combination, mark: Mark = :point) -> List<Row> {
+  // So small a total may be nothing but what rounding added to terms that cancel.
+  claim if combination.reported() returns figure and figure <= 0.000001 {
+    every row in result { row.share is none }
+  }
+
   combination.lines.map(line => line_row(line, combination.total, mark))
     + combination.links.map(link => link_row(link, combination.total, mark))
 }

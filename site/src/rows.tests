@@ -3,8 +3,8 @@ import csv
 import test_tabs { BrowserTab, css, open_tab, wait }
 import ./helpers { downloaded, figures, open_with }
 import ./rules/budget { Sheet }
-import ./rules/samples { band, doubt, pair, scatter, sheet_of }
-import ./rules/source { Frequency, Quantity, Reading, Source }
+import ./rules/samples { band, budget_of, doubt, pair, scatter, sheet_of }
+import ./rules/source { Frequency, Quantity, Reading, Readings, Source }
 
 with test_tabs
 
@@ -216,4 +216,14 @@ test "a lone source has a share if its figure is above ±0.000001 dB" {
   expect shares(open_with(sheet_of([doubt(1, 0.000002, :normal_k2)])))
     == ["100.0%", "100.0%", "100,0%"]
   expect shares(open_with(sheet_of([doubt(1, 0.000001, :normal_k2)]))) == []
+}
+
+test "whatever cancels, every row has a share exactly when the figure is above ±0.000001 dB" (
+  readings: Readings,
+) {
+  rest = Quantity.units(each(0..4))
+  sources: List<Source> = [scatter(1, readings), scatter(2, readings), doubt(3, rest, :normal_k2)]
+  combination = combine.combine(budget_of(sources, [pair(1, 2, -1)]), 1_000)
+  expect rows_of(combination).count(row => row.share is not none)
+    == if combination.reported() > 0.000001 { 4 } else { 0 }
 }
