@@ -138,6 +138,9 @@ The table itself is only tested, against the distribution, for every number of d
 a few beyond. So that exactly 8 degrees aren't taken for 7, each uᵢ⁴/νᵢ is rounded down by less than
 10⁻⁸⁴ dB⁴, while u² is rounded up.
 
+**A figure of ±0.000001 dB or less has no shares.** That's proved. That a higher one has them is only
+tested.
+
 **Both spreadsheets have the same figures.** That's only tested, by comparing them cell by cell on
 generated budgets. Neither has been opened in Excel.
 
@@ -246,6 +249,8 @@ passes the check. Each is tested, and is checked on every call, which gives no a
 
 - A budget has up to 60 sources and 60 frequencies. Sizes and sensitivities have up to six decimals,
   and correlations two. More decimals are refused, and never rounded.
+- Where the figure is ±0.000001 dB or less, the tables and the spreadsheets give no shares. So small a
+  total may be nothing but the rounding of sources that cancel.
 - In a size or a reading, a point or a comma between digits is always a decimal mark, so `101.325`
   and `101,325` are both a little over 101.
 - Degrees of freedom are typed as digits alone, so `1.000` is refused.

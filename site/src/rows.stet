@@ -7,7 +7,7 @@ import ./rules/rounding { TenThousandths, deviation }
 import ./wording { Mark }
 
 // A row is a source, or else a correlation, which has no `source_id`. `share` is the row's part of
-// the combined variance, and there's none if that variance is zero.
+// the combined variance, and there's none if the figure is ±0.000001 dB or less.
 pub data Row {
   id: Text,
   source_id: Int? = none,
@@ -24,16 +24,21 @@ pub data Row {
 pub Row is fields.Fields
 
 pub fn rows_of(combination: Combination, mark: Mark = :point) -> List<Row> {
+  claim result.size == combination.lines.size + combination.links.size
+
   // So small a total may be nothing but what rounding added to terms that cancel.
   claim if combination.reported() returns figure and figure <= 0.000001 {
     every row in result { row.share is none }
   }
 
-  combination.lines.map(line => line_row(line, combination.total, mark))
-    + combination.links.map(link => link_row(link, combination.total, mark))
+  total: read Integer? = if combination.reported() > 0.000001 { combination.total } else { none }
+  combination.lines.map(line => line_row(line, total, mark))
+    + combination.links.map(link => link_row(link, total, mark))
 }
 
-fn line_row(line: Line, total: Integer, mark: Mark) -> Row {
+fn share_of(term: Integer, total: read Integer?) -> F64? { term.divide_to_float(try total) }
+
+fn line_row(line: Line, total: read Integer?, mark: Mark) -> Row {
   (source, spread) = (line.source, line.band.spread)
   Row {
     id: "{source.id}",
@@ -45,17 +50,17 @@ fn line_row(line: Line, total: Integer, mark: Mark) -> Row {
     sensitivity: wording.sensitivity(source, mark),
     deviation: deviation(line.square),
     degrees: wording.degrees(spread.degrees().map(it => Integer.from_int(it))),
-    share: line.term.divide_to_float(total),
+    share: share_of(line.term, total),
   }
 }
 
-fn link_row(link: Link, total: Integer, mark: Mark) -> Row {
+fn link_row(link: Link, total: read Integer?, mark: Mark) -> Row {
   Row {
     id: "{link.first.source.id} with {link.second.source.id}",
     name: "{link.first.source.name} with {link.second.source.name}",
     size: "r = {mark.apply(wording.signed(link.coefficient))}",
     distribution: "Correlation",
-    share: link.term.divide_to_float(total),
+    share: share_of(link.term, total),
   }
 }
 
