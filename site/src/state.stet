@@ -107,7 +107,7 @@ fn check_storage() {
 }
 
 task follow_failed_saves {
-  restart on @saved.has_failed
+  restart on @saved.has_failed, @budget
 
   check_storage()
 }

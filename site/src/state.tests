@@ -202,6 +202,15 @@ test "undoing back to the example ends the warning, if nothing had been saved" {
   }
 }
 
+test "undoing doesn't end the warning if the saved budget was replaced while the tab was frozen" {
+  tab = open_tab("/")
+  tab.set_storage_full(true)
+  tab.click("Remove Temperature")
+  tab.store(:local, "budget", json.encode(example.empty()), is_heard: false)
+  tab.click("Undo")
+  expect warns_unsaved(tab)
+}
+
 test "the warning is in view from the foot of the page, where sources are removed" {
   tab = open_tab("/")
   tab.resize(each(390, 1_280), 600)
