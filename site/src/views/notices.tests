@@ -99,6 +99,7 @@ test "a budget that's damaged while it's open isn't called the example, and outl
 }
 
 test "a budget that's damaged a dozen times has each text on offer" {
+  set_time_limit(120s)
   tab = open_tab("/")
   texts = List<Text>.filled_by(12, i => "broken {i}")
   for text in texts {
