@@ -1,7 +1,9 @@
 // Steps that the page tests share.
+import csv
 import json
 import test_tabs { BrowserTab, css, open_blank_tab }
 import ./rules/budget { Sheet }
+import ./wording { Mark }
 
 // Opens the page as someone would who had saved this budget.
 pub fn open_with(sheet: Sheet) -> BrowserTab {
@@ -36,9 +38,29 @@ pub fn downloaded(tab: BrowserTab, item: Str) -> Text {
   last_download(tab)
 }
 
+// Downloads the usual spreadsheet, or with `:comma` the Danish one, and returns its rows of cells.
+pub fn spreadsheet(tab: BrowserTab, mark: Mark = :point) -> List<List<Text>> {
+  match mark {
+    :point => csv.rows(downloaded(tab, "The tables, for a spreadsheet"), ',')
+    :comma => csv.rows(downloaded(tab, "The tables, for a Danish spreadsheet"), ';')
+  }
+}
+
 pub fn open_text(tab: BrowserTab, text: Str) {
   tab.add_file("budget.json", "application/json", text.bytes)
   tab.type(css("input[type=file]"), "budget.json")
+}
+
+// Saves `list` in place of the budget's frequencies, or after them with `keeps_present`.
+pub fn set_frequencies(tab: BrowserTab, list: Str, keeps_present: Bool = false) {
+  tab.click("Target and frequencies")
+  field = css("#frequency-list")
+  tab.type(field, if keeps_present { "{tab.value(field)} {list}" } else { list })
+  tab.click("Save")
+}
+
+pub fn add_frequencies(tab: BrowserTab, more: Str) {
+  set_frequencies(tab, more, keeps_present: true)
 }
 
 pub const with_95 = "95%, worked out at each frequency"

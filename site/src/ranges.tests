@@ -1,10 +1,10 @@
 // Ranges that start where others end, from the form to the figures.
-import csv
 import json
 import test_tabs { BrowserTab, css, open_tab }
 import ./example
 import ./helpers {
-  budget_rows, choose, complaint, downloaded, figures, open_text, open_with, try_source,
+  budget_rows, choose, complaint, downloaded, figures, open_text, open_with, set_frequencies,
+  spreadsheet, try_source,
 }
 import ./rules/budget { Sheet, Target }
 import ./rules/samples {
@@ -28,12 +28,6 @@ fn enter(tab: BrowserTab, source: Source) {
     tab.type(css("#size-{row}"), wording.plain(stated.size))
   }
 
-  tab.click("Save")
-}
-
-fn set_frequencies(tab: BrowserTab, list: Str) {
-  tab.click("Target and frequencies")
-  tab.type(css("#frequency-list"), list)
   tab.click("Save")
 }
 
@@ -81,10 +75,10 @@ test "where two ranges meet, the source counts once with the larger, in either o
   expect figures(tab) == ["0.060", "0.070", "0.11"] and tab.count(css(".dropouts")) == 0
   choose(tab, "100")
   expect budget_rows(tab) == ["Certificate ±0.06 dB Normal, k = 2 2 1 0.0300 100.0%"]
-  expect downloaded(tab, "The tables, for a spreadsheet").replace(`"`, "").lines()[1..4] == [
-    "100,Certificate,±0.06 dB,Normal, k = 2,2,1,0.0300,100.0%",
-    "100,Combined standard uncertainty,,,,,0.0300,",
-    "100,Expanded uncertainty, k = 2,,,,,0.060,",
+  expect spreadsheet(tab)[1..4].map(row => row.join("|")) == [
+    "100|Certificate|±0.06 dB|Normal, k = 2|2|1|0.0300|100.0%",
+    "100|Combined standard uncertainty|||||0.0300|",
+    "100|Expanded uncertainty, k = 2|||||0.060|",
   ]
 }
 
@@ -175,9 +169,8 @@ fn summary(tab: BrowserTab) -> List<Text> {
 
 // The rows of expanded uncertainties in the usual spreadsheet, and then in the Danish one.
 fn expanded_rows(tab: BrowserTab) -> List<Text> {
-  usual = csv.rows(downloaded(tab, "The tables, for a spreadsheet"), ',')
-  danish = csv.rows(downloaded(tab, "The tables, for a Danish spreadsheet"), ';')
-  (usual + danish).filter(row => row[1].starts_with("Expanded")).map(row => row.join("|"))
+  both = spreadsheet(tab) + spreadsheet(tab, mark: :comma)
+  both.filter(row => row[1].starts_with("Expanded")).map(row => row.join("|"))
 }
 
 test "where the other range is over the target, the chart, the summary and the spreadsheets say so" {

@@ -1,18 +1,11 @@
 // What the page says of the sources that it leaves out, and when it gives no shares.
-import csv
 import test_tabs { BrowserTab, css, open_tab, wait }
-import ./helpers { downloaded, figures, open_with }
+import ./helpers { add_frequencies, figures, open_with, set_frequencies, spreadsheet }
 import ./rules/budget { Sheet }
 import ./rules/samples { band, budget_of, doubt, pair, scatter, sheet_of }
 import ./rules/source { Frequency, Quantity, Reading, Readings, Source }
 
 with test_tabs
-
-fn add_frequencies(tab: BrowserTab, more: Str) {
-  tab.click("Target and frequencies")
-  tab.type(css("#frequency-list"), "{tab.value(css("#frequency-list"))} {more}")
-  tab.click("Save")
-}
 
 fn warnings(tab: BrowserTab) -> List<Text> { tab.texts(css(".dropouts li")) }
 
@@ -21,10 +14,6 @@ fn not_counted(tab: BrowserTab) -> List<Text> {
   tab.click("Report")
   expect tab.texts(css(".overview thead th")).last() == "Not counted"
   tab.texts(css(".overview tbody td:last-child"))
-}
-
-fn spreadsheet(tab: BrowserTab) -> List<List<Text>> {
-  csv.rows(downloaded(tab, "The tables, for a spreadsheet"), ',')
 }
 
 fn reference_and_noise() -> Sheet {
@@ -167,9 +156,7 @@ test "whatever the ranges, what's named as not counted is just what the total le
   })
 
   tab = open_with(Sheet { ..sheet_of(sources), frequencies: before })
-  tab.click("Target and frequencies")
-  tab.type(css("#frequency-list"), after.map(it => "{it}").join(" "))
-  tab.click("Save")
+  set_frequencies(tab, after.map(it => "{it}").join(" "))
   (warned, summary, table) = (warnings(tab), not_counted(tab), spreadsheet(tab))
   for i, at in after {
     hertz = wording.plain(at)
@@ -195,8 +182,7 @@ test "whatever the ranges, what's named as not counted is just what the total le
 
 // The shares in the table, and then those in each spreadsheet.
 fn shares(tab: BrowserTab) -> List<Text> {
-  danish = csv.rows(downloaded(tab, "The tables, for a Danish spreadsheet"), ';')
-  cells = (spreadsheet(tab)[1..] + danish[1..]).map(row => row[7])
+  cells = (spreadsheet(tab)[1..] + spreadsheet(tab, mark: :comma)[1..]).map(row => row[7])
   tab.texts(css(".percent")) + cells.filter(it => it != "")
 }
 

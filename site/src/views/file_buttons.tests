@@ -1,8 +1,7 @@
-import csv
 import json
 import test_tabs { css, open_tab }
 import ../example
-import ../helpers { downloaded, figures, open_text, open_with }
+import ../helpers { downloaded, figures, last_download, open_text, open_with, spreadsheet }
 import ../rules/budget { Sheet }
 import ../rules/samples { band, doubt, pair, sheet_of }
 import ../rules/source { Source }
@@ -55,12 +54,12 @@ test "a file that breaks a rule is refused, with the reason" {
 
 test "the spreadsheet has every line and both totals" {
   tab = open_with(sheet_of([doubt(1, 0.03), doubt(2, 0.08, :normal_k2)], [pair(1, 2, -0.5)]))
-  expect downloaded(tab, "The tables, for a spreadsheet").replace(`"`, "").lines()[1..] == [
-    "1000,Source 1,±0.03 dB,Normal, k = 1,1,1,0.0300,69.2%",
-    "1000,Source 2,±0.08 dB,Normal, k = 2,2,1,0.0400,123.1%",
-    "1000,Source 1 with Source 2,r = −0.5,Correlation,,,,-92.3%",
-    "1000,Combined standard uncertainty,,,,,0.0361,",
-    "1000,Expanded uncertainty, k = 2,,,,,0.073,",
+  expect spreadsheet(tab)[1..].map(row => row.join("|")) == [
+    "1000|Source 1|±0.03 dB|Normal, k = 1|1|1|0.0300|69.2%",
+    "1000|Source 2|±0.08 dB|Normal, k = 2|2|1|0.0400|123.1%",
+    "1000|Source 1 with Source 2|r = −0.5|Correlation||||-92.3%",
+    "1000|Combined standard uncertainty|||||0.0361|",
+    "1000|Expanded uncertainty, k = 2|||||0.073|",
   ]
 }
 
@@ -68,17 +67,17 @@ test "the spreadsheet has the budget's own coverage factor, at each frequency th
   treble = Source { ..doubt(2, 1), bands: [band(2_000, 20_000, 0.04)] }
   sheet = sheet_of([doubt(1, 0.03), treble])
   tab = open_with(Sheet { ..sheet, coverage: 3, frequencies: [10, 1_000, 12_500] })
-  expect downloaded(tab, "The tables, for a spreadsheet").replace(`"`, "").lines()[1..] == [
-    "10,Source 1,,Not counted,,,,",
-    "10,Source 2,,Not counted,,,,",
-    "1000,Source 1,±0.03 dB,Normal, k = 1,1,1,0.0300,100.0%",
-    "1000,Source 2,,Not counted,,,,",
-    "1000,Combined standard uncertainty,,,,,0.0300,",
-    "1000,Expanded uncertainty, k = 3,,,,,0.090,",
-    "12500,Source 1,±0.03 dB,Normal, k = 1,1,1,0.0300,36.0%",
-    "12500,Source 2,±0.04 dB,Normal, k = 1,1,1,0.0400,64.0%",
-    "12500,Combined standard uncertainty,,,,,0.0500,",
-    "12500,Expanded uncertainty, k = 3,,,,,0.15,",
+  expect spreadsheet(tab)[1..].map(row => row.join("|")) == [
+    "10|Source 1||Not counted||||",
+    "10|Source 2||Not counted||||",
+    "1000|Source 1|±0.03 dB|Normal, k = 1|1|1|0.0300|100.0%",
+    "1000|Source 2||Not counted||||",
+    "1000|Combined standard uncertainty|||||0.0300|",
+    "1000|Expanded uncertainty, k = 3|||||0.090|",
+    "12500|Source 1|±0.03 dB|Normal, k = 1|1|1|0.0300|36.0%",
+    "12500|Source 2|±0.04 dB|Normal, k = 1|1|1|0.0400|64.0%",
+    "12500|Combined standard uncertainty|||||0.0500|",
+    "12500|Expanded uncertainty, k = 3|||||0.15|",
   ]
 }
 
@@ -87,9 +86,8 @@ test "the Danish spreadsheet has semicolons and decimal commas, and leaves a nam
   tab.click("Edit Voltage ratio")
   tab.type("Name", "Type 4.1; ratio")
   tab.click("Save")
-  text = downloaded(tab, "The tables, for a Danish spreadsheet")
-  rows = csv.rows(text, ';').map(row => row.join("|"))
-  expect text.starts_with("\u{feff}")
+  rows = spreadsheet(tab, mark: :comma).map(row => row.join("|"))
+  expect last_download(tab).starts_with("\u{feff}")
   expect rows[3] == "31,5|Temperature|±2 K|Rectangular|√3|−0,012 dB/K|0,0139|3,1%"
   expect rows[5] == "31,5|Type 4.1; ratio|±0,015 dB|Rectangular|√3|1|0,0087|1,2%"
   expect rows[7..13] == [

@@ -1,7 +1,6 @@
-import csv
 import test_tabs { BrowserTab, css, open_tab }
 import ../helpers {
-  choose, choose_method, complaint, downloaded, figures, open_text, open_with, with_95,
+  choose, choose_method, complaint, downloaded, figures, open_text, open_with, spreadsheet, with_95,
 }
 import ../rules/budget { Sheet }
 import ../rules/samples { at_95, doubt, estimated, pair, reference, sheet_of, three_readings }
@@ -71,7 +70,7 @@ test "95% is suggested where there are few degrees, gives each frequency its k, 
     == ["Effective degrees of freedom 2", "Expanded uncertainty, k = 4.53, rounded up ±0.12 dB"]
   expect tab.texts(css(".figure.over")) == ["0.12"] and suggestion(tab) == ""
   expect tab.texts(css(".budget th")).has("Degrees")
-  rows = csv.rows(downloaded(tab, "The tables, for a Danish spreadsheet"), ';')
+  rows = spreadsheet(tab, mark: :comma)
   expect rows.filter(row => row[0] == "10000").map(row => "{row[1]}|{row[6]}|{row[8]}") == [
     "Reference|0,0100|∞",
     "Scatter|0,0231|2",
