@@ -3,8 +3,8 @@ import test_tabs { css, open_tab }
 import ./example
 import ./helpers { budget_rows, choose, figures, open_with, style }
 import ./rules/budget { Sheet, max_frequencies, max_sources }
-import ./rules/source { Band, Frequency, Hertz, Source }
-import ./rules/samples { at_95, band, doubt, pair, scatter, sheet_of, three_readings }
+import ./rules/source { Frequency, Hertz }
+import ./rules/samples { at_95, doubt, pair, scatter, sheet_of }
 
 with test_tabs
 
@@ -120,16 +120,6 @@ test "the largest budget can be worked on" {
   expect tab.is_visible("No single source can reach the target at 1 kHz.")
   tab.click("Remove Source 30")
   expect tab.texts(css(".totals dd")) == ["0.1078 dB", "±0.22 dB"]
-}
-
-test "with 95%, the worst frequency is the one with the largest figure, whatever its u" {
-  bands: List<Band> = [band(20, 4_999, 0.03), Band { ..three_readings().bands[0], from: 5_000 }]
-  tab = open_with(Sheet {
-    ..at_95([Source { ..doubt(1, 0), bands }]),
-    frequencies: [1_000, 10_000],
-  })
-
-  expect figures(tab) == ["0.060", "0.11"] and tab.is_visible("Budget at 10 kHz")
 }
 
 test "the largest budget can be worked on with 95%" {

@@ -26,6 +26,16 @@ pub fn try_source(tab: BrowserTab, name: Str) { tab.click(css(".who", text: name
 
 pub fn budget_rows(tab: BrowserTab) -> List<Text> { tab.texts(css(".budget tbody tr")) }
 
+// The sentences of the warning about added frequencies.
+pub fn dropout_sentences(tab: BrowserTab) -> List<Text> { tab.texts(css(".dropouts li")) }
+
+// The summary's last column.
+pub fn not_counted(tab: BrowserTab) -> List<Text> {
+  tab.click("Report")
+  expect tab.texts(css(".overview thead th")).last() == "Not counted"
+  tab.texts(css(".overview tbody td:last-child"))
+}
+
 pub fn complaint(tab: BrowserTab) -> Text { tab.texts(css("dialog [role=alert]")).join(" ") }
 
 pub fn last_download(tab: BrowserTab) -> Text {

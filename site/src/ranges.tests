@@ -3,8 +3,8 @@ import json
 import test_tabs { BrowserTab, css, open_tab }
 import ./example
 import ./helpers {
-  budget_rows, choose, complaint, downloaded, figures, open_text, open_with, set_frequencies,
-  spreadsheet, try_source,
+  budget_rows, choose, complaint, downloaded, dropout_sentences, figures, not_counted, open_text,
+  open_with, set_frequencies, spreadsheet, try_source,
 }
 import ./rules/budget { Sheet, Target }
 import ./rules/samples {
@@ -61,10 +61,9 @@ test "no frequency falls between ranges that meet, and one beyond them is still 
   set_frequencies(tab, "20 99.5 100.5 4999.5 14999.5")
   expect figures(tab) == ["0.060", "0.060", "0.040", "0.040", "0.070"]
   expect tab.count(css(".dropouts")) == 0
-  tab.click("Report")
-  expect tab.texts(css(".overview tbody td:last-child")) == ["", "", "", "", ""]
+  expect not_counted(tab) == ["", "", "", "", ""]
   set_frequencies(tab, "20 99.5 100.5 4999.5 14999.5 25k")
-  expect tab.texts(css(".dropouts li")) == ["Certificate isn't counted at 25 kHz."]
+  expect dropout_sentences(tab) == ["Certificate isn't counted at 25 kHz."]
   expect tab.texts(css(".overview tbody tr"))[5] == "25 kHz – – No sources Certificate"
 }
 

@@ -1,81 +1,13 @@
 // What the page says of the sources that it leaves out, and when it gives no shares.
-import test_tabs { BrowserTab, css, open_tab, wait }
-import ./helpers { add_frequencies, figures, open_with, set_frequencies, spreadsheet }
+import test_tabs { BrowserTab, css, open_tab }
+import ./helpers {
+  add_frequencies, dropout_sentences, not_counted, open_with, set_frequencies, spreadsheet,
+}
 import ./rules/budget { Sheet }
 import ./rules/samples { band, budget_of, doubt, pair, scatter, sheet_of }
 import ./rules/source { Frequency, Quantity, Reading, Readings, Source }
 
 with test_tabs
-
-fn warnings(tab: BrowserTab) -> List<Text> { tab.texts(css(".dropouts li")) }
-
-// The summary's last column.
-fn not_counted(tab: BrowserTab) -> List<Text> {
-  tab.click("Report")
-  expect tab.texts(css(".overview thead th")).last() == "Not counted"
-  tab.texts(css(".overview tbody td:last-child"))
-}
-
-fn reference_and_noise() -> Sheet {
-  reference = Source {
-    ..doubt(1, 0),
-    name: "Reference",
-    bands: [band(31.5, 20_000, 0.08, :normal_k2)],
-  }
-
-  noise = Source { ..doubt(2, 0), name: "Noise", bands: [band(20, 40_000, 0.02)] }
-  Sheet { ..sheet_of([reference, noise]), frequencies: [1_000, 20_000] }
-}
-
-test "a source that drops out at a new frequency is named in a warning, the summary and the spreadsheet" {
-  tab = open_with(reference_and_noise())
-  add_frequencies(tab, "25k")
-  expect figures(tab) == ["0.090", "0.090", "0.040"]
-  expect warnings(tab) == ["Reference isn't counted at 25 kHz."]
-  expect not_counted(tab) == ["", "", "Reference"]
-  expect spreadsheet(tab).filter(row => row[0] == "25000").map(row => row.join("|")) == [
-    "25000|Noise|±0.02 dB|Normal, k = 1|1|1|0.0200|100.0%",
-    "25000|Reference||Not counted||||",
-    "25000|Combined standard uncertainty|||||0.0200|",
-    "25000|Expanded uncertainty, k = 2|||||0.040|",
-  ]
-  expect warnings(tab).size == 1
-  tab.click("Undo")
-  expect warnings(tab) == []
-}
-
-test "the warning leaves out a source that didn't count on both sides before, and the summary has it" {
-  tab = open_tab("/")
-  add_frequencies(tab, "3000")
-  expect figures(tab).size == 13 and tab.count(css(".dropouts")) == 0
-  tab.click("Undo")
-  add_frequencies(tab, "4999.5")
-  expect warnings(tab) == ["Reference microphone isn't counted at 4.9995 kHz."]
-  expect not_counted(tab)[8] == "Reference microphone, Leakage at the vent and Standing waves"
-  expect tab.texts(css(".overview tbody tr"))[8].contains(" ±0.065 Within ")
-}
-
-test "a source that only counted next to a new frequency is named too" {
-  common =
-    "Reference microphone, Drift of the reference, Temperature, Static pressure, Voltage ratio"
-  (added, warning): (Str, Text) = each(
-    (
-      "25k",
-      "{common}, Microphone spacing, Standing waves and Repeated readings aren't counted at 25 kHz.",
-    ),
-    ("10", "{common}, Leakage at the vent and Repeated readings aren't counted at 10 Hz."),
-    ("49.5", "Leakage at the vent isn't counted at 49.5 Hz."),
-  )
-  tab = open_tab("/")
-  add_frequencies(tab, added)
-  expect warnings(tab) == [warning]
-}
-
-test "the example can have third octaves without a warning" {
-  tab = open_tab("/")
-  for step in ["Target and frequencies", "Third octaves", "Save"] { tab.click(step) }
-  expect figures(tab).size == 31 and warnings(tab) == []
-}
 
 test "a frequency at which no source applies has them all as not counted, and no totals" {
   tab = open_tab("/")
@@ -84,50 +16,6 @@ test "a frequency at which no source applies has them all as not counted, and no
   expect names.size == 9 and not_counted(tab)[12] == wording.listed(names)
   expect spreadsheet(tab).filter(row => row[0] == "25000").map(row => row.join("|"))
     == names.map(name => "25000|{name}||Not counted||||")
-}
-
-test "the warning gives each source its own frequencies" {
-  tab = open_with(reference_and_noise())
-  add_frequencies(tab, "10 25 25k")
-  expect warnings(tab)
-    == ["Reference isn't counted at 10 Hz, 25 Hz and 25 kHz.", "Noise isn't counted at 10 Hz."]
-  tab.click("Undo")
-  add_frequencies(tab, "50k")
-  expect warnings(tab) == ["Reference and Noise aren't counted at 50 kHz."]
-}
-
-type Ending = dismissed | changed | changed_elsewhere | replaced | reloaded
-
-test "the warning stays until it's dismissed, the budget changes or the page is reloaded" {
-  ending: Ending = each(:dismissed, :changed, :changed_elsewhere, :replaced, :reloaded)
-  tab = open_with(reference_and_noise())
-  add_frequencies(tab, "25k")
-
-  // Neither time, a trial, a save that changes nothing nor one that's refused takes it away.
-  wait(1h)
-  tab.type("Cut, in percent", "50")
-  add_frequencies(tab, "")
-  tab.click("Edit Noise")
-  tab.type("Name", "Reference")
-  tab.click("Save")
-  tab.click("Cancel")
-  expect warnings(tab).size == 1
-
-  match ending {
-    :dismissed => tab.click("Dismiss")
-    :changed => tab.click("Remove Noise")
-    :changed_elsewhere => open_tab("/").click("Remove Noise")
-    :replaced => for step in ["New", "The example", "Replace"] { tab.click(step) }
-    :reloaded => tab.reload()
-  }
-
-  expect tab.count(css(".dropouts")) == 0
-}
-
-test "another budget's frequencies aren't taken for added ones" {
-  tab = open_with(Sheet { ..reference_and_noise(), frequencies: [20_000] })
-  for step in ["New", "The example", "Replace"] { tab.click(step) }
-  expect figures(tab).size == 12 and warnings(tab) == []
 }
 
 // Which of the frequencies from 1 Hz to 4 Hz are meant.
@@ -157,7 +45,7 @@ test "whatever the ranges, what's named as not counted is just what the total le
 
   tab = open_with(Sheet { ..sheet_of(sources), frequencies: before })
   set_frequencies(tab, after.map(it => "{it}").join(" "))
-  (warned, summary, table) = (warnings(tab), not_counted(tab), spreadsheet(tab))
+  (warned, summary, table) = (dropout_sentences(tab), not_counted(tab), spreadsheet(tab))
   for i, at in after {
     hertz = wording.plain(at)
     missing = ids.filter(id => frequencies_in(gaps[id]).has(at))

@@ -300,3 +300,10 @@ test "with 95%, a verdict on readings says how many it takes, before any source 
   tab = open_with(Sheet { ..sheet_of([reference(), three_readings()]), method, target })
   expect tab.texts(css(".verdict")) == [verdict]
 }
+
+test "a change ends the trial" {
+  tab = open_tab("/")
+  try_source(tab, "Reference microphone")
+  tab.click("Remove Voltage ratio")
+  expect tab.value("Cut, in percent") == "0"
+}

@@ -1,9 +1,9 @@
-// What becomes of a saved budget that can't be read. The other warnings are tested in rows.tests
-// and state.tests.
+// What becomes of a saved budget that can't be read.
 import json
 import test_tabs { BrowserTab, css, open_tab, wait }
-import ../example
-import ../helpers { last_download, open_text }
+import ./example
+import ./helpers { last_download, open_text, open_with }
+import ./rules/samples { doubt, pair, sheet_of }
 
 with test_tabs
 
@@ -16,6 +16,21 @@ fn open_damaged(text: Str) -> BrowserTab {
   tab.store(:local, "budget", text)
   tab.reload()
   tab
+}
+
+test "a saved budget that breaks a rule isn't used" {
+  tab = open_with(sheet_of([doubt(1, 1), doubt(2, 1), doubt(3, 1)], [pair(1, 2, 1), pair(1, 3, 1)]))
+  expect tab.texts(css("h1")) == [example.half_inch().title]
+  expect tab.has_text(css(".alert"), "couldn't be read")
+}
+
+test "a new budget replaces a saved one that couldn't be read, of which a copy is kept" {
+  tab = open_with(sheet_of([doubt(1, 1), doubt(1, 1)]))
+  unread = tab.stored(:local, "budget")
+  expect tab.count(css(".alert.warning")) == 1
+  tab.click("New")
+  tab.click("An empty budget")
+  expect tab.count(css(".alert.warning")) == 0 and tab.stored(:local, "budget.unread") == unread
 }
 
 test "choosing the example ends the warning that this is the example" {
