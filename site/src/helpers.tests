@@ -5,13 +5,25 @@ import test_tabs { BrowserTab, css, open_blank_tab }
 import ./rules/budget { Sheet }
 import ./wording { Mark }
 
-// Opens the page as someone would who had saved this budget.
-pub fn open_with(sheet: Sheet) -> BrowserTab {
+// Opens the page as someone would whose browser held this text as their budget.
+pub fn open_saved(text: Str) -> BrowserTab {
   tab = open_blank_tab()
+  tab.store(:local, "budget", text)
   tab.visit("/")
-  tab.store(:local, "budget", json.encode(sheet))
-  tab.reload()
   tab
+}
+
+pub fn open_with(sheet: Sheet) -> BrowserTab { open_saved(json.encode(sheet)) }
+
+// A bare label is looked for in the whole page, which is slow. So the steps that generated tests
+// repeat say where to look.
+pub fn in_toolbar(label: Str) -> Text { css("main > header button", text: label) }
+
+pub fn in_dialog(label: Str) -> Text { css("dialog button", text: label) }
+
+pub fn choose_in_menu(tab: BrowserTab, menu: Str, item: Str) {
+  tab.click(in_toolbar(menu))
+  tab.click(css("[role=menuitem]", text: item))
 }
 
 pub fn choose(tab: BrowserTab, tick: Str) { tab.click(css(".tick", text: tick)) }
@@ -31,7 +43,7 @@ pub fn dropout_sentences(tab: BrowserTab) -> List<Text> { tab.texts(css(".dropou
 
 // The summary's last column.
 pub fn not_counted(tab: BrowserTab) -> List<Text> {
-  tab.click("Report")
+  tab.click(css(".modes [role=tab]", text: "Report"))
   expect tab.texts(css(".overview thead th")).last() == "Not counted"
   tab.texts(css(".overview tbody td:last-child"))
 }
@@ -43,8 +55,7 @@ pub fn last_download(tab: BrowserTab) -> Text {
 }
 
 pub fn downloaded(tab: BrowserTab, item: Str) -> Text {
-  tab.click("Download")
-  tab.click(item)
+  choose_in_menu(tab, "Download", item)
   last_download(tab)
 }
 
@@ -61,16 +72,21 @@ pub fn open_text(tab: BrowserTab, text: Str) {
   tab.type(css("input[type=file]"), "budget.json")
 }
 
-// Saves `list` in place of the budget's frequencies, or after them with `keeps_present`.
-pub fn set_frequencies(tab: BrowserTab, list: Str, keeps_present: Bool = false) {
-  tab.click("Target and frequencies")
-  field = css("#frequency-list")
-  tab.type(field, if keeps_present { "{tab.value(field)} {list}" } else { list })
-  tab.click("Save")
+// Saves one field of Target and frequencies, with the text that `entry` makes of its present one.
+fn change_setting(tab: BrowserTab, field: Str, entry: fn(Str) -> Text) {
+  tab.click(in_toolbar("Target and frequencies"))
+  tab.type(css(field), entry(tab.value(css(field))))
+  tab.click(in_dialog("Save"))
+}
+
+pub fn set_title(tab: BrowserTab, title: Str) { change_setting(tab, "#title", _ => title) }
+
+pub fn set_frequencies(tab: BrowserTab, list: Str) {
+  change_setting(tab, "#frequency-list", _ => list)
 }
 
 pub fn add_frequencies(tab: BrowserTab, more: Str) {
-  set_frequencies(tab, more, keeps_present: true)
+  change_setting(tab, "#frequency-list", present => "{present} {more}")
 }
 
 pub const with_95 = "95%, worked out at each frequency"

@@ -2,20 +2,16 @@
 import json
 import test_tabs { BrowserTab, css, open_tab, wait }
 import ./example
-import ./helpers { last_download, open_text, open_with }
+import ./helpers {
+  choose_in_menu, in_dialog, last_download, open_saved, open_text, open_with, set_title,
+}
 import ./rules/samples { doubt, pair, sheet_of }
 
 with test_tabs
 
 fn says_example(tab: BrowserTab) -> Bool {
-  tab.is_visible("The budget saved in this browser couldn't be read, so this is the example.")
-}
-
-fn open_damaged(text: Str) -> BrowserTab {
-  tab = open_tab("/")
-  tab.store(:local, "budget", text)
-  tab.reload()
-  tab
+  tab.texts(css("main > .alert"))
+    .has("The budget saved in this browser couldn't be read, so this is the example.")
 }
 
 test "a saved budget that breaks a rule isn't used" {
@@ -34,7 +30,7 @@ test "a new budget replaces a saved one that couldn't be read, of which a copy i
 }
 
 test "choosing the example ends the warning that this is the example" {
-  tab = open_damaged("broken")
+  tab = open_saved("broken")
 
   // Saving a form that changes nothing isn't a choice.
   for step in ["Target and frequencies", "Save"] { tab.click(step) }
@@ -47,7 +43,7 @@ test "choosing the example ends the warning that this is the example" {
 }
 
 test "an unreadable budget can be downloaded after a change and a reload, until it's discarded" {
-  tab = open_damaged("broken")
+  tab = open_saved("broken")
   for step in ["New", "The example", "Remove Temperature"] { tab.click(step) }
   tab.reload()
   tab.click("Download it")
@@ -75,12 +71,12 @@ fn offered(tab: BrowserTab) -> List<Text> {
 fn discard_first(tab: BrowserTab) -> Text {
   tab.click(css(".unread:first-child button", text: "Download it"))
   tab.click(css(".unread:first-child button", text: "Discard it"))
-  tab.click("Discard")
+  tab.click(in_dialog("Discard"))
   last_download(tab)
 }
 
 test "discarding asks first, and spares a budget that another tab saves meanwhile" {
-  (first, second) = (open_damaged("broken"), open_tab("/"))
+  (first, second) = (open_saved("broken"), open_tab("/"))
   first.click("Discard it")
   first.click("Cancel")
   expect offered(first) == ["broken"]
@@ -93,7 +89,7 @@ test "discarding asks first, and spares a budget that another tab saves meanwhil
 }
 
 test "if storage is full, a change still ends the warning, and outlasts a discard" {
-  tab = open_damaged("broken")
+  tab = open_saved("broken")
   tab.set_storage_full(true)
   (steps, sources): (List<Text>, Int) =
     each((["Remove Temperature"], 8), (["New", "The example"], 9))
@@ -120,7 +116,7 @@ test "a budget that's damaged a dozen times has each text on offer" {
   for text in texts {
     tab.store(:local, "budget", text)
     tab.reload()
-    for step in ["New", "An empty budget"] { tab.click(step) }
+    choose_in_menu(tab, "New", "An empty budget")
   }
 
   expect offered(tab) == texts.sorted()
@@ -141,7 +137,7 @@ test "whatever is done, every unreadable text is offered unchanged until it's di
   steps: Steps,
 ) {
   set_time_limit(120s)
-  tab = open_damaged(first.text)
+  tab = open_saved(first.text)
 
   // `in_place` is the text that the example is standing in for.
   var held: List<Text> = [first.text], in_place: Text? = first.text
@@ -153,12 +149,8 @@ test "whatever is done, every unreadable text is offered unchanged until it's di
         in_place = damage.text
         if not held.has(damage.text) { held.push(damage.text) }
       }
-      :change => {
-        tab.click("Target and frequencies")
-        tab.type("Title", "Title {i}")
-        tab.click("Save")
-      }
-      :choose_example => for label in ["New", "The example"] { tab.click(label) }
+      :change => set_title(tab, "{i}")
+      :choose_example => choose_in_menu(tab, "New", "The example")
       :open_example => open_text(tab, json.encode(example.half_inch()))
       :reload => tab.reload()
       :discard => if not held.is_empty() {
@@ -168,7 +160,7 @@ test "whatever is done, every unreadable text is offered unchanged until it's di
       }
     }
 
-    if tab.is_visible("Replace this budget?") { tab.click("Replace") }
+    if tab.count(in_dialog("Replace")) > 0 { tab.click(in_dialog("Replace")) }
     if step is :change | :choose_example | :open_example { in_place = none }
     expect offered(tab) == held.sorted() and says_example(tab) == (in_place is not none)
   }

@@ -44,7 +44,7 @@ test "whatever the ranges, what's named as not counted is just what the total le
   })
 
   tab = open_with(Sheet { ..sheet_of(sources), frequencies: before })
-  set_frequencies(tab, after.map(it => "{it}").join(" "))
+  set_frequencies(tab, after.map(it => wording.plain(it)).join(" "))
   (warned, summary, table) = (dropout_sentences(tab), not_counted(tab), spreadsheet(tab))
   for i, at in after {
     hertz = wording.plain(at)

@@ -1,14 +1,14 @@
 // The warning that the budget on the screen isn't the one that a reload would show.
 import json
-import test_tabs { BrowserTab, css, open_blank_tab, open_tab }
+import test_tabs { BrowserTab, css, open_tab }
 import ./example
-import ./helpers { downloaded }
+import ./helpers { downloaded, open_saved, set_title }
 import ./rules/budget { Sheet }
 
 with test_tabs
 
 fn warns_unsaved(tab: BrowserTab) -> Bool {
-  tab.is_visible(
+  tab.texts(css("main > .alert")).has(
     "This budget isn't saved in this browser. Download it, or a reload will lose your changes."
   )
 }
@@ -65,26 +65,24 @@ test "the warning is in view from the foot of the page, where sources are remove
 type Title = a | b | c
 type Step = rename(Title) | undo | redo | fill_or_free | saved_elsewhere(Title) | reload
 
+fn click_if_enabled(tab: BrowserTab, button: Str) {
+  if tab.is_enabled(button) { tab.click(button) }
+}
+
 fn titled(title: Title) -> Text { json.encode(Sheet { ..example.empty(), title: title.name }) }
 
 test "whatever is done, the warning shows exactly when the budget shown isn't the saved one" (
   steps: [Step; 6],
 ) {
   set_time_limit(120s)
-  tab = open_blank_tab()
-  tab.store(:local, "budget", titled(:a))
-  tab.visit("/")
+  tab = open_saved(titled(:a))
   var is_full = true
   tab.set_storage_full(is_full)
   for step in [Step.rename(:b)] + steps[..] {
     match step {
-      :rename(title) => {
-        tab.click("Target and frequencies")
-        tab.type("Title", title.name)
-        tab.click("Save")
-      }
-      :undo => if tab.is_enabled("Undo") { tab.click("Undo") }
-      :redo => if tab.is_enabled("Redo") { tab.click("Redo") }
+      :rename(title) => set_title(tab, title.name)
+      :undo => click_if_enabled(tab, css("[aria-label=Undo]"))
+      :redo => click_if_enabled(tab, css("[aria-label=Redo]"))
       :fill_or_free => {
         is_full = not is_full
         tab.set_storage_full(is_full)
