@@ -1,8 +1,8 @@
 import ./forms/source_form { BandForm }
 import ./rules/budget { Coverage, Method, Sheet, checked }
-import ./rules/correlation { Coefficient, Correlation }
+import ./rules/correlation { Coefficient }
 import ./rules/samples {
-  at_95, budget_of, deviation, doubt, estimated, meeting, pair, scatter, sheet_of,
+  Pairing, at_95, budget_of, normal, doubt, estimated, meeting, pair, scatter, sheet_of,
 }
 import ./rules/source { Band, Degrees, Distribution, Magnitude, Quantity, Reading, Source, Spread }
 
@@ -90,6 +90,58 @@ fn follow(edit form: BandForm, said: Str, half: Int) -> Bool {
   true
 }
 
+// Source 1, with one range or with two that meet at 1 kHz.
+fn entered(forms: [BandForm]) -> Source {
+  spreads = forms.map(it => it.read_spread())
+  bands: List<Band> = if spreads.size == 1 {
+    [Band { from: 20, to: 20_000, spread: spreads[0] }]
+  } else {
+    meeting(1, spreads[0], spreads[1]).bands
+  }
+
+  Source { ..doubt(1, 0, sensitivity: 1_000), bands }
+}
+
+// What's typed for a range. Its readings have a standard deviation of twice `half`.
+data Typed { form: BandForm, half: Int }
+
+fn typed_range(
+  size: Int,
+  distribution: Distribution?,
+  degrees: Int?,
+  count: Int,
+  half: Int,
+) -> Typed {
+  form = BandForm {
+    row: 0,
+    from: "",
+    to: "",
+    distribution,
+    size: "{Quantity.units(size)}",
+    degrees: degrees.map(it => "{it}") else "",
+    readings: readings_with(half, count),
+  }
+
+  Typed { form, half }
+}
+
+// Types the advice for a cut into source 1's ranges. The figure may then only be above the cut's if
+// the advice gave it. `budget_with` puts that source in a budget.
+fn expect_advice_holds(ranges: [Typed], cut: Cut, budget_with: fn(Source) -> Budget) {
+  var forms = ranges.map(it => it.form)
+  before = budget_with(entered(forms))
+  of_cut = improve.figure_after(combine.combine(before, 1_000), Trial { source_id: 1, cut })
+  said = what_it_takes(before, cut)
+  for part in said.split_text(", and ") {
+    i = if part.contains("for 1000–20000 Hz") { 1 } else { 0 }
+    if not follow(edit forms[i], part, ranges[i].half) { return }
+  }
+
+  figure = combine.combine(budget_with(entered(forms)), 1_000).reported()
+  expect (said.cut_text(" would give ±").1 else "")
+    == if figure > of_cut { wording.decibels(figure) } else { "" }
+}
+
 type Few = Int where 3 <= it <= 10
 
 test "the form takes the advice, and following it gives the cut's figure or else the one beside it" (
@@ -103,29 +155,9 @@ test "the form takes the advice, and following it gives the cut's figure or else
 ) {
   if cut == 0 { return }
   r: Coefficient = each(drawn, -1)
-  var form = BandForm {
-    row: 0,
-    from: "20",
-    to: "20k",
-    distribution,
-    size: "{Quantity.units(size)}",
-    readings: readings_with(size, count),
-  }
-
+  range = typed_range(size, distribution, none, count, size)
   second = doubt(2, Quantity.units(Int(other) * 300))
-  before = budget_of([entered(form), second], [pair(1, 2, r)], coverage)
-  of_cut = improve.figure_after(combine.combine(before, 1_000), Trial { source_id: 1, cut })
-  said = what_it_takes(before, cut)
-  if not follow(edit form, said, size) { return }
-  after = budget_of([entered(form), second], [pair(1, 2, r)], coverage)
-  figure = combine.combine(after, 1_000).reported()
-  expect (said.cut_text(" would give ±").1 else "")
-    == if figure > of_cut { wording.decibels(figure) } else { "" }
-}
-
-fn entered(form: BandForm) -> Source {
-  band = Band { from: 20, to: 20_000, spread: form.read_spread() }
-  Source { ..doubt(1, 0, sensitivity: 1_000), bands: [band] }
+  expect_advice_holds([range], cut, first => budget_of([first, second], [pair(1, 2, r)], coverage))
 }
 
 test "with 95%, following the advice gives the cut's figure or else the one beside it" (
@@ -138,24 +170,27 @@ test "with 95%, following the advice gives the cut's figure or else the one besi
   cut: Cut,
 ) {
   if cut == 0 { return }
-  var form = BandForm {
-    row: 0,
-    from: "20",
-    to: "20k",
-    distribution,
-    size: "{Quantity.units(size)}",
-    degrees: degrees.map(it => "{it}") else "",
-    readings: readings_with(size, count),
-  }
-
+  range = typed_range(size, distribution, degrees, count, size)
   second = estimated(2, Quantity.units(Int(other) * 300), few - 2)
-  before = at_95([entered(form), second])
-  of_cut = improve.figure_after(combine.combine(before, 1_000), Trial { source_id: 1, cut })
-  said = what_it_takes(before, cut)
-  if not follow(edit form, said, size) { return }
-  figure = combine.combine(at_95([entered(form), second]), 1_000).reported()
-  expect (said.cut_text(" would give ±").1 else "")
-    == if figure > of_cut { wording.decibels(figure) } else { "" }
+  expect_advice_holds([range], cut, first => at_95([first, second]))
+}
+
+// Few sizes and degrees, so that the two ranges often tie.
+data DrawnRange { size: Few, distribution: Distribution?, degrees: Few?, count: Few }
+
+fn DrawnRange.typed(self) -> Typed {
+  typed_range(@size * 4, @distribution, @degrees.map(it => it - 2), @count, @size * 2)
+}
+
+test "where two ranges meet, following the advice gives the cut's figure or else the one beside it" (
+  drawn: [DrawnRange; 2],
+  other: u8,
+  pairing: Pairing,
+  drawn_cut: Cut,
+) {
+  cut = each(max(drawn_cut, 1), 50)
+  second = estimated(2, Quantity.units(Int(other) * 100), pairing.degrees(2))
+  expect_advice_holds(drawn.map(it => it.typed()), cut, first => pairing.budget(first, second))
 }
 
 test "with 95%, what's aimed for may raise k past the cut's, and then has its own figure" {
@@ -193,20 +228,20 @@ test "with 95%, a best cut in readings says how many it takes, unless it's none 
 }
 
 test "where two ranges meet, the advice names the range, and the other if that would take over" {
-  budget = budget_of([meeting(1, deviation(0.04), deviation(0.08))])
+  budget = budget_of([meeting(1, normal(0.04), normal(0.08))])
   expect what_it_takes(budget, 50) == "±0.04 dB instead of ±0.08 dB for 1000–20000 Hz"
   expect what_it_takes(budget, 75)
     == "±0.02 dB instead of ±0.08 dB for 1000–20000 Hz, and ±0.02 dB instead of ±0.04 dB for 20–1000 Hz"
 
   // An equal size with fewer degrees would count, and raise k.
-  expect what_it_takes(at_95([meeting(1, deviation(0.04, degrees: 1), deviation(0.08))]), 50)
+  expect what_it_takes(at_95([meeting(1, normal(0.04, degrees: 1), normal(0.08))]), 50)
     .ends_with(", and ±0.039999 dB instead of ±0.04 dB for 20–1000 Hz")
 }
 
 test "the other range's readings are the fewest that keep it from taking over" {
   // Their mean's deviation is 0.04 dB, and 8 would make it 0.02 dB with 7 degrees.
   (degrees, count): (Degrees, Int) = each((7, 8), (8, 9))
-  budget = at_95([meeting(1, deviation(0.08, degrees: degrees), :readings([0, 0.08]))])
+  budget = at_95([meeting(1, normal(0.08, degrees: degrees), :readings([0, 0.08]))])
   expect what_it_takes(budget, 75)
     .ends_with(", and about {count} readings instead of 2 for 1000–20000 Hz")
   expect what_it_takes(budget, 100)
@@ -214,74 +249,23 @@ test "the other range's readings are the fewest that keep it from taking over" {
 }
 
 test "more readings than can be counted are given as no scatter" {
-  source = meeting(1, deviation(1_000_000), :readings([0, 1_000_000]))
+  source = meeting(1, normal(1_000_000), :readings([0, 1_000_000]))
   budget = budget_of([Source { ..source, sensitivity: 1_000 }, doubt(2, 0.1)], [pair(1, 2, -1)])
   expect verdict(budget).ends_with(
     "Aim for ±0.0001 dB instead of ±1000000 dB for 20–1000 Hz, and no scatter at all for 1000–20000 Hz."
   )
 }
 
-// Few sizes and degrees, so that the two ranges often tie.
-data Drawn { size: Few, distribution: Distribution?, degrees: Few?, count: Few }
-
-fn Drawn.form(self) -> BandForm {
-  BandForm {
-    row: 0,
-    from: "",
-    to: "",
-    distribution: @distribution,
-    size: "{Quantity.units(@size * 4)}",
-    degrees: @degrees.map(it => "{it - 2}") else "",
-    readings: readings_with(@size * 2, @count),
-  }
-}
-
-fn with_meeting(forms: [BandForm], size: Magnitude, r: Coefficient?) -> Budget {
-  source = Source {
-    ..meeting(1, forms[0].read_spread(), forms[1].read_spread()),
-    sensitivity: 1_000,
-  }
-
-  match r {
-    some(coefficient) => budget_of([source, doubt(2, size)], [pair(1, 2, coefficient)])
-    none => at_95([source, estimated(2, size, 2)])
-  }
-}
-
-test "where two ranges meet, following the advice gives the cut's figure or else the one beside it" (
-  drawn: [Drawn; 2],
-  other: u8,
-  r: Coefficient?,
-  drawn_cut: Cut,
-) {
-  cut = each(max(drawn_cut, 1), 50)
-  var forms = drawn.map(it => it.form())
-  size = Quantity.units(Int(other) * 100)
-  before = with_meeting(forms, size, r)
-  of_cut = improve.figure_after(combine.combine(before, 1_000), Trial { source_id: 1, cut })
-  said = what_it_takes(before, cut)
-  for part in said.split_text(", and ") {
-    i = if part.contains("for 20–1000 Hz") { 0 } else { 1 }
-    if not follow(edit forms[i], part, drawn[i].size * 2) { return }
-  }
-
-  figure = combine.combine(with_meeting(forms, size, r), 1_000).reported()
-  expect (said.cut_text(" would give ±").1 else "")
-    == if figure > of_cut { wording.decibels(figure) } else { "" }
-}
-
 test "with 95%, just the verdicts that cut readings by 1% to 99% end with the slider's words" (
-  drawn: [Drawn; 2],
+  drawn: [DrawnRange; 2],
   do_meet: Bool,
   other: u8,
   degrees: Few?,
   goal: u8,
 ) {
-  spreads = drawn.map(it => it.form().read_spread())
-  var source = Source { ..meeting(1, spreads[0], spreads[1]), sensitivity: 1_000 }
+  var source = entered(drawn.map(it => it.typed().form))
   if not do_meet { source.bands.truncate(1) }
-  size = Quantity.units(Int(other) * 100)
-  second = if degrees is some(few) { estimated(2, size, few - 2) } else { doubt(2, size) }
+  second = estimated(2, Quantity.units(Int(other) * 100), degrees.map(it => it - 2))
   method: Method = each(:fixed, :worked_out)
   target = Decibels.units((Int(goal) + 1) * 500)
   budget = checked(Sheet { ..sheet_of([source, second]), method, target })

@@ -8,7 +8,7 @@ import ./helpers {
 }
 import ./rules/budget { Sheet, Target }
 import ./rules/samples {
-  at_95, band, certificate, deviation, doubt, meeting, pair, reference, sheet_of, three_readings,
+  at_95, band, certificate, normal, doubt, meeting, pair, reference, sheet_of, three_readings,
 }
 import ./rules/source { Band, Source, Stated }
 import ./wording
@@ -142,7 +142,7 @@ test "entering what's advised for both ranges reaches the target where they meet
 }
 
 test "each table says which of two ranges it counts, and if the other would give a higher figure" {
-  noise = Source { ..meeting(2, deviation(0.05, degrees: 1), deviation(0.06)), name: "Noise" }
+  noise = Source { ..meeting(2, normal(0.05, degrees: 1), normal(0.06)), name: "Noise" }
   tab = open_with(Sheet { ..at_95([certificate(), noise]), frequencies: [100, 500, 1_000] })
   at_100 = "Two ranges of Certificate meet here, and 20–100 Hz is the one that's counted."
 
@@ -173,7 +173,7 @@ fn expanded_rows(tab: BrowserTab) -> List<Text> {
 }
 
 test "where the other range is over the target, the chart, the summary and the spreadsheets say so" {
-  source = Source { ..meeting(1, deviation(0.03), :readings([-26.02, -26.07])), name: "Scatter" }
+  source = Source { ..meeting(1, normal(0.03), :readings([-26.02, -26.07])), name: "Scatter" }
   tab = open_with(Sheet { ..at_95([source]), frequencies: [500, 1_000] })
   expect figures(tab) == ["0.060", "0.060"] and to_check(tab) == [check_1k]
   for cut in ["50", "100"] {
@@ -199,8 +199,8 @@ test "the highest of a table's notes is given, and is only to be checked if it a
   (target, standing, lines): (Target, Str, List<Text>) =
     each((0.083, "Within", []), (0.06, "Check", [check_1k]), (0.04, "Over", []))
   sources: List<Source> = [
-    meeting(1, deviation(0.05), deviation(0.01)),
-    meeting(2, deviation(0.05), deviation(0.025)),
+    meeting(1, normal(0.05), normal(0.01)),
+    meeting(2, normal(0.05), normal(0.025)),
   ]
   tab = open_with(Sheet { ..sheet_of(sources, [pair(1, 2, -0.9)]), target })
   expect tab.texts(css(".meeting b")).map(note => Text(note.cut_text("±").1 else ""))

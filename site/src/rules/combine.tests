@@ -50,10 +50,10 @@ test "the largest budget that's allowed has a total" {
   expect combine(budget_of(sources, pairs, coverage: 10), 1_000).reported() == 600_000_000_000
 }
 
-data Drawn { size: u16, distribution: Distribution, sensitivity: i16 }
+data DrawnSize { size: u16, distribution: Distribution, sensitivity: i16 }
 
 // The textbook's double sum, in floats.
-fn plain_variance(drawn: [Drawn], r: fn(Int, Int) -> F64) -> F64 {
+fn plain_variance(drawn: [DrawnSize], r: fn(Int, Int) -> F64) -> F64 {
   effects = drawn.map(it => {
     F64(it.size) / 1e3 * F64(it.sensitivity) / 1e3 / F64(it.distribution.divisor_squared).sqrt()
   })
@@ -66,7 +66,7 @@ fn plain_variance(drawn: [Drawn], r: fn(Int, Int) -> F64) -> F64 {
   sum
 }
 
-test "the total agrees with the textbook's formula" (drawn: [Drawn; 4], r: [Coefficient; 3]) {
+test "the total agrees with the textbook's formula" (drawn: [DrawnSize; 4], r: [Coefficient; 3]) {
   sources = List.filled_by(
     4,
     i => doubt(
@@ -146,7 +146,7 @@ test "the effective degrees agree with the textbook's formula, and the figure co
 ) {
   sources = List.filled_by(3, id => {
     size = Quantity.units(Int(known[id].size) * 1_000)
-    if known[id].degrees is some(degrees) { estimated(id, size, degrees) } else { doubt(id, size) }
+    estimated(id, size, known[id].degrees)
   })
 
   // The sum is kept as an exact fraction.

@@ -66,10 +66,10 @@ test "a cut that lands exactly on a figure isn't rounded past it, though the unc
 
 // A source with a size or with readings, of which `percent` is kept. There may be more than the 22
 // readings whose square is a whole number of grains.
-data Drawn { size: u8, distribution: Distribution?, count: Count, sensitivity: i8 }
+data DrawnSource { size: u8, distribution: Distribution?, count: Count, sensitivity: i8 }
 type Count = Int where 2 <= it <= 30
 
-fn Drawn.source(self, id: Int, percent: Int = 100) -> Source {
+fn DrawnSource.source(self, id: Int, percent: Int = 100) -> Source {
   size = Int(@size) * percent
   source = match @distribution {
     some(distribution) => doubt(id, Quantity.units(size), distribution)
@@ -80,7 +80,7 @@ fn Drawn.source(self, id: Int, percent: Int = 100) -> Source {
 }
 
 test "the advice is the least cut that reaches the target when it's entered, if any does" (
-  drawn: [Drawn; 3],
+  drawn: [DrawnSource; 3],
   r: [Coefficient; 3],
   coverage: Coverage,
   aim: Cut,

@@ -34,9 +34,9 @@ pub fn scatter(id: Int, readings: Readings) -> Source {
   Source { ..doubt(id, 0), bands: [Band { from: 20, to: 20_000, spread: :readings(readings) }] }
 }
 
-// A standard deviation with limited degrees of freedom.
-pub fn estimated(id: Int, size: Magnitude, degrees: Degrees) -> Source {
-  spread = Spread.stated(Stated { size, distribution: :normal, degrees })
+// A standard deviation with so many degrees of freedom, of which none means unlimited.
+pub fn estimated(id: Int, size: Magnitude, degrees: Degrees?) -> Source {
+  spread = normal(size, degrees: degrees)
   Source { ..doubt(id, 0), bands: [Band { from: 20, to: 20_000, spread }] }
 }
 
@@ -60,7 +60,8 @@ pub fn certificate() -> Source {
   Source { ..doubt(1, 0), name: "Certificate", bands }
 }
 
-pub fn deviation(size: Magnitude, degrees: Degrees? = none) -> Spread {
+// A stated size that is itself the standard deviation.
+pub fn normal(size: Magnitude, degrees: Degrees? = none) -> Spread {
   :stated(Stated { size, distribution: :normal, degrees })
 }
 
@@ -94,4 +95,18 @@ pub fn budget_of(
 pub fn at_95(sources: List<Source>, correlations: List<Correlation> = []) -> Budget {
   Budget.of(Sheet { ..sheet_of(sources, correlations), method: :worked_out })
     else panic("the sample breaks a rule")
+}
+
+// Two sources may be correlated if k is fixed. With 95% they may have limited degrees instead.
+pub type Pairing = fixed_k(r: Coefficient) | independent_at_95
+
+pub fn Pairing.degrees(self, limited: Degrees?) -> Degrees? {
+  if self is :independent_at_95 { limited } else { none }
+}
+
+pub fn Pairing.budget(self, first: Source, second: Source) -> Budget {
+  match self {
+    :fixed_k(r) => budget_of([first, second], [pair(first.id, second.id, r)])
+    :independent_at_95 => at_95([first, second])
+  }
 }

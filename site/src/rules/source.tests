@@ -3,7 +3,7 @@ fn stated(size: Magnitude, distribution: Distribution) -> Spread {
 }
 
 // The standard deviation in millionths of a decibel, rounded down.
-fn deviation(spread: Spread, sensitivity: Sensitivity = 1) -> Int? {
+fn millionths(spread: Spread, sensitivity: Sensitivity = 1) -> Int? {
   effect_of(spread, sensitivity).root_down().to_int()
 }
 
@@ -13,16 +13,16 @@ fn with_bands(ranges: [(Frequency, Frequency)]) -> Source {
 }
 
 test "each distribution has the divisor that the GUM gives it" {
-  expect deviation(stated(1, :normal)) == 1_000_000
-  expect deviation(stated(1, :normal_k2)) == 500_000
-  expect deviation(stated(1, :normal_k3)) == 333_333
-  expect deviation(stated(1, :rectangular)) == 577_350
-  expect deviation(stated(1, :triangular)) == 408_248
-  expect deviation(stated(1, :u_shaped)) == 707_106
+  expect millionths(stated(1, :normal)) == 1_000_000
+  expect millionths(stated(1, :normal_k2)) == 500_000
+  expect millionths(stated(1, :normal_k3)) == 333_333
+  expect millionths(stated(1, :rectangular)) == 577_350
+  expect millionths(stated(1, :triangular)) == 408_248
+  expect millionths(stated(1, :u_shaped)) == 707_106
 }
 
 test "the sensitivity converts to decibels, whatever its sign" {
-  expect deviation(stated(3, :normal_k2), sensitivity: -0.004) == 6_000
+  expect millionths(stated(3, :normal_k2), sensitivity: -0.004) == 6_000
 }
 
 test "the twenty temperatures of GUM 4.4.3 have a mean whose deviation is 0.333" {
@@ -30,12 +30,12 @@ test "the twenty temperatures of GUM 4.4.3 have a mean whose deviation is 0.333"
     96.90, 98.18, 98.25, 98.61, 99.03, 99.49, 99.56, 99.74, 99.89, 100.07,
     100.33, 100.42, 100.68, 100.95, 101.11, 101.20, 101.57, 101.84, 102.36, 102.72,
   ]
-  expect deviation(:readings(readings)) == 332_915
+  expect millionths(:readings(readings)) == 332_915
 }
 
 test "two readings give half their difference, and equal ones give nothing" {
-  expect deviation(:readings([-26.02, -26.06])) == 20_000
-  expect deviation(:readings([5, 5, 5])) == 0
+  expect millionths(:readings([-26.02, -26.06])) == 20_000
+  expect millionths(:readings([5, 5, 5])) == 0
 }
 
 test "a band includes both of its ends, and nothing beyond them" {
@@ -85,7 +85,7 @@ test "where two bands meet, the larger deviation counts, then the fewer degrees,
 test "the most readings, as far apart as they may be, have a scatter" {
   // Here s is 10⁶·√(1000/999), so the mean's deviation is 10⁶/√999.
   readings = List<Reading>.filled_by(1_000, i => if i % 2 == 0 { 1_000_000 } else { -1_000_000 })
-  expect deviation(:readings(readings)) == 31_638_599_858
+  expect millionths(:readings(readings)) == 31_638_599_858
 }
 
 test "the divisor that's shown is the one that's used" {
