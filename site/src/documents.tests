@@ -1,7 +1,7 @@
 import ./example
 import ./rules/budget { Coverage, Target }
 import ./rules/correlation { Coefficient }
-import ./rules/samples { at_95, budget_of, doubt, estimated, pair, sheet_of }
+import ./rules/samples { at_95, budget_of, certified, doubt, estimated, pair, sheet_of }
 import ./rules/source { Band, Sensitivity, Source }
 
 fn file_with(first: Text, second: Text) -> Text {
@@ -117,4 +117,25 @@ test "with 95%, both spreadsheets end each row with its degrees, and name each f
     "Expanded uncertainty, k = 2.01|",
   ]
   expect cells(budget, :comma, ';') == usual.map(row => row.map(cell => cell.replace(".", ",")))
+}
+
+test "every kind of row has its cells in their columns, and a name can't run as a formula" {
+  sources: List<Source> = [
+    Source { ..samples.meeting(1, certified(0.06), :readings([0, 0.05])), name: "=A1" },
+    Source { ..doubt(2, 0.02, :normal_k2), name: "B" },
+    Source { ..doubt(3, 0), name: "C", bands: [samples.band(20, 200, 0.02, :normal_k2)] },
+  ]
+  budget = at_95(sources, [pair(1, 2, 0)])
+  expected: List<Text> = [
+    "1000|'=A1|±0.06 dB|Normal, k = 2|2|1|0.0300|90.0%|∞",
+    "1000|B|±0.02 dB|Normal, k = 2|2|1|0.0100|10.0%|∞",
+    "1000|'=A1 with B|r = 0|Correlation||||0.0%|",
+    "1000|C||Not counted|||||",
+    "1000|Combined standard uncertainty|||||0.0317||∞",
+    "1000|Expanded uncertainty, k = 2|||||0.064||",
+    "1000|Expanded uncertainty with another range|||||0.38||",
+  ]
+  expect cells(budget, :point, ',')[1..].map(row => row.join("|")) == expected
+  expect cells(budget, :comma, ';')[1..].map(row => row.join("|"))
+    == expected.map(row => row.replace(".", ","))
 }

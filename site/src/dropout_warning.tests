@@ -1,7 +1,7 @@
 // The warning of sources that aren't counted at a frequency that was added.
 import test_tabs { css, open_tab, wait }
 import ./helpers {
-  add_frequencies, dropout_sentences, figures, not_counted, open_with, spreadsheet,
+  add_frequencies, dropout_sentences, figures, not_counted, open_with, set_frequencies, spreadsheet,
 }
 import ./rules/budget { Sheet }
 import ./rules/samples { band, doubt, sheet_of }
@@ -112,4 +112,18 @@ test "another budget's frequencies aren't taken for added ones" {
   tab = open_with(Sheet { ..reference_and_noise(), frequencies: [20_000] })
   for step in ["New", "The example", "Replace"] { tab.click(step) }
   expect figures(tab).size == 12 and dropout_sentences(tab) == []
+}
+
+test "frequencies that a save removes still count as earlier ones, and Redo raises no warning" {
+  tab = open_tab("/")
+  before = figures(tab)
+  set_frequencies(tab, "25k")
+  expect tab.is_visible("Nothing to combine yet")
+  expect dropout_sentences(tab) == [
+    "Reference microphone, Drift of the reference, Temperature, Static pressure, Voltage ratio, Microphone spacing, Standing waves and Repeated readings aren't counted at 25 kHz.",
+  ]
+  tab.click("Undo")
+  expect before.size == 12 and figures(tab) == before and dropout_sentences(tab) == []
+  tab.click("Redo")
+  expect tab.texts(css(".tick")) == ["25k"] and dropout_sentences(tab) == []
 }

@@ -48,6 +48,12 @@ pub fn not_counted(tab: BrowserTab) -> List<Text> {
   tab.texts(css(".overview tbody td:last-child"))
 }
 
+pub fn warns_unsaved(tab: BrowserTab) -> Bool {
+  tab.texts(css("main > .alert")).has(
+    "This budget isn't saved in this browser. Download it, or a reload will lose your changes."
+  )
+}
+
 pub fn complaint(tab: BrowserTab) -> Text { tab.texts(css("dialog [role=alert]")).join(" ") }
 
 pub fn last_download(tab: BrowserTab) -> Text {

@@ -8,7 +8,8 @@ import ./helpers {
 }
 import ./rules/budget { Sheet, Target }
 import ./rules/samples {
-  at_95, band, certificate, normal, doubt, meeting, pair, reference, sheet_of, three_readings,
+  at_95, band, certificate, certified, normal, doubt, meeting, pair, reference, scatter, sheet_of,
+  three_readings,
 }
 import ./rules/source { Band, Source, Stated }
 import ./wording
@@ -219,4 +220,40 @@ test "the example says nothing of another range" {
   tab = open_tab("/")
   expect to_check(tab) == []
   expect not (summary(tab) + expanded_rows(tab)).any(row => row.contains("another range"))
+}
+
+test "each frequency whose other range is over the target is named, and none between them" {
+  bands: List<Band> = [
+    Band { from: 20, to: 500, spread: :readings([0, 0.05]) },
+    Band { from: 500, to: 1_000, spread: certified(0.06) },
+    Band { from: 1_000, to: 20_000, spread: :readings([0, 0.04]) },
+  ]
+  source = Source { ..doubt(1, 0), name: "Scatter", bands }
+  tab = open_with(Sheet { ..at_95([source]), frequencies: [500, 750, 1_000] })
+  expect figures(tab) == ["0.060", "0.060", "0.060"]
+  expect to_check(tab) == [check_1k.replace("1 kHz", "500 Hz and 1 kHz")]
+  expect summary(tab) == [
+    "500 Hz Scatter 0.0300 ∞ 2 ±0.060 ±0.35 with another range Check",
+    "750 Hz Scatter 0.0300 ∞ 2 ±0.060 Within",
+    "1 kHz Scatter 0.0300 ∞ 2 ±0.060 ±0.28 with another range Check",
+  ]
+}
+
+fn counts_the_lower(name: Str) -> Text {
+  "Two ranges of {name} meet here, and 20–1000 Hz is the one that's counted."
+}
+
+test "the other range of a source that has no effect gives no higher figure" {
+  source = Source { ..meeting(1, certified(0.06), certified(0.02, degrees: 1)), sensitivity: 0 }
+  tab = open_with(at_95([source, doubt(2, 0.04, :normal_k2)]))
+  expect tab.texts(css(".percent")) == ["0.0%", "100.0%"]
+  expect tab.texts(css(".meeting")) == [counts_the_lower("Source 1")]
+  expect summary(tab) == ["1 kHz Source 2 0.0200 ∞ 2 ±0.040 Within"]
+}
+
+test "a higher figure that takes two sources' other ranges together isn't found" {
+  both = [1, 2].map(id => meeting(id, certified(0.2), certified(0.02)))
+  tab = open_with(Sheet { ..at_95(both + [scatter(3, [-26, -26.06])]), target: 0.3 })
+  expect tab.texts(css(".meeting")) == [counts_the_lower("Source 1"), counts_the_lower("Source 2")]
+  expect summary(tab) == ["1 kHz Source 1 0.1446 539 2.01 ±0.30 Within"]
 }

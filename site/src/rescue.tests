@@ -4,6 +4,7 @@ import test_tabs { BrowserTab, css, open_tab, wait }
 import ./example
 import ./helpers {
   choose_in_menu, in_dialog, last_download, open_saved, open_text, open_with, set_title,
+  warns_unsaved,
 }
 import ./rules/samples { doubt, pair, sheet_of }
 
@@ -98,6 +99,19 @@ test "if storage is full, a change still ends the warning, and outlasts a discar
   tab.set_storage_full(false)
   expect discard_first(tab) == "broken"
   expect offered(tab) == [] and tab.count(css(".strip")) == sources
+}
+
+test "if storage is full, the unsaved warning takes over, and the unreadable text stays in place" {
+  tab = open_saved("broken")
+  tab.set_storage_full(true)
+  expect says_example(tab) and not warns_unsaved(tab) and offered(tab) == ["broken"]
+  tab.click("Remove Temperature")
+  expect not says_example(tab) and warns_unsaved(tab) and offered(tab) == ["broken"]
+  tab.click("Undo")
+  expect not says_example(tab) and not warns_unsaved(tab) and offered(tab) == ["broken"]
+  tab.reload()
+  expect says_example(tab) and tab.count(css(".strip")) == 9 and offered(tab) == ["broken"]
+  expect tab.stored(:local, "budget") == "broken"
 }
 
 test "a budget that's damaged while it's open isn't called the example, and outlasts a discard" {

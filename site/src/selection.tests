@@ -25,3 +25,17 @@ test "if the chosen frequency goes, the worst one is shown" {
   tab.click("Save")
   expect tab.is_visible("Budget at 31.5 Hz")
 }
+
+test "the frequency stays through a change and its Undo, and another budget opens at its worst" {
+  tab = open_tab("/")
+
+  // Without this source, 31.5 Hz is the worst.
+  tab.click("Remove Reference microphone")
+  expect figures(tab)[0] == "0.15" and figures(tab)[11] == "0.13"
+  expect tab.is_visible("Budget at 20 kHz")
+  choose(tab, "1k")
+  tab.click("Undo")
+  expect tab.is_visible("Budget at 1 kHz")
+  for step in ["New", "The example"] { tab.click(step) }
+  expect tab.is_visible("Budget at 20 kHz")
+}

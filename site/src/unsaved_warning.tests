@@ -2,16 +2,10 @@
 import json
 import test_tabs { BrowserTab, css, open_tab }
 import ./example
-import ./helpers { downloaded, open_saved, set_title }
+import ./helpers { downloaded, open_saved, set_title, warns_unsaved }
 import ./rules/budget { Sheet }
 
 with test_tabs
-
-fn warns_unsaved(tab: BrowserTab) -> Bool {
-  tab.texts(css("main > .alert")).has(
-    "This budget isn't saved in this browser. Download it, or a reload will lose your changes."
-  )
-}
 
 test "a warning stays for as long as changes can't be saved, and isn't printed" {
   tab = open_tab("/")

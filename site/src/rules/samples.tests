@@ -65,6 +65,11 @@ pub fn normal(size: Magnitude, degrees: Degrees? = none) -> Spread {
   :stated(Stated { size, distribution: :normal, degrees })
 }
 
+// A size as a certificate gives it, with k = 2.
+pub fn certified(size: Magnitude, degrees: Degrees? = none) -> Spread {
+  :stated(Stated { size, distribution: :normal_k2, degrees })
+}
+
 // A source whose two ranges meet at 1 kHz.
 pub fn meeting(id: Int, below: Spread, above: Spread) -> Source {
   bands: List<Band> = [

@@ -1,5 +1,5 @@
 import test_tabs { BrowserTab, css, open_tab }
-import ../helpers { choose_method, complaint, figures, open_with, with_95 }
+import ../helpers { choose_method, complaint, figures, open_with, set_frequencies, with_95 }
 import ../rules/samples { sheet_of, three_readings }
 
 with test_tabs
@@ -28,6 +28,21 @@ test "a target of zero is refused, and so is having no frequencies" {
   tab.type("Target (± dB)", "1")
   tab.click("Save")
   expect complaint(tab) == "A budget needs at least one frequency."
+}
+
+test "a slip in the list of frequencies may be read as other frequencies" {
+  (list, ticks): (Str, List<Text>) =
+    each(("12 500", ["12", "500"]), ("20,25", ["20.25"]), ("500,1k", ["500.1k"]))
+  tab = open_tab("/")
+  set_frequencies(tab, list)
+  expect tab.texts(css(".tick")) == ticks
+}
+
+test "a frequency with three decimals or a thousands separator is refused, and is quoted" {
+  (list, quoted): (Str, Str) = each(("251.189", "251.189"), ("1 000", "000"))
+  tab = open_tab("/")
+  set_frequencies(tab, list)
+  expect complaint(tab).starts_with("“{quoted}” isn't a frequency")
 }
 
 test "going back to a fixed k restores the earlier one, even after a reload" {
