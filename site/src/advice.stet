@@ -2,7 +2,9 @@
 import ./rules/aim { Aim, aim_for }
 import ./rules/budget { Budget }
 import ./rules/combine { Combination, Line }
-import ./rules/improve { Cut, Lever, Outlook, Trial, is_outlook_of }
+import ./rules/cut { Cut, Trial, figure_after }
+import ./rules/improve { Outlook, is_outlook_of }
+import ./rules/lever { Lever, lever_of }
 import ./rules/rounding { Decibels }
 import ./rules/source { Spread }
 import ./wording
@@ -25,8 +27,8 @@ pub fn prospects(combination: Combination, budget: Budget) -> List<Prospect> {
   var all = combination.lines.map(line => {
     source_id = line.source.id
     outlook = improve.outlook(combination, source_id, budget.target)
-    figure = improve.figure_after(combination, worth_showing(outlook, source_id))
-    Prospect { line, lever: improve.lever_of(combination, source_id), outlook, figure }
+    figure = figure_after(combination, worth_showing(outlook, source_id))
+    Prospect { line, lever: lever_of(combination, source_id), outlook, figure }
   })
 
   all.sort_by(it => it.rank(combination))
@@ -143,7 +145,7 @@ fn Prospect.aim(self, combination: Combination, trial: Trial) -> Text {
   }
 
   figure = goal.figure(combination, @id())
-  if figure <= improve.figure_after(combination, trial) { return words }
+  if figure <= figure_after(combination, trial) { return words }
   "{words}, though {subject} would give ±{wording.decibels(figure)}"
 }
 

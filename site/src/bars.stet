@@ -1,7 +1,7 @@
 // The bars of the chart, one for each frequency. Floats only decide where things are drawn.
 import big { Integer }
 import ./rules/combine { Combination, Line }
-import ./rules/improve { Trial }
+import ./rules/cut { Trial, figure_after }
 import ./rules/rounding { Decibels }
 import ./rules/source { Hertz }
 import ./wording
@@ -21,7 +21,7 @@ pub fn bar_of(combination: Combination, trial: Trial) -> Bar {
 
   Bar {
     frequency,
-    figure: improve.figure_after(combination, trial),
+    figure: figure_after(combination, trial),
     uncut: combination.reported(),
     parts: parts_of(combination, trial),
   }

@@ -1,6 +1,6 @@
 // The cut that someone is trying out. It's never saved, and never changes the budget's own tables.
 import ./advice { Prospect }
-import ./rules/improve { Cut, Trial }
+import ./rules/cut { Cut, Trial }
 import ./state
 
 var chosen: Trial? = none

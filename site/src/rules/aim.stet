@@ -2,10 +2,11 @@
 import ./budget { Budget }
 import ./combine { Combination }
 import ./coverage_proof
+import ./cut { Scaling, Trial, scaled_square }
 import ./cut_coverage { degrees_after, scaled_degrees }
+import ./entered_proof
 import ./fraction { Fraction, Ratio, square_of }
 import ./gum
-import ./improve { Scaling, Trial }
 import ./rounding { Decibels }
 import ./source {
   Hertz, Magnitude, Quantity, Source, Spread, Stated, are_fewer, one_range_is_preferred,
@@ -51,7 +52,7 @@ fn Aim.factor(self) -> Fraction {
 
 // The figure that would be reported if the source achieved the aim.
 pub fn Aim.figure(self, combination: Combination, source_id: Int) -> Decibels {
-  rounding.reported(improve.scaled_square(combination, source_id, @factor()))
+  rounding.reported(scaled_square(combination, source_id, @factor()))
 }
 
 // Where two ranges meet, improving the one that counts may only hand its place to the other. This
@@ -249,7 +250,7 @@ proof fn entering_is_a_cut(
   require scaled.equals(gum.variance(entered))
   require scaling.factor.top == 0 or gum.degrees(entered) == degrees_after(spread, scaling.factor)
 
-  claim improve.is_cut_source(source, other, frequency, scaling)
+  claim entered_proof.is_cut_source(source, other, frequency, scaling)
   claim coverage_proof.has_cut_degrees(source, other, frequency, scaling)
 
   the_entered_counts(other, frequency, entered)
@@ -302,7 +303,7 @@ pub proof fn an_aim_gives_its_figure(
     scaling = Scaling { source_id: trial.source_id, factor: factor.ratio() }
     prove every i, source in before.sources {
       if source.id == trial.source_id {
-        improve.is_cut_source(source, after.sources[i], frequency, scaling)
+        entered_proof.is_cut_source(source, after.sources[i], frequency, scaling)
           and coverage_proof.has_cut_degrees(source, after.sources[i], frequency, scaling)
       }
     } by {
@@ -311,6 +312,6 @@ pub proof fn an_aim_gives_its_figure(
       }
     }
 
-    improve.a_scaling_has_the_entered_total(uncut, before, after, scaling)
+    entered_proof.a_scaling_has_the_entered_total(uncut, before, after, scaling)
   }
 }

@@ -1,10 +1,10 @@
 // Why a combination's k is the GUM's, before a cut and after it. Nothing in this file runs.
 import ./budget { Budget }
 import ./combine { Combination, Line, applies, follows_sources }
+import ./cut { Scaling, scaled_result, scaled_total }
 import ./cut_coverage { coverage_after, degrees_after, weight_after, weights_after }
 import ./fraction { Ratio }
 import ./gum
-import ./improve { Scaling }
 import ./source { Degrees, Hertz, Source }
 import ./student
 import ./term { grains }
@@ -174,12 +174,12 @@ proof fn product_order(low: Int, high: Int, k: Int, higher_k: Int) {
 
 // If a total is between two estimates, its result is no less than the lower with the higher's k.
 pub proof fn least_result(combination: Combination, scaling: Scaling, low: Int, high: Int) {
-  spec total = improve.scaled_total(combination, scaling)
+  spec total = scaled_total(combination, scaling)
   spec k = coverage_after(combination, scaling, high.ceil_div(10_000))
 
   require 0 <= low <= 10_000 * total <= high
 
-  claim low * k * k <= 10_000 * improve.scaled_result(combination, scaling)
+  claim low * k * k <= 10_000 * scaled_result(combination, scaling)
 
   coverage_falls(total, high.ceil_div(10_000), weights_after(combination, scaling))
   product_order(low, 10_000 * total, k, coverage_after(combination, scaling, total))

@@ -2,10 +2,10 @@
 import big { Integer }
 import ./combine { Combination, Line }
 import ./correlation { Hundredths }
+import ./cut { Scaling }
 import ./fraction { Fraction, Ratio }
 import ./freedom
 import ./gum
-import ./improve { Scaling }
 import ./source { Spread }
 
 // A stated size keeps its degrees. Readings have those of the least number that achieves the

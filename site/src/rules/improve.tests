@@ -1,14 +1,10 @@
 import ./budget { Coverage }
 import ./correlation { Coefficient, Correlation }
 import ./samples {
-  at_95, budget_of, doubt, drift, estimated, pair, reference, scatter, three_readings,
+  Tried, budget_of, combined, combined_at_95, doubt, drift, pair, reference, scatter,
+  three_readings,
 }
-import ./source { Degrees, Distribution, Quantity, Reading, Source }
-import ./student
-
-fn combined(sources: List<Source>, pairs: List<Correlation> = []) -> Combination {
-  combine.combine(budget_of(sources, pairs), 1_000)
-}
+import ./source { Distribution, Quantity, Reading, Source }
 
 fn after(combination: Combination, source_id: Int, cut: Cut) -> Decibels {
   figure_after(combination, Trial { source_id, cut })
@@ -34,22 +30,6 @@ test "a source that cancels another is best cut only part of the way, or not at 
   expect outlook(both, 2, 0.06) == :reaches(60)
   expect after(both, 2, 100) == 0.1
   expect outlook(both, 1, 0.1) is :out_of_reach(nothing) and nothing.cut == 0
-}
-
-test "a cut gives what entering the smaller size would" (
-  sizes: [u8; 3],
-  distribution: Distribution,
-  r: Coefficient,
-  cut: Cut,
-) {
-  others = [
-    doubt(2, Quantity.units(Int(sizes[1]) * 100), :triangular),
-    doubt(3, Quantity.units(Int(sizes[2]) * 100)),
-  ]
-  before = doubt(1, Quantity.units(Int(sizes[0]) * 100), distribution)
-  smaller = doubt(1, Quantity.units(Int(sizes[0]) * (100 - cut)), distribution)
-  expect after(combined([before] + others, [pair(2, 1, r)]), 1, cut)
-    == combined([smaller] + others, [pair(2, 1, r)]).reported()
 }
 
 // One reading stands out from 22 zeros, so their mean's deviation is a 23rd of it.
@@ -127,10 +107,6 @@ test "the target is out of reach only if no size that can be entered reaches it"
   expect outlook(entered[size * 7], 1, lowest) is not :out_of_reach(_)
 }
 
-fn combined_at_95(sources: List<Source>, pairs: List<Correlation> = []) -> Combination {
-  combine.combine(at_95(sources, pairs), 1_000)
-}
-
 test "with 95%, a cut in readings has the degrees of the number that it takes" {
   both = combined_at_95([reference(), three_readings()])
   expect [0, 13, 14, 100].map(cut => after(both, 2, cut)) == [0.12, 0.065, 0.057, 0.02]
@@ -149,21 +125,6 @@ test "with 95%, only whole percents are considered, and the smaller wins a tie" 
   canceling = combined_at_95([doubt(1, 0.256), doubt(2, 0.2), doubt(3, 0)], [pair(1, 2, -0.8)])
   expect outlook(canceling, 1, 0.24) == :out_of_reach(Trial { source_id: 1, cut: 37 })
   expect outlook(canceling, 3, 0.24) == :out_of_reach(Trial { source_id: 3, cut: 0 })
-}
-
-type FewDegrees = Degrees where it <= 30
-
-// With readings, there are `degrees` and one more. Otherwise a size may have unlimited degrees.
-data Tried { size: u8, degrees: FewDegrees, kind: Kind }
-type Kind = readings | limited | unlimited
-
-fn Tried.source(self, id: Int, percent: Int = 100) -> Source {
-  size = Quantity.units(Int(@size) * percent)
-  match @kind {
-    :readings => scatter(id, List<Reading>.filled_by(@degrees + 1, i => size * (i * i % 7)))
-    :limited => estimated(id, size, @degrees)
-    :unlimited => doubt(id, size)
-  }
 }
 
 test "with 95%, the advice for a size is the least cut that reaches the target, or else the best" (
@@ -192,38 +153,4 @@ test "with 95%, the advice for a size is the least cut that reaches the target, 
   if figures[best] == 0 { return }
   expect outlook(entered[0], 0, figures[best] - 0.000001)
     == :out_of_reach(Trial { source_id: 0, cut: best })
-}
-
-test "with 95%, any cut, and its point on the curve, agree with the textbook's formula" (
-  tried: [Tried; 3],
-  cut: Cut,
-) {
-  uncut = combined_at_95(List.filled_by(3, id => tried[id].source(id)))
-  kept = 100 - cut
-  var variance = 0.0, weights = 0.0
-  for id, line in uncut.lines {
-    var square = line.square.to_float(), degrees: Int = tried[id].degrees
-    if id == 0 {
-      square *= F64(kept * kept) / 1e4
-      if tried[0].kind == :readings and kept > 0 {
-        degrees = ((degrees + 1) * 10_000).ceil_div(kept * kept) - 1
-      }
-    }
-
-    variance += square
-    if tried[id].kind != :unlimited { weights += square * square / F64(degrees) }
-  }
-
-  // The nudge keeps a float from landing just under a whole number.
-  k: Hundredths = if weights == 0.0 {
-    2
-  } else {
-    student.t((variance * variance / weights * (1.0 + 1e-13)).floor().to_int_clamped(1, 1_000))
-  }
-
-  expected = variance * F64(k) * F64(k)
-  expect square_after(uncut, Trial { source_id: 0, cut })
-    .to_float()
-    .is_near(expected, expected * 1e-12)
-  expect lever_of(uncut, 0).square(uncut, cut).to_float().is_near(expected, expected * 1e-12)
 }

@@ -2,9 +2,9 @@
 // give a higher figure, by canceling less of another source or by having fewer degrees.
 import ./combine { Combination, Line }
 import ./correlation { Hundredths }
+import ./cut { total_with }
 import ./fraction { Fraction, square_of }
 import ./freedom
-import ./improve
 import ./rounding { Decibels }
 import ./source { Band, Spread, effect_of }
 import ./term
@@ -25,7 +25,7 @@ fn figure_with(combination: Combination, line: Line, spread: Spread) -> Decibels
   if line.square.top.is_zero() { return combination.reported() }
   square = effect_of(spread, line.source.sensitivity)
   factor = square.times(Fraction.over(line.square.bottom, line.square.top))
-  total = improve.total_with(combination, line.source.id, factor)
+  total = total_with(combination, line.source.id, factor)
   k: Hundredths = match combination.method {
     :fixed => combination.coverage
     :worked_out => {

@@ -1,8 +1,10 @@
 // Small budgets for the tests to share.
 import ./budget { Budget, Coverage, Sheet }
+import ./combine { Combination }
 import ./correlation { Coefficient, Correlation }
 import ./source {
-  Band, Degrees, Distribution, Frequency, Magnitude, Readings, Sensitivity, Source, Spread, Stated,
+  Band, Degrees, Distribution, Frequency, Magnitude, Quantity, Reading, Readings, Sensitivity,
+  Source, Spread, Stated,
 }
 
 pub fn band(
@@ -113,5 +115,28 @@ pub fn Pairing.budget(self, first: Source, second: Source) -> Budget {
   match self {
     :fixed_k(r) => budget_of([first, second], [pair(first.id, second.id, r)])
     :independent_at_95 => at_95([first, second])
+  }
+}
+
+pub fn combined(sources: List<Source>, pairs: List<Correlation> = []) -> Combination {
+  combine.combine(budget_of(sources, pairs), 1_000)
+}
+
+pub fn combined_at_95(sources: List<Source>, pairs: List<Correlation> = []) -> Combination {
+  combine.combine(at_95(sources, pairs), 1_000)
+}
+
+pub type FewDegrees = Degrees where it <= 30
+
+// With readings, there are `degrees` and one more. Otherwise a size may have unlimited degrees.
+pub data Tried { size: u8, degrees: FewDegrees, kind: Kind }
+pub type Kind = readings | limited | unlimited
+
+pub fn Tried.source(self, id: Int, percent: Int = 100) -> Source {
+  size = Quantity.units(Int(@size) * percent)
+  match @kind {
+    :readings => scatter(id, List<Reading>.filled_by(@degrees + 1, i => size * (i * i % 7)))
+    :limited => estimated(id, size, @degrees)
+    :unlimited => doubt(id, size)
   }
 }

@@ -2,9 +2,9 @@
 import ./budget { Budget, are_distinct }
 import ./combine { Combination, Line, Link, applies, follows_sources, in_effect, links_once }
 import ./correlation { Correlation }
+import ./cut { Scaling, line_after, link_after, scaled_total }
 import ./fraction { Ratio }
 import ./gum
-import ./improve { Scaling, line_after, link_after, scaled_total }
 import ./source { Hertz, Source }
 import ./term { grains }
 

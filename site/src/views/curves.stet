@@ -1,7 +1,8 @@
 // How the uncertainty falls as each source is cut. A flat curve is a source that isn't worth it.
 import ../advice { Prospect }
 import ../rules/combine { Combination }
-import ../rules/improve { Cut, Lever, every_cut }
+import ../rules/cut { Cut, every_cut }
+import ../rules/lever { Lever }
 import ../state
 import ../trial
 import ../wording

@@ -1,7 +1,7 @@
 // Which source is worth reducing at the chosen frequency, with a slider to try it.
 import icons { Icon }
 import ../advice { Prospect }
-import ../rules/improve { Cut }
+import ../rules/cut { figure_after }
 import ../state
 import ../trial
 import ../wording
@@ -55,7 +55,7 @@ view Choice(prospect: Prospect, is_chosen: Bool) {
 }
 
 view Slider(prospect: Prospect) {
-  figure = improve.figure_after(state.current, trial.shown)
+  figure = figure_after(state.current, trial.shown)
   has_meeting = state.current.lines.any(it => it.other_band(state.current.frequency) is not none)
 
   <div class="slider" class.has-meeting={has_meeting}>

@@ -1,12 +1,11 @@
 // Why a lever's estimate is close to the total after a cut, and so finds the best one. Nothing in
 // this file runs.
 import ./combine { Combination, Line, Link, in_effect }
+import ./cut { Trial, line_after, link_after, misses, result_after, total_after }
 import ./fraction { Ratio }
 import ./gum
-import ./improve {
-  Cut, Lever, Trial, estimate, is_best, is_lever_of, line_after, link_after, misses, result_after,
-  total_after,
-}
+import ./improve { is_best }
+import ./lever { Lever, estimate, is_lever_of, owned_by, shared_by }
 import ./rounding { Decibels, exceeds }
 import ./term { grains }
 
@@ -83,7 +82,7 @@ proof fn link_is_near(link: Link, trial: Trial) {
 
 proof fn lines_are_near(lines: [Line], trial: Trial) {
   spec (factor, scale) = (trial.kept() * trial.kept(), trial.out_of * trial.out_of)
-  spec own = improve.owned_by(lines, trial.source_id)
+  spec own = owned_by(lines, trial.source_id)
   claim is_near(
     own * factor + (lines.sum(it => it.term.value()) - own) * scale,
     lines.sum(it => line_after(it, trial.scaling())),
@@ -98,7 +97,7 @@ proof fn lines_are_near(lines: [Line], trial: Trial) {
 }
 
 proof fn links_are_near(links: [Link], trial: Trial) {
-  spec shared = improve.shared_by(links, trial.source_id)
+  spec shared = shared_by(links, trial.source_id)
   claim is_near(
     shared * trial.kept() + (links.sum(it => it.term.value()) - shared) * trial.out_of,
     links.sum(it => link_after(it, trial.scaling())),
