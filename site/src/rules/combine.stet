@@ -3,6 +3,7 @@ import big { Integer }
 import ./budget { Budget, Method, are_distinct }
 import ./correlation { Coefficient, Correlation, Hundredths }
 import ./coverage_proof
+import ./expansion
 import ./fraction { Fraction, covers }
 import ./freedom
 import ./gum
@@ -144,12 +145,7 @@ pub fn combine(budget: Budget, frequency: Hertz) -> Combination {
   for link in links { total = total.add(link.term) }
   for line in lines { weights = weights.add(line.weight) }
   method = budget.method
-  coverage: Hundredths = if method == :fixed {
-    budget.coverage
-  } else {
-    freedom.coverage(total, weights)
-  }
-
+  coverage = expansion.coverage(method, budget.coverage, () => (total, weights))
   combination = Combination { frequency, method, coverage, lines, links, total, weights }
   proof total_proof.uncut_total(combination, budget)
   proof coverage_proof.uncut_weights(combination, budget)
@@ -222,7 +218,7 @@ pub fn Combination.square(self) -> Fraction {
   claim result.top.value() == @total.value() * @coverage.units * @coverage.units
   claim result.bottom.value() == grains() * 100 * 100
 
-  @variance().times(fraction.square_of(@coverage.units, 100))
+  expansion.square(@total, @coverage)
 }
 
 // The expanded uncertainty, which is the figure for the certificate.

@@ -5,6 +5,7 @@ import ./cut { Scaling, scaled_result, scaled_total }
 import ./cut_coverage { coverage_after, degrees_after, weight_after, weights_after }
 import ./fraction { Ratio }
 import ./gum
+import ./lever { estimate_scale }
 import ./source { Degrees, Hertz, Source }
 import ./student
 import ./term { grains }
@@ -175,12 +176,12 @@ proof fn product_order(low: Int, high: Int, k: Int, higher_k: Int) {
 // If a total is between two estimates, its result is no less than the lower with the higher's k.
 pub proof fn least_result(combination: Combination, scaling: Scaling, low: Int, high: Int) {
   spec total = scaled_total(combination, scaling)
-  spec k = coverage_after(combination, scaling, high.ceil_div(10_000))
+  spec k = coverage_after(combination, scaling, high.ceil_div(estimate_scale))
 
-  require 0 <= low <= 10_000 * total <= high
+  require 0 <= low <= estimate_scale * total <= high
 
-  claim low * k * k <= 10_000 * scaled_result(combination, scaling)
+  claim low * k * k <= estimate_scale * scaled_result(combination, scaling)
 
-  coverage_falls(total, high.ceil_div(10_000), weights_after(combination, scaling))
-  product_order(low, 10_000 * total, k, coverage_after(combination, scaling, total))
+  coverage_falls(total, high.ceil_div(estimate_scale), weights_after(combination, scaling))
+  product_order(low, estimate_scale * total, k, coverage_after(combination, scaling, total))
 }

@@ -2,6 +2,7 @@
 import big { Integer }
 import ./combine { Combination, Line, Link, in_effect }
 import ./cut_coverage { coverage_after, scaled_coverage }
+import ./expansion
 import ./fraction { Fraction, Ratio, square_of }
 import ./gum
 import ./rounding { Decibels, exceeds, is_rounded_up }
@@ -127,8 +128,7 @@ pub fn scaled_square(combination: Combination, source_id: Int, factor: Fraction)
   claim result.bottom.value() == term.grains() * 100 * 100
 
   total = total_with(combination, source_id, factor)
-  k = scaled_coverage(combination, source_id, factor, total)
-  Fraction.over(total, term.grains_per_unit()).times(square_of(k.units, 100))
+  expansion.square(total, scaled_coverage(combination, source_id, factor, total))
 }
 
 pub fn square_after(combination: Combination, trial: Trial) -> Fraction {

@@ -3,7 +3,8 @@ import big { Integer }
 import ./combine { Combination, Line }
 import ./correlation { Hundredths }
 import ./cut { Scaling }
-import ./fraction { Fraction, Ratio }
+import ./expansion
+import ./fraction { Fraction, Ratio, divide_up }
 import ./freedom
 import ./gum
 import ./source { Spread }
@@ -22,9 +23,9 @@ pub fn scaled_degrees(spread: Spread, factor: Fraction) -> Int? {
   claim result == degrees_after(spread, factor.ratio())
 
   :readings(all) = spread else return spread.degrees()
-  negated = try factor.bottom.mul_int(-all.size).div_rem_floor(factor.top)
-  count = negated.quotient.neg().to_int() else panic("a whole percent asks for millions at most")
-  count - 1
+  if factor.top.is_zero() { return none }
+  needed = divide_up(factor.bottom.mul_int(all.size), factor.top)
+  (needed.to_int() else panic("a whole percent asks for millions at most")) - 1
 }
 
 pub spec fn weight_after(line: Line, scaling: Scaling) -> Int {
@@ -39,7 +40,7 @@ pub spec fn weights_after(combination: Combination, scaling: Scaling) -> Int {
   combination.lines.sum(line => weight_after(line, scaling))
 }
 
-fn scaled_weights(combination: Combination, source_id: Int, factor: Fraction) -> Integer {
+pub fn scaled_weights(combination: Combination, source_id: Int, factor: Fraction) -> Integer {
   spec scaling = Scaling { source_id, factor: factor.ratio() }
   claim result.value() == weights_after(combination, scaling)
 
@@ -76,8 +77,7 @@ pub fn scaled_coverage(
   spec scaling = Scaling { source_id, factor: factor.ratio() }
   claim result.units == coverage_after(combination, scaling, total.value())
 
-  match combination.method {
-    :fixed => combination.coverage
-    :worked_out => freedom.coverage(total, scaled_weights(combination, source_id, factor))
-  }
+  expansion.coverage(combination.method, combination.coverage, () => {
+    (total, scaled_weights(combination, source_id, factor))
+  })
 }

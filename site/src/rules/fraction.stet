@@ -134,6 +134,20 @@ pub fn Fraction.root_up(self) -> Integer {
   if @compare_square(root) == 0 { root } else { root.add_int(1) }
 }
 
+pub fn divide_down(top: Integer, bottom: Integer) -> Integer {
+  require bottom.sign() > 0
+  claim result.value() == top.value().floor_div(bottom.value())
+
+  top.div_rem_floor(bottom)?.quotient else panic("the bottom isn't zero")
+}
+
+pub fn divide_up(top: Integer, bottom: Integer) -> Integer {
+  require bottom.sign() > 0
+  claim result.value() == top.value().ceil_div(bottom.value())
+
+  top.div_rounded(bottom, :ceiling) else panic("the bottom isn't zero")
+}
+
 // The nearest float, for drawing.
 pub fn Fraction.to_float(self) -> F64 {
   @top.divide_to_float(@bottom) else panic("no figure on the page is too large for a float")

@@ -7,7 +7,7 @@
 // for 7.
 import big { Integer }
 import ./correlation { Hundredths }
-import ./fraction { Fraction }
+import ./fraction { Fraction, divide_down }
 import ./gum
 import ./student
 import ./term
@@ -20,14 +20,7 @@ pub fn weight(square: Fraction, degrees: Int?) -> Integer {
   count = degrees else return Integer.from_int(0)
   in_grains = square.top.mul(term.grains_per_unit())
   (top, bottom) = (in_grains.mul(in_grains), square.bottom.mul(square.bottom).mul_int(count))
-  floor_of(top, bottom)
-}
-
-fn floor_of(top: Integer, bottom: Integer) -> Integer {
-  require bottom.sign() > 0
-  claim result.value() == top.value().floor_div(bottom.value())
-
-  top.div_rem_floor(bottom)?.quotient else panic("the bottom isn't zero")
+  divide_down(top, bottom)
 }
 
 // `total` is u² in grains, and `weights` is the sum of the weights. None means unlimited.

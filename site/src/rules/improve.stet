@@ -3,7 +3,7 @@ import ./combine { Combination }
 import ./cut {
   Cut, Trial, every_cut, figure_after, misses, result_after, square_after, total_after,
 }
-import ./lever { lever_of }
+import ./lever { estimate_scale, lever_of }
 import ./lever_proof
 import ./rounding { Decibels }
 
@@ -74,7 +74,10 @@ fn best_percent(combination: Combination, source_id: Int) -> Trial {
     invariant lowest.value() == result_after(combination, best)
     invariant every tried in 0..cut { is_preferred(combination, best, tried) }
 
-    if floors[cut] is some(floor) and floor.top.compare(lowest.mul_int(10_000)) > 0 { continue }
+    if floors[cut] is some(floor) and floor.top.compare(lowest.mul_int(estimate_scale)) > 0 {
+      continue
+    }
+
     other = square_after(combination, Trial { source_id, cut }).top
     order = other.compare(lowest)
     if order < 0 or (order == 0 and cut < best.cut) { (best.cut, lowest) = (cut, other) }

@@ -4,8 +4,9 @@ import ./combine { Combination, Line, Link }
 import ./correlation { Hundredths }
 import ./coverage_proof
 import ./cut { Cut, Trial, result_after }
-import ./cut_coverage { coverage_after, scaled_coverage }
-import ./fraction { Fraction, square_of }
+import ./cut_coverage { coverage_after, scaled_weights }
+import ./expansion
+import ./fraction { Fraction, divide_up, square_of }
 import ./lever_proof
 import ./term
 
@@ -53,11 +54,14 @@ pub spec fn estimate(lever: Lever, kept: Int, out_of: Int) -> Int {
     + lever.rest.value() * out_of * out_of
 }
 
+// So the estimate of a whole-percent cut is this many times too large.
+pub const estimate_scale = 100 * 100
+
 fn Lever.total(self, cut: Cut) -> Integer {
   claim result.value() == estimate(self, 100 - cut, 100)
 
   kept = 100 - cut
-  @own.mul_int(kept * kept).add(@shared.mul_int(kept * 100)).add(@rest.mul_int(10_000))
+  @own.mul_int(kept * kept).add(@shared.mul_int(kept * 100)).add(@rest.mul_int(estimate_scale))
 }
 
 // Whether one more percent lowers the total. If it doesn't, the source cancels part of the others,
@@ -73,30 +77,24 @@ pub fn Lever.falls_after(self, cut: Cut) -> Bool {
 // The k after a cut, if that left `total`, which is in an estimate's units.
 fn Lever.coverage(self, combination: Combination, cut: Cut, total: Integer) -> Hundredths {
   spec scaling = Trial { source_id: @source_id, cut }.scaling()
-  claim result.units == coverage_after(combination, scaling, total.value().ceil_div(10_000))
+  claim result.units == coverage_after(combination, scaling, total.value().ceil_div(estimate_scale))
 
-  if combination.method == :fixed { return combination.coverage }
-  negated = total.neg().div_rem_floor(Integer.from_int(10_000)) else panic("that isn't zero")
-  scaled_coverage(combination, @source_id, square_of(100 - cut, 100), negated.quotient.neg())
-}
-
-fn expand(total: Integer, k: Hundredths) -> Fraction {
-  claim result.top.value() == total.value() * k.units * k.units
-  claim result.bottom.value() == term.grains() * 10_000 * 10_000
-
-  Fraction.over(total, term.grains_per_unit()).times(square_of(k.units, 10_000))
+  expansion.coverage(combination.method, combination.coverage, () => {
+    in_grains = divide_up(total, Integer.from_int(estimate_scale))
+    (in_grains, scaled_weights(combination, @source_id, square_of(100 - cut, 100)))
+  })
 }
 
 // The estimate of `square_after`, for rankings and drawings.
 pub fn Lever.square(self, combination: Combination, cut: Cut) -> Fraction {
   spec estimated = estimate(self, 100 - cut, 100)
   spec scaling = Trial { source_id: @source_id, cut }.scaling()
-  spec k = coverage_after(combination, scaling, estimated.ceil_div(10_000))
+  spec k = coverage_after(combination, scaling, estimated.ceil_div(estimate_scale))
   claim result.top.value() == estimated * k * k
-  claim result.bottom.value() == term.grains() * 10_000 * 10_000
+  claim result.bottom.value() == term.grains() * 100 * 100 * estimate_scale
 
   total = @total(cut)
-  expand(total, @coverage(combination, cut, total))
+  expansion.square(total, @coverage(combination, cut, total), scale: estimate_scale)
 }
 
 // A square that's no more than `square_after`, and is much quicker to find. It has the least total
@@ -106,11 +104,11 @@ pub fn Lever.least(self, combination: Combination, cut: Cut) -> Fraction? {
 
   proved require is_lever_of(self, combination, @source_id)
   claim if result is some(least) {
-    least.top.value() <= 10_000 * result_after(combination, trial)
-      and least.bottom.value() == term.grains() * 10_000 * 10_000
+    least.top.value() <= estimate_scale * result_after(combination, trial)
+      and least.bottom.value() == term.grains() * 100 * 100 * estimate_scale
   }
 
-  slack = Integer.from_int(combination.lines.size + combination.links.size).mul_int(10_000)
+  slack = Integer.from_int(combination.lines.size + combination.links.size).mul_int(estimate_scale)
   total = @total(cut)
   low = total.sub(slack)
   if low.sign() < 0 { return none }
@@ -121,7 +119,7 @@ pub fn Lever.least(self, combination: Combination, cut: Cut) -> Fraction? {
     low.value(),
     total.value() + slack.value(),
   )
-  expand(low, @coverage(combination, cut, total.add(slack)))
+  expansion.square(low, @coverage(combination, cut, total.add(slack)), scale: estimate_scale)
 }
 
 // The lowest point of the lever's parabola, as the number of steps to keep. A tie keeps more.

@@ -5,7 +5,7 @@ import ./cut { Trial, line_after, link_after, misses, result_after, total_after 
 import ./fraction { Ratio }
 import ./gum
 import ./improve { is_best }
-import ./lever { Lever, estimate, is_lever_of, owned_by, shared_by }
+import ./lever { Lever, estimate, estimate_scale, is_lever_of, owned_by, shared_by }
 import ./rounding { Decibels, exceeds }
 import ./term { grains }
 
@@ -141,8 +141,8 @@ pub proof fn estimate_is_close(combination: Combination, lever: Lever, trial: Tr
 
 // If even a result that's too low misses the target, so does the true one.
 pub proof fn ruled_out(combination: Combination, trial: Trial, least: Int, target: Decibels) {
-  require least <= 10_000 * result_after(combination, trial)
-  require exceeds(Ratio { top: least, bottom: grains() * 10_000 * 10_000 }, target)
+  require least <= estimate_scale * result_after(combination, trial)
+  require exceeds(Ratio { top: least, bottom: grains() * 100 * 100 * estimate_scale }, target)
 
   claim misses(combination, trial, target)
 }
@@ -166,7 +166,7 @@ proof fn lower_estimate(a: Int, total_a: Int, b: Int, total_b: Int, margin: Int,
 
 // Every whole percent is one of the steps, with the same estimate in smaller units.
 proof fn percent_in_steps(lever: Lever, kept: Int, total: Int, margin: Int, step: Int) {
-  require is_near(estimate(lever, kept, 100), total, margin, 10_000)
+  require is_near(estimate(lever, kept, 100), total, margin, estimate_scale)
   claim is_near(estimate(lever, kept * step, 100 * step), total, margin, 100 * step * 100 * step)
 }
 

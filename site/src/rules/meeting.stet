@@ -1,13 +1,12 @@
 // The sources that have two ranges at one frequency. The larger counts, but the smaller can still
 // give a higher figure, by canceling less of another source or by having fewer degrees.
 import ./combine { Combination, Line }
-import ./correlation { Hundredths }
 import ./cut { total_with }
-import ./fraction { Fraction, square_of }
+import ./expansion
+import ./fraction { Fraction }
 import ./freedom
 import ./rounding { Decibels }
 import ./source { Band, Spread, effect_of }
-import ./term
 
 // `higher` is the figure that the other range would give, if that's above the reported one.
 pub data Meeting { line: Line, other: Band, higher: Decibels? }
@@ -26,15 +25,12 @@ fn figure_with(combination: Combination, line: Line, spread: Spread) -> Decibels
   square = effect_of(spread, line.source.sensitivity)
   factor = square.times(Fraction.over(line.square.bottom, line.square.top))
   total = total_with(combination, line.source.id, factor)
-  k: Hundredths = match combination.method {
-    :fixed => combination.coverage
-    :worked_out => {
-      weight = freedom.weight(square, spread.degrees())
-      freedom.coverage(total, combination.weights.sub(line.weight).add(weight))
-    }
-  }
+  k = expansion.coverage(combination.method, combination.coverage, () => {
+    weight = freedom.weight(square, spread.degrees())
+    (total, combination.weights.sub(line.weight).add(weight))
+  })
 
-  rounding.reported(Fraction.over(total, term.grains_per_unit()).times(square_of(k.units, 100)))
+  rounding.reported(expansion.square(total, k))
 }
 
 // The highest figure that another range would give, if any is above the reported one.

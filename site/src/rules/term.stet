@@ -5,7 +5,7 @@
 // Each is a whole number of grains, and is rounded upward, so their sum is never too small.
 import big { Integer }
 import ./correlation { Coefficient }
-import ./fraction { Fraction, square_of }
+import ./fraction { Fraction, divide_up, square_of }
 import ./gum
 
 // A grain is about 10⁻⁴³ dB². It's chosen so that the square of a stated size, or of the scatter in
@@ -37,9 +37,7 @@ pub fn own_term(square: Fraction) -> Integer {
   claim is_own_term(result.value(), square)
   claim result.value() == gum.own_term(square.ratio())
 
-  below = square.top.mul(grains_per_unit()).neg().div_rem_floor(square.bottom)
-    else panic("the bottom isn't zero")
-  below.quotient.neg()
+  divide_up(square.top.mul(grains_per_unit()), square.bottom)
 }
 
 // Whether `term` is 2·r·√a·√b, rounded up to a grain. Both sides are squared, to be rid of the
