@@ -57,8 +57,8 @@ pub fn Prospect.needed_cut(self) -> Cut? {
 // The cut that's worth showing. Where the target is met already, that's a half.
 fn worth_showing(outlook: Outlook, source_id: Int) -> Trial {
   match outlook {
-    :reaches(0) => Trial { source_id, cut: 50 }
-    :reaches(cut) => Trial { source_id, cut }
+    :reaches(0) => Trial(source_id, 50)
+    :reaches(cut) => Trial(source_id, cut)
     :reaches_between(best) | :out_of_reach(best) => best
   }
 }
@@ -164,5 +164,5 @@ fn in_words(goal: Aim, spread: Spread, unit: Str) -> (Text, Text) {
 
 pub fn Prospect.what_it_takes(self, combination: Combination, cut: Cut) -> Text {
   if cut == 0 { return "Drag the slider, or choose a source below" }
-  @aim(combination, Trial { source_id: @id(), cut })
+  @aim(combination, Trial(@id(), cut))
 }

@@ -130,7 +130,7 @@ fn typed_range(
 fn expect_advice_holds(ranges: [Typed], cut: Cut, budget_with: fn(Source) -> Budget) {
   var forms = ranges.map(it => it.form)
   before = budget_with(entered(forms))
-  of_cut = figure_after(combine.combine(before, 1_000), Trial { source_id: 1, cut })
+  of_cut = figure_after(combine.combine(before, 1_000), Trial(1, cut))
   said = what_it_takes(before, cut)
   for part in said.split_text(", and ") {
     i = if part.contains("for 1000–20000 Hz") { 1 } else { 0 }

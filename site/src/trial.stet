@@ -16,11 +16,11 @@ pub live prospect: Prospect? = if @chosen_prospect is some(found) {
   @prospects.first()
 }
 
-pub live cut: Cut = if @chosen_prospect is none { 0 } else { @chosen?.cut else 0 }
+pub live cut: Cut = if @chosen_prospect is none { 0 } else { @chosen?.percent() else 0 }
 
-pub live shown = Trial { source_id: @prospect?.id() else 0, cut: @cut }
+pub live shown = Trial(@prospect?.id() else 0, @cut)
 
-pub fn try_cut(source_id: Int, percent: Cut) { @chosen = Trial { source_id, cut: percent } }
+pub fn try_cut(source_id: Int, percent: Cut) { @chosen = Trial(source_id, percent) }
 
 pub fn end() { @chosen = none }
 

@@ -13,17 +13,23 @@ pub type Cut = Int where 0 <= it <= 100
 
 pub const every_cut = List<Cut>.filled_by(101, cut => cut)
 
-// Takes `cut` parts in `out_of` off one source's size.
-pub data Trial { source_id: Int, cut: Int, out_of: Int = 100 }
-  where 0 <= cut <= out_of and out_of > 0
+// Takes `removed` parts in `out_of` off one source's size. That may be finer than a whole percent.
+pub data Trial { source_id: Int, removed: Int, out_of: Int }
+  where 0 <= removed <= out_of and out_of > 0
 
-pub fn Trial.kept(self) -> Int { @out_of - @cut }
+pub fn Trial.new(source_id: Int, cut: Cut) -> Trial {
+  claim result.source_id == source_id and result.removed == cut and result.out_of == 100
+
+  Trial { source_id, removed: cut, out_of: 100 }
+}
+
+pub fn Trial.kept(self) -> Int { @out_of - @removed }
 
 // The nearest whole percent, except that only none of a source is 0% and only all of it is 100%.
 pub fn Trial.percent(self) -> Cut {
-  if @cut == 0 { return 0 }
+  if @removed == 0 { return 0 }
   if @kept() == 0 { return 100 }
-  ((@cut * 100 + @out_of / 2) / @out_of).clamp(1, 99)
+  ((@removed * 100 + @out_of / 2) / @out_of).clamp(1, 99)
 }
 
 // Multiplies one source's square by a factor. A cut does that, and so does taking more readings.

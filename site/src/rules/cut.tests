@@ -16,7 +16,7 @@ test "a cut gives what entering the smaller size would" (
   ]
   before = doubt(1, Quantity.units(Int(sizes[0]) * 100), distribution)
   smaller = doubt(1, Quantity.units(Int(sizes[0]) * (100 - cut)), distribution)
-  expect figure_after(combined([before] + others, [pair(2, 1, r)]), Trial { source_id: 1, cut })
+  expect figure_after(combined([before] + others, [pair(2, 1, r)]), Trial(1, cut))
     == combined([smaller] + others, [pair(2, 1, r)]).reported()
 }
 
@@ -48,8 +48,6 @@ test "with 95%, any cut, and its point on the curve, agree with the textbook's f
   }
 
   expected = variance * F64(k) * F64(k)
-  expect square_after(uncut, Trial { source_id: 0, cut })
-    .to_float()
-    .is_near(expected, expected * 1e-12)
+  expect square_after(uncut, Trial(0, cut)).to_float().is_near(expected, expected * 1e-12)
   expect lever_of(uncut, 0).square(uncut, cut).to_float().is_near(expected, expected * 1e-12)
 }

@@ -28,9 +28,9 @@ pub fn steps_in(combination: Combination, source_id: Int) -> Int {
 pub spec fn is_best(combination: Combination, best: Trial, steps: Int) -> Bool {
   require steps > 0
 
-  every cut in 0..=steps {
+  every removed in 0..=steps {
     total_after(combination, best)
-      <= total_after(combination, Trial { source_id: best.source_id, cut, out_of: steps })
+      <= total_after(combination, Trial { source_id: best.source_id, removed, out_of: steps })
         + 2 * (combination.lines.size + combination.links.size)
   }
 }
@@ -43,16 +43,16 @@ fn best_cut(combination: Combination, source_id: Int) -> Trial {
   claim is_best(combination, result, steps_in(combination, source_id))
 
   (lever, steps) = (lever_of(combination, source_id), steps_in(combination, source_id))
-  best = Trial { source_id, cut: steps - lever.best_to_keep(steps), out_of: steps }
+  best = Trial { source_id, removed: steps - lever.best_to_keep(steps), out_of: steps }
   proof lever_proof.lowest_estimate_is_best(combination, lever, best)
   best
 }
 
 // Whether `best` has a lower result than another cut, before rounding. The smaller wins a tie.
 spec fn is_preferred(combination: Combination, best: Trial, cut: Cut) -> Bool {
-  other = result_after(combination, Trial { source_id: best.source_id, cut })
+  other = result_after(combination, Trial(best.source_id, cut))
   result_after(combination, best) < other
-    or (result_after(combination, best) == other and best.cut <= cut)
+    or (result_after(combination, best) == other and best.removed <= cut)
 }
 
 pub spec fn is_best_percent(combination: Combination, best: Trial) -> Bool {
@@ -68,7 +68,7 @@ fn best_percent(combination: Combination, source_id: Int) -> Trial {
 
   // Starting from the likeliest rules out nearly all the others by their floors.
   likeliest = every_cut.min_by(cut => floors[cut]?.to_float() else 0.0) else panic("there are cuts")
-  var best = Trial { source_id, cut: likeliest }
+  var best = Trial(source_id, likeliest)
   var lowest = square_after(combination, best).top
   for cut in 0..=100 {
     invariant lowest.value() == result_after(combination, best)
@@ -78,9 +78,9 @@ fn best_percent(combination: Combination, source_id: Int) -> Trial {
       continue
     }
 
-    other = square_after(combination, Trial { source_id, cut }).top
+    other = square_after(combination, Trial(source_id, cut)).top
     order = other.compare(lowest)
-    if order < 0 or (order == 0 and cut < best.cut) { (best.cut, lowest) = (cut, other) }
+    if order < 0 or (order == 0 and cut < best.removed) { (best.removed, lowest) = (cut, other) }
   }
 
   best
@@ -97,11 +97,11 @@ pub spec fn is_outlook_of(
   target: Decibels,
 ) -> Bool {
   match outlook {
-    :reaches(cut) => not misses(combination, Trial { source_id, cut }, target)
-      and every less in 0..cut { misses(combination, Trial { source_id, cut: less }, target) }
+    :reaches(cut) => not misses(combination, Trial(source_id, cut), target)
+      and every less in 0..cut { misses(combination, Trial(source_id, less), target) }
     :reaches_between(best) | :out_of_reach(best) => {
       // Nobody is told to give up on a source while some smaller size would do better.
-      (every cut in 0..=100 { misses(combination, Trial { source_id, cut }, target) })
+      (every cut in 0..=100 { misses(combination, Trial(source_id, cut), target) })
         and best.source_id == source_id
         and match combination.method {
           :fixed => is_best(combination, best, 100)
@@ -119,12 +119,12 @@ pub fn outlook(combination: Combination, source_id: Int, target: Decibels) -> Ou
 
   lever = lever_of(combination, source_id)
   for cut in 0..=100 {
-    invariant every less in 0..cut { misses(combination, Trial { source_id, cut: less }, target) }
+    invariant every less in 0..cut { misses(combination, Trial(source_id, less), target) }
 
     // The estimate only rules a cut out. Whether one reaches the target is decided exactly.
     if lever.least(combination, cut) is some(least) and not rounding.is_within(least, target) {
-      proof lever_proof.ruled_out(combination, Trial { source_id, cut }, least.top.value(), target)
-    } else if rounding.is_within(square_after(combination, Trial { source_id, cut }), target) {
+      proof lever_proof.ruled_out(combination, Trial(source_id, cut), least.top.value(), target)
+    } else if rounding.is_within(square_after(combination, Trial(source_id, cut)), target) {
       return :reaches(cut)
     }
   }

@@ -7,7 +7,7 @@ import ./samples {
 import ./source { Distribution, Quantity, Reading, Source }
 
 fn after(combination: Combination, source_id: Int, cut: Cut) -> Decibels {
-  figure_after(combination, Trial { source_id, cut })
+  figure_after(combination, Trial(source_id, cut))
 }
 
 test "the least cut that reaches the target is found" {
@@ -26,10 +26,10 @@ test "a small source can't reach the target alone" {
 
 test "a source that cancels another is best cut only part of the way, or not at all" {
   both = combined([doubt(1, 0.05), doubt(2, 0.1)], [pair(1, 2, -0.8)])
-  expect outlook(both, 2, 0.05) is :out_of_reach(part) and part.cut * 100 == part.out_of * 60
+  expect outlook(both, 2, 0.05) is :out_of_reach(part) and part.removed * 100 == part.out_of * 60
   expect outlook(both, 2, 0.06) == :reaches(60)
   expect after(both, 2, 100) == 0.1
-  expect outlook(both, 1, 0.1) is :out_of_reach(nothing) and nothing.cut == 0
+  expect outlook(both, 1, 0.1) is :out_of_reach(nothing) and nothing.removed == 0
 }
 
 // One reading stands out from 22 zeros, so their mean's deviation is a 23rd of it.
@@ -116,15 +116,15 @@ test "with 95%, a cut in readings has the degrees of the number that it takes" {
 test "with 95%, a cut may raise the figure, and the best may be part of the way" {
   both = combined_at_95([drift(), three_readings()])
   expect [0, 14, 50, 100].map(cut => after(both, 3, cut)) == [0.078, 0.077, 0.086, 0.11]
-  expect outlook(both, 3, 0.07) == :out_of_reach(Trial { source_id: 3, cut: 14 })
+  expect outlook(both, 3, 0.07) == :out_of_reach(Trial(3, 14))
   expect outlook(both, 2, 0.07) == :reaches(8)
 }
 
 test "with 95%, only whole percents are considered, and the smaller wins a tie" {
   // The total is lowest when the first source is 0.16 dB, which is a cut of 37.5%.
   canceling = combined_at_95([doubt(1, 0.256), doubt(2, 0.2), doubt(3, 0)], [pair(1, 2, -0.8)])
-  expect outlook(canceling, 1, 0.24) == :out_of_reach(Trial { source_id: 1, cut: 37 })
-  expect outlook(canceling, 3, 0.24) == :out_of_reach(Trial { source_id: 3, cut: 0 })
+  expect outlook(canceling, 1, 0.24) == :out_of_reach(Trial(1, 37))
+  expect outlook(canceling, 3, 0.24) == :out_of_reach(Trial(3, 0))
 }
 
 test "with 95%, the advice for a size is the least cut that reaches the target, or else the best" (
@@ -151,6 +151,5 @@ test "with 95%, the advice for a size is the least cut that reaches the target, 
   }
 
   if figures[best] == 0 { return }
-  expect outlook(entered[0], 0, figures[best] - 0.000001)
-    == :out_of_reach(Trial { source_id: 0, cut: best })
+  expect outlook(entered[0], 0, figures[best] - 0.000001) == :out_of_reach(Trial(0, best))
 }

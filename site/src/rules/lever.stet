@@ -76,7 +76,7 @@ pub fn Lever.falls_after(self, cut: Cut) -> Bool {
 
 // The k after a cut, if that left `total`, which is in an estimate's units.
 fn Lever.coverage(self, combination: Combination, cut: Cut, total: Integer) -> Hundredths {
-  spec scaling = Trial { source_id: @source_id, cut }.scaling()
+  spec scaling = Trial(@source_id, cut).scaling()
   claim result.units == coverage_after(combination, scaling, total.value().ceil_div(estimate_scale))
 
   expansion.coverage(combination.method, combination.coverage, () => {
@@ -88,7 +88,7 @@ fn Lever.coverage(self, combination: Combination, cut: Cut, total: Integer) -> H
 // The estimate of `square_after`, for rankings and drawings.
 pub fn Lever.square(self, combination: Combination, cut: Cut) -> Fraction {
   spec estimated = estimate(self, 100 - cut, 100)
-  spec scaling = Trial { source_id: @source_id, cut }.scaling()
+  spec scaling = Trial(@source_id, cut).scaling()
   spec k = coverage_after(combination, scaling, estimated.ceil_div(estimate_scale))
   claim result.top.value() == estimated * k * k
   claim result.bottom.value() == term.grains() * 100 * 100 * estimate_scale
@@ -100,7 +100,7 @@ pub fn Lever.square(self, combination: Combination, cut: Cut) -> Fraction {
 // A square that's no more than `square_after`, and is much quicker to find. It has the least total
 // that the estimate allows, and the k of the greatest, which is the lowest k.
 pub fn Lever.least(self, combination: Combination, cut: Cut) -> Fraction? {
-  spec trial = Trial { source_id: @source_id, cut }
+  spec trial = Trial(@source_id, cut)
 
   proved require is_lever_of(self, combination, @source_id)
   claim if result is some(least) {

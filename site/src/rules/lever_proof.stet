@@ -184,10 +184,10 @@ pub proof fn lowest_estimate_is_best(combination: Combination, lever: Lever, bes
 
   // The best cut's estimate may be off by the margin, and so may each other cut's.
   estimate_is_close(combination, lever, best)
-  prove every cut in 0..=steps {
-    total <= total_after(combination, Trial { source_id, cut, out_of: steps }) + 2 * margin
+  prove every removed in 0..=steps {
+    total <= total_after(combination, Trial { source_id, removed, out_of: steps }) + 2 * margin
   } by {
-    trial = Trial { source_id, cut, out_of: steps }
+    trial = Trial { source_id, removed, out_of: steps }
     estimate_is_close(combination, lever, trial)
 
     // The best cut has the lower estimate, which bounds its total.
@@ -196,9 +196,9 @@ pub proof fn lowest_estimate_is_best(combination: Combination, lever: Lever, bes
   }
 
   prove every cut in 0..=100 {
-    total <= total_after(combination, Trial { source_id, cut }) + 2 * margin
+    total <= total_after(combination, Trial(source_id, cut)) + 2 * margin
   } by {
-    trial = Trial { source_id, cut }
+    trial = Trial(source_id, cut)
     estimate_is_close(combination, lever, trial)
     percent_in_steps(lever, trial.kept(), total_after(combination, trial), margin, steps / 100)
     other = estimate(lever, trial.kept() * (steps / 100), steps)
