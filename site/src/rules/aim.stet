@@ -7,11 +7,11 @@ import ./cut_coverage { degrees_after, scaled_degrees }
 import ./entered_proof
 import ./fraction { Fraction, Ratio, square_of }
 import ./gum
+import ./ratio_proof
 import ./rounding { Decibels }
 import ./source {
   Hertz, Magnitude, Quantity, Source, Spread, Stated, are_fewer, one_range_is_preferred,
 }
-import ./total_proof
 
 pub type Aim =
   | size(wanted: Magnitude, present: Magnitude)
@@ -94,7 +94,7 @@ fn aim_under(other: Spread, limit: Fraction, degrees: Int?) -> Aim? {
       } by {
         if achieves(entered, other, :readings(count, all.size)) {
           same = gum.variance(other).times(all.size, 1)
-          total_proof.mean_order(gum.variance(entered), same, scatter.ratio(), limit.ratio(), count)
+          ratio_proof.mean_order(gum.variance(entered), same, scatter.ratio(), limit.ratio(), count)
         }
       }
 
@@ -200,7 +200,7 @@ pub proof fn the_other_range_gives_way(
       and spread.variance() returns variance
       and variance.times(factor) returns limit {
     degrees = degrees_after(spread, factor.ratio())
-    total_proof.equal_multiples(
+    ratio_proof.equal_multiples(
       variance.ratio(),
       gum.variance(spread),
       factor.top.value(),

@@ -6,10 +6,11 @@ import ./cut_coverage { coverage_after, degrees_after, weight_after, weights_aft
 import ./fraction { Ratio }
 import ./gum
 import ./lever { estimate_scale }
+import ./ratio_proof { equal_floors, equal_multiples }
 import ./source { Degrees, Hertz, Source }
 import ./student
 import ./term { grains }
-import ./total_proof { equal_multiples, equal_order, have_cut_effects, is_combination_of }
+import ./total_proof { have_cut_effects, is_combination_of }
 
 // Unless nothing is left of it, `entered` has the degrees that the scaling gives `source`.
 pub spec fn has_cut_degrees(
@@ -34,15 +35,6 @@ spec fn source_weight(source: Source, frequency: Hertz, scaling: Scaling) -> Int
     scaling.square(source.id, gum.effect_at(source, frequency)),
     source_degrees(source, frequency, scaling),
   )
-}
-
-proof fn equal_floors(a: Ratio, b: Ratio) {
-  require a.equals(b)
-  claim a.top.floor_div(a.bottom) == b.top.floor_div(b.bottom)
-
-  floor = a.top.floor_div(a.bottom)
-  equal_order(a, b, floor)
-  equal_order(a, b, floor + 1)
 }
 
 spec fn unrounded_weight(square: Ratio, count: Int) -> Ratio {

@@ -5,6 +5,7 @@ import ./coverage_proof { has_cut_degrees }
 import ./cut { Scaling, Trial, figure_after, misses, result_after, scaled_total, total_after }
 import ./cut_coverage { weights_after }
 import ./gum
+import ./ratio_proof
 import ./source { Hertz, Source, Spread, Stated }
 import ./total_proof
 
@@ -70,7 +71,7 @@ pub proof fn a_scaling_has_the_entered_total(
   } by {
     if gum.band_at(source, frequency) is some(band)
         and gum.band_at(after.sources[i], frequency) is some(entered) {
-      total_proof.scaled_effect(
+      ratio_proof.scaled_effect(
         gum.variance(band.spread),
         gum.variance(entered.spread),
         scaling.factor,

@@ -5,6 +5,7 @@ import ./correlation { Correlation }
 import ./cut { Scaling, line_after, link_after, scaled_total }
 import ./fraction { Ratio }
 import ./gum
+import ./ratio_proof { equal_multiples, equal_order, equal_roots }
 import ./source { Hertz, Source }
 import ./term { grains }
 
@@ -28,57 +29,12 @@ pub spec fn have_cut_effects(
   }
 }
 
-pub proof fn equal_order(a: Ratio, b: Ratio, n: Int) {
-  require a.equals(b)
-  claim (n * a.bottom >= a.top) == (n * b.bottom >= b.top)
-  claim (n * a.bottom > a.top) == (n * b.bottom > b.top)
-}
-
-pub proof fn equal_multiples(a: Ratio, b: Ratio, top: Int, bottom: Int) {
-  require a.equals(b), bottom > 0
-  claim a.times(top, bottom).equals(b.times(top, bottom))
-}
-
-proof fn equal_comparisons(a: Ratio, b: Ratio, other: Ratio) {
-  require a.equals(b)
-  claim other.is_above(a) == other.is_above(b) and other.equals(a) == other.equals(b)
-}
-
-// Comparing the variance of a mean of n with a limit is comparing their s² with n times the limit.
-pub proof fn mean_order(mean: Ratio, scatter: Ratio, same: Ratio, limit: Ratio, n: Int) {
-  require n > 0, mean.times(n, 1).equals(scatter), same.equals(scatter)
-  claim limit.is_above(mean) == limit.times(n, 1).is_above(same)
-  claim limit.equals(mean) == limit.times(n, 1).equals(same)
-
-  equal_comparisons(mean.times(n, 1), scatter, limit.times(n, 1))
-}
-
-// Scaling a variance scales its effect alike. `gain` is the square of the sensitivity.
-pub proof fn scaled_effect(variance: Ratio, scaled: Ratio, factor: Ratio, gain: Int) {
-  claim if variance.times(factor.top, factor.bottom).equals(scaled) {
-    variance
-      .times(gain, 1_000_000 * 1_000_000)
-      .times(factor.top, factor.bottom)
-      .equals(scaled.times(gain, 1_000_000 * 1_000_000))
-  }
-}
-
 proof fn equal_own_terms(a: Ratio, b: Ratio) {
   require a.equals(b)
   claim gum.own_term(a) == gum.own_term(b)
 
   equal_order(a.times(grains(), 1), b.times(grains(), 1), gum.own_term(a))
   equal_order(a.times(grains(), 1), b.times(grains(), 1), gum.own_term(b))
-}
-
-proof fn equal_roots(a: Ratio, b: Ratio) {
-  require a.equals(b)
-  claim a.root_down() == b.root_down() and a.root_up() == b.root_up()
-
-  root = a.root_down()
-  equal_order(a, b, root * root)
-  equal_order(a, b, (root + 1) * (root + 1))
-  prove b.root_down() == root
 }
 
 proof fn equal_shared_terms(r: Int, a: Ratio, b: Ratio, same_a: Ratio, same_b: Ratio) {
