@@ -78,21 +78,11 @@ pub fn Prospect.summary(self) -> Text {
   }
 }
 
-// With 95%, a cut in readings counts on the degrees that more of them bring. Less scatter in as
-// many as before may not give its figure, so the verdict says how many.
+// What the suggested cut would achieve.
 pub fn Prospect.verdict(self, combination: Combination) -> Text {
-  (outcome, cut) = (@outcome(combination), @suggested_cut())
-  if combination.method == :worked_out and @line.band.spread is :readings(_) and 0 < cut < 100 {
-    return "{outcome} That takes {@what_it_takes(combination, cut)}."
-  }
-
-  outcome
-}
-
-fn Prospect.outcome(self, combination: Combination) -> Text {
   name = @line.source.name
   cannot = "Improving {name} alone can't reach the target."
-  match @outlook {
+  words = match @outlook {
     :reaches(0) =>
       "The target is met here already. Halving {name} would give {@suggested_figure()}."
     :reaches(cut) => "Cutting {name} by {cut}% reaches the target."
@@ -110,6 +100,17 @@ fn Prospect.outcome(self, combination: Combination) -> Text {
       }
     }
   }
+
+  // With 95%, a cut in readings counts on the degrees that more of them bring. Less scatter in as
+  // many as before may not give its figure, so the verdict says how many.
+  suggested = @suggested_cut()
+  if combination.method == :worked_out
+      and @line.band.spread is :readings(_)
+      and 0 < suggested < 100 {
+    return "{words} That takes {@what_it_takes(combination, suggested)}."
+  }
+
+  words
 }
 
 // If the next percent would lower the total and still does no better, k must be what rises.
