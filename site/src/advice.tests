@@ -1,8 +1,8 @@
 import ./forms/source_form { BandForm }
-import ./rules/budget { Coverage, Method, Sheet, checked }
+import ./rules/budget { Coverage, Method, Draft, checked }
 import ./rules/correlation { Coefficient }
 import ./rules/samples {
-  Pairing, at_95, budget_of, normal, doubt, estimated, meeting, pair, scatter, sheet_of,
+  Pairing, at_95, budget_of, normal, doubt, estimated, meeting, pair, scatter, draft_of,
 }
 import ./rules/source { Band, Degrees, Distribution, Magnitude, Quantity, Reading, Source, Spread }
 
@@ -268,7 +268,7 @@ test "with 95%, just the verdicts that cut readings by 1% to 99% end with the sl
   second = estimated(2, Quantity.units(Int(other) * 100), degrees.map(it => it - 2))
   method: Method = each(:fixed, :worked_out)
   target = Decibels.units((Int(goal) + 1) * 500)
-  budget = checked(Sheet { ..sheet_of([source, second]), method, target })
+  budget = checked(Draft { ..draft_of([source, second]), method, target })
 
   prospect = prospect_of(budget)
   cut = prospect.suggested_cut()

@@ -2,9 +2,9 @@
 import test_tabs { css, open_tab }
 import ./example
 import ./helpers { budget_rows, choose, figures, open_with, style }
-import ./rules/budget { Sheet, max_frequencies, max_sources }
+import ./rules/budget { Draft, max_frequencies, max_sources }
 import ./rules/source { Frequency, Hertz }
-import ./rules/samples { at_95, doubt, pair, scatter, sheet_of }
+import ./rules/samples { at_95, doubt, pair, scatter, draft_of }
 
 with test_tabs
 
@@ -37,8 +37,8 @@ test "the chart has each frequency's figure, and marks those over the target" {
 
 test "a bar is as tall as its figure, and is split by the squares" {
   // The squares are 9 and 16, and the correlation adds 24, for a total of 0.14 dB.
-  sheet = sheet_of([doubt(1, 0.03), doubt(2, 0.04)], [pair(1, 2, 1)])
-  tab = open_with(Sheet { ..sheet, target: 0.2 })
+  draft = draft_of([doubt(1, 0.03), doubt(2, 0.04)], [pair(1, 2, 1)])
+  tab = open_with(Draft { ..draft, target: 0.2 })
   expect style(tab, ".bar") == "height: 70%;" and style(tab, ".target") == "bottom: 100%;"
   expect style(tab, ".part.tone-1") == "height: 32.7%;"
   expect style(tab, ".part.hatched") == "height: 49%;"
@@ -59,7 +59,7 @@ test "choosing a bar shows the sources that apply there" {
 }
 
 test "a frequency with no sources has no figure, and isn't said to be within the target" {
-  tab = open_with(Sheet { ..sheet_of([doubt(1, 0.05)]), frequencies: [10, 1_000] })
+  tab = open_with(Draft { ..draft_of([doubt(1, 0.05)]), frequencies: [10, 1_000] })
   expect figures(tab) == ["–", "0.10"]
   expect tab.is_visible("Within the target of 0.1 dB, but no source applies at 10 Hz")
   choose(tab, "10")
@@ -76,13 +76,13 @@ test "the table sorts by share, and keeps its order at another frequency" {
 }
 
 test "a long budget is shown whole" {
-  tab = open_with(sheet_of(List.filled_by(49, id => doubt(id, 0.01))))
+  tab = open_with(draft_of(List.filled_by(49, id => doubt(id, 0.01))))
   expect budget_rows(tab).size == 49 and tab.count(css(".strip")) == 49
   expect figures(tab) == ["0.14"]
 }
 
 test "nothing is too wide for a phone" {
-  tab = open_with(Sheet { ..example.half_inch(), method: each(:fixed, :worked_out) })
+  tab = open_with(Draft { ..example.half_inch(), method: each(:fixed, :worked_out) })
   tab.resize(360, 740)
   expect not tab.overflows_horizontally(css("html"))
   for editor in [
@@ -110,7 +110,7 @@ test "the largest budget can be worked on" {
   sources = List.filled_by(max_sources, id => doubt(id, 0.01))
   pairs = List.filled_by(max_sources - 1, id => pair(id, id + 1, 0.5))
   frequencies = List<Frequency>.filled_by(max_frequencies, i => Hertz(100 * (i + 1)))
-  tab = open_with(Sheet { ..sheet_of(sources, pairs), frequencies })
+  tab = open_with(Draft { ..draft_of(sources, pairs), frequencies })
 
   // There are 60 squares and 59 shared terms, each of 0.0001 dB².
   expect tab.texts(css(".totals dd")) == ["0.1091 dB", "±0.22 dB"]
@@ -126,7 +126,7 @@ test "the largest budget can be worked on with 95%" {
   set_time_limit(120s)
   sources = List.filled_by(max_sources, id => scatter(id, [0, 0.02]))
   frequencies = List<Frequency>.filled_by(max_frequencies, i => Hertz(100 * (i + 1)))
-  tab = open_with(Sheet { ..at_95(sources), frequencies })
+  tab = open_with(Draft { ..at_95(sources), frequencies })
 
   // There are 60 squares of 0.0001 dB², each with one degree, so k is 2.05.
   expect tab.texts(css(".totals dd")) == ["0.0775 dB", "60", "±0.16 dB"]

@@ -4,7 +4,7 @@ import json
 import ./forms/typed
 import ./refusals
 import ./rows
-import ./rules/budget { Budget, Sheet, checked }
+import ./rules/budget { Budget, Draft, checked }
 import ./rules/combine { Combination }
 import ./rules/meeting
 import ./rules/rounding { figure_text }
@@ -15,14 +15,14 @@ pub data Unusable { reason: Text }
 pub fn write_budget(budget: Budget) -> Text { json.pretty(json.encode(budget)) }
 
 pub fn read_budget(text: Str) -> Budget {
-  var sheet = json.decode<Sheet>(text) catch e {
+  var draft = json.decode<Draft>(text) catch e {
     fail Unusable { reason: "It isn't a budget from this page ({e})." }
   }
 
   // The page draws a run of spaces as one, so spacing mustn't let a source in twice.
-  for edit source in sheet.sources { source.name = typed.name(source.name) }
-  checked(sheet) catch flaw {
-    fail Unusable { reason: refusals.explain(flaw, sheet.sources) }
+  for edit source in draft.sources { source.name = typed.name(source.name) }
+  checked(draft) catch flaw {
+    fail Unusable { reason: refusals.explain(flaw, draft.sources) }
   }
 }
 

@@ -1,11 +1,11 @@
 import ./example
 import ./rules/budget { Coverage, Target }
 import ./rules/correlation { Coefficient }
-import ./rules/samples { at_95, budget_of, certified, doubt, estimated, pair, sheet_of }
+import ./rules/samples { at_95, budget_of, certified, doubt, estimated, pair, draft_of }
 import ./rules/source { Band, Sensitivity, Source }
 
 fn file_with(first: Text, second: Text) -> Text {
-  json.encode(sheet_of([
+  json.encode(draft_of([
     Source { ..doubt(1, 1), name: first },
     Source { ..doubt(2, 1), name: second },
   ]))
@@ -29,8 +29,8 @@ test "a file keeps every figure that was entered" (
   r: Coefficient,
 ) {
   source = Source { id: 1 << 40, name: "Støj", unit: "µV", sensitivity, bands: [band] }
-  sheet = Sheet { ..sheet_of([doubt(1, 1), source], [pair(source.id, 1, r)]), coverage, target }
-  expect read_budget(write_budget(checked(sheet))) == sheet
+  draft = Draft { ..draft_of([doubt(1, 1), source], [pair(source.id, 1, r)]), coverage, target }
+  expect read_budget(write_budget(checked(draft))) == draft
 }
 
 test "a spreadsheet is marked as UTF-8, and has each value under its own heading" {
@@ -68,8 +68,8 @@ test "the Danish spreadsheet has the same cells, with commas for all points but 
 ) {
   (name, unit) = (`Type 4.1; "1,5"`, "0.1 m.s")
   source = Source { id: 2, name, unit, sensitivity, bands: [Band { ..band, from: 31.5, to: 100 }] }
-  sheet = sheet_of([doubt(1, 0.03), source], [pair(2, 1, r)])
-  budget = checked(Sheet { ..sheet, coverage, frequencies: [0.5, 31.5, 1_000.25] })
+  draft = draft_of([doubt(1, 0.03), source], [pair(2, 1, r)])
+  budget = checked(Draft { ..draft, coverage, frequencies: [0.5, 31.5, 1_000.25] })
   (usual, danish) = (cells(budget, :point, ','), cells(budget, :comma, ';'))
   expect danish.size == 12 and danish[4][1] == name and danish[4][2].ends_with(unit)
   expect danish == usual.map(row => row.map(cell => {
@@ -86,7 +86,7 @@ test "a file keeps the choice of 95%, and is refused if its degrees break a rule
     expect read_budget(text.replace(`"degrees":18`, `"degrees":` + degrees)) fails Unusable { .. }
   }
 
-  expect read_budget(json.encode(Sheet {
+  expect read_budget(json.encode(Draft {
     ..budget,
     correlations: [pair(2, 1, 0.2)],
   })) fails Unusable {
@@ -100,8 +100,8 @@ test "with 95%, both spreadsheets end each row with its degrees, and name each f
     bands: [Band { ..estimated(2, 0.01, 2).bands[0], from: 5_000 }],
   }
 
-  sheet = at_95([doubt(1, 0.05), treble], [pair(1, 2, 0)])
-  budget = checked(Sheet { ..sheet, frequencies: [1_000, 10_000] })
+  draft = at_95([doubt(1, 0.05), treble], [pair(1, 2, 0)])
+  budget = checked(Draft { ..draft, frequencies: [1_000, 10_000] })
   usual = cells(budget, :point, ',')
   expect usual.all(row => row.size == 9)
   expect usual.map(row => "{row[1]}|{row[8]}") == [

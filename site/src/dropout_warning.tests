@@ -3,13 +3,13 @@ import test_tabs { css, open_tab, wait }
 import ./helpers {
   add_frequencies, dropout_sentences, figures, not_counted, open_with, set_frequencies, spreadsheet,
 }
-import ./rules/budget { Sheet }
-import ./rules/samples { band, doubt, sheet_of }
+import ./rules/budget { Draft }
+import ./rules/samples { band, doubt, draft_of }
 import ./rules/source { Source }
 
 with test_tabs
 
-fn reference_and_noise() -> Sheet {
+fn reference_and_noise() -> Draft {
   reference = Source {
     ..doubt(1, 0),
     name: "Reference",
@@ -17,7 +17,7 @@ fn reference_and_noise() -> Sheet {
   }
 
   noise = Source { ..doubt(2, 0), name: "Noise", bands: [band(20, 40_000, 0.02)] }
-  Sheet { ..sheet_of([reference, noise]), frequencies: [1_000, 20_000] }
+  Draft { ..draft_of([reference, noise]), frequencies: [1_000, 20_000] }
 }
 
 test "a source that drops out at a new frequency is named in a warning, the summary and the spreadsheet" {
@@ -109,7 +109,7 @@ test "the warning stays until it's dismissed, the budget changes or the page is 
 }
 
 test "another budget's frequencies aren't taken for added ones" {
-  tab = open_with(Sheet { ..reference_and_noise(), frequencies: [20_000] })
+  tab = open_with(Draft { ..reference_and_noise(), frequencies: [20_000] })
   for step in ["New", "The example", "Replace"] { tab.click(step) }
   expect figures(tab).size == 12 and dropout_sentences(tab) == []
 }

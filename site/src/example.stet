@@ -1,10 +1,10 @@
 // The budgets that someone can start from. The example's figures are plausible, but made up.
-import ./rules/budget { Budget, Sheet }
+import ./rules/budget { Budget, Draft }
 import ./rules/correlation { Correlation }
 import ./rules/source { Band, Distribution, Frequency, Magnitude, Readings, Source, Stated }
 
 pub fn empty() -> Budget {
-  Sheet {
+  Draft {
     title: "Untitled calibration",
     frequencies: [31.5, 63, 125, 250, 500, 1_000, 2_000, 4_000, 8_000, 12_500, 16_000, 20_000],
     coverage: 2,
@@ -15,7 +15,7 @@ pub fn empty() -> Budget {
 }
 
 pub fn half_inch() -> Budget {
-  Sheet {
+  Draft {
     ..empty(),
     title: "Example: a half-inch microphone in a coupler",
     sources: sources(),

@@ -2,7 +2,7 @@
 import csv
 import json
 import test_tabs { BrowserTab, css, open_blank_tab }
-import ./rules/budget { Sheet }
+import ./rules/budget { Draft }
 import ./wording { Mark }
 
 // Opens the page as someone would whose browser held this text as their budget.
@@ -13,7 +13,7 @@ pub fn open_saved(text: Str) -> BrowserTab {
   tab
 }
 
-pub fn open_with(sheet: Sheet) -> BrowserTab { open_saved(json.encode(sheet)) }
+pub fn open_with(draft: Draft) -> BrowserTab { open_saved(json.encode(draft)) }
 
 // A bare label is looked for in the whole page, which is slow. So the steps that generated tests
 // repeat say where to look.

@@ -6,9 +6,9 @@ import ./helpers {
   budget_rows, choose, complaint, downloaded, dropout_sentences, figures, not_counted, open_text,
   open_with, set_frequencies, spreadsheet, try_source,
 }
-import ./rules/budget { Sheet, Target }
+import ./rules/budget { Draft, Target }
 import ./rules/samples {
-  at_95, band, certificate, certified, normal, doubt, meeting, pair, reference, scatter, sheet_of,
+  at_95, band, certificate, certified, normal, doubt, meeting, pair, reference, scatter, draft_of,
   three_readings,
 }
 import ./rules/source { Band, Source, Stated }
@@ -46,7 +46,7 @@ test "a certificate's ranges are taken in either order, and keep their ends" {
   tab.reload()
   expect_certificate(tab)
   text = downloaded(tab, "The budget, to open later")
-  expect json.decode<Sheet>(text).sources[0].bands == bands
+  expect json.decode<Draft>(text).sources[0].bands == bands
   for step in ["New", "An empty budget", "Replace"] { tab.click(step) }
   open_text(tab, text)
   expect_certificate(tab)
@@ -58,7 +58,7 @@ test "a certificate's ranges are taken in either order, and keep their ends" {
 }
 
 test "no frequency falls between ranges that meet, and one beyond them is still named" {
-  tab = open_with(Sheet { ..example.empty(), sources: [certificate()] })
+  tab = open_with(Draft { ..example.empty(), sources: [certificate()] })
   set_frequencies(tab, "20 99.5 100.5 4999.5 14999.5")
   expect figures(tab) == ["0.060", "0.060", "0.040", "0.040", "0.070"]
   expect tab.count(css(".dropouts")) == 0
@@ -70,7 +70,7 @@ test "no frequency falls between ranges that meet, and one beyond them is still 
 
 test "where two ranges meet, the source counts once with the larger, in either order" {
   bands = each(certificate().bands, certificate().bands.reversed())
-  tab = open_with(Sheet { ..example.empty(), sources: [Source { ..certificate(), bands }] })
+  tab = open_with(Draft { ..example.empty(), sources: [Source { ..certificate(), bands }] })
   set_frequencies(tab, "100 5k 15k")
   expect figures(tab) == ["0.060", "0.070", "0.11"] and tab.count(css(".dropouts")) == 0
   choose(tab, "100")
@@ -91,11 +91,11 @@ test "ranges that do more than meet are refused in the form and in a file, and c
   )
   source = Source { ..doubt(2, 0), name: "Noise", bands }
   refusal = "Two ranges of Noise overlap, starting at {start}."
-  tab = open_with(Sheet { ..example.empty(), sources: [certificate()] })
+  tab = open_with(Draft { ..example.empty(), sources: [certificate()] })
   enter(tab, source)
   expect complaint(tab).starts_with(refusal)
   tab.click("Cancel")
-  open_text(tab, json.encode(sheet_of([source])))
+  open_text(tab, json.encode(draft_of([source])))
   expect tab.has_text(css(".toast"), refusal) and tab.is_disabled("Undo")
   expect_certificate(tab)
   tab.reload()
@@ -115,7 +115,7 @@ test "with 95%, readings that meet each have their own degrees" {
     Band { ..three_readings().bands[0], from: 5_000 },
   ]
   budget = at_95([reference(), Source { ..three_readings(), bands }])
-  tab = open_with(Sheet { ..budget, frequencies: [1_000, 10_000], target: 0.06 })
+  tab = open_with(Draft { ..budget, frequencies: [1_000, 10_000], target: 0.06 })
   choose(tab, "1k")
   expect tab.texts(css(".totals div"))[1..]
     == ["Effective degrees of freedom 32", "Expanded uncertainty, k = 2.09, rounded up ±0.025 dB"]
@@ -129,7 +129,7 @@ test "with 95%, readings that meet each have their own degrees" {
 }
 
 test "entering what's advised for both ranges reaches the target where they meet" {
-  tab = open_with(Sheet { ..sheet_of([certificate()]), frequencies: [5_000], target: 0.035 })
+  tab = open_with(Draft { ..draft_of([certificate()]), frequencies: [5_000], target: 0.035 })
   try_source(tab, "Certificate")
   expect tab.texts(css(".readout")) == [
     "Cut by 50% ±0.035 dB instead of ±0.07 dB for 5000–15000 Hz, and ±0.035 dB instead of ±0.04 dB for 100–5000 Hz ±0.035 dB",
@@ -144,7 +144,7 @@ test "entering what's advised for both ranges reaches the target where they meet
 
 test "each table says which of two ranges it counts, and if the other would give a higher figure" {
   noise = Source { ..meeting(2, normal(0.05, degrees: 1), normal(0.06)), name: "Noise" }
-  tab = open_with(Sheet { ..at_95([certificate(), noise]), frequencies: [100, 500, 1_000] })
+  tab = open_with(Draft { ..at_95([certificate(), noise]), frequencies: [100, 500, 1_000] })
   at_100 = "Two ranges of Certificate meet here, and 20–100 Hz is the one that's counted."
 
   // With the lower range, u is 0.0539 dB and has one degree, so k is 13.97.
@@ -175,7 +175,7 @@ fn expanded_rows(tab: BrowserTab) -> List<Text> {
 
 test "where the other range is over the target, the chart, the summary and the spreadsheets say so" {
   source = Source { ..meeting(1, normal(0.03), :readings([-26.02, -26.07])), name: "Scatter" }
-  tab = open_with(Sheet { ..at_95([source]), frequencies: [500, 1_000] })
+  tab = open_with(Draft { ..at_95([source]), frequencies: [500, 1_000] })
   expect figures(tab) == ["0.060", "0.060"] and to_check(tab) == [check_1k]
   for cut in ["50", "100"] {
     tab.type("Cut, in percent", cut)
@@ -203,7 +203,7 @@ test "the highest of a table's notes is given, and is only to be checked if it a
     meeting(1, normal(0.05), normal(0.01)),
     meeting(2, normal(0.05), normal(0.025)),
   ]
-  tab = open_with(Sheet { ..sheet_of(sources, [pair(1, 2, -0.9)]), target })
+  tab = open_with(Draft { ..draft_of(sources, [pair(1, 2, -0.9)]), target })
   expect tab.texts(css(".meeting b")).map(note => Text(note.cut_text("±").1 else ""))
     == ["0.083 dB.", "0.060 dB."]
   expect to_check(tab) == lines
@@ -229,7 +229,7 @@ test "each frequency whose other range is over the target is named, and none bet
     Band { from: 1_000, to: 20_000, spread: :readings([0, 0.04]) },
   ]
   source = Source { ..doubt(1, 0), name: "Scatter", bands }
-  tab = open_with(Sheet { ..at_95([source]), frequencies: [500, 750, 1_000] })
+  tab = open_with(Draft { ..at_95([source]), frequencies: [500, 750, 1_000] })
   expect figures(tab) == ["0.060", "0.060", "0.060"]
   expect to_check(tab) == [check_1k.replace("1 kHz", "500 Hz and 1 kHz")]
   expect summary(tab) == [
@@ -253,7 +253,7 @@ test "the other range of a source that has no effect gives no higher figure" {
 
 test "a higher figure that takes two sources' other ranges together isn't found" {
   both = [1, 2].map(id => meeting(id, certified(0.2), certified(0.02)))
-  tab = open_with(Sheet { ..at_95(both + [scatter(3, [-26, -26.06])]), target: 0.3 })
+  tab = open_with(Draft { ..at_95(both + [scatter(3, [-26, -26.06])]), target: 0.3 })
   expect tab.texts(css(".meeting")) == [counts_the_lower("Source 1"), counts_the_lower("Source 2")]
   expect summary(tab) == ["1 kHz Source 1 0.1446 539 2.01 ±0.30 Within"]
 }

@@ -6,7 +6,7 @@ import ./helpers {
   choose_in_menu, in_dialog, last_download, open_saved, open_text, open_with, set_title,
   warns_unsaved,
 }
-import ./rules/samples { doubt, pair, sheet_of }
+import ./rules/samples { doubt, pair, draft_of }
 
 with test_tabs
 
@@ -16,13 +16,13 @@ fn says_example(tab: BrowserTab) -> Bool {
 }
 
 test "a saved budget that breaks a rule isn't used" {
-  tab = open_with(sheet_of([doubt(1, 1), doubt(2, 1), doubt(3, 1)], [pair(1, 2, 1), pair(1, 3, 1)]))
+  tab = open_with(draft_of([doubt(1, 1), doubt(2, 1), doubt(3, 1)], [pair(1, 2, 1), pair(1, 3, 1)]))
   expect tab.texts(css("h1")) == [example.half_inch().title]
   expect tab.has_text(css(".alert"), "couldn't be read")
 }
 
 test "a new budget replaces a saved one that couldn't be read, of which a copy is kept" {
-  tab = open_with(sheet_of([doubt(1, 1), doubt(1, 1)]))
+  tab = open_with(draft_of([doubt(1, 1), doubt(1, 1)]))
   unread = tab.stored(:local, "budget")
   expect tab.count(css(".alert.warning")) == 1
   tab.click("New")

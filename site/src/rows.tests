@@ -3,8 +3,8 @@ import test_tabs { BrowserTab, css, open_tab }
 import ./helpers {
   add_frequencies, dropout_sentences, not_counted, open_with, set_frequencies, spreadsheet,
 }
-import ./rules/budget { Sheet }
-import ./rules/samples { band, budget_of, doubt, pair, scatter, sheet_of }
+import ./rules/budget { Draft }
+import ./rules/samples { band, budget_of, doubt, pair, scatter, draft_of }
 import ./rules/source { Frequency, Quantity, Reading, Readings, Source }
 
 with test_tabs
@@ -43,7 +43,7 @@ test "whatever the ranges, what's named as not counted is just what the total le
     Source { ..doubt(id, 0), bands: covered.map(at => band(at, at, Quantity(1 << id))) }
   })
 
-  tab = open_with(Sheet { ..sheet_of(sources), frequencies: before })
+  tab = open_with(Draft { ..draft_of(sources), frequencies: before })
   set_frequencies(tab, after.map(it => wording.plain(it)).join(" "))
   (warned, summary, table) = (dropout_sentences(tab), not_counted(tab), spreadsheet(tab))
   for i, at in after {
@@ -80,16 +80,16 @@ test "readings that cancel have no shares, and keep their figure" {
     Source { ..scatter(1, readings), name: "Reference", unit: "K", sensitivity: 0.01 },
     Source { ..scatter(2, readings), name: "Test", unit: "K", sensitivity: -0.01 },
   ]
-  tab = open_with(sheet_of(sources, [pair(1, 2, 1)]))
+  tab = open_with(draft_of(sources, [pair(1, 2, 1)]))
   expect tab.texts(css(".expanded dd")) == ["±0.000001 dB"] and shares(tab) == []
   tab.click("Report")
   expect tab.count(css(".sheet tbody tr")) == 3 and shares(tab) == []
 }
 
 test "a lone source has a share if its figure is above ±0.000001 dB" {
-  expect shares(open_with(sheet_of([doubt(1, 0.000002, :normal_k2)])))
+  expect shares(open_with(draft_of([doubt(1, 0.000002, :normal_k2)])))
     == ["100.0%", "100.0%", "100,0%"]
-  expect shares(open_with(sheet_of([doubt(1, 0.000001, :normal_k2)]))) == []
+  expect shares(open_with(draft_of([doubt(1, 0.000001, :normal_k2)]))) == []
 }
 
 test "whatever cancels, every row has a share exactly when the figure is above ±0.000001 dB" (

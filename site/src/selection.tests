@@ -1,7 +1,7 @@
 // Which frequency the workbench shows.
 import test_tabs { open_tab }
 import ./helpers { choose, figures, open_with }
-import ./rules/budget { Sheet }
+import ./rules/budget { Draft }
 import ./rules/samples { at_95, band, doubt, three_readings }
 import ./rules/source { Band, Source }
 
@@ -9,7 +9,7 @@ with test_tabs
 
 test "with 95%, the worst frequency is the one with the largest figure, whatever its u" {
   bands: List<Band> = [band(20, 4_999, 0.03), Band { ..three_readings().bands[0], from: 5_000 }]
-  tab = open_with(Sheet {
+  tab = open_with(Draft {
     ..at_95([Source { ..doubt(1, 0), bands }]),
     frequencies: [1_000, 10_000],
   })

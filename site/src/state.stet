@@ -4,7 +4,7 @@ import storage
 import extra/undo
 import ./example
 import ./rescue
-import ./rules/budget { Budget, Sheet, revise }
+import ./rules/budget { Budget, Draft, revise }
 import ./rules/combine { Combination }
 import ./rules/dropout { Dropout }
 import ./rules/source { Hertz }
@@ -45,7 +45,7 @@ fn worst(all: [Combination]) -> Combination {
 pub fn choose_frequency(frequency: Hertz) { @chosen_frequency = frequency }
 
 // Makes a change as one step. If `revise` refuses it, this fails too and does nothing.
-pub fn change(seen: Sheet?, make_change: pure fn(edit Sheet)) {
+pub fn change(seen: Draft?, make_change: pure fn(edit Draft)) {
   frequency = @current.frequency
   before = @saved.change(it => revise(edit it, seen, make_change))
   keep_unread()

@@ -1,8 +1,8 @@
 import json
 import test_tabs { BrowserTab, css, open_tab }
 import ./helpers { choose, figures, open_with, style, try_source }
-import ./rules/budget { Method, Sheet, Target }
-import ./rules/samples { at_95, doubt, drift, pair, reference, scatter, sheet_of, three_readings }
+import ./rules/budget { Method, Draft, Target }
+import ./rules/samples { at_95, doubt, drift, pair, reference, scatter, draft_of, three_readings }
 import ./rules/source { Band, Magnitude, Source }
 
 with test_tabs
@@ -49,7 +49,7 @@ test "the page says when one source can't reach the target" {
 }
 
 test "the page says when none can" {
-  tab = open_with(sheet_of([doubt(1, 0.06), doubt(2, 0.08)]))
+  tab = open_with(draft_of([doubt(1, 0.06), doubt(2, 0.08)]))
   expect tab.is_visible("No single source can reach the target at 1 kHz.")
   expect tab.texts(css(".choice")) == ["Source 2 0.12 dB at best", "Source 1 0.16 dB at best"]
 }
@@ -74,7 +74,7 @@ test "a cut isn't carried over to another source when its own is out of range" {
 
 test "the curve runs from the present total to what's left without the source" {
   // The axis runs from 0.06 dB at y = 110 to 0.10 dB at y = 10, and the target is halfway.
-  tab = open_with(Sheet { ..sheet_of([doubt(1, 0.03), doubt(2, 0.04)]), target: 0.08 })
+  tab = open_with(Draft { ..draft_of([doubt(1, 0.03), doubt(2, 0.04)]), target: 0.08 })
   curve = tab.attribute(css("polyline.chosen"), "points") else ""
   expect curve.starts_with("10.0,10") and curve.ends_with("390.0,110")
   expect tab.attribute(css(".goal"), "y1") == "60"
@@ -84,7 +84,7 @@ test "the curve runs from the present total to what's left without the source" {
 }
 
 test "sources that cancel exactly have no shares" {
-  tab = open_with(sheet_of([doubt(1, 0.05), doubt(2, 0.05)], [pair(1, 2, -1)]))
+  tab = open_with(draft_of([doubt(1, 0.05), doubt(2, 0.05)], [pair(1, 2, -1)]))
   expect tab.texts(css(".totals dd")) == ["0.0000 dB", "±0 dB"]
   expect tab.count(css(".percent")) == 0
 }
@@ -106,7 +106,7 @@ test "a cut shrinks the source's part of the bar, and the correlation's" {
 
   // Halved, the squares are 9 and 4, and the correlation adds 12. The total falls from 0.14 to
   // 0.10.
-  tab = open_with(sheet_of([doubt(1, 0.03), doubt(2, 0.04)], [link]))
+  tab = open_with(draft_of([doubt(1, 0.03), doubt(2, 0.04)], [link]))
   try_source(tab, "Source 2")
   expect style(tab, ".uncut") == "height: 100%;" and style(tab, ".bar") == "height: 71.4%;"
   expect style(tab, ".part.tone-1") == "height: 16%;"
@@ -115,8 +115,8 @@ test "a cut shrinks the source's part of the bar, and the correlation's" {
 
 test "the advice and the chart have the budget's own coverage factor and target" {
   // Halving 0.08 dB leaves a combined 0.05 dB, which k = 3 takes to the target exactly.
-  sheet = sheet_of([doubt(1, 0.03), doubt(2, 0.08)])
-  tab = open_with(Sheet { ..sheet, coverage: 3, target: 0.15 })
+  draft = draft_of([doubt(1, 0.03), doubt(2, 0.08)])
+  tab = open_with(Draft { ..draft, coverage: 3, target: 0.15 })
   expect tab.texts(css(".choice")) == ["Source 2 Cut by 50%", "Source 1 0.24 dB at best"]
   expect tab.has_text(css("hgroup p"), "k = 3.") and figures(tab) == ["0.26"]
   try_source(tab, "Source 2")
@@ -142,7 +142,7 @@ fn all_that_leaves(tab: BrowserTab) -> List<Text> {
 }
 
 test "a trial cut reaches neither the saved budget, nor a download, nor the report" {
-  tab = open_with(sheet_of([doubt(1, 0.03), doubt(2, 0.08)], [pair(1, 2, 0.5)]))
+  tab = open_with(draft_of([doubt(1, 0.03), doubt(2, 0.08)], [pair(1, 2, 0.5)]))
   before = all_that_leaves(tab)
   expect before.size == 6 and figures(tab) == ["0.20"]
   tab.type("Cut, in percent", "75")
@@ -151,11 +151,11 @@ test "a trial cut reaches neither the saved budget, nor a download, nor the repo
 
   // Nor does it ride along with a change that's made while it shows.
   tab.click("Remove Source 1")
-  expect tab.stored(:local, "budget") == json.encode(sheet_of([doubt(2, 0.08)]))
+  expect tab.stored(:local, "budget") == json.encode(draft_of([doubt(2, 0.08)]))
 }
 
 test "a source that can't reach the target is marked so, as is a figure that's over it" {
-  tab = open_with(sheet_of([doubt(1, 0.03), doubt(2, 0.08)]))
+  tab = open_with(draft_of([doubt(1, 0.03), doubt(2, 0.08)]))
   try_source(tab, "Source 1")
   expect tab.count(css(".verdict.out-of-reach")) == 1
     and tab.texts(css("output.over")) == ["±0.16 dB"]
@@ -165,8 +165,8 @@ test "a source that can't reach the target is marked so, as is a figure that's o
 }
 
 // The second source is 0.2 dB and r = −0.8, so the total is lowest when the first is 0.16 dB.
-fn canceling(size: Magnitude, target: Target) -> Sheet {
-  Sheet { ..sheet_of([doubt(1, size), doubt(2, 0.2)], [pair(1, 2, -0.8)]), target }
+fn canceling(size: Magnitude, target: Target) -> Draft {
+  Draft { ..draft_of([doubt(1, size), doubt(2, 0.2)], [pair(1, 2, -0.8)]), target }
 }
 
 test "a target that only a size between two whole percents reaches isn't called out of reach" {
@@ -182,8 +182,8 @@ test "the best figure may be between two whole percents too" {
 }
 
 test "a size to aim for has six decimals, even if its source partly cancels another" {
-  sheet = sheet_of([doubt(1, 0.123457), doubt(2, 0.05)], [pair(1, 2, -0.5)])
-  tab = open_with(Sheet { ..sheet, target: 0.15 })
+  draft = draft_of([doubt(1, 0.123457), doubt(2, 0.05)], [pair(1, 2, -0.5)])
+  tab = open_with(Draft { ..draft, target: 0.15 })
   try_source(tab, "Source 1")
   expect tab.texts(css(".readout")) == ["Cut by 31% ±0.085185 dB instead of ±0.123457 dB ±0.15 dB"]
   tab.click("Edit Source 1")
@@ -193,8 +193,8 @@ test "a size to aim for has six decimals, even if its source partly cancels anot
 }
 
 test "a number of readings that would give more than the cut has its own figure beside it" {
-  sheet = sheet_of([scatter(1, [0, 0.2]), doubt(2, 0.066)], [pair(1, 2, -1)])
-  tab = open_with(Sheet { ..sheet, target: 0.002 })
+  draft = draft_of([scatter(1, [0, 0.2]), doubt(2, 0.066)], [pair(1, 2, -1)])
+  tab = open_with(Draft { ..draft, target: 0.002 })
   try_source(tab, "Source 1")
   expect tab.texts(css(".choice"))[0] == "Source 1 Cut by 33%"
   expect tab.texts(css("output")) == ["±0.0020 dB"]
@@ -224,7 +224,7 @@ test "the ranking has a tick for a source that can reach the target, and a cross
 }
 
 test "with 95%, more readings lower k too, and entering them does no worse than was said" {
-  tab = open_with(Sheet { ..at_95([reference(), three_readings()]), target: 0.06 })
+  tab = open_with(Draft { ..at_95([reference(), three_readings()]), target: 0.06 })
   expect figures(tab) == ["0.12"]
   expect tab.texts(css(".choice")) == ["Scatter Cut by 14%", "Reference 0.11 dB at best"]
   try_source(tab, "Scatter")
@@ -238,7 +238,7 @@ test "with 95%, more readings lower k too, and entering them does no worse than 
 }
 
 test "with 95%, a cut that raises the figure is shown as it is, and isn't called canceling" {
-  tab = open_with(Sheet { ..at_95([drift(), three_readings()]), target: 0.07 })
+  tab = open_with(Draft { ..at_95([drift(), three_readings()]), target: 0.07 })
   expect tab.texts(css(".choice")) == ["Scatter Cut by 8%", "Drift 0.077 dB at best"]
   try_source(tab, "Scatter")
   expect tab.texts(css(".readout")) == ["Cut by 8% about 4 readings instead of 3 ±0.070 dB"]
@@ -273,7 +273,7 @@ test "with 95%, each bar's cut has the degrees of that frequency's own range" {
     Band { from: 20, to: 4_999, spread: :readings([0, 0.2]) },
     Band { from: 5_000, to: 20_000, spread: :readings([0, 0, 0, 0.4]) },
   ]
-  tab = open_with(Sheet {
+  tab = open_with(Draft {
     ..at_95([Source { ..doubt(1, 0), bands }]),
     frequencies: [1_000, 10_000],
   })
@@ -297,7 +297,7 @@ test "with 95%, a verdict on readings says how many it takes, before any source 
     ),
     (:fixed, 0.04, "Cutting Scatter by 25% reaches the target."),
   )
-  tab = open_with(Sheet { ..sheet_of([reference(), three_readings()]), method, target })
+  tab = open_with(Draft { ..draft_of([reference(), three_readings()]), method, target })
   expect tab.texts(css(".verdict")) == [verdict]
 }
 

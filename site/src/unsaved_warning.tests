@@ -3,7 +3,7 @@ import json
 import test_tabs { BrowserTab, css, open_tab }
 import ./example
 import ./helpers { downloaded, open_saved, set_title, warns_unsaved }
-import ./rules/budget { Sheet }
+import ./rules/budget { Draft }
 
 with test_tabs
 
@@ -19,7 +19,7 @@ test "a warning stays for as long as changes can't be saved, and isn't printed" 
   expect not warns_unsaved(tab) and tab.is_visible("Summary")
   tab.set_printing(false)
   for step in ["Workbench", "Remove Voltage ratio"] { tab.click(step) }
-  expect json.decode<Sheet>(downloaded(tab, "The budget, to open later")).sources.size == 7
+  expect json.decode<Draft>(downloaded(tab, "The budget, to open later")).sources.size == 7
   tab.set_storage_full(false)
   expect warns_unsaved(tab)
   tab.click("Remove Static pressure")
@@ -63,7 +63,7 @@ fn click_if_enabled(tab: BrowserTab, button: Str) {
   if tab.is_enabled(button) { tab.click(button) }
 }
 
-fn titled(title: Title) -> Text { json.encode(Sheet { ..example.empty(), title: title.name }) }
+fn titled(title: Title) -> Text { json.encode(Draft { ..example.empty(), title: title.name }) }
 
 test "whatever is done, the warning shows exactly when the budget shown isn't the saved one" (
   steps: [Step; 6],
@@ -85,7 +85,7 @@ test "whatever is done, the warning shows exactly when the budget shown isn't th
       :reload => tab.reload()
     }
 
-    kept = json.decode<Sheet>(tab.stored(:local, "budget") else panic("a budget was saved"))
+    kept = json.decode<Draft>(tab.stored(:local, "budget") else panic("a budget was saved"))
     expect warns_unsaved(tab) == (tab.texts(css("h1")) != [kept.title])
   }
 }

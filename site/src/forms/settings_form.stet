@@ -1,5 +1,5 @@
 // The budget's title, target, coverage factor and frequencies, as they're being typed.
-import ../rules/budget { Coverage, Method, Sheet, Target }
+import ../rules/budget { Coverage, Method, Draft, Target }
 import ../rules/correlation { Hundredths }
 import ../rules/rounding { Decibels }
 import ../rules/source { Frequency }
@@ -23,13 +23,13 @@ pub const octaves = "31.5 63 125 250 500 1k 2k 4k 8k 16k"
 pub const third_octaves = "20 25 31.5 40 50 63 80 100 125 160 200 250 315 400 500 630 800 "
   + "1k 1.25k 1.6k 2k 2.5k 3.15k 4k 5k 6.3k 8k 10k 12.5k 16k 20k"
 
-pub fn of(sheet: Sheet) -> SettingsForm {
+pub fn of(draft: Draft) -> SettingsForm {
   SettingsForm {
-    title: sheet.title,
-    target: wording.plain(sheet.target),
-    method: sheet.method,
-    coverage: wording.plain(sheet.coverage),
-    frequencies: sheet.frequencies.map(it => wording.short_hertz(it)).join(" "),
+    title: draft.title,
+    target: wording.plain(draft.target),
+    method: draft.method,
+    coverage: wording.plain(draft.coverage),
+    frequencies: draft.frequencies.map(it => wording.short_hertz(it)).join(" "),
   }
 }
 
@@ -75,11 +75,11 @@ fn read_frequencies(text: Str) -> List<Frequency> {
   frequencies.sorted()
 }
 
-pub fn Settings.apply_to(self, edit sheet: Sheet) {
-  (sheet.title, sheet.target, sheet.frequencies) = (@title, @target, @frequencies)
+pub fn Settings.apply_to(self, edit draft: Draft) {
+  (draft.title, draft.target, draft.frequencies) = (@title, @target, @frequencies)
   match @coverage {
-    some(k) => (sheet.method, sheet.coverage) = (:fixed, k)
-    none => sheet.method = :worked_out
+    some(k) => (draft.method, draft.coverage) = (:fixed, k)
+    none => draft.method = :worked_out
   }
 }
 

@@ -1,18 +1,18 @@
-import ../rules/samples { sheet_of }
+import ../rules/samples { draft_of }
 
 test "opening the settings and saving them changes nothing" (
   coverage: Coverage,
   target: Target,
   frequencies: Set<Frequency>,
 ) {
-  sheet = Sheet { ..sheet_of([]), coverage, target, frequencies: frequencies.keys().sorted() }
-  var saved = sheet_of([])
-  of(sheet).read().apply_to(edit saved)
-  expect saved == sheet
+  draft = Draft { ..draft_of([]), coverage, target, frequencies: frequencies.keys().sorted() }
+  var saved = draft_of([])
+  of(draft).read().apply_to(edit saved)
+  expect saved == draft
 }
 
 test "a coverage factor or a target that can't be used is refused, and isn't replaced" {
-  valid = of(sheet_of([]))
+  valid = of(draft_of([]))
   expect SettingsForm {
     ..valid,
     coverage: each("", "two", "0.99", "10.01", "2.576"),
@@ -30,10 +30,10 @@ test "a no-break space may come before a frequency's unit, but doesn't split its
 }
 
 test "choosing 95% keeps the fixed k, whatever is in its hidden field" (coverage: Coverage) {
-  var sheet = Sheet { ..sheet_of([]), coverage }
-  SettingsForm { ..of(sheet), method: :worked_out, coverage: each("3", "two") }.read()
-    .apply_to(edit sheet)
-  expect sheet == Sheet { ..sheet_of([]), coverage, method: :worked_out }
-  SettingsForm { ..of(sheet), method: :fixed }.read().apply_to(edit sheet)
-  expect sheet == Sheet { ..sheet_of([]), coverage }
+  var draft = Draft { ..draft_of([]), coverage }
+  SettingsForm { ..of(draft), method: :worked_out, coverage: each("3", "two") }.read()
+    .apply_to(edit draft)
+  expect draft == Draft { ..draft_of([]), coverage, method: :worked_out }
+  SettingsForm { ..of(draft), method: :fixed }.read().apply_to(edit draft)
+  expect draft == Draft { ..draft_of([]), coverage }
 }

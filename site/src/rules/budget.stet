@@ -13,13 +13,15 @@ pub const max_frequencies = 60
 pub type Coverage = Hundredths where 1 <= it <= 10
 pub type Target = Decibels where 0 < it <= 100
 
-// Whether the factor k is fixed, or is worked out at each frequency to cover 95%.
+// Whether the factor k is fixed, or is worked out at each frequency to cover 95%. The page and
+// README.md call `worked_out` "95%". Saved and downloaded budgets have this name, so it has to
+// stay.
 pub type Method = fixed | worked_out
 
-// What someone has entered, which may break the rules. `coverage` is the fixed k, which is kept
-// whichever the method. `target` is the largest expanded uncertainty that they would like to
-// report.
-pub data Sheet {
+// What someone has entered, which may break the rules. One that passes the check is a `Budget`.
+// `coverage` is the fixed k, which is kept whichever the method. `target` is the largest expanded
+// uncertainty that they would like to report.
+pub data Draft {
   title: Text,
   frequencies: List<Frequency>,
   method: Method = :fixed,
@@ -30,9 +32,9 @@ pub data Sheet {
 }
 
 pub Method is Json
-pub Sheet is Json
+pub Draft is Json
 
-pub type Budget = Sheet where flaw_in(it) is none
+pub type Budget = Draft where flaw_in(it) is none
 
 pub type Flaw =
   | no_frequencies
@@ -47,19 +49,19 @@ pub type Flaw =
   | limited_and_linked(limited: Text, other: Text)
   | impossible(ids: List<Int>)
 
-pub fn checked(take sheet: Sheet) -> Budget {
-  claim succeeds == keeps_every_rule(sheet)
-  claim if succeeds { result == sheet }
+pub fn checked(take draft: Draft) -> Budget {
+  claim succeeds == keeps_every_rule(draft)
+  claim if succeeds { result == draft }
 
-  if flaw_in(sheet) is some(flaw) { fail flaw }
-  sheet
+  if flaw_in(draft) is some(flaw) { fail flaw }
+  draft
 }
 
 pub type Refusal = flawed(Flaw) | changed_elsewhere
 
 // Changes a budget and returns what it was, or else fails with a Refusal. `seen` is the budget that
 // the change was typed against, or none if it's meant to apply whatever has happened since.
-pub fn revise(edit budget: Budget, seen: Sheet?, make_change: pure fn(edit Sheet)) -> Budget {
+pub fn revise(edit budget: Budget, seen: Draft?, make_change: pure fn(edit Draft)) -> Budget {
   claim if fails { identical(budget, old budget) } else { identical(result, old budget) }
   claim succeeds == (checked returned _)
   claim every checked(_) returned accepted { identical(budget, accepted) }
@@ -67,18 +69,18 @@ pub fn revise(edit budget: Budget, seen: Sheet?, make_change: pure fn(edit Sheet
   // Nobody's change is lost to someone who hadn't seen it.
   claim if succeeds and seen is some(earlier) { keeps_changes(earlier, old budget, budget) }
 
-  var sheet: Sheet = budget
-  make_change(edit sheet)
-  if seen is some(earlier) and not keeps_changes(earlier, budget, sheet) {
+  var draft: Draft = budget
+  make_change(edit draft)
+  if seen is some(earlier) and not keeps_changes(earlier, budget, draft) {
     fail Refusal.changed_elsewhere
   }
 
-  revised = checked(sheet) catch flaw { fail Refusal.flawed(flaw) }
+  revised = checked(draft) catch flaw { fail Refusal.flawed(flaw) }
   replace(edit budget, revised)
 }
 
 // Whether every part that has changed between `seen` and `latest` is still that way in `next`.
-fn keeps_changes(seen: Sheet, latest: Sheet, next: Sheet) -> Bool {
+fn keeps_changes(seen: Draft, latest: Draft, next: Draft) -> Bool {
   is_kept(seen.title, latest.title, next.title)
     and is_kept(seen.frequencies, latest.frequencies, next.frequencies)
     and is_kept(seen.method, latest.method, next.method)
@@ -127,9 +129,9 @@ pub proof fn every_correlation_is_judged(pairs: [Correlation], sources: [Source]
 
 // No source with limited degrees in any range has a correlation other than 0. The formula for the
 // effective degrees doesn't hold for one that has.
-pub spec fn suits_the_formula(sheet: Sheet) -> Bool {
-  every pair in sheet.correlations {
-    pair.coefficient == 0 or every source in sheet.sources {
+pub spec fn suits_the_formula(draft: Draft) -> Bool {
+  every pair in draft.correlations {
+    pair.coefficient == 0 or every source in draft.sources {
       (source.id != pair.first and source.id != pair.second)
         or every band in source.bands { gum.degrees(band.spread) is none }
     }
@@ -141,26 +143,26 @@ spec fn are_rising(frequencies: [Frequency]) -> Bool {
 }
 
 // The limits are README's, and are written out so that a slip in a constant can't change the rule.
-spec fn keeps_every_rule(sheet: Sheet) -> Bool {
-  1 <= sheet.frequencies.size <= 60
-    and are_rising(sheet.frequencies)
-    and sheet.sources.size <= 60
-    and are_distinct(sheet.sources)
-    and (every source in sheet.sources { source.overlap() is none })
-    and are_well_linked(sheet.correlations, sheet.sources)
-    and (sheet.method == :fixed or suits_the_formula(sheet))
-    and is_possible(sheet.correlations)
+spec fn keeps_every_rule(draft: Draft) -> Bool {
+  1 <= draft.frequencies.size <= 60
+    and are_rising(draft.frequencies)
+    and draft.sources.size <= 60
+    and are_distinct(draft.sources)
+    and (every source in draft.sources { source.overlap() is none })
+    and are_well_linked(draft.correlations, draft.sources)
+    and (draft.method == :fixed or suits_the_formula(draft))
+    and is_possible(draft.correlations)
 }
 
-pub fn flaw_in(sheet: Sheet) -> Flaw? {
-  claim (result is none) == keeps_every_rule(sheet)
-  claim if result is some(:impossible(_)) { not is_possible(sheet.correlations) }
+pub fn flaw_in(draft: Draft) -> Flaw? {
+  claim (result is none) == keeps_every_rule(draft)
+  claim if result is some(:impossible(_)) { not is_possible(draft.correlations) }
 
-  if flaw_in_frequencies(sheet.frequencies) is some(flaw) { return flaw }
-  if flaw_in_sources(sheet.sources) is some(flaw) { return flaw }
-  if flaw_in_links(sheet.correlations, sheet.sources) is some(flaw) { return flaw }
-  if sheet.method == :worked_out and flaw_in_degrees(sheet) is some(flaw) { return flaw }
-  Flaw.impossible(try correlation.conflict(sheet.correlations))
+  if flaw_in_frequencies(draft.frequencies) is some(flaw) { return flaw }
+  if flaw_in_sources(draft.sources) is some(flaw) { return flaw }
+  if flaw_in_links(draft.correlations, draft.sources) is some(flaw) { return flaw }
+  if draft.method == :worked_out and flaw_in_degrees(draft) is some(flaw) { return flaw }
+  Flaw.impossible(try correlation.conflict(draft.correlations))
 }
 
 fn flaw_in_frequencies(frequencies: [Frequency]) -> Flaw? {
@@ -216,16 +218,16 @@ fn flaw_in_links(pairs: [Correlation], sources: [Source]) -> Flaw? {
   none
 }
 
-// Why k couldn't be worked out for this sheet, whichever method it has.
-pub fn flaw_in_degrees(sheet: Sheet) -> Flaw? {
-  claim (result is none) == suits_the_formula(sheet)
+// Why k couldn't be worked out for this draft, whichever method it has.
+pub fn flaw_in_degrees(draft: Draft) -> Flaw? {
+  claim (result is none) == suits_the_formula(draft)
   claim result is not some(:impossible(_))
 
-  limited = sheet.sources.filter(it => it.bands.any(band => band.spread.degrees() is not none))
-  for pair in sheet.correlations {
+  limited = draft.sources.filter(it => it.bands.any(band => band.spread.degrees() is not none))
+  for pair in draft.correlations {
     if pair.coefficient == 0 { continue }
     source = limited.first_where(it => pair.involves(it.id)) else continue
-    other = sheet.source(if source.id == pair.first { pair.second } else { pair.first })
+    other = draft.source(if source.id == pair.first { pair.second } else { pair.first })
       else return Flaw.unknown_source
     return Flaw.limited_and_linked(source.name, other.name)
   }
@@ -233,15 +235,15 @@ pub fn flaw_in_degrees(sheet: Sheet) -> Flaw? {
   none
 }
 
-pub fn Sheet.source(self, id: Int) -> Source? { @sources.first_where(source => source.id == id) }
+pub fn Draft.source(self, id: Int) -> Source? { @sources.first_where(source => source.id == id) }
 
 // Replaces the source that has this one's id, or else adds it. So saving twice adds just one.
-pub fn Sheet.put_source(edit self, take source: Source) {
+pub fn Draft.put_source(edit self, take source: Source) {
   claim @sources.has(source)
   claim @sources.filter(it => it.id != source.id) == (old @sources).filter(it => it.id != source.id)
   claim @sources.count(it => it.id == source.id)
     == max(1, (old @sources).count(it => it.id == source.id))
-  claim identical(self, Sheet { ..old self, sources: @sources })
+  claim identical(self, Draft { ..old self, sources: @sources })
 
   match @sources.find_where(it => it.id == source.id) {
     some(position) => @sources[position] = source
@@ -249,10 +251,10 @@ pub fn Sheet.put_source(edit self, take source: Source) {
   }
 }
 
-pub fn Sheet.remove_source(edit self, id: Int) {
+pub fn Draft.remove_source(edit self, id: Int) {
   claim @sources == (old @sources).filter(it => it.id != id)
   claim @correlations == (old @correlations).filter(it => it.first != id and it.second != id)
-  claim identical(self, Sheet { ..old self, sources: @sources, correlations: @correlations })
+  claim identical(self, Draft { ..old self, sources: @sources, correlations: @correlations })
 
   @sources.retain(source => source.id != id)
   @correlations.retain(pair => not pair.involves(id))

@@ -1,6 +1,6 @@
-import ./budget { Sheet }
+import ./budget { Draft }
 import ./samples {
-  at_95, band, budget_of, doubt, drift, estimated, pair, reference, scatter, sheet_of,
+  at_95, band, budget_of, doubt, drift, estimated, pair, reference, scatter, draft_of,
   three_readings,
 }
 import ./source { Degrees, Distribution, Quantity, Reading, Stated }
@@ -77,7 +77,7 @@ test "the total agrees with the textbook's formula" (drawn: [DrawnSize; 4], r: [
     ),
   )
   pairs: List<Correlation> = [pair(0, 1, r[0]), pair(2, 1, r[1]), pair(0, 2, r[2])]
-  possible = Budget.of(sheet_of(sources, pairs)) else return
+  possible = Budget.of(draft_of(sources, pairs)) else return
   expected = plain_variance(drawn, (i, j) => match (min(i, j), max(i, j)) {
     (0, 1) => F64(r[0])
     (1, 2) => F64(r[1])

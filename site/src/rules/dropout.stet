@@ -1,5 +1,5 @@
 // The sources that count beside a frequency that has just been added, but not at it.
-import ./budget { Sheet }
+import ./budget { Draft }
 import ./combine { applies }
 import ./source { Frequency, Source }
 
@@ -43,14 +43,14 @@ fn missed(source: Source, frequencies: [Frequency], earlier: [Frequency]) -> Lis
 }
 
 // `earlier` are the frequencies that the budget had before it was changed.
-pub fn dropouts(sheet: Sheet, earlier: [Frequency]) -> List<Dropout> {
+pub fn dropouts(draft: Draft, earlier: [Frequency]) -> List<Dropout> {
   claim result.map(it => it.source)
-    == sheet.sources.filter(source => sheet.frequencies.any(it => drops_out(source, it, earlier)))
+    == draft.sources.filter(source => draft.frequencies.any(it => drops_out(source, it, earlier)))
   claim every dropout in result {
-    dropout.frequencies == sheet.frequencies.filter(it => drops_out(dropout.source, it, earlier))
+    dropout.frequencies == draft.frequencies.filter(it => drops_out(dropout.source, it, earlier))
   }
 
-  sheet.sources
-    .filter(it => not missed(it, sheet.frequencies, earlier).is_empty())
-    .map(source => Dropout { source, frequencies: missed(source, sheet.frequencies, earlier) })
+  draft.sources
+    .filter(it => not missed(it, draft.frequencies, earlier).is_empty())
+    .map(source => Dropout { source, frequencies: missed(source, draft.frequencies, earlier) })
 }

@@ -1,7 +1,7 @@
 // The GUM's formulas, written for a reader to compare with the standard. The code is proved against
 // them, so they must never call it. They share only Student's table, which a test compares with the
 // distribution itself. Nothing in this file runs.
-import ./budget { Sheet }
+import ./budget { Draft }
 import ./correlation { Correlation }
 import ./fraction { Ratio }
 import ./source { Band, Distribution, Hertz, Sensitivity, Source, Spread }
@@ -94,9 +94,9 @@ pub spec fn pair_term(pair: Correlation, sources: [Source], frequency: Hertz) ->
 }
 
 // The square of the combined standard uncertainty, in grains (GUM 5.2.2).
-pub spec fn total(sheet: Sheet, frequency: Hertz) -> Int {
-  sheet.sources.sum(source => own_term(effect_at(source, frequency)))
-    + sheet.correlations.sum(pair => pair_term(pair, sheet.sources, frequency))
+pub spec fn total(draft: Draft, frequency: Hertz) -> Int {
+  draft.sources.sum(source => own_term(effect_at(source, frequency)))
+    + draft.correlations.sum(pair => pair_term(pair, draft.sources, frequency))
 }
 
 // A range's degrees of freedom, which are none if they're unlimited (GUM G.3.3 and G.4.2).
@@ -121,8 +121,8 @@ pub spec fn weight_at(source: Source, frequency: Hertz) -> Int {
   weight(effect_at(source, frequency), degrees(band.spread))
 }
 
-pub spec fn weights(sheet: Sheet, frequency: Hertz) -> Int {
-  sheet.sources.sum(source => weight_at(source, frequency))
+pub spec fn weights(draft: Draft, frequency: Hertz) -> Int {
+  draft.sources.sum(source => weight_at(source, frequency))
 }
 
 // u⁴ / Σ(uᵢ⁴/νᵢ), rounded down, or none for unlimited (GUM G.4.1).
@@ -137,9 +137,9 @@ pub spec fn coverage_for(square: Int, sum: Int) -> Int {
 }
 
 // A frequency's k, in hundredths.
-pub spec fn coverage(sheet: Sheet, frequency: Hertz) -> Int {
-  match sheet.method {
-    :fixed => sheet.coverage.units
-    :worked_out => coverage_for(total(sheet, frequency), weights(sheet, frequency))
+pub spec fn coverage(draft: Draft, frequency: Hertz) -> Int {
+  match draft.method {
+    :fixed => draft.coverage.units
+    :worked_out => coverage_for(total(draft, frequency), weights(draft, frequency))
   }
 }

@@ -1,5 +1,5 @@
 // Small budgets for the tests to share.
-import ./budget { Budget, Coverage, Sheet }
+import ./budget { Budget, Coverage, Draft }
 import ./combine { Combination }
 import ./correlation { Coefficient, Correlation }
 import ./source {
@@ -85,8 +85,8 @@ pub fn pair(first: Int, second: Int, coefficient: Coefficient) -> Correlation {
   Correlation { first, second, coefficient }
 }
 
-pub fn sheet_of(sources: List<Source>, correlations: List<Correlation> = []) -> Sheet {
-  Sheet { title: "Test", frequencies: [1_000], coverage: 2, target: 0.1, sources, correlations }
+pub fn draft_of(sources: List<Source>, correlations: List<Correlation> = []) -> Draft {
+  Draft { title: "Test", frequencies: [1_000], coverage: 2, target: 0.1, sources, correlations }
 }
 
 pub fn budget_of(
@@ -94,13 +94,13 @@ pub fn budget_of(
   correlations: List<Correlation> = [],
   coverage: Coverage = 2,
 ) -> Budget {
-  Budget.of(Sheet { ..sheet_of(sources, correlations), coverage })
+  Budget.of(Draft { ..draft_of(sources, correlations), coverage })
     else panic("the sample breaks a rule")
 }
 
 // A budget whose k is worked out for 95%.
 pub fn at_95(sources: List<Source>, correlations: List<Correlation> = []) -> Budget {
-  Budget.of(Sheet { ..sheet_of(sources, correlations), method: :worked_out })
+  Budget.of(Draft { ..draft_of(sources, correlations), method: :worked_out })
     else panic("the sample breaks a rule")
 }
 

@@ -32,7 +32,8 @@ pub data Stated { size: Magnitude, distribution: Distribution, degrees: Degrees?
 // How large a doubt is. That's either stated, as on a certificate, or seen in repeated readings.
 pub type Spread = stated(Stated) | readings(Readings)
 
-// A band includes both of its ends.
+// A range of frequencies, which includes both of its ends. The page and README.md say "range", and
+// the code says "band" because saved and downloaded budgets do.
 pub data Band { from: Frequency, to: Frequency, spread: Spread } where from <= to
 
 // The sensitivity is the effect on the result, in decibels for each of the source's own units.

@@ -3,8 +3,8 @@ import test_tabs { BrowserTab, css, open_tab }
 import ../helpers {
   choose, choose_method, downloaded, figures, open_text, open_with, spreadsheet, with_95,
 }
-import ../rules/budget { Sheet }
-import ../rules/samples { at_95, doubt, estimated, pair, reference, sheet_of, three_readings }
+import ../rules/budget { Draft }
+import ../rules/samples { at_95, doubt, estimated, pair, reference, draft_of, three_readings }
 import ../rules/source { Band, Degrees, Source }
 
 with test_tabs
@@ -18,8 +18,8 @@ test "95% is suggested where there are few degrees, gives each frequency its k, 
     Band { ..three_readings().bands[0], from: 5_000 },
     Band { from: 20, to: 4_999, spread: :readings([-26.02, -26.04, -26.03]) },
   ]
-  sheet = sheet_of([reference(), Source { ..three_readings(), bands }])
-  tab = open_with(Sheet { ..sheet, frequencies: [1_000, 10_000] })
+  draft = draft_of([reference(), Source { ..three_readings(), bands }])
+  tab = open_with(Draft { ..draft, frequencies: [1_000, 10_000] })
   expect figures(tab) == ["0.024", "0.051"]
   expect suggestion(tab).contains("only 2 effective degrees") and suggestion(tab).contains(with_95)
   tab.click("Report")
@@ -51,9 +51,9 @@ test "95% is only suggested under 10 degrees, and not if it would be refused" {
   (degrees, said): (Degrees, Str) =
     each((1, "only 1 effective degree of"), (9, "only 9 effective degrees of"), (10, ""))
   sources: List<Source> = [estimated(1, 0.03, degrees), doubt(2, 0)]
-  text = suggestion(open_with(sheet_of(sources, [pair(1, 2, 0)])))
+  text = suggestion(open_with(draft_of(sources, [pair(1, 2, 0)])))
   expect text.contains(said) and (text == "") == (said == "")
-  expect suggestion(open_with(sheet_of(sources, [pair(1, 2, 0.1)]))) == ""
+  expect suggestion(open_with(draft_of(sources, [pair(1, 2, 0.1)]))) == ""
 }
 
 test "stated degrees and the choice outlast a reload, and a download" {

@@ -2,7 +2,7 @@
 import icons { Icon }
 import ../forms/correlation_form { PairForm }
 import ../forms/typed { Mistake }
-import ../rules/budget { Flaw, Sheet, flaw_in }
+import ../rules/budget { Flaw, Draft, flaw_in }
 import ../rules/correlation { Coefficient }
 import ../state
 import ../wording
@@ -11,7 +11,7 @@ import ./form_dialog { FormDialog, explain, point_out }
 // A row that's only half typed isn't a flaw yet.
 fn flaw_so_far(forms: [PairForm]) -> Flaw? {
   correlations = correlation_form.read(forms) catch _ { return none }
-  flaw_in(Sheet { ..state.budget, correlations })
+  flaw_in(Draft { ..state.budget, correlations })
 }
 
 pub view CorrelationDialog(on.close) {
@@ -36,7 +36,7 @@ pub view CorrelationDialog(on.close) {
     @mistake = none
   }
 
-  fn save(seen: Sheet?) {
+  fn save(seen: Draft?) {
     correlations = correlation_form.read(@forms) catch wrong {
       @mistake = point_out(wrong)
       return

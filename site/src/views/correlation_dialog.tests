@@ -1,12 +1,12 @@
 import test_tabs { BrowserTab, css }
 import ../helpers { complaint, figures, open_with }
 import ../rules/correlation { Correlation }
-import ../rules/samples { doubt, pair, sheet_of }
+import ../rules/samples { doubt, pair, draft_of }
 
 with test_tabs
 
 fn open_editor(pairs: List<Correlation>) -> BrowserTab {
-  tab = open_with(sheet_of([doubt(1, 0.01), doubt(2, 0.02), doubt(3, 0.02)], pairs))
+  tab = open_with(draft_of([doubt(1, 0.01), doubt(2, 0.02), doubt(3, 0.02)], pairs))
   tab.click("Edit correlations")
   tab
 }

@@ -2,8 +2,8 @@ import json
 import test_tabs { css, open_tab }
 import ../example
 import ../helpers { downloaded, figures, last_download, open_text, open_with, spreadsheet }
-import ../rules/budget { Sheet }
-import ../rules/samples { band, doubt, pair, sheet_of }
+import ../rules/budget { Draft }
+import ../rules/samples { band, doubt, pair, draft_of }
 import ../rules/source { Source }
 
 with test_tabs
@@ -20,7 +20,7 @@ test "a downloaded budget opens again with the same figures" {
 }
 
 test "someone's own work is only replaced if they agree, and Undo brings it back" {
-  tab = open_with(sheet_of([doubt(1, 0.05)]))
+  tab = open_with(draft_of([doubt(1, 0.05)]))
   for answer in ["Cancel", "Replace"] {
     expect figures(tab) == ["0.10"]
     tab.click("New")
@@ -45,7 +45,7 @@ test "the example is someone's own work once it's been changed" {
 test "a file that breaks a rule is refused, with the reason" {
   tab = open_tab("/")
   sources = [doubt(1, 1), doubt(2, 1), doubt(3, 1)]
-  open_text(tab, json.encode(sheet_of(sources, [pair(1, 2, 1), pair(1, 3, 1)])))
+  open_text(tab, json.encode(draft_of(sources, [pair(1, 2, 1), pair(1, 3, 1)])))
   expect tab.has_text(css(".toast"), "mathematically impossible")
   open_text(tab, "Dear Sir")
   expect tab.has_text(css(".toast"), "It isn't a budget from this page")
@@ -53,7 +53,7 @@ test "a file that breaks a rule is refused, with the reason" {
 }
 
 test "the spreadsheet has every line and both totals" {
-  tab = open_with(sheet_of([doubt(1, 0.03), doubt(2, 0.08, :normal_k2)], [pair(1, 2, -0.5)]))
+  tab = open_with(draft_of([doubt(1, 0.03), doubt(2, 0.08, :normal_k2)], [pair(1, 2, -0.5)]))
   expect spreadsheet(tab)[1..].map(row => row.join("|")) == [
     "1000|Source 1|±0.03 dB|Normal, k = 1|1|1|0.0300|69.2%",
     "1000|Source 2|±0.08 dB|Normal, k = 2|2|1|0.0400|123.1%",
@@ -65,8 +65,8 @@ test "the spreadsheet has every line and both totals" {
 
 test "the spreadsheet has the budget's own coverage factor, at each frequency that has a source" {
   treble = Source { ..doubt(2, 1), bands: [band(2_000, 20_000, 0.04)] }
-  sheet = sheet_of([doubt(1, 0.03), treble])
-  tab = open_with(Sheet { ..sheet, coverage: 3, frequencies: [10, 1_000, 12_500] })
+  draft = draft_of([doubt(1, 0.03), treble])
+  tab = open_with(Draft { ..draft, coverage: 3, frequencies: [10, 1_000, 12_500] })
   expect spreadsheet(tab)[1..].map(row => row.join("|")) == [
     "10|Source 1||Not counted||||",
     "10|Source 2||Not counted||||",
@@ -101,7 +101,7 @@ test "the Danish spreadsheet has semicolons and decimal commas, and leaves a nam
 }
 
 test "a title and frequencies are someone's own work, even before the first source" {
-  tab = open_with(Sheet { ..sheet_of([]), title: "Type 40", frequencies: [10, 20, 33] })
+  tab = open_with(Draft { ..draft_of([]), title: "Type 40", frequencies: [10, 20, 33] })
   tab.click("New")
   tab.click("The example")
   expect tab.is_visible("Replace this budget?")
@@ -110,19 +110,19 @@ test "a title and frequencies are someone's own work, even before the first sour
 }
 
 test "a budget is replaced without a question only if it's just as the page supplies it" {
-  start: Sheet = each(example.empty(), example.half_inch())
-  sheet = each(
+  start: Draft = each(example.empty(), example.half_inch())
+  draft = each(
     start,
-    Sheet { ..start, title: "Type 40" },
-    Sheet { ..start, frequencies: [1_000] },
-    Sheet { ..start, coverage: 3 },
-    Sheet { ..start, target: 0.2 },
-    Sheet { ..start, sources: start.sources + [doubt(99, 1)] },
+    Draft { ..start, title: "Type 40" },
+    Draft { ..start, frequencies: [1_000] },
+    Draft { ..start, coverage: 3 },
+    Draft { ..start, target: 0.2 },
+    Draft { ..start, sources: start.sources + [doubt(99, 1)] },
   )
-  tab = open_with(sheet)
-  open_text(tab, json.encode(sheet_of([doubt(1, 0.05)])))
-  expect tab.is_visible("Replace this budget?") == (sheet != start)
-  expect (figures(tab) == ["0.10"]) == (sheet == start)
+  tab = open_with(draft)
+  open_text(tab, json.encode(draft_of([doubt(1, 0.05)])))
+  expect tab.is_visible("Replace this budget?") == (draft != start)
+  expect (figures(tab) == ["0.10"]) == (draft == start)
 }
 
 // As the page wrote it before there were degrees of freedom. The combined uncertainty is 0.0306 dB.

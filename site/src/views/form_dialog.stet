@@ -2,7 +2,7 @@
 import widgets/dialog
 import ../forms/typed { Mistake }
 import ../refusals
-import ../rules/budget { Refusal, Sheet }
+import ../rules/budget { Refusal, Draft }
 import ../state
 
 // `on.save` is sent the budget as it was when the form opened, to pass on to `state.change`. It's
@@ -10,12 +10,12 @@ import ../state
 pub view FormDialog(
   title: Str,
   mistake: Mistake?,
-  on.save: Sheet?,
+  on.save: Draft?,
   on.close,
   children: view(),
   ...dialog,
 ) {
-  var seen: Sheet = state.budget
+  var seen: Draft = state.budget
 
   <dialog.AlertDialog role="dialog" aria-label={title} on.close={on.close()} ...>
     <h2>{title}</h2>

@@ -1,7 +1,7 @@
 // What a form does when another tab has changed the budget since it opened.
 import test_tabs { BrowserTab, css, open_tab }
 import ../helpers { choose_method, complaint, figures, open_with, with_95 }
-import ../rules/samples { doubt, pair, sheet_of }
+import ../rules/samples { doubt, pair, draft_of }
 
 with test_tabs
 
@@ -66,7 +66,7 @@ test "of two tabs' forms, both are saved, unless the later would undo the earlie
   i = each(0..entries.size)
   (slow, quick) = (entries[i], entries[(i + 1) % entries.size])
   first =
-    open_with(sheet_of([doubt(1, 1), doubt(2, 1), doubt(3, 1)], [pair(1, 2, 0.5), pair(2, 3, 0.5)]))
+    open_with(draft_of([doubt(1, 1), doubt(2, 1), doubt(3, 1)], [pair(1, 2, 0.5), pair(2, 3, 0.5)]))
   second = open_tab("/")
   slow.begin(first)
   quick.begin(second)

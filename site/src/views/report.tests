@@ -1,8 +1,8 @@
 import test_tabs { css, open_tab }
 import ../example
 import ../helpers { figures, open_with, try_source }
-import ../rules/budget { Coverage, Sheet }
-import ../rules/samples { at_95, doubt, pair, reference, sheet_of, three_readings }
+import ../rules/budget { Coverage, Draft }
+import ../rules/samples { at_95, doubt, pair, reference, draft_of, three_readings }
 import ../rules/source { Band, Source }
 
 with test_tabs
@@ -22,7 +22,7 @@ test "the report has a table for each frequency, and ignores a trial cut" {
 }
 
 test "a figure that equals the target is within it, and a frequency with no sources has none" {
-  tab = open_with(Sheet { ..sheet_of([doubt(1, 0.05)]), frequencies: [10, 1_000] })
+  tab = open_with(Draft { ..draft_of([doubt(1, 0.05)]), frequencies: [10, 1_000] })
   tab.click("Report")
   expect tab.texts(css(".overview tbody tr"))
     == ["10 Hz – – No sources Source 1", "1 kHz Source 1 0.0500 ±0.10 Within"]
@@ -32,7 +32,7 @@ test "the summary and the tables have the budget's own coverage factor" {
   // The combined uncertainty is 0.05 dB, which at k = 2 would be within the target.
   (coverage, k, figure, standing): (Coverage, Str, Str, Str) =
     each((1, "1", "0.050", "Within"), (2.58, "2.58", "0.13", "Over"), (3, "3", "0.15", "Over"))
-  tab = open_with(Sheet { ..sheet_of([doubt(1, 0.03), doubt(2, 0.04)]), coverage })
+  tab = open_with(Draft { ..draft_of([doubt(1, 0.03), doubt(2, 0.04)]), coverage })
   tab.click("Report")
   expect tab.texts(css(".overview tbody tr")) == ["1 kHz Source 2 0.0500 ±{figure} {standing}"]
   expect tab.has_text(css(".overview p"), "The expanded uncertainty has k = {k}, and")
@@ -67,7 +67,7 @@ test "each table names the sources that are left out at its own frequency" {
 }
 
 test "with 95%, the example has k = 2.01 everywhere, and only its figure at 4 kHz changes" {
-  tab = open_with(Sheet { ..example.half_inch(), method: :worked_out })
+  tab = open_with(Draft { ..example.half_inch(), method: :worked_out })
   expect figures(tab).join(" ")
     == "0.16 0.11 0.068 0.058 0.058 0.058 0.058 0.077 0.12 0.13 0.16 0.17"
   expect tab.is_visible("Cutting Reference microphone by 50% reaches the target.")
@@ -80,7 +80,7 @@ test "with 95%, the example has k = 2.01 everywhere, and only its figure at 4 kH
 test "with 95%, the report gives the degrees and each frequency's k, and never the fixed one" {
   treble = Source { ..three_readings(), bands: [Band { ..three_readings().bands[0], from: 5_000 }] }
   budget = at_95([reference(), treble], [pair(1, 2, 0)])
-  tab = open_with(Sheet { ..budget, coverage: 7.77, frequencies: [10, 1_000, 10_000] })
+  tab = open_with(Draft { ..budget, coverage: 7.77, frequencies: [10, 1_000, 10_000] })
   expect tab.has_text(css("hgroup p"), "with k worked out at each frequency.")
   expect not tab.screen().contains("7.77")
   tab.click("Report")

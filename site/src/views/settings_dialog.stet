@@ -1,7 +1,7 @@
 // Edits what applies to the whole budget.
 import ../forms/settings_form
 import ../forms/typed { Mistake }
-import ../rules/budget { Method, Sheet }
+import ../rules/budget { Method, Draft }
 import ../state
 import ../wording
 import ./form_dialog { FormDialog, explain, point_out }
@@ -16,7 +16,7 @@ pub view SettingsDialog(on.close) {
     @mistake = none
   }
 
-  fn save(seen: Sheet?) {
+  fn save(seen: Draft?) {
     settings = @entry.read() catch wrong {
       @mistake = point_out(wrong)
       return

@@ -1,6 +1,6 @@
 import test_tabs { BrowserTab, css, open_tab }
 import ../helpers { choose_method, complaint, figures, open_with, set_frequencies, with_95 }
-import ../rules/samples { sheet_of, three_readings }
+import ../rules/samples { draft_of, three_readings }
 
 with test_tabs
 
@@ -46,7 +46,7 @@ test "a frequency with three decimals or a thousands separator is refused, and i
 }
 
 test "going back to a fixed k restores the earlier one, even after a reload" {
-  tab = open_with(Sheet { ..sheet_of([three_readings()]), coverage: 3 })
+  tab = open_with(Draft { ..draft_of([three_readings()]), coverage: 3 })
   choose_method(tab, with_95)
   tab.reload()
   expect figures(tab) == ["0.11"]

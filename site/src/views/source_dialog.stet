@@ -2,7 +2,7 @@
 import icons { Icon }
 import ../forms/source_form { BandForm, SourceForm }
 import ../forms/typed { Mistake }
-import ../rules/budget { Sheet }
+import ../rules/budget { Draft }
 import ../rules/rounding { deviation }
 import ../rules/source { Distribution, Source, effect_of }
 import ../state
@@ -33,7 +33,7 @@ view Editor(start: SourceForm) {
     @mistake = none
   }
 
-  fn save(seen: Sheet?) {
+  fn save(seen: Draft?) {
     source = @entry.read() catch wrong {
       @mistake = point_out(wrong)
       return

@@ -1,13 +1,13 @@
 import test_tabs { BrowserTab, css, open_tab }
 import ../example
 import ../helpers { budget_rows, complaint, figures, open_with }
-import ../rules/budget { Sheet }
-import ../rules/samples { doubt, sheet_of }
+import ../rules/budget { Draft }
+import ../rules/samples { doubt, draft_of }
 
 with test_tabs
 
 test "a source is added in its own unit, with a decimal comma" {
-  tab = open_with(sheet_of([doubt(1, 0.03)]))
+  tab = open_with(draft_of([doubt(1, 0.03)]))
   tab.click("Add a source")
   tab.type("Name", "Temperature")
   tab.type("Unit", "K")
@@ -21,7 +21,7 @@ test "a source is added in its own unit, with a decimal comma" {
 }
 
 test "repeated readings give the standard deviation of their mean" {
-  tab = open_with(sheet_of([]))
+  tab = open_with(draft_of([]))
   tab.click("Add a source")
   tab.type("Name", "Scatter")
   tab.type("Distribution", "Repeated readings")
@@ -65,7 +65,7 @@ test "a source can't be added twice" {
 }
 
 test "a second range is refused while it overlaps the first" {
-  tab = open_with(Sheet { ..sheet_of([doubt(1, 0.03)]), frequencies: [20_000, 40_000] })
+  tab = open_with(Draft { ..draft_of([doubt(1, 0.03)]), frequencies: [20_000, 40_000] })
   tab.click("Edit Source 1")
   tab.click("Add a range")
   tab.type(css("#from-1"), "19k")
@@ -123,7 +123,7 @@ fn begin_source(tab: BrowserTab, name: Str, size: Str) {
 }
 
 test "each new source is added beside the others, and starts by covering every frequency" {
-  tab = open_with(Sheet { ..sheet_of([]), frequencies: [100, 1_000, 10_000] })
+  tab = open_with(Draft { ..draft_of([]), frequencies: [100, 1_000, 10_000] })
   begin_source(tab, "Humidity", "0.03")
   tab.click("Save")
   begin_source(tab, "Noise", "0.04")
@@ -132,7 +132,7 @@ test "each new source is added beside the others, and starts by covering every f
 }
 
 test "if two tabs are adding the same source, it counts once" {
-  first = open_with(sheet_of([]))
+  first = open_with(draft_of([]))
   second = open_tab("/")
   begin_source(first, "Humidity", "0.03")
   begin_source(second, "humidity", "0.04")
@@ -146,7 +146,7 @@ test "if two tabs are adding the same source, it counts once" {
 }
 
 test "a stated size keeps its degrees of freedom, which change no figure while k is fixed" {
-  tab = open_with(sheet_of([doubt(1, 0.03)]))
+  tab = open_with(draft_of([doubt(1, 0.03)]))
   tab.click("Edit Source 1")
   expect tab.value("Degrees of freedom") == ""
   for wrong in ["0", "2.5", "1001"] {

@@ -1,7 +1,7 @@
 import test_tabs { css, open_tab }
 import ../helpers { open_with }
-import ../rules/budget { Sheet }
-import ../rules/samples { band, doubt, sheet_of }
+import ../rules/budget { Draft }
+import ../rules/samples { band, doubt, draft_of }
 
 with test_tabs
 
@@ -14,11 +14,11 @@ test "the list shows each source's ranges, and where it counts" {
 
 test "ranges are listed in rising order, whatever order they were entered in" {
   source = Source { ..doubt(1, 1), bands: [band(1_000, 1_000, 1), band(20, 500, 1)] }
-  expect open_with(sheet_of([source])).texts(css(".ranges")) == ["20–500 Hz, 1 kHz"]
+  expect open_with(draft_of([source])).texts(css(".ranges")) == ["20–500 Hz, 1 kHz"]
 }
 
 test "a source that counts nowhere is pointed out" {
-  tab = open_with(Sheet { ..sheet_of([doubt(1, 0.05)]), frequencies: [10] })
+  tab = open_with(Draft { ..draft_of([doubt(1, 0.05)]), frequencies: [10] })
   expect tab.is_visible("None of the frequencies")
 }
 

@@ -1,8 +1,8 @@
 // What the chart does when its bars don't all fit. These need layout, and so run in Chromium.
 import json
 import test_tabs { BoundingBox, BrowserTab, css, open_blank_tab }
-import ../rules/budget { Sheet }
-import ../rules/samples { band, doubt, sheet_of }
+import ../rules/budget { Draft }
+import ../rules/samples { band, doubt, draft_of }
 import ../rules/source { Frequency, Hertz, Source }
 
 with test_tabs
@@ -57,10 +57,10 @@ test "with third octaves, the chosen bar is in view, and any that aren't have a 
 }
 
 // So many frequencies, of which the one at `worst` is chosen as the page opens.
-fn sweep(count: Int, worst: Int) -> Sheet {
+fn sweep(count: Int, worst: Int) -> Draft {
   frequencies = List<Frequency>.filled_by(count, i => Hertz(100 * (i + 1)))
   peak = Source { ..doubt(2, 0), bands: [band(frequencies[worst], frequencies[worst], 0.1)] }
-  Sheet { ..sheet_of([doubt(1, 0.01), peak]), frequencies }
+  Draft { ..draft_of([doubt(1, 0.01), peak]), frequencies }
 }
 
 test "at any width, the signs count the hidden bars, and lead to both ends" {
