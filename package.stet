@@ -11,11 +11,13 @@ limits site
 
   // Nor can the code that sees it change the budget, or save anything.
   only site/src/views/correlation_dialog, site/src/views/settings_dialog, site/src/views/source_dialog, site/src/views/source_list may use site/src/state.change
-  only site/src/views/file_buttons may use site/src/state.open
+  only site/src/rescue, site/src/views/file_buttons may use site/src/state.open
+  only site/src/rescue may use site/src/state.read_again
   only site/src/views/file_buttons, site/src/views/notices may use Files.download
-  only site/src/views/notices may use site/src/state.discard_unread
+  only site/src/views/notices may use site/src/rescue.discard
   only site/src/app, site/src/views/toolbar may use site/src/state.step_back, site/src/state.step_forward
-  only site/src/state may use site/src/rescue.stet
-  only site/src/rescue, site/src/state may use Storage
+  only site/src/state may use site/src/rescue.follow, site/src/rescue.keep_displaced
+  only site/src/rescue, site/src/state may use Storage except Storage.get
+  only site/src/rescue, site/src/state, site/src/unsaved_warning may use Storage.get
 
 ui site/

@@ -5,7 +5,9 @@ import widgets/shortcuts { Command }
 import widgets/tabs
 import widgets/toasts
 import widgets/tooltips
+import ./rescue
 import ./rules/budget
+import ./selection
 import ./state
 import ./views/budget_table { BudgetTable, FewDegrees }
 import ./views/correlation_list { CorrelationList }
@@ -17,7 +19,6 @@ import ./views/spectrum { Spectrum }
 import ./views/toolbar { Toolbar }
 import ./views/what_if { WhatIf }
 import ./wording
-import ./rescue
 
 // Nothing is saved but a change that was accepted, or a step through the history of those. So one
 // that's refused is neither saved nor offered by Undo, whichever handler asked for it. Something
@@ -32,7 +33,7 @@ claim before Storage.set(_, _, value) {
 claim before undo.History.record(_, _) { budget.revise returned _ }
 
 claim never uses Storage.set except [
-  state.change,
+  state.save_step,
   state.step_back,
   state.step_forward,
   rescue.set_aside,
@@ -107,9 +108,9 @@ view Workbench() {
   <Spectrum/>
   <tabs.Panel id="frequencies" class="pair">
     <section class="panel budget">
-      <h2>"Budget at {wording.hertz(state.current.frequency)}"</h2>
-      <BudgetTable combination={state.current}/>
-      <FewDegrees combination={state.current}/>
+      <h2>"Budget at {wording.hertz(selection.current.frequency)}"</h2>
+      <BudgetTable combination={selection.current}/>
+      <FewDegrees combination={selection.current}/>
     </section>
     <WhatIf/>
   </tabs.Panel>

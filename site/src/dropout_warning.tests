@@ -1,4 +1,3 @@
-// The warning of sources that aren't counted at a frequency that was added.
 import test_tabs { css, open_tab, wait }
 import ./helpers {
   add_frequencies, dropout_sentences, figures, not_counted, open_with, set_frequencies, spreadsheet,

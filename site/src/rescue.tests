@@ -1,4 +1,3 @@
-// What becomes of a saved budget that can't be read.
 import json
 import test_tabs { BrowserTab, css, open_tab, wait }
 import ./example

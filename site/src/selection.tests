@@ -1,4 +1,3 @@
-// Which frequency the workbench shows.
 import test_tabs { open_tab }
 import ./helpers { choose, figures, open_with }
 import ./rules/budget { Draft }

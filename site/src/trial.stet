@@ -1,11 +1,12 @@
 // The cut that someone is trying out. It's never saved, and never changes the budget's own tables.
 import ./advice { Prospect }
 import ./rules/cut { Cut, Trial }
+import ./selection
 import ./state
 
 var chosen: Trial? = none
 
-pub live prospects = advice.prospects(state.current, state.budget)
+pub live prospects = advice.prospects(selection.current, state.budget)
 
 // If the chosen source doesn't apply at this frequency, the best one that does is shown, uncut.
 live chosen_prospect = @prospects.first_where(it => @chosen?.source_id == it.id())

@@ -1,4 +1,3 @@
-// The warning that the budget on the screen isn't the one that a reload would show.
 import json
 import test_tabs { BrowserTab, css, open_tab }
 import ./example

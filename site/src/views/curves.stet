@@ -3,6 +3,7 @@ import ../advice { Prospect }
 import ../rules/combine { Combination }
 import ../rules/cut { Cut, every_cut }
 import ../rules/lever { Lever }
+import ../selection
 import ../state
 import ../trial
 import ../wording
@@ -48,8 +49,9 @@ fn points(cuts: [Cut], curve: [F64], scale: Scale) -> Text {
 
 pub view Curves(chosen: Prospect) {
   live target = F64(state.budget.target)
-  live cuts = cuts_drawn(state.current)
-  live curves = trial.prospects.map(it => @cuts.map(cut => unrounded(state.current, it.lever, cut)))
+  live cuts = cuts_drawn(selection.current)
+  live curves =
+    trial.prospects.map(it => @cuts.map(cut => unrounded(selection.current, it.lever, cut)))
   live scale = scale_for(@curves, @target)
   live target_y = @scale.y_of(@target)
 
@@ -78,7 +80,7 @@ pub view Curves(chosen: Prospect) {
     <circle
       class="tone-{tone_of(chosen.id())}"
       cx={x_of(trial.cut)}
-      cy={@scale.y_of(unrounded(state.current, chosen.lever, trial.cut))}
+      cy={@scale.y_of(unrounded(selection.current, chosen.lever, trial.cut))}
       r="5.5"
     />
   </svg>

@@ -1,27 +1,29 @@
 // The warnings at the top of the page.
 import browser
 import widgets/dialog
+import ../dropout_warning
+import ../rescue
 import ../rules/dropout { Dropout }
-import ../state
+import ../unsaved_warning
 import ../wording
 
 pub view Notices() {
-  if state.is_unsaved {
+  if unsaved_warning.is_due {
     <p class="alert danger unsaved" role="alert">
       "This budget isn't saved in this browser. Download it, or a reload will lose your changes."
     </p>
   }
-  if state.is_standing_in {
+  if rescue.is_standing_in {
     <p class="alert warning">
       "The budget saved in this browser couldn't be read, so this is the example."
     </p>
   }
-  if not state.unread_texts.is_empty() {
+  if not rescue.unread_texts.is_empty() {
     <div class="stack">
-      for text in state.unread_texts { <Unread text={text}/> }
+      for text in rescue.unread_texts { <Unread text={text}/> }
     </div>
   }
-  if not state.dropouts.is_empty() { <Dropouts/> }
+  if not dropout_warning.dropouts.is_empty() { <Dropouts/> }
 }
 
 action discard(text: Text) {
@@ -34,7 +36,7 @@ action discard(text: Text) {
     accept: "Discard",
     is_destructive: true,
   ) {
-    state.discard_unread(text)
+    rescue.discard(text)
   }
 }
 
@@ -66,10 +68,10 @@ view Dropouts() {
     <div>
       <b>"The figures may be too low at frequencies that you added."</b>
       <ul>
-        for sentence in sentences(state.dropouts) { <li>{sentence}</li> }
+        for sentence in sentences(dropout_warning.dropouts) { <li>{sentence}</li> }
       </ul>
       "If a source applies there too, edit its ranges."
     </div>
-    <button class="small" on.click={state.dismiss_dropouts()}>"Dismiss"</button>
+    <button class="small" on.click={dropout_warning.dismiss()}>"Dismiss"</button>
   </div>
 }

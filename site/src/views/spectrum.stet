@@ -5,6 +5,7 @@ import widgets/tabs
 import ../bars { Bar }
 import ../rules/meeting
 import ../rules/rounding { Decibels, figure_text }
+import ../selection
 import ../state
 import ../trial
 import ../wording
@@ -17,7 +18,7 @@ pub view Spectrum() {
   var hidden = Hidden {}
 
   task keep_chosen_in_view {
-    restart on state.budget.frequencies, state.current.frequency
+    restart on state.budget.frequencies, selection.current.frequency
 
     await next_draw()
     loop {
@@ -41,8 +42,8 @@ pub view Spectrum() {
         id="frequencies"
         aria-label="Frequency"
         items={state.budget.frequencies}
-        selected={state.current.frequency}
-        on.select={state.choose_frequency(value)}
+        selected={selection.current.frequency}
+        on.select={selection.choose_frequency(value)}
         on.scroll={@hidden = count_hidden()}
       >
         view label(frequency) {

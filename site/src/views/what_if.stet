@@ -2,6 +2,7 @@
 import icons { Icon }
 import ../advice { Prospect }
 import ../rules/cut { figure_after }
+import ../selection
 import ../state
 import ../trial
 import ../wording
@@ -15,15 +16,15 @@ pub view WhatIf() {
     <h2>"What's worth reducing"</h2>
     if trial.prospects.all(it => it.needed_cut() is none) {
       <p class="alert warning none-reach">
-        match state.current.method {
+        match selection.current.method {
           :fixed => "No single source can reach the target"
           :worked_out => "No whole-percent cut in a single source reaches the target"
         }
-        " at {wording.hertz(state.current.frequency)}."
+        " at {wording.hertz(selection.current.frequency)}."
       </p>
     }
     <p class="verdict" class.out-of-reach={prospect.needed_cut() is none} role="status">
-      {prospect.verdict(state.current)}
+      {prospect.verdict(selection.current)}
     </p>
     <Curves chosen={prospect}/>
     <Slider prospect={prospect}/>
@@ -55,8 +56,9 @@ view Choice(prospect: Prospect, is_chosen: Bool) {
 }
 
 view Slider(prospect: Prospect) {
-  figure = figure_after(state.current, trial.shown)
-  has_meeting = state.current.lines.any(it => it.other_band(state.current.frequency) is not none)
+  figure = figure_after(selection.current, trial.shown)
+  has_meeting =
+    selection.current.lines.any(it => it.other_band(selection.current.frequency) is not none)
 
   <div class="slider" class.has-meeting={has_meeting}>
     <input
@@ -70,7 +72,7 @@ view Slider(prospect: Prospect) {
     <div class="readout">
       <p class="takes">
         <b>"Cut by {trial.cut}%"</b>
-        <small>" {prospect.what_it_takes(state.current, trial.cut)}"</small>
+        <small>" {prospect.what_it_takes(selection.current, trial.cut)}"</small>
       </p>
       <output class.over={figure > state.budget.target}>"±{wording.decibels(figure)}"</output>
     </div>
