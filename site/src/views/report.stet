@@ -5,12 +5,13 @@ import extra/data_table { column }
 import ../rows
 import ../rules/budget { Budget }
 import ../rules/combine { Combination }
-import ../rules/meeting
+import ../rules/meeting { Standing }
 import ../rules/rounding { figure_text }
 import ../state
 import ../wording
 import ./budget_table { BudgetTable, all_rows }
 
+// A frequency at which no source applies has no standing.
 data Summary {
   frequency: Text,
   combined: Text = "–",
@@ -18,9 +19,7 @@ data Summary {
   coverage: Text = "–",
   expanded: Text = "–",
   another_range: Text? = none,
-  standing: Text,
-  is_over: Bool = false,
-  is_to_check: Bool = false,
+  standing: Standing? = none,
   largest: Text = "",
   not_counted: Text,
 }
@@ -42,8 +41,7 @@ fn summary_of(combination: Combination, budget: Budget) -> Summary {
   frequency = wording.hertz(combination.frequency)
   not_counted = wording.listed(rows.left_out(budget, combination))
   largest = combination.lines.max_by(line => line.square.to_float())
-    else return Summary { frequency, standing: "No sources", not_counted }
-  standing = meeting.standing(combination, budget.target)
+    else return Summary { frequency, not_counted }
   Summary {
     frequency,
     combined: "{combination.standard()}",
@@ -51,9 +49,7 @@ fn summary_of(combination: Combination, budget: Budget) -> Summary {
     coverage: wording.plain(combination.coverage),
     expanded: "±{figure_text(combination.reported())}",
     another_range: meeting.highest(combination).map(it => "±{figure_text(it)} with another range"),
-    is_over: standing == :over,
-    is_to_check: standing == :check,
-    standing: standing.label,
+    standing: meeting.standing(combination, budget.target),
     largest: largest.source.name,
     not_counted,
   }
@@ -83,12 +79,17 @@ pub view Report() {
     <data_table.Table table={@table} label="Summary">
       view cell(summary, field) {
         <span
-          class.over={summary.is_over and field is "expanded" | "standing"}
-          class.to-check={summary.is_to_check and field == "standing"}
+          class.over={summary.standing == :over and field is "expanded" | "standing"}
+          class.to-check={summary.standing == :check and field == "standing"}
         >
-          {@table.cell_text(summary, field)}
+          match field {
+            "standing" => "{summary.standing?.label else "No sources"}"
+            else => "{@table.cell_text(summary, field)}"
+          }
           if field == "expanded" and summary.another_range is some(words) {
-            <small class="another-range" class.to-check={summary.is_to_check}>" {words}"</small>
+            <small class="another-range" class.to-check={summary.standing == :check}>
+              " {words}"
+            </small>
           }
         </span>
       }
