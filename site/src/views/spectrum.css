@@ -1,3 +1,6 @@
+/* chart_scrolling.stet trusts that 16 bars fit in a window of 48em, and doesn't measure them. They
+   take 16 × 2.3rem, the axis 3.2rem, and the padding of .page and .panel in style.css 5.5rem, which
+   comes to 45.5rem. If any of those grows, lower its bars_that_fit. */
 .chart { --plot: 9.5rem; --above: 1.7rem; display: flex; }
 
 /* A browser scrolls by whole pixels, so without the padding it may stop short of the last bar's edge. */

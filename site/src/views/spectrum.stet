@@ -1,6 +1,5 @@
 // The reported uncertainty at each frequency. Its bars are the tabs that choose a frequency.
 import icons { Icon }
-import page { Rect }
 import widgets/tabs
 import ../bars { Bar }
 import ../rules/meeting
@@ -9,28 +8,14 @@ import ../selection
 import ../state
 import ../trial
 import ../wording
+import ./chart_scrolling { Hidden, scroll_a_page }
 import ./swatch { Swatch, tone_of }
 
 // With more bars than this, they're drawn narrower.
 const roomy_bars = 16
 
 pub view Spectrum() {
-  var hidden = Hidden {}
-
-  task keep_chosen_in_view {
-    restart on state.budget.frequencies, selection.current.frequency
-
-    await next_draw()
-    loop {
-      scroll_to_chosen()
-      @hidden = count_hidden()
-
-      // A phone's window changes its height whenever the page is scrolled.
-      width = Window.size().0
-      while Window.size().0 == width { await Window.wait_for(["resize"]) }
-    }
-  }
-
+  live scrolling = chart_scrolling.watch()
   live target = state.budget.target
   live all = state.combinations.map(it => bars.bar_of(it, trial.shown))
   live top = max(@target, @all.map(bar => max(bar.figure else 0, bar.uncut else 0)).max() else 0)
@@ -44,7 +29,7 @@ pub view Spectrum() {
         items={state.budget.frequencies}
         selected={selection.current.frequency}
         on.select={selection.choose_frequency(value)}
-        on.scroll={@hidden = count_hidden()}
+        on.scroll={@scrolling.recount()}
       >
         view label(frequency) {
           if @all.first_where(it => it.frequency == frequency) is some(bar) {
@@ -58,52 +43,9 @@ pub view Spectrum() {
         </span>
       </div>
     </div>
-    if @hidden != Hidden {} { <More hidden={@hidden}/> }
+    if @scrolling.hidden != Hidden {} { <More hidden={@scrolling.hidden}/> }
     <Legend/>
   </section>
-}
-
-// How many bars are cut off or out of view at each end of the chart.
-data Hidden { lower: Int = 0, higher: Int = 0 }
-
-// The part of the chart that's in view, and the first of its bars, which are all as wide.
-fn measure() -> (Rect, Rect)? {
-  // These always fit. Not measuring them lets most tests run without Chromium.
-  if state.budget.frequencies.size <= roomy_bars and Window.matches_media("(min-width: 48em)") {
-    return none
-  }
-
-  (try page.rect("#frequencies"), try page.rect("#frequencies [role=tab]"))
-}
-
-fn count_hidden() -> Hidden {
-  (frame, first) = measure() else return Hidden {}
-  lefts = List.filled_by(state.budget.frequencies.size, i => first.x + F64(i) * first.width)
-
-  // A browser scrolls by whole pixels.
-  Hidden {
-    lower: lefts.count(it => it < frame.x - 0.5),
-    higher: lefts.count(it => it + first.width > frame.x + frame.width + 0.5),
-  }
-}
-
-// Scrolls the chart alone, since moving the page could hide a warning at its top.
-fn scroll_by(pixels: F64) {
-  (frame, first) = measure() else return
-  left = (frame.x - first.x + pixels).round().to_int() else panic("a position is finite")
-  Window.scroll("frequencies", left, 0)
-}
-
-fn scroll_to_chosen() {
-  (frame, _) = measure() else return
-  chosen = page.rect("#frequencies [aria-selected=true]") else return
-  (before, after) = (chosen.x - frame.x, frame.x + frame.width - chosen.x - chosen.width)
-  if before < 0.0 or after < 0.0 { scroll_by((before - after) / 2.0) }
-}
-
-fn scroll_a_page(direction: F64) {
-  (frame, first) = measure() else return
-  scroll_by(direction * (frame.width - first.width))
 }
 
 view More(hidden: Hidden) {

@@ -83,6 +83,13 @@ test "at any width, the signs count the hidden bars, and lead to both ends" {
   }
 }
 
+test "the most bars that go unmeasured all fit in the narrowest window in which they do" {
+  tab = open_at(wide_window_em * 16)
+  tab.store(:local, "budget", json.encode(sweep(bars_that_fit, 0)))
+  tab.reload()
+  expect tab.count(css(".tick")) == bars_that_fit and expect_signs(tab) == (0, 0)
+}
+
 test "the chosen bar comes back into view with the workbench, and whenever the frequencies change" {
   set_time_limit(120s)
   tab = open_at(390)
